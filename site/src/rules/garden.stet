@@ -1,0 +1,81 @@
+// What's going on at each spot: the family's calendar, with their new plans written over it.
+import ../story/activities { Activity }
+import ../story/calendar
+import ../story/cast { Person }
+import ../story/needs { Need, needs }
+import ../story/things { Spot, Thing }
+import ./family
+import ./sky { Sky }
+
+pub type Scene = empty | busy(Activity) | search(who: Person, thing: Thing)
+
+pub fn Scene.host(self) -> Person? {
+  match self {
+    :empty => none
+    :busy(activity) => activity.host
+    :search(who, _) => who
+  }
+}
+
+pub fn Scene.title(self) -> Text {
+  match self {
+    :empty => "Nobody"
+    :busy(activity) => activity.title
+    :search(who, thing) => "{who.title}'s {thing.noun} hunt"
+  }
+}
+
+pub data Plan { scene: Scene, spot: Spot, first_day: Int, last_day: Int }
+
+// The plan that's made for want of a thing. A search goes on until the thing comes down.
+pub fn plan_for(need: Need, sky: Sky) -> Plan? {
+  claim (result is none) == not family.is_in_flight(sky, need.thing, need.day)
+
+  flight = try sky.keeping(need.thing, need.day)
+  match need.remedy {
+    :search(spot) => Plan {
+      scene: :search(need.who, need.thing),
+      spot,
+      first_day: need.day + 1,
+      last_day: flight.lands_on(),
+    }
+    :replace(booking) => Plan {
+      scene: :busy(booking.activity),
+      spot: booking.spot,
+      first_day: booking.first_day,
+      last_day: booking.last_day,
+    }
+  }
+}
+
+pub type Garden { pub readonly day: Int, scenes: List<Scene> }
+
+// The garden on `day`, going by the plans that have been made up to `known_on`.
+pub fn Garden.new(sky: Sky, day: Int, known_on: Int) -> Garden {
+  var garden = Garden { day, scenes: Spot.all.map(spot => booked_scene(day, spot)) }
+  for need in family.upsets(needs, sky, known_on) {
+    plan = plan_for(need, sky) else panic("only a missing thing upsets anyone")
+    if plan.first_day <= day <= plan.last_day { garden.make_room_for(plan) }
+  }
+
+  garden
+}
+
+fn booked_scene(day: Int, spot: Spot) -> Scene {
+  if calendar.booking(day, spot) is some(activity) { :busy(activity) } else { :empty }
+}
+
+// The newest plan gets its spot, and its host drops whatever else they'd meant to do.
+fn Garden.make_room_for(edit self, plan: Plan) {
+  for edit scene in @scenes {
+    if scene.host() == plan.scene.host() { scene = :empty }
+  }
+
+  @scenes[Int(plan.spot)] = plan.scene
+}
+
+pub fn Garden.at(self, spot: Spot) -> Scene { @scenes[Int(spot)] }
+
+pub fn Garden.is_hosting(self, person: Person) -> Bool {
+  @scenes.any(scene => scene.host() == person)
+}

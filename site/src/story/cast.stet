@@ -1,0 +1,17 @@
+// Everyone in the comic. Bea is marrying Clive, Rory is Pip's brother, and Biscuit is the dog.
+// Mr Sneed is both a neighbour and Pip's headmaster.
+
+pub table Person | title: Str {
+  pip            | "Pip"
+  mum            | "Mum"
+  dad            | "Dad"
+  gran           | "Gran"
+  rory           | "Rory"
+  bea            | "Aunt Bea"
+  clive          | "Clive"
+  sneed          | "Mr Sneed"
+  vicar          | "The vicar"
+  biscuit        | "Biscuit"
+}
+
+pub type Mood = calm | happy | cross | shocked | worried | sly | asleep
