@@ -1,0 +1,255 @@
+// The scrapes of the fortnight before the wedding, and of the day itself.
+import ./scrape { Scrape, WayOut }
+
+pub const scrapes: List<Scrape> = [
+  Scrape {
+    day: 15,
+    who: :mum,
+    trouble: "The indoor cup final has gone to penalties. The teapot was in goal.",
+    question: "What went tinkle?",
+    scolding: "Red card. Early bath.",
+    ways_out: [
+      WayOut(:ball, :spinning, "She clears it! Into next week!", "It must have died of old age."),
+      WayOut(:teapot, :dripping, "The keeper has been transferred.", "This shelf seems roomy."),
+    ],
+  },
+  Scrape {
+    day: 16,
+    who: :dad,
+    trouble: "Pip has added some true stories to Dad's speech, in purple.",
+    question: "Has anyone seen my masterpiece?",
+    scolding: "Who TOLD you about Margate?",
+    ways_out: [
+      WayOut(:speech, :secret, "The world isn't ready.", "Never mind. I'll rehearse my laugh."),
+      WayOut(
+        :paint,
+        :dripping,
+        "Anyone might own a purple brush.",
+        "I don't recall writing this. I'm good!",
+      ),
+    ],
+  },
+  Scrape {
+    day: 17,
+    who: :bea,
+    trouble: "Gerald has moved into a wedding shoe.",
+    question: "I'm on hold to Pest Control!",
+    scolding: "He has a LEASE?",
+    ways_out: [
+      WayOut(:frog, :wriggling, "Lie low until Thursday.", "Cancel that. It was only damp."),
+      WayOut(
+        :phone,
+        :blaring,
+        "Your call is important to next week.",
+        "They've put me through to nothing.",
+      ),
+    ],
+  },
+  Scrape {
+    day: 18,
+    who: :clive,
+    trouble: "Clive has made eel pie, to win the family over.",
+    question: "You get the first slice, Pip!",
+    scolding: "No, no. I asked. I'm not crying.",
+    ways_out: [
+      WayOut(:pie, :warm, "Swim free.", "All of it? She LIKES me!"),
+      WayOut(
+        :sock,
+        :lit,
+        "His oven glove's alight! Dinner's off!",
+        "Chips, then. I'll get my coat.",
+      ),
+    ],
+  },
+  Scrape {
+    day: 19,
+    who: :rory,
+    trouble: "Pip has been renting out the diary. The takings are in the gnome.",
+    question: "Why did the postman wink at me?",
+    scolding: "Ten pence a PAGE? Is that ALL?",
+    ways_out: [
+      WayOut(:diary, :secret, "The library is closed.", "Perhaps I'm just winkable."),
+      WayOut(
+        :gnome,
+        :spinning,
+        "It's called offshore banking.",
+        "No money, no motive. You may go.",
+      ),
+    ],
+  },
+  Scrape {
+    day: 20,
+    who: :dad,
+    trouble: "Father's Day. Breakfast in bed has got out of hand.",
+    question: "Mmm. Is that the smoke alarm?",
+    scolding: "It's the thought that burns.",
+    ways_out: [
+      WayOut(:sausage, :lit, "It needs another week.", "Dry toast! You spoil me."),
+      WayOut(
+        :teapot,
+        :dripping,
+        "Fire's out. Lose the fire engine.",
+        "Wet charcoal! You spoil me.",
+      ),
+      WayOut(:clock, :blaring, "No, it's only this! Go back to sleep!", "Best Father's Day ever."),
+    ],
+  },
+  Scrape {
+    day: 21,
+    who: :mum,
+    trouble: "Parents' evening. Mum has been told to bring the card.",
+    question: "Gran's coming too, once she has her hat.",
+    scolding: "It says SEE OVER. Twice.",
+    ways_out: [
+      WayOut(:report_card, :secret, "You know the way.", "We'll just have to assume the best."),
+      WayOut(:hat, :fluttering, "Then she'll never be ready.", "Nine o'clock. We've missed it."),
+      WayOut(:wig, :spinning, "He'll never show his head.", "Cancelled! Mr Sneed has a chill."),
+    ],
+  },
+  Scrape {
+    day: 22,
+    who: :bea,
+    trouble: "One week to the wedding. The goose is back, and has found the paint.",
+    question: "I'm bringing the dress through!",
+    scolding: "Something old, something PURPLE.",
+    ways_out: [
+      WayOut(:goose, :wriggling, "Wait. What's next Tuesday?", "Not a mark on it!"),
+      WayOut(:paint, :dripping, "Wait. What's next Tuesday?", "What a clean goose."),
+    ],
+  },
+  Scrape {
+    day: 22,
+    who: :mum,
+    trouble: "Lunchtime. Pip has set Dad's speech to music.",
+    question: "The vicar's here. What are you singing?",
+    scolding: "The vicar has had to lie down.",
+    ways_out: [
+      WayOut(:speech, :secret, "It's an instrumental now.", "Ah. Just the usual noise."),
+      WayOut(
+        :accordion,
+        :blaring,
+        "It's a poem now. A silent one.",
+        "She's reading, Vicar. We're as shocked as you.",
+      ),
+      WayOut(:ball, :spinning, "Look, Vicar! A miracle!", "He's gone to ring the bishop."),
+    ],
+  },
+  Scrape {
+    day: 22,
+    who: :dad,
+    trouble: "Teatime. Pip has been warming a pie with a rocket.",
+    question: "What's that behind your back?",
+    scolding: "Well, it IS cooked.",
+    ways_out: [
+      WayOut(:rocket, :lit, "I'm sure it'll be fine.", "A pie. How wholesome."),
+      WayOut(:pie, :warm, "Fuse out. Pie gone. Nothing to see.", "A rocket. With gravy on. Hm."),
+    ],
+  },
+  Scrape {
+    day: 23,
+    who: :bea,
+    trouble: "From now on, nothing comes back in time. The veil made a fine frog net.",
+    question: "Why does the hall smell of pond?",
+    scolding: "There is SPAWN in my LACE.",
+    ways_out: [
+      WayOut(
+        :veil,
+        :dripping,
+        "She has a nice face. Why hide it?",
+        "It must be Clive's aftershave.",
+      ),
+      WayOut(
+        :frog,
+        :wriggling,
+        "Sorry, Gerald. You weren't invited.",
+        "Damp lace. It's very French.",
+      ),
+    ],
+  },
+  Scrape {
+    day: 24,
+    who: :dad,
+    trouble: "Dad's speech lasts three hours. He has recorded it, for practice.",
+    question: "Sit down, Pip. I'll take it from the top.",
+    scolding: "BORING? Wait for the slides!",
+    ways_out: [
+      WayOut(:speech, :secret, "I'm doing this for everyone.", "Now, where was I? Where was IT?"),
+      WayOut(:phone, :blaring, "Tell it to July.", "I seem to have trailed off."),
+    ],
+  },
+  Scrape {
+    day: 25,
+    who: :clive,
+    trouble: "Pip is the ring bearer. She has glued the box shut, for safety.",
+    question: "May I have one little peep?",
+    scolding: "Now it's stuck to ME.",
+    ways_out: [
+      WayOut(:ring_box, :spinning, "Safest place there is.", "Somewhere safe? Oh, well done."),
+      WayOut(
+        :gnome,
+        :dripping,
+        "Hot water did it. Norman saw too much.",
+        "What a clean, damp box.",
+      ),
+    ],
+  },
+  Scrape {
+    day: 26,
+    who: :gran,
+    trouble: "Gran has put Pip down for an accordion solo, in the hat.",
+    question: "You'll look just like me!",
+    scolding: "Stage fright? Try bedroom fright.",
+    ways_out: [
+      WayOut(:accordion, :blaring, "And for my last number...", "She's saving it for the big day."),
+      WayOut(
+        :hat,
+        :fluttering,
+        "I can't go on without my costume.",
+        "Quite right. We have standards.",
+      ),
+    ],
+  },
+  Scrape {
+    day: 27,
+    who: :mum,
+    trouble: "Pip has tunnelled into the wedding cake. Norman is the pit prop.",
+    question: "Is that cake leaning?",
+    scolding: "There's a little LADDER in here.",
+    ways_out: [
+      WayOut(:wedding_cake, :warm, "Lift with the knees!", "No. It isn't even there. Good."),
+      WayOut(
+        :gnome,
+        :spinning,
+        "Shift's over, Norman. I'll fill it in.",
+        "It seems shorter. But level.",
+      ),
+    ],
+  },
+  Scrape {
+    day: 28,
+    who: :bea,
+    trouble: "The bridesmaid's dress has come. It has forty bows.",
+    question: "Fitting at seven, my little meringue!",
+    scolding: "Then we'll add bows until you like it.",
+    ways_out: [
+      WayOut(:dress, :fluttering, "Fly, meringue.", "Dungarees it is, then."),
+      WayOut(:clock, :blaring, "There goes seven.", "Is it tomorrow? I'm getting MARRIED!"),
+    ],
+  },
+  Scrape {
+    day: 29,
+    who: :gran,
+    trouble: "And then, without meaning to, Pip catches the bouquet.",
+    question: "That means you're next, dear!",
+    scolding: "You'd rather marry the FROG?",
+    ways_out: [
+      WayOut(
+        :bouquet,
+        :fluttering,
+        "Let it be someone else's Tuesday.",
+        "Quite right. Keep them guessing.",
+      ),
+      WayOut(:report_card, :secret, "Fine. But not with this on my record.", "Was that confetti?"),
+    ],
+  },
+]
