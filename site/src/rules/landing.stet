@@ -1,0 +1,44 @@
+// A flight meets whatever is going on at its spot, and Pip takes the credit or the blame.
+import ../story/dates
+import ../story/outcomes { Luck, Outcome }
+import ./garden { Garden, Scene }
+import ./sky { Flight, Sky }
+
+pub data Landing { flight: Flight, scene: Scene }
+
+// What comes down on `day`, and on what.
+pub fn landings(sky: Sky, day: Int) -> List<Landing> {
+  claim result.map(landing => landing.flight)
+    == sky.flights.filter(flight => day - flight.thrown_on == 7)
+
+  garden = Garden(sky, day, day)
+  sky.landings(day).map(flight => Landing { flight, scene: garden.at(flight.spot) })
+}
+
+fn Landing.outcome(self) -> Outcome {
+  (thing, condition) = (@flight.thing, @flight.condition)
+  match @scene {
+    :empty => outcomes.on_nobody(condition)
+    :search(_, sought) if sought == thing => outcomes.found
+    :search(_, _) => outcomes.on_search(condition)
+    :busy(activity) =>
+      outcomes.special(activity, thing) else outcomes.on_activity(activity, condition)
+  }
+}
+
+pub fn Landing.luck(self) -> Luck { @outcome().luck }
+
+pub fn Landing.remark(self) -> Text { @outcome().remark.replace("THING", @flight.thing.noun) }
+
+// Everything counts three times over at the wedding.
+fn Landing.stakes(self) -> Int {
+  if @flight.lands_on() == dates.wedding_day { 3 } else { 1 }
+}
+
+pub fn Landing.stars(self) -> Int {
+  if @luck() == :lucky { @stakes() } else { 0 }
+}
+
+pub fn Landing.days_grounded(self) -> Int {
+  if @luck() == :disaster { 2 * @stakes() } else { 0 }
+}
