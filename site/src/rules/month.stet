@@ -1,0 +1,105 @@
+// One game, from the first of June to the week after the wedding.
+import json { Json }
+import ../story/dates
+import ../story/scrape { Scrape, scrapes }
+import ../story/things { Spot, Thing }
+import ./landing { Landing }
+import ./sky { Flight, Sky }
+
+// The last strip covers the whole week after the wedding.
+pub const last_strip = 30
+
+pub type Choice = throw(thing: Thing, spot: Spot) | own_up
+
+pub Choice is Json
+
+// `choices` has one for each scrape so far, in the order of `scrapes`.
+pub type Month {
+  pub readonly today: Int,
+  pub readonly sky: Sky,
+  pub readonly choices: List<Choice>,
+}
+  claim 1 <= @today <= last_strip
+  claim every flight in @sky.flights { flight.thrown_on <= @today }
+
+// The story opens with the ball that Pip lost over the fence last Tuesday.
+pub fn Month.new() -> Month {
+  var sky = Sky()
+  _ = sky.throw(Flight { thing: :ball, condition: :spinning, spot: :lawn, thrown_on: -6 })
+  Month { today: 1, sky, choices: [] }
+}
+
+// The scrape that Pip has yet to get out of today.
+pub fn Month.open_scrape(self) -> Scrape? {
+  next = try scrapes.get(@choices.size)
+  if next.day == @today { next } else { none }
+}
+
+// Returns false, and changes nothing, if the choice isn't a way out of today's scrape.
+pub fn Month.choose(edit self, choice: Choice) -> Bool {
+  claim @today == old @today
+  claim if result { @choices == old @choices + [choice] } else { identical(self, old self) }
+
+  // Pip is never stuck, since she can always own up.
+  claim if choice == :own_up {
+    result == (old @open_scrape() is not none) and @sky == old @sky
+  }
+
+  // What goes up is the chosen thing, in the state that the scrape left it, aimed at the chosen
+  // spot.
+  claim if result and choice is :throw(thing, spot) {
+    old @open_scrape() is some(scrape)
+      and scrape.way_out(thing) is some(way)
+      and @sky.flights
+        == old @sky.flights + [Flight { thing, condition: way.condition, spot, thrown_on: @today }]
+  }
+
+  scrape = @open_scrape() else return false
+  if choice is :throw(thing, spot) {
+    way = scrape.way_out(thing) else return false
+    flight = Flight { thing, condition: way.condition, spot, thrown_on: @today }
+    if not @sky.throw(flight) { return false }
+  }
+
+  @choices.push(choice)
+  true
+}
+
+// Does nothing until today's scrapes are over.
+pub fn Month.next_day(edit self) {
+  claim @sky == old @sky and @choices == old @choices
+  claim @today == old @today + (if old @open_scrape() is none and old @today < 30 { 1 } else { 0 })
+
+  if @open_scrape() is none and @today < last_strip { @today += 1 }
+}
+
+// Plays saved choices again, and stops at the first that couldn't have been made.
+pub fn replay(choices: [Choice], today: Int) -> Month {
+  var month = Month()
+  for choice in choices {
+    month.next_day()
+    if not month.choose(choice) { return month }
+  }
+
+  if month.today < today { month.next_day() }
+  month
+}
+
+// Everything that has come down so far, oldest first.
+pub fn Month.landings(self) -> List<Landing> {
+  latest = if @today == last_strip { dates.last_day } else { @today }
+  var found = List<Landing>()
+  for day in 1..=latest { found.append(landing.landings(@sky, day)) }
+  found
+}
+
+pub data Tally { stars: Int, days_grounded: Int }
+
+// Owning up costs one day, which is half of what a disaster does.
+pub fn Month.tally(self) -> Tally {
+  landings = @landings()
+  Tally {
+    stars: landings.sum(it => it.stars()),
+    days_grounded: landings.sum(it => it.days_grounded()) + @choices.count(it => it == :own_up),
+  }
+}

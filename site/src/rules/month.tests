@@ -1,0 +1,94 @@
+import ../story/cast { Person }
+import ../story/needs { needs }
+import ./family { Reaction }
+import ./games
+import ./garden { Garden }
+
+test "the day doesn't end until its scrape does, and a scrape is only settled once" {
+  var month = Month()
+  month.next_day()
+  expect month.today == 1
+  expect not month.choose(:throw(:goose, :pond))
+  expect month.choose(:throw(:phone, :pond))
+  expect not month.choose(:own_up)
+  month.next_day()
+  expect month.today == 2
+}
+
+test "the phone can't get Pip out of Saturday's scrape if it went up on Tuesday" {
+  var month = replay([:throw(:phone, :pond), :own_up, :own_up, :own_up], 5)
+  expect not month.choose(:throw(:phone, :lawn))
+  expect month.choose(:throw(:diary, :lawn))
+}
+
+test "a landing is only counted once its day has come" {
+  choices =
+    [Choice.throw(:report_card, :roses), :throw(:ball, :roses)] + List.filled(7, Choice.own_up)
+  expect replay(choices[..7], 7).tally() == Tally { stars: 0, days_grounded: 5 }
+  expect replay(choices[..7], 8).tally() == Tally { stars: 1, days_grounded: 5 }
+  expect replay(choices[..8], 9).tally() == Tally { stars: 1, days_grounded: 8 }
+}
+
+test "a save can't skip days or throw what's in the air" {
+  expect replay([], 20).today == 1
+  cheat =
+    replay([:throw(:phone, :pond), :own_up, :own_up, :own_up, :throw(:phone, :pond), :own_up], 7)
+  expect cheat.today == 5 and cheat.choices.size == 4
+}
+
+test "any game comes back from its save, and ends with everything down" (picks: List<u8>) {
+  month = games.played(picks)
+  expect replay(month.choices, month.today) == month
+  expect month.landings().map(it => it.flight) == month.sky.flights
+}
+
+test "the family agrees with a model that counts each thing down day by day" (picks: List<u8>) {
+  sky = games.played(picks).sky
+  var days_left = Map<Thing, Int>(), bought = Set<Thing>()
+  for day in 1..=29 {
+    for thing in Thing.all { days_left[thing] = max((days_left.get(thing) else 0) - 1, 0) }
+    for need in needs.filter(it => it.day == day) {
+      var expected = Reaction.searches
+      if days_left.get(need.thing) == 0 {
+        expected = :uses_it
+      } else if bought.has(need.thing) {
+        expected = :uses_replacement
+      } else if need.remedy is :replace(_) {
+        expected = :replaces
+        bought.add(need.thing)
+      }
+
+      expect family.reaction(need, needs, sky) == expected
+    }
+
+    for flight in sky.flights.filter(it => it.thrown_on == day) { days_left[flight.thing] = 7 }
+  }
+}
+
+test "nobody is in two places, and the wedding has no empty spot" (picks: List<u8>) {
+  sky = games.played(picks).sky
+  for day in 1..=dates.last_day {
+    garden = Garden(sky, day, day)
+    for person in Person.all {
+      expect Spot.all.count(spot => garden.at(spot).host() == person) <= 1
+    }
+
+    if day == dates.wedding_day { expect Spot.all.all(spot => garden.at(spot) != :empty) }
+  }
+}
+
+test "a later throw never changes what has already landed" (picks: List<u8>, cut: u8) {
+  whole = games.played(picks)
+  earlier = replay(whole.choices[..Int(cut) % 31], 1).landings()
+  expect whole.landings()[..earlier.size] == earlier
+}
+
+test "each scrape has a lucky throw if no plans change" {
+  for at, scrape in scrapes {
+    expect scrape.ways_out.any(way => Spot.all.any(spot => {
+      var choices = List.filled(scrapes.size, Choice.own_up)
+      choices[at] = :throw(way.thing, spot)
+      replay(choices, last_strip).tally().stars > 0
+    }))
+  }
+}
