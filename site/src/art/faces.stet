@@ -14,8 +14,7 @@ pub fn head(pen: Pen, person: Person, mood: Mood, has_wig: Bool) {
   pen.oval(0, 0, 27, 26, if person == :biscuit { wood } else { skin(person) })
   if person != :biscuit { pen.shape("M-23 -2 C-34 -8 -34 12 -23 9", skin(person)) }
   pen.wash(oval_path(-10, 10, 5.5, 3.5), if mood == :cross { "#ee7b66" } else { "#f39a8a99" })
-  eyes(pen, mood)
-  mouth(pen, mood)
+  expression(pen, mood)
   if person == :pip {
     pen.line("M9 3 q6 2 0 5")
   } else {
@@ -29,6 +28,11 @@ pub fn head(pen: Pen, person: Person, mood: Mood, has_wig: Bool) {
 pub fn wig(pen: Pen) {
   pen.shape("M-24 8 Q-26 -12 -2 -12 Q14 -18 26 -8 Q30 2 20 6 L16 1 L10 6 L4 0 L-4 6 L-12 1Z", brown)
   pen.line("M-12 -6 Q0 -9 14 -7", width: 1.3)
+}
+
+pub fn expression(pen: Pen, mood: Mood) {
+  eyes(pen, mood)
+  mouth(pen, mood)
 }
 
 fn eyes(pen: Pen, mood: Mood) {
