@@ -113,7 +113,7 @@ pub const scrapes: List<Scrape> = [
   Scrape {
     day: 8,
     who: :sneed,
-    trouble: "The headmaster calls. That report card was never signed.",
+    trouble: "The headmaster calls. He has come about that F.",
     question: "I shall not leave without a signature.",
     scolding: "Honesty. How disappointing.",
     ways_out: [
@@ -198,23 +198,13 @@ pub const scrapes: List<Scrape> = [
   },
   Scrape {
     day: 14,
-    who: :sneed,
-    trouble: "Pip's first cast with Clive's rod has caught something hairy.",
-    question: "Child, have you seen... anything?",
-    scolding: "It is a MEDICAL hat.",
+    who: :mum,
+    trouble: "The indoor cup final has gone to penalties. The teapot was in goal.",
+    question: "What went tinkle?",
+    scolding: "Red card. Early bath.",
     ways_out: [
-      WayOut(
-        :wig,
-        :dripping,
-        "Too small. I'm throwing it back.",
-        "Good. There was nothing to see.",
-      ),
-      WayOut(
-        :frog,
-        :wriggling,
-        "Wig's back on. Gerald, get out of it!",
-        "My head has stopped hopping. Splendid.",
-      ),
+      WayOut(:ball, :spinning, "She clears it! Into next week!", "It must have died of old age."),
+      WayOut(:teapot, :dripping, "The keeper has been transferred.", "This shelf seems roomy."),
     ],
   },
 ]

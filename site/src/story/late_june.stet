@@ -4,13 +4,23 @@ import ./scrape { Scrape, WayOut }
 pub const scrapes: List<Scrape> = [
   Scrape {
     day: 15,
-    who: :mum,
-    trouble: "The indoor cup final has gone to penalties. The teapot was in goal.",
-    question: "What went tinkle?",
-    scolding: "Red card. Early bath.",
+    who: :sneed,
+    trouble: "Pip's first cast with Clive's rod has caught something hairy.",
+    question: "Child, have you seen... anything?",
+    scolding: "It is a MEDICAL hat.",
     ways_out: [
-      WayOut(:ball, :spinning, "She clears it! Into next week!", "It must have died of old age."),
-      WayOut(:teapot, :dripping, "The keeper has been transferred.", "This shelf seems roomy."),
+      WayOut(
+        :wig,
+        :dripping,
+        "Too small. I'm throwing it back.",
+        "Good. There was nothing to see.",
+      ),
+      WayOut(
+        :hat,
+        :wriggling,
+        "Wig's back on. The maggots can travel in this.",
+        "My head has stopped crawling. Splendid.",
+      ),
     ],
   },
   Scrape {
@@ -97,8 +107,8 @@ pub const scrapes: List<Scrape> = [
   Scrape {
     day: 21,
     who: :mum,
-    trouble: "Parents' evening. Mum has been told to bring the card.",
-    question: "Gran's coming too, once she has her hat.",
+    trouble: "Parents' evening. Mr Sneed has booked a double slot.",
+    question: "We leave as soon as Gran is dressed.",
     scolding: "It says SEE OVER. Twice.",
     ways_out: [
       WayOut(:report_card, :secret, "You know the way.", "We'll just have to assume the best."),
@@ -109,22 +119,27 @@ pub const scrapes: List<Scrape> = [
   Scrape {
     day: 22,
     who: :bea,
-    trouble: "One week to the wedding. The goose is back, and has found the paint.",
+    trouble: "One week to the wedding. The goose is back, and has been in the ditch.",
     question: "I'm bringing the dress through!",
-    scolding: "Something old, something PURPLE.",
+    scolding: "Something old, something MUDDY.",
     ways_out: [
       WayOut(:goose, :wriggling, "Wait. What's next Tuesday?", "Not a mark on it!"),
-      WayOut(:paint, :dripping, "Wait. What's next Tuesday?", "What a clean goose."),
+      WayOut(
+        :teapot,
+        :dripping,
+        "I've rinsed it. Wait. What's next Tuesday?",
+        "What a clean goose.",
+      ),
     ],
   },
   Scrape {
     day: 22,
     who: :mum,
-    trouble: "Lunchtime. Pip has set Dad's speech to music.",
+    trouble: "Lunchtime. Pip has made up a song about the groom.",
     question: "The vicar's here. What are you singing?",
     scolding: "The vicar has had to lie down.",
     ways_out: [
-      WayOut(:speech, :secret, "It's an instrumental now.", "Ah. Just the usual noise."),
+      WayOut(:speech, :secret, "The words are on the back of this.", "Ah. Just the usual noise."),
       WayOut(
         :accordion,
         :blaring,
@@ -137,18 +152,18 @@ pub const scrapes: List<Scrape> = [
   Scrape {
     day: 22,
     who: :dad,
-    trouble: "Teatime. Pip has been warming a pie with a rocket.",
+    trouble: "Teatime. Pip has been cooking with a rocket.",
     question: "What's that behind your back?",
     scolding: "Well, it IS cooked.",
     ways_out: [
-      WayOut(:rocket, :lit, "I'm sure it'll be fine.", "A pie. How wholesome."),
+      WayOut(:rocket, :lit, "I'm sure it'll be fine.", "Nothing? How wholesome."),
       WayOut(:pie, :warm, "Fuse out. Pie gone. Nothing to see.", "A rocket. With gravy on. Hm."),
     ],
   },
   Scrape {
     day: 23,
     who: :bea,
-    trouble: "From now on, nothing comes back in time. The veil made a fine frog net.",
+    trouble: "From now on, nothing comes back in time. The veil made a fine fishing net.",
     question: "Why does the hall smell of pond?",
     scolding: "There is SPAWN in my LACE.",
     ways_out: [
@@ -169,12 +184,12 @@ pub const scrapes: List<Scrape> = [
   Scrape {
     day: 24,
     who: :dad,
-    trouble: "Dad's speech lasts three hours. He has recorded it, for practice.",
+    trouble: "Dad means to talk for three hours, and wants to practise.",
     question: "Sit down, Pip. I'll take it from the top.",
     scolding: "BORING? Wait for the slides!",
     ways_out: [
       WayOut(:speech, :secret, "I'm doing this for everyone.", "Now, where was I? Where was IT?"),
-      WayOut(:phone, :blaring, "Tell it to July.", "I seem to have trailed off."),
+      WayOut(:phone, :blaring, "It's for you, Dad! Fetch!", "I seem to have trailed off."),
     ],
   },
   Scrape {
@@ -196,7 +211,7 @@ pub const scrapes: List<Scrape> = [
   Scrape {
     day: 26,
     who: :gran,
-    trouble: "Gran has put Pip down for an accordion solo, in the hat.",
+    trouble: "Gran has put Pip down for a solo at the wedding, in costume.",
     question: "You'll look just like me!",
     scolding: "Stage fright? Try bedroom fright.",
     ways_out: [
@@ -212,7 +227,7 @@ pub const scrapes: List<Scrape> = [
   Scrape {
     day: 27,
     who: :mum,
-    trouble: "Pip has tunnelled into the wedding cake. Norman is the pit prop.",
+    trouble: "Pip has eaten a tunnel through the wedding cake.",
     question: "Is that cake leaning?",
     scolding: "There's a little LADDER in here.",
     ways_out: [
@@ -220,7 +235,7 @@ pub const scrapes: List<Scrape> = [
       WayOut(
         :gnome,
         :spinning,
-        "Shift's over, Norman. I'll fill it in.",
+        "Norman was the pit prop. Shift's over!",
         "It seems shorter. But level.",
       ),
     ],

@@ -1,0 +1,58 @@
+// What a panel of the comic shows and says. The files in art/ turn one into a picture.
+import ../rules/garden { Garden }
+import ../rules/landing { Landing }
+import ../rules/sky { Flight }
+import ../story/cast { Mood, Person }
+import ../story/outcomes { Luck }
+import ../story/scrape { WayOut }
+import ../story/things { Spot, Thing }
+
+// Pip and one other person, on either side of a table. `gap` is a thing that ought to be on it.
+pub data Talk {
+  pip_mood: Mood,
+  other: Person,
+  mood: Mood,
+  evidence: List<WayOut> = [],
+  gap: Thing? = none,
+}
+
+pub type Shot =
+  | overview(garden: Garden, landings: List<Landing>)
+  | close_up(garden: Garden, landing: Landing)
+  | forecast(garden: Garden, due: List<Flight>, aim: Flight?)
+  | new_plan(garden: Garden, spot: Spot)
+  | talk(Talk)
+  | toss(Flight)
+
+pub data Speech { who: Person, words: Text }
+pub data Verdict { luck: Luck, words: Text }
+
+// `absent` is what's in the air, which nobody in the picture can be wearing.
+pub data Panel {
+  shot: Shot,
+  day: Int,
+  absent: List<Thing>,
+  caption: Text = "",
+  speech: Speech? = none,
+  verdict: Verdict? = none,
+}
+
+pub fn Panel.is_wide(self) -> Bool { @shot is :overview(_, _) | :forecast(_, _, _) }
+
+// The panel in words, for someone who can't see it.
+pub fn Panel.transcript(self) -> Text {
+  var parts: List<Text> = [@caption, describe(@shot)]
+  if @speech is some(speech) { parts.push("{speech.who.title}: {speech.words}") }
+  if @verdict is some(verdict) { parts.push("({verdict.words})") }
+  parts.filter(part => not part.is_empty()).join(" ")
+}
+
+fn describe(shot: Shot) -> Text {
+  match shot {
+    :overview(_, landings) =>
+      landings.map(it => "The {it.flight.thing.noun} lands on the {it.flight.spot.name}.").join(" ")
+    :close_up(_, landing) if landing.scene != :empty => "{landing.scene.title()}."
+    :toss(flight) => "Pip throws the {flight.thing.noun} over the fence."
+    else => ""
+  }
+}

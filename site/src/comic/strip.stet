@@ -1,0 +1,210 @@
+// Writes each day's strip from what has happened in the game.
+import ../rules/family
+import ../rules/garden { Garden }
+import ../rules/landing { Landing }
+import ../rules/month { Choice, Month, last_strip }
+import ../rules/sky { Flight, Sky, days_aloft }
+import ../story/dates { date, last_day, wedding_day, weekday }
+import ../story/needs { Need, needs }
+import ../story/scrape { Scrape, scrapes }
+import ../story/things { Thing }
+import ./panel { Panel, Speech, Talk, Verdict }
+
+// A tier is one row of a strip. An aside is a line of print between two rows.
+pub type Tier = panels(List<Panel>) | aside(Text)
+
+// The strip as far as it has got. It leaves out a scrape that's still open.
+pub fn tiers(month: Month, day: Int) -> List<Tier> {
+  var found = landing_tiers(month.sky, day)
+  if day == last_strip {
+    for later in day + 1..=last_day { found.append(landing_tiers(month.sky, later)) }
+  }
+
+  for need in needs.filter(it => it.day == day) { found.push(need_tier(need, month.sky)) }
+  for turn, choice in month.choices {
+    if scrapes[turn].day == day { found.push(:panels(settled_scrape(month, turn, choice))) }
+  }
+
+  found
+}
+
+fn absent_all_morning(sky: Sky, day: Int) -> List<Thing> {
+  Thing.all.filter(thing => sky.keeping(thing, day) is not none)
+}
+
+fn landing_tiers(sky: Sky, day: Int) -> List<Tier> {
+  landings = landing.landings(sky, day)
+  if landings.is_empty() and day != wedding_day { return [] }
+  garden = Garden(sky, day, day)
+  absent = sky.aloft(day - 1).map(flight => flight.thing)
+  overview = Panel {
+    shot: :overview(garden, landings),
+    day,
+    absent,
+    caption: arrival(day, landings),
+  }
+
+  close_ups = landings.map(it => Panel {
+    shot: :close_up(garden, it),
+    day,
+    absent,
+    speech: Speech { who: it.scene.host() else :pip, words: it.remark() },
+    verdict: verdict_on(it),
+  })
+
+  if day != wedding_day { return [:panels([overview] + close_ups)] }
+  if landings.is_empty() {
+    [:panels([overview])]
+  } else {
+    [:panels([overview]), :panels(close_ups)]
+  }
+}
+
+fn arrival(day: Int, landings: [Landing]) -> Text {
+  if day == 1 {
+    return "Last Tuesday, Pip's ball went over the fence. Today it came down."
+  }
+
+  if landings.is_empty() {
+    return "The wedding. Everyone has come, and there's nothing at all in the sky."
+  }
+
+  if day == wedding_day {
+    return "The wedding. Everyone has come, and so has last Tuesday."
+  }
+
+  flight = landings[0].flight
+  "{date(day)}. Last {weekday(day)}'s {flight.thing.noun} arrives, still {flight.condition.name}."
+}
+
+fn verdict_on(landing: Landing) -> Verdict {
+  words = match landing.luck() {
+    :lucky => landing.stars().with_noun("gold star", "gold stars")
+    :harmless => "No harm done"
+    :disaster => "Grounded {landing.days_grounded()} days"
+  }
+
+  Verdict { luck: landing.luck(), words }
+}
+
+fn need_tier(need: Need, sky: Sky) -> Tier {
+  wish = "{need.who.title} needs the {need.thing.noun} {need.purpose}."
+  match family.reaction(need, needs, sky) {
+    :uses_it => :aside("{wish} It's just where it should be.")
+    :uses_replacement => :aside("{wish} It's gone again, so its replacement has to do.")
+    :searches | :replaces => :panels(fuss(need, sky, wish))
+  }
+}
+
+fn fuss(need: Need, sky: Sky, wish: Str) -> List<Panel> {
+  flight = sky.keeping(need.thing, need.day) else panic("nobody fusses over a thing that's at home")
+  plan = garden.plan_for(need, sky) else panic("a fuss always leads to a plan")
+  talk = Talk { pip_mood: :sly, other: need.who, mood: :worried, gap: need.thing }
+  asking = Panel { shot: :talk(talk), day: need.day, absent: absent_all_morning(sky, need.day) }
+  [
+    Panel { ..asking, caption: wish, speech: Speech { who: :pip, words: evasion(flight) } },
+    Panel {
+      ..asking,
+      shot: :talk(Talk { ..talk, pip_mood: :shocked, mood: :cross }),
+      speech: Speech { who: need.who, words: need.outcry },
+    },
+    Panel {
+      ..asking,
+      shot: :new_plan(Garden(sky, plan.first_day, need.day), plan.spot),
+      caption: "New plan for the {plan.spot.name}: {plan.scene.title()}, {dates.span(plan.first_day, plan.last_day)}.",
+    },
+  ]
+}
+
+fn evasion(flight: Flight) -> Text {
+  due = weekday(flight.lands_on())
+  match flight.thrown_on % 4 {
+    0 => "It's all a bit up in the air."
+    1 => "I expect it'll turn up. On {due}."
+    2 => "Have you tried looking in {due}?"
+    else => "It isn't lost. It's early for {due}."
+  }
+}
+
+// What's in the air as a scrape begins, which includes that day's earlier throws.
+fn absent_at(month: Month, turn: Int) -> List<Thing> {
+  day = scrapes[turn].day
+  var absent = absent_all_morning(month.sky, day)
+  for earlier, choice in month.choices[..turn] {
+    if scrapes[earlier].day == day and choice is :throw(thing, _) { absent.push(thing) }
+  }
+
+  absent
+}
+
+// The first panel of a scrape.
+pub fn predicament(month: Month, turn: Int) -> Panel {
+  scrape = scrapes[turn]
+  absent = absent_at(month, turn)
+  evidence = scrape.ways_out.filter(way => not absent.has(way.thing))
+  Panel {
+    shot: :talk(Talk { pip_mood: :worried, other: scrape.who, mood: :calm, evidence }),
+    day: scrape.day,
+    absent,
+    caption: scrape.trouble,
+    speech: Speech { who: scrape.who, words: scrape.question },
+  }
+}
+
+fn settled_scrape(month: Month, turn: Int, choice: Choice) -> List<Panel> {
+  scrape = scrapes[turn]
+  opening = predicament(month, turn)
+  :throw(thing, spot) = choice else return [opening] + confession(scrape, opening.absent)
+  way = scrape.way_out(thing) else panic("only a way out can be chosen")
+  (day, absent) = (scrape.day, opening.absent + [thing])
+  evidence = scrape.ways_out.filter(it => not absent.has(it.thing))
+  [
+    opening,
+    Panel {
+      shot: :toss(Flight { thing, condition: way.condition, spot, thrown_on: day }),
+      day,
+      absent,
+      speech: Speech { who: :pip, words: way.quip },
+    },
+    Panel {
+      shot: :talk(Talk { pip_mood: :sly, other: scrape.who, mood: :calm, evidence }),
+      day,
+      absent,
+      speech: Speech { who: scrape.who, words: way.punchline },
+    },
+  ]
+}
+
+fn confession(scrape: Scrape, absent: [Thing]) -> List<Panel> {
+  talk = Talk { pip_mood: :worried, other: scrape.who, mood: :shocked }
+  admission = Panel {
+    shot: :talk(talk),
+    day: scrape.day,
+    absent,
+    speech: Speech { who: :pip, words: "I'd better tell you the truth." },
+  }
+
+  [
+    admission,
+    Panel {
+      ..admission,
+      shot: :talk(Talk { ..talk, mood: :cross }),
+      speech: Speech { who: scrape.who, words: scrape.scolding },
+      verdict: Verdict { luck: :disaster, words: "Grounded 1 day" },
+    },
+  ]
+}
+
+// The garden a week from today, as it's planned so far.
+pub fn forecast(month: Month, aim: Flight?) -> Panel {
+  day = month.today + days_aloft
+  due = month.sky.landings(day)
+  var absent = due.map(flight => flight.thing)
+  if aim is some(flight) { absent.push(flight.thing) }
+  Panel {
+    shot: :forecast(Garden(month.sky, day, month.today), due, aim),
+    day,
+    absent,
+    caption: "{date(day)}, as pencilled in. Plans can change.",
+  }
+}

@@ -1,0 +1,55 @@
+import ../rules/month { replay }
+
+fn read(month: Month, day: Int) -> List<Text> {
+  var lines = List<Text>()
+  for tier in tiers(month, day) {
+    match tier {
+      :panels(panels) => lines.append(panels.map(it => it.transcript()))
+      :aside(words) => lines.push(words)
+    }
+  }
+
+  lines
+}
+
+// Plays to `today`, owning up to every scrape but those whose turns are given.
+fn month_with(throws: [(Int, Choice)], today: Int) -> Month {
+  var choices = List.filled(scrapes.count(it => it.day < today), Choice.own_up)
+  for (turn, choice) in throws { choices[turn] = choice }
+  replay(choices, today)
+}
+
+test "Rory's need is an aside if the ball is at home, and a fuss if it isn't" {
+  expect read(month_with([], 5), 5)
+    == ["Rory needs the ball for kicking at the shed. It's just where it should be."]
+  expect read(month_with([(1, :throw(:ball, :pond))], 5), 5) == [
+    "Rory needs the ball for kicking at the shed. Pip: Have you tried looking in Wednesday?",
+    "Rory: Fine. I'll get a trampoline and BE the ball.",
+    "New plan for the lawn: Rory's trampoline, 10 to 12 June.",
+  ]
+}
+
+test "the strip of a week later shows the landing" {
+  month = month_with([(9, :throw(:birthday_cake, :roses))], 17)
+  expect read(month, 17) == [
+    "Thursday 17 June. Last Thursday's birthday cake arrives, still lit. The birthday cake lands on the roses.",
+    "Gran's nap. Gran: A surprise party! And I'm warm at last! (1 gold star)",
+    "Clive needs the rocket to rehearse the fireworks. It's just where it should be.",
+  ]
+}
+
+test "a thing in the air isn't on the table, or on Mr Sneed's head" {
+  panel = predicament(month_with([(14, :throw(:wig, :pond))], 21), 20)
+  expect panel.absent == [:wig]
+  expect panel.shot is :talk(talk) and talk.evidence.map(it => it.thing) == [:report_card, :hat]
+}
+
+test "the last strip has the landings of the whole week after" {
+  month = month_with([(24, :throw(:frog, :pond)), (30, :throw(:bouquet, :patio))], 30)
+  expect read(month, 30) == [
+    "Wednesday 30 June. Last Wednesday's frog arrives, still wriggling. The frog lands on the pond.",
+    "Mr Sneed's inspection. Mr Sneed: A frog! Keep it off! Full marks! Goodbye! (1 gold star)",
+    "Tuesday 6 July. Last Tuesday's bouquet arrives, still fluttering. The bouquet lands on the patio.",
+    "Gran's nap. Gran: Me next? Somebody warn the vicar. (1 gold star)",
+  ]
+}
