@@ -28,6 +28,20 @@ pub fn Pen.at(
   @context.restore()
 }
 
+pub fn Pen.inside(self, path: Str, draw: fn()) {
+  @context.save()
+  @context.clip(Path2D(path))
+  draw()
+  @context.restore()
+}
+
+pub fn Pen.faded(self, opacity: F64, draw: fn()) {
+  @context.save()
+  @context.global_alpha = opacity
+  draw()
+  @context.restore()
+}
+
 // Color with no outline. The pencil leaves the paper bare.
 pub fn Pen.wash(self, path: Str, color: Str) { @fill(Path2D(path), color) }
 

@@ -1,0 +1,89 @@
+// Paints a whole panel: its picture, its words and its frame.
+import ../comic/panel { Panel, Speech }
+import ./balloons
+import ./colors
+import ./pen { Pen, box_path }
+import ./scenery
+import ./scenes { Stage }
+import ./shots
+
+pub const height: F64 = scenery.height
+
+// By this many seconds, everything in any panel has come down.
+pub const settled = 4.2
+
+pub fn width(panel: Panel) -> F64 {
+  if panel.is_wide() { scenery.width } else { 360.0 }
+}
+
+// A wide panel on a phone `is_shrunk`, so its caption is lettered larger.
+pub fn paint(pen: Pen, panel: Panel, time: F64, is_shrunk: Bool = false) {
+  frame = box_path(0, 0, width(panel), height)
+  pen.inside(frame, () => {
+    picture(pen, panel, Stage { day: panel.day, absent: panel.absent, time })
+    if not pen.is_pencil {
+      words(pen, panel, if is_shrunk { 18.0 } else { 10.0 })
+    }
+
+    pen.line(
+      frame,
+      color: if panel.shot is :forecast(_, _, _) | :new_plan(_, _) {
+        colors.pencil
+      } else {
+        colors.ink
+      },
+      width: 6,
+    )
+  })
+}
+
+fn picture(pen: Pen, panel: Panel, stage: Stage) {
+  match panel.shot {
+    :overview(garden, landings) => shots.overview(pen, stage, garden, landings)
+    :close_up(garden, landing) => shots.close_up(pen, stage, garden, landing)
+    :forecast(garden, due, aim) => shots.forecast(pen, stage, garden, due, aim)
+    :new_plan(garden, spot) => shots.new_plan(pen, stage, garden, spot)
+    :talk(talk) => shots.talk(pen, stage, talk)
+    :toss(flight) => shots.toss(pen, stage, flight)
+  }
+}
+
+fn words(pen: Pen, panel: Panel, caption_size: F64) {
+  if not panel.caption.is_empty() {
+    balloons.caption(pen, balloons.caption_block(panel.caption, width(panel), size: caption_size))
+  }
+
+  if panel.speech is some(speech) {
+    balloons.balloon(
+      pen,
+      balloons.balloon_block(speech.words),
+      balloon_top(panel),
+      mouth(panel, speech),
+      width(panel),
+    )
+  }
+
+  if panel.verdict is some(verdict) {
+    pen.at(350, 276, turn: -0.05, () => balloons.verdict(pen, verdict))
+  }
+}
+
+fn balloon_top(panel: Panel) -> F64 {
+  if not panel.caption.is_empty() {
+    return balloons.caption_block(panel.caption, width(panel)).height + 9.0
+  }
+
+  if panel.shot is :talk(_) { 38.0 } else { 14.0 }
+}
+
+// Where a balloon's tail points.
+fn mouth(panel: Panel, speech: Speech) -> (F64, F64) {
+  match panel.shot {
+    :close_up(_, landing) => match landing.flight.spot {
+      :pond => (86.0, 92.0)
+      :roses | :lawn => (116.0, 92.0)
+      :patio => (148.0, 92.0)
+    }
+    else => if speech.who == :pip { (80.0, 156.0) } else { (284.0, 126.0) }
+  }
+}

@@ -1,0 +1,144 @@
+// The garden with people in it, and things coming down on them.
+import ../rules/garden { Garden, Scene }
+import ../rules/landing { Landing }
+import ../story/activities { Activity }
+import ../story/cast { Mood, Person }
+import ../story/dates { wedding_day }
+import ../story/things { Spot, Thing }
+import ./equipment
+import ./guests
+import ./pen { Pen }
+import ./people { Figure }
+import ./props
+import ./scenery
+
+pub const figure_scale = 0.76
+
+// What every drawing in a panel needs to know. `time` is the seconds since the panel was first
+// seen.
+pub data Stage { day: Int, absent: List<Thing>, time: F64 }
+
+pub fn Stage.figure(self, person: Person, mood: Mood) -> Figure {
+  Figure { person, mood, is_dressed_up: @day == wedding_day, has_wig: not @absent.has(:wig) }
+}
+
+// Draws the scenes at `spots`. Their people react to `landed`.
+pub fn draw(pen: Pen, stage: Stage, garden: Garden, spots: [Spot], landed: [Landing]) {
+  scenery.garden(pen, garden.day)
+  if garden.day == wedding_day {
+    scenery.bunting(pen)
+    pen.faded(
+      if pen.is_pencil { 0.35 } else { 1.0 },
+      () => guests.crowd(pen, mood_after(landed) else :calm, stage.time),
+    )
+  }
+
+  for spot in spots {
+    mood = mood_after(landed.filter(it => it.flight.spot == spot))
+    pen.at(scenery.middle_of(spot), scenery.ground, scale: figure_scale, () => {
+      scene(pen, Stage { ..stage, day: garden.day }, garden, garden.at(spot), mood)
+    })
+  }
+}
+
+fn mood_after(landed: [Landing]) -> Mood? {
+  if landed.is_empty() { return none }
+  if landed.any(it => it.luck() == :disaster) { return :shocked }
+  if landed.any(it => it.luck() == :lucky) { :happy } else { :calm }
+}
+
+fn scene(pen: Pen, stage: Stage, garden: Garden, shown: Scene, mood: Mood?) {
+  match shown {
+    // Pip comes to collect whatever lands on nobody.
+    :empty => if mood is not none {
+      pen.at(
+        -55,
+        0,
+        () => people.draw(pen, stage.figure(:pip, if stage.day == 1 { :shocked } else { :sly })),
+      )
+    }
+    :search(who, _) => {
+      equipment.hole(pen)
+      equipment.detector(pen)
+      pen.at(-55, 0, () => people.draw(pen, Figure {
+        ..stage.figure(who, mood else :worried),
+        is_working: true,
+      }))
+    }
+    :busy(activity) => {
+      equipment.draw(pen, activity, stage.time)
+      host(pen, stage, activity, mood else usual_mood(activity))
+      company(pen, stage, garden, activity, mood)
+    }
+  }
+}
+
+table usual_mood(activity: Activity) -> Mood {
+  :nap or :yoga                      => :asleep
+  :barbecue or :inspection or :photo => :cross
+  :marrow or :bonfire or :fishing or :tea or :toast or :buffet or :jelly => :worried
+  :band or :trampoline               => :happy
+  :washing or :cricket or :digging or :statue or :vows or :tent => :calm
+}
+
+fn host(pen: Pen, stage: Stage, activity: Activity, mood: Mood) {
+  figure = Figure {
+    ..stage.figure(activity.host, mood),
+    is_working: activity is :fishing | :cricket | :inspection,
+    is_seated: activity is :nap | :tea | :yoga,
+  }
+
+  lift = if activity == :trampoline { 28.0 + 10.0 * (3.0 * stage.time).sin().abs() } else { 0.0 }
+  pen.at(if activity == :vows { -68.0 } else { -55.0 }, -lift, () => people.draw(pen, figure))
+}
+
+// The others who take part. Clive misses his own wedding if he's searching the pond.
+fn company(pen: Pen, stage: Stage, garden: Garden, activity: Activity, mood: Mood?) {
+  if activity == :vows {
+    if not garden.is_hosting(:clive) {
+      pen.at(4, 0, () => people.draw(pen, stage.figure(:clive, mood else :worried)))
+    }
+
+    if not stage.absent.has(:veil) {
+      pen.at(88, -110, scale: 1.9, turn: -0.2, () => props.draw(pen, :veil))
+    }
+
+    pen.at(74, 0, flip: true, () => people.draw(pen, stage.figure(:bea, mood else :calm)))
+  }
+
+  if activity == :photo {
+    for i in 0..2 {
+      pen.at(
+        62.0 + 36.0 * F64(i),
+        0,
+        scale: 0.85,
+        flip: true,
+        () => guests.guest(pen, 8 + i, mood else :asleep),
+      )
+    }
+  }
+
+  if activity == :tent {
+    pen.at(84, 4, flip: true, () => people.draw(pen, Figure {
+      ..stage.figure(:bea, mood else :calm),
+      is_seated: true,
+    }))
+  }
+}
+
+// Where in the garden a thing comes to rest. Several on one spot pile up, and `place` says which
+// of them this is.
+pub fn target(garden: Garden, spot: Spot, place: Int) -> (F64, F64) {
+  height = if garden.at(spot) is :busy(activity) { target_height(activity) } else { 30.0 }
+  (
+    scenery.middle_of(spot) + 30.0 - 24.0 * F64(place),
+    scenery.ground - figure_scale * height - 26.0 * F64(place),
+  )
+}
+
+table target_height(activity: Activity) -> F64 {
+  :statue or :jelly                                   => 112.0
+  :washing or :barbecue or :band or :tea or :bonfire  => 84.0
+  :yoga or :digging or :inspection or :photo or :vows => 40.0
+  :marrow or :nap or :fishing or :cricket or :trampoline or :toast or :buffet or :tent => 66.0
+}

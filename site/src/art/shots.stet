@@ -1,0 +1,172 @@
+// The picture in each kind of panel, without its words.
+import ../comic/panel { Talk }
+import ../rules/garden { Garden }
+import ../rules/landing { Landing }
+import ../rules/sky { Flight }
+import ../story/dates
+import ../story/outcomes { Luck }
+import ../story/things { Spot }
+import ./colors { brown, grass, purple, red, white, wood, yellow }
+import ./conditions
+import ./guests
+import ./lettering
+import ./pen { Pen, box_path, oval_path, star_path }
+import ./people
+import ./props
+import ./scenery
+import ./scenes { Stage }
+
+// How many seconds a thing takes to fall through the panel.
+pub const fall_time = 0.9
+
+const zoom = 1.62
+
+// Things come down one after another.
+pub fn overview(pen: Pen, stage: Stage, garden: Garden, landings: [Landing]) {
+  landed = (stage.time / fall_time).floor().to_int_clamped(0, landings.size)
+  scenes.draw(pen, stage, garden, Spot.all, landings[..landed])
+  for i, landing in landings {
+    flight = landing.flight
+    (x, y) =
+      scenes.target(garden, flight.spot, landings[..i].count(it => it.flight.spot == flight.spot))
+    progress = min(stage.time / fall_time - F64(i), 1.0)
+    if progress < 0.0 { break }
+    (now_x, now_y) = (x - 110.0 * (1.0 - progress), -40.0 + (y + 40.0) * progress * progress)
+    pen.dotted(
+      "M{x - 110.0} -40 Q{(x - 110.0 + now_x) / 2.0} -40 {now_x} {now_y}",
+      colors.ink,
+      2.6,
+      9,
+    )
+    pen.at(now_x, now_y, scale: 0.72, () => {
+      if i < landed { burst(pen, landing.luck()) }
+      conditions.draw(pen, flight.thing, flight.condition, stage.time)
+    })
+
+    if i < landed {
+      pen.at(
+        x.clamp(90, 640),
+        118.0 - 26.0 * F64(i),
+        turn: -0.12,
+        () => lettering.shout(pen, flight.condition.noise, 24, burst_color(landing.luck())),
+      )
+    }
+  }
+}
+
+table burst_color(luck: Luck) -> Str {
+  :lucky    => yellow
+  :harmless => white
+  :disaster => red
+}
+
+fn burst(pen: Pen, luck: Luck) {
+  pen.shape(star_path(11, 33, 48), burst_color(luck))
+  pen.wash(star_path(11, 26, 36), white)
+}
+
+// Moves in on one spot of the garden.
+fn zoom_to(pen: Pen, spot: Spot, draw: fn()) {
+  left = (scenery.middle_of(spot) - 180.0 / zoom).clamp(0, scenery.width - 360.0 / zoom)
+  pen.at(-left * zoom, 290.0 - scenery.ground * zoom, scale: zoom, draw)
+}
+
+pub fn close_up(pen: Pen, stage: Stage, garden: Garden, landing: Landing) {
+  flight = landing.flight
+  (x, y) = scenes.target(garden, flight.spot, 0)
+  zoom_to(pen, flight.spot, () => {
+    scenes.draw(pen, stage, garden, [flight.spot], [landing])
+    pen.at(x, y, scale: 0.6, () => {
+      burst(pen, landing.luck())
+      conditions.draw(pen, flight.thing, flight.condition, stage.time)
+    })
+  })
+}
+
+pub fn new_plan(pen: Pen, stage: Stage, garden: Garden, spot: Spot) {
+  zoom_to(pen, spot, () => scenes.draw(pen.in_pencil(), stage, garden, [spot], []))
+}
+
+// The garden is in pencil. What's on its way is certain, so that's in ink.
+pub fn forecast(pen: Pen, stage: Stage, garden: Garden, due: [Flight], aim: Flight?) {
+  scenes.draw(pen.in_pencil(), stage, garden, Spot.all, [])
+  for i, flight in due {
+    pen.at(scenery.middle_of(flight.spot) - 60.0 + 44.0 * F64(i), 110, scale: 0.55, () => {
+      conditions.draw(pen, flight.thing, flight.condition, stage.time)
+    })
+  }
+
+  flight = aim else return
+  (x, y) = scenes.target(garden, flight.spot, 0)
+  pen.dotted("M0 170 C{x * 0.3} 10 {x} -10 {x} {y}", red, 4, 11, offset: -30.0 * stage.time)
+  pen.line(
+    "{oval_path(x, y, 31, 31)} M{x - 39.0} {y} h14 m50 0 h14 M{x} {y + 25.0} v14",
+    color: red,
+    width: 3,
+  )
+  pen.at(x, y, scale: 0.7, () => conditions.draw(pen, flight.thing, flight.condition, stage.time))
+}
+
+pub fn talk(pen: Pen, stage: Stage, shown: Talk) {
+  if stage.day == dates.wedding_day { reception(pen, stage) } else { room(pen, stage.day) }
+  pen.tube("M140 256 V300 M220 256 V300", brown, 7)
+  pen.box(120, 246, 120, 11, wood)
+  pen.at(62, 298, scale: 1.2, () => people.draw(pen, stage.figure(:pip, shown.pip_mood)))
+  pen.at(
+    296,
+    322,
+    scale: 1.22,
+    flip: true,
+    () => people.draw(pen, stage.figure(shown.other, shown.mood)),
+  )
+  for i, way in shown.evidence {
+    (x, y) = if shown.evidence.size == 1 {
+      (180.0, 224.0)
+    } else {
+      [(150.0, 224.0), (212.0, 224.0), (181.0, 178.0)][i]
+    }
+
+    pen.at(x, y, scale: 0.9, () => conditions.draw(pen, way.thing, way.condition, stage.time))
+  }
+
+  if shown.gap is some(thing) { pen.at(180, 220, () => props.draw(pen.in_pencil(), thing)) }
+}
+
+// The wallpaper changes from day to day.
+fn room(pen: Pen, day: Int) {
+  (paper, dots) = [
+    ("#fde3c0", "#f8c98e"), ("#d9efd9", "#b3dcb8"), ("#fbdde0", "#f5b9c3"), ("#e4defa", "#c9bff0"),
+  ][day % 4]
+  pen.wash(box_path(0, 0, 360, 300), paper)
+  pen.halftone(368, 26, dots)
+  pen.box(-5, 274, 370, 40, "#d7a877")
+}
+
+fn reception(pen: Pen, stage: Stage) {
+  pen.at(-190, 0, () => {
+    scenery.garden(pen, stage.day)
+    guests.crowd(pen, :calm, stage.time)
+  })
+}
+
+pub fn toss(pen: Pen, stage: Stage, flight: Flight) {
+  scenery.open_sky(pen, 360)
+  pen.at(272, 138, turn: 0.5 * stage.time, () => {
+    pen.shape(star_path(14, 46, 58), purple)
+    pen.wash(star_path(14, 34, 46), "#e4defa")
+  })
+
+  scenery.fence(pen, 140, 360, 206, 280)
+  pen.box(-5, 274, 370, 40, grass)
+  pen.at(
+    250,
+    240,
+    turn: -0.06,
+    () => lettering.shout(pen, "To {dates.weekday(flight.lands_on())}!", 16, yellow),
+  )
+  pen.at(70, 292, scale: 1.2, turn: 0.1, () => people.draw(pen, stage.figure(:pip, :happy)))
+  left = 1.0 - min(stage.time / fall_time, 1.0)
+  (x, y) = (272.0 - 140.0 * left, 140.0 + 58.0 * left * left)
+  pen.dotted("M132 198 Q{(132.0 + x) / 2.0} {140.0 + 58.0 * left} {x} {y}", colors.ink, 2.6, 9)
+  pen.at(x, y, () => conditions.draw(pen, flight.thing, flight.condition, stage.time))
+}

@@ -1,0 +1,81 @@
+// The page's canvases, and when they're painted.
+import browser
+import ../art/colors
+import ../art/lettering
+import ../art/painter
+import ../art/pen
+import ../comic/panel { Panel }
+
+// Once the action is over, flames and drips only need a few frames a second.
+const idle_frame_time = 0.08
+
+// A panel stays in pencil for `delay` seconds, so that a punchline doesn't come before its joke.
+pub view PanelCanvas(panel: Panel, delay: F64 = 0.0, ...canvas) {
+  // A panel's clock only runs while it's on the screen, so nobody misses a landing.
+  fn animate(canvas: HTMLCanvasElement) {
+    var time = 0.0, painted_at = 0.0
+    paint(canvas, panel, delay, time)
+    var last_frame = await Window.next_frame()
+    loop {
+      now = await Window.next_frame()
+      if is_on_screen(canvas) {
+        time += min(now - last_frame, 250.0) / 1000.0
+        if time < painter.settled or time - painted_at >= idle_frame_time {
+          paint(canvas, panel, delay, time)
+          painted_at = time
+        }
+      }
+
+      last_frame = now
+    }
+  }
+
+  <canvas
+    class="panel"
+    class.broad={panel.is_wide()}
+    role="img"
+    aria-label={panel.transcript()}
+    on.mount={await animate(element)}
+    ...
+  ></canvas>
+}
+
+fn is_on_screen(canvas: HTMLCanvasElement) -> Bool {
+  edges = canvas.get_bounding_client_rect()
+  edges.bottom > 0.0 and edges.top < F64(Window.size().1)
+}
+
+fn paint(canvas: HTMLCanvasElement, panel: Panel, delay: F64, elapsed: F64) {
+  time = if Window.matches_media("(prefers-reduced-motion: reduce)") {
+    painter.settled
+  } else {
+    elapsed
+  }
+
+  width = painter.width(panel)
+  pixels = (F64(canvas.client_width) * window.device_pixel_ratio).to_int_clamped(1, 2400)
+  if canvas.width != pixels {
+    canvas.width = pixels
+    canvas.height = (F64(pixels) * painter.height / width).to_int_clamped(1, 2400)
+  }
+
+  nib = pen.for_canvas(canvas, width) else return
+  is_shrunk = panel.is_wide() and canvas.client_width < 480
+  painter.paint(if time < delay { nib.in_pencil() } else { nib }, panel, time, is_shrunk: is_shrunk)
+}
+
+pub view Title() {
+  <canvas
+    width="1200"
+    height="128"
+    role="img"
+    aria-label="Over the Fence to Tuesday"
+    on.mount={letter_title(element)}
+  ></canvas>
+}
+
+fn letter_title(canvas: HTMLCanvasElement) {
+  nib = pen.for_canvas(canvas, 600.0) else return
+  nib.at(180, 34, turn: -0.015, () => lettering.shout(nib, "Over the Fence to", 26, colors.yellow))
+  nib.at(480, 31, turn: -0.05, () => lettering.shout(nib, "Tuesday", 37, colors.red))
+}
