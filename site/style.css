@@ -33,7 +33,62 @@ main { max-width: 1136px; margin: 0 auto; padding: 10px 16px 48px }
 
 .aside { margin: 0 0 var(--gutter); text-align: center; font-style: italic }
 
+.tally { display: flex; gap: 20px; margin: 0 }
+.tally div { display: flex; flex-direction: row-reverse; align-items: center; gap: 8px }
+.tally dt { color: var(--ink); font-weight: bold }
+.tally dd { display: grid; place-items: center; margin: 0; font: bold 19px/1 system-ui, sans-serif }
+.stars dd {
+  width: 54px; height: 52px; padding-top: 4px; background: #ffc928;
+  clip-path: polygon(50% 0, 67% 28%, 100% 37%, 78% 64%, 81% 100%, 50% 85%, 19% 100%, 22% 64%, 0 37%, 33% 28%);
+}
+.grounded dd { width: 38px; height: 38px; background: var(--red); color: white; rotate: -4deg }
+
+.dateline { display: flex; flex-wrap: wrap; align-items: baseline; justify-content: space-between; gap: 0 20px; margin: 8px 0 }
+.dateline h2 { margin: 0; font-size: 22px; font-weight: bold; outline: none }
+.dateline p { margin: 0; font-style: italic }
+
+.chooser {
+  display: grid;
+  grid-template: "scrape sketch sketch" auto "things spots spots" auto "things actions actions" 1fr;
+  grid-template-columns: repeat(3, minmax(0, 1fr));
+  gap: 8px var(--gutter);
+}
+.chooser .panel { grid-area: scrape; width: 100% }
+.chooser .panel.broad { grid-area: sketch; width: 100%; cursor: crosshair }
+.chooser .actions { grid-area: actions }
+.chooser fieldset { display: grid; align-content: start; gap: 6px; min-width: 0; margin: 0; padding: 0; border: 0 }
+.chooser legend { margin: 0 0 4px; padding: 0; font-size: 16px; font-weight: bold }
+.things { grid-area: things }
+.spots { grid-area: spots; grid-template-columns: repeat(4, minmax(0, 1fr)) }
+
+/* An option's radio button is invisible, and covers its whole card. */
+.option { position: relative; display: flex; align-items: center; gap: 8px; padding: 3px 8px; border: 2px solid #cfc3a8; background: var(--white); line-height: 1.25 }
+.option input { position: absolute; inset: 0; width: 100%; height: 100%; margin: 0; opacity: 0; cursor: pointer }
+.option b, .option small, .kicker { display: block }
+.option i { color: var(--red) }
+.option small { color: var(--faint); font-size: 14px; font-weight: normal }
+.option:hover { border-color: var(--ink) }
+.option:has(:checked) { border-color: var(--ink); background: var(--yellow); box-shadow: 3px 3px 0 var(--ink) }
+.option:has(:focus-visible) { outline: 3px solid var(--pencil); outline-offset: 2px }
+.option:has(:disabled) { border: 2px dashed #cfc3a8; background: none; opacity: 1 }
+.option:has(:disabled) :is(canvas, b) { opacity: 0.45; filter: grayscale(1) }
+.option input:disabled { cursor: not-allowed }
+.spots .option { align-items: start; padding: 6px 9px }
+.kicker { color: var(--pencil); font: bold 11px/1.4 system-ui, sans-serif; letter-spacing: 0.08em; text-transform: uppercase }
+.thing-icon { flex: none; width: 62px; height: 62px }
+
+.actions { display: flex; flex-wrap: wrap; align-items: start; justify-content: end; gap: var(--gutter); padding-top: 4px }
+.actions button { min-height: 44px; padding: 0 16px; border: 2px solid var(--ink); background: var(--white); color: var(--ink); font-size: 16px }
+.actions .primary { min-width: 176px; background: var(--red); color: white; box-shadow: 3px 3px 0 var(--ink); font-size: 19px; font-weight: bold }
+.actions .primary:disabled { border-style: dashed; background: none; color: var(--faint); box-shadow: none; opacity: 1 }
+.actions button:enabled:hover { filter: brightness(0.95) }
+
 @media (max-width: 720px) {
+  .masthead { justify-content: center }
+  .chooser { grid-template: "scrape" "things" "sketch" "spots" "actions" / minmax(0, 1fr) }
+  .chooser .panel:not(.broad) { max-width: 420px; justify-self: center }
+  .spots { grid-template-columns: repeat(2, minmax(0, 1fr)) }
+  .actions button { flex-grow: 1 }
   .tier { flex-direction: column; align-items: center }
   .panel { width: min(100%, 420px) }
   .panel.broad { width: 100% }

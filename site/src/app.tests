@@ -1,4 +1,5 @@
-import test_tabs { open_tab, role }
+import test_tabs { css, open_tab, role }
+import ./player { has_panel, open_on, tally, throw }
 
 with test_tabs
 
@@ -13,4 +14,66 @@ test "the comic opens with last Tuesday's ball coming down" {
   expect tab.is_visible(
     role(:img, "Pip: I threw that a WEEK ago. It's still spinning! (No harm done)")
   )
+}
+
+test "the report card goes up on Tuesday, and the dog eats it a week later" {
+  set_time_limit(120s)
+  tab = open_tab("/")
+  expect tab.is_disabled("Pick a spot")
+  expect tab.texts(css(".spots b")) == ["Nobody", "Biscuit's hole", "Mum's yoga", "Rory's band"]
+  throw(tab, :report_card, :roses)
+  expect has_panel(tab, "Mum: Nothing at all? How restful.")
+  for _ in 2..=7 {
+    tab.click("Next strip")
+    tab.click("Own up (grounded 1 day)")
+  }
+
+  expect tally(tab) == ["0", "6"]
+  tab.click("Next strip")
+  expect tab.texts(css("#date")) == ["Tuesday 8 June"] and tab.is_focused(css("#date"))
+  expect has_panel(tab, "Biscuit's hole. Biscuit: Burp. (What report card?) (1 gold star)")
+  expect tally(tab) == ["1", "6"]
+}
+
+test "a thing in the air can't be picked, and each card says who'd miss it" {
+  tab = open_on(5, [(0, :phone, :pond)])
+  expect tab.is_disabled(css("input[value=phone]"))
+  expect tab.texts(css(".things small"))
+    == ["Rory needs it on Wednesday, and will search the pond.", "In the air until Tuesday."]
+}
+
+test "with everything in the air, Pip can still own up" {
+  tab = open_on(26, [(20, :hat, :pond), (22, :accordion, :pond)])
+  tab.click(css("input[value=lawn]"))
+  expect tab.is_disabled("Nothing left to throw")
+  tab.click("Own up (grounded 1 day)")
+  expect tally(tab) == ["0", "26"]
+}
+
+test "a click on the sketch aims at the spot that's under it" {
+  tab = open_tab("/")
+  sketch = css(".chooser .broad")
+  tab.point_at(sketch, tab.bounding_box(sketch).width * 0.72, 150.0)
+  tab.pointer_down()
+  tab.pointer_up()
+  expect tab.is_checked(css("input[value=lawn]"))
+}
+
+test "a throw can be taken back on its own day, and outlasts a reload" {
+  tab = open_tab("/")
+  throw(tab, :report_card, :roses)
+  tab.click("Take it back")
+  throw(tab, :phone, :patio)
+  tab.reload()
+  expect has_panel(tab, "Mum: I could have sworn that it rang.")
+  tab.click("Next strip")
+  expect not tab.is_visible("Take it back") and tab.is_disabled("Pick a spot")
+}
+
+test "two tabs share one game, and a half-made choice doesn't carry into another scrape" {
+  (first, second) = (open_tab("/"), open_tab("/"))
+  second.click(css("input[value=lawn]"))
+  throw(first, :phone, :patio)
+  first.click("Next strip")
+  expect second.texts(css("#date")) == ["Wednesday 2 June"] and second.is_disabled("Pick a spot")
 }

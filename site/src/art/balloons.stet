@@ -39,7 +39,7 @@ pub fn balloon(pen: Pen, block: Block, top: F64, mouth: (F64, F64), panel_width:
   (right, bottom) = (left + block.width, top + block.height)
   round = min(block.height / 2.0, 26.0)
   root = mouth.0.clamp(left + round + 10.0, right - round - 10.0)
-  tip = min(max(mouth.1, bottom + 12.0), bottom + 44.0)
+  tip = min(max(mouth.1, bottom + 12.0), bottom + 62.0)
   pen.shape(
     "M{left + round} {top} H{right - round} q{round} 0 {round} {round} V{bottom - round}"
       + " q0 {round} {-round} {round} H{root + 8.0} L{mouth.0} {tip} L{root - 8.0} {bottom}"

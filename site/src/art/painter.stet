@@ -73,7 +73,11 @@ fn balloon_top(panel: Panel) -> F64 {
     return balloons.caption_block(panel.caption, width(panel)).height + 9.0
   }
 
-  if panel.shot is :talk(_) { 38.0 } else { 14.0 }
+  match panel.shot {
+    :talk(_) => 44.0
+    :toss(_) => 30.0
+    else => 14.0
+  }
 }
 
 // Where a balloon's tail points.

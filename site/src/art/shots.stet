@@ -111,7 +111,7 @@ pub fn talk(pen: Pen, stage: Stage, shown: Talk) {
   if stage.day == dates.wedding_day { reception(pen, stage) } else { room(pen, stage.day) }
   pen.tube("M140 256 V300 M220 256 V300", brown, 7)
   pen.box(120, 246, 120, 11, wood)
-  pen.at(62, 298, scale: 1.2, () => people.draw(pen, stage.figure(:pip, shown.pip_mood)))
+  pen.at(67, 295, scale: 1.2, () => people.draw(pen, stage.figure(:pip, shown.pip_mood)))
   pen.at(
     296,
     322,
@@ -129,7 +129,10 @@ pub fn talk(pen: Pen, stage: Stage, shown: Talk) {
     pen.at(x, y, scale: 0.9, () => conditions.draw(pen, way.thing, way.condition, stage.time))
   }
 
-  if shown.gap is some(thing) { pen.at(180, 220, () => props.draw(pen.in_pencil(), thing)) }
+  if shown.gap is some(thing) {
+    pen.faded(0.55, () => pen.at(180, 220, () => props.draw(pen.in_pencil(), thing)))
+    pen.at(180, 172, turn: 0.15, () => lettering.shout(pen, "?", 26, white))
+  }
 }
 
 // The wallpaper changes from day to day.
@@ -151,7 +154,7 @@ fn reception(pen: Pen, stage: Stage) {
 
 pub fn toss(pen: Pen, stage: Stage, flight: Flight) {
   scenery.open_sky(pen, 360)
-  pen.at(272, 138, turn: 0.5 * stage.time, () => {
+  pen.at(272, 142, turn: 0.5 * stage.time, () => {
     pen.shape(star_path(14, 46, 58), purple)
     pen.wash(star_path(14, 34, 46), "#e4defa")
   })

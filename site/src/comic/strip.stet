@@ -4,6 +4,7 @@ import ../rules/garden { Garden }
 import ../rules/landing { Landing }
 import ../rules/month { Choice, Month, last_strip }
 import ../rules/sky { Flight, Sky, days_aloft }
+import ../story/cast { Mood }
 import ../story/dates { date, last_day, wedding_day, weekday }
 import ../story/needs { Need, needs }
 import ../story/scrape { Scrape, scrapes }
@@ -158,6 +159,7 @@ fn settled_scrape(month: Month, turn: Int, choice: Choice) -> List<Panel> {
   way = scrape.way_out(thing) else panic("only a way out can be chosen")
   (day, absent) = (scrape.day, opening.absent + [thing])
   evidence = scrape.ways_out.filter(it => not absent.has(it.thing))
+  mood = if way.punchline.ends_with("!") { Mood.happy } else { Mood.calm }
   [
     opening,
     Panel {
@@ -167,7 +169,7 @@ fn settled_scrape(month: Month, turn: Int, choice: Choice) -> List<Panel> {
       speech: Speech { who: :pip, words: way.quip },
     },
     Panel {
-      shot: :talk(Talk { pip_mood: :sly, other: scrape.who, mood: :calm, evidence }),
+      shot: :talk(Talk { pip_mood: :sly, other: scrape.who, mood, evidence }),
       day,
       absent,
       speech: Speech { who: scrape.who, words: way.punchline },
@@ -206,5 +208,27 @@ pub fn forecast(month: Month, aim: Flight?) -> Panel {
     day,
     absent,
     caption: "{date(day)}, as pencilled in. Plans can change.",
+  }
+}
+
+pub fn heading(day: Int) -> Text {
+  if day == last_strip { "The week after" } else { date(day) }
+}
+
+// The line beside the heading. The first few teach the game.
+pub fn standfirst(day: Int) -> Text {
+  match day {
+    1 =>
+      "Whatever Pip throws over the fence comes down in the garden a week later, just as it left."
+    2 => "Land it where it helps for a gold star. Land it where it hurts, and she's grounded for two days."
+    3 =>
+      "The family only misses a thing when they need it. Then they make new plans for the garden."
+    4 => "A search goes on until the thing comes down. It's lucky to land on your own search party."
+    22 =>
+      "Three scrapes today. They all land on the wedding, where everything counts three times over."
+    28 => "The wedding is tomorrow."
+    29 => "Aunt Bea marries Clive."
+    30 => "What went up must come down."
+    else => "{wedding_day - day} days until Aunt Bea's garden wedding."
   }
 }

@@ -23,7 +23,7 @@ fn mentions(line: Str, thing: Thing) -> Bool {
     else => thing.noun
   }
 
-  line.lower_ascii().contains(name) or line.lower_ascii().contains(thing.noun)
+  line.lower_ascii().contains(name) or line.lower_ascii().contains(" {thing.noun}")
 }
 
 // The picture leaves out whatever is in the air, but the words are fixed.

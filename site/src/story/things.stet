@@ -13,7 +13,7 @@ pub table Thing | noun: Str {
   diary         | "diary"
   clock         | "alarm clock"
   paint         | "paint tin"
-  hat           | "best hat"
+  hat           | "hat"
   wig           | "wig"
   sausage       | "sausage"
   birthday_cake | "birthday cake"

@@ -1,10 +1,12 @@
 // The page's canvases, and when they're painted.
 import browser
 import ../art/colors
+import ../art/conditions
 import ../art/lettering
 import ../art/painter
 import ../art/pen
 import ../comic/panel { Panel }
+import ../story/things { Condition, Thing }
 
 // Once the action is over, flames and drips only need a few frames a second.
 const idle_frame_time = 0.08
@@ -78,4 +80,20 @@ fn letter_title(canvas: HTMLCanvasElement) {
   nib = pen.for_canvas(canvas, 600.0) else return
   nib.at(180, 34, turn: -0.015, () => lettering.shout(nib, "Over the Fence to", 26, colors.yellow))
   nib.at(480, 31, turn: -0.05, () => lettering.shout(nib, "Tuesday", 37, colors.red))
+}
+
+pub view ThingIcon(thing: Thing, condition: Condition) {
+  <canvas
+    class="thing-icon"
+    width="180"
+    height="180"
+    aria-hidden="true"
+    key={(thing, condition)}
+    on.mount={draw_icon(element, thing, condition)}
+  ></canvas>
+}
+
+fn draw_icon(canvas: HTMLCanvasElement, thing: Thing, condition: Condition) {
+  nib = pen.for_canvas(canvas, 94.0) else return
+  nib.at(47, 52, () => conditions.draw(nib, thing, condition, 0))
 }

@@ -1,0 +1,28 @@
+// What page tests do as a player.
+import json
+import test_tabs { BrowserTab, css, open_tab }
+import ./rules/month { Choice }
+import ./story/scrape { scrapes }
+import ./story/things { Spot, Thing }
+
+pub fn throw(tab: BrowserTab, thing: Thing, spot: Spot) {
+  tab.click(css("input[value={thing.name}]"))
+  tab.click(css("input[value={spot.name}]"))
+  tab.click("Throw it!")
+}
+
+// Opens a game on the morning of `today`. Pip has owned up on every turn but the given ones.
+pub fn open_on(today: Int, throws: [(Int, Thing, Spot)]) -> BrowserTab {
+  var choices = List.filled(scrapes.count(it => it.day < today), Choice.own_up)
+  for (turn, thing, spot) in throws { choices[turn] = :throw(thing, spot) }
+  tab = open_tab("/")
+  tab.store(:local, "month", "\{\"choices\":{json.encode(choices)},\"today\":{today}}")
+  tab
+}
+
+pub fn has_panel(tab: BrowserTab, transcript: Str) -> Bool {
+  tab.screen().contains("({transcript})")
+}
+
+// Gold stars, and then days grounded.
+pub fn tally(tab: BrowserTab) -> List<Text> { tab.texts(css(".tally dd")) }

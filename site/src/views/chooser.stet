@@ -1,0 +1,94 @@
+// Today's scrape, while Pip decides what to throw and where.
+import ../comic/advice
+import ../comic/strip
+import ../rules/garden { Garden }
+import ../rules/month { Choice, Month }
+import ../rules/sky { Flight, days_aloft }
+import ../story/dates { weekday }
+import ../story/scrape { Scrape, WayOut }
+import ../story/things { Spot }
+import ./canvases { PanelCanvas, ThingIcon }
+
+pub view Chooser(month: Month, scrape: Scrape, on.choose: Choice) {
+  var held = scrape.ways_out.first_where(way => month.sky.can_throw(way.thing, month.today))
+  var target: Spot? = none
+
+  live aim = flight_for(@held, @target, month.today)
+  live garden = Garden(month.sky, month.today + days_aloft, month.today)
+
+  <section class="chooser" aria-label="Today's scrape">
+    <PanelCanvas panel={strip.predicament(month, month.choices.size)}/>
+    <fieldset class="things">
+      <legend>"1. What goes over the fence?"</legend>
+      for way in scrape.ways_out {
+        <ThingCard month={month} way={way} is_held={@held == way} on.pick={@held = way}/>
+      }
+    </fieldset>
+    <PanelCanvas panel={strip.forecast(month, @aim)} on.click={@target = spot_under(event)}/>
+    <fieldset class="spots">
+      <legend>"2. Where does it land next {weekday(month.today)}?"</legend>
+      for spot in Spot.all {
+        <SpotCard
+          garden={@garden}
+          spot={spot}
+          is_target={@target == spot}
+          on.pick={@target = spot}
+        />
+      }
+    </fieldset>
+    <div class="actions">
+      <button on.click={on.choose(:own_up)}>"Own up (grounded 1 day)"</button>
+      <button
+        class="primary"
+        disabled={@aim is none}
+        on.click={if @aim is some(flight) { on.choose(:throw(flight.thing, flight.spot)) }}
+      >
+        if @held is none {
+          "Nothing left to throw"
+        } else if @target is none {
+          "Pick a spot"
+        } else {
+          "Throw it!"
+        }
+      </button>
+    </div>
+  </section>
+}
+
+fn flight_for(held: WayOut?, target: Spot?, today: Int) -> Flight? {
+  way = try held
+  Flight { thing: way.thing, condition: way.condition, spot: try target, thrown_on: today }
+}
+
+fn spot_under(event: PointerEvent) -> Spot {
+  Spot.all[(4.0 * event.x / event.width).floor().to_int_clamped(0, 3)]
+}
+
+view ThingCard(month: Month, way: WayOut, is_held: Bool, on.pick) {
+  <label class="option">
+    <input
+      type="radio"
+      name="thing"
+      value={way.thing.name}
+      checked={is_held}
+      disabled={not month.sky.can_throw(way.thing, month.today)}
+      on.change={on.pick()}
+    />
+    <ThingIcon thing={way.thing} condition={way.condition}/>
+    <span>
+      <b>"The {way.thing.noun}, " <i>{way.condition.name}</i></b>
+      <small>{advice.on_throwing(month, way)}</small>
+    </span>
+  </label>
+}
+
+view SpotCard(garden: Garden, spot: Spot, is_target: Bool, on.pick) {
+  <label class="option">
+    <input type="radio" name="spot" value={spot.name} checked={is_target} on.change={on.pick()}/>
+    <span>
+      <span class="kicker">{spot.name}</span>
+      <b>{garden.at(spot).title()}</b>
+      <small>{advice.on_aiming(garden.at(spot))}</small>
+    </span>
+  </label>
+}
