@@ -83,6 +83,15 @@ main { max-width: 1136px; margin: 0 auto; padding: 10px 16px 48px }
 .actions .primary:disabled { border-style: dashed; background: none; color: var(--faint); box-shadow: none; opacity: 1 }
 .actions button:enabled:hover { filter: brightness(0.95) }
 
+.arrivals { margin-top: 22px; padding: 10px 14px 14px; border: 3px solid var(--ink); background: #d5edf4 }
+.arrivals h2 { margin: 0; font-size: 18px; font-weight: bold }
+.arrivals p { margin: 0; font-style: italic }
+.arrivals ul { display: grid; grid-template-columns: repeat(auto-fill, minmax(140px, 1fr)); gap: 8px; margin: 0; padding: 0 }
+.arrivals li { display: flex; flex-direction: column; align-items: center; margin: 0; text-align: center; line-height: 1.25 }
+.arrivals small { color: var(--ink); font-size: 14px }
+.arrivals .kicker { letter-spacing: 0 }
+.arrivals mark { margin-top: 4px; padding: 1px 7px; background: var(--red); color: white; font-size: 13px; font-weight: bold; rotate: -3deg }
+
 @media (max-width: 720px) {
   .masthead { justify-content: center }
   .chooser { grid-template: "scrape" "things" "sketch" "spots" "actions" / minmax(0, 1fr) }

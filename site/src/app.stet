@@ -1,7 +1,9 @@
 // The page: a masthead, the day's strip, and whatever Pip can do next.
+import ./comic/outlook
 import ./comic/strip
 import ./game
 import ./rules/month { last_strip }
+import ./views/arrivals { Arrivals }
 import ./views/canvases { Title }
 import ./views/chooser { Chooser }
 import ./views/tiers { Tiers }
@@ -44,6 +46,7 @@ view Strip(day: Int) {
   } else {
     <Onward day={day}/>
   }
+  if day < last_strip { <Arrivals arrivals={outlook.arrivals(game.current)}/> }
 }
 
 view Onward(day: Int) {

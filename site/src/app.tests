@@ -77,3 +77,16 @@ test "two tabs share one game, and a half-made choice doesn't carry into another
   first.click("Next strip")
   expect second.texts(css("#date")) == ["Wednesday 2 June"] and second.is_disabled("Pick a spot")
 }
+
+test "the board shows what's in the air, and flags a plan once it has changed" {
+  tab = open_on(4, [(1, :ball, :patio), (2, :frog, :lawn)])
+  expect tab.texts(css(".arrivals b")) == ["The ball", "The frog"]
+  expect tab.texts(css(".arrivals .kicker")) == ["Wednesday 9 June", "Thursday 10 June"]
+  expect tab.texts(css(".arrivals small")) == ["Nobody, at the patio", "Mum's washing, at the lawn"]
+  expect not tab.is_visible("Change of plan!")
+  tab.click("Own up (grounded 1 day)")
+  tab.click("Next strip")
+  expect tab.texts(css(".arrivals small"))
+    == ["Nobody, at the patio", "Rory's trampoline, at the lawn"]
+  expect tab.texts(css(".arrivals mark")) == ["Change of plan!"]
+}
