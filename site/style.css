@@ -43,6 +43,13 @@ main { max-width: 1136px; margin: 0 auto; padding: 10px 16px 48px }
 }
 .grounded dd { width: 38px; height: 38px; background: var(--red); color: white; rotate: -4deg }
 
+.archive { display: grid; grid-template-columns: repeat(30, 1fr); gap: 2px; margin-top: 4px; padding: 3px 0; border-block: 2px solid var(--ink) }
+.archive button { min-width: 0; min-height: 26px; padding: 0; border: 2px solid transparent; background: var(--white); color: var(--ink); box-shadow: none; font: bold 13px/1 system-ui, sans-serif }
+.archive .lucky { background: #ffd449 }
+.archive .disaster { background: var(--red); color: white }
+.archive button:disabled { background: none; font-weight: normal }
+.archive [aria-current="page"] { border-color: var(--ink) }
+
 .dateline { display: flex; flex-wrap: wrap; align-items: baseline; justify-content: space-between; gap: 0 20px; margin: 8px 0 }
 .dateline h2 { margin: 0; font-size: 22px; font-weight: bold; outline: none }
 .dateline p { margin: 0; font-style: italic }
@@ -78,6 +85,7 @@ main { max-width: 1136px; margin: 0 auto; padding: 10px 16px 48px }
 .thing-icon { flex: none; width: 62px; height: 62px }
 
 .actions { display: flex; flex-wrap: wrap; align-items: start; justify-content: end; gap: var(--gutter); padding-top: 4px }
+.actions + .chooser { margin-top: var(--gutter) }
 .actions button { min-height: 44px; padding: 0 16px; border: 2px solid var(--ink); background: var(--white); color: var(--ink); font-size: 16px }
 .actions .primary { min-width: 176px; background: var(--red); color: white; box-shadow: 3px 3px 0 var(--ink); font-size: 19px; font-weight: bold }
 .actions .primary:disabled { border-style: dashed; background: none; color: var(--faint); box-shadow: none; opacity: 1 }
@@ -93,6 +101,7 @@ main { max-width: 1136px; margin: 0 auto; padding: 10px 16px 48px }
 .arrivals mark { margin-top: 4px; padding: 1px 7px; background: var(--red); color: white; font-size: 13px; font-weight: bold; rotate: -3deg }
 
 @media (max-width: 720px) {
+  .archive { grid-template-columns: repeat(10, 1fr) }
   .masthead { justify-content: center }
   .chooser { grid-template: "scrape" "things" "sketch" "spots" "actions" / minmax(0, 1fr) }
   .chooser .panel:not(.broad) { max-width: 420px; justify-self: center }

@@ -1,20 +1,60 @@
-// The page: a masthead, the day's strip, and whatever Pip can do next.
+// The page: a masthead, a day's strip, and whatever Pip can do next.
+import widgets/dialog
 import ./comic/outlook
 import ./comic/strip
 import ./game
-import ./rules/month { last_strip }
+import ./rules/month { Choice, last_strip }
+import ./views/archive { Archive }
 import ./views/arrivals { Arrivals }
 import ./views/canvases { Title }
 import ./views/chooser { Chooser }
 import ./views/tiers { Tiers }
 
+// The earlier strip that's being read again, if any.
+var rereading: Int? = none
+
+live shown = min(@rereading else game.current.today, game.current.today)
+
+fn show(day: Int) {
+  @rereading = if day < game.current.today { day } else { none }
+  Window.focus("date")
+  Window.scroll_to("top")
+}
+
+fn choose(choice: Choice) {
+  game.choose(choice)
+  Window.focus(if game.current.open_scrape() is none { "onward" } else { "take-back" })
+}
+
+action play_again_from(day: Int) {
+  skip if running
+
+  question = "Play again from {strip.heading(day)}?"
+  if await dialog.confirm(
+    question,
+    detail: "Pip's choices from that morning on will be rubbed out.",
+    accept: "Rub them out",
+    is_destructive: true,
+  ) {
+    game.rewind(day)
+    show(day)
+  }
+}
+
 view Page() {
-  <main class="light">
-    <header class="masthead" id="top">
+  <main class="light" id="top">
+    <header class="masthead">
       <h1><Title/></h1>
       <Tally/>
     </header>
-    <Strip key={game.current.today} day={game.current.today}/>
+    <Archive month={game.current} shown={@shown} on.pick={show(value)}/>
+    <div class="dateline">
+      <h2 id="date" tabindex="-1">{strip.heading(@shown)}</h2>
+      <p>{strip.standfirst(@shown)}</p>
+    </div>
+    <Tiers key={@shown} tiers={strip.tiers(game.current, @shown)}/>
+    if @shown < game.current.today { <BackNumber/> } else if @shown < last_strip { <Today/> }
+    <dialog.ConfirmDialog/>
   </main>
 }
 
@@ -27,49 +67,46 @@ view Tally() {
   </dl>
 }
 
-view Strip(day: Int) {
-  <div class="dateline">
-    <h2 id="date" tabindex="-1">{strip.heading(day)}</h2>
-    <p>{strip.standfirst(day)}</p>
-  </div>
-  <Tiers tiers={strip.tiers(game.current, day)}/>
-  if game.current.open_scrape() is some(scrape) {
+// These buttons appear about where Throw and Own up were, so they ignore the second half of a
+// double click.
+view Today() {
+  live open = game.current.open_scrape()
+
+  if game.can_take_back {
+    <div class="actions">
+      <button id="take-back" on.click={if event.click_count < 2 { game.take_back() }}>
+        "Take it back"
+      </button>
+      if @open is none {
+        <button
+          id="onward"
+          class="primary"
+          on.click={
+            if event.click_count >= 2 { return }
+            game.turn_page()
+            show(game.current.today)
+          }
+        >
+          "Next strip"
+        </button>
+      }
+    </div>
+  }
+  if @open is some(scrape) {
     <Chooser
       key={game.current.choices}
       month={game.current}
       scrape={scrape}
-      on.choose={
-        game.choose(value)
-        Window.focus("onward")
-      }
+      on.choose={choose(value)}
     />
-  } else {
-    <Onward day={day}/>
   }
-  if day < last_strip { <Arrivals arrivals={outlook.arrivals(game.current)}/> }
+  <Arrivals arrivals={outlook.arrivals(game.current)}/>
 }
 
-view Onward(day: Int) {
+view BackNumber() {
   <div class="actions">
-    if game.can_take_back {
-      <button on.click={game.take_back()}>"Take it back"</button>
-    }
-    if day < last_strip {
-      <button
-        id="onward"
-        class="primary"
-        on.click={
-          game.turn_page()
-          show_top()
-        }
-      >
-        "Next strip"
-      </button>
-    }
+    <button on.click={play_again_from(@shown)}>"Play again from here"</button>
+    <button on.click={show(game.current.today)}>"Back to today"</button>
+    <button class="primary" on.click={show(@shown + 1)}>"Next strip"</button>
   </div>
-}
-
-fn show_top() {
-  Window.focus("date")
-  Window.scroll_to("top")
 }

@@ -90,3 +90,43 @@ test "the board shows what's in the air, and flags a plan once it has changed" {
     == ["Nobody, at the patio", "Rory's trampoline, at the lawn"]
   expect tab.texts(css(".arrivals mark")) == ["Change of plan!"]
 }
+
+test "reading an old strip changes nothing, and later ones stay shut" {
+  tab = open_on(9, [(0, :report_card, :roses), (1, :ball, :pond)])
+  expect tab.texts(css(".archive .lucky")) == ["8"]
+    and tab.texts(css(".archive .disaster")) == ["9"]
+  expect tab.is_disabled("Thursday 10 June")
+  tab.click("Tuesday 1 June")
+  expect has_panel(tab, "Mum: Nothing at all? How restful.") and not tab.is_visible("Pick a spot")
+  tab.click("Next strip")
+  expect tab.texts(css("#date")) == ["Wednesday 2 June"]
+  tab.click("Back to today")
+  expect tab.texts(css("#date")) == ["Wednesday 9 June"] and tally(tab) == ["1", "8"]
+}
+
+test "playing again from a day asks first, and keeps what came before it" {
+  tab = open_on(9, [(0, :report_card, :roses), (1, :ball, :pond)])
+  tab.click("Wednesday 2 June")
+  tab.click("Play again from here")
+  tab.press("escape")
+  expect tally(tab) == ["1", "8"]
+  tab.click("Play again from here")
+  tab.click("Rub them out")
+  expect tally(tab) == ["0", "0"] and tab.is_visible("Pick a spot")
+  expect tab.texts(css(".arrivals b")) == ["The report card"]
+}
+
+test "a double click throws once, and doesn't skip the punchline" {
+  tab = open_on(3, [(0, :report_card, :roses)])
+  tab.click(css("input[value=pond]"))
+  tab.double_click("Throw it!")
+  expect tab.texts(css("#date")) == ["Thursday 3 June"]
+  expect tab.texts(css(".arrivals b")) == ["The report card", "The frog"]
+}
+
+test "a damaged save starts a new game" {
+  tab = open_on(9, [])
+  tab.store(:local, "month", "\{\"choices\":[\"fly\"]}")
+  tab.reload()
+  expect tab.texts(css("#date")) == ["Tuesday 1 June"]
+}

@@ -34,3 +34,9 @@ pub fn turn_page() {
   played.next_day()
   keep(played)
 }
+
+// Forgets every choice from the morning of `day` on.
+pub fn rewind(day: Int) {
+  kept = min(scrapes.count(it => it.day < day), @current.choices.size)
+  keep(replay(@current.choices[..kept], day))
+}
