@@ -100,6 +100,12 @@ main { max-width: 1136px; margin: 0 auto; padding: 10px 16px 48px }
 .arrivals .kicker { letter-spacing: 0 }
 .arrivals mark { margin-top: 4px; padding: 1px 7px; background: var(--red); color: white; font-size: 13px; font-weight: bold; rotate: -3deg }
 
+.gazette { max-width: 620px; margin: 32px auto 0; padding: 22px 28px; background: var(--white); box-shadow: 0 2px 12px #0003; rotate: -0.7deg }
+.gazette .kicker { padding-bottom: 6px; border-bottom: 4px double var(--ink); color: var(--ink); font-size: 14px; text-align: center }
+.gazette h2 { margin: 14px 0; font-size: 34px; font-weight: bold; line-height: 1.1; text-align: center }
+.gazette .story { margin: 0 0 10px; font-size: 17px }
+.gazette .actions { justify-content: center }
+
 @media (max-width: 720px) {
   .archive { grid-template-columns: repeat(10, 1fr) }
   .masthead { justify-content: center }

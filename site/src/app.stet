@@ -1,5 +1,6 @@
 // The page: a masthead, a day's strip, and whatever Pip can do next.
 import widgets/dialog
+import ./comic/gazette
 import ./comic/outlook
 import ./comic/strip
 import ./game
@@ -53,7 +54,13 @@ view Page() {
       <p>{strip.standfirst(@shown)}</p>
     </div>
     <Tiers key={@shown} tiers={strip.tiers(game.current, @shown)}/>
-    if @shown < game.current.today { <BackNumber/> } else if @shown < last_strip { <Today/> }
+    if @shown < game.current.today {
+      <BackNumber/>
+    } else if @shown < last_strip {
+      <Today/>
+    } else {
+      <Ending/>
+    }
     <dialog.ConfirmDialog/>
   </main>
 }
@@ -109,4 +116,15 @@ view BackNumber() {
     <button on.click={show(game.current.today)}>"Back to today"</button>
     <button class="primary" on.click={show(@shown + 1)}>"Next strip"</button>
   </div>
+}
+
+view Ending() {
+  <article class="gazette">
+    <p class="kicker">"The Parish Gazette"</p>
+    <h2>{gazette.headline(game.current.tally())}</h2>
+    for paragraph in gazette.report(game.current) { <p class="story">{paragraph}</p> }
+    <div class="actions">
+      <button class="primary" on.click={play_again_from(1)}>"Play June again"</button>
+    </div>
+  </article>
 }

@@ -17,7 +17,7 @@ table bookings(day: Int) -> List<Activity?> {
   16    => [none, :bonfire, :yoga, :tea]
   17    => [:fishing, :nap, :washing, :barbecue]
   18    => [:digging, :inspection, :cricket, :band]
-  19    => [:nap, :marrow, :yoga, :tea]
+  19    => [:nap, :marrow, :cricket, :tea]
   20    => [:fishing, :bonfire, :band, :washing]
   21    => [:yoga, :marrow, :inspection, :nap]
   22    => [:bonfire, :inspection, :cricket, :barbecue]
@@ -30,7 +30,7 @@ table bookings(day: Int) -> List<Activity?> {
   29    => [:photo, :toast, :vows, :buffet]
   30    => [:inspection, :bonfire, :tent, :washing]
   31    => [:nap, :marrow, :tent, :yoga]
-  32    => [:digging, :inspection, :tent, :barbecue]
+  32    => [:digging, :inspection, :tent, :bonfire]
   33    => [:yoga, :marrow, :tent, :band]
   34    => [:nap, :inspection, :tent, :tea]
   35    => [:digging, :bonfire, :tent, :washing]

@@ -1,0 +1,62 @@
+import test_tabs { css, open_tab }
+import ./player { has_panel, open_on, tally, throw }
+import ./story/things { Spot, Thing }
+
+with test_tabs
+
+const perfect_game: List<(Thing, Spot)> = [
+  (:phone, :roses), (:gnome, :roses), (:teapot, :patio), (:pie, :patio), (:diary, :pond),
+  (:sock, :roses), (:paint, :roses), (:wig, :roses), (:sausage, :lawn), (:birthday_cake, :roses),
+  (:goose, :roses), (:clock, :lawn), (:rocket, :lawn), (:teapot, :roses), (:hat, :roses),
+  (:paint, :patio), (:frog, :pond), (:sock, :patio), (:diary, :pond), (:sausage, :patio),
+  (:report_card, :roses), (:goose, :lawn), (:accordion, :roses), (:rocket, :roses), (:veil, :roses),
+  (:phone, :pond), (:gnome, :patio), (:hat, :lawn), (:wedding_cake, :lawn), (:dress, :patio),
+  (:bouquet, :patio),
+]
+
+test "a whole month can be played without a slip" {
+  set_time_limit(5m)
+  tab = open_tab("/")
+  for (thing, spot) in perfect_game {
+    throw(tab, thing, spot)
+    if tab.is_visible("Next strip") { tab.click("Next strip") }
+  }
+
+  expect tally(tab) == ["37", "0"]
+  expect tab.texts(css(".gazette h2")) == ["Child Declared Miracle by Vicar"]
+  tab.click("Play June again")
+  tab.click("Rub them out")
+  expect tab.texts(css("#date")) == ["Tuesday 1 June"] and tally(tab) == ["0", "0"]
+}
+
+test "a wedding goes wrong, and the paper reports it" {
+  tab = open_on(29, [
+    (21, :goose, :patio), (22, :ball, :roses), (23, :rocket, :pond), (26, :ring_box, :roses),
+    (28, :wedding_cake, :pond),
+  ])
+  expect has_panel(
+    tab,
+    "The wedding jelly. Mum: Something is doing lengths in it! (Grounded 6 days)",
+  )
+  expect has_panel(
+    tab,
+    "Dad's toast. Dad: That's got the cork out! To the happy couple! (3 gold stars)",
+  )
+  expect has_panel(
+    tab,
+    "Clive's ring box hunt. Clive: I wanted a torch, not an inferno! (Grounded 6 days)",
+  )
+  expect tally(tab) == ["3", "37"]
+  tab.click("Own up (grounded 1 day)")
+  tab.click("Next strip")
+  expect tab.texts(css(".gazette h2")) == ["Local Girl Not Expected Out Until Autumn"]
+  expect tab.texts(css(".gazette .story")) == [
+    "Beatrice and Clive were married on Tuesday, in a garden full of hats."
+      + " A wriggling goose came down on the patio, to screams."
+      + " A spinning ball came down on the roses, to warm applause."
+      + " A lit rocket came down on the pond, to screams.",
+    "They managed without the ring box or the wedding cake.",
+    "The bride's niece, Pip, ends the month with 3 of a possible 37 gold stars, and 40 days to serve."
+      + " She was last seen measuring the fence.",
+  ]
+}
