@@ -4,7 +4,8 @@ import ./colors {
   blue, brown, grey, ink, navy, orange, peach, pink, purple, red, tan, teal, white, yellow,
 }
 import ./faces
-import ./pen { Pen }
+import ./pen { Pen, box_path }
+import ./scenery
 
 pub fn crowd(pen: Pen, mood: Mood, time: F64) {
   for row in 0..2 {
@@ -17,6 +18,12 @@ pub fn crowd(pen: Pen, mood: Mood, time: F64) {
       pen.at(x, y, scale: 0.48, flip: seat > 11, () => guest(pen, number, mood))
     }
   }
+
+  // A haze sets the crowd back, so that the family stands out from it.
+  pen.faded(
+    if pen.is_pencil { 0.65 } else { 0.36 },
+    () => pen.wash(box_path(0, 0, scenery.width, scenery.height), white),
+  )
 }
 
 // The lists have different lengths, so that no two neighbours match.

@@ -16,6 +16,15 @@ pub fn width(panel: Panel) -> F64 {
   if panel.is_wide() { scenery.width } else { 360.0 }
 }
 
+// For how many seconds something is flying across the panel.
+pub fn action_time(panel: Panel) -> F64 {
+  match panel.shot {
+    :overview(_, landings) => shots.fall_time * F64(landings.size)
+    :toss(_) => shots.fall_time
+    else => 0.0
+  }
+}
+
 // A wide panel on a phone `is_shrunk`, so its caption is lettered larger.
 pub fn paint(pen: Pen, panel: Panel, time: F64, is_shrunk: Bool = false) {
   frame = box_path(0, 0, width(panel), height)

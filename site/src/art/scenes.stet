@@ -26,11 +26,8 @@ pub fn Stage.figure(self, person: Person, mood: Mood) -> Figure {
 pub fn draw(pen: Pen, stage: Stage, garden: Garden, spots: [Spot], landed: [Landing]) {
   scenery.garden(pen, garden.day)
   if garden.day == wedding_day {
+    guests.crowd(pen, mood_after(landed) else :calm, stage.time)
     scenery.bunting(pen)
-    pen.faded(
-      if pen.is_pencil { 0.35 } else { 1.0 },
-      () => guests.crowd(pen, mood_after(landed) else :calm, stage.time),
-    )
   }
 
   for spot in spots {
@@ -84,7 +81,7 @@ table usual_mood(activity: Activity) -> Mood {
 fn host(pen: Pen, stage: Stage, activity: Activity, mood: Mood) {
   figure = Figure {
     ..stage.figure(activity.host, mood),
-    is_working: activity is :fishing | :cricket | :inspection,
+    is_working: activity is :fishing | :cricket | :inspection | :vows,
     is_seated: activity is :nap | :tea | :yoga,
   }
 
@@ -92,44 +89,37 @@ fn host(pen: Pen, stage: Stage, activity: Activity, mood: Mood) {
   pen.at(if activity == :vows { -68.0 } else { -55.0 }, -lift, () => people.draw(pen, figure))
 }
 
-// The others who take part. Clive misses his own wedding if he's searching the pond.
+// Clive misses his own wedding if he's searching the pond.
+fn couple(pen: Pen, stage: Stage, garden: Garden, mood: Mood?) {
+  groom = Figure { ..stage.figure(:clive, mood else :worried), is_working: true }
+  bride = Figure { ..stage.figure(:bea, mood else :calm), is_working: true }
+  if not garden.is_hosting(:clive) { pen.at(0, 0, () => people.draw(pen, groom)) }
+  if not stage.absent.has(:veil) {
+    pen.at(96, -112, scale: 1.9, turn: -0.3, () => props.draw(pen, :veil))
+  }
+
+  pen.at(74, 0, flip: true, () => people.draw(pen, bride))
+}
+
+fn sitters(pen: Pen, mood: Mood) {
+  pen.at(62, 0, scale: 0.85, flip: true, () => guests.guest(pen, 8, mood))
+  pen.at(98, 0, scale: 0.85, flip: true, () => guests.guest(pen, 9, mood))
+}
+
+// The people who take part, other than the host.
 fn company(pen: Pen, stage: Stage, garden: Garden, activity: Activity, mood: Mood?) {
-  if activity == :vows {
-    if not garden.is_hosting(:clive) {
-      pen.at(4, 0, () => people.draw(pen, stage.figure(:clive, mood else :worried)))
-    }
-
-    if not stage.absent.has(:veil) {
-      pen.at(88, -110, scale: 1.9, turn: -0.2, () => props.draw(pen, :veil))
-    }
-
-    pen.at(74, 0, flip: true, () => people.draw(pen, stage.figure(:bea, mood else :calm)))
-  }
-
-  if activity == :photo {
-    for i in 0..2 {
-      pen.at(
-        62.0 + 36.0 * F64(i),
-        0,
-        scale: 0.85,
-        flip: true,
-        () => guests.guest(pen, 8 + i, mood else :asleep),
-      )
-    }
-  }
-
+  if activity == :vows { couple(pen, stage, garden, mood) }
+  if activity == :photo { sitters(pen, mood else :asleep) }
   if activity == :tent {
-    pen.at(84, 4, flip: true, () => people.draw(pen, Figure {
-      ..stage.figure(:bea, mood else :calm),
-      is_seated: true,
-    }))
+    wife = Figure { ..stage.figure(:bea, mood else :calm), is_seated: true }
+    pen.at(84, 4, flip: true, () => people.draw(pen, wife))
   }
 }
 
 // Where in the garden a thing comes to rest. Several on one spot pile up, and `place` says which
 // of them this is.
 pub fn target(garden: Garden, spot: Spot, place: Int) -> (F64, F64) {
-  height = if garden.at(spot) is :busy(activity) { target_height(activity) } else { 30.0 }
+  height = if garden.at(spot) is :busy(activity) { target_height(activity) } else { 48.0 }
   (
     scenery.middle_of(spot) + 30.0 - 24.0 * F64(place),
     scenery.ground - figure_scale * height - 26.0 * F64(place),
@@ -139,6 +129,6 @@ pub fn target(garden: Garden, spot: Spot, place: Int) -> (F64, F64) {
 table target_height(activity: Activity) -> F64 {
   :statue or :jelly                                   => 112.0
   :washing or :barbecue or :band or :tea or :bonfire  => 84.0
-  :yoga or :digging or :inspection or :photo or :vows => 40.0
+  :yoga or :digging or :inspection or :photo or :vows => 52.0
   :marrow or :nap or :fishing or :cricket or :trampoline or :toast or :buffet or :tent => 66.0
 }

@@ -92,3 +92,9 @@ test "each scrape has a lucky throw if no plans change" {
     }))
   }
 }
+
+test "the buffet, which shows the wedding cake, never happens without it" (picks: List<u8>) {
+  sky = games.played(picks).sky
+  has_buffet = Garden(sky, 29, 29).at(:patio) == :busy(:buffet)
+  expect has_buffet == not sky.flights.any(it => it.thing == :wedding_cake)
+}

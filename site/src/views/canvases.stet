@@ -13,22 +13,20 @@ const idle_frame_time = 0.08
 
 // A panel stays in pencil for `delay` seconds, so that a punchline doesn't come before its joke.
 pub view PanelCanvas(panel: Panel, delay: F64 = 0.0, ...canvas) {
-  // A panel's clock only runs while it's on the screen, so nobody misses a landing.
+  // A panel's clock waits until its middle has been scrolled to, so that nobody misses a landing.
   fn animate(canvas: HTMLCanvasElement) {
-    var time = 0.0, painted_at = 0.0
-    paint(canvas, panel, delay, time)
-    var last_frame = await Window.next_frame()
+    var seen_at: F64? = none, painted_at = 0.0
+    paint(canvas, panel, delay, 0)
     loop {
-      now = await Window.next_frame()
-      if is_on_screen(canvas) {
-        time += min(now - last_frame, 250.0) / 1000.0
-        if time < painter.settled or time - painted_at >= idle_frame_time {
-          paint(canvas, panel, delay, time)
-          painted_at = time
-        }
+      now = (await Window.next_frame()) / 1000.0
+      (edges, fold) = (canvas.get_bounding_client_rect(), F64(Window.size().1))
+      if edges.bottom < 0.0 or edges.top > fold { continue }
+      if seen_at is none and edges.top + edges.height / 2.0 < fold { seen_at = now }
+      time = now - (seen_at else now)
+      if 0.0 < time < painter.action_time(panel) or now - painted_at >= idle_frame_time {
+        paint(canvas, panel, delay, time)
+        painted_at = now
       }
-
-      last_frame = now
     }
   }
 
@@ -40,11 +38,6 @@ pub view PanelCanvas(panel: Panel, delay: F64 = 0.0, ...canvas) {
     on.mount={await animate(element)}
     ...
   ></canvas>
-}
-
-fn is_on_screen(canvas: HTMLCanvasElement) -> Bool {
-  edges = canvas.get_bounding_client_rect()
-  edges.bottom > 0.0 and edges.top < F64(Window.size().1)
 }
 
 fn paint(canvas: HTMLCanvasElement, panel: Panel, delay: F64, elapsed: F64) {

@@ -1,0 +1,71 @@
+// These tests read the canvases back, a pixel at a time.
+import test_tabs { BrowserTab, css, open_tab, wait }
+import ./player { open_on }
+import ./story/things { Spot }
+
+with test_tabs
+
+const garden = ".tier .broad"
+const sketch = ".chooser .broad"
+
+// `x` and `y` are in the garden's own units, of which it has 732 across.
+fn color(tab: BrowserTab, panel: Str, x: F64, y: F64) -> (Int, Int, Int) {
+  scale = tab.bounding_box(css(panel)).width / 732.0
+  found = tab.color_at(css(panel), x * scale, y * scale)
+  (found.r, found.g, found.b)
+}
+
+// The spots that show the diary, which is the only purple thing in the garden's lower half, apart
+// from Gran and the yoga mat. This looks to the right of her, and above that.
+fn spots_with_diary(tab: BrowserTab, panel: Str) -> List<Spot> {
+  Spot.all.filter(spot => [222.0, 228.0, 240.0, 250.0, 254.0].any(y => {
+    color(tab, panel, 123.0 + 183.0 * F64(Int(spot)), y) == (0x8f, 0x5b, 0xb5)
+  }))
+}
+
+test "a thing is drawn falling, and then on the spot that it was aimed at" {
+  set_time_limit(120s)
+  for spot in Spot.all {
+    tab = open_on(12, [(4, :diary, spot)])
+    expect spots_with_diary(tab, garden).is_empty()
+    wait(1200ms)
+    expect spots_with_diary(tab, garden) == [spot]
+    tab.close()
+  }
+}
+
+test "the sketch follows the chosen thing and spot" {
+  set_time_limit(120s)
+  tab = open_on(5, [])
+  for spot in [Spot.pond, :patio] {
+    tab.click(css("input[value={spot.name}]"))
+    wait(200ms)
+    expect spots_with_diary(tab, sketch) == [spot]
+  }
+
+  tab.click(css("input[value=phone]"))
+  wait(200ms)
+  expect spots_with_diary(tab, sketch).is_empty()
+}
+
+test "with reduced motion, a thing has landed from the start" {
+  tab = open_on(12, [(4, :diary, :patio)])
+  tab.set_reduced_motion(true)
+  tab.reload()
+  expect spots_with_diary(tab, garden) == [:patio]
+}
+
+test "the busiest pages fit a phone" {
+  set_time_limit(120s)
+  for day in [22, 29, 30] {
+    tab = open_on(day, [(14, :wig, :lawn), (20, :report_card, :pond)])
+    tab.resize(360, 740)
+    expect not tab.overflows_horizontally(css("html"))
+    tab.close()
+  }
+}
+
+test "clicking about at random breaks nothing" {
+  set_time_limit(180s)
+  open_on(21, [(14, :wig, :lawn), (18, :gnome, :roses)]).run_random_steps(40)
+}
