@@ -52,7 +52,7 @@ main { max-width: 1136px; margin: 0 auto; padding: 10px 16px 48px }
 
 .dateline { display: flex; flex-wrap: wrap; align-items: baseline; justify-content: space-between; gap: 0 20px; margin: 8px 0 }
 .dateline h2 { margin: 0; font-size: 22px; font-weight: bold; outline: none }
-.dateline p { margin: 0; font-style: italic }
+.dateline p { flex: 1; margin: 0; font-style: italic }
 
 .chooser {
   display: grid;
@@ -108,6 +108,7 @@ main { max-width: 1136px; margin: 0 auto; padding: 10px 16px 48px }
 
 @media (max-width: 720px) {
   .archive { grid-template-columns: repeat(10, 1fr) }
+  .dateline p { flex-basis: 100%; order: 1 }
   .masthead { justify-content: center }
   .chooser { grid-template: "scrape" "things" "sketch" "spots" "actions" / minmax(0, 1fr) }
   .chooser .panel:not(.broad) { max-width: 420px; justify-self: center }

@@ -9,6 +9,7 @@ import ./views/archive { Archive }
 import ./views/arrivals { Arrivals }
 import ./views/canvases { Title }
 import ./views/chooser { Chooser }
+import ./views/cut_out { CutOut }
 import ./views/tiers { Tiers }
 
 // The earlier strip that's being read again, if any.
@@ -43,6 +44,8 @@ action play_again_from(day: Int) {
 }
 
 view Page() {
+  live tiers = strip.tiers(game.current, @shown)
+
   <main class="light" id="top">
     <header class="masthead">
       <h1><Title/></h1>
@@ -52,8 +55,9 @@ view Page() {
     <div class="dateline">
       <h2 id="date" tabindex="-1">{strip.heading(@shown)}</h2>
       <p>{strip.standfirst(@shown)}</p>
+      <CutOut day={@shown} tiers={@tiers}/>
     </div>
-    <Tiers key={@shown} tiers={strip.tiers(game.current, @shown)}/>
+    <Tiers key={@shown} tiers={@tiers}/>
     if @shown < game.current.today {
       <BackNumber/>
     } else if @shown < last_strip {

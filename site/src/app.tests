@@ -1,4 +1,4 @@
-import test_tabs { css, open_tab, role }
+import test_tabs { becomes_true, css, open_tab, role }
 import ./player { has_panel, open_on, tally, throw }
 
 with test_tabs
@@ -129,4 +129,12 @@ test "a damaged save starts a new game" {
   tab.store(:local, "month", "\{\"choices\":[\"fly\"]}")
   tab.reload()
   expect tab.texts(css("#date")) == ["Tuesday 1 June"]
+}
+
+test "the strip that's being read is the one that's saved" {
+  tab = open_on(3, [])
+  expect tab.is_disabled("Save strip")
+  tab.click("Wednesday 2 June")
+  tab.click("Save strip")
+  expect becomes_true(10s, () => tab.downloads().map(it => it.name) == ["over-the-fence-2.png"])
 }

@@ -1,8 +1,7 @@
 // The page's canvases, and when they're painted.
 import browser
-import ../art/colors
+import ../art/clipping
 import ../art/conditions
-import ../art/lettering
 import ../art/painter
 import ../art/pen
 import ../comic/panel { Panel }
@@ -71,8 +70,7 @@ pub view Title() {
 
 fn letter_title(canvas: HTMLCanvasElement) {
   nib = pen.for_canvas(canvas, 600.0) else return
-  nib.at(180, 34, turn: -0.015, () => lettering.shout(nib, "Over the Fence to", 26, colors.yellow))
-  nib.at(480, 31, turn: -0.05, () => lettering.shout(nib, "Tuesday", 37, colors.red))
+  clipping.title(nib)
 }
 
 pub view ThingIcon(thing: Thing, condition: Condition) {
