@@ -22,7 +22,7 @@ html, body, main { background: var(--paper); color: var(--ink) }
 main { max-width: 1136px; margin: 0 auto; padding: 10px 16px 48px }
 
 .masthead { display: flex; flex-wrap: wrap; align-items: center; justify-content: space-between; gap: 4px 24px }
-.masthead h1 { margin: 0; width: min(100%, 520px) }
+.masthead h1 { flex: 1 1 320px; max-width: 520px; margin: 0 }
 .masthead canvas { display: block; width: 100% }
 
 /* A row holds three panels, and a broad panel takes the room of two. */

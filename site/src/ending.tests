@@ -49,7 +49,7 @@ test "a wedding goes wrong, and the paper reports it" {
   expect tally(tab) == ["3", "37"]
   tab.click("Own up (grounded 1 day)")
   tab.click("Next strip")
-  expect tab.texts(css(".gazette h2")) == ["Local Girl Not Expected Out Until Autumn"]
+  expect tab.texts(css(".gazette h2")) == ["Local Girl Grounded for the Summer"]
   expect tab.texts(css(".gazette .story")) == [
     "Beatrice and Clive were married on Tuesday, in a garden full of hats."
       + " A wriggling goose came down on the patio, to screams."

@@ -35,7 +35,8 @@ pub fn paint(pen: Pen, heading: Str, rows: [List<Panel>]) {
   lettering.write(pen, heading, width - margin - lettering.width(heading, 16), 42, 16)
   var y = title_height
   for row in rows {
-    var x = margin
+    across = row.sum(panel => painter.width(panel) * scale(row) + gutter) - gutter
+    var x = (width - across) / 2.0
     for panel in row {
       pen.at(x, y, scale: scale(row), () => painter.paint(pen, panel, painter.settled))
       x += painter.width(panel) + gutter

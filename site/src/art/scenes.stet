@@ -6,6 +6,7 @@ import ../story/cast { Mood, Person }
 import ../story/dates { wedding_day }
 import ../story/things { Spot, Thing }
 import ./equipment
+import ./faces
 import ./guests
 import ./pen { Pen }
 import ./people { Figure }
@@ -111,8 +112,7 @@ fn company(pen: Pen, stage: Stage, garden: Garden, activity: Activity, mood: Moo
   if activity == :vows { couple(pen, stage, garden, mood) }
   if activity == :photo { sitters(pen, mood else :asleep) }
   if activity == :tent {
-    wife = Figure { ..stage.figure(:bea, mood else :calm), is_seated: true }
-    pen.at(84, 4, flip: true, () => people.draw(pen, wife))
+    pen.at(44, -22, scale: 0.7, flip: true, () => faces.head(pen, :bea, mood else :calm, false))
   }
 }
 
@@ -128,7 +128,7 @@ pub fn target(garden: Garden, spot: Spot, place: Int) -> (F64, F64) {
 
 table target_height(activity: Activity) -> F64 {
   :statue or :jelly                                   => 112.0
-  :washing or :barbecue or :band or :tea or :bonfire  => 84.0
+  :washing or :barbecue or :band or :tea or :bonfire or :tent => 84.0
   :yoga or :digging or :inspection or :photo or :vows => 52.0
-  :marrow or :nap or :fishing or :cricket or :trampoline or :toast or :buffet or :tent => 66.0
+  :marrow or :nap or :fishing or :cricket or :trampoline or :toast or :buffet => 66.0
 }

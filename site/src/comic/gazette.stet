@@ -13,7 +13,7 @@ pub fn headline(tally: Tally) -> Text {
   if balance >= 20 { return "Luckiest Garden in England" }
   if balance >= 0 { return "Couple Wed Despite Weather" }
   if balance >= -25 { return "Family to Wear Helmets Outdoors" }
-  "Local Girl Not Expected Out Until Autumn"
+  "Local Girl Grounded for the Summer"
 }
 
 pub fn report(month: Month) -> List<Text> {

@@ -19,7 +19,7 @@ fn Landing.outcome(self) -> Outcome {
   (thing, condition) = (@flight.thing, @flight.condition)
   match @scene {
     :empty => outcomes.on_nobody(condition)
-    :search(_, sought) if sought == thing => outcomes.found
+    :search(_, sought) if sought == thing => outcomes.found(thing)
     :search(_, _) => outcomes.on_search(condition)
     :busy(activity) =>
       outcomes.special(activity, thing) else outcomes.on_activity(activity, condition)

@@ -19,7 +19,7 @@ pub table Activity | host: Person | title: Str              | hint: Str {
   statue           | :dad         | "Dad's giant gnome"     | "The unveiling lacks a cloth and a fanfare."
   photo            | :sneed       | "The wedding photo"     | "There's no flash, and nobody will look up."
   toast            | :dad         | "Dad's toast"           | "He needs gossip, and a knock for the cork."
-  vows             | :vicar       | "The vows"              | "Clive will faint. The doves have cancelled."
+  vows             | :vicar       | "The vows"              | "Bea may faint. The doves have cancelled."
   buffet           | :mum         | "The wedding buffet"    | "One dish short, and nothing to light the candles."
   jelly            | :mum         | "The wedding jelly"     | "It would cushion anything that spins."
   tent             | :clive       | "The honeymoon tent"    | "They forgot the food and the blankets."

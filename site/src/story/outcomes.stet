@@ -11,7 +11,17 @@ fn lucky(remark: Str) -> Outcome { Outcome { luck: :lucky, remark } }
 fn harmless(remark: Str) -> Outcome { Outcome { luck: :harmless, remark } }
 fn disaster(remark: Str) -> Outcome { Outcome { luck: :disaster, remark } }
 
-pub const found: Outcome = lucky("The THING! I knew that it was here. I am never wrong.")
+// A thing has landed on its own search party.
+pub table found(thing: Thing) -> Outcome {
+  :phone    => lucky("Found it! And they're still holding!")
+  :teapot   => lucky("There you are. And nicely brewed.")
+  :diary    => lucky("It came back to me. Unlike Denise.")
+  :hat      => lucky("I knew that those roses would crack.")
+  :wig      => lucky("Heel, boy. We shall never speak of this.")
+  :speech   => lucky("All ninety pages! Nobody leave!")
+  :ring_box => lucky("Bea! I've got them! Have I missed anything?")
+  else      => lucky("The THING! I knew that it was here.")
+}
 
 pub table on_nobody(condition: Condition) -> Outcome {
   :spinning   => harmless("I threw that a WEEK ago. It's still spinning!")
@@ -194,7 +204,7 @@ pub table on_activity(activity: Activity, condition: Condition) -> Outcome {
 
   :vows       | :spinning   => disaster("Does anyone object? Other than the THING?")
   :vows       | :lit        => disaster("Till death us do... TAKE COVER!")
-  :vows       | :dripping   => lucky("That's brought the groom round! He does! He does!")
+  :vows       | :dripping   => lucky("That's brought the bride round! She does! She does!")
   :vows       | :warm       => disaster("You may now wipe the bride.")
   :vows       | :blaring    => disaster("I SAID, DO YOU TAKE THIS... OH, NEVER MIND!")
   :vows       | :wriggling  => lucky("And now we release the... THING! How moving!")
