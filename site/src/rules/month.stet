@@ -45,6 +45,14 @@ pub fn Month.choose(edit self, choice: Choice) -> Bool {
     result == (old @open_scrape() is not none) and @sky == old @sky
   }
 
+  // A throw is allowed just when the thing is a way out, and isn't in the air.
+  claim if choice is :throw(thing, _) and old @open_scrape() is some(scrape) {
+    result
+      == (scrape.way_out(thing) is not none and every flight in old @sky.flights {
+        flight.thing != thing or @today - flight.thrown_on >= 7
+      })
+  }
+
   // What goes up is the chosen thing, in the state that the scrape left it, aimed at the chosen
   // spot.
   claim if result and choice is :throw(thing, spot) {
