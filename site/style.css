@@ -61,7 +61,7 @@ main { max-width: 1136px; margin: 0 auto; padding: 10px 16px 48px }
   gap: 8px var(--gutter);
 }
 .chooser .panel { grid-area: scrape; width: 100% }
-.chooser .panel.broad { grid-area: sketch; width: 100%; cursor: crosshair }
+.sketch { grid-area: sketch; cursor: crosshair }
 .chooser .actions { grid-area: actions }
 .chooser fieldset { display: grid; align-content: start; gap: 6px; min-width: 0; margin: 0; padding: 0; border: 0 }
 .chooser legend { margin: 0 0 4px; padding: 0; font-size: 16px; font-weight: bold }

@@ -11,7 +11,7 @@ import ../story/things { Condition, Thing }
 const idle_frame_time = 0.08
 
 // A panel stays in pencil for `delay` seconds, so that a punchline doesn't come before its joke.
-pub view PanelCanvas(panel: Panel, delay: F64 = 0.0, ...canvas) {
+pub view PanelCanvas(panel: Panel, delay: F64 = 0.0) {
   // A panel's clock waits until its middle has been scrolled to, so that nobody misses a landing.
   fn animate(canvas: HTMLCanvasElement) {
     var seen_at: F64? = none, painted_at = 0.0
@@ -35,7 +35,6 @@ pub view PanelCanvas(panel: Panel, delay: F64 = 0.0, ...canvas) {
     role="img"
     aria-label={panel.transcript()}
     on.mount={await animate(element)}
-    ...
   ></canvas>
 }
 

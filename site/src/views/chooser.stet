@@ -24,7 +24,10 @@ pub view Chooser(month: Month, scrape: Scrape, on.choose: Choice) {
         <ThingCard month={month} way={way} is_held={@held == way} on.pick={@held = way}/>
       }
     </fieldset>
-    <PanelCanvas panel={strip.forecast(month, @aim)} on.click={@target = spot_under(event)}/>
+    // A click on the sketch is a shortcut. The radio buttons below do the same for a keyboard.
+    <div class="sketch" role="presentation" on.click={@target = spot_under(event)}>
+      <PanelCanvas panel={strip.forecast(month, @aim)}/>
+    </div>
     <fieldset class="spots">
       <legend>"2. Where does it land next {weekday(month.today)}?"</legend>
       for spot in Spot.all {
