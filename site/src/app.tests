@@ -138,3 +138,18 @@ test "the strip that's being read is the one that's saved" {
   tab.click("Save strip")
   expect becomes_true(10s, () => tab.downloads().map(it => it.name) == ["over-the-fence-2.png"])
 }
+
+test "the spots' cards don't show a plan before it has been made" {
+  tab = open_on(4, [(1, :ball, :pond)])
+  expect tab.texts(css(".spots b"))[2] == "Mum's washing"
+  tab.click("Own up (grounded 1 day)")
+  tab.click("Next strip")
+  expect tab.texts(css(".spots b"))[2] == "Rory's trampoline"
+}
+
+test "a card says whether a thing has been replaced already" {
+  expect open_on(14, []).texts(css(".things small"))
+    == ["Rory needs it on Friday, and will replace it.", "Nobody will go looking for it."]
+  expect open_on(14, [(1, :ball, :pond)]).texts(css(".things small"))[0]
+    == "Rory needs it on Friday, but has a replacement."
+}

@@ -69,3 +69,24 @@ test "clicking about at random breaks nothing" {
   set_time_limit(180s)
   open_on(21, [(14, :wig, :lawn), (18, :gnome, :roses)]).run_random_steps(40)
 }
+
+// Both land on the washing. The point is just above the thing, in the heart of any flame.
+test "a thing comes down in flames only if it went up in them" {
+  yellow = (0xff, 0xd4, 0x49)
+  lit = open_on(17, [(9, :hat, :lawn)])
+  wait(1200ms)
+  expect color(lit, garden, 486, 202) == yellow
+  lit.close()
+  unlit = open_on(10, [(2, :frog, :lawn)])
+  wait(1200ms)
+  expect color(unlit, garden, 486, 202) != yellow
+}
+
+test "Mr Sneed is bald while his wig is in the air" {
+  brown = (0x8d, 0x5a, 0x37)
+  peach = (0xfb, 0xd0, 0xac)
+  expect color(open_on(11, [(3, :pie, :pond)]), garden, 235, 175) == brown
+  bald = open_on(11, [(3, :pie, :pond), (7, :wig, :pond)])
+  wait(200ms)
+  expect color(bald, garden, 235, 177) == peach
+}

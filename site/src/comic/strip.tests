@@ -53,3 +53,12 @@ test "the last strip has the landings of the whole week after" {
     "Gran's nap. Gran: Me next? Somebody warn the vicar. (1 gold star)",
   ]
 }
+
+test "the sketch is of next week, with the plans that have been made and no others" {
+  month = month_with([(1, :throw(:ball, :pond))], 4)
+  expect forecast(month, none).shot is :forecast(before, _, _)
+    and before.at(:lawn) == :busy(:washing)
+  later = month_with([(1, :throw(:ball, :pond))], 5)
+  expect forecast(later, none).shot is :forecast(after, _, _)
+    and after.at(:lawn) == :busy(:trampoline)
+}
