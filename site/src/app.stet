@@ -78,22 +78,17 @@ view Tally() {
   </dl>
 }
 
-// These buttons appear about where Throw and Own up were, so they ignore the second half of a
-// double click.
 view Today() {
   live open = game.current.open_scrape()
 
   if game.can_take_back {
     <div class="actions">
-      <button id="take-back" on.click={if event.click_count < 2 { game.take_back() }}>
-        "Take it back"
-      </button>
+      <button id="take-back" on.click={game.take_back()}>"Take it back"</button>
       if @open is none {
         <button
           id="onward"
           class="primary"
           on.click={
-            if event.click_count >= 2 { return }
             game.turn_page()
             show(game.current.today)
           }
