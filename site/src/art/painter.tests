@@ -1,8 +1,10 @@
 import ../comic/strip
 import ../rules/games
 import ../story/activities { Activity }
+import ../story/needs { needs }
 import ../story/outcomes
-import ../story/things { Condition }
+import ../story/scrape { scrapes }
+import ../story/things { Condition, Thing }
 
 // Measuring a line also panics if it has a letter that the alphabet lacks.
 test "no balloon in any game comes down over a face" (picks: List<u8>, when: u8) {
@@ -24,4 +26,23 @@ test "every remark on a landing fits in three lines" {
       expect balloons.balloon_block(remark).lines.size <= 3
     }
   }
+}
+
+test "every other line in the script can be lettered, in three lines or fewer" {
+  var lines = needs.map(need => need.outcry)
+  for scrape in scrapes {
+    lines.extend([scrape.question, scrape.scolding])
+    for way in scrape.ways_out { lines.extend([way.quip, way.punchline]) }
+  }
+
+  for condition in Condition.all {
+    lines.extend([outcomes.on_nobody(condition).remark, outcomes.on_search(condition).remark])
+  }
+
+  for thing in Thing.all {
+    lines.push(outcomes.found(thing).remark)
+    lines.append(Activity.all.filter_map(activity => outcomes.special(activity, thing)?.remark))
+  }
+
+  for line in lines { expect balloons.balloon_block(line).lines.size <= 3 }
 }
