@@ -30,7 +30,8 @@ picture. The game is kept in the browser.
 **Everything lands exactly seven days later, in the same condition, at the chosen spot.** It's proved
 that a throw records the chosen thing and spot, in the condition that the scrape gives it, that days
 pass one at a time without changing the record, and that a day's landings are exactly the throws of
-seven days before. What they land on, and the score, are only tested.
+seven days before. Finding the day's scrape and its things, what each throw lands on, and the score
+are only tested.
 
 **Nothing can be used while it's in flight.** It's proved that Pip can throw one of a scrape's things
 just when it isn't in the air, that she can own up to any open scrape, and that someone who needs a
