@@ -1,4 +1,4 @@
-import ../rules/month { replay }
+import ../rules/month { Tally, replay }
 
 fn read(month: Month, day: Int) -> List<Text> {
   var lines = List<Text>()
@@ -61,4 +61,48 @@ test "the sketch is of next week, with the plans that have been made and no othe
   later = month_with([(1, :throw(:ball, :pond))], 5)
   expect forecast(later, none).shot is :forecast(after, _, _)
     and after.at(:lawn) == :busy(:trampoline)
+}
+
+fn says(month: Month, day: Int, words: Str) -> Bool {
+  read(month, day).any(line => line.contains(words))
+}
+
+test "with the phone in the air, the diary isn't read on to the answering machine" {
+  phone = (0, Choice.throw(:phone, :roses))
+  expect not predicament(month_with([phone], 5), 4).transcript().contains("machine")
+  for choice in [Choice.own_up, :throw(:diary, :pond)] {
+    that_day = month_with([phone, (4, choice)], 6)
+    expect not says(that_day, 5, "machine") and not says(that_day, 5, "phone")
+    expect read(month_with([phone, (4, choice)], 9), 5) == read(that_day, 5)
+  }
+
+  expect month_with([phone, (4, :throw(:diary, :pond))], 30).tally()
+    == Tally { stars: 2, days_grounded: 29 }
+}
+
+test "with the phone at home, throwing it takes the poem along" {
+  month = month_with([(4, :throw(:phone, :patio))], 12)
+  expect read(month, 5)[1..] == [
+    "Pip has read Rory's diary aloud, on to the answering machine. Rory: Who's been in my room?",
+    "Pip throws the phone over the fence. Pip: Message deleted. Well, postponed.",
+    "Rory: Was that my poem, flying past?",
+  ]
+  expect says(month, 12, "phone arrives, still blaring. The phone lands on the patio.")
+}
+
+test "with the speech in the air, Dad doesn't practise it, or miss it before he needs it" {
+  speech = (22, Choice.throw(:speech, :roses))
+  for choice in [Choice.own_up, :throw(:phone, :pond)] {
+    month = month_with([speech, (25, choice)], 29)
+    for words in ["practise", "from the top", "trailed off", "New plan"] {
+      expect not says(month, 24, words)
+    }
+
+    expect says(month, 25, "New plan for the roses: Dad's speech hunt, 26 to 29 June.")
+    expect says(month, 29, "Dad's speech hunt. Dad: All ninety pages! Nobody leave! (3 gold stars)")
+  }
+
+  expect says(month_with([], 25), 24, "wants to practise")
+  expect month_with([speech, (25, :throw(:phone, :pond))], 30).tally()
+    == Tally { stars: 4, days_grounded: 29 }
 }
