@@ -1,4 +1,5 @@
-import ../rules/month { Tally, replay }
+import ../rules/games { month_with }
+import ../rules/month { Tally }
 
 fn read(month: Month, day: Int) -> List<Text> {
   var lines = List<Text>()
@@ -10,13 +11,6 @@ fn read(month: Month, day: Int) -> List<Text> {
   }
 
   lines
-}
-
-// Plays to `today`, owning up to every scrape but those whose turns are given.
-fn month_with(throws: [(Int, Choice)], today: Int) -> Month {
-  var choices = List.filled(scrapes.count(it => it.day < today), Choice.own_up)
-  for (turn, choice) in throws { choices[turn] = choice }
-  replay(choices, today)
 }
 
 test "Rory's need is an aside if the ball is at home, and a fuss if it isn't" {
