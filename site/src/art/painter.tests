@@ -19,6 +19,16 @@ test "no balloon in any game comes down over a face" (picks: List<u8>, when: u8)
   }
 }
 
+test "every retelling's first balloon fits under its caption" {
+  for turn, scrape in scrapes {
+    for retelling in scrape.retellings {
+      told = scrape.told_without(retelling.without)
+      panel = Panel { ..strip.predicament(games.played([]), turn), caption: told.trouble }
+      expect balloon_top(panel) + balloons.balloon_block(told.question).height <= 125.0
+    }
+  }
+}
+
 test "every remark on a landing fits in three lines" {
   for activity in Activity.all {
     for condition in Condition.all {
@@ -33,6 +43,10 @@ test "every other line in the script can be lettered, in three lines or fewer" {
   for scrape in scrapes {
     lines.extend([scrape.question, scrape.scolding])
     for way in scrape.ways_out { lines.extend([way.quip, way.punchline]) }
+    for retelling in scrape.retellings {
+      lines.append([retelling.question, retelling.scolding].filter_map(line => line))
+      lines.append(retelling.punchlines.map(it => it.1))
+    }
   }
 
   for condition in Condition.all {

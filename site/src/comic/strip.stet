@@ -140,8 +140,8 @@ fn absent_at(month: Month, turn: Int) -> List<Thing> {
 
 // The first panel of a scrape.
 pub fn predicament(month: Month, turn: Int) -> Panel {
-  scrape = scrapes[turn]
   absent = absent_at(month, turn)
+  scrape = scrapes[turn].told_without(absent)
   evidence = scrape.ways_out.filter(way => not absent.has(way.thing))
   Panel {
     shot: :talk(Talk { pip_mood: :worried, other: scrape.who, mood: :calm, evidence }),
@@ -153,8 +153,8 @@ pub fn predicament(month: Month, turn: Int) -> Panel {
 }
 
 fn settled_scrape(month: Month, turn: Int, choice: Choice) -> List<Panel> {
-  scrape = scrapes[turn]
   opening = predicament(month, turn)
+  scrape = scrapes[turn].told_without(opening.absent)
   :throw(thing, spot) = choice else return [opening] + confession(scrape, opening.absent)
   way = scrape.way_out(thing) else panic("only a way out can be chosen")
   (day, absent) = (scrape.day, opening.absent + [thing])

@@ -100,3 +100,30 @@ test "with the speech in the air, Dad doesn't practise it, or miss it before he 
   expect month_with([speech, (25, :throw(:phone, :pond))], 30).tally()
     == Tally { stars: 4, days_grounded: 29 }
 }
+
+test "without the speech, Dad shows his slides, and the phone still gets Pip out of it" {
+  speech = (22, Choice.throw(:speech, :roses))
+  expect read(month_with([speech, (25, :throw(:phone, :pond))], 25), 24)[1..] == [
+    "Dad has found his old holiday slides. All nine hundred. Dad: Sit down, Pip. This is a car park in Margate.",
+    "Pip throws the phone over the fence. Pip: It's for you, Dad! Fetch!",
+    "Dad: Coming! Keep looking at the car park!",
+  ]
+  expect says(month_with([speech], 25), 24, "Dad: BORING? Wait for the OTHER car park!")
+}
+
+test "Gran's plans for Pip use just the things that are at home" {
+  hat = (20, Choice.throw(:hat, :pond))
+  accordion = (22, Choice.throw(:accordion, :pond))
+  openings = [
+    month_with([], 26),
+    month_with([hat], 26),
+    month_with([accordion], 26),
+    month_with([hat, accordion], 26),
+  ].map(month => predicament(month, 27).transcript())
+  expect openings == [
+    "Gran has put Pip down for a solo at the wedding, in costume. Gran: You'll look just like me!",
+    "Gran has put Pip down for a solo at the wedding. It has nine verses. Gran: You'll sound just like me!",
+    "Gran has put Pip down to yodel at the wedding, in costume. Gran: You'll look just like me!",
+    "Gran has put Pip down to yodel at the wedding. Gran: You'll sound just like me!",
+  ]
+}

@@ -41,8 +41,8 @@ table hints(thing: Thing) -> List<Text> {
 // Phrases that only talk about a thing, or want it, or that mean something else.
 table innocent_phrases(thing: Thing) -> List<Text> {
   :report_card => ["without a signature"]
-  :phone       => ["headmaster calls", "ring bearer", "ring box", "ring of fire", "sworn that it rang"]
-  :gnome       => ["Big Norman"]
+  :phone       => ["headmaster calls", "ring bearer", "ring box", "ring of fire", "sworn that it rang", "taken the phone"]
+  :gnome       => ["Big Norman", "giant gnome"]
   :frog        => ["marry the frog"]
   :pie         => ["rocket. With gravy on"]
   :sock        => ["free oven glove"]

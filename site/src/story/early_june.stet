@@ -1,5 +1,5 @@
 // The scrapes of the first fortnight.
-import ./scrape { Scrape, WayOut }
+import ./scrape { Retelling, Scrape, WayOut }
 
 pub const scrapes: List<Scrape> = [
   Scrape {
@@ -86,6 +86,12 @@ pub const scrapes: List<Scrape> = [
         "Was that my poem, flying past?",
       ),
     ],
+    retellings: [
+      Retelling {
+        without: [:phone],
+        trouble: "Pip has read Rory's diary aloud, to the dog. She did the voices.",
+      },
+    ],
   },
   Scrape {
     day: 6,
@@ -96,6 +102,12 @@ pub const scrapes: List<Scrape> = [
     ways_out: [
       WayOut(:clock, :blaring, "Now THAT is a snooze button.", "Noon? Oh dear. What a pity."),
       WayOut(:sock, :fluttering, "He'll never run without it.", "Run? With ordinary luck? No."),
+    ],
+    retellings: [
+      Retelling {
+        without: [:sock],
+        trouble: "Six in the morning. Dad has planned a Family Fun Swim.",
+      },
     ],
   },
   Scrape {
@@ -183,6 +195,12 @@ pub const scrapes: List<Scrape> = [
         "It can't be four if there's no four.",
         "What a long afternoon this is.",
       ),
+    ],
+    retellings: [
+      Retelling {
+        without: [:clock],
+        trouble: "Gran feels an accordion lesson coming on. It lasts until somebody cries.",
+      },
     ],
   },
   Scrape {

@@ -1,5 +1,5 @@
 // The scrapes of the fortnight before the wedding, and of the day itself.
-import ./scrape { Scrape, WayOut }
+import ./scrape { Retelling, Scrape, WayOut }
 
 pub const scrapes: List<Scrape> = [
   Scrape {
@@ -51,7 +51,7 @@ pub const scrapes: List<Scrape> = [
         :phone,
         :blaring,
         "Your call is important to next week.",
-        "They've put me through to nothing.",
+        "Cut off! They've even taken the phone.",
       ),
     ],
   },
@@ -112,8 +112,18 @@ pub const scrapes: List<Scrape> = [
     scolding: "It says SEE OVER. Twice.",
     ways_out: [
       WayOut(:report_card, :secret, "You know the way.", "We'll just have to assume the best."),
-      WayOut(:hat, :fluttering, "Then she'll never be ready.", "Nine o'clock. We've missed it."),
+      WayOut(:hat, :fluttering, "Then she'll never be ready.", "That's the moon. We've missed it."),
       WayOut(:wig, :spinning, "He'll never show his head.", "Cancelled! Mr Sneed has a chill."),
+    ],
+    retellings: [
+      Retelling {
+        without: [:hat],
+        question: "Gran won't be seen hatless, so it's just us. Coat on!",
+      },
+      Retelling {
+        without: [:wig],
+        trouble: "Parents' evening. Bald or not, Mr Sneed has booked a double slot.",
+      },
     ],
   },
   Scrape {
@@ -144,9 +154,9 @@ pub const scrapes: List<Scrape> = [
         :accordion,
         :blaring,
         "It's a poem now. A silent one.",
-        "She's reading, Vicar. We're as shocked as you.",
+        "She's thinking, Vicar. We're as shocked as you.",
       ),
-      WayOut(:ball, :spinning, "Look, Vicar! A miracle!", "He's gone to ring the bishop."),
+      WayOut(:ball, :spinning, "Look, Vicar! A miracle!", "He's gone to tell the bishop."),
     ],
   },
   Scrape {
@@ -158,6 +168,9 @@ pub const scrapes: List<Scrape> = [
     ways_out: [
       WayOut(:rocket, :lit, "I'm sure it'll be fine.", "Nothing? How wholesome."),
       WayOut(:pie, :warm, "Fuse out. Pie gone. Nothing to see.", "A rocket. With gravy on. Hm."),
+    ],
+    retellings: [
+      Retelling { without: [:pie], trouble: "Teatime. Pip has been boiling an egg with a rocket." },
     ],
   },
   Scrape {
@@ -180,6 +193,7 @@ pub const scrapes: List<Scrape> = [
         "Damp lace. It's very French.",
       ),
     ],
+    retellings: [Retelling { without: [:frog], scolding: "There is a NEWT in my LACE." }],
   },
   Scrape {
     day: 24,
@@ -190,6 +204,15 @@ pub const scrapes: List<Scrape> = [
     ways_out: [
       WayOut(:speech, :secret, "I'm doing this for everyone.", "Now, where was I? Where was IT?"),
       WayOut(:phone, :blaring, "It's for you, Dad! Fetch!", "I seem to have trailed off."),
+    ],
+    retellings: [
+      Retelling {
+        without: [:speech],
+        trouble: "Dad has found his old holiday slides. All nine hundred.",
+        question: "Sit down, Pip. This is a car park in Margate.",
+        scolding: "BORING? Wait for the OTHER car park!",
+        punchlines: [(:phone, "Coming! Keep looking at the car park!")],
+      },
     ],
   },
   Scrape {
@@ -222,6 +245,22 @@ pub const scrapes: List<Scrape> = [
         "I can't go on without my costume.",
         "Quite right. We have standards.",
       ),
+    ],
+    retellings: [
+      Retelling {
+        without: [:accordion, :hat],
+        trouble: "Gran has put Pip down to yodel at the wedding.",
+        question: "You'll sound just like me!",
+      },
+      Retelling {
+        without: [:accordion],
+        trouble: "Gran has put Pip down to yodel at the wedding, in costume.",
+      },
+      Retelling {
+        without: [:hat],
+        trouble: "Gran has put Pip down for a solo at the wedding. It has nine verses.",
+        question: "You'll sound just like me!",
+      },
     ],
   },
   Scrape {

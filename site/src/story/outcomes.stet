@@ -105,7 +105,7 @@ pub table on_activity(activity: Activity, condition: Condition) -> Outcome {
 
   :bonfire    | :spinning   => harmless("That's given it a nice poke.")
   :bonfire    | :lit        => disaster("Well, there goes the hedge.")
-  :bonfire    | :dripping   => lucky("Just as it reached the fence! Call off the brigade!")
+  :bonfire    | :dripping   => lucky("Just as it reached the fence! Buckets down, everyone!")
   :bonfire    | :warm       => harmless("It was overdone already.")
   :bonfire    | :blaring    => disaster("I jumped so hard that my teeth went in!")
   :bonfire    | :wriggling  => harmless("Over the flames and away. Show-off.")

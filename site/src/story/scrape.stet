@@ -11,6 +11,16 @@ pub fn WayOut.new(thing: Thing, condition: Condition, quip: Str, punchline: Str)
   WayOut { thing, condition, quip, punchline }
 }
 
+// Other words for a scrape, for when everything in `without` is in the air. A line that isn't given
+// here stays as it was.
+pub data Retelling {
+  without: List<Thing>,
+  trouble: Text? = none,
+  question: Text? = none,
+  scolding: Text? = none,
+  punchlines: List<(Thing, Text)> = [],
+}
+
 // `who` arrives with a `question`, and gives the `scolding` if Pip owns up.
 pub data Scrape {
   day: Int,
@@ -19,10 +29,27 @@ pub data Scrape {
   question: Text,
   scolding: Text,
   ways_out: List<WayOut>,
+  retellings: List<Retelling> = [],
 }
 
 pub fn Scrape.way_out(self, thing: Thing) -> WayOut? {
   @ways_out.first_where(way => way.thing == thing)
+}
+
+// The scrape in the words of the first retelling that fits, if any does.
+pub fn Scrape.told_without(self, absent: [Thing]) -> Scrape {
+  retelling =
+    @retellings.first_where(it => it.without.all(thing => absent.has(thing))) else return self
+  Scrape {
+    ..self,
+    trouble: retelling.trouble else @trouble,
+    question: retelling.question else @question,
+    scolding: retelling.scolding else @scolding,
+    ways_out: @ways_out.map(way => WayOut {
+      ..way,
+      punchline: retelling.punchlines.first_where(it => it.0 == way.thing)?.1 else way.punchline,
+    }),
+  }
 }
 
 pub const scrapes: List<Scrape> = early_june.scrapes + late_june.scrapes

@@ -26,8 +26,7 @@ fn mentions(line: Str, thing: Thing) -> Bool {
   line.lower_ascii().contains(name) or line.lower_ascii().contains(" {thing.noun}")
 }
 
-// The picture leaves out whatever is in the air, but the words are fixed.
-test "no scrape is set off by a thing that could be in the air" {
+test "no scrape's usual opening names a thing that could be in the air" {
   for at, scrape in scrapes {
     for earlier in scrapes[..at].filter(it => scrape.day - it.day < 7) {
       for way in earlier.ways_out {
