@@ -1,7 +1,7 @@
 // These tests read the canvases back, a pixel at a time.
 import test_tabs { BrowserTab, css, open_tab, wait }
-import ./player { open_on }
-import ./story/things { Spot }
+import ./player { open_on, throw }
+import ./story/things { Spot, Thing }
 
 with test_tabs
 
@@ -89,4 +89,60 @@ test "Mr Sneed is bald while his wig is in the air" {
   bald = open_on(11, [(3, :pie, :pond), (7, :wig, :pond)])
   wait(200ms)
   expect color(bald, garden, 235, 177) == peach
+}
+
+type WigPlace = on_head | on_table
+
+// Where the panel that has `words` shows a wig. Nothing else that's up there with Mr Sneed is
+// brown.
+fn wigs(tab: BrowserTab, words: Str) -> List<WigPlace> {
+  panel = css("canvas[aria-label*='{words}']")
+  scale = tab.bounding_box(panel).width / 360.0
+  WigPlace.all.filter(place => {
+    points = match place {
+      :on_head => [(290.0, 153.0), (295.0, 153.0), (300.0, 153.0)]
+      :on_table => [(150.0, 221.0), (180.0, 221.0), (212.0, 221.0)]
+    }
+
+    points.any(((x, y)) => {
+      found = tab.color_at(panel, x * scale, y * scale)
+      (found.r, found.g, found.b) == (0x8d, 0x5a, 0x37)
+    })
+  })
+}
+
+// With reduced motion, every panel is finished as soon as it's drawn.
+fn open_still(today: Int, throws: [(Int, Thing, Spot)]) -> BrowserTab {
+  tab = open_on(today, throws)
+  tab.set_reduced_motion(true)
+  tab.reload()
+  tab
+}
+
+test "on 8 June, the wig is on Mr Sneed's head unless Pip has thrown it" {
+  set_time_limit(120s)
+  tab = open_still(8, [])
+  expect wigs(tab, "headmaster calls") == [:on_head]
+  throw(tab, :report_card, :pond)
+  expect wigs(tab, "headmaster calls") == [:on_head] and wigs(tab, "Then I shall") == [:on_head]
+  tab.click("Take it back")
+  throw(tab, :wig, :pond)
+  expect wigs(tab, "headmaster calls") == [:on_head] and wigs(tab, "a draught") == []
+  tab.click("Take it back")
+  tab.click("Own up (grounded 1 day)")
+  expect wigs(tab, "the truth") == [:on_head] and wigs(tab, "Honesty") == [:on_head]
+}
+
+test "on 15 June, the wig is on the table until Pip throws it or gives it back" {
+  set_time_limit(120s)
+  tab = open_still(15, [])
+  expect wigs(tab, "something hairy") == [:on_table]
+  throw(tab, :hat, :pond)
+  expect wigs(tab, "something hairy") == [:on_table] and wigs(tab, "Splendid") == [:on_head]
+  tab.click("Take it back")
+  throw(tab, :wig, :pond)
+  expect wigs(tab, "nothing to see") == []
+  tab.click("Take it back")
+  tab.click("Own up (grounded 1 day)")
+  expect wigs(tab, "the truth") == [:on_table] and wigs(tab, "MEDICAL") == [:on_head]
 }
