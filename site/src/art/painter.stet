@@ -29,7 +29,7 @@ pub fn action_time(panel: Panel) -> F64 {
 pub fn paint(pen: Pen, panel: Panel, time: F64, is_shrunk: Bool = false) {
   frame = box_path(0, 0, width(panel), height)
   pen.inside(frame, () => {
-    picture(pen, panel, Stage { day: panel.day, absent: panel.absent, time })
+    picture(pen, panel, stage_for(panel, time))
     if not pen.is_pencil {
       words(pen, panel, if is_shrunk { 18.0 } else { 10.0 })
     }
@@ -44,6 +44,10 @@ pub fn paint(pen: Pen, panel: Panel, time: F64, is_shrunk: Bool = false) {
       width: 6,
     )
   })
+}
+
+pub fn stage_for(panel: Panel, time: F64) -> Stage {
+  Stage { day: panel.day, absent: panel.absent, time }
 }
 
 fn picture(pen: Pen, panel: Panel, stage: Stage) {

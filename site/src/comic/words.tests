@@ -1,6 +1,6 @@
 // No line has anyone use a thing that's in the air. A program can't tell what a line implies, so
 // these tests stop at each line that might, until someone has read it and listed it here.
-import ../rules/games { month_with }
+import ../rules/games { in_the_air, month_with }
 import ../rules/garden { Scene }
 import ../rules/landing { Landing }
 import ../rules/month { Month, last_strip }
@@ -69,10 +69,6 @@ fn suggests(line: Str, thing: Thing) -> Bool {
 
 fn suspect(line: Str, things: [Thing]) -> List<Text> {
   things.filter(thing => suggests(line, thing)).map(thing => "{thing.name}: {line}")
-}
-
-fn in_the_air(month: Month, day: Int) -> List<Thing> {
-  month.sky.flights.filter(it => 0 < day - it.thrown_on < 7).map(it => it.thing)
 }
 
 // The lines of a strip that suggest a thing that's in the air as they're said. Someone who needs a

@@ -1,6 +1,6 @@
 // Whole games, for other tests to use.
 import ../story/scrape { scrapes }
-import ../story/things { Spot }
+import ../story/things { Spot, Thing }
 import ./month { Choice, Month, last_strip, replay }
 
 // Plays to the end. Each number picks a thing and a spot, or owns up, and the list is used in a
@@ -48,4 +48,9 @@ pub fn leading_to(turn: Int) -> List<Month> {
   weeks
     .flat_map(week => choices.map(choice => month_with(week + [(turn, choice)], scrape.day + 1)))
     .filter(month => month.today > scrape.day)
+}
+
+// What's in the air after a day's landings, and before its throws.
+pub fn in_the_air(month: Month, day: Int) -> List<Thing> {
+  month.sky.flights.filter(it => 0 < day - it.thrown_on < 7).map(it => it.thing)
 }

@@ -1,0 +1,98 @@
+// There's one of each thing, and nobody has it while it's in the air. These tests list what each
+// panel shows. The drawing itself is read back in ../pictures.tests.
+import ../comic/panel { Panel }
+import ../comic/strip
+import ../rules/games
+import ../rules/garden { Garden, Scene }
+import ../rules/month { Month, last_strip, replay }
+import ../rules/sky { Flight }
+import ../story/scrape { scrapes }
+import ../story/things { Spot, Thing }
+import ./painter
+
+fn scenes_in(panel: Panel) -> List<Scene> {
+  match panel.shot {
+    :overview(garden, _) | :forecast(garden, _, _) => Spot.all.map(spot => garden.at(spot))
+    :close_up(_, landing) => [landing.scene]
+    :new_plan(garden, spot) => [garden.at(spot)]
+    :talk(_) | :toss(_) => []
+  }
+}
+
+// What's worn, or on a table. Big Norman isn't here, since he's a different gnome.
+fn at_home(panel: Panel) -> List<Thing> {
+  stage = painter.stage_for(panel, painter.settled)
+  scenes = scenes_in(panel)
+  has_sneed = scenes.any(scene => scene.host() == :sneed)
+    or (panel.shot is :talk(talk) and talk.other == :sneed)
+  var shown = List<Thing>()
+  if panel.shot is :talk(talk) { shown.append(talk.evidence.map(way => way.thing)) }
+  if has_sneed and stage.figure(:sneed, :calm).has_wig { shown.push(:wig) }
+  if scenes.has(:busy(:vows)) and not stage.absent.has(:veil) { shown.push(:veil) }
+  if scenes.has(:busy(:buffet)) { shown.push(:wedding_cake) }
+  shown
+}
+
+// What's going up, coming down, or sketched in because it's missed.
+fn away(panel: Panel) -> List<Thing> {
+  match panel.shot {
+    :overview(_, landings) => landings.map(landing => landing.flight.thing)
+    :close_up(_, landing) => [landing.flight.thing]
+    :forecast(_, due, aim) => (due + [aim].filter_map(it => it)).map(flight => flight.thing)
+    :toss(flight) => [flight.thing]
+    :talk(talk) => [talk.gap].filter_map(it => it)
+    :new_plan(_, _) => []
+  }
+}
+
+fn faults(panel: Panel, aloft: [Thing]) -> List<Text> {
+  shown = at_home(panel) + away(panel)
+  twice = Thing.all.filter(thing => shown.count(it => it == thing) > 1)
+  used = at_home(panel).filter(thing => aloft.has(thing))
+  twice.map(thing => "day {panel.day}: the {thing.noun} is in two places")
+    + used.map(thing => "day {panel.day}: the {thing.noun} is used while it's in the air")
+}
+
+fn faults_in_strip(month: Month, day: Int) -> List<Text> {
+  var found = List<Text>(), thrown = List<Thing>()
+  for tier in strip.tiers(month, day) {
+    :panels(panels) = tier else continue
+    for panel in panels {
+      if panel.shot is :toss(flight) { thrown.push(flight.thing) }
+      found.append(faults(panel, games.in_the_air(month, panel.day) + thrown))
+    }
+  }
+
+  found
+}
+
+test "each thing is in one place, and unused in the air, after any two throws and any choice" {
+  set_time_limit(120s)
+  var found = Set<Text>()
+  for turn, scrape in scrapes {
+    for month in games.leading_to(turn) {
+      for fault in faults_in_strip(month, scrape.day) { found.add(fault) }
+    }
+  }
+
+  expect found == Set<Text>()
+}
+
+test "each thing is in one place, and unused in the air, in a whole game" (picks: List<u8>) {
+  month = games.played(picks)
+  for day in 1..=last_strip { expect faults_in_strip(month, day) == [] }
+}
+
+test "each thing is in one place in the sketch, wherever Pip aims" (picks: List<u8>) {
+  choices = games.played(picks).choices
+  for turn, scrape in scrapes {
+    month = replay(choices[..turn], scrape.day)
+    expect faults(strip.forecast(month, none), []) == []
+    for way in scrape.ways_out.filter(it => month.sky.can_throw(it.thing, scrape.day)) {
+      for spot in Spot.all {
+        aim = Flight { thing: way.thing, condition: way.condition, spot, thrown_on: scrape.day }
+        expect faults(strip.forecast(month, aim), []) == []
+      }
+    }
+  }
+}
