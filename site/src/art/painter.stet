@@ -47,7 +47,8 @@ pub fn paint(pen: Pen, panel: Panel, time: F64, is_shrunk: Bool = false) {
 }
 
 pub fn stage_for(panel: Panel, time: F64) -> Stage {
-  Stage { day: panel.day, absent: panel.absent, time }
+  on_table = if panel.shot is :talk(talk) { talk.evidence.map(way => way.thing) } else { [] }
+  Stage { day: panel.day, absent: panel.absent + on_table, time }
 }
 
 fn picture(pen: Pen, panel: Panel, stage: Stage) {

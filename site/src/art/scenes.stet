@@ -15,8 +15,8 @@ import ./scenery
 
 pub const figure_scale = 0.76
 
-// What every drawing in a panel needs to know. `time` is the seconds since the panel was first
-// seen.
+// What every drawing in a panel needs to know. Nobody can be wearing what's `absent`, since it's in
+// the air or on the table. `time` is the seconds since the panel was first seen.
 pub data Stage { day: Int, absent: List<Thing>, time: F64 }
 
 pub fn Stage.figure(self, person: Person, mood: Mood) -> Figure {

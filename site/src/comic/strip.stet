@@ -7,7 +7,7 @@ import ../rules/sky { Flight, Sky, days_aloft }
 import ../story/cast { Mood }
 import ../story/dates { date, last_day, wedding_day, weekday }
 import ../story/needs { Need, needs }
-import ../story/scrape { Scrape, scrapes }
+import ../story/scrape { Scrape, WayOut, scrapes }
 import ../story/things { Thing }
 import ./panel { Panel, Speech, Talk, Verdict }
 
@@ -138,11 +138,19 @@ fn absent_at(month: Month, turn: Int) -> List<Thing> {
   absent
 }
 
+// The ways out that are neither in the air nor being worn.
+fn on_table(scrape: Scrape, absent: [Thing]) -> List<WayOut> {
+  scrape.ways_out.filter(way => {
+    is_worn = scrape.who.always_wears(way.thing) and way.thing != scrape.snatched
+    not absent.has(way.thing) and not is_worn
+  })
+}
+
 // The first panel of a scrape.
 pub fn predicament(month: Month, turn: Int) -> Panel {
   absent = absent_at(month, turn)
   scrape = scrapes[turn].told_without(absent)
-  evidence = scrape.ways_out.filter(way => not absent.has(way.thing))
+  evidence = on_table(scrape, absent)
   Panel {
     shot: :talk(Talk { pip_mood: :worried, other: scrape.who, mood: :calm, evidence }),
     day: scrape.day,
@@ -158,7 +166,7 @@ fn settled_scrape(month: Month, turn: Int, choice: Choice) -> List<Panel> {
   :throw(thing, spot) = choice else return [opening] + confession(scrape, opening.absent)
   way = scrape.way_out(thing) else panic("only a way out can be chosen")
   (day, absent) = (scrape.day, opening.absent + [thing])
-  evidence = scrape.ways_out.filter(it => not absent.has(it.thing))
+  evidence = on_table(scrape, absent).filter(it => it.thing != scrape.snatched)
   mood = if way.punchline.ends_with("!") { Mood.happy } else { Mood.calm }
   [
     opening,
@@ -178,7 +186,8 @@ fn settled_scrape(month: Month, turn: Int, choice: Choice) -> List<Panel> {
 }
 
 fn confession(scrape: Scrape, absent: [Thing]) -> List<Panel> {
-  talk = Talk { pip_mood: :worried, other: scrape.who, mood: :shocked }
+  evidence = on_table(scrape, absent).filter(it => it.thing == scrape.snatched)
+  talk = Talk { pip_mood: :worried, other: scrape.who, mood: :shocked, evidence }
   admission = Panel {
     shot: :talk(talk),
     day: scrape.day,
@@ -190,7 +199,7 @@ fn confession(scrape: Scrape, absent: [Thing]) -> List<Panel> {
     admission,
     Panel {
       ..admission,
-      shot: :talk(Talk { ..talk, mood: :cross }),
+      shot: :talk(Talk { ..talk, mood: :cross, evidence: [] }),
       speech: Speech { who: scrape.who, words: scrape.scolding },
       verdict: Verdict { luck: :disaster, words: "Grounded 1 day" },
     },

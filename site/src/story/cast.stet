@@ -1,5 +1,6 @@
 // Everyone in the comic. Bea is marrying Clive, Rory is Pip's brother, and Biscuit is the dog.
 // Mr Sneed is both a neighbour and Pip's headmaster.
+import ./things { Thing }
 
 pub table Person | title: Str {
   pip            | "Pip"
@@ -13,5 +14,8 @@ pub table Person | title: Str {
   vicar          | "The vicar"
   biscuit        | "Biscuit"
 }
+
+// Gran's hat is for best, and Bea's veil is for the wedding.
+pub fn Person.always_wears(self, thing: Thing) -> Bool { self == :sneed and thing == :wig }
 
 pub type Mood = calm | happy | cross | shocked | worried | sly | asleep

@@ -22,6 +22,7 @@ pub const scrapes: List<Scrape> = [
         "My head has stopped crawling. Splendid.",
       ),
     ],
+    snatched: :wig,
   },
   Scrape {
     day: 16,

@@ -21,7 +21,8 @@ pub data Retelling {
   punchlines: List<(Thing, Text)> = [],
 }
 
-// `who` arrives with a `question`, and gives the `scolding` if Pip owns up.
+// `who` arrives with a `question`, and gives the `scolding` if Pip owns up. If Pip has `snatched`
+// something that they wear, they have it back by the last panel, unless she throws it.
 pub data Scrape {
   day: Int,
   who: Person,
@@ -29,6 +30,7 @@ pub data Scrape {
   question: Text,
   scolding: Text,
   ways_out: List<WayOut>,
+  snatched: Thing? = none,
   retellings: List<Retelling> = [],
 }
 
