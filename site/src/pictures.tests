@@ -146,3 +146,35 @@ test "on 15 June, the wig is on the table until Pip throws it or gives it back" 
   tab.click("Own up (grounded 1 day)")
   expect wigs(tab, "the truth") == [:on_table] and wigs(tab, "MEDICAL") == [:on_head]
 }
+
+const three_on_the_lawn: List<(Int, Thing, Spot)> = [
+  (21, :goose, :lawn), (22, :ball, :lawn), (23, :rocket, :lawn),
+]
+
+// Those of the vicar, Clive and Bea who show skin both on the cheek and in the middle of the face.
+fn faces_seen(tab: BrowserTab) -> List<Text> {
+  (tan, peach) = ("c98d5e", "fbd0ac")
+  faces = [
+    ("vicar", tan, [396.0, 408.5]),
+    ("Clive", tan, [447.5, 460.0]),
+    ("Bea", peach, [523.5, 511.0]),
+  ]
+  faces
+    .filter(((_, skin, across)) => [(across[0], 195.0), (across[1], 198.0)].all(((x, y)) => {
+      (red, green, blue) = color(tab, garden, x, y)
+      "{red.hex(2)}{green.hex(2)}{blue.hex(2)}" == skin
+    }))
+    .map(face => face.0)
+}
+
+test "the vicar, Clive and Bea can be seen behind a pile of landings" {
+  set_time_limit(120s)
+  for throws in [three_on_the_lawn, [(21, :goose, :lawn), (22, :accordion, :lawn)]] {
+    tab = open_still(29, throws)
+    expect faces_seen(tab) == ["vicar", "Clive", "Bea"]
+    tab.resize(390, 800)
+    wait(200ms)
+    expect faces_seen(tab) == ["vicar", "Clive", "Bea"]
+    tab.close()
+  }
+}

@@ -127,3 +127,16 @@ test "Gran's plans for Pip use just the things that are at home" {
     "Gran has put Pip down to yodel at the wedding. Gran: You'll sound just like me!",
   ]
 }
+
+test "the goose, the ball and the rocket all come down on the vows" {
+  month = month_with(
+    [(21, :throw(:goose, :lawn)), (22, :throw(:ball, :lawn)), (23, :throw(:rocket, :lawn))],
+    30,
+  )
+  expect says(
+    month,
+    29,
+    "The goose lands on the lawn. The ball lands on the lawn. The rocket lands on the lawn.",
+  )
+  expect month.tally() == Tally { stars: 3, days_grounded: 40 }
+}
