@@ -9,6 +9,7 @@ import ../story/things { Spot }
 import ./colors { brown, grass, purple, red, white, wood, yellow }
 import ./conditions
 import ./guests
+import ./impacts { Impact }
 import ./lettering
 import ./pen { Pen, box_path, oval_path, star_path }
 import ./people
@@ -25,10 +26,9 @@ const zoom = 1.62
 pub fn overview(pen: Pen, stage: Stage, garden: Garden, landings: [Landing]) {
   landed = (stage.time / fall_time).floor().to_int_clamped(0, landings.size)
   scenes.draw(pen, stage, garden, Spot.all, landings[..landed])
-  for i, landing in landings {
+  for i, impact in impacts.lay_out(garden, landings) {
+    Impact { landing, x, y, noise } = impact
     flight = landing.flight
-    (x, y) =
-      scenes.target(garden, flight.spot, landings[..i].count(it => it.flight.spot == flight.spot))
     progress = min(stage.time / fall_time - F64(i), 1.0)
     if progress < 0.0 { break }
     (now_x, now_y) = (x - 110.0 * (1.0 - progress), -40.0 + (y + 40.0) * progress * progress)
@@ -38,17 +38,17 @@ pub fn overview(pen: Pen, stage: Stage, garden: Garden, landings: [Landing]) {
       2.6,
       9,
     )
-    pen.at(now_x, now_y, scale: 0.72, () => {
+    pen.at(now_x, now_y, scale: impacts.thing_scale, () => {
       if i < landed { burst(pen, landing.luck()) }
       conditions.draw(pen, flight.thing, flight.condition, stage.time)
     })
 
     if i < landed {
       pen.at(
-        x.clamp(90, 640),
-        118.0 - 26.0 * F64(i),
-        turn: -0.12,
-        () => lettering.shout(pen, flight.condition.noise, 24, burst_color(landing.luck())),
+        noise.x,
+        noise.y,
+        turn: impacts.noise_turn,
+        () => lettering.shout(pen, flight.condition.noise, noise.size, burst_color(landing.luck())),
       )
     }
   }

@@ -1,0 +1,138 @@
+import ../comic/strip
+import ../rules/games { month_with }
+import ../rules/month { Choice, Month }
+import ../story/dates { wedding_day }
+import ../story/scrape { scrapes }
+import ../story/things { Spot }
+import ./balloons
+import ./lettering
+import ./scenery
+
+// A burst, with its outline, and the tallest flames are within this of a thing's middle.
+const reach = 51.0 * thing_scale
+
+// No thing is wider than twice this.
+const half_a_thing = 26.0 * thing_scale
+
+data Disc { x: F64, y: F64, radius: F64 }
+
+fn Disc.meets(self, other: Disc) -> Bool {
+  (across, down) = (@x - other.x, @y - other.y)
+  (across * across + down * down).sqrt() < @radius + other.radius
+}
+
+// Everyone in front of the crowd, as scenes.stet places them.
+fn faces(garden: Garden) -> List<Disc> {
+  Spot.all.flat_map(spot => {
+    heads: List<(F64, F64)> = match garden.at(spot) {
+      :busy(:vows) => [(-68.0, 1.0), (0.0, 1.0), (74.0, 1.0)]
+      :busy(:photo) => [(-55.0, 1.0), (62.0, 0.85), (98.0, 0.85)]
+      else => [(-55.0, 1.0)]
+    }
+
+    heads.map(((x, size)) => Disc {
+      x: scenery.middle_of(spot) + scenes.figure_scale * x,
+      y: scenery.ground - scenes.figure_scale * size * 114.0,
+      radius: scenes.figure_scale * size * 28.0,
+    })
+  })
+}
+
+// A row of discs that covers a noise's letters, with their outline and their shadow.
+fn ink_of(impact: Impact) -> List<Disc> {
+  noise = impact.noise
+  width = lettering.width(impact.landing.flight.condition.noise, noise.size)
+  List.filled_by(21, i => {
+    along = width * (F64(i) / 20.0 - 0.5)
+    Disc {
+      x: noise.x + along * noise_turn.cos(),
+      y: noise.y + along * noise_turn.sin(),
+      radius: 0.76 * noise.size,
+    }
+  })
+}
+
+fn any_meet(these: [Disc], those: [Disc]) -> Bool {
+  these.any(one => those.any(it => one.meets(it)))
+}
+
+fn is_in_frame(disc: Disc) -> Bool {
+  disc.radius <= disc.x <= scenery.width - disc.radius
+    and disc.radius <= disc.y <= scenery.height - disc.radius
+}
+
+fn faults(month: Month) -> List<Text> {
+  :panels(panels) = strip.tiers(month, wedding_day)[0] else panic("the wedding has no picture")
+  :overview(garden, landings) = panels[0].shot else panic("the wedding has no big picture")
+
+  // The caption is largest on a phone.
+  caption = balloons.caption_block(panels[0].caption, scenery.width, size: 18)
+  impacts = lay_out(garden, landings)
+  expect impacts.map(it => it.landing) == landings
+  var found = List<Text>()
+  for impact in impacts {
+    thing = Disc { x: impact.x, y: impact.y, radius: half_a_thing }
+    burst = Disc { ..thing, radius: reach }
+    ink = ink_of(impact)
+    off_middle = (impact.x - scenery.middle_of(impact.landing.flight.spot)).abs()
+    if off_middle + thing.radius > scenery.width / 8.0
+        or impact.y < 194.0
+        or not is_in_frame(thing) {
+      found.push("a thing is off its spot")
+    }
+
+    if any_meet([burst], faces(garden)) { found.push("a thing hides a face") }
+    if any_meet(ink, faces(garden)) { found.push("a noise hides a face") }
+    if not ink.all(is_in_frame) { found.push("a noise is cut off") }
+    if ink.any(it => it.x - it.radius < caption.width and it.y - it.radius < caption.height) {
+      found.push("the caption hides a noise")
+    }
+
+    for other in impacts.filter(it => it != impact) {
+      if burst.meets(Disc { x: other.x, y: other.y, radius: half_a_thing }) {
+        found.push("a thing hides another")
+      }
+
+      if any_meet(ink_of(other), [burst]) { found.push("a noise hides a thing") }
+      if any_meet(ink_of(other), ink) { found.push("two noises overlap") }
+    }
+  }
+
+  found
+}
+
+// Every list of throws that takes one of each turn's `options`, or none.
+fn combinations(options: [List<(Int, Choice)>]) -> List<List<(Int, Choice)>> {
+  var found: List<List<(Int, Choice)>> = [[]]
+  for throws in options {
+    found = found + found.flat_map(earlier => throws.map(throw => earlier + [throw]))
+  }
+
+  found
+}
+
+fn every_throw(turn: Int) -> List<(Int, Choice)> {
+  scrapes[turn].ways_out.flat_map(
+    way => Spot.all.map(spot => (turn, Choice.throw(way.thing, spot)))
+  )
+}
+
+// The first three turns land on the wedding. The other throws are all those that change its plans.
+test "at any wedding, each thing is on its spot, and no face, thing or noise is hidden" {
+  set_time_limit(120s)
+  var found = Set<Text>()
+  for throws in combinations([
+    every_throw(21), every_throw(22), every_throw(23),
+    [(25, :throw(:speech, :pond))], [(26, :throw(:ring_box, :pond))],
+    [(27, :throw(:accordion, :pond))], [(28, :throw(:wedding_cake, :pond))],
+    [(11, :throw(:accordion, :pond))],
+  ]) {
+    month = month_with(throws, wedding_day)
+
+    // A thing can't be thrown again while it's in the air.
+    if month.today < wedding_day { continue }
+    for fault in faults(month) { found.add(fault) }
+  }
+
+  expect found == Set<Text>()
+}
