@@ -178,3 +178,22 @@ test "the vicar, Clive and Bea can be seen behind a pile of landings" {
     tab.close()
   }
 }
+
+// Whether the color is anywhere on a level line, 24 units long, whose middle is at (x, y).
+fn has_near(tab: BrowserTab, x: F64, y: F64, wanted: (Int, Int, Int)) -> Bool {
+  List.filled_by(17, i => x - 12.0 + 1.5 * F64(i)).any(at => color(tab, garden, at, y) == wanted)
+}
+
+test "three things on the lawn are drawn in a row, under a stack of their noises" {
+  set_time_limit(120s)
+  yellow = (0xff, 0xd4, 0x49)
+  red = (0xe0, 0x45, 0x2f)
+  tab = open_still(29, three_on_the_lawn)
+
+  // These are the goose's feet, the ball above its stripe, and the rocket's nose.
+  expect has_near(tab, 401, 279, (0xf2, 0x8a, 0x2e)) and has_near(tab, 457, 253, red)
+  expect has_near(tab, 520, 248, (0x4f, 0x9d, 0xdb))
+  expect has_near(tab, 457, 88, yellow)
+    and has_near(tab, 457, 118, red)
+    and has_near(tab, 457, 148, red)
+}

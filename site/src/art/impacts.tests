@@ -11,7 +11,7 @@ import ./scenery
 // A burst, with its outline, and the tallest flames are within this of a thing's middle.
 const reach = 51.0 * thing_scale
 
-// No thing is wider than twice this.
+// The bulk of a thing is within this of its middle. A beak or a spout may reach a little further.
 const half_a_thing = 26.0 * thing_scale
 
 data Disc { x: F64, y: F64, radius: F64 }

@@ -116,14 +116,10 @@ fn company(pen: Pen, stage: Stage, garden: Garden, activity: Activity, mood: Moo
   }
 }
 
-// Where in the garden a thing comes to rest. Several on one spot pile up, and `place` says which
-// of them this is.
-pub fn target(garden: Garden, spot: Spot, place: Int) -> (F64, F64) {
+// Where in the garden a thing meets what's going on.
+pub fn target(garden: Garden, spot: Spot) -> (F64, F64) {
   height = if garden.at(spot) is :busy(activity) { target_height(activity) } else { 48.0 }
-  (
-    scenery.middle_of(spot) + 30.0 - 24.0 * F64(place),
-    scenery.ground - figure_scale * height - 26.0 * F64(place),
-  )
+  (scenery.middle_of(spot) + 30.0, scenery.ground - figure_scale * height)
 }
 
 table target_height(activity: Activity) -> F64 {

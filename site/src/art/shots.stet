@@ -22,35 +22,35 @@ pub const fall_time = 0.9
 
 const zoom = 1.62
 
+// The tallest of the family reach this line.
+const head_level = 160.0
+
 // Things come down one after another.
 pub fn overview(pen: Pen, stage: Stage, garden: Garden, landings: [Landing]) {
   landed = (stage.time / fall_time).floor().to_int_clamped(0, landings.size)
   scenes.draw(pen, stage, garden, Spot.all, landings[..landed])
-  for i, impact in impacts.lay_out(garden, landings) {
-    Impact { landing, x, y, noise } = impact
+  laid_out = impacts.lay_out(garden, landings)
+  // At the wedding, a trail would cross someone's face.
+  trail_end = if garden.day == dates.wedding_day { head_level } else { scenery.height }
+  for i, impact in laid_out {
+    Impact { landing, x, y, .. } = impact
     flight = landing.flight
     progress = min(stage.time / fall_time - F64(i), 1.0)
     if progress < 0.0 { break }
     (now_x, now_y) = (x - 110.0 * (1.0 - progress), -40.0 + (y + 40.0) * progress * progress)
-    pen.dotted(
-      "M{x - 110.0} -40 Q{(x - 110.0 + now_x) / 2.0} -40 {now_x} {now_y}",
-      colors.ink,
-      2.6,
-      9,
-    )
+    trail = "M{x - 110.0} -40 Q{(x - 110.0 + now_x) / 2.0} -40 {now_x} {now_y}"
+    pen.inside(box_path(0, 0, scenery.width, trail_end), () => pen.dotted(trail, colors.ink, 2.6, 9))
     pen.at(now_x, now_y, scale: impacts.thing_scale, () => {
       if i < landed { burst(pen, landing.luck()) }
       conditions.draw(pen, flight.thing, flight.condition, stage.time)
     })
+  }
 
-    if i < landed {
-      pen.at(
-        noise.x,
-        noise.y,
-        turn: impacts.noise_turn,
-        () => lettering.shout(pen, flight.condition.noise, noise.size, burst_color(landing.luck())),
-      )
-    }
+  for impact in laid_out[..landed] {
+    Impact { landing, noise, .. } = impact
+    pen.at(noise.x, noise.y, turn: impacts.noise_turn, () => {
+      lettering.shout(pen, landing.flight.condition.noise, noise.size, burst_color(landing.luck()))
+    })
   }
 }
 
@@ -73,7 +73,7 @@ fn zoom_to(pen: Pen, spot: Spot, draw: fn()) {
 
 pub fn close_up(pen: Pen, stage: Stage, garden: Garden, landing: Landing) {
   flight = landing.flight
-  (x, y) = scenes.target(garden, flight.spot, 0)
+  (x, y) = scenes.target(garden, flight.spot)
   zoom_to(pen, flight.spot, () => {
     scenes.draw(pen, stage, garden, [flight.spot], [landing])
     pen.at(x, y, scale: 0.6, () => {
@@ -97,7 +97,7 @@ pub fn forecast(pen: Pen, stage: Stage, garden: Garden, due: [Flight], aim: Flig
   }
 
   flight = aim else return
-  (x, y) = scenes.target(garden, flight.spot, 0)
+  (x, y) = scenes.target(garden, flight.spot)
   pen.dotted("M0 170 C{x * 0.3} 10 {x} -10 {x} {y}", red, 4, 11, offset: -30.0 * stage.time)
   pen.line(
     "{oval_path(x, y, 31, 31)} M{x - 39.0} {y} h14 m50 0 h14 M{x} {y + 25.0} v14",
