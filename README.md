@@ -35,18 +35,42 @@ are only tested.
 
 **Nothing can be used while it's in flight.** It's proved that Pip can throw one of a scrape's things
 just when it isn't in the air, that she can own up to any open scrape, and that someone who needs a
-thing gets it just when it isn't in the air. Keeping such things out of the scrapes' opening lines
-is tested for the whole script. Keeping them out of the pictures is tested for a few cases.
+thing gets it just when it isn't in the air. That nobody uses one in a strip's words or pictures is
+only tested, as described below.
 
 **The family replaces or searches for a thing only when somebody needs it.** It's proved that every
 search or replacement comes from a need whose day has come, and whose thing was in the air that day,
 and that a replaced thing isn't replaced again on a later day. Putting their new plans on the
 calendar is only tested.
 
-Nothing that the page draws or says is proved. Tests compare generated games with a plain model of
-the family, play a whole month through the controls, read back the score, the cards, the panels'
-transcripts and some of their pixels, and check that every spoken line fits its balloon. For a saved
-picture, they only check that it's downloaded under the right name.
+### What the strips say and show
+
+Nothing that the page draws or says is proved. The first two rules here are tested on every choice in
+every scrape, after any two throws or fewer in the week before it, and on generated whole games.
+
+**No line has anyone use a thing that's in the air,** even by another name or by implication. People
+may still miss it or talk about it. A scrape that leans on a thing has a retelling for when it's
+gone, and an old strip is told as things stood on its day. The tests search the strips, and every
+remark on a landing, for each thing's name and a list of words that suggest it. They also fail if a
+scrape reads the same with one of its ways out gone, unless it's listed as not needing it. No test
+understands a joke, so those lists come from reading the script, and a new hint in other words could
+get past them. The vicar's tea doesn't count as using the teapot, nor Bea's cricket the ball, since
+neither is shown or spoken of there.
+
+**No panel shows one thing in two places, or in use while it's in the air.** A replacement, such as
+Big Norman, is a different thing. The tests go by their own list of what each kind of panel draws, so
+a new drawing of a thing has to be added to it. The wig's place is read back from the canvas for each
+choice on 8 and 15 June.
+
+**In the wedding's big picture, each thing lies on its spot, and no face, thing or noise hides
+another.** The faces are those in front of the crowd, and a noise may cover the guests behind. The
+layout is measured for every wedding that can happen, with rough shapes for the faces, things and
+letters. Two weddings' faces are read back from the canvas, on a wide screen and on a phone.
+
+Other tests compare generated games with a plain model of the family, play a whole month through the
+controls, read back the score, the cards, the panels' transcripts and some of their pixels, and
+check that every spoken line fits its balloon. For a saved picture, they only check that it's
+downloaded under the right name.
 
     stet prove --thorough
     stet test --thorough --scripts    # needs Chromium
@@ -55,7 +79,7 @@ picture, they only check that it's downloaded under the right name.
 
 | In site/src | |
 |-|-|
-| story/ | The script: the cast, scrapes, needs, calendar and punchlines |
+| story/ | The script: the cast, scrapes and their retellings, needs, calendar and punchlines |
 | rules/ | The sky, the family, the garden and the month, with their claims |
 | comic/ | Turns a game into panels, advice and an ending, as plain values |
 | art/ | Draws panels on a 2D canvas, down to the alphabet |
