@@ -30,6 +30,7 @@ pub fn overview(pen: Pen, stage: Stage, garden: Garden, landings: [Landing]) {
   landed = (stage.time / fall_time).floor().to_int_clamped(0, landings.size)
   scenes.draw(pen, stage, garden, Spot.all, landings[..landed])
   laid_out = impacts.lay_out(garden, landings)
+
   // At the wedding, a trail would cross someone's face.
   trail_end = if garden.day == dates.wedding_day { head_level } else { scenery.height }
   for i, impact in laid_out {
@@ -39,7 +40,10 @@ pub fn overview(pen: Pen, stage: Stage, garden: Garden, landings: [Landing]) {
     if progress < 0.0 { break }
     (now_x, now_y) = (x - 110.0 * (1.0 - progress), -40.0 + (y + 40.0) * progress * progress)
     trail = "M{x - 110.0} -40 Q{(x - 110.0 + now_x) / 2.0} -40 {now_x} {now_y}"
-    pen.inside(box_path(0, 0, scenery.width, trail_end), () => pen.dotted(trail, colors.ink, 2.6, 9))
+    pen.inside(
+      box_path(0, 0, scenery.width, trail_end),
+      () => pen.dotted(trail, colors.ink, 2.6, 9),
+    )
     pen.at(now_x, now_y, scale: impacts.thing_scale, () => {
       if i < landed { burst(pen, landing.luck()) }
       conditions.draw(pen, flight.thing, flight.condition, stage.time)

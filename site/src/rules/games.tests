@@ -28,8 +28,8 @@ pub fn month_with(throws: [(Int, Choice)], today: Int) -> Month {
   replay(choices, today)
 }
 
-// Every way to settle the scrape of `turn`, after up to two throws in the week before it. Pip owns up
-// on every other turn, and each game has reached the next morning.
+// Every way to settle the scrape of `turn`, after up to two throws in the week before it. Pip owns
+// up on every other turn, and each game has reached the next morning.
 pub fn leading_to(turn: Int) -> List<Month> {
   scrape = scrapes[turn]
   var earlier = List<(Int, Choice)>()
