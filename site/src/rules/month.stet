@@ -22,6 +22,12 @@ pub type Month {
   claim 1 <= @today <= last_strip
   claim every flight in @sky.flights { flight.thrown_on <= @today }
 
+  // No scrape is skipped, and none is settled before its day.
+  claim @choices.size <= scrapes.size
+  claim every turn, scrape in scrapes {
+    if turn < @choices.size { scrape.day <= @today } else { scrape.day >= @today }
+  }
+
 // The story opens with the ball that Pip lost over the fence last Tuesday.
 pub fn Month.new() -> Month {
   var sky = Sky()
@@ -31,6 +37,9 @@ pub fn Month.new() -> Month {
 
 // The scrape that Pip has yet to get out of today.
 pub fn Month.open_scrape(self) -> Scrape? {
+  claim (result is none) == (every scrape in scrapes[@choices.size..] { scrape.day != @today })
+  claim if result is some(scrape) { scrape == scrapes[@choices.size] and scrape.day == @today }
+
   next = try scrapes.get(@choices.size)
   if next.day == @today { next } else { none }
 }
@@ -40,26 +49,32 @@ pub fn Month.choose(edit self, choice: Choice) -> Bool {
   claim @today == old @today
   claim if result { @choices == old @choices + [choice] } else { identical(self, old self) }
 
+  // These go by the script itself, and not by the helpers that the code finds things with.
+  spec turn = old @choices.size
+  spec has_scrape = turn < scrapes.size and scrapes[turn].day == old @today
+
   // Pip is never stuck, since she can always own up.
-  claim if choice == :own_up {
-    result == (old @open_scrape() is not none) and @sky == old @sky
-  }
+  claim if choice == :own_up { result == has_scrape and @sky == old @sky }
 
   // A throw is allowed just when the thing is a way out, and isn't in the air.
-  claim if choice is :throw(thing, _) and old @open_scrape() is some(scrape) {
-    result
-      == (scrape.way_out(thing) is not none and every flight in old @sky.flights {
-        flight.thing != thing or @today - flight.thrown_on >= 7
-      })
+  claim if choice is :throw(thing, _) {
+    is_offered = has_scrape and any way in scrapes[turn].ways_out { way.thing == thing }
+    is_down = every flight in old @sky.flights {
+      flight.thing != thing or @today - flight.thrown_on >= 7
+    }
+
+    result == (is_offered and is_down)
   }
 
   // What goes up is the chosen thing, in the state that the scrape left it, aimed at the chosen
   // spot.
   claim if result and choice is :throw(thing, spot) {
-    old @open_scrape() is some(scrape)
-      and scrape.way_out(thing) is some(way)
-      and @sky.flights
-        == old @sky.flights + [Flight { thing, condition: way.condition, spot, thrown_on: @today }]
+    any way in scrapes[turn].ways_out {
+      way.thing == thing
+        and @sky.flights
+          == old @sky.flights
+            + [Flight { thing, condition: way.condition, spot, thrown_on: @today }]
+    }
   }
 
   scrape = @open_scrape() else return false
@@ -76,7 +91,8 @@ pub fn Month.choose(edit self, choice: Choice) -> Bool {
 // Does nothing until today's scrapes are over.
 pub fn Month.next_day(edit self) {
   claim @sky == old @sky and @choices == old @choices
-  claim @today == old @today + (if old @open_scrape() is none and old @today < 30 { 1 } else { 0 })
+  spec is_over = every scrape in scrapes[old @choices.size..] { scrape.day != old @today }
+  claim @today == old @today + (if is_over and old @today < 30 { 1 } else { 0 })
 
   if @open_scrape() is none and @today < last_strip { @today += 1 }
 }

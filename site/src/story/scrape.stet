@@ -35,6 +35,9 @@ pub data Scrape {
 }
 
 pub fn Scrape.way_out(self, thing: Thing) -> WayOut? {
+  claim (result is none) == (every way in @ways_out { way.thing != thing })
+  claim if result is some(way) { @ways_out.has(way) and way.thing == thing }
+
   @ways_out.first_where(way => way.thing == thing)
 }
 
@@ -55,3 +58,12 @@ pub fn Scrape.told_without(self, absent: [Thing]) -> Scrape {
 }
 
 pub const scrapes: List<Scrape> = early_june.scrapes + late_june.scrapes
+
+// The thing that's thrown settles what condition it's in.
+pub proof fn each_thing_has_one_way_out() {
+  claim every scrape in scrapes {
+    every one in scrape.ways_out {
+      every other in scrape.ways_out { one.thing != other.thing or one == other }
+    }
+  }
+}
