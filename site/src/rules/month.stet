@@ -3,6 +3,7 @@ import json { Json }
 import ../story/dates
 import ../story/scrape { Scrape, scrapes }
 import ../story/things { Spot, Thing }
+import ./history { flights_of, is_allowed }
 import ./landing { Landing }
 import ./sky { Flight, Sky }
 
@@ -27,6 +28,10 @@ pub type Month {
   claim every turn, scrape in scrapes {
     if turn < @choices.size { scrape.day <= @today } else { scrape.day >= @today }
   }
+
+  // Every choice was a fair one, and the sky holds just what was chosen.
+  claim every turn in 0..@choices.size { is_allowed(@choices, turn) }
+  claim @sky.flights == flights_of(@choices)
 
 // The story opens with the ball that Pip lost over the fence last Tuesday.
 pub fn Month.new() -> Month {
@@ -99,14 +104,31 @@ pub fn Month.next_day(edit self) {
 
 // Plays saved choices again, and stops at the first that couldn't have been made.
 pub fn replay(choices: [Choice], today: Int) -> Month {
+  spec made = result.choices.size
+  claim made <= choices.size and result.choices == choices[..made]
+  claim made == choices.size or not is_allowed(choices, made)
+
+  // It's still the day of the last choice, or else the next day that Pip could have reached.
+  spec earliest = if made == 0 { 1 } else { scrapes[made - 1].day }
+  spec latest = if made == 31 { 30 } else { scrapes[made].day }
+  claim result.today == if made < choices.size { latest } else { min(max(today, earliest), latest) }
+
   var month = Month()
-  for choice in choices {
+  for turn, choice in choices {
+    invariant month.choices == choices[..turn]
+    invariant month.today == if turn == 0 { 1 } else { scrapes[turn - 1].day }
+
     month.next_day()
     if not month.choose(choice) { return month }
   }
 
   if month.today < today { month.next_day() }
   month
+}
+
+// Any game comes back from its save just as it was.
+pub proof fn a_save_loses_nothing(month: Month) {
+  claim replay(month.choices, month.today) == month
 }
 
 // Everything that has come down so far, oldest first.
