@@ -4,13 +4,17 @@ import ./comic/gazette
 import ./comic/outlook
 import ./comic/strip
 import ./game
-import ./rules/month { Choice, last_strip }
+import ./rules/month { Choice, Month, last_strip }
 import ./views/archive { Archive }
 import ./views/arrivals { Arrivals }
 import ./views/canvases { Title }
 import ./views/chooser { Chooser }
 import ./views/cut_out { CutOut }
 import ./views/tiers { Tiers }
+
+// Earlier days are never rubbed out unless the player has agreed to it.
+claim before game.rewind(_) { dialog.confirm returned true }
+claim never uses Month.rewind except [game.rewind]
 
 // The earlier strip that's being read again, if any.
 var rereading: Int? = none
@@ -81,7 +85,7 @@ view Tally() {
 view Today() {
   live open = game.current.open_scrape()
 
-  if game.can_take_back {
+  if game.current.can_take_back() {
     <div class="actions">
       <button id="take-back" on.click={game.take_back()}>"Take it back"</button>
       if @open is none {

@@ -116,6 +116,18 @@ test "playing again from a day asks first, and keeps what came before it" {
   expect tab.texts(css(".arrivals b")) == ["The report card"]
 }
 
+test "playing again from a day that another tab has rubbed out doesn't turn the page" {
+  (first, second) = (open_on(9, []), open_tab("/"))
+  first.click("Monday 7 June")
+  first.click("Play again from here")
+  second.click("Wednesday 2 June")
+  second.click("Play again from here")
+  second.click("Rub them out")
+  throw(second, :ball, :pond)
+  first.click("Rub them out")
+  expect second.texts(css("#date")) == ["Wednesday 2 June"] and second.is_visible("Take it back")
+}
+
 test "a double click throws once, and doesn't skip the punchline" {
   tab = open_on(3, [(0, :report_card, :roses)])
   tab.click(css("input[value=pond]"))

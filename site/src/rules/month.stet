@@ -131,6 +131,33 @@ pub proof fn a_save_loses_nothing(month: Month) {
   claim replay(month.choices, month.today) == month
 }
 
+// Only a choice that was made today can be taken back.
+pub fn Month.can_take_back(self) -> Bool {
+  claim result == (any turn in 0..@choices.size { scrapes[turn].day == @today })
+
+  not @choices.is_empty() and scrapes[@choices.size - 1].day == @today
+}
+
+pub fn Month.take_back(edit self) {
+  spec is_todays = any turn in 0..old @choices.size { scrapes[turn].day == old @today }
+  claim @today == old @today
+  claim @choices == (old @choices)[..old @choices.size - Int(is_todays)]
+
+  if @can_take_back() { self = replay(@choices[..@choices.size - 1], @today) }
+}
+
+// Forgets every choice from the morning of `day` on. A day that's still to come changes nothing.
+pub fn Month.rewind(edit self, day: Int) {
+  require day >= 1
+  claim @today == min(day, old @today)
+  claim @choices.size <= old @choices.size and @choices == (old @choices)[..@choices.size]
+  claim every turn in 0..old @choices.size { (turn < @choices.size) == (scrapes[turn].day < day) }
+
+  if day > @today { return }
+  kept = scrapes.find_where(it => it.day >= day) else scrapes.size
+  self = replay(@choices[..kept], day)
+}
+
 // Everything that has come down so far, oldest first.
 pub fn Month.landings(self) -> List<Landing> {
   latest = if @today == last_strip { dates.last_day } else { @today }

@@ -36,6 +36,19 @@ test "a save can't skip days or throw what's in the air" {
   expect cheat.today == 5 and cheat.choices.size == 4
 }
 
+test "the three choices of 22 June are taken back one at a time, and no further" {
+  var month = games.month_with([(21, :throw(:goose, :lawn)), (23, :throw(:pie, :pond))], 23)
+  expect not month.can_take_back()
+  month = replay(month.choices, 22)
+  left_aloft: List<List<Thing>> = [[:goose], [:goose], [], []]
+  for aloft in left_aloft {
+    month.take_back()
+    expect month.today == 22 and month.sky.aloft(22).map(it => it.thing) == aloft
+  }
+
+  expect month.choices.size == 21
+}
+
 test "any game comes back from its save, and ends with everything down" (picks: List<u8>) {
   month = games.played(picks)
   expect replay(month.choices, month.today) == month
