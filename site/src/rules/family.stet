@@ -10,6 +10,15 @@ pub spec fn is_in_flight(sky: Sky, thing: Thing, day: Int) -> Bool {
   any flight in sky.flights { flight.thing == thing and 0 < day - flight.thrown_on < 7 }
 }
 
+// A need leads to a search or a replacement if its thing is in flight, and hasn't been replaced.
+pub spec fn is_upset(need: Need, needs: [Need], sky: Sky) -> Bool {
+  is_in_flight(sky, need.thing, need.day) and every earlier in needs {
+    if earlier.thing == need.thing and earlier.day < need.day and earlier.remedy is :replace(_) {
+      not is_in_flight(sky, earlier.thing, earlier.day)
+    }
+  }
+}
+
 fn is_missing(need: Need, sky: Sky) -> Bool { sky.keeping(need.thing, need.day) is not none }
 
 fn was_replaced_before(need: Need, needs: [Need], sky: Sky) -> Bool {
@@ -24,6 +33,7 @@ fn was_replaced_before(need: Need, needs: [Need], sky: Sky) -> Bool {
 pub fn reaction(need: Need, needs: [Need], sky: Sky) -> Reaction {
   // A thing is never used while it's in flight, and nobody fusses over one that's at home.
   claim (result == :uses_it) == not is_in_flight(sky, need.thing, need.day)
+  claim (result is :searches | :replaces) == is_upset(need, needs, sky)
   claim if result == :searches { need.remedy is :search(_) }
   claim if result == :replaces { need.remedy is :replace(_) }
 
@@ -51,6 +61,8 @@ pub fn upsets(needs: [Need], sky: Sky, today: Int) -> List<Need> {
       result.has(need)
     }
   }
+
+  claim result == needs.filter(need => need.day <= today and is_upset(need, needs, sky))
 
   needs.filter(need => need.day <= today and reaction(need, needs, sky) is :searches | :replaces)
 }

@@ -5,6 +5,7 @@ import ../story/cast { Person }
 import ../story/needs { Need, needs }
 import ../story/things { Spot, Thing }
 import ./family
+import ./plans
 import ./sky { Sky }
 
 pub type Scene = empty | busy(Activity) | search(who: Person, thing: Thing)
@@ -30,6 +31,15 @@ pub data Plan { scene: Scene, spot: Spot, first_day: Int, last_day: Int }
 // The plan that's made for want of a thing. A search goes on until the thing comes down.
 pub fn plan_for(need: Need, sky: Sky) -> Plan? {
   claim (result is none) == not family.is_in_flight(sky, need.thing, need.day)
+  claim if result is some(plan) {
+    plan.scene == plans.scene_of(need) and plan.spot == plans.spot_of(need)
+  }
+
+  claim if result is some(plan) {
+    every day: Int {
+      (plan.first_day <= day <= plan.last_day) == plans.runs_on(day, need, sky)
+    }
+  }
 
   flight = try sky.keeping(need.thing, need.day)
   match need.remedy {
@@ -49,11 +59,29 @@ pub fn plan_for(need: Need, sky: Sky) -> Plan? {
 }
 
 pub type Garden { pub readonly day: Int, scenes: List<Scene> }
+  claim @scenes.size == 4
+
+  // Nobody is in two places at once.
+  claim every i, one in @scenes {
+    every j, other in @scenes {
+      i == j or one == :empty or plans.host_of(one) != plans.host_of(other)
+    }
+  }
 
 // The garden on `day`, going by the plans that have been made up to `known_on`.
 pub fn Garden.new(sky: Sky, day: Int, known_on: Int) -> Garden {
+  claim result.day == day
+  claim every spot: Spot { result.at(spot) == plans.scene_at(sky, day, known_on, spot) }
+
   var garden = Garden { day, scenes: Spot.all.map(spot => booked_scene(day, spot)) }
-  for need in family.upsets(needs, sky, known_on) {
+  upsets = family.upsets(needs, sky, known_on)
+  for at, need in upsets {
+    invariant garden.day == day
+    invariant every spot: Spot {
+      garden.at(spot) == plans.scene_after(upsets[..at], sky, day, spot)
+    }
+
+    proof plans.add_newest(upsets, at, sky, day)
     plan = plan_for(need, sky) else panic("only a missing thing upsets anyone")
     if plan.first_day <= day <= plan.last_day { garden.make_room_for(plan) }
   }
@@ -67,6 +95,13 @@ fn booked_scene(day: Int, spot: Spot) -> Scene {
 
 // The newest plan gets its spot, and its host drops whatever else they'd meant to do.
 fn Garden.make_room_for(edit self, plan: Plan) {
+  claim @day == old @day
+  claim every spot: Spot {
+    was = old @at(spot)
+    is_dropped = plans.host_of(was) == plans.host_of(plan.scene)
+    @at(spot) == if spot == plan.spot { plan.scene } else if is_dropped { :empty } else { was }
+  }
+
   for edit scene in @scenes {
     if scene.host() == plan.scene.host() { scene = :empty }
   }
