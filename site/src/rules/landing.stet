@@ -2,6 +2,8 @@
 import ../story/dates
 import ../story/outcomes { Luck, Outcome }
 import ./garden { Garden, Scene }
+import ./plans
+import ./score
 import ./sky { Flight, Sky }
 
 pub data Landing { flight: Flight, scene: Scene }
@@ -10,6 +12,10 @@ pub data Landing { flight: Flight, scene: Scene }
 pub fn landings(sky: Sky, day: Int) -> List<Landing> {
   claim result.map(landing => landing.flight)
     == sky.flights.filter(flight => day - flight.thrown_on == 7)
+
+  claim every landing in result {
+    landing.scene == plans.scene_at(sky, day, day, landing.flight.spot)
+  }
 
   garden = Garden(sky, day, day)
   sky.landings(day).map(flight => Landing { flight, scene: garden.at(flight.spot) })
@@ -26,7 +32,11 @@ fn Landing.outcome(self) -> Outcome {
   }
 }
 
-pub fn Landing.luck(self) -> Luck { @outcome().luck }
+pub fn Landing.luck(self) -> Luck {
+  claim result == score.luck_of(self)
+
+  @outcome().luck
+}
 
 pub fn Landing.remark(self) -> Text { @outcome().remark.replace("THING", @flight.thing.noun) }
 
@@ -36,9 +46,13 @@ fn Landing.stakes(self) -> Int {
 }
 
 pub fn Landing.stars(self) -> Int {
+  claim result == score.stars_for(self)
+
   if @luck() == :lucky { @stakes() } else { 0 }
 }
 
 pub fn Landing.days_grounded(self) -> Int {
+  claim result == score.days_for(self)
+
   if @luck() == :disaster { 2 * @stakes() } else { 0 }
 }

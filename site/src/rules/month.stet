@@ -3,8 +3,11 @@ import json { Json }
 import ../story/dates
 import ../story/scrape { Scrape, scrapes }
 import ../story/things { Spot, Thing }
+import ./garden { Scene }
 import ./history { flights_of, is_allowed }
 import ./landing { Landing }
+import ./plans
+import ./score
 import ./sky { Flight, Sky }
 
 // The last strip covers the whole week after the wedding.
@@ -32,6 +35,14 @@ pub type Month {
   // Every choice was a fair one, and the sky holds just what was chosen.
   claim every turn in 0..@choices.size { is_allowed(@choices, turn) }
   claim @sky.flights == flights_of(@choices)
+
+  // The throws are in order, and the last goes up at the wedding.
+  claim every flight in @sky.flights { -6 <= flight.thrown_on <= 29 }
+  claim every later in 0..@sky.flights.size {
+    every earlier in 0..later {
+      @sky.flights[earlier].thrown_on <= @sky.flights[later].thrown_on
+    }
+  }
 
 // The story opens with the ball that Pip lost over the fence last Tuesday.
 pub fn Month.new() -> Month {
@@ -158,18 +169,56 @@ pub fn Month.rewind(edit self, day: Int) {
   self = replay(@choices[..kept], day)
 }
 
+// A flight meets whatever is at its spot seven days on, by the plans as they stand that day.
+spec fn scene_under(flight: Flight, sky: Sky) -> Scene {
+  day = flight.thrown_on + 7
+  plans.scene_at(sky, day, day, flight.spot)
+}
+
 // Everything that has come down so far, oldest first.
 pub fn Month.landings(self) -> List<Landing> {
+  claim result.map(it => it.flight)
+    == if @today == 30 {
+      @sky.flights
+    } else {
+      @sky.flights.filter(flight => @today - flight.thrown_on >= 7)
+    }
+
+  claim every it in result { it.scene == scene_under(it.flight, @sky) }
+
   latest = if @today == last_strip { dates.last_day } else { @today }
   var found = List<Landing>()
-  for day in 1..=latest { found.append(landing.landings(@sky, day)) }
+  for day in 1..latest + 1 {
+    invariant found.map(it => it.flight) == @sky.flights.filter(it => it.thrown_on + 7 < day)
+    invariant every it in found { it.scene == scene_under(it.flight, @sky) }
+
+    proof add_a_day(@sky.flights, day)
+    found.append(landing.landings(@sky, day))
+  }
+
   found
+}
+
+// The throws are in order, so each day's landings follow all the earlier ones.
+proof fn add_a_day(flights: [Flight], day: Int) {
+  require every later in 0..flights.size {
+    every earlier in 0..later { flights[earlier].thrown_on <= flights[later].thrown_on }
+  }
+
+  claim flights.filter(it => it.thrown_on + 7 < day + 1)
+    == flights.filter(it => it.thrown_on + 7 < day) + flights.filter(it => day - it.thrown_on == 7)
+
+  if flights.size > 0 { add_a_day(flights[..flights.size - 1], day) }
 }
 
 pub data Tally { stars: Int, days_grounded: Int }
 
 // Owning up costs one day, which is half of what a disaster does.
 pub fn Month.tally(self) -> Tally {
+  claim result.stars == @landings().sum(it => score.stars_for(it))
+  claim result.days_grounded
+    == @landings().sum(it => score.days_for(it)) + @choices.count(it => it == :own_up)
+
   landings = @landings()
   Tally {
     stars: landings.sum(it => it.stars()),
