@@ -115,6 +115,8 @@ pub fn Month.next_day(edit self) {
 
 // Plays saved choices again, and stops at the first that couldn't have been made.
 pub fn replay(choices: [Choice], today: Int) -> Month {
+  claim never panics
+
   spec made = result.choices.size
   claim made <= choices.size and result.choices == choices[..made]
   claim made == choices.size or not is_allowed(choices, made)
@@ -215,6 +217,7 @@ pub data Tally { stars: Int, days_grounded: Int }
 
 // Owning up costs one day, which is half of what a disaster does.
 pub fn Month.tally(self) -> Tally {
+  claim never panics
   claim result.stars == @landings().sum(it => score.stars_for(it))
   claim result.days_grounded
     == @landings().sum(it => score.days_for(it)) + @choices.count(it => it == :own_up)

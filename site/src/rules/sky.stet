@@ -1,11 +1,12 @@
 // What the fence does. The sky is a record of every throw, which only ever grows. Where a thing is
 // on any day is worked out from that record, so there's no second copy that could disagree.
+import ../story/dates { StoryDay }
 import ../story/things { Condition, Spot, Thing }
 
 pub const days_aloft = 7
 
 // Day 1 is the first of June.
-pub data Flight { thing: Thing, condition: Condition, spot: Spot, thrown_on: Int }
+pub data Flight { thing: Thing, condition: Condition, spot: Spot, thrown_on: StoryDay }
 
 pub fn Flight.lands_on(self) -> Int { @thrown_on + days_aloft }
 

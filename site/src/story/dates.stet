@@ -5,6 +5,9 @@ pub const wedding_day = 29
 // The last thing that's thrown goes up at the wedding.
 pub const last_day = 36
 
+// The story starts with a throw on 25 May.
+pub type StoryDay = Int where -6 <= it <= last_day
+
 const days_in_may = 31
 const days_in_june = 30
 const weekdays = ["Monday", "Tuesday", "Wednesday", "Thursday", "Friday", "Saturday", "Sunday"]
