@@ -10,6 +10,8 @@ pub fn skin(person: Person) -> Text {
 }
 
 pub fn head(pen: Pen, person: Person, mood: Mood, has_wig: Bool) {
+  claim before wig(_) { person == :sneed and has_wig }
+
   back_hair(pen, person)
   pen.oval(0, 0, 27, 26, if person == :biscuit { wood } else { skin(person) })
   if person != :biscuit { pen.shape("M-23 -2 C-34 -8 -34 12 -23 9", skin(person)) }

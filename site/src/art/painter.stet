@@ -2,6 +2,10 @@
 import ../comic/panel { Panel, Speech }
 import ./balloons
 import ./colors
+import ./conditions
+import ./faces
+import ./inventory
+import ./props
 import ./pen { Pen, box_path }
 import ./scenery
 import ./scenes { Stage }
@@ -27,6 +31,28 @@ pub fn action_time(panel: Panel) -> F64 {
 
 // A wide panel on a phone `is_shrunk`, so its caption is lettered larger.
 pub fn paint(pen: Pen, panel: Panel, time: F64, is_shrunk: Bool = false) {
+  // Whatever is flying or on the table is drawn in the condition that it's in.
+  claim before conditions.draw(_, thing, condition, _) {
+    inventory.flying(panel).has((thing, condition))
+      or inventory.on_table(panel).has((thing, condition))
+  }
+
+  // No thing is drawn that isn't in the panel's inventory, apart from Big Norman.
+  claim before props.draw(_, thing) {
+    inventory.flying(panel).any(it => it.0 == thing)
+      or inventory.on_table(panel).any(it => it.0 == thing)
+      or inventory.gap(panel) == thing
+      or inventory.is_in_garden(panel, thing)
+      or (thing == :gnome and inventory.has_scene(panel, :busy(:statue)))
+  }
+
+  // The wig is the one thing that's also drawn as part of a person.
+  claim before faces.head(_, person, _, has_wig) {
+    if person == :sneed and has_wig { inventory.is_wig_worn(panel) }
+  }
+
+  claim never uses faces.wig except [faces.head, props.draw]
+
   frame = box_path(0, 0, width(panel), height)
   pen.inside(frame, () => {
     picture(pen, panel, stage_for(panel, time))

@@ -1,48 +1,24 @@
-// There's one of each thing, and nobody has it while it's in the air. These tests list what each
-// panel shows. The drawing itself is read back in ../pictures.tests.
+// There's one of each thing, and nobody has it while it's in the air. These tests go by each
+// panel's inventory, which is proved to hold every thing that the painter draws.
 import ../comic/panel { Panel }
 import ../comic/strip
 import ../rules/games
-import ../rules/garden { Garden, Scene }
 import ../rules/month { Month, last_strip, replay }
 import ../rules/sky { Flight }
 import ../story/scrape { scrapes }
 import ../story/things { Spot, Thing }
-import ./painter
+import ./inventory
 
-fn scenes_in(panel: Panel) -> List<Scene> {
-  match panel.shot {
-    :overview(garden, _) | :forecast(garden, _, _) => Spot.all.map(spot => garden.at(spot))
-    :close_up(_, landing) => [landing.scene]
-    :new_plan(garden, spot) => [garden.at(spot)]
-    :talk(_) | :toss(_) => []
-  }
-}
-
-// What's worn, or on a table. Big Norman isn't here, since he's a different gnome.
+// What's worn, on a table or in use in the garden.
 fn at_home(panel: Panel) -> List<Thing> {
-  stage = painter.stage_for(panel, painter.settled)
-  scenes = scenes_in(panel)
-  has_sneed = scenes.any(scene => scene.host() == :sneed)
-    or (panel.shot is :talk(talk) and talk.other == :sneed)
-  var shown = List<Thing>()
-  if panel.shot is :talk(talk) { shown.append(talk.evidence.map(way => way.thing)) }
-  if has_sneed and stage.figure(:sneed, :calm).has_wig { shown.push(:wig) }
-  if scenes.has(:busy(:vows)) and not stage.absent.has(:veil) { shown.push(:veil) }
-  if scenes.has(:busy(:buffet)) { shown.push(:wedding_cake) }
-  shown
+  var shown = inventory.on_table(panel).map(it => it.0)
+  if inventory.is_wig_worn(panel) { shown.push(:wig) }
+  shown + Thing.all.filter(thing => inventory.is_in_garden(panel, thing))
 }
 
 // What's going up, coming down, or sketched in because it's missed.
 fn away(panel: Panel) -> List<Thing> {
-  match panel.shot {
-    :overview(_, landings) => landings.map(landing => landing.flight.thing)
-    :close_up(_, landing) => [landing.flight.thing]
-    :forecast(_, due, aim) => (due + [aim].filter_map(it => it)).map(flight => flight.thing)
-    :toss(flight) => [flight.thing]
-    :talk(talk) => [talk.gap].filter_map(it => it)
-    :new_plan(_, _) => []
-  }
+  inventory.flying(panel).map(it => it.0) + [inventory.gap(panel)].filter_map(it => it)
 }
 
 fn faults(panel: Panel, aloft: [Thing]) -> List<Text> {

@@ -1,0 +1,59 @@
+// Which of the story's things a panel may show. `painter.paint` is proved to draw no others, so a
+// new drawing of a thing has to be listed here. things.tests checks the lists against the sky.
+import ../comic/panel { Panel }
+import ../rules/garden { Scene }
+import ../story/things { Condition, Spot, Thing }
+
+pub fn has_scene(panel: Panel, scene: Scene) -> Bool {
+  Spot.all.any(spot => scene_shown(panel, spot) == scene)
+}
+
+fn scene_shown(panel: Panel, spot: Spot) -> Scene {
+  match panel.shot {
+    :overview(garden, _) | :forecast(garden, _, _) => garden.at(spot)
+    :close_up(garden, landing) if landing.flight.spot == spot => garden.at(spot)
+    :new_plan(garden, planned) if planned == spot => garden.at(spot)
+    else => :empty
+  }
+}
+
+pub fn is_wig_worn(panel: Panel) -> Bool {
+  if panel.absent.has(:wig) { return false }
+  if panel.shot is :talk(talk) {
+    return talk.other == :sneed and talk.evidence.all(way => way.thing != :wig)
+  }
+
+  Spot.all.any(spot => scene_shown(panel, spot).host() == :sneed)
+}
+
+// What's used in the garden. Big Norman isn't here, since he's a different gnome.
+pub fn is_in_garden(panel: Panel, thing: Thing) -> Bool {
+  match thing {
+    :veil => has_scene(panel, :busy(:vows)) and not panel.absent.has(:veil)
+    :wedding_cake => has_scene(panel, :busy(:buffet))
+    else => false
+  }
+}
+
+pub fn on_table(panel: Panel) -> List<(Thing, Condition)> {
+  :talk(talk) = panel.shot else return []
+  talk.evidence.map(way => (way.thing, way.condition))
+}
+
+// What's going up or coming down.
+pub fn flying(panel: Panel) -> List<(Thing, Condition)> {
+  match panel.shot {
+    :overview(_, landings) => landings.map(it => (it.flight.thing, it.flight.condition))
+    :close_up(_, landing) => [(landing.flight.thing, landing.flight.condition)]
+    :forecast(_, due, some(aim)) =>
+      due.map(it => (it.thing, it.condition)) + [(aim.thing, aim.condition)]
+    :forecast(_, due, none) => due.map(it => (it.thing, it.condition))
+    :toss(flight) => [(flight.thing, flight.condition)]
+    :talk(_) | :new_plan(_, _) => []
+  }
+}
+
+// What's sketched in because it's missed.
+pub fn gap(panel: Panel) -> Thing? {
+  if panel.shot is :talk(talk) { talk.gap } else { none }
+}
