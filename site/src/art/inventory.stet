@@ -1,7 +1,10 @@
 // Which of the story's things a panel may show. `painter.paint` is proved to draw no others, so a
 // new drawing of a thing has to be listed here. things.tests checks the lists against the sky.
 import ../comic/panel { Panel }
+import ../comic/strip
+import ../rules/family
 import ../rules/garden { Scene }
+import ../rules/sky { Sky }
 import ../story/things { Condition, Spot, Thing }
 
 pub fn has_scene(panel: Panel, scene: Scene) -> Bool {
@@ -56,4 +59,12 @@ pub fn flying(panel: Panel) -> List<(Thing, Condition)> {
 // What's sketched in because it's missed.
 pub fn gap(panel: Panel) -> Thing? {
   if panel.shot is :talk(talk) { talk.gap } else { none }
+}
+
+// The buffet's cake is left to a test, since it's the jelly's plan that keeps it out of sight.
+pub proof fn nothing_in_flight_is_at_hand(panel: Panel, sky: Sky, thing: Thing) {
+  require strip.minds_the_sky(panel, sky) and family.is_in_flight(sky, thing, panel.day)
+  claim every shown in on_table(panel) { shown.0 != thing }
+  claim if thing == :wig { not is_wig_worn(panel) }
+  claim if thing != :wedding_cake { not is_in_garden(panel, thing) }
 }

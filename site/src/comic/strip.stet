@@ -14,8 +14,29 @@ import ./panel { Panel, Speech, Talk, Verdict }
 // A tier is one row of a strip. An aside is a line of print between two rows.
 pub type Tier = panels(List<Panel>) | aside(Text)
 
+// Whatever is in flight on the panel's day is marked absent, and nothing absent is on its table.
+pub spec fn minds_the_sky(panel: Panel, sky: Sky) -> Bool {
+  is_marked = every thing: Thing {
+    if family.is_in_flight(sky, thing, panel.day) { panel.absent.has(thing) }
+  }
+
+  is_marked
+    and if panel.shot is :talk(talk) {
+      every way in talk.evidence { not panel.absent.has(way.thing) }
+    } else {
+      true
+    }
+}
+
+spec fn is_sound(tier: Tier, sky: Sky) -> Bool {
+  :panels(panels) = tier else return true
+  every panel in panels { minds_the_sky(panel, sky) }
+}
+
 // The strip as far as it has got. It leaves out a scrape that's still open.
 pub fn tiers(month: Month, day: Int) -> List<Tier> {
+  claim every tier in result { is_sound(tier, month.sky) }
+
   var found = landing_tiers(month.sky, day)
   if day == last_strip {
     for later in day + 1..=last_day { found.append(landing_tiers(month.sky, later)) }
@@ -30,10 +51,14 @@ pub fn tiers(month: Month, day: Int) -> List<Tier> {
 }
 
 fn absent_all_morning(sky: Sky, day: Int) -> List<Thing> {
+  claim every thing: Thing { result.has(thing) == family.is_in_flight(sky, thing, day) }
+
   Thing.all.filter(thing => sky.keeping(thing, day) is not none)
 }
 
 fn landing_tiers(sky: Sky, day: Int) -> List<Tier> {
+  claim every tier in result { is_sound(tier, sky) }
+
   landings = landing.landings(sky, day)
   if landings.is_empty() and day != wedding_day { return [] }
   garden = Garden(sky, day, day)
@@ -89,6 +114,8 @@ fn verdict_on(landing: Landing) -> Verdict {
 }
 
 fn need_tier(need: Need, sky: Sky) -> Tier {
+  claim is_sound(result, sky)
+
   wish = "{need.who.title} needs the {need.thing.noun} {need.purpose}."
   match family.reaction(need, needs, sky) {
     :uses_it => :aside("{wish} It's just where it should be.")
@@ -98,6 +125,8 @@ fn need_tier(need: Need, sky: Sky) -> Tier {
 }
 
 fn fuss(need: Need, sky: Sky, wish: Str) -> List<Panel> {
+  claim every panel in result { minds_the_sky(panel, sky) }
+
   flight = sky.keeping(need.thing, need.day) else panic("nobody fusses over a thing that's at home")
   plan = garden.plan_for(need, sky) else panic("a fuss always leads to a plan")
   talk = Talk { pip_mood: :sly, other: need.who, mood: :worried, gap: need.thing }
@@ -129,6 +158,10 @@ fn evasion(flight: Flight) -> Text {
 
 // What's in the air as a scrape begins, which includes that day's earlier throws.
 fn absent_at(month: Month, turn: Int) -> List<Thing> {
+  claim every thing: Thing {
+    if family.is_in_flight(month.sky, thing, scrapes[turn].day) { result.has(thing) }
+  }
+
   day = scrapes[turn].day
   var absent = absent_all_morning(month.sky, day)
   for earlier, choice in month.choices[..turn] {
@@ -148,6 +181,8 @@ fn on_table(scrape: Scrape, absent: [Thing]) -> List<WayOut> {
 
 // The first panel of a scrape.
 pub fn predicament(month: Month, turn: Int) -> Panel {
+  claim minds_the_sky(result, month.sky)
+
   absent = absent_at(month, turn)
   scrape = scrapes[turn].told_without(absent)
   evidence = on_table(scrape, absent)
@@ -161,6 +196,8 @@ pub fn predicament(month: Month, turn: Int) -> Panel {
 }
 
 fn settled_scrape(month: Month, turn: Int, choice: Choice) -> List<Panel> {
+  claim every panel in result { minds_the_sky(panel, month.sky) }
+
   opening = predicament(month, turn)
   scrape = scrapes[turn].told_without(opening.absent)
   :throw(thing, spot) = choice else return [opening] + confession(scrape, opening.absent)

@@ -140,3 +140,34 @@ test "the goose, the ball and the rocket all come down on the vows" {
   )
   expect month.tally() == Tally { stars: 3, days_grounded: 40 }
 }
+
+test "the strips show each throw going up once, and coming down once a week later" (
+  picks: List<u8>,
+) {
+  month = games.played(picks)
+  var tossed = List<Flight>(), overviewed = List<Flight>(), closed_up = List<Flight>()
+  for day in 1..=last_strip {
+    for tier in tiers(month, day) {
+      :panels(panels) = tier else continue
+      for panel in panels {
+        expect min(panel.day, last_strip) == day
+        match panel.shot {
+          :toss(flight) if flight.thrown_on == day => tossed.push(flight)
+          :overview(_, landings) => for landing in landings {
+            expect landing.flight.thrown_on == panel.day - 7
+            overviewed.push(landing.flight)
+          }
+          :close_up(garden, landing) if landing.flight.thrown_on == panel.day - 7 => {
+            expect garden.at(landing.flight.spot) == landing.scene
+            closed_up.push(landing.flight)
+          }
+          else => expect panel.shot is :talk(_) | :new_plan(_, _)
+        }
+      }
+    }
+  }
+
+  // The first flight is the ball that went up before the story began.
+  expect tossed == month.sky.flights[1..]
+  expect overviewed == month.sky.flights and closed_up == month.sky.flights
+}
