@@ -147,6 +147,37 @@ test "on 15 June, the wig is on the table until Pip throws it or gives it back" 
   expect wigs(tab, "the truth") == [:on_table] and wigs(tab, "MEDICAL") == [:on_head]
 }
 
+// Whether the veil's white hangs behind Bea, in the big picture and then in the close-up. Without
+// it, those points are on a guest.
+fn veil_seen(tab: BrowserTab) -> (Bool, Bool) {
+  white = (0xff, 0xfd, 0xf6)
+  close_up = css("canvas[aria-label^='The vows']")
+  scale = tab.bounding_box(close_up).width / 360.0
+  found = tab.color_at(close_up, 343.0 * scale, 172.0 * scale)
+  (color(tab, garden, 557, 207) == white, (found.r, found.g, found.b) == white)
+}
+
+test "Bea wears the veil at the wedding unless it's in the air" {
+  set_time_limit(120s)
+  goose = (21, Thing.goose, Spot.lawn)
+  expect veil_seen(open_still(29, [goose, (24, :frog, :pond)])) == (true, true)
+  tab = open_still(29, [goose, (24, :veil, :pond)])
+  expect veil_seen(tab) == (false, false)
+
+  // It has come down by the last strip, but the wedding is still drawn as it was.
+  tab.click("Own up (grounded 1 day)")
+  tab.click("Next strip")
+  tab.click("Tuesday 29 June")
+  expect veil_seen(tab) == (false, false)
+}
+
+// The point is in the cake's bottom tier, which is white. The jelly that replaces it is red.
+test "the wedding cake is on the buffet unless it's in the air" {
+  set_time_limit(120s)
+  expect color(open_still(29, []), garden, 686, 238) == (0xff, 0xfd, 0xf6)
+  expect color(open_still(29, [(28, :wedding_cake, :pond)]), garden, 686, 238) == (0xe0, 0x45, 0x2f)
+}
+
 const three_on_the_lawn: List<(Int, Thing, Spot)> = [
   (21, :goose, :lawn), (22, :ball, :lawn), (23, :rocket, :lawn),
 ]
