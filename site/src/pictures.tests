@@ -1,6 +1,6 @@
 // These tests read the canvases back, a pixel at a time.
 import test_tabs { BrowserTab, css, open_tab, wait }
-import ./player { open_on, throw }
+import ./player { open_on, open_still, throw }
 import ./story/things { Spot, Thing }
 
 with test_tabs
@@ -109,14 +109,6 @@ fn wigs(tab: BrowserTab, words: Str) -> List<WigPlace> {
       (found.r, found.g, found.b) == (0x8d, 0x5a, 0x37)
     })
   })
-}
-
-// With reduced motion, every panel is finished as soon as it's drawn.
-fn open_still(today: Int, throws: [(Int, Thing, Spot)]) -> BrowserTab {
-  tab = open_on(today, throws)
-  tab.set_reduced_motion(true)
-  tab.reload()
-  tab
 }
 
 test "on 8 June, the wig is on Mr Sneed's head unless Pip has thrown it" {

@@ -20,6 +20,14 @@ pub fn open_on(today: Int, throws: [(Int, Thing, Spot)]) -> BrowserTab {
   tab
 }
 
+// With reduced motion, every panel is finished as soon as it's drawn.
+pub fn open_still(today: Int, throws: [(Int, Thing, Spot)]) -> BrowserTab {
+  tab = open_on(today, throws)
+  tab.set_reduced_motion(true)
+  tab.reload()
+  tab
+}
+
 pub fn has_panel(tab: BrowserTab, transcript: Str) -> Bool {
   tab.screen().contains("({transcript})")
 }

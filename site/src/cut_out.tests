@@ -1,0 +1,103 @@
+// These tests open a saved picture, and compare it with the strip on the page.
+import test_tabs { BrowserTab, becomes_true, css }
+import ./art/lettering
+import ./player { open_still }
+import ./png { Picture, Rgba }
+
+with test_tabs
+
+const paper = Rgba { r: 0xff, g: 0xfd, b: 0xf6, alpha: 255 }
+const yellow = Rgba { r: 0xff, g: 0xd4, b: 0x49, alpha: 255 }
+const ink = Rgba { r: 0x26, g: 0x21, b: 0x2b, alpha: 255 }
+
+// The sheet is measured in the comic's own units, in which a small panel is 360 by 300.
+const pixels_a_unit = 1.5
+
+// Where a panel should be on the sheet. `words` are in its transcript, and in no other's.
+data Frame { words: Text, left: F64, top: F64, width: F64 = 360.0, height: F64 = 300.0 }
+
+fn save(tab: BrowserTab) -> Picture {
+  tab.click("Save strip")
+  expect becomes_true(10s, () => tab.downloads().size == 1)
+  png.decode(tab.downloads()[0].body)
+}
+
+fn pixel(units: F64) -> Int { (units * pixels_a_unit).to_int_clamped(0, 9999) }
+
+// The sheet and the page have different numbers of pixels, so they only agree away from any edge.
+fn is_flat(sheet: Picture, x: Int, y: Int) -> Bool {
+  near = [-3, -2, -1, 0, 1, 2, 3]
+  near.all(across => near.all(down => sheet.at(x + across, y + down) == sheet.at(x, y)))
+}
+
+// Compares a grid of points, and says where the sheet isn't what the page shows.
+fn differences(tab: BrowserTab, sheet: Picture, frame: Frame) -> List<Text> {
+  panel = css(".tier canvas[aria-label*='{frame.words}']")
+  scale = tab.bounding_box(panel).width / frame.width
+  var found = List<Text>(), colors = Set<Rgba>()
+  for cell in 0..180 {
+    x = frame.width * (F64(cell % 15) + 0.5) / 15.0
+    y = frame.height * (F64(cell / 15) + 0.5) / 12.0
+    (column, row) = (pixel(frame.left + x), pixel(frame.top + y))
+    if not is_flat(sheet, column, row) { continue }
+    shown = tab.color_at(panel, x * scale, y * scale)
+    colors.add(sheet.at(column, row))
+    if sheet.at(column, row) != (Rgba { r: shown.r, g: shown.g, b: shown.b, alpha: 255 }) {
+      found.push("{frame.words}: {x}, {y}")
+    }
+  }
+
+  // Otherwise a panel that's all edges would pass with nothing compared.
+  expect colors.size >= 5
+  found
+}
+
+// The first column of pixels, from `left` on, that has the color at the height of the heading.
+fn first_with(sheet: Picture, color: Rgba, left: F64) -> Int? {
+  for x in pixel(left)..sheet.width {
+    if any y in pixel(42)..pixel(58) { sheet.at(x, y) == color } { return x }
+  }
+
+  none
+}
+
+// The heading ends at the right margin, so its length says where its ink starts.
+fn has_heading(sheet: Picture, heading: Str) -> Bool {
+  start = first_with(sheet, ink, 700) else return false
+  (start - pixel(1128.0 - lettering.width(heading, 16))).abs() <= 3
+}
+
+test "a saved strip has its title, its date, and each panel as it is on the page" {
+  set_time_limit(120s)
+  tab = open_still(13, [(1, :gnome, :pond), (4, :diary, :lawn), (11, :clock, :patio)])
+  tab.click("Saturday 12 June")
+  sheet = save(tab)
+  expect (sheet.width, sheet.height) == (pixel(1152), pixel(720))
+  for frame in [
+    Frame { words: "diary arrives", left: 24, top: 84, width: 732 },
+    Frame { words: "Grounded 2 days", left: 768, top: 84 },
+    Frame { words: "Accordion lesson", left: 24, top: 396 },
+    Frame { words: "Pip throws", left: 396, top: 396 },
+    Frame { words: "long afternoon", left: 768, top: 396 },
+  ] {
+    expect differences(tab, sheet, frame) == []
+  }
+
+  expect first_with(sheet, yellow, 0) is some(title) and title < pixel(50)
+  expect has_heading(sheet, "Saturday 12 June") and not has_heading(sheet, "Sunday 13 June")
+  expect sheet.at(0, 0) == paper and sheet.at(sheet.width - 1, sheet.height - 1) == paper
+}
+
+test "a saved wedding has its big picture across the sheet, with everything landed" {
+  set_time_limit(120s)
+  tab = open_still(29, [(21, :goose, :patio), (23, :rocket, :pond), (24, :veil, :pond)])
+  sheet = save(tab)
+  expect (sheet.width, sheet.height) == (pixel(1152), pixel(872.5))
+  for frame in [
+    Frame { words: "Everyone has come", left: 24, top: 84, width: 1104, height: 452.5 },
+    Frame { words: "The wedding buffet", left: 210, top: 548.5 },
+    Frame { words: "The wedding photo", left: 582, top: 548.5 },
+  ] {
+    expect differences(tab, sheet, frame) == []
+  }
+}
