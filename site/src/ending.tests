@@ -29,6 +29,17 @@ test "a whole month can be played without a slip" {
   expect tab.texts(css("#date")) == ["Tuesday 1 June"] and tally(tab) == ["0", "0"]
 }
 
+test "the paper misses the veil, which lands the next day, but not the bouquet, which was there" {
+  tab = open_on(30, [(24, :veil, :pond), (30, :bouquet, :patio)])
+  expect tab.texts(css(".gazette .story"))[1] == "They managed without the veil."
+}
+
+test "a day is colored by all that lands on it, and the last by the whole week after" {
+  tab = open_on(30, [(21, :goose, :patio), (22, :ball, :roses), (30, :bouquet, :patio)])
+  expect tab.texts(css(".archive .disaster")) == ["♥"]
+    and tab.texts(css(".archive .lucky")) == ["30"]
+}
+
 test "a wedding goes wrong, and the paper reports it" {
   tab = open_on(29, [
     (21, :goose, :patio), (22, :ball, :roses), (23, :rocket, :pond), (26, :ring_box, :roses),

@@ -103,12 +103,14 @@ fn inflated(packed: [u8]) -> List<u8> {
 }
 
 fn fixed_codes() -> (Code, Code) {
-  lengths = [(144, 8), (112, 9), (24, 7), (8, 8)].flat_map(((count, bits)) => List.filled(count, bits))
+  lengths =
+    [(144, 8), (112, 9), (24, 7), (8, 8)].flat_map(((count, bits)) => List.filled(count, bits))
   (Code(lengths), Code(List.filled(30, 5)))
 }
 
 fn listed_codes(edit bits: Reader) -> (Code, Code) {
-  (symbols, distances, listed) = (bits.unsigned(5) + 257, bits.unsigned(5) + 1, bits.unsigned(4) + 4)
+  (symbols, distances, listed) =
+    (bits.unsigned(5) + 257, bits.unsigned(5) + 1, bits.unsigned(4) + 4)
   var short = List.filled(19, 0), lengths = List<Int>()
   for at in [16, 17, 18, 0, 8, 7, 9, 6, 10, 5, 11, 4, 12, 3, 13, 2, 14, 1, 15][..listed] {
     short[at] = bits.unsigned(3)

@@ -3,12 +3,13 @@ import ../rules/family
 import ../rules/garden { Garden }
 import ../rules/landing { Landing }
 import ../rules/month { Choice, Month, last_strip }
+import ../rules/plans
 import ../rules/sky { Flight, Sky, days_aloft }
 import ../story/cast { Mood }
 import ../story/dates { date, last_day, wedding_day, weekday }
 import ../story/needs { Need, needs }
 import ../story/scrape { Scrape, WayOut, scrapes }
-import ../story/things { Thing }
+import ../story/things { Spot, Thing }
 import ./panel { Panel, Speech, Talk, Verdict }
 
 // A tier is one row of a strip. An aside is a line of print between two rows.
@@ -115,6 +116,9 @@ fn verdict_on(landing: Landing) -> Verdict {
 
 fn need_tier(need: Need, sky: Sky) -> Tier {
   claim is_sound(result, sky)
+
+  // A strip shows a fuss just when the family searches for the thing or replaces it.
+  claim (result is :panels(_)) == family.is_upset(need, needs, sky)
 
   wish = "{need.who.title} needs the {need.thing.noun} {need.purpose}."
   match family.reaction(need, needs, sky) {
@@ -245,6 +249,13 @@ fn confession(scrape: Scrape, absent: [Thing]) -> List<Panel> {
 
 // The garden a week from today, as it's planned so far.
 pub fn forecast(month: Month, aim: Flight?) -> Panel {
+  claim result.shot is :forecast(garden, due, shown)
+    and shown == aim
+    and due == month.sky.flights.filter(flight => flight.thrown_on == month.today)
+    and every spot: Spot {
+      garden.at(spot) == plans.scene_at(month.sky, month.today + 7, month.today, spot)
+    }
+
   day = month.today + days_aloft
   due = month.sky.landings(day)
   var absent = due.map(flight => flight.thing)

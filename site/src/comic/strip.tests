@@ -171,3 +171,12 @@ test "the strips show each throw going up once, and coming down once a week late
   expect tossed == month.sky.flights[1..]
   expect overviewed == month.sky.flights and closed_up == month.sky.flights
 }
+
+test "the sketch of a new plan shows the plan that its caption names" (picks: List<u8>) {
+  month = games.played(picks)
+  for need in needs {
+    :panels([_, _, last]) = need_tier(need, month.sky) else continue
+    expect last.shot is :new_plan(garden, spot)
+      and last.caption.starts_with("New plan for the {spot.name}: {garden.at(spot).title()}, ")
+  }
+}
