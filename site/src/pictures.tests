@@ -48,6 +48,56 @@ test "the sketch follows the chosen thing and spot" {
   expect spots_with_diary(tab, sketch).is_empty()
 }
 
+// This looks right of the middle, where the close-up's thing is, and so misses Gran and the mat.
+test "the close-up moves in on the thing, whichever spot it's on" {
+  set_time_limit(120s)
+  close_up = css(".tier canvas:not(.broad)")
+  for spot in Spot.all {
+    tab = open_still(12, [(4, :diary, spot)])
+    scale = tab.bounding_box(close_up).width / 360.0
+    expect List
+      .filled_by(88, i => (190.0 + 8.0 * F64(i % 11), 176.0 + 8.0 * F64(i / 11)))
+      .any(((x, y)) => {
+        found = tab.color_at(close_up, x * scale, y * scale)
+        (found.r, found.g, found.b) == (0x8f, 0x5b, 0xb5)
+      })
+
+    tab.close()
+  }
+}
+
+test "the sketch of the wedding hangs the morning's throw over its own spot" {
+  set_time_limit(120s)
+  blue = (0x4f, 0x9d, 0xdb)
+  tab = open_still(22, [])
+  for spot in [Spot.roses, :patio] {
+    throw(tab, :teapot, spot)
+    expect Spot.all.filter(it => color(tab, sketch, 31.5 + 183.0 * F64(Int(it)), 110) == blue)
+      == [spot]
+    tab.click("Take it back")
+  }
+}
+
+// The hat is alight on 10 June, and only fluttering on the 7th. Each point is in a flame's tongue.
+test "the sketch and the board show a thing in the condition that it goes up in" {
+  set_time_limit(120s)
+  orange = (0xf2, 0x8a, 0x2e)
+  for (today, is_lit) in [(10, true), (7, false)] {
+    tab = open_still(today, [])
+    tab.click(css("input[value=hat]"))
+    tab.click(css("input[value=lawn]"))
+    wait(200ms)
+    expect List.filled_by(50, i => 195.0 + F64(i)).any(y => color(tab, sketch, 475, y) == orange)
+      == is_lit
+    tab.click("Throw it!")
+    icon = css(".arrivals canvas")
+    scale = tab.bounding_box(icon).width / 94.0
+    found = tab.color_at(icon, 47.0 * scale, 14.0 * scale)
+    expect ((found.r, found.g, found.b) == orange) == is_lit
+    tab.close()
+  }
+}
+
 test "with reduced motion, a thing has landed from the start" {
   tab = open_on(12, [(4, :diary, :patio)])
   tab.set_reduced_motion(true)
@@ -200,6 +250,10 @@ test "the vicar, Clive and Bea can be seen behind a pile of landings" {
     expect faces_seen(tab) == ["vicar", "Clive", "Bea"]
     tab.close()
   }
+}
+
+test "Clive isn't at the vows while he's searching the pond" {
+  expect faces_seen(open_still(29, [(26, :ring_box, :pond)])) == ["vicar", "Bea"]
 }
 
 // Whether the color is anywhere on a level line, 24 units long, whose middle is at (x, y).
