@@ -28,25 +28,42 @@ picture. The game is kept in the browser.
 ## The rules, and how they're checked
 
 **Everything lands exactly seven days later, in the same condition, at the chosen spot.** It's proved
-that a throw records the chosen thing and spot, in the condition that the scrape gives it, that days
-pass one at a time without changing the record, and that a day's landings are exactly the throws of
-seven days before. Finding the day's scrape and its things, what each throw lands on, and the score
-are only tested.
+that the record of throws is just the opening ball and Pip's choices, each on its scrape's day and in
+the condition that the scrape gives it. What has landed is exactly the throws that are a week old,
+each once, and all of them by the last strip. Each lands on whatever is at its spot that day, which
+no later throw can change. That the strips show each throw going up and coming down is only tested.
 
 **Nothing can be used while it's in flight.** It's proved that Pip can throw one of a scrape's things
 just when it isn't in the air, that she can own up to any open scrape, and that someone who needs a
-thing gets it just when it isn't in the air. That nobody uses one in a strip's words or pictures is
-only tested, as described below.
+thing gets it just when it isn't in the air. The strips' words and pictures are described below.
 
-**The family replaces or searches for a thing only when somebody needs it.** It's proved that every
-search or replacement comes from a need whose day has come, and whose thing was in the air that day,
-and that a replaced thing isn't replaced again on a later day. Putting their new plans on the
-calendar is only tested.
+**The family replaces or searches for a thing only when somebody needs it.** It's proved that they do
+so just when a need's day has come, its thing was in the air that day, and it hadn't been replaced
+already. Until then the garden keeps to the calendar. The newest plan gets its spot, and its host
+drops the rest of that day. A search runs from the day after the need until the landing, except where
+a newer plan takes its spot or its host. Nobody hosts two things at once, and the vows always go
+ahead.
+
+**The score is what has landed, and a day for each owning up.** It's proved that a lucky landing earns
+one star and a disaster two days, three times over at the wedding, and that the tally is their sum.
+Landing on nobody is harmless, and landing on your own search party is lucky. That all 37 stars can
+be had is tested.
+
+**A game comes back from its save just as it was.** That's proved of any game's choices and day. Any
+other list of choices is played up to the first that couldn't have been made, skips no scrape, and
+can't make the replay or the tally panic. Taking back removes just today's last choice. Playing again
+removes just the choices from that morning on, and the page only does it after a yes in its dialog.
+Keeping the save in the browser, and sharing it between tabs, are only tested.
+
+These proofs take the script in story/ as given: its scrapes, needs, calendar and tables of luck.
+They stop at the values that the views are handed. What the views then show, the advice on the cards
+and the Gazette are only tested. A few guards are checked at run time, such as that a line has only
+letters that the alphabet can draw.
 
 ### What the strips say and show
 
-Nothing that the page draws or says is proved. The first two rules here are tested on every choice in
-every scrape, after any two throws or fewer in the week before it, and on generated whole games.
+The first two rules here are tested on every choice in every scrape, after any two throws or fewer in
+the week before it, and on generated whole games. Only part of the second is proved.
 
 **No line has anyone use a thing that's in the air,** even by another name or by implication. People
 may still miss it or talk about it. A scrape that leans on a thing has a retelling for when it's
@@ -58,19 +75,26 @@ get past them. The vicar's tea doesn't count as using the teapot, nor Bea's cric
 neither is shown or spoken of there.
 
 **No panel shows one thing in two places, or in use while it's in the air.** A replacement, such as
-Big Norman, is a different thing. The tests go by their own list of what each kind of panel draws, so
-a new drawing of a thing has to be added to it. The wig's place is read back from the canvas for each
-choice on 8 and 15 June.
+Big Norman, is a different thing. It's proved that the painter draws no thing that isn't in the
+panel's inventory (art/inventory.stet), and that it draws what's flying or on a table in the
+condition listed there. It's also proved that no strip puts a thing on a table, the wig on Mr Sneed or
+the veil on Bea if it was thrown in the six days before. The tests check the inventories for the rest:
+a thing that was thrown earlier that same day, the buffet's cake, and a thing that's listed twice.
+
+That proof is about calls to the things' own drawings. It doesn't say that a thing is drawn at all,
+or where, or only once, or that a drawing looks like its name. So tests read some pixels back: the wig
+on 8 and 15 June, the veil and the cake at the wedding, flames, and a landing at each spot.
 
 **In the wedding's big picture, each thing lies on its spot, and no face, thing or noise hides
 another.** The faces are those in front of the crowd, and a noise may cover the guests behind. The
 layout is measured for every wedding that can happen, with rough shapes for the faces, things and
 letters. Two weddings' faces are read back from the canvas, on a wide screen and on a phone.
 
-Other tests compare generated games with a plain model of the family, play a whole month through the
-controls, read back the score, the cards, the panels' transcripts and some of their pixels, and
-check that every spoken line fits its balloon. For a saved picture, they only check that it's
-downloaded under the right name.
+Other tests compare generated games with a plain model of the family, their plans and the score, and
+check that what a card says of a throw comes true. They play a whole month through the controls, read
+back the score, the cards and the panels' transcripts, and check that every spoken line fits its
+balloon. Two saved pictures are opened, and each of their panels is compared with the page at a grid
+of points.
 
     stet prove --thorough
     stet test --thorough --scripts    # needs Chromium
@@ -80,7 +104,7 @@ downloaded under the right name.
 | In site/src | |
 |-|-|
 | story/ | The script: the cast, scrapes and their retellings, needs, calendar and punchlines |
-| rules/ | The sky, the family, the garden and the month, with their claims |
+| rules/ | The sky, the family, the garden and the month, with their claims. history, plans and score say what's meant, and only claims use them |
 | comic/ | Turns a game into panels, advice and an ending, as plain values |
 | art/ | Draws panels on a 2D canvas, down to the alphabet |
 | views/, app.stet, game.stet | The page and its saved state |

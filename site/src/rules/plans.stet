@@ -6,7 +6,7 @@ import ../story/needs { Need, needs }
 import ../story/things { Spot }
 import ./family
 import ./garden { Scene }
-import ./sky { Flight, Sky }
+import ./sky { Sky }
 
 pub spec fn spot_of(need: Need) -> Spot {
   match need.remedy {
