@@ -1,9 +1,10 @@
 // A tab that's frozen, or in the back/forward cache, doesn't hear of what other tabs save.
 import json
 import test_tabs { BrowserTab, css }
+import ./comic/strip
 import ./player { open_on, tally }
 import ./rules/games { month_with }
-import ./rules/month { Month }
+import ./rules/month { Month, replay }
 
 with test_tabs
 
@@ -21,4 +22,61 @@ test "a click in a tab that was left on 3 June doesn't rub out a game that has r
   tab.click("Own up (grounded 1 day)")
   tab.reload()
   expect tab.texts(css("#date")) == ["Sunday 20 June"] and tally(tab) == ["0", "19"]
+}
+
+// Presses a button, with whatever it takes to make that count.
+fn press(tab: BrowserTab, label: Str) {
+  tab.click(label)
+  if tab.is_visible("Rub them out") { tab.click("Rub them out") }
+}
+
+// Opens a game on the strip of `day`, with a spot picked if there's one to pick.
+fn open_at(tab: BrowserTab, month: Month, day: Int) {
+  tab.store(:local, "month", save_of(month))
+  tab.reload()
+  tab.click(strip.heading(day))
+  if tab.is_visible("Pick a spot") { tab.click(css("input[value=pond]")) }
+}
+
+// The buttons are found on the page, so a new one is tried too.
+test "no button on any screen changes a game that its tab hasn't shown" {
+  set_time_limit(5m)
+  settled = replay(month_with([], 10).choices, 9)
+  screens = [(month_with([], 9), 9), (settled, 9), (settled, 2), (month_with([], 30), 30)]
+  ahead = month_with([(0, :throw(:phone, :pond))], 30)
+  behind = month_with([], 4)
+  level = replay(month_with([(8, :throw(:clock, :lawn))], 10).choices, 9)
+  tab = open_on(1, [])
+  var pressed = Set<Text>()
+  for (shown, day) in screens {
+    open_at(tab, shown, day)
+    for label in tab.texts(css(".actions button")) {
+      pressed.add(label)
+      for newer in [ahead, behind, level] {
+        open_at(tab, shown, day)
+        save_unheard(tab, newer)
+        press(tab, label)
+        expect tab.stored(:local, "month") == save_of(newer)
+      }
+    }
+  }
+
+  expect ["Throw it!", "Take it back", "Next strip", "Play again from here", "Play June again"].all(
+    label => pressed.has(label)
+  )
+}
+
+test "a game that can't be saved isn't mistaken for a stale one" {
+  tab = open_on(3, [])
+  tab.set_storage_full(true)
+  for _ in 3..6 {
+    tab.click("Own up (grounded 1 day)")
+    tab.click("Next strip")
+  }
+
+  expect tab.texts(css("#date")) == ["Sunday 6 June"]
+  tab.set_storage_full(false)
+  tab.click("Own up (grounded 1 day)")
+  tab.reload()
+  expect tab.texts(css("#date")) == ["Sunday 6 June"] and tally(tab) == ["0", "6"]
 }
