@@ -53,7 +53,8 @@ be had is tested.
 other list of choices is played up to the first that couldn't have been made, skips no scrape, and
 can't make the replay or the tally panic. Taking back removes just today's last choice. Playing again
 removes just the choices from that morning on, and the page only does it after a yes in its dialog.
-Keeping the save in the browser, and sharing it between tabs, are only tested.
+Keeping the save in the browser, and sharing it between tabs, are only tested. A tab that has missed
+another's saves, as a frozen one may, drops its next move and shows the newer game.
 
 These proofs take the script in story/ as given: its scrapes, needs, calendar and tables of luck.
 They stop at the values that the views are handed. What the views then show, the advice on the cards

@@ -29,6 +29,9 @@ fn show(day: Int) {
 
 fn choose(choice: Choice) {
   game.choose(choice)
+
+  // The tab may have caught up with another one instead.
+  if not game.current.can_take_back() { return show(game.current.today) }
   Window.focus(if game.current.open_scrape() is none { "onward" } else { "take-back" })
 }
 

@@ -10,8 +10,13 @@ live save = storage.slot("month", Save {})
 
 pub live current = replay(@save.value.choices, @save.value.today)
 
+// A tab that was frozen may have missed another's saves. Its move was then meant for a game that has
+// gone, so the move is dropped, and the tab catches up.
 fn keep(played: Month) {
-  @save.set(Save { choices: played.choices, today: played.today })
+  shown = copy @save.value
+  @save.change(newest => {
+    if newest == shown { newest = Save { choices: played.choices, today: played.today } }
+  })
 }
 
 pub fn choose(choice: Choice) {

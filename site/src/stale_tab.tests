@@ -24,6 +24,15 @@ test "a click in a tab that was left on 3 June doesn't rub out a game that has r
   expect tab.texts(css("#date")) == ["Sunday 20 June"] and tally(tab) == ["0", "19"]
 }
 
+test "that click brings the tab up to date, and the next one counts" {
+  tab = open_on(3, [])
+  save_unheard(tab, month_with([], 20))
+  tab.click("Own up (grounded 1 day)")
+  expect tab.texts(css("#date")) == ["Sunday 20 June"] and tab.is_focused(css("#date"))
+  tab.click("Own up (grounded 1 day)")
+  expect tally(tab) == ["0", "20"]
+}
+
 // Presses a button, with whatever it takes to make that count.
 fn press(tab: BrowserTab, label: Str) {
   tab.click(label)
@@ -79,4 +88,14 @@ test "a game that can't be saved isn't mistaken for a stale one" {
   tab.click("Own up (grounded 1 day)")
   tab.reload()
   expect tab.texts(css("#date")) == ["Sunday 6 June"] and tally(tab) == ["0", "6"]
+}
+
+test "nor is a game that's played on from a damaged or an impossible save" {
+  tab = open_on(1, [])
+  for text in [`{"choices":["fly"]}`, `{"choices":[{"throw":["goose","pond"]}],"today":99}`] {
+    tab.store(:local, "month", text)
+    tab.reload()
+    tab.click("Own up (grounded 1 day)")
+    expect tab.stored(:local, "month") == `{"choices":["own_up"],"today":1}`
+  }
 }
