@@ -115,6 +115,15 @@ test "the busiest pages fit a phone" {
   }
 }
 
+// The point is on the floor, under the table.
+test "a scrape is drawn down to its floor in a window that's 956 pixels wide" {
+  tab = open_still(9, [])
+  tab.resize(956, 900)
+  tab.reload()
+  found = tab.color_at(css(".chooser > .panel"), 150, 238)
+  expect (found.r, found.g, found.b) == (0xd7, 0xa8, 0x77)
+}
+
 test "clicking about at random breaks nothing" {
   set_time_limit(180s)
   open_on(21, [(14, :wig, :lawn), (18, :gnome, :roses)]).run_random_steps(40)
