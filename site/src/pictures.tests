@@ -124,6 +124,34 @@ test "a scrape is drawn down to its floor in a window that's 956 pixels wide" {
   expect (found.r, found.g, found.b) == (0xd7, 0xa8, 0x77)
 }
 
+// Whether a canvas has as many pixels each way as its place on the screen, but for rounding.
+fn fits_its_box(tab: BrowserTab, panel: Str, pixel_ratio: F64) -> Bool {
+  box = tab.bounding_box(css(panel))
+
+  // A canvas is 300 by 150 until it's told otherwise.
+  across = tab.attribute(css(panel), "width")?.to_float() else 300.0
+  down = tab.attribute(css(panel), "height")?.to_float() else 150.0
+  (across / pixel_ratio - box.width).abs() < 2.0 and (down / pixel_ratio - box.height).abs() < 2.0
+}
+
+// On a phone, each pixel of the window is one of the panels'. Turning the page makes new canvases.
+test "a panel of either shape fits its box, on any phone and on common screens" {
+  set_time_limit(5m)
+  tab = open_still(10, [(0, :phone, :pond), (1, :ball, :pond)])
+  phones = List.filled_by(133, i => (320 + i, 1.0))
+  others = [(390, 3.0), (720, 2.0), (776, 1.25), (956, 1.0), (1280, 1.5), (1920, 1.0)]
+  var misfits = List<(Int, Text)>()
+  for i, (width, pixel_ratio) in phones + others {
+    tab.resize(width, 300, pixel_ratio: pixel_ratio)
+    tab.click(css(".archive button:nth-child({8 + i % 2})"))
+    for panel in [garden, "{garden} + canvas"] {
+      if not fits_its_box(tab, panel, pixel_ratio) { misfits.push((width, panel)) }
+    }
+  }
+
+  expect misfits == []
+}
+
 test "clicking about at random breaks nothing" {
   set_time_limit(180s)
   open_on(21, [(14, :wig, :lawn), (18, :gnome, :roses)]).run_random_steps(40)
