@@ -46,10 +46,11 @@ fn paint(canvas: HTMLCanvasElement, panel: Panel, delay: F64, elapsed: F64) {
   }
 
   width = painter.width(panel)
-  pixels = (F64(canvas.client_width) * window.device_pixel_ratio).to_int_clamped(1, 2400)
-  if canvas.width != pixels {
-    canvas.width = pixels
-    canvas.height = (F64(pixels) * painter.height / width).to_int_clamped(1, 2400)
+  across = (F64(canvas.client_width) * window.device_pixel_ratio).to_int_clamped(1, 2400)
+  down = (F64(across) * painter.height / width).to_int_clamped(1, 2400)
+  if canvas.width != across or canvas.height != down {
+    canvas.width = across
+    canvas.height = down
   }
 
   nib = pen.for_canvas(canvas, width) else return
