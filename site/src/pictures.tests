@@ -169,6 +169,22 @@ test "a thing comes down in flames only if it went up in them" {
   expect color(unlit, garden, 486, 202) != yellow
 }
 
+// This looks for a flame's orange along a level line above the table, and below any steam.
+fn has_flames(tab: BrowserTab, words: Str) -> Bool {
+  panel = css("canvas[aria-label*='{words}']")
+  scale = tab.bounding_box(panel).width / 360.0
+  List.filled_by(40, i => 140.0 + 2.0 * F64(i)).any(x => {
+    found = tab.color_at(panel, x * scale, 212.0 * scale)
+    (found.r, found.g, found.b) == (0xf2, 0x8a, 0x2e)
+  })
+}
+
+test "the rocket stops burning once Pip has pinched it out with the sock" {
+  tab = open_still(13, [])
+  throw(tab, :sock, :lawn)
+  expect has_flames(tab, "something fizzing") and not has_flames(tab, "toasting cheese")
+}
+
 test "Mr Sneed is bald while his wig is in the air" {
   brown = (0x8d, 0x5a, 0x37)
   peach = (0xfb, 0xd0, 0xac)
