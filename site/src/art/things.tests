@@ -72,3 +72,21 @@ test "each thing is in one place in the sketch, wherever Pip aims" (picks: List<
     }
   }
 }
+
+test "whatever Pip throws to get out of a scrape, nothing is left burning on the table" {
+  var burning = List<(Int, Thing)>()
+  for turn, scrape in scrapes {
+    for way in scrape.ways_out {
+      month = games.month_with([(turn, :throw(way.thing, :lawn))], last_strip)
+      for tier in strip.tiers(month, scrape.day) {
+        :panels(panels) = tier else continue
+        toss = panels.find_where(it => it.shot is :toss(_)) else continue
+        for (thing, condition) in panels[toss..].flat_map(inventory.on_table) {
+          if condition == :lit { burning.push((scrape.day, thing)) }
+        }
+      }
+    }
+  }
+
+  expect burning == []
+}
