@@ -207,7 +207,7 @@ fn settled_scrape(month: Month, turn: Int, choice: Choice) -> List<Panel> {
   :throw(thing, spot) = choice else return [opening] + confession(scrape, opening.absent)
   way = scrape.way_out(thing) else panic("only a way out can be chosen")
   (day, absent) = (scrape.day, opening.absent + [thing])
-  evidence = on_table(scrape, absent).filter(it => it.thing != scrape.snatched)
+  evidence = on_table(scrape, absent).filter(it => it.thing != scrape.snatched).map(put_out)
   mood = if way.punchline.ends_with("!") { Mood.happy } else { Mood.calm }
   [
     opening,
@@ -224,6 +224,11 @@ fn settled_scrape(month: Month, turn: Int, choice: Choice) -> List<Panel> {
       speech: Speech { who: scrape.who, words: way.punchline },
     },
   ]
+}
+
+// A throw ends the scrape, so whatever is left of a fire only smokes.
+fn put_out(way: WayOut) -> WayOut {
+  if way.condition == :lit { WayOut { ..way, condition: :warm } } else { way }
 }
 
 fn confession(scrape: Scrape, absent: [Thing]) -> List<Panel> {
