@@ -180,3 +180,10 @@ test "the sketch of a new plan shows the plan that its caption names" (picks: Li
       and last.caption.starts_with("New plan for the {spot.name}: {garden.at(spot).title()}, ")
   }
 }
+
+test "day 4's tip warns of the drums that can take the roses from Dad's speech hunt" {
+  month = month_with([(22, :throw(:speech, :roses)), (27, :throw(:accordion, :pond))], 29)
+  expect says(month, 25, "New plan for the roses: Dad's speech hunt, 26 to 29 June.")
+  expect says(month, 29, "These aren't lyrics. MUM! (Grounded 6 days)")
+  expect standfirst(4).contains("a new plan takes its spot")
+}
