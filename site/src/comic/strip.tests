@@ -187,3 +187,17 @@ test "day 4's tip warns of the drums that can take the roses from Dad's speech h
   expect says(month, 29, "These aren't lyrics. MUM! (Grounded 6 days)")
   expect standfirst(4).contains("a new plan takes its spot")
 }
+
+test "every search lasts as long as day 4's tip says" (picks: List<u8>) {
+  sky = games.played(picks).sky
+  can_lose_its_spot = standfirst(4).contains("a new plan takes its spot")
+  for need in needs {
+    :search(spot) = need.remedy else continue
+    flight = sky.keeping(need.thing, need.day) else continue
+    for day in need.day + 1..=flight.lands_on() {
+      scene = Garden(sky, day, day).at(spot)
+      is_new_plan = scene != :empty and scene != Garden(Sky(), day, day).at(spot)
+      expect scene == :search(need.who, need.thing) or (can_lose_its_spot and is_new_plan)
+    }
+  }
+}
