@@ -285,7 +285,7 @@ pub fn standfirst(day: Int) -> Text {
     2 => "Land it where it helps for a gold star. Land it where it hurts, and she's grounded for two days."
     3 =>
       "The family only misses a thing when they need it. Then they make new plans for the garden."
-    4 => "A search goes on until the thing comes down. It's lucky to land on your own search party."
+    4 => "A search lasts until the thing lands, unless a new plan takes its spot. Landing on your own search party is lucky."
     22 =>
       "Three scrapes today. They all land on the wedding, where everything counts three times over."
     28 => "The wedding is tomorrow."
