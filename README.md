@@ -9,6 +9,24 @@ and the twenty-ninth is Aunt Bea's garden wedding.
 
 It's written in Stet, whose pages are experimental. It has only been tried in Chromium.
 
+## Questions for the owner
+
+The spec doesn't settle these. Each says what the game does today.
+
+- **Should a search keep its spot?** Throwing the accordion on 26 June can put Rory's band where Dad
+  is hunting for his speech. A speech that was aimed there on the 22nd then costs six days, where it
+  would have earned three stars. The accordion's card doesn't say which spot will change.
+- **Should the vows wait for the groom?** With the ring box in the air, Clive searches the pond all
+  through them. The Gazette still reports that he was married that day.
+- **Should a host whose new plan loses its spot go back to their old one?** They don't. If Gran's hat
+  hunt displaces Dad's giant gnome on 13 June, his barbecue stays cancelled.
+- **Do Bea's cricket and the vicar's tea use the ball and the teapot?** They go ahead while those are
+  in the air, since neither thing is shown or spoken of there.
+- **Should a scrape's first panel show things as they'd be thrown?** It does, so on 13 June the sock
+  is alight before Pip has put the rocket out with it.
+- **Should a saved or printed strip be complete?** A saved picture leaves out the "Meanwhile" lines.
+  On paper, a panel that hasn't been scrolled to may still be in pencil.
+
 ## How to play
 
 Each day Pip is in a scrape. Pick a thing to throw, pick a spot on the blue-pencil sketch of next
@@ -41,8 +59,8 @@ thing gets it just when it isn't in the air. The strips' words and pictures are 
 so just when a need's day has come, its thing was in the air that day, and it hadn't been replaced
 already. Until then the garden keeps to the calendar. The newest plan gets its spot, and its host
 drops the rest of that day. A search runs from the day after the need until the landing, except where
-a newer plan takes its spot or its host. Nobody hosts two things at once, and the vows always go
-ahead.
+a newer plan takes its spot or its host. Nobody hosts two things at once, and the vicar always
+holds the vows, though Clive may not be at them.
 
 **The score is what has landed, and a day for each owning up.** It's proved that a lucky landing earns
 one star and a disaster two days, three times over at the wedding, and that the tally is their sum.
@@ -53,8 +71,9 @@ be had is tested.
 other list of choices is played up to the first that couldn't have been made, skips no scrape, and
 can't make the replay or the tally panic. Taking back removes just today's last choice. Playing again
 removes just the choices from that morning on, and the page only does it after a yes in its dialog.
-Keeping the save in the browser, and sharing it between tabs, are only tested. A tab that has missed
-another's saves, as a frozen one may, drops its next move and shows the newer game.
+Keeping the save in the browser, sharing it between tabs, and that nothing else writes over it are
+only tested. A tab that has missed another's saves, as a frozen one may, drops its next move and
+shows the newer game.
 
 These proofs take the script in story/ as given: its scrapes, needs, calendar and tables of luck.
 They stop at the values that the views are handed. What the views then show, the advice on the cards
@@ -72,15 +91,15 @@ gone, and an old strip is told as things stood on its day. The tests search the 
 remark on a landing, for each thing's name and a list of words that suggest it. They also fail if a
 scrape reads the same with one of its ways out gone, unless it's listed as not needing it. No test
 understands a joke, so those lists come from reading the script, and a new hint in other words could
-get past them. The vicar's tea doesn't count as using the teapot, nor Bea's cricket the ball, since
-neither is shown or spoken of there.
+get past them.
 
 **No panel shows one thing in two places, or in use while it's in the air.** A replacement, such as
 Big Norman, is a different thing. It's proved that the painter draws no thing that isn't in the
 panel's inventory (art/inventory.stet), and that it draws what's flying or on a table in the
 condition listed there. It's also proved that no strip puts a thing on a table, the wig on Mr Sneed or
 the veil on Bea if it was thrown in the six days before. The tests check the inventories for the rest:
-a thing that was thrown earlier that same day, the buffet's cake, and a thing that's listed twice.
+a thing that was thrown earlier that same day, the buffet's cake, a thing that's listed twice, and
+that a fire on the table only smokes once Pip has thrown something.
 
 That proof is about calls to the things' own drawings. It doesn't say that a thing is drawn at all,
 or where, or only once, or that a drawing looks like its name. So tests read some pixels back: the wig
@@ -95,7 +114,7 @@ Other tests compare generated games with a plain model of the family, their plan
 check that what a card says of a throw comes true. They play a whole month through the controls, read
 back the score, the cards and the panels' transcripts, and check that every spoken line fits its
 balloon. Two saved pictures are opened, and each of their panels is compared with the page at a grid
-of points.
+of points. The panels' canvases are measured at 139 sizes of window.
 
     stet prove --thorough
     stet test --thorough --scripts    # needs Chromium
