@@ -10,12 +10,14 @@ live save = storage.slot("month", Save {})
 
 pub live current = replay(@save.value.choices, @save.value.today)
 
-// A tab that was frozen may have missed another's saves. Its move was then meant for a game that has
-// gone, so the move is dropped, and the tab catches up.
+// A tab that was frozen may have missed another's saves. Its move was then meant for a game that
+// has gone, so the move is dropped, and the tab catches up.
 fn keep(played: Month) {
   shown = copy @save.value
   @save.change(newest => {
-    if newest == shown { newest = Save { choices: played.choices, today: played.today } }
+    if newest == shown {
+      newest = Save { choices: played.choices, today: played.today }
+    }
   })
 }
 
