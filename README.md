@@ -13,15 +13,8 @@ It's written in Stet, whose pages are experimental. It has only been tried in Ch
 
 The spec doesn't settle these. Each says what the game does today.
 
-- **Should a search keep its spot?** Throwing the accordion on 26 June can put Rory's band where Dad
-  is hunting for his speech. A speech that was aimed there on the 22nd then costs six days, where it
-  would have earned three stars. The accordion's card doesn't say which spot will change.
 - **Should the vows wait for the groom?** With the ring box in the air, Clive searches the pond all
   through them. The Gazette still reports that he was married that day.
-- **Should a host whose new plan loses its spot go back to their old one?** They don't. If Gran's hat
-  hunt displaces Dad's giant gnome on 13 June, his barbecue stays cancelled.
-- **Do Bea's cricket and the vicar's tea use the ball and the teapot?** They go ahead while those are
-  in the air, since neither thing is shown or spoken of there.
 - **Should a scrape's first panel show things as they'd be thrown?** It does, so on 13 June the sock
   is alight before Pip has put the rocket out with it.
 - **Should a saved or printed strip be complete?** A saved picture leaves out the "Meanwhile" lines.
@@ -36,7 +29,9 @@ week, and throw it. The card under each spot hints at what would be welcome ther
   count three times over at the wedding. Owning up always works, and costs one day.
 - If someone needs a thing that's in the air, they search for it or replace it. Either makes a new
   plan for the garden, perhaps under something that you've already thrown. The newest plan gets its
-  spot, and its host drops whatever else they had on that day.
+  spot, even from a search, and its host drops whatever else they had on that day. A host whose new
+  plan loses its spot doesn't get the old booking back.
+- Bea's cricket doesn't use the ball, nor the vicar's tea the teapot, so both go ahead without them.
 - A thing that lands on its own search party earns a star. All 37 stars can be had in one game.
 - As in any comic, what has landed is back in the house and as good as new, even if the dog ate it.
 
