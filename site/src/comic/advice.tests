@@ -1,7 +1,8 @@
 import ../rules/games { month_with }
-import ../rules/month { Choice, replay }
+import ../rules/landing { Landing }
+import ../rules/month { Choice, last_strip, replay }
 import ../story/scrape { scrapes }
-import ../story/things { Thing }
+import ../story/things { Spot, Thing }
 import ./strip
 
 // What the strips of the six days after `day` show of the first person to want the thing.
@@ -16,8 +17,11 @@ fn sequel(month: Month, thing: Thing, day: Int) -> Text {
       }
 
       if tier is :panels([_, _, last]) and last.shot is :new_plan(garden, spot) {
-        is_search = garden.at(spot) == :search(need.who, thing)
-        return "{wish}, and will {if is_search { "search the {spot.name}" } else { "replace it" }}."
+        if garden.at(spot) == :search(need.who, thing) {
+          return "{wish}, and will search the {spot.name}."
+        }
+
+        return "{wish}, and will replace it. {last.caption}"
       }
     }
   }
@@ -32,6 +36,67 @@ test "what a card says of a throw is what the strips go on to show" (picks: List
     way = scrapes[turn].way_out(thing) else panic("only a way out can be chosen")
     day = scrapes[turn].day
     expect on_throwing(replay(whole.choices[..turn], day), way) == sequel(whole, thing, day)
+  }
+}
+
+// Plays to the end, owning up to every scrape after the given choices.
+fn landings_after(choices: [Choice]) -> List<Landing> {
+  replay(choices + List.filled(scrapes.size - choices.size, Choice.own_up), last_strip).landings()
+}
+
+// The warnings that a card owes, found by playing the month out with the throw and without it.
+fn warnings_owed(month: Month, thing: Thing, spot: Spot) -> List<Text> {
+  if month.sky.aloft(month.today).any(it => it.thing == thing) { return [] }
+  thrown = landings_after(month.choices + [Choice.throw(thing, spot)])
+  var owed = List<Text>()
+  for i, spared in landings_after(month.choices + [Choice.own_up]) {
+    expect thrown[i].flight == spared.flight
+    if thrown[i].scene == spared.scene { continue }
+    owed.push(
+      "warning: the {spared.flight.thing.noun} would land on {thrown[i].scene.title()} instead."
+    )
+  }
+
+  owed.map(it => it.lower_ascii())
+}
+
+fn warnings_given(month: Month, way: WayOut) -> List<Text> {
+  on_throwing(month, way)
+    .lower_ascii()
+    .split_text(". ")
+    .list()
+    .filter(it => it.starts_with("warning"))
+    .map(it => "{it}")
+}
+
+test "a card warns of just the landings that its throw would change, after any one throw" {
+  set_time_limit(120s)
+  for turn, scrape in scrapes {
+    for earlier in 0..turn {
+      if scrape.day - scrapes[earlier].day > 7 { continue }
+      for first in scrapes[earlier].ways_out {
+        for spot in Spot.all {
+          game = month_with([(earlier, :throw(first.thing, spot))], last_strip)
+          month = replay(game.choices[..turn], scrape.day)
+          for way in scrape.ways_out {
+            expect warnings_given(month, way) == warnings_owed(month, way.thing, spot)
+          }
+        }
+      }
+    }
+  }
+}
+
+test "a card warns of just the landings that its throw would change, in a whole game" (
+  picks: List<u8>,
+  spot: Spot,
+) {
+  choices = games.played(picks).choices
+  for turn, scrape in scrapes {
+    month = replay(choices[..turn], scrape.day)
+    for way in scrape.ways_out {
+      expect warnings_given(month, way) == warnings_owed(month, way.thing, spot)
+    }
   }
 }
 
