@@ -31,6 +31,9 @@ week, and throw it. The card under each spot hints at what would be welcome ther
   plan for the garden, perhaps under something that you've already thrown. The newest plan gets its
   spot, even from a search, and its host drops whatever else they had on that day. A host whose new
   plan loses its spot doesn't get the old booking back.
+- A thing's card says who would miss it, and names the plan that would replace it. It also warns of
+  each thing in the air that would then land on something else, or on nobody. That compares the throw
+  with owning up, and supposes that Pip owns up to every later scrape.
 - Bea's cricket doesn't use the ball, nor the vicar's tea the teapot, so both go ahead without them.
 - A thing that lands on its own search party earns a star. All 37 stars can be had in one game.
 - As in any comic, what has landed is back in the house and as good as new, even if the dog ate it.
@@ -57,6 +60,10 @@ drops the rest of that day. A search runs from the day after the need until the 
 a newer plan takes its spot or its host. Nobody hosts two things at once, and the vicar always
 holds the vows, though Clive may not be at them.
 
+**A card warns of a thing in the air just when this throw would change what it lands on.** That's
+proved of the list that the warnings are written from, wherever Pip aims, and so is what each thing
+would land on instead. Their words, and that the card shows them, are only tested.
+
 **The score is what has landed, and a day for each owning up.** It's proved that a lucky landing earns
 one star and a disaster two days, three times over at the wedding, and that the tally is their sum.
 Landing on nobody is harmless, and landing on your own search party is lucky. That all 37 stars can
@@ -71,7 +78,7 @@ only tested. A tab that has missed another's saves, as a frozen one may, drops i
 shows the newer game.
 
 These proofs take the script in story/ as given: its scrapes, needs, calendar and tables of luck.
-They stop at the values that the views are handed. What the views then show, the advice on the cards
+They stop at the values that the views are handed. What the views then show, the cards' other advice
 and the Gazette are only tested. A few guards are checked at run time, such as that a line has only
 letters that the alphabet can draw.
 

@@ -71,9 +71,10 @@ main { max-width: 1136px; margin: 0 auto; padding: 10px 16px 48px }
 /* An option's radio button is invisible, and covers its whole card. */
 .option { position: relative; display: flex; align-items: center; gap: 8px; padding: 3px 8px; border: 2px solid #cfc3a8; background: var(--white); line-height: 1.25 }
 .option input { position: absolute; inset: 0; width: 100%; height: 100%; margin: 0; opacity: 0; cursor: pointer }
-.option b, .option small, .kicker { display: block }
+.option b, .option small, .option strong, .kicker { display: block }
 .option i { color: var(--red) }
 .option small { color: var(--faint); font-size: 14px; font-weight: normal }
+.option strong { margin: 3px 0; padding-left: 6px; border-left: 3px solid var(--red); color: var(--ink); font-size: 14px; font-weight: bold }
 .option:hover { border-color: var(--ink) }
 .option:has(:checked) { border-color: var(--ink); background: var(--yellow); box-shadow: 3px 3px 0 var(--ink) }
 .option:has(:focus-visible) { outline: 3px solid var(--pencil); outline-offset: 2px }

@@ -160,8 +160,10 @@ test "the spots' cards don't show a plan before it has been made" {
 }
 
 test "a card says whether a thing has been replaced already" {
-  expect open_on(14, []).texts(css(".things small"))
-    == ["Rory needs it on Friday, and will replace it.", "Nobody will go looking for it."]
+  expect open_on(14, []).texts(css(".things small")) == [
+    "Rory needs it on Friday, and will replace it. New plan for the pond: Rory's trampoline, 23 to 25 June.",
+    "Nobody will go looking for it.",
+  ]
   expect open_on(14, [(1, :ball, :pond)]).texts(css(".things small"))[0]
     == "Rory needs it on Friday, but has a replacement."
 }

@@ -1,30 +1,96 @@
 // What the player is told before a throw.
 import ../rules/family
-import ../rules/garden { Scene }
-import ../rules/month { Month }
-import ../rules/sky { Flight }
+import ../rules/garden { Garden, Scene }
+import ../rules/landing { Landing }
+import ../rules/month { Month, scene_under }
+import ../rules/plans
+import ../rules/sky { Flight, Sky }
 import ../story/dates { weekday }
 import ../story/needs { needs }
 import ../story/scrape { WayOut }
+import ../story/things { Spot }
 
-// Says why a thing can't be thrown, or else who would miss it.
+// The sky if Pip throws this now. Any spot will do, since the family doesn't know where it's aimed.
+fn sky_after(month: Month, way: WayOut) -> Sky {
+  var sky = copy month.sky
+  _ = sky.throw(Flight {
+    thing: way.thing,
+    condition: way.condition,
+    spot: :lawn,
+    thrown_on: month.today,
+  })
+
+  sky
+}
+
+// Says why a thing can't be thrown, or else who would miss it, and what they'd do.
 pub fn on_throwing(month: Month, way: WayOut) -> Text {
   if month.sky.aloft(month.today).first_where(it => it.thing == way.thing) is some(flight) {
     return "In the air until {weekday(flight.lands_on())}."
   }
 
-  trial = Flight { thing: way.thing, condition: way.condition, spot: :lawn, thrown_on: month.today }
-  var sky = copy month.sky
-  _ = sky.throw(trial)
-  need = needs.first_where(it => sky.keeping(it.thing, it.day) == trial)
-    else return "Nobody will go looking for it."
+  sky = sky_after(month, way)
+  need = needs.first_where(
+    it => it.thing == way.thing and sky.keeping(it.thing, it.day)?.thrown_on == month.today
+  ) else return "Nobody will go looking for it."
+  plan = garden.plan_for(need, sky) else panic("a missing thing always has a plan")
   response = match need.remedy {
-    _ if family.reaction(need, needs, sky) == :uses_replacement => "but has a replacement"
-    :search(spot) => "and will search the {spot.name}"
-    :replace(_) => "and will replace it"
+    _ if family.reaction(need, needs, sky) == :uses_replacement => "but has a replacement."
+    :search(spot) => "and will search the {spot.name}."
+    :replace(_) => "and will replace it. {plan.announcement()}"
   }
 
-  "{need.who.title} needs it on {weekday(need.day)}, {response}."
+  "{need.who.title} needs it on {weekday(need.day)}, {response}"
+}
+
+pub fn warnings(month: Month, way: WayOut) -> List<Text> {
+  diverted(month, way).map(it => {
+    target = if it.scene == :empty { "nobody" } else { it.scene.title().replace("The ", "the ") }
+    "Warning: the {it.flight.thing.noun} would land on {target} instead."
+  })
+}
+
+// The landings that this throw would change, as they'd be if Pip threw nothing more.
+fn diverted(month: Month, way: WayOut) -> List<Landing> {
+  spec sky = sky_after(month, way)
+  claim every it in result {
+    month.sky.flights.has(it.flight) and it.scene == scene_under(it.flight, sky)
+  }
+
+  claim every flight in month.sky.flights {
+    is_changed = scene_under(flight, sky) != scene_under(flight, month.sky)
+    result.any(it => it.flight == flight) == (month.today - flight.thrown_on < 7 and is_changed)
+  }
+
+  after = sky_after(month, way)
+  month.sky.aloft(month.today)
+    .filter(flight => fate(flight, after) != fate(flight, month.sky))
+    .map(flight => Landing { flight, scene: fate(flight, after) })
+}
+
+fn fate(flight: Flight, sky: Sky) -> Scene {
+  claim result == scene_under(flight, sky)
+
+  Garden(sky, flight.lands_on(), flight.lands_on()).at(flight.spot)
+}
+
+// A card warns of a thing just when the throw would change what it lands on, wherever Pip aims.
+pub proof fn a_warning_is_fair(month: Month, way: WayOut, spot: Spot, after: Sky, flight: Flight) {
+  require after.flights
+    == month.sky.flights
+      + [Flight { thing: way.thing, condition: way.condition, spot, thrown_on: month.today }]
+  require month.sky.flights.has(flight)
+  claim diverted(month, way).any(it => it.flight == flight)
+    == (scene_under(flight, after) != scene_under(flight, month.sky))
+  claim every it in diverted(month, way) {
+    if it.flight == flight { it.scene == scene_under(flight, after) }
+  }
+
+  day = flight.thrown_on + 7
+  plans.the_past_is_settled(after, sky_after(month, way), day, flight.spot)
+  if day <= month.today {
+    plans.the_past_is_settled(after, month.sky, day, flight.spot)
+  }
 }
 
 pub fn on_aiming(scene: Scene) -> Text {

@@ -1,8 +1,7 @@
 import ../rules/games { month_with }
-import ../rules/landing { Landing }
 import ../rules/month { Choice, last_strip, replay }
 import ../story/scrape { scrapes }
-import ../story/things { Spot, Thing }
+import ../story/things { Thing }
 import ./strip
 
 // What the strips of the six days after `day` show of the first person to want the thing.
@@ -61,12 +60,7 @@ fn warnings_owed(month: Month, thing: Thing, spot: Spot) -> List<Text> {
 }
 
 fn warnings_given(month: Month, way: WayOut) -> List<Text> {
-  on_throwing(month, way)
-    .lower_ascii()
-    .split_text(". ")
-    .list()
-    .filter(it => it.starts_with("warning"))
-    .map(it => "{it}")
+  warnings(month, way).map(it => it.lower_ascii())
 }
 
 test "a card warns of just the landings that its throw would change, after any one throw" {

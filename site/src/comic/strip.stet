@@ -145,7 +145,7 @@ fn fuss(need: Need, sky: Sky, wish: Str) -> List<Panel> {
     Panel {
       ..asking,
       shot: :new_plan(Garden(sky, plan.first_day, need.day), plan.spot),
-      caption: "New plan for the {plan.spot.name}: {plan.scene.title()}, {dates.span(plan.first_day, plan.last_day)}.",
+      caption: plan.announcement(),
     },
   ]
 }

@@ -2,6 +2,7 @@
 import ../story/activities { Activity }
 import ../story/calendar
 import ../story/cast { Person }
+import ../story/dates
 import ../story/needs { Need, needs }
 import ../story/things { Spot, Thing }
 import ./family
@@ -27,6 +28,10 @@ pub fn Scene.title(self) -> Text {
 }
 
 pub data Plan { scene: Scene, spot: Spot, first_day: Int, last_day: Int }
+
+pub fn Plan.announcement(self) -> Text {
+  "New plan for the {@spot.name}: {@scene.title()}, {dates.span(@first_day, @last_day)}."
+}
 
 // The plan that's made for want of a thing. A search goes on until the thing comes down.
 pub fn plan_for(need: Need, sky: Sky) -> Plan? {

@@ -172,7 +172,7 @@ pub fn Month.rewind(edit self, day: Int) {
 }
 
 // A flight meets whatever is at its spot seven days on, by the plans as they stand that day.
-spec fn scene_under(flight: Flight, sky: Sky) -> Scene {
+pub spec fn scene_under(flight: Flight, sky: Sky) -> Scene {
   day = flight.thrown_on + 7
   plans.scene_at(sky, day, day, flight.spot)
 }

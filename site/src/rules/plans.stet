@@ -110,10 +110,19 @@ pub proof fn the_vows_are_never_called_off(sky: Sky, known_on: Int) {
   }
 }
 
-// Nothing that's thrown on a day, or after it, changes what was going on that day.
+// Whether each thing that went up in one sky before `day` went up in the other on the same day.
+spec fn is_matched(one: Sky, other: Sky, day: Int) -> Bool {
+  every flight in one.flights {
+    flight.thrown_on >= day or any twin in other.flights {
+      twin.thing == flight.thing and twin.thrown_on == flight.thrown_on
+    }
+  }
+}
+
+// Nothing that's thrown on a day, or after it, changes what was going on that day. Nor does it
+// matter where the earlier things were aimed.
 pub proof fn the_past_is_settled(one: Sky, other: Sky, day: Int, spot: Spot) {
-  require every flight in one.flights { flight.thrown_on >= day or other.flights.has(flight) }
-  require every flight in other.flights { flight.thrown_on >= day or one.flights.has(flight) }
+  require is_matched(one, other, day) and is_matched(other, one, day)
   claim scene_at(one, day, day, spot) == scene_at(other, day, day, spot)
 
   prove every need in needs {

@@ -81,6 +81,7 @@ view ThingCard(month: Month, way: WayOut, is_held: Bool, on.pick) {
     <span>
       <b>"The {way.thing.noun}, " <i>{way.condition.name}</i></b>
       <small>{advice.on_throwing(month, way)}</small>
+      for warning in advice.warnings(month, way) { <strong>{warning}</strong> }
     </span>
   </label>
 }
