@@ -71,3 +71,23 @@ test "a wedding goes wrong, and the paper reports it" {
       + " She was last seen measuring the fence.",
   ]
 }
+
+test "with only the ring box thrown, the strip and the paper have Clive's vows come from the pond" {
+  tab = open_on(30, [(26, :ring_box, :pond)])
+  expect tally(tab) == ["1", "30"]
+  expect tab.texts(css(".gazette .story"))[0]
+    == "Beatrice and Clive were married on Tuesday, in a garden full of hats."
+      + " Clive shouted his vows from the pond. The sky behaved itself throughout."
+  tab.click("Tuesday 29 June")
+  expect tab.texts(css(".aside"))
+    == ["Meanwhile: The vows go ahead, with Clive shouting his from the pond."]
+}
+
+test "with nothing thrown, neither of them does" {
+  tab = open_on(30, [])
+  expect tab.texts(css(".gazette .story"))[0]
+    == "Beatrice and Clive were married on Tuesday, in a garden full of hats."
+      + " The sky behaved itself throughout."
+  tab.click("Tuesday 29 June")
+  expect tab.count(css(".aside")) == 0
+}
