@@ -13,8 +13,6 @@ It's written in Stet, whose pages are experimental. It has only been tried in Ch
 
 The spec doesn't settle these. Each says what the game does today.
 
-- **Should the vows wait for the groom?** With the ring box in the air, Clive searches the pond all
-  through them. The Gazette still reports that he was married that day.
 - **Should a scrape's first panel show things as they'd be thrown?** It does, so on 13 June the sock
   is alight before Pip has put the rocket out with it.
 - **Should a saved or printed strip be complete?** A saved picture leaves out the "Meanwhile" lines.
@@ -35,6 +33,8 @@ week, and throw it. The card under each spot hints at what would be welcome ther
   each thing in the air that would then land on something else, or on nobody. That compares the throw
   with owning up, and supposes that Pip owns up to every later scrape.
 - Bea's cricket doesn't use the ball, nor the vicar's tea the teapot, so both go ahead without them.
+- The vows don't wait. If Clive is searching the pond for the ring box, he shouts his from there, and
+  the wedding strip and the Gazette both say so.
 - A thing that lands on its own search party earns a star. All 37 stars can be had in one game.
 - As in any comic, what has landed is back in the house and as good as new, even if the dog ate it.
 
@@ -58,7 +58,11 @@ so just when a need's day has come, its thing was in the air that day, and it ha
 already. Until then the garden keeps to the calendar. The newest plan gets its spot, and its host
 drops the rest of that day. A search runs from the day after the need until the landing, except where
 a newer plan takes its spot or its host. Nobody hosts two things at once, and the vicar always
-holds the vows, though Clive may not be at them.
+holds the vows.
+
+**The strip and the Gazette put Clive at the pond just when he's there during the vows.** It's proved
+that the wedding's rows get their "Meanwhile" line just when he is, whether or not anything lands.
+That line's words, the Gazette, and that he's otherwise at the arch are only tested.
 
 **A card warns of a thing in the air just when this throw would change what it lands on.** That's
 proved of the list that the warnings are written from, wherever Pip aims, and so is what each thing

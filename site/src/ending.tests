@@ -63,6 +63,7 @@ test "a wedding goes wrong, and the paper reports it" {
   expect tab.texts(css(".gazette h2")) == ["Local Girl Grounded for the Summer"]
   expect tab.texts(css(".gazette .story")) == [
     "Beatrice and Clive were married on Tuesday, in a garden full of hats."
+      + " Clive shouted his vows from the pond."
       + " A wriggling goose came down on the patio, to screams."
       + " A spinning ball came down on the roses, to warm applause."
       + " A lit rocket came down on the pond, to screams.",

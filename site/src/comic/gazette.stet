@@ -1,4 +1,5 @@
 // The local paper's account of the month, which ends the game.
+import ../rules/garden
 import ../rules/landing { Landing }
 import ../rules/month { Month, Tally }
 import ../story/dates { wedding_day }
@@ -24,10 +25,16 @@ pub fn report(month: Month) -> List<Text> {
     landings.map(incident).join(" ")
   }
 
+  vows = if garden.is_groom_at_the_pond(month.sky) {
+    " Clive shouted his vows from the pond."
+  } else {
+    ""
+  }
+
   missing = Thing.all.filter(thing => month.sky.keeping(thing, wedding_day) is not none)
   tally = month.tally()
   [
-    "Beatrice and Clive were married on Tuesday, in a garden full of hats. {weather}",
+    "Beatrice and Clive were married on Tuesday, in a garden full of hats.{vows} {weather}",
     if missing.is_empty() {
       "Nothing at all was missing."
     } else {

@@ -1,6 +1,6 @@
 // Writes each day's strip from what has happened in the game.
 import ../rules/family
-import ../rules/garden { Garden }
+import ../rules/garden { Garden, is_groom_at_the_pond }
 import ../rules/landing { Landing }
 import ../rules/month { Choice, Month, last_strip }
 import ../rules/plans
@@ -60,6 +60,9 @@ fn absent_all_morning(sky: Sky, day: Int) -> List<Thing> {
 fn landing_tiers(sky: Sky, day: Int) -> List<Tier> {
   claim every tier in result { is_sound(tier, sky) }
 
+  // The only aside that this can give is about Clive's vows.
+  claim result.any(tier => tier is :aside(_)) == (day == 29 and is_groom_at_the_pond(sky))
+
   landings = landing.landings(sky, day)
   if landings.is_empty() and day != wedding_day { return [] }
   garden = Garden(sky, day, day)
@@ -79,12 +82,16 @@ fn landing_tiers(sky: Sky, day: Int) -> List<Tier> {
     verdict: verdict_on(it),
   })
 
+  prove minds_the_sky(overview, sky)
+  prove every panel in close_ups { minds_the_sky(panel, sky) }
   if day != wedding_day { return [:panels([overview] + close_ups)] }
-  if landings.is_empty() {
-    [:panels([overview])]
-  } else {
-    [:panels([overview]), :panels(close_ups)]
+  var wedding: List<Tier> = [:panels([overview])]
+  if is_groom_at_the_pond(sky) {
+    wedding.push(:aside("The vows go ahead, with Clive shouting his from the pond."))
   }
+
+  if not landings.is_empty() { wedding.push(:panels(close_ups)) }
+  wedding
 }
 
 fn arrival(day: Int, landings: [Landing]) -> Text {

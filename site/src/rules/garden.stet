@@ -119,3 +119,10 @@ pub fn Garden.at(self, spot: Spot) -> Scene { @scenes[Int(spot)] }
 pub fn Garden.is_hosting(self, person: Person) -> Bool {
   @scenes.any(scene => scene.host() == person)
 }
+
+// The vows don't wait for Clive, so he makes his from wherever he's searching.
+pub fn is_groom_at_the_pond(sky: Sky) -> Bool {
+  claim result == (plans.host_of(plans.scene_at(sky, 29, 29, :pond)) == :clive)
+
+  Garden(sky, dates.wedding_day, dates.wedding_day).at(:pond).host() == :clive
+}
