@@ -4,9 +4,9 @@ import test_tabs { BrowserTab, css }
 import ./art/colors {
   blue, brown, cream, grass, green, grey, ink, orange, pink, purple, red, teal, white, yellow,
 }
-import ./player { open_still }
+import ./player { has_panel, open_on, open_still, throw }
 import ./story/scrape { scrapes }
-import ./story/things { Condition, Thing }
+import ./story/things { Condition, Spot, Thing }
 
 with test_tabs
 
@@ -117,4 +117,52 @@ test "every card has its own thing's drawing and its own condition's marks, and 
 
   expect wrong == []
   expect things.size == Thing.all.size and conditions.size == Condition.all.size
+}
+
+// A fine screen gives even the thinnest marks in a panel their full color.
+fn open_sharp(today: Int, throws: [(Int, Thing, Spot)]) -> BrowserTab {
+  tab = open_on(today, throws)
+  tab.set_reduced_motion(true)
+  tab.resize(1280, 1000, pixel_ratio: 3.0)
+  tab.reload()
+  tab
+}
+
+// Where a small panel draws a thing, in its own units: across, down, and at what scale.
+const table_left = (150.0, 224.0, 0.9)
+const table_middle = (180.0, 224.0, 0.9)
+const table_right = (212.0, 224.0, 0.9)
+const over_the_fence = (272.0, 140.0, 1.0)
+const on_the_drums = (228.6, 186.6, 0.97)
+
+// `words` are in the panel's transcript, and in no other's.
+fn in_panel(tab: BrowserTab, words: Str, place: (F64, F64, F64)) -> Sight {
+  canvas = "canvas[aria-label*='{words}']"
+  zoom = tab.bounding_box(css(canvas)).width / 360.0
+  Place { canvas, x: zoom * place.0, y: zoom * place.1, scale: zoom * place.2 }.sight(tab)
+}
+
+const plain_sock = Sight { things: [:sock], marks: [] }
+const lit_sock = Sight { things: [:sock], marks: [:lit] }
+
+test "on 13 June the rocket is lit and the sock is plain, and stays so if the rocket is thrown" {
+  set_time_limit(120s)
+  tab = open_sharp(13, [])
+  expect in_panel(tab, "fizzing", table_left) == Sight { things: [:rocket], marks: [:lit] }
+  expect in_panel(tab, "fizzing", table_right) == plain_sock
+  throw(tab, :rocket, :lawn)
+  expect in_panel(tab, "fizzing", table_right) == plain_sock
+  expect in_panel(tab, "my nerves", table_middle) == plain_sock
+}
+
+test "if the sock is thrown, it goes up and comes down as lit as its card, and the rocket smokes" {
+  set_time_limit(120s)
+  tab = open_sharp(13, [])
+  expect on_card(tab, :sock) == lit_sock
+  throw(tab, :sock, :lawn)
+  expect in_panel(tab, "Pip throws", over_the_fence) == lit_sock
+  expect in_panel(tab, "toasting", table_middle) == Sight { things: [:rocket], marks: [:warm] }
+  later = open_sharp(20, [(12, :sock, :lawn)])
+  expect has_panel(later, "Rory's band. Rory: PYROTECHNICS! Good night, Wembley! (1 gold star)")
+  expect in_panel(later, "Wembley", on_the_drums) == lit_sock
 }
