@@ -6,7 +6,7 @@ import ../rules/games
 import ../rules/month { Month, last_strip, replay }
 import ../rules/sky { Flight }
 import ../story/scrape { scrapes }
-import ../story/things { Spot, Thing }
+import ../story/things { Condition, Spot, Thing }
 import ./inventory
 
 // What's worn, on a table or in use in the garden.
@@ -89,4 +89,49 @@ test "whatever Pip throws to get out of a scrape, nothing is left burning on the
   }
 
   expect burning == []
+}
+
+// By its day, each thing that only gets its condition from what Pip does with it.
+const plain_until_used: List<(Int, Thing)> = [
+  (10, :hat), (13, :sock), (15, :hat), (18, :sock), (20, :teapot), (22, :teapot), (25, :gnome),
+]
+
+fn condition_in_story(turn: Int, thing: Thing, is_after_a_throw: Bool) -> Condition? {
+  way = scrapes[turn].way_out(thing) else panic("only a way out can be on the table")
+  if plain_until_used.has((scrapes[turn].day, thing)) { return none }
+  if way.condition == :lit and is_after_a_throw { Condition.warm } else { way.condition }
+}
+
+// The things on a settled scrape's tables that aren't as the story has them.
+fn miscast(month: Month, turn: Int) -> List<(Int, Thing)> {
+  opening = strip.predicament(month, turn)
+  for tier in strip.tiers(month, opening.day) {
+    :panels(panels) = tier else continue
+    if panels[0] != opening { continue }
+    var found = List<(Int, Thing)>()
+    for i, panel in panels {
+      is_after_a_throw = panels[..i].any(it => it.shot is :toss(_))
+      for (thing, condition) in inventory.on_table(panel) {
+        if condition_in_story(turn, thing, is_after_a_throw) != condition {
+          found.push((opening.day, thing))
+        }
+      }
+    }
+
+    return found
+  }
+
+  panic("the strip lacks its scrape")
+}
+
+test "each thing on a table is as the story has it, after any two throws and any choice" {
+  set_time_limit(120s)
+  var found = Set<(Int, Thing)>()
+  for turn in 0..scrapes.size {
+    for month in games.leading_to(turn) {
+      for fault in miscast(month, turn) { found.add(fault) }
+    }
+  }
+
+  expect found == Set<(Int, Thing)>()
 }
