@@ -13,8 +13,6 @@ It's written in Stet, whose pages are experimental. It has only been tried in Ch
 
 The spec doesn't settle these. Each says what the game does today.
 
-- **Should a scrape's first panel show things as they'd be thrown?** It does, so on 13 June the sock
-  is alight before Pip has put the rocket out with it.
 - **Should a saved or printed strip be complete?** A saved picture leaves out the "Meanwhile" lines.
   On paper, a panel that hasn't been scrolled to may still be in pencil.
 
@@ -36,6 +34,8 @@ week, and throw it. The card under each spot hints at what would be welcome ther
 - The vows don't wait. If Clive is searching the pond for the ring box, he shouts his from there, and
   the wedding strip and the Gazette both say so.
 - A thing that lands on its own search party earns a star. All 37 stars can be had in one game.
+- Some things only get their condition from what Pip does with them, as the sock catches fire when
+  she puts the rocket out. They're plain on the table, and their cards show how they'd go up.
 - As in any comic, what has landed is back in the house and as good as new, even if the dog ate it.
 
 You can take back today's choice, reread or replay from any earlier day, and save a strip as a

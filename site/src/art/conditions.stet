@@ -5,8 +5,9 @@ import ./lettering
 import ./pen { Pen }
 import ./props
 
-// `time` is in seconds, and keeps the thing moving.
-pub fn draw(pen: Pen, thing: Thing, condition: Condition, time: F64) {
+// `time` is in seconds, and keeps the thing moving. One that has no condition is plain.
+pub fn draw(pen: Pen, thing: Thing, state: Condition?, time: F64) {
+  condition = state else return props.draw(pen, thing)
   if condition == :lit { flames(pen, time) }
   pen.at(0, 0, turn: tilt(condition, time), () => props.draw(pen, thing))
   match condition {

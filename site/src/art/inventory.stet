@@ -23,7 +23,7 @@ fn scene_shown(panel: Panel, spot: Spot) -> Scene {
 pub fn is_wig_worn(panel: Panel) -> Bool {
   if panel.absent.has(:wig) { return false }
   if panel.shot is :talk(talk) {
-    return talk.other == :sneed and talk.evidence.all(way => way.thing != :wig)
+    return talk.other == :sneed and talk.evidence.all(it => it.thing != :wig)
   }
 
   Spot.all.any(spot => scene_shown(panel, spot).host() == :sneed)
@@ -38,9 +38,9 @@ pub fn is_in_garden(panel: Panel, thing: Thing) -> Bool {
   }
 }
 
-pub fn on_table(panel: Panel) -> List<(Thing, Condition)> {
+pub fn on_table(panel: Panel) -> List<(Thing, Condition?)> {
   :talk(talk) = panel.shot else return []
-  talk.evidence.map(way => (way.thing, way.condition))
+  talk.evidence.map(it => (it.thing, it.condition))
 }
 
 // What's going up or coming down.

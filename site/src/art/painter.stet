@@ -33,7 +33,7 @@ pub fn action_time(panel: Panel) -> F64 {
 pub fn paint(pen: Pen, panel: Panel, time: F64, is_shrunk: Bool = false) {
   // Whatever is flying or on the table is drawn in the condition that it's in.
   claim before conditions.draw(_, thing, condition, _) {
-    inventory.flying(panel).has((thing, condition))
+    inventory.flying(panel).any(it => it.0 == thing and it.1 == condition)
       or inventory.on_table(panel).has((thing, condition))
   }
 
@@ -73,7 +73,7 @@ pub fn paint(pen: Pen, panel: Panel, time: F64, is_shrunk: Bool = false) {
 }
 
 pub fn stage_for(panel: Panel, time: F64) -> Stage {
-  on_table = if panel.shot is :talk(talk) { talk.evidence.map(way => way.thing) } else { [] }
+  on_table = if panel.shot is :talk(talk) { talk.evidence.map(it => it.thing) } else { [] }
   Stage { day: panel.day, absent: panel.absent + on_table, time }
 }
 

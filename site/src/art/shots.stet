@@ -123,14 +123,19 @@ pub fn talk(pen: Pen, stage: Stage, shown: Talk) {
     flip: true,
     () => people.draw(pen, stage.figure(shown.other, shown.mood)),
   )
-  for i, way in shown.evidence {
+  for i, exhibit in shown.evidence {
     (x, y) = if shown.evidence.size == 1 {
       (180.0, 224.0)
     } else {
       [(150.0, 224.0), (212.0, 224.0), (181.0, 178.0)][i]
     }
 
-    pen.at(x, y, scale: 0.9, () => conditions.draw(pen, way.thing, way.condition, stage.time))
+    pen.at(
+      x,
+      y,
+      scale: 0.9,
+      () => conditions.draw(pen, exhibit.thing, exhibit.condition, stage.time),
+    )
   }
 
   if shown.gap is some(thing) {

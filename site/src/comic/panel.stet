@@ -4,15 +4,17 @@ import ../rules/landing { Landing }
 import ../rules/sky { Flight }
 import ../story/cast { Mood, Person }
 import ../story/outcomes { Luck }
-import ../story/scrape { WayOut }
-import ../story/things { Spot, Thing }
+import ../story/things { Condition, Spot, Thing }
+
+// A thing on a table. One that has no condition is plain.
+pub data Exhibit { thing: Thing, condition: Condition? }
 
 // Pip and one other person, on either side of a table. `gap` is a thing that ought to be on it.
 pub data Talk {
   pip_mood: Mood,
   other: Person,
   mood: Mood,
-  evidence: List<WayOut> = [],
+  evidence: List<Exhibit> = [],
   gap: Thing? = none,
 }
 

@@ -8,9 +8,9 @@ import ../rules/sky { Flight, Sky, days_aloft }
 import ../story/cast { Mood }
 import ../story/dates { date, last_day, wedding_day, weekday }
 import ../story/needs { Need, needs }
-import ../story/scrape { Scrape, WayOut, scrapes }
+import ../story/scrape { Scrape, scrapes }
 import ../story/things { Spot, Thing }
-import ./panel { Panel, Speech, Talk, Verdict }
+import ./panel { Exhibit, Panel, Speech, Talk, Verdict }
 
 // A tier is one row of a strip. An aside is a line of print between two rows.
 pub type Tier = panels(List<Panel>) | aside(Text)
@@ -23,7 +23,7 @@ pub spec fn minds_the_sky(panel: Panel, sky: Sky) -> Bool {
 
   is_marked
     and if panel.shot is :talk(talk) {
-      every way in talk.evidence { not panel.absent.has(way.thing) }
+      every exhibit in talk.evidence { not panel.absent.has(exhibit.thing) }
     } else {
       true
     }
@@ -183,10 +183,15 @@ fn absent_at(month: Month, turn: Int) -> List<Thing> {
 }
 
 // The ways out that are neither in the air nor being worn.
-fn on_table(scrape: Scrape, absent: [Thing]) -> List<WayOut> {
-  scrape.ways_out.filter(way => {
+fn on_table(scrape: Scrape, absent: [Thing]) -> List<Exhibit> {
+  at_hand = scrape.ways_out.filter(way => {
     is_worn = scrape.who.always_wears(way.thing) and way.thing != scrape.snatched
     not absent.has(way.thing) and not is_worn
+  })
+
+  at_hand.map(way => Exhibit {
+    thing: way.thing,
+    condition: if way.starts_plain { none } else { way.condition },
   })
 }
 
@@ -234,8 +239,8 @@ fn settled_scrape(month: Month, turn: Int, choice: Choice) -> List<Panel> {
 }
 
 // A throw ends the scrape, so whatever is left of a fire only smokes.
-fn put_out(way: WayOut) -> WayOut {
-  if way.condition == :lit { WayOut { ..way, condition: :warm } } else { way }
+fn put_out(exhibit: Exhibit) -> Exhibit {
+  if exhibit.condition == :lit { Exhibit { ..exhibit, condition: :warm } } else { exhibit }
 }
 
 fn confession(scrape: Scrape, absent: [Thing]) -> List<Panel> {

@@ -132,6 +132,14 @@ pub fn replay(choices: [Choice], today: Int) -> Month {
     invariant month.today == if turn == 0 { 1 } else { scrapes[turn - 1].day }
 
     month.next_day()
+    prove turn < scrapes.size and month.today == scrapes[turn].day or turn == scrapes.size
+    prove every flight in month.sky.flights {
+      flight.thrown_on == -6 or any earlier in 0..turn {
+        choices[earlier] == :throw(flight.thing, flight.spot)
+          and scrapes[earlier].day == flight.thrown_on
+      }
+    }
+
     if not month.choose(choice) { return month }
   }
 

@@ -162,7 +162,13 @@ pub const scrapes: List<Scrape> = [
     scolding: "I liked having eyebrows.",
     ways_out: [
       WayOut(:birthday_cake, :lit, "Many happy returns!", "Funny. The sun's gone in."),
-      WayOut(:hat, :lit, "I snuffed them with this. Nearly.", "What a lovely smoky icing."),
+      WayOut(
+        :hat,
+        :lit,
+        "I snuffed them with this. Nearly.",
+        "What a lovely smoky icing.",
+        starts_plain: true,
+      ),
     ],
   },
   Scrape {
@@ -211,7 +217,13 @@ pub const scrapes: List<Scrape> = [
     scolding: "That WAS the shed, wasn't it?",
     ways_out: [
       WayOut(:rocket, :lit, "Three, two, one, SUNDAY!", "Just my nerves, then."),
-      WayOut(:sock, :lit, "I pinched it out with this. Hot! Hot!", "Who's toasting cheese?"),
+      WayOut(
+        :sock,
+        :lit,
+        "I pinched it out with this. Hot! Hot!",
+        "Who's toasting cheese?",
+        starts_plain: true,
+      ),
     ],
   },
   Scrape {

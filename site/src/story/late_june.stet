@@ -20,6 +20,7 @@ pub const scrapes: List<Scrape> = [
         :wriggling,
         "Wig's back on. The maggots can travel in this.",
         "My head has stopped crawling. Splendid.",
+        starts_plain: true,
       ),
     ],
     snatched: :wig,
@@ -69,6 +70,7 @@ pub const scrapes: List<Scrape> = [
         :lit,
         "His oven glove's alight! Dinner's off!",
         "Chips, then. I'll get my coat.",
+        starts_plain: true,
       ),
     ],
   },
@@ -101,6 +103,7 @@ pub const scrapes: List<Scrape> = [
         :dripping,
         "Fire's out. Lose the fire engine.",
         "Wet charcoal! You spoil me.",
+        starts_plain: true,
       ),
       WayOut(:clock, :blaring, "No, it's only this! Go back to sleep!", "Best Father's Day ever."),
     ],
@@ -140,6 +143,7 @@ pub const scrapes: List<Scrape> = [
         :dripping,
         "I've rinsed it. Wait. What's next Tuesday?",
         "What a clean goose.",
+        starts_plain: true,
       ),
     ],
   },
@@ -229,6 +233,7 @@ pub const scrapes: List<Scrape> = [
         :dripping,
         "Hot water did it. Norman saw too much.",
         "What a clean, damp box.",
+        starts_plain: true,
       ),
     ],
   },

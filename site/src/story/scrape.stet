@@ -4,11 +4,24 @@ import ./early_june
 import ./late_june
 import ./things { Condition, Thing }
 
-// Pip says `quip` as she throws, and whoever nearly caught her gets the `punchline`.
-pub data WayOut { key thing: Thing, condition: Condition, quip: Text, punchline: Text }
+// Pip says `quip` as she throws, and whoever nearly caught her gets the `punchline`. A thing that
+// `starts_plain` only gets its condition from what she does with it.
+pub data WayOut {
+  key thing: Thing,
+  condition: Condition,
+  quip: Text,
+  punchline: Text,
+  starts_plain: Bool,
+}
 
-pub fn WayOut.new(thing: Thing, condition: Condition, quip: Str, punchline: Str) -> WayOut {
-  WayOut { thing, condition, quip, punchline }
+pub fn WayOut.new(
+  thing: Thing,
+  condition: Condition,
+  quip: Str,
+  punchline: Str,
+  starts_plain: Bool = false,
+) -> WayOut {
+  WayOut { thing, condition, quip, punchline, starts_plain }
 }
 
 // Other words for a scrape, for when everything in `without` is in the air. A line that isn't given
