@@ -142,6 +142,11 @@ fn in_panel(tab: BrowserTab, words: Str, place: (F64, F64, F64)) -> Sight {
   Place { canvas, x: zoom * place.0, y: zoom * place.1, scale: zoom * place.2 }.sight(tab)
 }
 
+test "the first panel of 4 June shows a pie, steaming" {
+  expect in_panel(open_sharp(4, []), "bitten the pie", table_left)
+    == Sight { things: [:pie], marks: [:warm] }
+}
+
 const plain_sock = Sight { things: [:sock], marks: [] }
 const lit_sock = Sight { things: [:sock], marks: [:lit] }
 

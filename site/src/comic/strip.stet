@@ -195,9 +195,27 @@ fn on_table(scrape: Scrape, absent: [Thing]) -> List<Exhibit> {
   })
 }
 
+// Each thing on the panel's table is in the condition that the script gives it there.
+spec fn is_as_scripted(panel: Panel, turn: Int, is_after_a_throw: Bool) -> Bool {
+  :talk(talk) = panel.shot else return true
+  scrape = scrapes.get(turn) else return false
+  every exhibit in talk.evidence {
+    any way in scrape.ways_out {
+      way.thing == exhibit.thing and if way.starts_plain {
+        exhibit.condition is none
+      } else if way.condition == :lit and is_after_a_throw {
+        exhibit.condition == :warm
+      } else {
+        exhibit.condition == way.condition
+      }
+    }
+  }
+}
+
 // The first panel of a scrape.
 pub fn predicament(month: Month, turn: Int) -> Panel {
   claim minds_the_sky(result, month.sky)
+  claim is_as_scripted(result, turn, false)
 
   absent = absent_at(month, turn)
   scrape = scrapes[turn].told_without(absent)
@@ -213,6 +231,7 @@ pub fn predicament(month: Month, turn: Int) -> Panel {
 
 fn settled_scrape(month: Month, turn: Int, choice: Choice) -> List<Panel> {
   claim every panel in result { minds_the_sky(panel, month.sky) }
+  claim every i, panel in result { is_as_scripted(panel, turn, i > 0 and choice != :own_up) }
 
   opening = predicament(month, turn)
   scrape = scrapes[turn].told_without(opening.absent)
