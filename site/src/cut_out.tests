@@ -1,5 +1,6 @@
 // These tests open a saved picture, and compare it with the strip on the page.
 import test_tabs { BrowserTab, becomes_true, css }
+import ./art/alphabet
 import ./art/lettering
 import ./player { open_still }
 import ./png { Picture, Rgba }
@@ -100,4 +101,64 @@ test "a saved wedding has its big picture across the sheet, with everything land
   ] {
     expect differences(tab, sheet, frame) == []
   }
+}
+
+// A run of the sheet's rows of pixels that have something on them.
+data Band { top: Int, bottom: Int }
+
+// The bands below the title, from top to bottom.
+fn bands(sheet: Picture) -> List<Band> {
+  var found = List<Band>()
+  for y in pixel(76)..sheet.height {
+    if every x in 0..sheet.width { sheet.at(x, y) == paper } { continue }
+    if found.last()?.bottom == y {
+      found[found.size - 1].bottom += 1
+    } else {
+      found.push(Band { top: y, bottom: y + 1 })
+    }
+  }
+
+  found
+}
+
+// Whether the line is lettered in the middle of the band, with capitals 14 units tall. A caption's
+// are 10. This looks for ink where each letter's first stroke begins.
+fn reads(sheet: Picture, band: Band, line: Str) -> Bool {
+  var left = (1152.0 - lettering.width(line, 14)) / 2.0
+  top = F64(band.top) / pixels_a_unit + 1.6
+  for letter in line.upper_ascii().chars {
+    glyph = alphabet.glyph(letter) else return false
+    if glyph.strokes.split(' ').list() is [across, down, ..] {
+      x = pixel(left + 1.4 * (across[1..].to_float() else panic("a stroke begins with a move")))
+      y = pixel(top + 1.4 * (down.to_float() else panic("a stroke begins with a move")))
+      if not [-1, 0, 1].any(i => [-1, 0, 1].any(j => sheet.at(x + i, y + j) == ink)) {
+        return false
+      }
+    }
+
+    left += 1.4 * (glyph.width + 2.3)
+  }
+
+  true
+}
+
+test "the saved strip of 3 June has Dad's need of the phone, above the scrape" {
+  set_time_limit(120s)
+  tab = open_still(3, [])
+  tab.click("Own up (grounded 1 day)")
+  sheet = save(tab)
+  expect bands(sheet).size == 2
+  (line, scrape) = (bands(sheet)[0], bands(sheet)[1])
+  expect reads(
+    sheet,
+    line,
+    "Meanwhile: Dad needs the phone to ring in sick. It's just where it should be.",
+  )
+  expect not reads(
+    sheet,
+    line,
+    "Meanwhile: Dad needs the phone to ring in sick. It's not where it should be.",
+  )
+  top = F64(scrape.top) / pixels_a_unit
+  expect differences(tab, sheet, Frame { words: "living in the teapot", left: 24, top }) == []
 }
