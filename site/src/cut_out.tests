@@ -4,6 +4,7 @@ import ./art/alphabet
 import ./art/lettering
 import ./player { open_still }
 import ./png { Picture, Rgba }
+import ./story/things { Spot, Thing }
 
 with test_tabs
 
@@ -18,9 +19,10 @@ const pixels_a_unit = 1.5
 data Frame { words: Text, left: F64, top: F64, width: F64 = 360.0, height: F64 = 300.0 }
 
 fn save(tab: BrowserTab) -> Picture {
+  earlier = tab.downloads().size
   tab.click("Save strip")
-  expect becomes_true(10s, () => tab.downloads().size == 1)
-  png.decode(tab.downloads()[0].body)
+  expect becomes_true(10s, () => tab.downloads().size == earlier + 1)
+  png.decode(tab.downloads()[earlier].body)
 }
 
 fn pixel(units: F64) -> Int { (units * pixels_a_unit).to_int_clamped(0, 9999) }
@@ -161,4 +163,28 @@ test "the saved strip of 3 June has Dad's need of the phone, above the scrape" {
   )
   top = F64(scrape.top) / pixels_a_unit
   expect differences(tab, sheet, Frame { words: "living in the teapot", left: 24, top }) == []
+}
+
+// The rows are found on the page, where a row of panels has no text.
+test "a saved strip has each row of its page, in the page's order" {
+  set_time_limit(5m)
+  days: List<(Int, List<(Int, Thing, Spot)>)> = [
+    (18, [(1, :ball, :pond), (10, :goose, :lawn), (13, :ball, :pond)]),
+    (29, [(21, :goose, :pond), (26, :ring_box, :pond)]),
+  ]
+  for (day, throws) in days {
+    tab = open_still(day, throws)
+    tab.click("Own up (grounded 1 day)")
+    rows = tab.texts(css(".tier, .aside"))
+    sheet = save(tab)
+    found = bands(sheet)
+    expect found.size == rows.size and rows.size >= 3
+    for i, words in rows {
+      is_panels = found[i].bottom - found[i].top >= pixel(300)
+      expect if words.is_empty() { is_panels } else { reads(sheet, found[i], words) }
+    }
+
+    expect found[found.size - 1].bottom < sheet.height
+    tab.close()
+  }
 }
