@@ -13,8 +13,8 @@ It's written in Stet, whose pages are experimental. It has only been tried in Ch
 
 The spec doesn't settle these. Each says what the game does today.
 
-- **Should a saved or printed strip be complete?** A saved picture leaves out the "Meanwhile" lines.
-  On paper, a panel that hasn't been scrolled to may still be in pencil.
+- **Should a saved or printed strip be complete?** On paper, a panel that hasn't been scrolled to
+  may still be in pencil.
 
 ## How to play
 
@@ -39,7 +39,7 @@ week, and throw it. The card under each spot hints at what would be welcome ther
 - As in any comic, what has landed is back in the house and as good as new, even if the dog ate it.
 
 You can take back today's choice, reread or replay from any earlier day, and save a strip as a
-picture. The game is kept in the browser.
+picture, "Meanwhile" lines and all. The game is kept in the browser.
 
 ## The rules, and how they're checked
 

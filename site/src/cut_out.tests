@@ -75,17 +75,22 @@ test "a saved strip has its title, its date, and each panel as it is on the page
   tab = open_still(13, [(1, :gnome, :pond), (4, :diary, :lawn), (11, :clock, :patio)])
   tab.click("Saturday 12 June")
   sheet = save(tab)
-  expect (sheet.width, sheet.height) == (pixel(1152), pixel(720))
+  expect (sheet.width, sheet.height) == (pixel(1152), pixel(758))
   for frame in [
     Frame { words: "diary arrives", left: 24, top: 84, width: 732 },
     Frame { words: "Grounded 2 days", left: 768, top: 84 },
-    Frame { words: "Accordion lesson", left: 24, top: 396 },
-    Frame { words: "Pip throws", left: 396, top: 396 },
-    Frame { words: "long afternoon", left: 768, top: 396 },
+    Frame { words: "Accordion lesson", left: 24, top: 434 },
+    Frame { words: "Pip throws", left: 396, top: 434 },
+    Frame { words: "long afternoon", left: 768, top: 434 },
   ] {
     expect differences(tab, sheet, frame) == []
   }
 
+  expect reads(
+    sheet,
+    bands(sheet)[1],
+    "Meanwhile: Gran needs the hat to outdo Mrs Pratt. It's just where it should be.",
+  )
   expect first_with(sheet, yellow, 0) is some(title) and title < pixel(50)
   expect has_heading(sheet, "Saturday 12 June") and not has_heading(sheet, "Sunday 13 June")
   expect sheet.at(0, 0) == paper and sheet.at(sheet.width - 1, sheet.height - 1) == paper

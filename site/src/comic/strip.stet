@@ -15,6 +15,9 @@ import ./panel { Exhibit, Panel, Speech, Talk, Verdict }
 // A tier is one row of a strip. An aside is a line of print between two rows.
 pub type Tier = panels(List<Panel>) | aside(Text)
 
+// What goes before each aside.
+pub const meanwhile = "Meanwhile: "
+
 // Whatever is in flight on the panel's day is marked absent, and nothing absent is on its table.
 pub spec fn minds_the_sky(panel: Panel, sky: Sky) -> Bool {
   is_marked = every thing: Thing {

@@ -1,13 +1,13 @@
 // The rows of a strip.
 import ../art/shots
 import ../comic/panel { Panel }
-import ../comic/strip { Tier }
+import ../comic/strip { Tier, meanwhile }
 import ./canvases { PanelCanvas }
 
 pub view Tiers(tiers: [Tier]) {
   for row, tier in tiers key row {
     match tier {
-      :aside(words) => <p class="aside"><b>"Meanwhile: "</b>{words}</p>
+      :aside(words) => <p class="aside"><b>{meanwhile}</b>{words}</p>
       :panels(panels) => <div class="tier">
         for i, panel in panels key i { <PanelCanvas panel={panel} delay={delay(panels, i)}/> }
       </div>

@@ -1,0 +1,14 @@
+import ../comic/strip
+import ../rules/games
+import ../rules/month { last_strip }
+
+// Measuring a line also panics if it has a letter that the alphabet lacks.
+test "every aside in any game fits across a saved picture" (picks: List<u8>) {
+  month = games.played(picks)
+  for day in 1..=last_strip {
+    for tier in strip.tiers(month, day) {
+      :aside(words) = tier else continue
+      expect lettering.width("{meanwhile}{words}", aside_size) <= row_width
+    }
+  }
+}
