@@ -1,6 +1,6 @@
 // These tests read the canvases back while the page is being printed.
 import test_tabs { BrowserTab, TestColor, css, wait }
-import ./player { open_on }
+import ./player { open_on, throw }
 import ./story/things { Spot, Thing }
 
 with test_tabs
@@ -32,4 +32,74 @@ test "a close-up that hasn't been scrolled to is inked on paper, and still waits
   tab.set_printing(false)
   wait(2s)
   expect coat(tab) == paper
+}
+
+// A selector for each panel on the page, including those of the open scrape.
+fn panels(tab: BrowserTab) -> List<Text> {
+  var found: List<Text> = []
+  for row in 1..=tab.count(css(".tier")) {
+    tier = ":nth-child({row} of .tier)"
+    for i in 1..=tab.count(css("{tier} > canvas")) { found.push("{tier} > :nth-child({i})") }
+  }
+
+  if tab.is_visible(css(".chooser")) { found.extend([".chooser > .panel", ".sketch .panel"]) }
+  expect found.size == tab.count(css(".panel"))
+  found
+}
+
+fn grid(tab: BrowserTab, panel: Str) -> List<TestColor> {
+  box = tab.bounding_box(css(panel))
+  List.filled_by(48, cell => {
+    (across, down) = ((F64(cell % 8) + 0.5) / 8.0, (F64(cell / 8) + 0.5) / 6.0)
+    tab.color_at(css(panel), across * box.width, down * box.height)
+  })
+}
+
+// With reduced motion every panel is finished, whether or not it has been seen.
+test "every kind of panel is printed as it looks once it's finished" {
+  set_time_limit(5m)
+  days: List<(Int, List<(Int, Thing, Spot)>)> = [
+    (9, [(1, :ball, :pond), (4, :diary, :lawn)]),
+    (22, [(14, :wig, :lawn)]),
+    (30, [(24, :veil, :pond), (30, :bouquet, :patio)]),
+  ]
+  for (day, throws) in days {
+    tab = open_short(day, throws)
+    if day < 30 {
+      throw(tab, if day == 9 { :sausage } else { :goose }, :pond)
+    }
+
+    tab.reload()
+    tab.set_printing(true)
+
+    // A print dialog may stay open, and ask for the page again.
+    wait(300ms)
+    printed = panels(tab).map(panel => grid(tab, panel))
+    tab.set_printing(false)
+    tab.set_reduced_motion(true)
+    tab.reload()
+    tab.set_printing(true)
+    var unfinished = List<Text>()
+    for i, panel in panels(tab) {
+      if printed[i] != grid(tab, panel) { unfinished.push(panel) }
+    }
+
+    expect unfinished == []
+    tab.close()
+  }
+}
+
+test "next week's sketch is printed in pencil, with the throw that Pip is aiming now" {
+  set_time_limit(120s)
+  tab = open_short(5, [])
+  tab.click(css("input[value=patio]"))
+  tab.set_printing(true)
+  sketch = css(".sketch .panel")
+  scale = tab.bounding_box(sketch).width / 732.0
+
+  // These are the open sky, the lawn and the diary's cover.
+  expect tab.color_at(sketch, 366.0 * scale, 100.0 * scale) == paper
+  expect tab.color_at(sketch, 366.0 * scale, 280.0 * scale) == paper
+  expect tab.color_at(sketch, 672.0 * scale, 254.0 * scale)
+    == TestColor { r: 0x8f, g: 0x5b, b: 0xb5, a: 255 }
 }
