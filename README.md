@@ -9,13 +9,6 @@ and the twenty-ninth is Aunt Bea's garden wedding.
 
 It's written in Stet, whose pages are experimental. It has only been tried in Chromium.
 
-## Questions for the owner
-
-The spec doesn't settle these. Each says what the game does today.
-
-- **Should a saved or printed strip be complete?** On paper, a panel that hasn't been scrolled to
-  may still be in pencil.
-
 ## How to play
 
 Each day Pip is in a scrape. Pick a thing to throw, pick a spot on the blue-pencil sketch of next
@@ -39,7 +32,9 @@ week, and throw it. The card under each spot hints at what would be welcome ther
 - As in any comic, what has landed is back in the house and as good as new, even if the dog ate it.
 
 You can take back today's choice, reread or replay from any earlier day, and save a strip as a
-picture, "Meanwhile" lines and all. The game is kept in the browser.
+picture, "Meanwhile" lines and all. A printout has every panel finished, scrolled to or not,
+and next week's sketch stays in pencil. So does the sketch of a new plan, as it does on the screen.
+The game is kept in the browser.
 
 ## The rules, and how they're checked
 

@@ -12,19 +12,37 @@ const idle_frame_time = 0.08
 
 // A panel stays in pencil for `delay` seconds, so that a punchline doesn't come before its joke.
 pub view PanelCanvas(panel: Panel, delay: F64 = 0.0) {
+  var is_printing = false
+  var shown_time = 0.0
+
+  // On paper a panel is finished. The browser prints as soon as its listeners have returned, so
+  // this can't wait for a frame.
+  fn finish_for_print(canvas: HTMLCanvasElement) {
+    window.on_beforeprint(_ => {
+      @is_printing = true
+      paint(canvas, panel, delay, painter.settled)
+    })
+    window.on_afterprint(_ => {
+      @is_printing = false
+      paint(canvas, panel, delay, @shown_time)
+    })
+  }
+
   // A panel's clock waits until its middle has been scrolled to, so that nobody misses a landing.
   fn animate(canvas: HTMLCanvasElement) {
     var seen_at: F64? = none, painted_at = 0.0
     paint(canvas, panel, delay, 0)
+    finish_for_print(canvas)
     loop {
       now = (await Window.next_frame()) / 1000.0
       (edges, fold) = (canvas.get_bounding_client_rect(), F64(Window.size().1))
-      if edges.bottom < 0.0 or edges.top > fold { continue }
+      if @is_printing or edges.bottom < 0.0 or edges.top > fold { continue }
       if seen_at is none and edges.top + edges.height / 2.0 < fold { seen_at = now }
       time = now - (seen_at else now)
       if 0.0 < time < painter.action_time(panel) or now - painted_at >= idle_frame_time {
         paint(canvas, panel, delay, time)
         painted_at = now
+        @shown_time = time
       }
     }
   }
