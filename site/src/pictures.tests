@@ -327,3 +327,11 @@ test "three things on the lawn are drawn in a row, under a stack of their noises
     and has_near(tab, 457, 118, red)
     and has_near(tab, 457, 148, red)
 }
+
+test "Bea's mouth can be seen when a thing lands on the tent" {
+  tab = open_still(30, [(24, :veil, :lawn)])
+  close_up = css("canvas[aria-label^='The honeymoon tent']")
+  scale = tab.bounding_box(close_up).width / 360.0
+  found = tab.color_at(close_up, 229.0 * scale, 278.0 * scale)
+  expect (found.r, found.g, found.b) == (0x8a, 0x23, 0x30)
+}

@@ -15,12 +15,15 @@ fn open_short(today: Int, throws: [(Int, Thing, Spot)]) -> BrowserTab {
   tab
 }
 
-// The color of the coat of the sitter in the top hat, in the close-up of the wedding photo.
-fn coat(tab: BrowserTab) -> TestColor {
+// `x` and `y` are in the close-up's own units, of which it has 360 across.
+fn in_photo(tab: BrowserTab, x: F64, y: F64) -> TestColor {
   close_up = css("canvas[aria-label^='The wedding photo']")
   scale = tab.bounding_box(close_up).width / 360.0
-  tab.color_at(close_up, 216.0 * scale, 256.0 * scale)
+  tab.color_at(close_up, x * scale, y * scale)
 }
+
+// This is on the coat of the sitter in the top hat.
+fn coat(tab: BrowserTab) -> TestColor { in_photo(tab, 216, 256) }
 
 test "a close-up that hasn't been scrolled to is inked on paper, and still waits on the screen" {
   set_time_limit(120s)
@@ -32,6 +35,20 @@ test "a close-up that hasn't been scrolled to is inked on paper, and still waits
   tab.set_printing(false)
   wait(2s)
   expect coat(tab) == paper
+}
+
+test "that close-up has both sitters' faces whole" {
+  set_time_limit(120s)
+  tab = open_short(29, [(21, :goose, :pond)])
+  tab.set_printing(true)
+  open_mouth = TestColor { r: 0x8a, g: 0x23, b: 0x30, a: 255 }
+  for (x, skin) in [
+    (224.6, TestColor { r: 0xa5, g: 0x6e, b: 0x48, a: 255 }),
+    (268.9, TestColor { r: 0xfb, g: 0xd0, b: 0xac, a: 255 }),
+  ] {
+    expect in_photo(tab, x - 6.0, 189.5) == open_mouth
+    expect in_photo(tab, x - 19.0, 182) == skin and in_photo(tab, x + 7.0, 190) == skin
+  }
 }
 
 // A selector for each panel on the page, including those of the open scrape.
