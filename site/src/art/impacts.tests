@@ -1,12 +1,18 @@
+import ../comic/panel { Panel }
 import ../comic/strip
 import ../rules/games { month_with }
-import ../rules/month { Choice, Month }
-import ../story/dates { wedding_day }
+import ../rules/garden { Scene }
+import ../rules/month { Choice, Month, last_strip }
+import ../rules/sky { Flight }
+import ../story/activities { Activity }
+import ../story/dates { last_day, wedding_day }
 import ../story/scrape { scrapes }
 import ../story/things { Spot }
 import ./balloons
 import ./lettering
+import ./painter
 import ./scenery
+import ./shots
 
 // A burst, with its outline, and the tallest flames are within this of a thing's middle.
 const reach = 51.0 * thing_scale
@@ -21,22 +27,30 @@ fn Disc.meets(self, other: Disc) -> Bool {
   (across * across + down * down).sqrt() < @radius + other.radius
 }
 
-// Everyone in front of the crowd, as scenes.stet places them.
-fn faces(garden: Garden) -> List<Disc> {
-  Spot.all.flat_map(spot => {
-    heads: List<(F64, F64)> = match garden.at(spot) {
-      :busy(:vows) => [(-68.0, 1.0), (0.0, 1.0), (74.0, 1.0)]
-      :busy(:photo) => [(-55.0, 1.0), (62.0, 0.85), (98.0, 0.85)]
-      else => [(-55.0, 1.0)]
-    }
+// Everyone at a spot, as scenes.stet places them: how far across, how far up, and how large.
+fn heads(scene: Scene) -> List<(F64, F64, F64)> {
+  match scene {
+    :busy(:vows) => [(-68.0, 114.0, 1.0), (0.0, 114.0, 1.0), (74.0, 114.0, 1.0)]
+    :busy(:photo) => [(-55.0, 114.0, 1.0), (62.0, 96.9, 0.85), (98.0, 96.9, 0.85)]
+    :busy(:tent) => [(-55.0, 114.0, 1.0), (44.0, 22.0, 0.7)]
+    :busy(:nap) | :busy(:tea) | :busy(:yoga) => [(-55.0, 96.0, 1.0)]
+    :busy(:trampoline) => [(-55.0, 142.0, 1.0), (-55.0, 152.0, 1.0)]  // Rory bounces.
+    :busy(:digging) => [(-35.0, 56.0, 0.85), (-11.0, 52.0, 0.35)]     // Biscuit has a snout.
+    :empty => [(-55.0, 79.0, 1.0)]
+    else => [(-55.0, 114.0, 1.0)]
+  }
+}
 
-    heads.map(((x, size)) => Disc {
-      x: scenery.middle_of(spot) + scenes.figure_scale * x,
-      y: scenery.ground - scenes.figure_scale * size * 114.0,
-      radius: scenes.figure_scale * size * 28.0,
-    })
+fn faces_at(garden: Garden, spot: Spot) -> List<Disc> {
+  heads(garden.at(spot)).map(((x, up, size)) => Disc {
+    x: scenery.middle_of(spot) + scenes.figure_scale * x,
+    y: scenery.ground - scenes.figure_scale * up,
+    radius: scenes.figure_scale * size * 28.0,
   })
 }
+
+// Everyone in front of the crowd.
+fn faces(garden: Garden) -> List<Disc> { Spot.all.flat_map(spot => faces_at(garden, spot)) }
 
 // A row of discs that covers a noise's letters, with their outline and their shadow.
 fn ink_of(impact: Impact) -> List<Disc> {
@@ -134,5 +148,56 @@ test "at any wedding, each thing is on its spot, and no face, thing or noise is 
     for fault in faults(month) { found.add(fault) }
   }
 
+  expect found == Set<Text>()
+}
+
+// A row of discs in the garden that covers the longest verdict, or a shorter one and its star.
+fn verdict_in(panel: Panel, spot: Spot) -> List<Disc> {
+  length = lettering.width("Grounded 6 days", 11) + 22.0
+  (end, corner) = (painter.verdict_end(panel), shots.garden_corner(spot))
+  List.filled_by(21, i => Disc {
+    x: (end.0 - length * F64(i) / 20.0 - corner.0) / shots.zoom,
+    y: (end.1 - corner.1) / shots.zoom,
+    radius: 20.0 / shots.zoom,
+  })
+}
+
+fn close_up_faults(garden: Garden, spot: Spot) -> List<Text> {
+  flight = Flight { thing: :goose, condition: :wriggling, spot, thrown_on: garden.day - 7 }
+  landing = Landing { flight, scene: garden.at(spot) }
+  panel = Panel { shot: :close_up(garden, landing), day: garden.day, absent: [] }
+  (x, y) = scenes.target(garden, spot)
+  burst = Disc { x, y, radius: 51.0 * shots.close_up_scale }
+  faces = faces_at(garden, spot)
+  var found = List<Text>()
+  if any_meet([burst], faces) {
+    found.push("{landing.scene.title()}: the burst hides a face")
+  }
+
+  if any_meet(verdict_in(panel, spot), faces) {
+    found.push("{landing.scene.title()}: the verdict hides a face")
+  }
+
+  found
+}
+
+// Each new plan comes of a single throw, so these games have every scene at each of its spots.
+test "in a close-up of any scene, neither the burst nor the verdict hides a face" {
+  set_time_limit(120s)
+  var found = Set<Text>(), seen = Set<Scene>()
+  for turn, scrape in scrapes {
+    for way in scrape.ways_out {
+      sky = month_with([(turn, :throw(way.thing, :pond))], last_strip).sky
+      for day in 1..=last_day {
+        garden = Garden(sky, day, day)
+        for spot in Spot.all {
+          seen.add(garden.at(spot))
+          for fault in close_up_faults(garden, spot) { found.add(fault) }
+        }
+      }
+    }
+  }
+
+  expect Activity.all.all(activity => seen.has(:busy(activity)))
   expect found == Set<Text>()
 }

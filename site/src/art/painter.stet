@@ -104,9 +104,13 @@ fn words(pen: Pen, panel: Panel, caption_size: F64) {
   }
 
   if panel.verdict is some(verdict) {
-    pen.at(350, 276, turn: -0.05, () => balloons.verdict(pen, verdict))
+    (x, y) = verdict_end(panel)
+    pen.at(x, y, turn: -0.05, () => balloons.verdict(pen, verdict))
   }
 }
+
+// Where the right end of the verdict is.
+pub fn verdict_end(_panel: Panel) -> (F64, F64) { (350.0, 276.0) }
 
 fn balloon_top(panel: Panel) -> F64 {
   if not panel.caption.is_empty() {

@@ -20,7 +20,9 @@ import ./scenes { Stage }
 // How many seconds a thing takes to fall through the panel.
 pub const fall_time = 0.9
 
-const zoom = 1.62
+// A close-up enlarges the garden by `zoom`, and has its thing at `close_up_scale` in that garden.
+pub const zoom = 1.62
+pub const close_up_scale = 0.6
 
 // The tallest of the family reach this line.
 const head_level = 160.0
@@ -69,10 +71,15 @@ fn burst(pen: Pen, luck: Luck) {
   pen.wash(star_path(11, 26, 36), white)
 }
 
-// Moves in on one spot of the garden.
-fn zoom_to(pen: Pen, spot: Spot, draw: fn()) {
+// Where the garden's top left corner is, in a panel that has moved in on one spot.
+pub fn garden_corner(spot: Spot) -> (F64, F64) {
   left = (scenery.middle_of(spot) - 180.0 / zoom).clamp(0, scenery.width - 360.0 / zoom)
-  pen.at(-left * zoom, 290.0 - scenery.ground * zoom, scale: zoom, draw)
+  (-left * zoom, 290.0 - scenery.ground * zoom)
+}
+
+fn zoom_to(pen: Pen, spot: Spot, draw: fn()) {
+  (x, y) = garden_corner(spot)
+  pen.at(x, y, scale: zoom, draw)
 }
 
 pub fn close_up(pen: Pen, stage: Stage, garden: Garden, landing: Landing) {
@@ -80,7 +87,7 @@ pub fn close_up(pen: Pen, stage: Stage, garden: Garden, landing: Landing) {
   (x, y) = scenes.target(garden, flight.spot)
   zoom_to(pen, flight.spot, () => {
     scenes.draw(pen, stage, garden, [flight.spot], [landing])
-    pen.at(x, y, scale: 0.6, () => {
+    pen.at(x, y, scale: close_up_scale, () => {
       burst(pen, landing.luck())
       conditions.draw(pen, flight.thing, flight.condition, stage.time)
     })
