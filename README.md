@@ -111,6 +111,9 @@ another.** The faces are those in front of the crowd, and a noise may cover the 
 layout is measured for every wedding that can happen, with rough shapes for the faces, things and
 letters. Two weddings' faces are read back from the canvas, on a wide screen and on a phone.
 
+**In a close-up, neither the burst nor the verdict hides the face of anyone who's taking part.** That's
+measured for every scene with the same rough shapes, and read back for the photo and the tent.
+
 Other tests compare generated games with a plain model of the family, their plans and the score, and
 check that what a card says of a throw comes true. They play a whole month through the controls, read
 back the score, the cards and the panels' transcripts, and check that every spoken line fits its

@@ -109,8 +109,11 @@ fn words(pen: Pen, panel: Panel, caption_size: F64) {
   }
 }
 
-// Where the right end of the verdict is.
-pub fn verdict_end(_panel: Panel) -> (F64, F64) { (350.0, 276.0) }
+// Where the right end of the verdict is. In the usual corner, Bea looks out of the tent.
+pub fn verdict_end(panel: Panel) -> (F64, F64) {
+  is_tent = panel.shot is :close_up(_, landing) and landing.scene == :busy(:tent)
+  (if is_tent { 186.0 } else { 350.0 }, 276.0)
+}
 
 fn balloon_top(panel: Panel) -> F64 {
   if not panel.caption.is_empty() {

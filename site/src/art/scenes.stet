@@ -119,7 +119,10 @@ fn company(pen: Pen, stage: Stage, garden: Garden, activity: Activity, mood: Moo
 // Where in the garden a thing meets what's going on.
 pub fn target(garden: Garden, spot: Spot) -> (F64, F64) {
   height = if garden.at(spot) is :busy(activity) { target_height(activity) } else { 48.0 }
-  (scenery.middle_of(spot) + 30.0, scenery.ground - figure_scale * height)
+
+  // At the photo it lands on the camera, which keeps it off the sitters' faces.
+  across = if garden.at(spot) == :busy(:photo) { 0.0 } else { 30.0 }
+  (scenery.middle_of(spot) + across, scenery.ground - figure_scale * height)
 }
 
 table target_height(activity: Activity) -> F64 {
