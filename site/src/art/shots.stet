@@ -119,6 +119,11 @@ pub fn forecast(pen: Pen, stage: Stage, garden: Garden, due: [Flight], aim: Flig
 }
 
 pub fn talk(pen: Pen, stage: Stage, shown: Talk) {
+  // Each thing on the table is drawn, and in its condition.
+  claim every exhibit in shown.evidence {
+    conditions.draw(thing: exhibit.thing, state: exhibit.condition) called
+  }
+
   if stage.day == dates.wedding_day { reception(pen, stage) } else { room(pen, stage.day) }
   pen.tube("M140 256 V300 M220 256 V300", brown, 7)
   pen.box(120, 246, 120, 11, wood)

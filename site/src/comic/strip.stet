@@ -204,13 +204,14 @@ spec fn is_as_scripted(panel: Panel, turn: Int, is_after_a_throw: Bool) -> Bool 
   scrape = scrapes.get(turn) else return false
   every exhibit in talk.evidence {
     any way in scrape.ways_out {
-      way.thing == exhibit.thing and if way.starts_plain {
-        exhibit.condition is none
-      } else if way.condition == :lit and is_after_a_throw {
-        exhibit.condition == :warm
-      } else {
-        exhibit.condition == way.condition
-      }
+      way.thing == exhibit.thing
+        and if way.starts_plain {
+          exhibit.condition is none
+        } else if way.condition == :lit and is_after_a_throw {
+          exhibit.condition == :warm
+        } else {
+          exhibit.condition == way.condition
+        }
     }
   }
 }

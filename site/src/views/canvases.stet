@@ -22,6 +22,7 @@ pub view PanelCanvas(panel: Panel, delay: F64 = 0.0) {
       @is_printing = true
       paint(canvas, panel, delay, painter.settled)
     })
+
     window.on_afterprint(_ => {
       @is_printing = false
       paint(canvas, panel, delay, @shown_time)
