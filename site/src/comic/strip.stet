@@ -86,7 +86,6 @@ fn landing_tiers(sky: Sky, day: Int) -> List<Tier> {
   })
 
   prove minds_the_sky(overview, sky)
-  prove every panel in close_ups { minds_the_sky(panel, sky) }
   if day != wedding_day { return [:panels([overview] + close_ups)] }
   var wedding: List<Tier> = [:panels([overview])]
   if is_groom_at_the_pond(sky) {

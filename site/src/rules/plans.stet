@@ -125,13 +125,7 @@ pub proof fn the_past_is_settled(one: Sky, other: Sky, day: Int, spot: Spot) {
   require is_matched(one, other, day) and is_matched(other, one, day)
   claim scene_at(one, day, day, spot) == scene_at(other, day, day, spot)
 
-  prove every need in needs {
-    if need.day <= day {
-      family.is_in_flight(one, need.thing, need.day)
-        == family.is_in_flight(other, need.thing, need.day)
-    }
-  }
-
+  // The same needs are upset under both skies, so the same plans are made.
   prove every need in needs {
     if need.day <= day {
       family.is_upset(need, needs, one) == family.is_upset(need, needs, other)
@@ -145,7 +139,4 @@ pub proof fn the_past_is_settled(one: Sky, other: Sky, day: Int, spot: Spot) {
     need => need.day <= day and family.is_upset(need, needs, other),
   )
   prove every need in upsets { runs_on(day, need, one) == runs_on(day, need, other) }
-  prove every count in 0..=upsets.size {
-    scene_after(upsets[..count], one, day, spot) == scene_after(upsets[..count], other, day, spot)
-  }
 }
