@@ -32,9 +32,9 @@ week, and throw it. The card under each spot hints at what would be welcome ther
 - As in any comic, what has landed is back in the house and as good as new, even if the dog ate it.
 
 You can take back today's choice, reread or replay from any earlier day, and save a strip as a
-picture, "Meanwhile" lines and all. A printout has every panel finished, scrolled to or not,
-and next week's sketch stays in pencil. So does the sketch of a new plan, as it does on the screen.
-The game is kept in the browser.
+picture, "Meanwhile" lines and all. A printout has every panel finished and inked, scrolled to or not.
+Sketches of what's still to come, which are next week's and a new plan's, stay in pencil. The game is
+kept in the browser.
 
 ## The rules, and how they're checked
 
@@ -99,12 +99,20 @@ Big Norman, is a different thing. It's proved that the painter draws no thing th
 panel's inventory (art/inventory.stet), and that it draws what's flying or on a table in the
 condition listed there. It's also proved that no strip puts a thing on a table, the wig on Mr Sneed or
 the veil on Bea if it was thrown in the six days before. The tests check the inventories for the rest:
-a thing that was thrown earlier that same day, the buffet's cake, a thing that's listed twice, and
-that a fire on the table only smokes once Pip has thrown something.
+a thing that was thrown earlier that same day, the buffet's cake, and a thing that's listed twice.
 
-That proof is about calls to the things' own drawings. It doesn't say that a thing is drawn at all,
-or where, or only once, or that a drawing looks like its name. So tests read some pixels back: the wig
-on 8 and 15 June, the veil and the cake at the wedding, flames, and a landing at each spot.
+That proof is about calls to the things' own drawings. It doesn't say that a flying or worn thing is
+drawn at all, or where anything is, or that it's drawn only once. So tests read some pixels back: the
+wig on 8 and 15 June, the veil and the cake at the wedding, flames, and a landing at each spot.
+
+**A thing on a table is in the condition that the story gives it.** It's proved that each panel of a
+scrape has it as the script says, or plain if the script says that it starts so, and that a fire only
+smokes once Pip has thrown something. It's also proved that each thing on a panel's table is drawn in
+that condition. Which seven things start plain is tested, and 4 and 13 June are read back.
+
+**Each thing has its own drawing, and each condition its own marks.** That's only tested. Every card is
+read back at a few points, and has to match its own thing and condition and no other. So a swap
+fails, but a drawing could be spoiled between those points.
 
 **In the wedding's big picture, each thing lies on its spot, and no face, thing or noise hides
 another.** The faces are those in front of the crowd, and a noise may cover the guests behind. The
@@ -117,8 +125,9 @@ measured for every scene with the same rough shapes, and read back for the photo
 Other tests compare generated games with a plain model of the family, their plans and the score, and
 check that what a card says of a throw comes true. They play a whole month through the controls, read
 back the score, the cards and the panels' transcripts, and check that every spoken line fits its
-balloon. Two saved pictures are opened, and each of their panels is compared with the page at a grid
-of points. The panels' canvases are measured at 139 sizes of window.
+balloon. Saved pictures are opened, and compared with the page: their rows' order, their "Meanwhile"
+lines letter by letter, and some of their panels at a grid of points. Three strips' panels are read
+back while they're being printed. The panels' canvases are measured at 139 sizes of window.
 
     stet prove --thorough
     stet test --thorough --scripts    # needs Chromium
