@@ -31,10 +31,36 @@ week, and throw it. The card under each spot hints at what would be welcome ther
   she puts the rocket out. They're plain on the table, and their cards show how they'd go up.
 - As in any comic, what has landed is back in the house and as good as new, even if the dog ate it.
 
-You can take back today's choice, reread or replay from any earlier day, and save a strip as a
-picture, "Meanwhile" lines and all. A printout has every panel finished and inked, scrolled to or not.
-Sketches of what's still to come, which are next week's and a new plan's, stay in pencil. The game is
-kept in the browser.
+### Favours
+
+Everyone but Pip keeps a count, shown under their face. A lucky landing on their plan or search adds
+one, and a disaster takes one off, even at the wedding. Above zero they owe Pip, and below it they
+bear a grudge. Like the score, the faces are today's, whichever strip is being read.
+
+- Pip may ask one favour a day, before she settles the day's first scrape, of someone who owes her.
+  It costs one of their count, and changes the spot where a thing in the air is due, on that day alone.
+- **Call it off:** whoever is due there leaves it empty.
+- **Come over:** someone brings that day's plan there, and leaves their own spot empty. Whoever was due
+  there is pushed out, and their count falls by one. Searches, fishing, the marrow and the tent can't
+  be moved.
+- The vows can't be called off, moved or pushed out.
+- A favour is a new plan like any other, and is newer than that morning's. A later one can take its
+  spot or its host. Nothing is refunded, and no old booking comes back.
+- The offers are under "In the air". Like that board, they go by the plans that have been made so far,
+  so they don't foresee a need that's still to come. The cards' warnings do, and they allow for the
+  favours that have been asked, and suppose no more.
+- A landing on an empty spot at the wedding is harmless. Pip collects it in the close-up, and isn't
+  in the big picture.
+- The wedding strip and the Gazette name Pip's best friend, who has the highest count above zero, and
+  her worst enemy, who has the lowest below it. They're judged just after the wedding's landings, so
+  before that day's favour, and a tie goes to the earlier face.
+
+### Going back, and keeping it
+
+You can take back today's last choice, be it a scrape's or a favour, reread or replay from any earlier
+day, and save a strip as a picture, "Meanwhile" lines and all. A printout has every panel finished and
+inked, scrolled to or not. Sketches of what's still to come, which are next week's and a new plan's,
+stay in pencil. The game is kept in the browser, favours and all.
 
 ## The rules, and how they're checked
 
