@@ -92,7 +92,16 @@ main { max-width: 1136px; margin: 0 auto; padding: 10px 16px 48px }
 .actions .primary:disabled { border-style: dashed; background: none; color: var(--faint); box-shadow: none; opacity: 1 }
 .actions button:enabled:hover { filter: brightness(0.95) }
 
-.arrivals { margin-top: 22px; padding: 10px 14px 14px; border: 3px solid var(--ink); background: #d5edf4 }
+.standings { margin-top: 22px; padding: 10px 14px 12px; border: 3px solid var(--ink); background: var(--white) }
+.standings h2 { margin: 0; font-size: 18px; font-weight: bold }
+.standings ul { display: flex; flex-wrap: wrap; justify-content: center; gap: 6px 0; margin: 0; padding: 0 }
+.standings li { display: flex; flex: 0 0 calc(100% / 9); flex-direction: column; align-items: center; margin: 0; font-size: 14px; line-height: 1.35; white-space: nowrap }
+.face-icon { width: 62px; height: 62px }
+.standings .count { min-width: 30px; padding: 0 4px; font: bold 15px/1.4 system-ui, sans-serif; text-align: center }
+.owing .count { background: #ffd449 }
+.grudge .count { background: var(--red); color: white }
+
+.arrivals { margin-top: var(--gutter); padding: 10px 14px 14px; border: 3px solid var(--ink); background: #d5edf4 }
 .arrivals h2 { margin: 0; font-size: 18px; font-weight: bold }
 .arrivals p { margin: 0; font-style: italic }
 .arrivals ul { display: grid; grid-template-columns: repeat(auto-fill, minmax(140px, 1fr)); gap: 8px; margin: 0; padding: 0 }
@@ -115,6 +124,7 @@ main { max-width: 1136px; margin: 0 auto; padding: 10px 16px 48px }
   .chooser .panel:not(.broad) { max-width: 420px; justify-self: center }
   .spots { grid-template-columns: repeat(2, minmax(0, 1fr)) }
   .actions button { flex-grow: 1 }
+  .standings li { flex-basis: calc(100% / 3) }
   .tier { flex-direction: column; align-items: center }
   .panel { width: min(100%, 420px) }
   .panel.broad { width: 100% }

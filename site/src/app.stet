@@ -10,6 +10,7 @@ import ./views/arrivals { Arrivals }
 import ./views/canvases { Title }
 import ./views/chooser { Chooser }
 import ./views/cut_out { CutOut }
+import ./views/standings { Standings }
 import ./views/tiers { Tiers }
 
 // Earlier days are never rubbed out unless the player has agreed to it.
@@ -72,6 +73,10 @@ view Page() {
     } else {
       <Ending/>
     }
+    <Standings month={game.current}/>
+    if @shown == game.current.today and @shown < last_strip {
+      <Arrivals arrivals={outlook.arrivals(game.current)}/>
+    }
     <dialog.ConfirmDialog/>
   </main>
 }
@@ -113,7 +118,6 @@ view Today() {
       on.choose={choose(value)}
     />
   }
-  <Arrivals arrivals={outlook.arrivals(game.current)}/>
 }
 
 view BackNumber() {

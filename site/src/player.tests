@@ -34,3 +34,8 @@ pub fn has_panel(tab: BrowserTab, transcript: Str) -> Bool {
 
 // Gold stars, and then days grounded.
 pub fn tally(tab: BrowserTab) -> List<Text> { tab.texts(css(".tally dd")) }
+
+// Each face's count, in the page's order.
+pub fn counts(tab: BrowserTab) -> List<Int> {
+  tab.texts(css(".standings .count")).map(it => it.to_int() else panic("a count is a number"))
+}

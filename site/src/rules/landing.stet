@@ -1,4 +1,5 @@
 // A flight meets whatever is going on at its spot, and Pip takes the credit or the blame.
+import ../story/cast { Person }
 import ../story/dates
 import ../story/outcomes { Luck, Outcome }
 import ./garden { Garden, Scene }
@@ -55,4 +56,16 @@ pub fn Landing.days_grounded(self) -> Int {
   claim result == score.days_for(self)
 
   if @luck() == :disaster { 2 * @stakes() } else { 0 }
+}
+
+// What this does to someone's count. The wedding is remembered no more than any other day.
+pub fn Landing.credit(self, person: Person) -> Int {
+  claim result == score.credit_for(self, person)
+
+  if @scene.host() != person { return 0 }
+  match @luck() {
+    :lucky => 1
+    :harmless => 0
+    :disaster => -1
+  }
 }

@@ -20,6 +20,7 @@ data Model {
   ],
   bought: List<Thing> = [],
   landed: List<(Thing, Condition, Spot, Scene)> = [],
+  counts: Map<Person, Int> = Map(),
   tally: Tally = Tally { stars: 0, days_grounded: 0 },
 }
 
@@ -35,8 +36,16 @@ fn Model.new() -> Model {
   model
 }
 
-fn Model.scene(self, day: Int, spot: Spot) -> Scene {
-  @entries.first_where(it => it.day == day and it.spot == spot)?.scene else :empty
+fn Model.scene(self, day: Int, spot: Spot) -> Scene { @entry(day, spot)?.scene else :empty }
+
+fn Model.entry(self, day: Int, spot: Spot) -> Entry? {
+  @entries.first_where(it => it.day == day and it.spot == spot)
+}
+
+fn Model.count(self, who: Person) -> Int { @counts.get(who) else 0 }
+
+fn Model.add(edit self, who: Person?, change: Int) {
+  if who is some(person) { @counts.get_or_insert(person, 0) += change }
 }
 
 fn Model.pencil_in(edit self, entry: Entry) {
@@ -50,10 +59,17 @@ fn Model.bring_down(edit self, day: Int) {
     scene = @scene(day, due.spot)
     @landed.push((due.thing, due.condition, due.spot, scene))
     stakes = if day == 29 { 3 } else { 1 }
+    host = @entry(day, due.spot)?.host
     match luck(due, scene) {
-      :lucky => @tally.stars += stakes
+      :lucky => {
+        @tally.stars += stakes
+        @add(host, 1)
+      }
       :harmless => {}
-      :disaster => @tally.days_grounded += 2 * stakes
+      :disaster => {
+        @tally.days_grounded += 2 * stakes
+        @add(host, -1)
+      }
     }
   }
 
@@ -95,7 +111,9 @@ fn Model.settle(edit self, turn: Int, choice: Choice) {
   }
 }
 
-test "each evening's landings, score and plans for the week match the model" (picks: List<u8>) {
+test "each evening's landings, score, counts and plans for the week match the model" (
+  picks: List<u8>,
+) {
   choices = games.played(picks).choices
   var model = Model(), turn = 0
   for day in 1..=36 {
@@ -110,6 +128,7 @@ test "each evening's landings, score and plans for the week match the model" (pi
     if 30 <= day < 36 { continue }
     month = replay(choices[..turn], day)
     expect month.tally() == model.tally
+    for standing in month.standings() { expect standing.count == model.count(standing.who) }
     expect model.landed == month.landings().map(it => {
       (it.flight.thing, it.flight.condition, it.flight.spot, it.scene)
     })

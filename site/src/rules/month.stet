@@ -1,5 +1,6 @@
 // One game, from the first of June to the week after the wedding.
 import json { Json }
+import ../story/cast { Person, household }
 import ../story/dates
 import ../story/scrape { Scrape, scrapes }
 import ../story/things { Spot, Thing }
@@ -235,4 +236,12 @@ pub fn Month.tally(self) -> Tally {
     stars: landings.sum(it => it.stars()),
     days_grounded: landings.sum(it => it.days_grounded()) + @choices.count(it => it == :own_up),
   }
+}
+
+// Above zero they owe Pip, and below it they bear a grudge.
+pub data Standing { key who: Person, count: Int }
+
+pub fn Month.standings(self) -> List<Standing> {
+  landings = @landings()
+  household.map(who => Standing { who, count: landings.sum(it => it.credit(who)) })
 }

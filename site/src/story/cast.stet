@@ -15,6 +15,9 @@ pub table Person | title: Str {
   biscuit        | "Biscuit"
 }
 
+// Those who can owe Pip a favour, in the order that their faces are shown.
+pub const household: List<Person> = [:mum, :dad, :gran, :rory, :bea, :clive, :sneed, :vicar, :biscuit]
+
 // Gran's hat is for best, and Bea's veil is for the wedding.
 pub fn Person.always_wears(self, thing: Thing) -> Bool { self == :sneed and thing == :wig }
 

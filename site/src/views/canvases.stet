@@ -2,9 +2,11 @@
 import browser
 import ../art/clipping
 import ../art/conditions
+import ../art/faces
 import ../art/painter
 import ../art/pen
 import ../comic/panel { Panel }
+import ../story/cast { Mood, Person }
 import ../story/things { Condition, Thing }
 
 // Once the action is over, flames and drips only need a few frames a second.
@@ -106,4 +108,21 @@ pub view ThingIcon(thing: Thing, condition: Condition) {
 fn draw_icon(canvas: HTMLCanvasElement, thing: Thing, condition: Condition) {
   nib = pen.for_canvas(canvas, 94.0) else return
   nib.at(47, 52, () => conditions.draw(nib, thing, condition, 0))
+}
+
+pub view FaceIcon(person: Person, mood: Mood, has_wig: Bool, label: Str) {
+  <canvas
+    class="face-icon"
+    width="180"
+    height="180"
+    role="img"
+    aria-label={label}
+    key={(person, mood, has_wig)}
+    on.mount={draw_face(element, person, mood, has_wig)}
+  ></canvas>
+}
+
+fn draw_face(canvas: HTMLCanvasElement, person: Person, mood: Mood, has_wig: Bool) {
+  nib = pen.for_canvas(canvas, 90.0) else return
+  nib.at(45, 52, () => faces.head(nib, person, mood, has_wig))
 }

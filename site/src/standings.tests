@@ -1,0 +1,84 @@
+// The nine faces on the page.
+import test_tabs { BrowserTab, css, open_tab }
+import ./player { counts, open_on, throw }
+import ./story/things { Spot, Thing }
+
+with test_tabs
+
+const three_throws: List<(Int, Thing, Spot)> = [
+  (0, :phone, :patio), (1, :gnome, :roses), (2, :frog, :lawn),
+]
+
+fn face(place: Int) -> Text { ".standings li:nth-child({place}) canvas" }
+
+// `x` and `y` are measured from the middle of the head, on a canvas that's 90 units across.
+fn color(tab: BrowserTab, place: Int, x: F64, y: F64) -> Text {
+  scale = tab.bounding_box(css(face(place))).width / 90.0
+  found = tab.color_at(css(face(place)), (45.0 + x) * scale, (52.0 + y) * scale)
+  "{found.r.hex(2)}{found.g.hex(2)}{found.b.hex(2)}"
+}
+
+// A pleased mouth shows its teeth, and a cross one is wide open.
+fn mouth(tab: BrowserTab, place: Int) -> Text {
+  match color(tab, place, 6, 17) {
+    "fffdf6" => "Pleased"
+    "8a2330" => "Cross"
+    else => "Calm"
+  }
+}
+
+test "the nine faces are in order, and all start at 0" {
+  tab = open_on(7, three_throws)
+  expect tab.texts(css(".standings b"))
+    == ["Mum", "Dad", "Gran", "Rory", "Aunt Bea", "Clive", "Mr Sneed", "The vicar", "Biscuit"]
+  expect counts(tab) == [0, 0, 0, 0, 0, 0, 0, 0, 0]
+}
+
+test "each face follows its count, as the landings come" {
+  tab = open_on(7, three_throws)
+  for _ in 7..10 {
+    tab.click("Own up (grounded 1 day)")
+    tab.click("Next strip")
+  }
+
+  expect counts(tab) == [-1, 1, 0, 1, 0, 0, 0, 0, 0]
+  for i, feeling in ["Cross", "Pleased", "Calm", "Pleased", "Calm", "Calm", "Calm", "Calm"] {
+    expect tab.attribute(css(face(i + 1)), "aria-label") == feeling
+    expect mouth(tab, i + 1) == feeling
+  }
+}
+
+fn is_bald(tab: BrowserTab) -> Bool { color(tab, 7, 0, -22) == "fbd0ac" }
+
+test "Mr Sneed's face is bald from when his wig is thrown until it lands" {
+  tab = open_on(15, three_throws)
+  expect not is_bald(tab)
+  throw(tab, :wig, :pond)
+  for _ in 15..22 {
+    expect is_bald(tab)
+    if not tab.is_visible("Next strip") { tab.click("Own up (grounded 1 day)") }
+    tab.click("Next strip")
+  }
+
+  expect tab.texts(css("#date")) == ["Tuesday 22 June"] and not is_bald(tab)
+}
+
+test "all nine can be read on a phone" {
+  tab = open_on(10, three_throws)
+  tab.resize(390, 800)
+  parts = tab.bounding_boxes(css(".standings li > *"))
+  expect parts.size == 27 and not tab.overflows_horizontally(css("html"))
+  for i, one in parts {
+    expect 0.0 <= one.x and one.x + one.width <= 390.0 and one.height >= 16.0
+    for other in parts[..i] {
+      expect other.x + other.width <= one.x or other.y + other.height <= one.y + 0.5
+    }
+  }
+}
+
+test "a landing at the wedding counts once, and the last strip counts the week after" {
+  throws: List<(Int, Thing, Spot)> = [
+    (21, :goose, :patio), (22, :ball, :roses), (30, :bouquet, :patio),
+  ]
+  expect counts(open_on(30, throws)) == [-1, 1, 1, 0, 0, 0, 0, 0, 0]
+}
