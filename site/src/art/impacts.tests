@@ -189,7 +189,7 @@ test "in a close-up of any scene, neither the burst nor the verdict hides a face
     for way in scrape.ways_out {
       sky = month_with([(turn, :throw(way.thing, :pond))], last_strip).sky
       for day in 1..=last_day {
-        garden = Garden(sky, day, day)
+        garden = Garden(sky, [], day, day)
         for spot in Spot.all {
           seen.add(garden.at(spot))
           for fault in close_up_faults(garden, spot) { found.add(fault) }

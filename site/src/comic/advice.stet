@@ -1,5 +1,6 @@
 // What the player is told before a throw.
 import ../rules/family
+import ../rules/favour { Favour }
 import ../rules/garden { Garden, Scene }
 import ../rules/landing { Landing }
 import ../rules/month { Month, scene_under }
@@ -50,28 +51,29 @@ pub fn warnings(month: Month, way: WayOut) -> List<Text> {
   })
 }
 
-// The landings that this throw would change, as they'd be if Pip threw nothing more.
+// The landings that this throw would change, as they'd be if Pip threw and asked nothing more.
 fn diverted(month: Month, way: WayOut) -> List<Landing> {
   spec sky = sky_after(month, way)
   claim every it in result {
-    month.sky.flights.has(it.flight) and it.scene == scene_under(it.flight, sky)
+    month.sky.flights.has(it.flight) and it.scene == scene_under(it.flight, sky, month.favours)
   }
 
   claim every flight in month.sky.flights {
-    is_changed = scene_under(flight, sky) != scene_under(flight, month.sky)
+    is_changed =
+      scene_under(flight, sky, month.favours) != scene_under(flight, month.sky, month.favours)
     result.any(it => it.flight == flight) == (month.today - flight.thrown_on < 7 and is_changed)
   }
 
   after = sky_after(month, way)
   month.sky.aloft(month.today)
-    .filter(flight => fate(flight, after) != fate(flight, month.sky))
-    .map(flight => Landing { flight, scene: fate(flight, after) })
+    .filter(flight => fate(flight, after, month.favours) != fate(flight, month.sky, month.favours))
+    .map(flight => Landing { flight, scene: fate(flight, after, month.favours) })
 }
 
-fn fate(flight: Flight, sky: Sky) -> Scene {
-  claim result == scene_under(flight, sky)
+fn fate(flight: Flight, sky: Sky, favours: [Favour]) -> Scene {
+  claim result == scene_under(flight, sky, favours)
 
-  Garden(sky, flight.lands_on(), flight.lands_on()).at(flight.spot)
+  Garden(sky, favours, flight.lands_on(), flight.lands_on()).at(flight.spot)
 }
 
 // A card warns of a thing just when the throw would change what it lands on, wherever Pip aims.
@@ -81,15 +83,15 @@ pub proof fn a_warning_is_fair(month: Month, way: WayOut, spot: Spot, after: Sky
       + [Flight { thing: way.thing, condition: way.condition, spot, thrown_on: month.today }]
   require month.sky.flights.has(flight)
   claim diverted(month, way).any(it => it.flight == flight)
-    == (scene_under(flight, after) != scene_under(flight, month.sky))
+    == (scene_under(flight, after, month.favours) != scene_under(flight, month.sky, month.favours))
   claim every it in diverted(month, way) {
-    if it.flight == flight { it.scene == scene_under(flight, after) }
+    if it.flight == flight { it.scene == scene_under(flight, after, month.favours) }
   }
 
   day = flight.thrown_on + 7
-  plans.the_past_is_settled(after, sky_after(month, way), day, flight.spot)
+  plans.the_past_is_settled(after, sky_after(month, way), month.favours, day, flight.spot)
   if day <= month.today {
-    plans.the_past_is_settled(after, month.sky, day, flight.spot)
+    plans.the_past_is_settled(after, month.sky, month.favours, day, flight.spot)
   }
 }
 

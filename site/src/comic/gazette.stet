@@ -18,14 +18,14 @@ pub fn headline(tally: Tally) -> Text {
 }
 
 pub fn report(month: Month) -> List<Text> {
-  landings = landing.landings(month.sky, wedding_day)
+  landings = landing.landings(month.sky, month.favours, wedding_day)
   weather = if landings.is_empty() {
     "The sky behaved itself throughout."
   } else {
     landings.map(incident).join(" ")
   }
 
-  vows = if garden.is_groom_at_the_pond(month.sky) {
+  vows = if garden.is_groom_at_the_pond(month.sky, month.favours) {
     " Clive shouted his vows from the pond."
   } else {
     ""

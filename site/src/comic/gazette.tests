@@ -17,7 +17,7 @@ fn strip_lines(month: Month, day: Int) -> List<Text> {
 
 // The words are compared with the garden that the wedding's picture is drawn from.
 fn check_the_groom(month: Month) {
-  garden = Garden(month.sky, wedding_day, wedding_day)
+  garden = Garden(month.sky, month.favours, wedding_day, wedding_day)
   away_at = Spot.all.filter(spot => garden.at(spot).host() == :clive)
   expect away_at == [] or away_at == [:pond]
   expect report(month).count(puts_clive_at_the_pond) == away_at.size

@@ -13,13 +13,14 @@ pub fn arrivals(month: Month) -> List<Arrival> {
 
   claim every arrival in result {
     (thrown_on, spot) = (arrival.flight.thrown_on, arrival.flight.spot)
-    arrival.aimed_at == plans.scene_at(month.sky, thrown_on + 7, thrown_on, spot)
-      and arrival.heading_for == plans.scene_at(month.sky, thrown_on + 7, month.today, spot)
+    arrival.aimed_at == plans.scene_at(month.sky, month.favours, thrown_on + 7, thrown_on, spot)
+      and arrival.heading_for
+        == plans.scene_at(month.sky, month.favours, thrown_on + 7, month.today, spot)
   }
 
   month.sky.aloft(month.today).map(flight => Arrival {
     flight,
-    aimed_at: Garden(month.sky, flight.lands_on(), flight.thrown_on).at(flight.spot),
-    heading_for: Garden(month.sky, flight.lands_on(), month.today).at(flight.spot),
+    aimed_at: Garden(month.sky, month.favours, flight.lands_on(), flight.thrown_on).at(flight.spot),
+    heading_for: Garden(month.sky, month.favours, flight.lands_on(), month.today).at(flight.spot),
   })
 }

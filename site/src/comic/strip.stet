@@ -1,5 +1,6 @@
 // Writes each day's strip from what has happened in the game.
 import ../rules/family
+import ../rules/favour { Favour }
 import ../rules/garden { Garden, is_groom_at_the_pond }
 import ../rules/landing { Landing }
 import ../rules/month { Choice, Month, last_strip }
@@ -41,12 +42,15 @@ spec fn is_sound(tier: Tier, sky: Sky) -> Bool {
 pub fn tiers(month: Month, day: Int) -> List<Tier> {
   claim every tier in result { is_sound(tier, month.sky) }
 
-  var found = landing_tiers(month.sky, day)
+  var found = landing_tiers(month.sky, month.favours, day)
   if day == last_strip {
-    for later in day + 1..=last_day { found.append(landing_tiers(month.sky, later)) }
+    for later in day + 1..=last_day { found.append(landing_tiers(month.sky, month.favours, later)) }
   }
 
-  for need in needs.filter(it => it.day == day) { found.push(need_tier(need, month.sky)) }
+  for need in needs.filter(it => it.day == day) {
+    found.push(need_tier(need, month.sky, month.favours))
+  }
+
   for turn, choice in month.choices {
     if scrapes[turn].day == day { found.push(:panels(settled_scrape(month, turn, choice))) }
   }
@@ -60,15 +64,15 @@ fn absent_all_morning(sky: Sky, day: Int) -> List<Thing> {
   Thing.all.filter(thing => sky.keeping(thing, day) is not none)
 }
 
-fn landing_tiers(sky: Sky, day: Int) -> List<Tier> {
+fn landing_tiers(sky: Sky, favours: [Favour], day: Int) -> List<Tier> {
   claim every tier in result { is_sound(tier, sky) }
 
   // The only aside that this can give is about Clive's vows.
-  claim result.any(tier => tier is :aside(_)) == (day == 29 and is_groom_at_the_pond(sky))
+  claim result.any(tier => tier is :aside(_)) == (day == 29 and is_groom_at_the_pond(sky, favours))
 
-  landings = landing.landings(sky, day)
+  landings = landing.landings(sky, favours, day)
   if landings.is_empty() and day != wedding_day { return [] }
-  garden = Garden(sky, day, day)
+  garden = Garden(sky, favours, day, day)
   absent = sky.aloft(day - 1).map(flight => flight.thing)
   overview = Panel {
     shot: :overview(garden, landings),
@@ -88,7 +92,7 @@ fn landing_tiers(sky: Sky, day: Int) -> List<Tier> {
   prove minds_the_sky(overview, sky)
   if day != wedding_day { return [:panels([overview] + close_ups)] }
   var wedding: List<Tier> = [:panels([overview])]
-  if is_groom_at_the_pond(sky) {
+  if is_groom_at_the_pond(sky, favours) {
     wedding.push(:aside("The vows go ahead, with Clive shouting his from the pond."))
   }
 
@@ -123,7 +127,7 @@ fn verdict_on(landing: Landing) -> Verdict {
   Verdict { luck: landing.luck(), words }
 }
 
-fn need_tier(need: Need, sky: Sky) -> Tier {
+fn need_tier(need: Need, sky: Sky, favours: [Favour]) -> Tier {
   claim is_sound(result, sky)
 
   // A strip shows a fuss just when the family searches for the thing or replaces it.
@@ -133,15 +137,18 @@ fn need_tier(need: Need, sky: Sky) -> Tier {
   match family.reaction(need, needs, sky) {
     :uses_it => :aside("{wish} It's just where it should be.")
     :uses_replacement => :aside("{wish} It's gone again, so its replacement has to do.")
-    :searches | :replaces => :panels(fuss(need, sky, wish))
+    :searches | :replaces => :panels(fuss(need, sky, favours, wish))
   }
 }
 
-fn fuss(need: Need, sky: Sky, wish: Str) -> List<Panel> {
+fn fuss(need: Need, sky: Sky, favours: [Favour], wish: Str) -> List<Panel> {
   claim every panel in result { minds_the_sky(panel, sky) }
 
   flight = sky.keeping(need.thing, need.day) else panic("nobody fusses over a thing that's at home")
   plan = garden.plan_for(need, sky) else panic("a fuss always leads to a plan")
+
+  // That day's favour comes after the fuss, so it isn't in this sketch.
+  earlier = favours.filter(it => it.asked_on < need.day)
   talk = Talk { pip_mood: :sly, other: need.who, mood: :worried, gap: need.thing }
   asking = Panel { shot: :talk(talk), day: need.day, absent: absent_all_morning(sky, need.day) }
   [
@@ -153,7 +160,7 @@ fn fuss(need: Need, sky: Sky, wish: Str) -> List<Panel> {
     },
     Panel {
       ..asking,
-      shot: :new_plan(Garden(sky, plan.first_day, need.day), plan.spot),
+      shot: :new_plan(Garden(sky, earlier, plan.first_day, need.day), plan.spot),
       caption: plan.announcement(),
     },
   ]
@@ -292,7 +299,8 @@ pub fn forecast(month: Month, aim: Flight?) -> Panel {
     and shown == aim
     and due == month.sky.flights.filter(flight => flight.thrown_on == month.today)
     and every spot: Spot {
-      garden.at(spot) == plans.scene_at(month.sky, month.today + 7, month.today, spot)
+      garden.at(spot)
+        == plans.scene_at(month.sky, month.favours, month.today + 7, month.today, spot)
     }
 
   day = month.today + days_aloft
@@ -300,7 +308,7 @@ pub fn forecast(month: Month, aim: Flight?) -> Panel {
   var absent = due.map(flight => flight.thing)
   if aim is some(flight) { absent.push(flight.thing) }
   Panel {
-    shot: :forecast(Garden(month.sky, day, month.today), due, aim),
+    shot: :forecast(Garden(month.sky, month.favours, day, month.today), due, aim),
     day,
     absent,
     caption: "{date(day)}, as pencilled in. Plans can change.",

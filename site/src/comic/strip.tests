@@ -175,7 +175,7 @@ test "the strips show each throw going up once, and coming down once a week late
 test "the sketch of a new plan shows the plan that its caption names" (picks: List<u8>) {
   month = games.played(picks)
   for need in needs {
-    :panels([_, _, last]) = need_tier(need, month.sky) else continue
+    :panels([_, _, last]) = need_tier(need, month.sky, month.favours) else continue
     expect last.shot is :new_plan(garden, spot)
       and last.caption.starts_with("New plan for the {spot.name}: {garden.at(spot).title()}, ")
   }
@@ -195,8 +195,8 @@ test "every search lasts as long as day 4's tip says" (picks: List<u8>) {
     :search(spot) = need.remedy else continue
     flight = sky.keeping(need.thing, need.day) else continue
     for day in need.day + 1..=flight.lands_on() {
-      scene = Garden(sky, day, day).at(spot)
-      is_new_plan = scene != :empty and scene != Garden(Sky(), day, day).at(spot)
+      scene = Garden(sky, [], day, day).at(spot)
+      is_new_plan = scene != :empty and scene != Garden(Sky(), [], day, day).at(spot)
       expect scene == :search(need.who, need.thing) or (can_lose_its_spot and is_new_plan)
     }
   }

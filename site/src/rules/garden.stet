@@ -6,6 +6,7 @@ import ../story/dates
 import ../story/needs { Need, needs }
 import ../story/things { Spot, Thing }
 import ./family
+import ./favour { Favour }
 import ./plans
 import ./sky { Sky }
 
@@ -63,6 +64,15 @@ pub fn plan_for(need: Need, sky: Sky) -> Plan? {
   }
 }
 
+// Calling something off is a plan to have nobody there.
+pub fn favour_plan(favour: Favour) -> Plan {
+  scene: Scene = if favour.request is :come_over(activity, _) { :busy(activity) } else { :empty }
+  Plan { scene, spot: favour.spot, first_day: favour.day, last_day: favour.day }
+}
+
+// One day of a new plan.
+pub data Entry { scene: Scene, spot: Spot }
+
 pub type Garden { pub readonly day: Int, scenes: List<Scene> }
   claim @scenes.size == 4
 
@@ -73,25 +83,51 @@ pub type Garden { pub readonly day: Int, scenes: List<Scene> }
     }
   }
 
-// The garden on `day`, going by the plans that have been made up to `known_on`.
-pub fn Garden.new(sky: Sky, day: Int, known_on: Int) -> Garden {
+// The garden on `day`, going by the plans and favours up to the end of `known_on`.
+pub fn Garden.new(sky: Sky, favours: [Favour], day: Int, known_on: Int) -> Garden {
   claim result.day == day
-  claim every spot: Spot { result.at(spot) == plans.scene_at(sky, day, known_on, spot) }
+  claim every spot: Spot {
+    result.at(spot) == plans.scene_at(sky, favours, day, known_on, spot)
+  }
 
   var garden = Garden { day, scenes: Spot.all.map(spot => booked_scene(day, spot)) }
-  upsets = family.upsets(needs, sky, known_on)
-  for at, need in upsets {
+  entries = pencilled_in(sky, favours, day, known_on)
+  for at, entry in entries {
     invariant garden.day == day
     invariant every spot: Spot {
-      garden.at(spot) == plans.scene_after(upsets[..at], sky, day, spot)
+      garden.at(spot) == plans.scene_after(entries[..at], day, spot)
     }
 
-    proof plans.add_newest(upsets, at, sky, day)
-    plan = plan_for(need, sky) else panic("only a missing thing upsets anyone")
-    if plan.first_day <= day <= plan.last_day { garden.make_room_for(plan) }
+    proof plans.add_newest(entries, at, day)
+    garden.make_room_for(entry)
   }
 
   garden
+}
+
+// The new plans for `day`, oldest first. A day's favour is asked after that morning's need.
+fn pencilled_in(sky: Sky, favours: [Favour], day: Int, known_on: Int) -> List<Entry> {
+  claim result == plans.entries(sky, favours, day, known_on)
+
+  upsets = family.upsets(needs, sky, known_on)
+  var found = List<Entry>()
+  for made_on in 1..=known_on {
+    for need in upsets {
+      if need.day != made_on { continue }
+      plan = plan_for(need, sky) else panic("only a missing thing upsets anyone")
+      if plan.first_day <= day <= plan.last_day {
+        found.push(Entry { scene: plan.scene, spot: plan.spot })
+      }
+    }
+
+    for favour in favours {
+      if favour.asked_on == made_on and favour.day == day {
+        found.push(Entry { scene: favour_plan(favour).scene, spot: favour.spot })
+      }
+    }
+  }
+
+  found
 }
 
 fn booked_scene(day: Int, spot: Spot) -> Scene {
@@ -99,7 +135,7 @@ fn booked_scene(day: Int, spot: Spot) -> Scene {
 }
 
 // The newest plan gets its spot, and its host drops whatever else they'd meant to do.
-fn Garden.make_room_for(edit self, plan: Plan) {
+fn Garden.make_room_for(edit self, plan: Entry) {
   claim @day == old @day
   claim every spot: Spot {
     was = old @at(spot)
@@ -121,8 +157,8 @@ pub fn Garden.is_hosting(self, person: Person) -> Bool {
 }
 
 // The vows don't wait for Clive, so he makes his from wherever he's searching.
-pub fn is_groom_at_the_pond(sky: Sky) -> Bool {
-  claim result == (plans.host_of(plans.scene_at(sky, 29, 29, :pond)) == :clive)
+pub fn is_groom_at_the_pond(sky: Sky, favours: [Favour]) -> Bool {
+  claim result == (plans.host_of(plans.scene_at(sky, favours, 29, 29, :pond)) == :clive)
 
-  Garden(sky, dates.wedding_day, dates.wedding_day).at(:pond).host() == :clive
+  Garden(sky, favours, dates.wedding_day, dates.wedding_day).at(:pond).host() == :clive
 }

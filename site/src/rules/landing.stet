@@ -2,6 +2,7 @@
 import ../story/cast { Person }
 import ../story/dates
 import ../story/outcomes { Luck, Outcome }
+import ./favour { Favour }
 import ./garden { Garden, Scene }
 import ./plans
 import ./score
@@ -10,15 +11,15 @@ import ./sky { Flight, Sky }
 pub data Landing { flight: Flight, scene: Scene }
 
 // What comes down on `day`, and on what.
-pub fn landings(sky: Sky, day: Int) -> List<Landing> {
+pub fn landings(sky: Sky, favours: [Favour], day: Int) -> List<Landing> {
   claim result.map(landing => landing.flight)
     == sky.flights.filter(flight => day - flight.thrown_on == 7)
 
   claim every landing in result {
-    landing.scene == plans.scene_at(sky, day, day, landing.flight.spot)
+    landing.scene == plans.scene_at(sky, favours, day, day, landing.flight.spot)
   }
 
-  garden = Garden(sky, day, day)
+  garden = Garden(sky, favours, day, day)
   sky.landings(day).map(flight => Landing { flight, scene: garden.at(flight.spot) })
 }
 

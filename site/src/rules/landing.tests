@@ -8,7 +8,7 @@ fn flight(thrown_on: Int, thing: Thing, condition: Condition, spot: Spot) -> Fli
 fn last_landing(flights: [Flight]) -> Landing {
   var sky = Sky()
   for thrown in flights { expect sky.throw(thrown) }
-  landings(sky, flights[flights.size - 1].thrown_on + 7).last() else panic("nothing landed")
+  landings(sky, [], flights[flights.size - 1].thrown_on + 7).last() else panic("nothing landed")
 }
 
 test "a lit hat lights the barbecue, but burns the washing" {

@@ -134,7 +134,7 @@ test "each evening's landings, score, counts and plans for the week match the mo
     })
 
     for later in day..=day + 7 {
-      garden = Garden(month.sky, later, day)
+      garden = Garden(month.sky, month.favours, later, day)
       for spot in Spot.all { expect garden.at(spot) == model.scene(later, spot) }
     }
   }

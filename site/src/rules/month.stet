@@ -4,6 +4,7 @@ import ../story/cast { Person, household }
 import ../story/dates
 import ../story/scrape { Scrape, scrapes }
 import ../story/things { Spot, Thing }
+import ./favour { Favour }
 import ./garden { Scene }
 import ./history { flights_of, is_allowed }
 import ./landing { Landing }
@@ -23,6 +24,7 @@ pub type Month {
   pub readonly today: Int,
   pub readonly sky: Sky,
   pub readonly choices: List<Choice>,
+  pub readonly favours: List<Favour>,
 }
   claim 1 <= @today <= last_strip
   claim every flight in @sky.flights { flight.thrown_on <= @today }
@@ -49,7 +51,7 @@ pub type Month {
 pub fn Month.new() -> Month {
   var sky = Sky()
   _ = sky.throw(Flight { thing: :ball, condition: :spinning, spot: :lawn, thrown_on: -6 })
-  Month { today: 1, sky, choices: [] }
+  Month { today: 1, sky, choices: [], favours: [] }
 }
 
 // The scrape that Pip has yet to get out of today.
@@ -181,9 +183,9 @@ pub fn Month.rewind(edit self, day: Int) {
 }
 
 // A flight meets whatever is at its spot seven days on, by the plans as they stand that day.
-pub spec fn scene_under(flight: Flight, sky: Sky) -> Scene {
+pub spec fn scene_under(flight: Flight, sky: Sky, favours: [Favour]) -> Scene {
   day = flight.thrown_on + 7
-  plans.scene_at(sky, day, day, flight.spot)
+  plans.scene_at(sky, favours, day, day, flight.spot)
 }
 
 // Everything that has come down so far, oldest first.
@@ -195,16 +197,16 @@ pub fn Month.landings(self) -> List<Landing> {
       @sky.flights.filter(flight => @today - flight.thrown_on >= 7)
     }
 
-  claim every it in result { it.scene == scene_under(it.flight, @sky) }
+  claim every it in result { it.scene == scene_under(it.flight, @sky, @favours) }
 
   latest = if @today == last_strip { dates.last_day } else { @today }
   var found = List<Landing>()
   for day in 1..latest + 1 {
     invariant found.map(it => it.flight) == @sky.flights.filter(it => it.thrown_on + 7 < day)
-    invariant every it in found { it.scene == scene_under(it.flight, @sky) }
+    invariant every it in found { it.scene == scene_under(it.flight, @sky, @favours) }
 
     proof add_a_day(@sky.flights, day)
-    found.append(landing.landings(@sky, day))
+    found.append(landing.landings(@sky, @favours, day))
   }
 
   found

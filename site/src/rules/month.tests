@@ -81,7 +81,7 @@ test "the family agrees with a model that counts each thing down day by day" (pi
 test "nobody is in two places, and the wedding has no empty spot" (picks: List<u8>) {
   sky = games.played(picks).sky
   for day in 1..=dates.last_day {
-    garden = Garden(sky, day, day)
+    garden = Garden(sky, [], day, day)
     for person in Person.all {
       expect Spot.all.count(spot => garden.at(spot).host() == person) <= 1
     }
@@ -108,6 +108,6 @@ test "each scrape has a lucky throw if no plans change" {
 
 test "the buffet, which shows the wedding cake, never happens without it" (picks: List<u8>) {
   sky = games.played(picks).sky
-  has_buffet = Garden(sky, 29, 29).at(:patio) == :busy(:buffet)
+  has_buffet = Garden(sky, [], 29, 29).at(:patio) == :busy(:buffet)
   expect has_buffet == not sky.flights.any(it => it.thing == :wedding_cake)
 }

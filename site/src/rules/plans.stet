@@ -5,7 +5,8 @@ import ../story/cast { Person }
 import ../story/needs { Need, needs }
 import ../story/things { Spot }
 import ./family
-import ./garden { Scene }
+import ./favour { Favour }
+import ./garden { Entry, Scene }
 import ./sky { Sky }
 
 pub spec fn spot_of(need: Need) -> Spot {
@@ -41,38 +42,58 @@ pub spec fn runs_on(day: Int, need: Need, sky: Sky) -> Bool {
   }
 }
 
+pub spec fn scene_asked(favour: Favour) -> Scene {
+  match favour.request {
+    :call_off => :empty
+    :come_over(activity, _) => :busy(activity)
+  }
+}
+
 // The newest plan for a spot gets it, and the calendar's booking is older than any plan. The spot
 // is left empty if its host has since made another plan for that day.
-pub spec fn scene_after(upsets: [Need], sky: Sky, day: Int, spot: Spot) -> Scene {
-  newest = upsets.find_last_where(need => runs_on(day, need, sky) and spot_of(need) == spot) else -1
-  scene = if newest >= 0 { scene_of(upsets[newest]) } else { booked(day, spot) }
-  is_dropped = any newer in newest + 1..upsets.size {
-    runs_on(day, upsets[newer], sky) and host_of(scene_of(upsets[newer])) == host_of(scene)
-  }
-
+pub spec fn scene_after(made: [Entry], day: Int, spot: Spot) -> Scene {
+  newest = made.find_last_where(entry => entry.spot == spot) else -1
+  scene = if newest >= 0 { made[newest].scene } else { booked(day, spot) }
+  is_dropped = any newer in newest + 1..made.size { host_of(made[newer].scene) == host_of(scene) }
   if is_dropped { :empty } else { scene }
 }
 
-// The scene on `day`, going by the plans that have been made up to `known_on`.
-pub spec fn scene_at(sky: Sky, day: Int, known_on: Int, spot: Spot) -> Scene {
-  scene_after(upsets_by(known_on, sky), sky, day, spot)
+// The scene on `day`, going by the plans and favours up to the end of `known_on`.
+pub spec fn scene_at(sky: Sky, favours: [Favour], day: Int, known_on: Int, spot: Spot) -> Scene {
+  scene_after(entries(sky, favours, day, known_on), day, spot)
 }
 
-spec fn upsets_by(day: Int, sky: Sky) -> [Need] {
-  needs.filter(need => need.day <= day and family.is_upset(need, needs, sky))
+// The new plans for `day`, oldest first. On any one day, the need comes before the favour.
+pub spec fn entries(sky: Sky, favours: [Favour], day: Int, known_on: Int) -> [Entry] {
+  if known_on < 1 { return [] }
+  entries(sky, favours, day, known_on - 1)
+    + needed(sky, day, known_on)
+    + asked(favours, day, known_on)
+}
+
+pub spec fn needed(sky: Sky, day: Int, made_on: Int) -> [Entry] {
+  needs
+    .filter(
+      need => need.day == made_on and family.is_upset(need, needs, sky) and runs_on(day, need, sky)
+    )
+    .map(need => Entry { scene: scene_of(need), spot: spot_of(need) })
+}
+
+pub spec fn asked(favours: [Favour], day: Int, made_on: Int) -> [Entry] {
+  favours
+    .filter(favour => favour.asked_on == made_on and favour.day == day)
+    .map(favour => Entry { scene: scene_asked(favour), spot: favour.spot })
 }
 
 // What one more plan does to the scenes.
-pub proof fn add_newest(upsets: [Need], at: Int, sky: Sky, day: Int) {
-  require 0 <= at < upsets.size
+pub proof fn add_newest(made: [Entry], at: Int, day: Int) {
+  require 0 <= at < made.size
   claim every spot: Spot {
-    (need, was) = (upsets[at], scene_after(upsets[..at], sky, day, spot))
-    scene_after(upsets[..at + 1], sky, day, spot)
-      == if not runs_on(day, need, sky) {
-        was
-      } else if spot == spot_of(need) {
-        scene_of(need)
-      } else if host_of(was) == host_of(scene_of(need)) {
+    (entry, was) = (made[at], scene_after(made[..at], day, spot))
+    scene_after(made[..at + 1], day, spot)
+      == if spot == entry.spot {
+        entry.scene
+      } else if host_of(was) == host_of(entry.scene) {
         :empty
       } else {
         was
@@ -85,29 +106,31 @@ pub proof fn needs_come_in_order() {
   claim every i in 1..needs.size { needs[i - 1].day < needs[i].day }
 }
 
-// While nobody has needed a thing that's in flight, the garden keeps to the calendar.
-pub proof fn no_plan_without_a_need(sky: Sky, day: Int, known_on: Int, spot: Spot) {
+// While nobody has needed a thing that's in flight, or been asked a favour for that day, the garden
+// keeps to the calendar.
+pub proof fn no_plan_without_a_need(
+  sky: Sky,
+  favours: [Favour],
+  day: Int,
+  known_on: Int,
+  spot: Spot,
+) {
   require every need in needs {
     need.day > known_on or not family.is_in_flight(sky, need.thing, need.day)
   }
 
-  claim scene_at(sky, day, known_on, spot) == booked(day, spot)
+  require every favour in favours { favour.asked_on > known_on or favour.day != day }
+  claim scene_at(sky, favours, day, known_on, spot) == booked(day, spot)
+}
+
+pub spec fn spares_the_vows(favour: Favour) -> Bool {
+  favour.day != 29 or (favour.spot != :lawn and host_of(scene_asked(favour)) != :vicar)
 }
 
 // Whatever Pip throws, the wedding goes ahead.
-pub proof fn the_vows_are_never_called_off(sky: Sky, known_on: Int) {
-  claim scene_at(sky, 29, known_on, :lawn) == :busy(:vows)
-
-  upsets = upsets_by(known_on, sky)
-  prove every need in needs {
-    if runs_on(29, need, sky) and family.is_in_flight(sky, need.thing, need.day) {
-      spot_of(need) != :lawn and host_of(scene_of(need)) != :vicar
-    }
-  }
-
-  prove every need in upsets {
-    if runs_on(29, need, sky) { spot_of(need) != :lawn and host_of(scene_of(need)) != :vicar }
-  }
+pub proof fn the_vows_are_never_called_off(sky: Sky, favours: [Favour], known_on: Int) {
+  require every favour in favours { spares_the_vows(favour) }
+  claim scene_at(sky, favours, 29, known_on, :lawn) == :busy(:vows)
 }
 
 // Whether each thing that went up in one sky before `day` went up in the other on the same day.
@@ -121,22 +144,7 @@ spec fn is_matched(one: Sky, other: Sky, day: Int) -> Bool {
 
 // Nothing that's thrown on a day, or after it, changes what was going on that day. Nor does it
 // matter where the earlier things were aimed.
-pub proof fn the_past_is_settled(one: Sky, other: Sky, day: Int, spot: Spot) {
+pub proof fn the_past_is_settled(one: Sky, other: Sky, favours: [Favour], day: Int, spot: Spot) {
   require is_matched(one, other, day) and is_matched(other, one, day)
-  claim scene_at(one, day, day, spot) == scene_at(other, day, day, spot)
-
-  // The same needs are upset under both skies, so the same plans are made.
-  prove every need in needs {
-    if need.day <= day {
-      family.is_upset(need, needs, one) == family.is_upset(need, needs, other)
-    }
-  }
-
-  upsets = upsets_by(day, one)
-  filter_same(
-    needs,
-    need => need.day <= day and family.is_upset(need, needs, one),
-    need => need.day <= day and family.is_upset(need, needs, other),
-  )
-  prove every need in upsets { runs_on(day, need, one) == runs_on(day, need, other) }
+  claim scene_at(one, favours, day, day, spot) == scene_at(other, favours, day, day, spot)
 }

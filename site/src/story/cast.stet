@@ -16,7 +16,9 @@ pub table Person | title: Str {
 }
 
 // Those who can owe Pip a favour, in the order that their faces are shown.
-pub const household: List<Person> = [:mum, :dad, :gran, :rory, :bea, :clive, :sneed, :vicar, :biscuit]
+pub const household: List<Person> = [
+  :mum, :dad, :gran, :rory, :bea, :clive, :sneed, :vicar, :biscuit,
+]
 
 // Gran's hat is for best, and Bea's veil is for the wedding.
 pub fn Person.always_wears(self, thing: Thing) -> Bool { self == :sneed and thing == :wig }

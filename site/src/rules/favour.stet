@@ -1,0 +1,9 @@
+// A favour that Pip has asked. It's a new plan for one spot on one day.
+import ../story/activities { Activity }
+import ../story/cast { Person }
+import ../story/things { Spot }
+
+pub type Request = call_off | come_over(activity: Activity, pushes_out: Person?)
+
+// `spot` and `day` say where and when something in the air is due.
+pub data Favour { asked_on: Int, who: Person, request: Request, spot: Spot, day: Int }
