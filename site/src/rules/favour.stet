@@ -7,3 +7,7 @@ pub type Request = call_off | come_over(activity: Activity, pushes_out: Person?)
 
 // `spot` and `day` say where and when something in the air is due.
 pub data Favour { asked_on: Int, who: Person, request: Request, spot: Spot, day: Int }
+
+pub fn Favour.pushes_out(self) -> Person? {
+  if @request is :come_over(_, loser) { loser } else { none }
+}

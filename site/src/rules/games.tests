@@ -1,13 +1,23 @@
 // Whole games, for other tests to use.
 import ../story/scrape { scrapes }
 import ../story/things { Spot, Thing }
+import ./favour { Favour }
 import ./month { Choice, Month, last_strip, replay }
 
-// Plays to the end. Each number picks a thing and a spot, or owns up, and the list is used in a
-// cycle. A thing that's in the air is refused, and Pip then owns up.
-pub fn played(picks: [u8]) -> Month {
+// Every favour that's on offer now, under any thing in the air.
+pub fn on_offer(month: Month) -> List<Favour> {
+  month.sky.aloft(month.today).flat_map(flight => month.offers(flight))
+}
+
+// Plays to the end. Each of `picks` is a thing and a spot, or owns up, and the list is used in a
+// cycle. A thing that's in the air is refused, and Pip then owns up. Each of `asks` likewise picks
+// one of a morning's offers, or passes.
+pub fn played(picks: [u8], asks: [u8] = []) -> Month {
   var month = Month()
   while month.today < last_strip {
+    ask = if asks.is_empty() { 255 } else { Int(asks[month.today % asks.size]) }
+    offers = if ask < 192 { on_offer(month) } else { [] }
+    if not offers.is_empty() { expect month.ask(offers[ask % offers.size]) }
     if month.open_scrape() is some(scrape) {
       pick = if picks.is_empty() { 0 } else { Int(picks[month.choices.size % picks.size]) }
       thing = scrape.ways_out[pick / 4 % scrape.ways_out.size].thing
@@ -53,4 +63,61 @@ pub fn leading_to(turn: Int) -> List<Month> {
 // What's in the air after a day's landings, and before its throws.
 pub fn in_the_air(month: Month, day: Int) -> List<Thing> {
   month.sky.flights.filter(it => 0 < day - it.thrown_on < 7).map(it => it.thing)
+}
+
+// Owns up to every scrape until the morning of `day`.
+pub fn own_up_until(edit month: Month, day: Int) {
+  while month.today < day {
+    _ = month.choose(:own_up)
+    month.next_day()
+  }
+}
+
+// Asks the one favour that a thing in the air offers.
+pub fn ask_for(edit month: Month, thing: Thing) {
+  offers =
+    month.sky.aloft(month.today).filter(it => it.thing == thing).flat_map(it => month.offers(it))
+  expect offers.size == 1 and month.ask(offers[0])
+}
+
+// Dad calls off the barbecue that the frog is heading for.
+pub fn barbecue_called_off() -> Month {
+  var month = month_with([(1, :throw(:gnome, :roses)), (2, :throw(:frog, :patio))], 9)
+  ask_for(edit month, :frog)
+  month
+}
+
+// Rory brings his band to the roses for the rocket, and pushes out Gran.
+pub fn band_brought_over() -> Month {
+  var month = month_with([(0, :throw(:phone, :patio)), (12, :throw(:rocket, :roses))], 14)
+  ask_for(edit month, :rocket)
+  month
+}
+
+// Clive calls off the wedding day of his search, from under the goose.
+pub fn search_called_off() -> Month {
+  var month = month_with(
+    [(2, :throw(:frog, :pond)), (21, :throw(:goose, :pond)), (26, :throw(:ring_box, :pond))],
+    26,
+  )
+  ask_for(edit month, :goose)
+  month
+}
+
+// Dad brings his toast to the patio, for the ball and the pie, and pushes out Mum.
+pub fn toast_brought_over() -> Month {
+  var month = month_with(
+    [
+      (1, :throw(:gnome, :roses)), (21, :throw(:teapot, :lawn)), (22, :throw(:ball, :patio)),
+      (23, :throw(:pie, :patio)),
+    ],
+    23,
+  )
+  ask_for(edit month, :ball)
+  month
+}
+
+pub fn finished(take month: Month) -> Month {
+  own_up_until(edit month, last_strip)
+  month
 }

@@ -4,6 +4,7 @@ import ../story/dates
 import ../story/outcomes { Luck, Outcome }
 import ./favour { Favour }
 import ./garden { Garden, Scene }
+import ./month { scene_under }
 import ./plans
 import ./score
 import ./sky { Flight, Sky }
@@ -21,6 +22,17 @@ pub fn landings(sky: Sky, favours: [Favour], day: Int) -> List<Landing> {
 
   garden = Garden(sky, favours, day, day)
   sky.landings(day).map(flight => Landing { flight, scene: garden.at(flight.spot) })
+}
+
+// Everything that has come down by `day`, in the order that it went up.
+pub fn up_to(sky: Sky, favours: [Favour], day: Int) -> List<Landing> {
+  claim result.map(it => it.flight) == sky.flights.filter(flight => day - flight.thrown_on >= 7)
+  claim every it in result { it.scene == scene_under(it.flight, sky, favours) }
+
+  sky.flights.filter(flight => flight.lands_on() <= day).map(flight => Landing {
+    flight,
+    scene: Garden(sky, favours, flight.lands_on(), flight.lands_on()).at(flight.spot),
+  })
 }
 
 fn Landing.outcome(self) -> Outcome {

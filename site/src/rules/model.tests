@@ -6,9 +6,10 @@ import ../story/needs { Need, needs }
 import ../story/outcomes { Luck }
 import ../story/scrape { scrapes }
 import ../story/things { Condition, Spot, Thing }
+import ./favour { Favour }
 import ./games
 import ./garden { Garden, Scene }
-import ./month { Choice, Tally, replay }
+import ./month { Month, Choice, Tally }
 
 data Airborne { thing: Thing, condition: Condition, spot: Spot, days_left: Int }
 data Entry { day: Int, spot: Spot, host: Person, scene: Scene }
@@ -102,6 +103,38 @@ fn Model.want(edit self, need: Need) {
   }
 }
 
+// What anyone who owes Pip could do about a thing in the air.
+fn Model.offers(self, today: Int, flying: Airborne) -> Set<Favour> {
+  (day, spot) = (today + flying.days_left, flying.spot)
+  var found = Set<Favour>()
+  if day == 29 and spot == :lawn { return found }
+  for entry in @entries.filter(it => it.day == day and @count(it.host) > 0) {
+    favour = Favour { asked_on: today, who: entry.host, request: :call_off, spot, day }
+    if entry.spot == spot {
+      found.add(favour)
+    } else if entry.scene is :busy(activity)
+        and activity is not :fishing | :marrow | :tent | :vows {
+      found.add(Favour { ..favour, request: :come_over(activity, @entry(day, spot)?.host) })
+    }
+  }
+
+  found
+}
+
+fn Model.grant(edit self, favour: Favour) {
+  (day, spot) = (favour.day, favour.spot)
+  @add(favour.who, -1)
+  if favour.request == :call_off {
+    @entries.retain(it => it.day != day or it.spot != spot)
+    return
+  }
+
+  own = @entries.first_where(it => it.day == day and it.host == favour.who)
+    else panic("they have a plan")
+  @add(@entry(day, spot)?.host, -1)
+  @pencil_in(Entry { ..own, spot })
+}
+
 fn Model.settle(edit self, turn: Int, choice: Choice) {
   match choice {
     :own_up => @tally.days_grounded += 1
@@ -111,22 +144,33 @@ fn Model.settle(edit self, turn: Int, choice: Choice) {
   }
 }
 
-test "each evening's landings, score, counts and plans for the week match the model" (
+test "each morning's offers, and each evening's landings, score, counts and plans, match the model" (
   picks: List<u8>,
+  asks: List<u8>,
 ) {
-  choices = games.played(picks).choices
-  var model = Model(), turn = 0
+  whole = games.played(picks, asks: asks)
+  var model = Model(), month = Month(), turn = 0
   for day in 1..=36 {
     model.bring_down(day)
     for need in needs.filter(it => it.day == day) { model.want(need) }
-    while turn < choices.size and scrapes[turn].day == day {
-      model.settle(turn, choices[turn])
+    if day < 30 {
+      expect month.sky.aloft(day).map(flight => Set.of(month.offers(flight)))
+        == model.air.map(flying => model.offers(day, flying))
+    }
+
+    for favour in whole.favours.filter(it => it.asked_on == day) {
+      model.grant(favour)
+      expect month.ask(favour) and games.on_offer(month) == []
+    }
+
+    while turn < whole.choices.size and scrapes[turn].day == day {
+      model.settle(turn, whole.choices[turn])
+      expect month.choose(whole.choices[turn]) and games.on_offer(month) == []
       turn += 1
     }
 
     // The last strip shows the whole week after the wedding at once.
     if 30 <= day < 36 { continue }
-    month = replay(choices[..turn], day)
     expect month.tally() == model.tally
     for standing in month.standings() { expect standing.count == model.count(standing.who) }
     expect model.landed == month.landings().map(it => {
@@ -137,6 +181,8 @@ test "each evening's landings, score, counts and plans for the week match the mo
       garden = Garden(month.sky, month.favours, later, day)
       for spot in Spot.all { expect garden.at(spot) == model.scene(later, spot) }
     }
+
+    month.next_day()
   }
 
   expect model.air.is_empty()

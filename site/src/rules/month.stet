@@ -1,13 +1,14 @@
 // One game, from the first of June to the week after the wedding.
 import json { Json }
-import ../story/cast { Person, household }
 import ../story/dates
 import ../story/scrape { Scrape, scrapes }
 import ../story/things { Spot, Thing }
+import ./debts
 import ./favour { Favour }
 import ./garden { Scene }
 import ./history { flights_of, is_allowed }
 import ./landing { Landing }
+import ./owing { Standing }
 import ./plans
 import ./score
 import ./sky { Flight, Sky }
@@ -47,6 +48,12 @@ pub type Month {
     }
   }
 
+  // Every favour was a fair one when it was asked, and none touches the vows.
+  claim every at, favour in @favours { debts.is_fair(favour, @sky, @favours[..at]) }
+  claim every favour in @favours {
+    favour.asked_on <= min(@today, 29) and plans.spares_the_vows(favour)
+  }
+
 // The story opens with the ball that Pip lost over the fence last Tuesday.
 pub fn Month.new() -> Month {
   var sky = Sky()
@@ -65,7 +72,7 @@ pub fn Month.open_scrape(self) -> Scrape? {
 
 // Returns false, and changes nothing, if the choice isn't a way out of today's scrape.
 pub fn Month.choose(edit self, choice: Choice) -> Bool {
-  claim @today == old @today
+  claim @today == old @today and @favours == old @favours
   claim if result { @choices == old @choices + [choice] } else { identical(self, old self) }
 
   // These go by the script itself, and not by the helpers that the code finds things with.
@@ -107,9 +114,66 @@ pub fn Month.choose(edit self, choice: Choice) -> Bool {
   true
 }
 
+fn Month.has_settled_today(self) -> Bool {
+  claim result == (any turn in 0..@choices.size { scrapes[turn].day == @today })
+
+  not @choices.is_empty() and scrapes[@choices.size - 1].day == @today
+}
+
+// Favours come before the day's first scrape, and the last strip has none.
+fn Month.is_time_to_ask(self) -> Bool {
+  claim result == (@today < 30 and every turn in 0..@choices.size { scrapes[turn].day != @today })
+
+  @today < last_strip and not @has_settled_today()
+}
+
+// The favours that Pip can ask now for the spot and day of a thing in the air.
+pub fn Month.offers(self, flight: Flight) -> List<Favour> {
+  claim every favour: Favour {
+    result.has(favour)
+      == (can_ask(self, favour)
+        and favour.spot == flight.spot
+        and favour.day == flight.thrown_on + 7)
+  }
+
+  if not @is_time_to_ask() { return [] }
+  owing.offers(@sky, @favours, @today, flight.spot, flight.lands_on())
+}
+
+pub spec fn can_ask(month: Month, favour: Favour) -> Bool {
+  favour.asked_on == month.today
+    and month.today < 30
+    and (every turn in 0..month.choices.size { scrapes[turn].day != month.today })
+    and debts.is_fair(favour, month.sky, month.favours)
+}
+
+// Returns false, and changes nothing, if the favour can't be asked now.
+pub fn Month.ask(edit self, favour: Favour) -> Bool {
+  claim result == can_ask(old self, favour)
+  claim if result { @favours == old @favours + [favour] } else { identical(self, old self) }
+
+  // A favour moves no thing, and settles no scrape.
+  claim @sky == old @sky and @choices == old @choices and @today == old @today
+
+  favour.asked_on == @today and @is_time_to_ask() and @record(favour)
+}
+
+// Keeps a favour if it could have been asked on its own morning, which may have passed.
+fn Month.record(edit self, favour: Favour) -> Bool {
+  claim result == (favour.asked_on <= min(@today, 29) and debts.is_fair(favour, @sky, old @favours))
+  claim if result { @favours == old @favours + [favour] } else { identical(self, old self) }
+  claim @sky == old @sky and @choices == old @choices and @today == old @today
+
+  if favour.asked_on > @today or favour.asked_on >= last_strip { return false }
+  offers = owing.offers(@sky, @favours, favour.asked_on, favour.spot, favour.day)
+  if not offers.has(favour) { return false }
+  @favours.push(favour)
+  true
+}
+
 // Does nothing until today's scrapes are over.
 pub fn Month.next_day(edit self) {
-  claim @sky == old @sky and @choices == old @choices
+  claim @sky == old @sky and @choices == old @choices and @favours == old @favours
   spec is_over = every scrape in scrapes[old @choices.size..] { scrape.day != old @today }
   claim @today == old @today + (if is_over and old @today < 30 { 1 } else { 0 })
 
@@ -159,7 +223,7 @@ pub proof fn a_save_loses_nothing(month: Month) {
 pub fn Month.can_take_back(self) -> Bool {
   claim result == (any turn in 0..@choices.size { scrapes[turn].day == @today })
 
-  not @choices.is_empty() and scrapes[@choices.size - 1].day == @today
+  @has_settled_today()
 }
 
 pub fn Month.take_back(edit self) {
@@ -199,29 +263,11 @@ pub fn Month.landings(self) -> List<Landing> {
 
   claim every it in result { it.scene == scene_under(it.flight, @sky, @favours) }
 
-  latest = if @today == last_strip { dates.last_day } else { @today }
-  var found = List<Landing>()
-  for day in 1..latest + 1 {
-    invariant found.map(it => it.flight) == @sky.flights.filter(it => it.thrown_on + 7 < day)
-    invariant every it in found { it.scene == scene_under(it.flight, @sky, @favours) }
-
-    proof add_a_day(@sky.flights, day)
-    found.append(landing.landings(@sky, @favours, day))
-  }
-
-  found
+  landing.up_to(@sky, @favours, @latest_day())
 }
 
-// The throws are in order, so each day's landings follow all the earlier ones.
-proof fn add_a_day(flights: [Flight], day: Int) {
-  require every later in 0..flights.size {
-    every earlier in 0..later { flights[earlier].thrown_on <= flights[later].thrown_on }
-  }
-
-  claim flights.filter(it => it.thrown_on + 7 < day + 1)
-    == flights.filter(it => it.thrown_on + 7 < day) + flights.filter(it => day - it.thrown_on == 7)
-
-  if flights.size > 0 { add_a_day(flights[..flights.size - 1], day) }
+fn Month.latest_day(self) -> Int {
+  if @today == last_strip { dates.last_day } else { @today }
 }
 
 pub data Tally { stars: Int, days_grounded: Int }
@@ -240,10 +286,12 @@ pub fn Month.tally(self) -> Tally {
   }
 }
 
-// Above zero they owe Pip, and below it they bear a grudge.
-pub data Standing { key who: Person, count: Int }
-
 pub fn Month.standings(self) -> List<Standing> {
-  landings = @landings()
-  household.map(who => Standing { who, count: landings.sum(it => it.credit(who)) })
+  claim result.map(it => it.who)
+    == [:mum, :dad, :gran, :rory, :bea, :clive, :sneed, :vicar, :biscuit]
+  claim every it in result {
+    it.count == debts.count_of(it.who, @sky, @favours, if @today == 30 { 36 } else { @today })
+  }
+
+  owing.standings(@sky, @favours, @latest_day())
 }

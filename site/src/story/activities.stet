@@ -24,3 +24,6 @@ pub table Activity | host: Person | title: Str              | hint: Str {
   jelly            | :mum         | "The wedding jelly"     | "It would cushion anything that spins."
   tent             | :clive       | "The honeymoon tent"    | "They forgot the food and the blankets."
 }
+
+// Whether its host could bring it to another spot.
+pub fn Activity.can_move(self) -> Bool { self is not :fishing | :marrow | :tent | :vows }

@@ -1,0 +1,91 @@
+import ./games { finished, month_with, on_offer, own_up_until }
+import ./garden { Scene }
+import ./month { Choice, Month, Tally, last_strip }
+
+// The counts that aren't 0.
+fn counts(month: Month) -> List<(Person, Int)> {
+  month.standings().filter(it => it.count != 0).map(it => (it.who, it.count))
+}
+
+fn scenes(month: Month, day: Int) -> List<Scene> {
+  Spot.all.map(spot => Garden(month.sky, month.favours, day, month.today).at(spot))
+}
+
+test "Dad can call off his barbecue once he owes Pip, and the frog lands on nobody" {
+  throws = [(1, Choice.throw(:gnome, :roses)), (2, Choice.throw(:frog, :patio))]
+  expect on_offer(month_with(throws, 8)) == []
+  expect on_offer(month_with(throws, 9))
+    == [Favour { asked_on: 9, who: :dad, request: :call_off, spot: :patio, day: 10 }]
+  month = games.barbecue_called_off()
+  expect counts(month) == [] and month.open_scrape() is not none
+  expect finished(month).landings()[2].scene == :empty
+  expect finished(month).tally() == Tally { stars: 1, days_grounded: 29 }
+  expect month_with(throws, last_strip).tally() == Tally { stars: 1, days_grounded: 31 }
+}
+
+test "Rory can bring his band to the rocket, at Gran's expense" {
+  expect on_offer(month_with([(0, :throw(:phone, :patio)), (12, :throw(:rocket, :roses))], 14)) == [
+    Favour { asked_on: 14, who: :rory, request: :come_over(:band, :gran), spot: :roses, day: 20 },
+  ]
+  var month = games.band_brought_over()
+  expect counts(month) == [(:gran, -1)]
+  own_up_until(edit month, 20)
+  expect scenes(month, 20)[1..3] == [:busy(:band), :empty]
+  expect counts(month) == [(:gran, -1), (:rory, 1)]
+  expect finished(month).tally() == Tally { stars: 2, days_grounded: 29 }
+}
+
+test "Dad's speech hunt takes the roses from the band, and nothing is refunded" {
+  var month = games.band_brought_over()
+  own_up_until(edit month, 16)
+  expect month.choose(:throw(:speech, :roses))
+  own_up_until(edit month, 20)
+  expect scenes(month, 20)[1..3] == [:search(:dad, :speech), :empty]
+  expect month.landings()[2].days_grounded() == 2
+  expect counts(month) == [(:dad, -1), (:gran, -1)]
+}
+
+test "Clive leaves the pond for the wedding, and is back for the ring box" {
+  month = finished(games.search_called_off())
+  expect month.landings()[2..].map(it => it.scene) == [:empty, :search(:clive, :ring_box)]
+  expect month.tally() == Tally { stars: 2, days_grounded: 28 }
+}
+
+test "Dad's toast catches the ball on the patio, and the vows offer nothing" {
+  before = month_with(
+    [
+      (1, :throw(:gnome, :roses)), (21, :throw(:teapot, :lawn)), (22, :throw(:ball, :patio)),
+      (23, :throw(:pie, :patio)),
+    ],
+    23,
+  )
+  expect before.sky.aloft(23).map(flight => before.offers(flight).size) == [0, 1, 1]
+  month = finished(games.toast_brought_over())
+  expect scenes(month, 29) == [:busy(:photo), :empty, :busy(:vows), :busy(:toast)]
+  expect month.landings()[2..].map(it => it.stars() - it.days_grounded()) == [3, 3, 0]
+  expect counts(month) == [(:mum, -1), (:dad, 1), (:vicar, 1)]
+  expect month.tally() == Tally { stars: 7, days_grounded: 27 }
+}
+
+const two_offers: List<(Int, Choice)> = [
+  (0, :throw(:phone, :patio)), (1, :throw(:gnome, :roses)), (11, :throw(:clock, :roses)),
+  (12, :throw(:rocket, :roses)),
+]
+
+test "there's one favour a day, and only before the scrape" {
+  morning = month_with(two_offers, 14)
+  [marrow, band] = on_offer(morning) else panic("there should be two offers")
+  var asked = copy morning, settled = copy morning
+  expect asked.ask(marrow) and on_offer(asked) == [] and not asked.ask(band)
+  asked.next_day()
+  expect asked.today == 14
+  own_up_until(edit asked, 15)
+  expect not asked.ask(band) and on_offer(asked) == [Favour { ..band, asked_on: 15 }]
+  expect settled.choose(:own_up) and on_offer(settled) == [] and not settled.ask(band)
+}
+
+test "owning up all month gives no offers and no counts" {
+  for day in 1..=last_strip {
+    expect on_offer(month_with([], day)) == [] and counts(month_with([], day)) == []
+  }
+}
