@@ -1,14 +1,16 @@
-// The game that's being played. Only Pip's choices are saved, and the rest is replayed from them.
+// The game that's being played. Only Pip's choices and favours are saved, and the rest is replayed
+// from them.
 import json { Json }
 import storage
-import ./rules/month { Choice, Month, replay }
+import ./rules/favour { Favour }
+import ./rules/month { Choice, Month, restore }
 
-data Save { choices: List<Choice> = [], today: Int = 1 }
+data Save { choices: List<Choice> = [], today: Int = 1, favours: List<Favour> = [] }
 Save is Json
 
 live save = storage.slot("month", Save {})
 
-pub live current = replay(@save.value.choices, @save.value.today)
+pub live current = restore(@save.value.choices, @save.value.favours, @save.value.today)
 
 // A tab that was frozen may have missed another's saves. Its move was then meant for a game that
 // has gone, so the move is dropped, and the tab catches up.
@@ -16,7 +18,7 @@ fn keep(played: Month) {
   shown = copy @save.value
   @save.change(newest => {
     if newest == shown {
-      newest = Save { choices: played.choices, today: played.today }
+      newest = Save { choices: played.choices, today: played.today, favours: played.favours }
     }
   })
 }

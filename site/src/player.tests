@@ -1,7 +1,7 @@
 // What page tests do as a player.
 import json
 import test_tabs { BrowserTab, css, open_tab }
-import ./rules/month { Choice }
+import ./rules/month { Choice, Month }
 import ./story/scrape { scrapes }
 import ./story/things { Spot, Thing }
 
@@ -11,7 +11,21 @@ pub fn throw(tab: BrowserTab, thing: Thing, spot: Spot) {
   tab.click("Throw it!")
 }
 
-// Opens a game on the morning of `today`. Pip has owned up on every turn but the given ones.
+pub fn save_of(month: Month) -> Text {
+  "\{\"choices\":{json.encode(month.choices)},\"today\":{month.today},\"favours\":{json.encode(month.favours)}}"
+}
+
+// Opens a game as it stands, with every panel finished.
+pub fn open_game(month: Month) -> BrowserTab {
+  tab = open_tab("/")
+  tab.store(:local, "month", save_of(month))
+  tab.set_reduced_motion(true)
+  tab.reload()
+  tab
+}
+
+// Opens a game on the morning of `today`. Pip has owned up on every turn but the given ones. The
+// save is written as it was before there were favours.
 pub fn open_on(today: Int, throws: [(Int, Thing, Spot)]) -> BrowserTab {
   var choices = List.filled(scrapes.count(it => it.day < today), Choice.own_up)
   for (turn, thing, spot) in throws { choices[turn] = :throw(thing, spot) }

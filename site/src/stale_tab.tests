@@ -1,16 +1,11 @@
 // A tab that's frozen, or in the back/forward cache, doesn't hear of what other tabs save.
-import json
 import test_tabs { BrowserTab, css }
 import ./comic/strip
-import ./player { open_on, tally }
+import ./player { open_on, save_of, tally }
 import ./rules/games { month_with }
 import ./rules/month { Month, replay }
 
 with test_tabs
-
-fn save_of(month: Month) -> Text {
-  "\{\"choices\":{json.encode(month.choices)},\"today\":{month.today}}"
-}
 
 fn save_unheard(tab: BrowserTab, month: Month) {
   tab.store(:local, "month", save_of(month), is_heard: false)
@@ -96,6 +91,6 @@ test "nor is a game that's played on from a damaged or an impossible save" {
     tab.store(:local, "month", text)
     tab.reload()
     tab.click("Own up (grounded 1 day)")
-    expect tab.stored(:local, "month") == `{"choices":["own_up"],"today":1}`
+    expect tab.stored(:local, "month") == `{"choices":["own_up"],"today":1,"favours":[]}`
   }
 }

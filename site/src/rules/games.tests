@@ -2,7 +2,7 @@
 import ../story/scrape { scrapes }
 import ../story/things { Spot, Thing }
 import ./favour { Favour }
-import ./month { Choice, Month, last_strip, replay }
+import ./month { Choice, Month, last_strip, replay, restore }
 
 // Every favour that's on offer now, under any thing in the air.
 pub fn on_offer(month: Month) -> List<Favour> {
@@ -29,6 +29,11 @@ pub fn played(picks: [u8], asks: [u8] = []) -> Month {
   }
 
   month
+}
+
+// A game as it stood with the scrape of `turn` open, and any favour of that day asked.
+pub fn before_turn(whole: Month, turn: Int) -> Month {
+  restore(whole.choices[..turn], whole.favours, scrapes[turn].day)
 }
 
 // Plays to `today`, owning up to every scrape but those whose turns are given.

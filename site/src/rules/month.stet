@@ -49,10 +49,8 @@ pub type Month {
   }
 
   // Every favour was a fair one when it was asked, and none touches the vows.
-  claim every at, favour in @favours { debts.is_fair(favour, @sky, @favours[..at]) }
-  claim every favour in @favours {
-    favour.asked_on <= min(@today, 29) and plans.spares_the_vows(favour)
-  }
+  claim are_fair(@favours, @sky, @today)
+  claim every favour in @favours { plans.spares_the_vows(favour) }
 
 // The story opens with the ball that Pip lost over the fence last Tuesday.
 pub fn Month.new() -> Month {
@@ -180,9 +178,34 @@ pub fn Month.next_day(edit self) {
   if @open_scrape() is none and @today < last_strip { @today += 1 }
 }
 
+// Brings back a saved game. No throw depends on a favour, so the choices can be played first. A
+// favour that couldn't have been asked is left out.
+pub fn restore(choices: [Choice], favours: [Favour], today: Int) -> Month {
+  claim never panics
+
+  spec played = replay(choices, today)
+  claim result.choices == played.choices
+    and result.today == played.today
+    and result.sky == played.sky
+  claim every favour in result.favours { favours.has(favour) }
+  claim if are_fair(favours, played.sky, played.today) { result.favours == favours }
+
+  var month = replay(choices, today)
+  for favour in favours { _ = month.record(favour) }
+  month
+}
+
+// Every favour had its morning by `today`, and was a fair one then.
+spec fn are_fair(favours: [Favour], sky: Sky, today: Int) -> Bool {
+  every at, favour in favours {
+    favour.asked_on <= min(today, 29) and debts.is_fair(favour, sky, favours[..at])
+  }
+}
+
 // Plays saved choices again, and stops at the first that couldn't have been made.
 pub fn replay(choices: [Choice], today: Int) -> Month {
   claim never panics
+  claim result.favours.is_empty()
 
   spec made = result.choices.size
   claim made <= choices.size and result.choices == choices[..made]
@@ -216,34 +239,47 @@ pub fn replay(choices: [Choice], today: Int) -> Month {
 
 // Any game comes back from its save just as it was.
 pub proof fn a_save_loses_nothing(month: Month) {
-  claim replay(month.choices, month.today) == month
+  claim restore(month.choices, month.favours, month.today) == month
 }
 
-// Only a choice that was made today can be taken back.
+// Only a choice or a favour of today's can be taken back.
 pub fn Month.can_take_back(self) -> Bool {
-  claim result == (any turn in 0..@choices.size { scrapes[turn].day == @today })
+  claim result
+    == ((any turn in 0..@choices.size { scrapes[turn].day == @today })
+      or (any favour in @favours { favour.asked_on == @today }))
 
-  @has_settled_today()
+  @has_settled_today() or @favours.any(it => it.asked_on == @today)
 }
 
+// Today's favour came before its scrapes, so it's the last to go.
 pub fn Month.take_back(edit self) {
   spec is_todays = any turn in 0..old @choices.size { scrapes[turn].day == old @today }
+  spec has_asked = any favour in old @favours { favour.asked_on == old @today }
   claim @today == old @today
   claim @choices == (old @choices)[..old @choices.size - Int(is_todays)]
+  claim @favours == (old @favours)[..old @favours.size - Int(has_asked and not is_todays)]
 
-  if @can_take_back() { self = replay(@choices[..@choices.size - 1], @today) }
+  if @has_settled_today() {
+    self = restore(@choices[..@choices.size - 1], @favours, @today)
+  } else if @can_take_back() {
+    _ = @favours.pop()
+  }
 }
 
-// Forgets every choice from the morning of `day` on. A day that's still to come changes nothing.
+// Forgets every choice and favour from the morning of `day` on. A day that's still to come changes
+// nothing.
 pub fn Month.rewind(edit self, day: Int) {
   require day >= 1
   claim @today == min(day, old @today)
   claim @choices.size <= old @choices.size and @choices == (old @choices)[..@choices.size]
   claim every turn in 0..old @choices.size { (turn < @choices.size) == (scrapes[turn].day < day) }
+  claim @favours.size <= old @favours.size and @favours == (old @favours)[..@favours.size]
+  claim every at, favour in old @favours { (at < @favours.size) == (favour.asked_on < day) }
 
   if day > @today { return }
   kept = scrapes.find_where(it => it.day >= day) else scrapes.size
-  self = replay(@choices[..kept], day)
+  asked = @favours.find_where(it => it.asked_on >= day) else @favours.size
+  self = restore(@choices[..kept], @favours[..asked], day)
 }
 
 // A flight meets whatever is at its spot seven days on, by the plans as they stand that day.

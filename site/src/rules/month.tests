@@ -49,10 +49,58 @@ test "the three choices of 22 June are taken back one at a time, and no further"
   expect month.choices.size == 21
 }
 
-test "any game comes back from its save, and ends with everything down" (picks: List<u8>) {
-  month = games.played(picks)
-  expect replay(month.choices, month.today) == month
+test "any game comes back from its save, and ends with everything down" (
+  picks: List<u8>,
+  asks: List<u8>,
+) {
+  month = games.played(picks, asks: asks)
+  expect restore(month.choices, month.favours, month.today) == month
   expect month.landings().map(it => it.flight) == month.sky.flights
+}
+
+test "the day's scrape is taken back first, then its favour, and no further" {
+  asked = games.band_brought_over()
+  var month = copy asked
+  expect month.can_take_back() and month.choose(:throw(:ball, :pond))
+  month.take_back()
+  expect month == asked
+  for _ in 0..2 {
+    month.take_back()
+    expect month == replay(asked.choices, 14) and not month.can_take_back()
+  }
+}
+
+test "yesterday's favour can't be taken back, but goes if its morning is played again" {
+  var month = games.band_brought_over()
+  games.own_up_until(edit month, 15)
+  next_morning = copy month
+  month.take_back()
+  expect month == next_morning
+  month.rewind(15)
+  expect month == next_morning
+  month.rewind(14)
+  expect month == replay(next_morning.choices[..13], 14)
+}
+
+test "a save can't ask a favour that wasn't on offer" (day: Int) {
+  month = games.finished(games.band_brought_over())
+  fair = month.favours[0]
+  for forged in [
+    Favour { ..fair, asked_on: 13 },
+    Favour { ..fair, asked_on: 20 },
+    Favour { ..fair, asked_on: day },
+    Favour { ..fair, day },
+    Favour { ..fair, spot: :pond },
+    Favour { ..fair, request: :come_over(:band, none) },
+    Favour { ..fair, who: :gran, request: :call_off },
+  ] {
+    is_fair = 14 <= forged.asked_on <= 19 and Favour { ..forged, asked_on: 14 } == fair
+    restored = restore(month.choices, [forged], 30)
+    expect restored.favours.size == Int(is_fair) and restored.choices == month.choices
+  }
+
+  expect restore(month.choices, [fair, fair], 30) == month
+  expect restore(month.choices[..12], [fair], 13).favours == []
 }
 
 test "the family agrees with a model that counts each thing down day by day" (picks: List<u8>) {
@@ -78,22 +126,35 @@ test "the family agrees with a model that counts each thing down day by day" (pi
   }
 }
 
-test "nobody is in two places, and the wedding has no empty spot" (picks: List<u8>) {
-  sky = games.played(picks).sky
+test "nobody is in two places, the vows go ahead, and only a favour empties a spot at the wedding" (
+  picks: List<u8>,
+  asks: List<u8>,
+) {
+  month = games.played(picks, asks: asks)
   for day in 1..=dates.last_day {
-    garden = Garden(sky, [], day, day)
+    garden = Garden(month.sky, month.favours, day, day)
     for person in Person.all {
       expect Spot.all.count(spot => garden.at(spot).host() == person) <= 1
     }
 
-    if day == dates.wedding_day { expect Spot.all.all(spot => garden.at(spot) != :empty) }
+    if day != dates.wedding_day { continue }
+    expect garden.at(:lawn) == :busy(:vows)
+    expect Spot.all.count(spot => garden.at(spot) == :empty)
+      <= month.favours.count(it => it.day == day)
   }
 }
 
-test "a later throw never changes what has already landed" (picks: List<u8>, cut: u8) {
-  whole = games.played(picks)
-  earlier = replay(whole.choices[..Int(cut) % 31], 1).landings()
+test "a later throw or favour never changes what has already landed" (
+  picks: List<u8>,
+  asks: List<u8>,
+  cut: u8,
+) {
+  whole = games.played(picks, asks: asks)
+  earlier = games.before_turn(whole, Int(cut) % 31).landings()
   expect whole.landings()[..earlier.size] == earlier
+  var morning = copy whole
+  morning.rewind(Int(cut) % 30 + 1)
+  expect whole.landings()[..morning.landings().size] == morning.landings()
 }
 
 test "each scrape has a lucky throw if no plans change" {
@@ -106,8 +167,13 @@ test "each scrape has a lucky throw if no plans change" {
   }
 }
 
-test "the buffet, which shows the wedding cake, never happens without it" (picks: List<u8>) {
-  sky = games.played(picks).sky
-  has_buffet = Garden(sky, [], 29, 29).at(:patio) == :busy(:buffet)
-  expect has_buffet == not sky.flights.any(it => it.thing == :wedding_cake)
+test "the buffet, which shows the wedding cake, never happens without it" (
+  picks: List<u8>,
+  asks: List<u8>,
+) {
+  month = games.played(picks, asks: asks)
+  has_cake = not month.sky.flights.any(it => it.thing == :wedding_cake)
+  expect (Garden(month.sky, [], 29, 29).at(:patio) == :busy(:buffet)) == has_cake
+  expect has_cake
+    or Spot.all.all(spot => Garden(month.sky, month.favours, 29, 29).at(spot) != :busy(:buffet))
 }

@@ -1,4 +1,5 @@
 // What people do in the garden.
+import json { Json }
 import ./cast { Person }
 
 // A search isn't here, since anyone may hold one. `hint` is the player's clue to what would help.
@@ -24,6 +25,8 @@ pub table Activity | host: Person | title: Str              | hint: Str {
   jelly            | :mum         | "The wedding jelly"     | "It would cushion anything that spins."
   tent             | :clive       | "The honeymoon tent"    | "They forgot the food and the blankets."
 }
+
+pub Activity is Json
 
 // Whether its host could bring it to another spot.
 pub fn Activity.can_move(self) -> Bool { self is not :fishing | :marrow | :tent | :vows }

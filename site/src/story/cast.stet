@@ -1,5 +1,6 @@
 // Everyone in the comic. Bea is marrying Clive, Rory is Pip's brother, and Biscuit is the dog.
 // Mr Sneed is both a neighbour and Pip's headmaster.
+import json { Json }
 import ./things { Thing }
 
 pub table Person | title: Str {
@@ -14,6 +15,8 @@ pub table Person | title: Str {
   vicar          | "The vicar"
   biscuit        | "Biscuit"
 }
+
+pub Person is Json
 
 // Those who can owe Pip a favour, in the order that their faces are shown.
 pub const household: List<Person> = [
