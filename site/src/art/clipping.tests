@@ -3,8 +3,8 @@ import ../rules/games
 import ../rules/month { last_strip }
 
 // Measuring a line also panics if it has a letter that the alphabet lacks.
-test "every aside in any game fits across a saved picture" (picks: List<u8>) {
-  month = games.played(picks)
+test "every aside in any game fits across a saved picture" (picks: List<u8>, asks: List<u8>) {
+  month = games.played(picks, asks: asks)
   for day in 1..=last_strip {
     for tier in strip.tiers(month, day) {
       :aside(words) = tier else continue

@@ -1,14 +1,16 @@
 import ../comic/strip
 import ../rules/games
 import ../story/activities { Activity }
+import ../story/cast { household }
 import ../story/needs { needs }
 import ../story/outcomes
 import ../story/scrape { scrapes }
 import ../story/things { Condition, Thing }
+import ../story/voices { voice }
 
 // Measuring a line also panics if it has a letter that the alphabet lacks.
-test "no balloon in any game comes down over a face" (picks: List<u8>, when: u8) {
-  for tier in strip.tiers(games.played(picks), Int(when) % 30 + 1) {
+test "no balloon in any game comes down over a face" (picks: List<u8>, asks: List<u8>, when: u8) {
+  for tier in strip.tiers(games.played(picks, asks: asks), Int(when) % 30 + 1) {
     :panels(panels) = tier else continue
     for panel in panels {
       top = balloon_top(panel)
@@ -58,5 +60,11 @@ test "every other line in the script can be lettered, in three lines or fewer" {
     lines.append(Activity.all.filter_map(activity => outcomes.special(activity, thing)?.remark))
   }
 
+  for line in lines { expect balloons.balloon_block(line).lines.size <= 3 }
+}
+
+test "everyone answers a favour in words of their own, which fit above their head" {
+  lines = household.map(voice).flat_map(it => [it.calling_off, it.coming_over])
+  expect Set.of(lines).size == lines.size
   for line in lines { expect balloons.balloon_block(line).lines.size <= 3 }
 }

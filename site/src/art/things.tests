@@ -3,7 +3,7 @@
 import ../comic/panel { Panel }
 import ../comic/strip
 import ../rules/games
-import ../rules/month { Month, last_strip, replay }
+import ../rules/month { Month, last_strip }
 import ../rules/sky { Flight }
 import ../story/scrape { scrapes }
 import ../story/things { Condition, Spot, Thing }
@@ -54,15 +54,21 @@ test "each thing is in one place, and unused in the air, after any two throws an
   expect found == Set<Text>()
 }
 
-test "each thing is in one place, and unused in the air, in a whole game" (picks: List<u8>) {
-  month = games.played(picks)
+test "each thing is in one place, and unused in the air, in a whole game" (
+  picks: List<u8>,
+  asks: List<u8>,
+) {
+  month = games.played(picks, asks: asks)
   for day in 1..=last_strip { expect faults_in_strip(month, day) == [] }
 }
 
-test "each thing is in one place in the sketch, wherever Pip aims" (picks: List<u8>) {
-  choices = games.played(picks).choices
+test "each thing is in one place in the sketch, wherever Pip aims" (
+  picks: List<u8>,
+  asks: List<u8>,
+) {
+  whole = games.played(picks, asks: asks)
   for turn, scrape in scrapes {
-    month = replay(choices[..turn], scrape.day)
+    month = games.before_turn(whole, turn)
     expect faults(strip.forecast(month, none), []) == []
     for way in scrape.ways_out.filter(it => month.sky.can_throw(it.thing, scrape.day)) {
       for spot in Spot.all {

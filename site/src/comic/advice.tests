@@ -28,27 +28,31 @@ fn sequel(month: Month, thing: Thing, day: Int) -> Text {
   "Nobody will go looking for it."
 }
 
-test "what a card says of a throw is what the strips go on to show" (picks: List<u8>) {
-  whole = games.played(picks)
+test "what a card says of a throw is what the strips go on to show" (
+  picks: List<u8>,
+  asks: List<u8>,
+) {
+  whole = games.played(picks, asks: asks)
   for turn, choice in whole.choices {
     :throw(thing, _) = choice else continue
     way = scrapes[turn].way_out(thing) else panic("only a way out can be chosen")
     day = scrapes[turn].day
-    expect on_throwing(replay(whole.choices[..turn], day), way) == sequel(whole, thing, day)
+    expect on_throwing(games.before_turn(whole, turn), way) == sequel(whole, thing, day)
   }
 }
 
-// Plays to the end, owning up to every scrape after the given choices.
-fn landings_after(choices: [Choice]) -> List<Landing> {
-  replay(choices + List.filled(scrapes.size - choices.size, Choice.own_up), last_strip).landings()
+// Plays to the end, asking nothing more and owning up to every scrape after this choice.
+fn landings_after(take month: Month, choice: Choice) -> List<Landing> {
+  expect month.choose(choice)
+  games.finished(month).landings()
 }
 
 // The warnings that a card owes, found by playing the month out with the throw and without it.
 fn warnings_owed(month: Month, thing: Thing, spot: Spot) -> List<Text> {
   if month.sky.aloft(month.today).any(it => it.thing == thing) { return [] }
-  thrown = landings_after(month.choices + [Choice.throw(thing, spot)])
+  thrown = landings_after(month, :throw(thing, spot))
   var owed = List<Text>()
-  for i, spared in landings_after(month.choices + [Choice.own_up]) {
+  for i, spared in landings_after(month, :own_up) {
     expect thrown[i].flight == spared.flight
     if thrown[i].scene == spared.scene { continue }
     owed.push(
@@ -83,15 +87,23 @@ test "a card warns of just the landings that its throw would change, after any o
 
 test "a card warns of just the landings that its throw would change, in a whole game" (
   picks: List<u8>,
+  asks: List<u8>,
   spot: Spot,
 ) {
-  choices = games.played(picks).choices
+  whole = games.played(picks, asks: asks)
   for turn, scrape in scrapes {
-    month = replay(choices[..turn], scrape.day)
+    month = games.before_turn(whole, turn)
     for way in scrape.ways_out {
       expect warnings_given(month, way) == warnings_owed(month, way.thing, spot)
     }
   }
+}
+
+test "a card's warning allows for a favour that has been asked" {
+  var month = games.band_brought_over()
+  games.own_up_until(edit month, 16)
+  expect warnings(month, scrapes[15].ways_out[0])
+    == ["Warning: the rocket would land on Dad's speech hunt instead."]
 }
 
 test "a card says when a thing in the air is due, until the day that it lands" {

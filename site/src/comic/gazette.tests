@@ -27,8 +27,11 @@ fn check_the_groom(month: Month) {
   }
 }
 
-test "the strip and the paper put Clive at the pond just when he's there" (picks: List<u8>) {
-  check_the_groom(games.played(picks))
+test "the strip and the paper put Clive at the pond just when he's there" (
+  picks: List<u8>,
+  asks: List<u8>,
+) {
+  check_the_groom(games.played(picks, asks: asks))
 }
 
 test "they do so whether or not anything lands on the wedding" {

@@ -11,6 +11,7 @@ import ../story/dates { date, last_day, wedding_day, weekday }
 import ../story/needs { Need, needs }
 import ../story/scrape { Scrape, scrapes }
 import ../story/things { Spot, Thing }
+import ../story/voices { voice }
 import ./panel { Exhibit, Panel, Speech, Talk, Verdict }
 
 // A tier is one row of a strip. An aside is a line of print between two rows.
@@ -49,6 +50,10 @@ pub fn tiers(month: Month, day: Int) -> List<Tier> {
 
   for need in needs.filter(it => it.day == day) {
     found.push(need_tier(need, month.sky, month.favours))
+  }
+
+  for favour in month.favours.filter(it => it.asked_on == day) {
+    found.push(:panels(favour_row(favour, month.sky, month.favours)))
   }
 
   for turn, choice in month.choices {
@@ -174,6 +179,42 @@ fn evasion(flight: Flight) -> Text {
     2 => "Have you tried looking in {due}?"
     else => "It isn't lost. It's early for {due}."
   }
+}
+
+fn favour_row(favour: Favour, sky: Sky, favours: [Favour]) -> List<Panel> {
+  claim every panel in result { minds_the_sky(panel, sky) }
+
+  (today, spot) = (favour.asked_on, favour.spot)
+  (wish, answer) = match favour.request {
+    :call_off => {
+      before = Garden(sky, favours.filter(it => it.asked_on < today), favour.day, today)
+      ("call off your {before.at(spot).noun()}", voice(favour.who).calling_off)
+    }
+    :come_over(activity, _) =>
+      ("bring your {activity.noun} to the {spot.name}", voice(favour.who).coming_over)
+  }
+
+  talk = Talk { pip_mood: :sly, other: favour.who, mood: :worried }
+  opening = Panel { shot: :talk(talk), day: today, absent: absent_all_morning(sky, today) }
+  [
+    Panel {
+      ..opening,
+      speech: Speech {
+        who: :pip,
+        words: "You owe me one. Will you {wish} on {weekday(favour.day)}?",
+      },
+    },
+    Panel {
+      ..opening,
+      shot: :talk(Talk { ..talk, pip_mood: :happy, mood: :calm }),
+      speech: Speech { who: favour.who, words: answer },
+    },
+    Panel {
+      ..opening,
+      shot: :new_plan(Garden(sky, favours, favour.day, today), spot),
+      caption: garden.favour_plan(favour).announcement(),
+    },
+  ]
 }
 
 // What's in the air as a scrape begins, which includes that day's earlier throws.
@@ -328,6 +369,7 @@ pub fn standfirst(day: Int) -> Text {
     3 =>
       "The family only misses a thing when they need it. Then they make new plans for the garden."
     4 => "A search lasts until the thing lands, unless a new plan takes its spot. Landing on your own search party is lucky."
+    5 => "A lucky landing leaves someone owing Pip a favour. Before a scrape, she can ask them to call off a plan or bring it over. Look under \"In the air\"."
     22 =>
       "Three scrapes today. They all land on the wedding, where everything counts three times over."
     28 => "The wedding is tomorrow."

@@ -143,8 +143,9 @@ test "the goose, the ball and the rocket all come down on the vows" {
 
 test "the strips show each throw going up once, and coming down once a week later" (
   picks: List<u8>,
+  asks: List<u8>,
 ) {
-  month = games.played(picks)
+  month = games.played(picks, asks: asks)
   var tossed = List<Flight>(), overviewed = List<Flight>(), closed_up = List<Flight>()
   for day in 1..=last_strip {
     for tier in tiers(month, day) {
@@ -172,8 +173,11 @@ test "the strips show each throw going up once, and coming down once a week late
   expect overviewed == month.sky.flights and closed_up == month.sky.flights
 }
 
-test "the sketch of a new plan shows the plan that its caption names" (picks: List<u8>) {
-  month = games.played(picks)
+test "the sketch of a new plan shows the plan that its caption names" (
+  picks: List<u8>,
+  asks: List<u8>,
+) {
+  month = games.played(picks, asks: asks)
   for need in needs {
     :panels([_, _, last]) = need_tier(need, month.sky, month.favours) else continue
     expect last.shot is :new_plan(garden, spot)
@@ -188,16 +192,75 @@ test "day 4's tip warns of the drums that can take the roses from Dad's speech h
   expect standfirst(4).contains("a new plan takes its spot")
 }
 
-test "every search lasts as long as day 4's tip says" (picks: List<u8>) {
-  sky = games.played(picks).sky
+test "every search lasts as long as day 4's tip says" (picks: List<u8>, asks: List<u8>) {
+  month = games.played(picks, asks: asks)
   can_lose_its_spot = standfirst(4).contains("a new plan takes its spot")
   for need in needs {
     :search(spot) = need.remedy else continue
-    flight = sky.keeping(need.thing, need.day) else continue
+    flight = month.sky.keeping(need.thing, need.day) else continue
     for day in need.day + 1..=flight.lands_on() {
-      scene = Garden(sky, [], day, day).at(spot)
-      is_new_plan = scene != :empty and scene != Garden(Sky(), [], day, day).at(spot)
+      scene = Garden(month.sky, month.favours, day, day).at(spot)
+      is_favour = month.favours.any(it => it.day == day and it.spot == spot)
+      is_new_plan = is_favour or (scene != :empty and scene != Garden(Sky(), [], day, day).at(spot))
       expect scene == :search(need.who, need.thing) or (can_lose_its_spot and is_new_plan)
     }
   }
 }
+
+test "a favour has its own row, after the morning's need and before the scrape" {
+  expect read(games.finished(games.barbecue_called_off()), 9)[2..7] == [
+    "Rory needs the diary to record a new feeling. It's just where it should be.",
+    "Pip: You owe me one. Will you call off your barbecue on Thursday?",
+    "Dad: A man's word is his bond. I'll be in the shed.",
+    "New plan for the patio: Nobody, on 10 June.",
+    predicament(games.barbecue_called_off(), 8).transcript(),
+  ]
+  expect read(games.band_brought_over(), 14)[1..] == [
+    "Pip: You owe me one. Will you bring your band to the roses on Sunday?",
+    "Rory: So it's a tour. Cool. Somebody tell Denise.",
+    "New plan for the roses: Rory's band, on 20 June.",
+  ]
+  expect says(games.search_called_off(), 26, "Will you call off your ring box hunt on Tuesday?")
+}
+
+test "a favour's sketch shows its plan, even once a later one has taken the spot" (
+  picks: List<u8>,
+  asks: List<u8>,
+) {
+  month = games.played(picks, asks: asks)
+  for favour in month.favours {
+    sketch = favour_row(favour, month.sky, month.favours)[2]
+    expect sketch.shot is :new_plan(garden, spot)
+      and (garden.day, spot) == (favour.day, favour.spot)
+      and sketch.caption.starts_with("New plan for the {spot.name}: {garden.at(spot).title()}, ")
+  }
+}
+
+test "a favour called off on the morning of a fuss doesn't rub out the fuss's sketch" {
+  var month = month_with(
+    [(1, :throw(:gnome, :roses)), (12, :throw(:rocket, :roses)), (15, :throw(:speech, :pond))],
+    19,
+  )
+  morning = tiers(month, 19)
+  games.ask_for(edit month, :rocket)
+  expect says(month, 19, "Will you call off your speech hunt on Sunday?")
+  expect tiers(month, 19)[..morning.size] == morning
+}
+
+test "nothing that Pip does later changes a row that has been drawn" (
+  picks: List<u8>,
+  asks: List<u8>,
+) {
+  whole = games.played(picks, asks: asks)
+  for day in 1..last_strip {
+    var month = copy whole
+    month.rewind(day)
+    morning = tiers(month, day)
+    expect tiers(whole, day)[..morning.size] == morning
+    for favour in whole.favours.filter(it => it.asked_on == day) {
+      expect month.ask(favour) and tiers(whole, day)[..morning.size + 1] == tiers(month, day)
+    }
+  }
+}
+
+expect standfirst(5).contains("favour")

@@ -6,8 +6,10 @@ import ../rules/landing { Landing }
 import ../rules/month { Month, last_strip }
 import ../rules/sky { Flight }
 import ../story/activities { Activity }
+import ../story/cast { household }
 import ../story/scrape { scrapes }
 import ../story/things { Condition, Thing }
+import ../story/voices { voice }
 import ./strip
 
 // Words that suggest a thing, other than its own name.
@@ -41,7 +43,7 @@ table hints(thing: Thing) -> List<Text> {
 // Phrases that only talk about a thing, or want it, or that mean something else.
 table innocent_phrases(thing: Thing) -> List<Text> {
   :report_card => ["without a signature"]
-  :phone       => ["headmaster calls", "ring bearer", "ring box", "ring of fire", "sworn that it rang", "taken the phone"]
+  :phone       => ["call off your", "headmaster calls", "ring bearer", "ring box", "ring of fire", "sworn that it rang", "taken the phone"]
   :gnome       => ["Big Norman", "giant gnome"]
   :frog        => ["marry the frog"]
   :pie         => ["rocket. With gravy on"]
@@ -104,8 +106,11 @@ test "no line suggests a thing that's in the air, after any two throws and any c
   expect found == Set<Text>()
 }
 
-test "no line suggests a thing that's in the air, in a whole game" (picks: List<u8>) {
-  month = games.played(picks)
+test "no line suggests a thing that's in the air, in a whole game" (
+  picks: List<u8>,
+  asks: List<u8>,
+) {
+  month = games.played(picks, asks: asks)
   for day in 1..=last_strip { expect suspect_lines(month, day) == [] }
 }
 
@@ -126,6 +131,12 @@ test "no remark on a landing suggests a thing other than the one that has landed
   }
 
   expect found == Set<Text>()
+}
+
+test "no answer to a favour suggests a thing" {
+  for it in household.map(voice) {
+    for line in [it.calling_off, it.coming_over] { expect suspect(line, Thing.all) == [] }
+  }
 }
 
 // The words of the row that a scrape has in its strip.

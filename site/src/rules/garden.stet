@@ -28,6 +28,15 @@ pub fn Scene.title(self) -> Text {
   }
 }
 
+// What follows "your" or "her".
+pub fn Scene.noun(self) -> Text {
+  match self {
+    :empty => "nothing"
+    :busy(activity) => activity.noun
+    :search(_, thing) => "{thing.noun} hunt"
+  }
+}
+
 pub data Plan { scene: Scene, spot: Spot, first_day: Int, last_day: Int }
 
 pub fn Plan.announcement(self) -> Text {
