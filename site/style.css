@@ -109,6 +109,11 @@ main { max-width: 1136px; margin: 0 auto; padding: 10px 16px 48px }
 .arrivals small { color: var(--ink); font-size: 14px }
 .arrivals .kicker { letter-spacing: 0 }
 .arrivals mark { margin-top: 4px; padding: 1px 7px; background: var(--red); color: white; font-size: 13px; font-weight: bold; rotate: -3deg }
+.arrivals li:has(.offer) { grid-column: span 2 }
+.offer { align-self: stretch; margin-top: 8px; padding: 6px; border: 2px dashed var(--pencil); background: var(--white); text-align: left }
+.offer button { width: 100%; height: auto; min-height: 44px; padding: 4px 8px; border: 2px solid var(--ink); background: var(--yellow); color: var(--ink); font-size: 15px; font-weight: bold; line-height: 1.25; white-space: normal }
+.offer button:hover { filter: brightness(0.95) }
+.arrivals .offer p { margin: 5px 2px 0; font-size: 14px; font-style: normal }
 
 .gazette { max-width: 620px; margin: 32px auto 0; padding: 22px 28px; background: var(--white); box-shadow: 0 2px 12px #0003; rotate: -0.7deg }
 .gazette .kicker { padding-bottom: 6px; border-bottom: 4px double var(--ink); color: var(--ink); font-size: 14px; text-align: center }
@@ -124,6 +129,7 @@ main { max-width: 1136px; margin: 0 auto; padding: 10px 16px 48px }
   .chooser .panel:not(.broad) { max-width: 420px; justify-self: center }
   .spots { grid-template-columns: repeat(2, minmax(0, 1fr)) }
   .actions button { flex-grow: 1 }
+  .arrivals li:has(.offer) { grid-column: 1 / -1 }
   .standings li { flex-basis: calc(100% / 3) }
   .tier { flex-direction: column; align-items: center }
   .panel { width: min(100%, 420px) }

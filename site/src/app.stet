@@ -1,9 +1,9 @@
 // The page: a masthead, a day's strip, and whatever Pip can do next.
 import widgets/dialog
 import ./comic/gazette
-import ./comic/outlook
 import ./comic/strip
 import ./game
+import ./rules/favour { Favour }
 import ./rules/month { Choice, Month, last_strip }
 import ./views/archive { Archive }
 import ./views/arrivals { Arrivals }
@@ -30,7 +30,18 @@ fn show(day: Int) {
 
 fn choose(choice: Choice) {
   game.choose(choice)
+  follow_the_move()
+}
 
+fn ask(favour: Favour) {
+  game.ask(favour)
+  follow_the_move()
+
+  // The offers are far below the row that this has added to the strip.
+  if game.current.favours.last() == favour { Window.scroll_to("last-row") }
+}
+
+fn follow_the_move() {
   // The tab may have caught up with another one instead.
   if not game.current.can_take_back() { return show(game.current.today) }
   Window.focus(if game.current.open_scrape() is none { "onward" } else { "take-back" })
@@ -75,7 +86,7 @@ view Page() {
     }
     <Standings month={game.current}/>
     if @shown == game.current.today and @shown < last_strip {
-      <Arrivals arrivals={outlook.arrivals(game.current)}/>
+      <Arrivals month={game.current} on.ask={ask(value)}/>
     }
     <dialog.ConfirmDialog/>
   </main>

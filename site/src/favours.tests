@@ -1,7 +1,8 @@
 // Favours on the page.
-import test_tabs { css, open_tab }
+import test_tabs { BrowserTab, css, open_tab }
 import ./player { counts, has_panel, open_game, open_on, tally }
 import ./rules/games
+import ./story/things { Spot, Thing }
 
 with test_tabs
 
@@ -24,4 +25,118 @@ test "a favour is kept with the game until its morning is played again" {
   tab.click("Play again from here")
   tab.click("Rub them out")
   expect counts(tab) == [0, 0, 0, 1, 0, 0, 0, 0, 0]
+}
+
+const own_up = "Own up (grounded 1 day)"
+
+fn offers(tab: BrowserTab) -> List<Text> { tab.texts(css(".offer button")) }
+
+// The offers under the thing at `place` on the board, each followed by what it would do.
+fn offers_under(tab: BrowserTab, place: Int) -> List<Text> {
+  tab.texts(css(".arrivals li:nth-child({place}) .offer > *"))
+}
+
+fn own_up_and_turn(tab: BrowserTab) {
+  tab.click(own_up)
+  tab.click("Next strip")
+}
+
+test "Dad calls off his barbecue, in a row before the scrape, and the frog lands on nobody" {
+  tab = open_on(8, [(1, :gnome, :roses), (2, :frog, :patio)])
+  expect offers(tab) == []
+  own_up_and_turn(tab)
+  expect tab.texts(css(".offer > *")) == [
+    "Ask Dad to call off his barbecue",
+    "The frog would land on nobody instead. A safe landing, as things stand.",
+  ]
+  tab.click("Ask Dad to call off his barbecue")
+  expect counts(tab)[1] == 0 and tab.is_focused("Take it back") and not tab.is_visible("Next strip")
+  expect tab.texts(css(".arrivals small")) == ["Nobody, at the patio"]
+  expect tab.is_visible(css(".tier:has([aria-label*='You owe me one']) ~ .chooser"))
+  tab.click(own_up)
+  expect tab.is_visible(
+    css(".tier:has([aria-label*='You owe me one']) + .tier [aria-label*='the truth']")
+  )
+  tab.click("Next strip")
+  expect has_panel(tab, "Pip: Welcome back. You haven't missed much. (No harm done)")
+}
+
+const band = "Ask Rory to bring his band to the roses, pushing out Gran's bonfire"
+const marrow = "Ask Dad to call off his marrow"
+
+test "Rory brings his band over, and the speech's card then warns of taking the roses from him" {
+  tab = open_on(14, [(0, :phone, :patio), (12, :rocket, :roses)])
+  expect tab.texts(css(".offer > *")) == [
+    band,
+    "The rocket would land on Rory's band instead. It needs more noise, or some fireworks.",
+  ]
+  tab.double_click(band)
+  expect counts(tab) == [0, 0, -1, 0, 0, 0, 0, 0, 0] and tab.is_visible(own_up)
+  own_up_and_turn(tab)
+  own_up_and_turn(tab)
+  expect tab.texts(css(".things strong"))
+    == ["Warning: the rocket would land on Dad's speech hunt instead."]
+}
+
+test "asking brings the favour's row into view, on a wide screen and on a phone" {
+  for width in [1280, 390] {
+    tab = open_on(14, [(0, :phone, :patio), (12, :rocket, :roses)])
+    tab.resize(width, 700)
+    tab.click(band)
+    question = tab.bounding_box(css("[aria-label*='You owe me one']"))
+    expect question.y > -1.0 and question.y + question.height <= 700.0
+    tab.close()
+  }
+}
+
+const for_the_wedding: List<(Int, Thing, Spot)> = [
+  (1, :gnome, :roses), (21, :teapot, :lawn), (22, :ball, :patio), (23, :pie, :patio),
+]
+
+test "the vows offer nothing, and an offer for the patio names both things that are due there" {
+  tab = open_on(23, for_the_wedding)
+  toast: List<Text> = [
+    "Ask Dad to bring his toast to the patio, pushing out Mum's buffet",
+    "The ball would land on Dad's toast instead. He needs gossip, and a knock for the cork.",
+    "The pie would land on Dad's toast instead. He needs gossip, and a knock for the cork.",
+  ]
+  expect [1, 2, 3].map(place => offers_under(tab, place)) == [[], toast, toast]
+  for width in [320, 390, 760] {
+    tab.resize(width, 800)
+    expect not tab.overflows_horizontally(css("html"))
+      and not tab.overflows_horizontally(css(".arrivals"))
+  }
+}
+
+const two_offers: List<(Int, Thing, Spot)> = [
+  (0, :phone, :patio), (1, :gnome, :roses), (11, :clock, :roses), (12, :rocket, :roses),
+]
+
+test "one favour a day outlasts a reload, and is taken back after the scrape" {
+  tab = open_on(14, two_offers)
+  expect offers(tab) == [marrow, band]
+  tab.click(marrow)
+  expect offers(tab) == []
+  tab.click(own_up)
+  tab.reload()
+  expect counts(tab)[1] == 0 and tab.is_visible("Next strip") and offers(tab) == []
+  tab.click("Take it back")
+  expect counts(tab)[1] == 0 and tab.is_visible(own_up) and offers(tab) == []
+  tab.click("Take it back")
+  expect counts(tab)[1] == 1
+    and offers(tab) == [marrow, band]
+    and not tab.is_visible("Take it back")
+  tab.click(own_up)
+  expect offers(tab) == []
+  tab.click("Take it back")
+  tab.click(marrow)
+  own_up_and_turn(tab)
+  expect offers(tab) == [band]
+}
+
+test "a favour asked in one tab takes the offers from another" {
+  (first, second) = (open_on(14, two_offers), open_tab("/"))
+  expect offers(second) == [marrow, band]
+  first.click(band)
+  expect offers(second) == [] and counts(second) == counts(first)
 }

@@ -28,6 +28,11 @@ pub fn choose(choice: Choice) {
   if played.choose(choice) { keep(played) }
 }
 
+pub fn ask(favour: Favour) {
+  var played = copy @current
+  if played.ask(favour) { keep(played) }
+}
+
 pub fn take_back() {
   var played = copy @current
   played.take_back()

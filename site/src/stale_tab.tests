@@ -28,6 +28,22 @@ test "that click brings the tab up to date, and the next one counts" {
   expect tally(tab) == ["0", "20"]
 }
 
+test "a tab that has missed a favour can neither rub it out nor ask it again" {
+  asked = games.band_brought_over()
+  tab = open_on(1, [])
+  for button in [css(".offer button"), css(".chooser .actions button:not(.primary)")] {
+    open_at(tab, replay(asked.choices, 14), 14)
+    save_unheard(tab, asked)
+    tab.click(button)
+    expect tab.stored(:local, "month") == save_of(asked) and tab.count(css(".offer")) == 0
+  }
+
+  open_at(tab, replay(asked.choices, 14), 14)
+  save_unheard(tab, month_with([], 20))
+  tab.click(css(".offer button"))
+  expect tab.stored(:local, "month") == save_of(month_with([], 20)) and tab.is_focused(css("#date"))
+}
+
 // Presses a button, with whatever it takes to make that count.
 fn press(tab: BrowserTab, label: Str) {
   tab.click(label)

@@ -45,10 +45,8 @@ pub fn on_throwing(month: Month, way: WayOut) -> Text {
 }
 
 pub fn warnings(month: Month, way: WayOut) -> List<Text> {
-  diverted(month, way).map(it => {
-    target = if it.scene == :empty { "nobody" } else { it.scene.title().replace("The ", "the ") }
-    "Warning: the {it.flight.thing.noun} would land on {target} instead."
-  })
+  diverted(month, way)
+    .map(it => "Warning: the {it.flight.thing.noun} would land on {it.scene.mention()} instead.")
 }
 
 // The landings that this throw would change, as they'd be if Pip threw and asked nothing more.

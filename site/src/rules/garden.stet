@@ -28,6 +28,11 @@ pub fn Scene.title(self) -> Text {
   }
 }
 
+// Its title in the middle of a sentence.
+pub fn Scene.mention(self) -> Text {
+  if self == :empty { "nobody" } else { @title().replace("The ", "the ") }
+}
+
 // What follows "your" or "her".
 pub fn Scene.noun(self) -> Text {
   match self {

@@ -15,7 +15,7 @@ pub table Activity | host: Person | noun: Str | title: Str | hint: Str {
   band             | :rory        | "band" | "Rory's band"           | "It needs more noise, or some fireworks."
   cricket          | :bea         | "cricket" | "Bea's cricket"         | "She could use a spin bowler."
   tea              | :vicar       | "tea" | "The vicar's tea"       | "His plate is empty."
-  digging          | :biscuit     | "hole" | "Biscuit's hole"        | "Fetches what spins. Eats homework."
+  digging          | :biscuit     | "digging" | "Biscuit's hole"        | "Fetches what spins. Eats homework."
   inspection       | :sneed       | "inspection" | "Mr Sneed's inspection" | "Your headmaster. Terrified of animals."
   trampoline       | :rory        | "trampoline" | "Rory's trampoline"     | "He likes whatever spins or jumps."
   statue           | :dad         | "giant gnome" | "Dad's giant gnome"     | "The unveiling lacks a cloth and a fanfare."

@@ -1,14 +1,19 @@
 // The arrivals board under the strip.
-import ../comic/outlook { Arrival }
+import ../comic/offers
+import ../comic/outlook
+import ../rules/favour { Favour }
+import ../rules/month { Month }
 import ../story/dates
 import ./canvases { ThingIcon }
 
-pub view Arrivals(arrivals: [Arrival]) {
+pub view Arrivals(month: Month, on.ask: Favour) {
+  live arrivals = outlook.arrivals(month)
+
   <section class="arrivals" aria-label="In the air">
     <h2>"In the air"</h2>
-    if arrivals.is_empty() { <p>"Nothing but birds."</p> }
+    if @arrivals.is_empty() { <p>"Nothing but birds."</p> }
     <ul>
-      for arrival in arrivals {
+      for arrival in @arrivals {
         flight = arrival.flight
         <li>
           <ThingIcon thing={flight.thing} condition={flight.condition}/>
@@ -16,6 +21,12 @@ pub view Arrivals(arrivals: [Arrival]) {
           <b>"The {flight.thing.noun}"</b>
           <small>"{arrival.heading_for.title()}, at the {flight.spot.name}"</small>
           if arrival.heading_for != arrival.aimed_at { <mark>"Change of plan!"</mark> }
+          for favour in month.offers(flight) key favour.who {
+            <div class="offer">
+              <button on.click={on.ask(favour)}>{offers.title(month, favour)}</button>
+              for effect in offers.effects(month, favour) { <p>{effect}</p> }
+            </div>
+          }
         </li>
       }
     </ul>

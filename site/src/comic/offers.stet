@@ -1,0 +1,53 @@
+// What the player is told of a favour before asking it.
+import ../rules/favour { Favour }
+import ../rules/garden { Garden }
+import ../rules/landing { Landing }
+import ../rules/month { Month }
+import ../rules/plans
+import ./advice
+
+// Who would do what, and who would be pushed out.
+pub fn title(month: Month, favour: Favour) -> Text {
+  there = Garden(month.sky, month.favours, favour.day, month.today).at(favour.spot)
+  (who, their) = (favour.who.mention(), favour.who.possessive())
+  :come_over(activity, pushes_out) =
+    favour.request else return "Ask {who} to call off {their} {there.noun()}"
+  wish = "Ask {who} to bring {their} {activity.noun} to the {favour.spot.name}"
+  loser = pushes_out else return wish
+  "{wish}, pushing out {loser.mention()}'s {there.noun()}"
+}
+
+pub fn effects(month: Month, favour: Favour) -> List<Text> {
+  affected(month, favour).map(it => {
+    "The {it.flight.thing.noun} would land on {it.scene.mention()} instead. {advice.on_aiming(it.scene)}"
+  })
+}
+
+// The things that would be heading for something else, going by today's plans as the board does.
+fn affected(month: Month, favour: Favour) -> List<Landing> {
+  require favour.day > month.today
+  spec sky = month.sky
+  spec today = month.today
+  claim every it in result {
+    it.scene == plans.scene_at(
+      sky,
+      month.favours + [favour],
+      it.flight.thrown_on + 7,
+      today,
+      it.flight.spot,
+    )
+  }
+
+  claim result.map(it => it.flight) == sky.flights.filter(flight => {
+    (day, spot) = (flight.thrown_on + 7, flight.spot)
+    today < day
+      and plans.scene_at(sky, month.favours + [favour], day, today, spot)
+        != plans.scene_at(sky, month.favours, day, today, spot)
+  })
+
+  before = Garden(month.sky, month.favours, favour.day, month.today)
+  after = Garden(month.sky, month.favours + [favour], favour.day, month.today)
+  month.sky.landings(favour.day)
+    .filter(flight => after.at(flight.spot) != before.at(flight.spot))
+    .map(flight => Landing { flight, scene: after.at(flight.spot) })
+}
