@@ -1,6 +1,7 @@
 // These tests read the canvases back, a pixel at a time.
 import test_tabs { BrowserTab, css, open_tab, wait }
-import ./player { open_on, open_still, throw }
+import ./player { open_game, open_on, open_still, throw }
+import ./rules/games
 import ./story/things { Spot, Thing }
 
 with test_tabs
@@ -334,4 +335,21 @@ test "Bea's mouth can be seen when a thing lands on the tent" {
   scale = tab.bounding_box(close_up).width / 360.0
   found = tab.color_at(close_up, 229.0 * scale, 278.0 * scale)
   expect (found.r, found.g, found.b) == (0x8a, 0x23, 0x30)
+}
+
+// The points are in Pip's hair, which is where she'd stand at each spot.
+test "at a wedding with two empty spots, Pip is in their close-ups, and isn't twice in the big picture" {
+  set_time_limit(120s)
+  orange = (0xf2, 0x8a, 0x2e)
+  ordinary = open_still(1, [])
+  expect color(ordinary, garden, 416, 202) == orange
+  ordinary.close()
+  tab = open_game(games.wedding_with_two_gaps())
+  expect color(tab, garden, 50, 202) != orange and color(tab, garden, 233, 202) != orange
+  for (words, x) in [("Welcome back", 113.0), ("still spinning", 81.0)] {
+    close_up = css("canvas[aria-label*='{words}']")
+    scale = tab.bounding_box(close_up).width / 360.0
+    found = tab.color_at(close_up, x * scale, 163.0 * scale)
+    expect (found.r, found.g, found.b) == orange
+  }
 }

@@ -1,9 +1,10 @@
 import ../comic/panel { Panel }
 import ../comic/strip
+import ../rules/favour { Favour, Request }
 import ../rules/games { month_with }
 import ../rules/garden { Scene }
 import ../rules/month { Choice, Month, last_strip }
-import ../rules/sky { Flight }
+import ../rules/sky { Flight, Sky }
 import ../story/activities { Activity }
 import ../story/dates { last_day, wedding_day }
 import ../story/scrape { scrapes }
@@ -28,9 +29,10 @@ fn Disc.meets(self, other: Disc) -> Bool {
 }
 
 // Everyone at a spot, as scenes.stet places them: how far across, how far up, and how large.
-fn heads(scene: Scene) -> List<(F64, F64, F64)> {
+fn heads(scene: Scene, spot: Spot) -> List<(F64, F64, F64)> {
   match scene {
     :busy(:vows) => [(-68.0, 114.0, 1.0), (0.0, 114.0, 1.0), (74.0, 114.0, 1.0)]
+    :busy(:photo) if spot == :patio => [(-55.0, 114.0, 1.0), (52.0, 96.9, 0.85), (88.0, 96.9, 0.85)]
     :busy(:photo) => [(-55.0, 114.0, 1.0), (62.0, 96.9, 0.85), (98.0, 96.9, 0.85)]
     :busy(:tent) => [(-55.0, 114.0, 1.0), (44.0, 22.0, 0.7)]
     :busy(:nap) | :busy(:tea) | :busy(:yoga) => [(-55.0, 96.0, 1.0)]
@@ -42,15 +44,17 @@ fn heads(scene: Scene) -> List<(F64, F64, F64)> {
 }
 
 fn faces_at(garden: Garden, spot: Spot) -> List<Disc> {
-  heads(garden.at(spot)).map(((x, up, size)) => Disc {
+  heads(garden.at(spot), spot).map(((x, up, size)) => Disc {
     x: scenery.middle_of(spot) + scenes.figure_scale * x,
     y: scenery.ground - scenes.figure_scale * up,
     radius: scenes.figure_scale * size * 28.0,
   })
 }
 
-// Everyone in front of the crowd.
-fn faces(garden: Garden) -> List<Disc> { Spot.all.flat_map(spot => faces_at(garden, spot)) }
+// Everyone in front of the crowd. Pip isn't in the big picture.
+fn faces(garden: Garden) -> List<Disc> {
+  Spot.all.filter(spot => garden.at(spot) != :empty).flat_map(spot => faces_at(garden, spot))
+}
 
 // A row of discs that covers a noise's letters, with their outline and their shadow.
 fn ink_of(impact: Impact) -> List<Disc> {
@@ -75,12 +79,16 @@ fn is_in_frame(disc: Disc) -> Bool {
     and disc.radius <= disc.y <= scenery.height - disc.radius
 }
 
-fn faults(month: Month) -> List<Text> {
+fn big_picture(month: Month) -> Panel {
   :panels(panels) = strip.tiers(month, wedding_day)[0] else panic("the wedding has no picture")
-  :overview(garden, landings) = panels[0].shot else panic("the wedding has no big picture")
+  panels[0]
+}
+
+fn faults(panel: Panel) -> List<Text> {
+  :overview(garden, landings) = panel.shot else panic("the wedding has no big picture")
 
   // The caption is largest on a phone.
-  caption = balloons.caption_block(panels[0].caption, scenery.width, size: 18)
+  caption = balloons.caption_block(panel.caption, scenery.width, size: 18)
   impacts = lay_out(garden, landings)
   expect impacts.map(it => it.landing) == landings
   var found = List<Text>()
@@ -145,10 +153,62 @@ test "at any wedding, each thing is on its spot, and no face, thing or noise is 
 
     // A thing can't be thrown again while it's in the air.
     if month.today < wedding_day { continue }
-    for fault in faults(month) { found.add(fault) }
+    for fault in faults(big_picture(month)) { found.add(fault) }
   }
 
   expect found == Set<Text>()
+}
+
+// Each garden that a favour for each spot could leave on the wedding day, and some that none could.
+fn rearranged_weddings() -> Set<Garden> {
+  requests = [Request.call_off]
+    + [Activity.photo, :toast, :buffet, :jelly, :band].map(it => Request.come_over(it, none))
+  var lists: List<List<Favour>> = [[]]
+  for spot in [Spot.pond, :roses, :patio] {
+    asked =
+      requests.map(request => Favour { asked_on: 28, who: :dad, request, spot, day: wedding_day })
+    lists = lists + lists.flat_map(earlier => asked.map(favour => earlier + [favour]))
+  }
+
+  var found = Set<Garden>()
+  for searches in combinations([[(25, :throw(:speech, :pond))], [(26, :throw(:ring_box, :pond))]]) {
+    sky = month_with(searches, wedding_day).sky
+    for favours in lists { found.add(Garden(sky, favours, wedding_day, wedding_day)) }
+  }
+
+  found
+}
+
+test "however favours rearrange the wedding, no face, thing or noise is hidden" {
+  set_time_limit(5m)
+  gardens = rearranged_weddings()
+  var found = Set<Text>()
+  for garden in gardens {
+    for spot in Spot.all {
+      others = faces(garden).filter(it => not faces_at(garden, spot).has(it))
+      if garden.at(spot) != :empty and any_meet(faces_at(garden, spot), others) {
+        found.add("two faces overlap")
+      }
+    }
+
+    if not faces(garden).all(is_in_frame) { found.add("a face is cut off") }
+  }
+
+  for throws in combinations([every_throw(21), every_throw(22), every_throw(23)]) {
+    panel = big_picture(month_with(throws, wedding_day))
+    :overview(_, usual) = panel.shot else panic("the wedding has no big picture")
+    for garden in gardens {
+      landings = usual.map(it => Landing { ..it, scene: garden.at(it.flight.spot) })
+      for fault in faults(Panel { ..panel, shot: :overview(garden, landings) }) { found.add(fault) }
+    }
+  }
+
+  expect found == Set<Text>()
+}
+
+test "any game's wedding is among those that have been measured" (picks: List<u8>, asks: List<u8>) {
+  month = games.played(picks, asks: asks)
+  expect rearranged_weddings().has(Garden(month.sky, month.favours, wedding_day, wedding_day))
 }
 
 // A row of discs in the garden that covers the longest verdict, or a shorter one and its star.
@@ -199,5 +259,26 @@ test "in a close-up of any scene, neither the burst nor the verdict hides a face
   }
 
   expect Activity.all.all(activity => seen.has(:busy(activity)))
+  expect found == Set<Text>()
+}
+
+test "nor does either hide a face in a plan that has been brought to any other spot" {
+  var found = Set<Text>()
+  for activity in Activity.all.filter(it => it.can_move()) {
+    for spot in Spot.all {
+      favour = Favour {
+        asked_on: 9,
+        who: activity.host,
+        request: :come_over(activity, none),
+        spot,
+        day: 10,
+      }
+
+      for fault in close_up_faults(Garden(Sky(), [favour], 10, 9), spot) {
+        found.add("{spot.name}: {fault}")
+      }
+    }
+  }
+
   expect found == Set<Text>()
 }

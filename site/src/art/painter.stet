@@ -1,5 +1,6 @@
 // Paints a whole panel: its picture, its words and its frame.
 import ../comic/panel { Panel, Speech }
+import ../story/dates { wedding_day }
 import ./balloons
 import ./colors
 import ./conditions
@@ -130,10 +131,14 @@ fn balloon_top(panel: Panel) -> F64 {
 // Where a balloon's tail points.
 fn mouth(panel: Panel, speech: Speech) -> (F64, F64) {
   match panel.shot {
-    :close_up(_, landing) => match landing.flight.spot {
-      :pond => (86.0, 92.0)
-      :roses | :lawn => (116.0, 92.0)
-      :patio => (148.0, 92.0)
+    :close_up(_, landing) => {
+      // At the wedding, a short tail would point at the guest behind Pip.
+      down = if speech.who == :pip and panel.day == wedding_day { 140.0 } else { 92.0 }
+      match landing.flight.spot {
+        :pond => (86.0, down)
+        :roses | :lawn => (116.0, down)
+        :patio => (148.0, down)
+      }
     }
     else => if speech.who == :pip { (80.0, 156.0) } else { (284.0, 126.0) }
   }

@@ -53,6 +53,7 @@ test "every other line in the script can be lettered, in three lines or fewer" {
 
   for condition in Condition.all {
     lines.extend([outcomes.on_nobody(condition).remark, outcomes.on_search(condition).remark])
+    lines.push(outcomes.on_nobody_at_the_wedding(condition).remark)
   }
 
   for thing in Thing.all {

@@ -32,6 +32,9 @@ pub fn draw(pen: Pen, stage: Stage, garden: Garden, spots: [Spot], landed: [Land
   }
 
   for spot in spots {
+    // The wedding may have landings on two empty spots, and Pip can't be at both. A row of things
+    // would hide her face too, so she only collects them in the close-ups.
+    if garden.day == wedding_day and spots.size > 1 and garden.at(spot) == :empty { continue }
     mood = mood_after(landed.filter(it => it.flight.spot == spot))
     pen.at(scenery.middle_of(spot), scenery.ground, scale: figure_scale, () => {
       scene(pen, Stage { ..stage, day: garden.day }, garden, garden.at(spot), mood)
@@ -110,7 +113,12 @@ fn sitters(pen: Pen, mood: Mood) {
 // The people who take part, other than the host.
 fn company(pen: Pen, stage: Stage, garden: Garden, activity: Activity, mood: Mood?) {
   if activity == :vows { couple(pen, stage, garden, mood) }
-  if activity == :photo { sitters(pen, mood else :asleep) }
+  if activity == :photo {
+    // On the patio they move in from the panel's edge.
+    across = if garden.at(:patio) == :busy(:photo) { -10.0 } else { 0.0 }
+    pen.at(across, 0, () => sitters(pen, mood else :asleep))
+  }
+
   if activity == :tent {
     pen.at(44, -22, scale: 0.7, flip: true, () => faces.head(pen, :bea, mood else :calm, false))
   }

@@ -127,6 +127,9 @@ test "no remark on a landing suggests a thing other than the one that has landed
         remark = Landing { flight, scene }.remark().replace(way.thing.noun, "THING")
         for line in suspect(remark, others) { found.add(line) }
       }
+
+      at_the_wedding = Landing { flight: Flight { ..flight, thrown_on: 22 }, scene: :empty }
+      for line in suspect(at_the_wedding.remark(), others) { found.add(line) }
     }
   }
 

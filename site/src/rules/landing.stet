@@ -38,6 +38,8 @@ pub fn up_to(sky: Sky, favours: [Favour], day: Int) -> List<Landing> {
 fn Landing.outcome(self) -> Outcome {
   (thing, condition) = (@flight.thing, @flight.condition)
   match @scene {
+    :empty if @flight.lands_on() == dates.wedding_day =>
+      outcomes.on_nobody_at_the_wedding(condition)
     :empty => outcomes.on_nobody(condition)
     :search(_, sought) if sought == thing => outcomes.found(thing)
     :search(_, _) => outcomes.on_search(condition)

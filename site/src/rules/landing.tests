@@ -34,3 +34,16 @@ test "the wedding counts three times over" {
   expect last_landing([flight(22, :goose, :wriggling, :lawn)]).stars() == 3
   expect last_landing([flight(22, :goose, :wriggling, :patio)]).days_grounded() == 6
 }
+
+test "a landing on nobody at the wedding is harmless, and Pip doesn't say that it went unseen" (
+  condition: Condition,
+) {
+  landing = Landing { flight: flight(22, :rocket, condition, :pond), scene: :empty }
+  expect landing.luck() == :harmless
+  expect ["nobody", "no one", "witness"].all(
+    words => not landing.remark().lower_ascii().contains(words)
+  )
+}
+
+expect Landing { flight: flight(21, :hat, :lit, :pond), scene: :empty }.remark()
+  .contains("nobody saw")

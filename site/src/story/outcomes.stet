@@ -34,6 +34,14 @@ pub table on_nobody(condition: Condition) -> Outcome {
   :fluttering => harmless("A perfect landing, and no witnesses.")
 }
 
+// A spot can be empty at the wedding, but there are guests all round it.
+pub table on_nobody_at_the_wedding(condition: Condition) -> Outcome {
+  :lit        => harmless("Mind your hats, everyone. I'll stamp on it.")
+  :secret     => harmless("Look at the bride, everyone! Up my jumper you go.")
+  :fluttering => harmless("A perfect landing. Thank you, thank you.")
+  else        => on_nobody(condition)
+}
+
 pub table on_search(condition: Condition) -> Outcome {
   :spinning   => harmless("Not what I'm looking for. Close, though.")
   :lit        => disaster("I wanted a torch, not an inferno!")
