@@ -100,11 +100,13 @@ test "a saved wedding has its big picture across the sheet, with everything land
   set_time_limit(120s)
   tab = open_still(29, [(21, :goose, :patio), (23, :rocket, :pond), (24, :veil, :pond)])
   sheet = save(tab)
-  expect (sheet.width, sheet.height) == (pixel(1152), pixel(872.5))
+  expect (sheet.width, sheet.height) == (pixel(1152), pixel(1184.5))
   for frame in [
     Frame { words: "Everyone has come", left: 24, top: 84, width: 1104, height: 452.5 },
     Frame { words: "The wedding buffet", left: 210, top: 548.5 },
     Frame { words: "The wedding photo", left: 582, top: 548.5 },
+    Frame { words: "best friend is Mr Sneed", left: 210, top: 860.5 },
+    Frame { words: "worst enemy is Mum", left: 582, top: 860.5 },
   ] {
     expect differences(tab, sheet, frame) == []
   }

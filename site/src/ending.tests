@@ -68,6 +68,9 @@ test "a wedding goes wrong, and the paper reports it" {
       + " A spinning ball came down on the roses, to warm applause."
       + " A lit rocket came down on the pond, to screams.",
     "They managed without the ring box or the wedding cake.",
+    "Guests found Clive's ring box hunt at the pond, Dad's toast at the roses, the vows on the lawn"
+      + " and the wedding jelly on the patio."
+      + " Pip's best friend on the day was Dad. Pip's worst enemy was Mum.",
     "The bride's niece, Pip, ends the month with 3 of a possible 37 gold stars, and 40 days to serve."
       + " She was last seen measuring the fence.",
   ]

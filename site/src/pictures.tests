@@ -353,3 +353,9 @@ test "at a wedding with two empty spots, Pip is in their close-ups, and isn't tw
     expect (found.r, found.g, found.b) == orange
   }
 }
+
+test "Clive is back at the vows once he has called off that day's search" {
+  var month = games.search_called_off()
+  games.own_up_until(edit month, 29)
+  expect faces_seen(open_game(month)) == ["vicar", "Clive", "Bea"]
+}

@@ -64,8 +64,9 @@ test "every other line in the script can be lettered, in three lines or fewer" {
   for line in lines { expect balloons.balloon_block(line).lines.size <= 3 }
 }
 
-test "everyone answers a favour in words of their own, which fit above their head" {
-  lines = household.map(voice).flat_map(it => [it.calling_off, it.coming_over])
+test "everyone has words of their own for a favour and for the wedding, which fit above their head" {
+  lines =
+    household.map(voice).flat_map(it => [it.calling_off, it.coming_over, it.as_friend, it.as_enemy])
   expect Set.of(lines).size == lines.size
   for line in lines { expect balloons.balloon_block(line).lines.size <= 3 }
 }

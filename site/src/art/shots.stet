@@ -128,9 +128,17 @@ pub fn talk(pen: Pen, stage: Stage, shown: Talk) {
   pen.tube("M140 256 V300 M220 256 V300", brown, 7)
   pen.box(120, 246, 120, 11, wood)
   pen.at(67, 295, scale: 1.2, () => people.draw(pen, stage.figure(:pip, shown.pip_mood)))
+
+  // Biscuit gets a stool, which brings him up to his balloon.
+  (across, feet) = if shown.other == :biscuit { (294.0, 256.0) } else { (296.0, 322.0) }
+  if shown.other == :biscuit {
+    pen.tube("M276 264 V300 M324 264 V300", brown, 7)
+    pen.box(262, 254, 76, 11, red)
+  }
+
   pen.at(
-    296,
-    322,
+    across,
+    feet,
     scale: 1.22,
     flip: true,
     () => people.draw(pen, stage.figure(shown.other, shown.mood)),

@@ -1,9 +1,10 @@
 // The local paper's account of the month, which ends the game.
-import ../rules/garden
+import ../rules/garden { Garden }
 import ../rules/landing { Landing }
 import ../rules/month { Month, Tally }
+import ../rules/owing
 import ../story/dates { wedding_day }
-import ../story/things { Thing }
+import ../story/things { Spot, Thing }
 
 // A test plays a game that earns them all.
 pub const most_stars = 37
@@ -40,9 +41,32 @@ pub fn report(month: Month) -> List<Text> {
     } else {
       "They managed without {listed(missing)}."
     },
+    attractions(Garden(month.sky, month.favours, wedding_day, wedding_day)) + opinions(month),
     "The bride's niece, Pip, ends the month with {tally.stars} of a possible {most_stars} gold stars,"
       + " and {tally.days_grounded.with_noun("day", "days")} to serve. She was last seen measuring the fence.",
   ]
+}
+
+fn attractions(wedding: Garden) -> Text {
+  sights = Spot.all.map(spot => {
+    sight = if wedding.at(spot) == :empty { "nothing" } else { wedding.at(spot).mention() }
+    "{sight} {if spot is :pond | :roses { "at" } else { "on" }} the {spot.name}"
+  })
+
+  "Guests found {sights[..3].join(", ")} and {sights[3]}."
+}
+
+fn opinions(month: Month) -> Text {
+  var words = ""
+  if owing.best_friend(month.sky, month.favours) is some(who) {
+    words.add(" Pip's best friend on the day was {who.mention()}.")
+  }
+
+  if owing.worst_enemy(month.sky, month.favours) is some(who) {
+    words.add(" Pip's worst enemy was {who.mention()}.")
+  }
+
+  words
 }
 
 fn incident(landing: Landing) -> Text {

@@ -1,6 +1,7 @@
 import ../rules/games { month_with }
 import ../rules/garden { Garden }
 import ../rules/month { Choice, last_strip }
+import ../story/cast { Person, household }
 import ../story/things { Spot }
 import ./strip
 
@@ -41,3 +42,61 @@ test "they do so whether or not anything lands on the wedding" {
     }
   }
 }
+
+// Who the wedding strip and the paper each call the best friend, and then the worst enemy.
+fn named(month: Month) -> List<List<Person>> {
+  ["best friend", "worst enemy"].map(role => {
+    in_strip = household.filter(
+      who => strip_lines(month, wedding_day)
+        .any(line => line.starts_with("Pip's {role} is {who.mention()}. {who.title}: "))
+    )
+    in_paper = household.filter(
+      who => report(month)[2]
+        .replace(" on the day", "")
+        .contains("Pip's {role} was {who.mention()}.")
+    )
+    expect in_strip == in_paper
+    in_strip
+  })
+}
+
+test "the strip and the paper name the same friend and enemy" (picks: List<u8>, asks: List<u8>) {
+  month = games.played(picks, asks: asks)
+  expect named(month).map(it => it.first())
+    == [owing.best_friend(month.sky, month.favours), owing.worst_enemy(month.sky, month.favours)]
+}
+
+test "Rory is the friend and Gran the enemy, once the band has had her spot" {
+  month = games.finished(games.band_brought_over())
+  expect named(month) == [[:rory], [:gran]]
+  expect strip_lines(month, wedding_day)[1..3] == [
+    "Pip's best friend is Rory. Rory: You're all right. Tell anyone and I'll deny it.",
+    "Pip's worst enemy is Gran. Gran: I've outlived better than you, dear.",
+  ]
+}
+
+test "Dad is ahead of the vicar in a tie, and the paper has his toast on the patio" {
+  month = games.finished(games.toast_brought_over())
+  expect named(month) == [[:dad], [:mum]]
+  expect strip_lines(month, wedding_day)[3].contains("(No harm done)")
+    and strip_lines(month, wedding_day)[4].contains("best friend")
+  expect report(month)[2]
+    == "Guests found the wedding photo at the pond, nothing at the roses, the vows on the lawn and Dad's toast on the patio."
+      + " Pip's best friend on the day was Dad. Pip's worst enemy was Mum."
+}
+
+test "Clive doesn't shout once his search is called off, and isn't made a friend by 2 July" {
+  month = games.finished(games.search_called_off())
+  expect not (strip_lines(month, wedding_day) + report(month)).any(it => it.contains("shout"))
+  expect report(month)[2].contains("nothing at the pond") and named(month) == [[], []]
+  expect month.standings()[5].count == 1
+}
+
+test "a favour on the wedding day comes too late to change the friend or the enemy" {
+  var month = month_with([(21, :throw(:goose, :lawn)), (28, :throw(:gnome, :pond))], wedding_day)
+  games.ask_for(edit month, :gnome)
+  expect month.standings().filter(it => it.count != 0).map(it => it.who) == [:gran]
+  expect named(games.finished(month)) == [[:vicar], []]
+}
+
+expect named(month_with([], last_strip)) == [[], []]

@@ -4,6 +4,7 @@ import ../rules/favour { Favour }
 import ../rules/garden { Garden, is_groom_at_the_pond }
 import ../rules/landing { Landing }
 import ../rules/month { Choice, Month, last_strip }
+import ../rules/owing
 import ../rules/plans
 import ../rules/sky { Flight, Sky, days_aloft }
 import ../story/cast { Mood }
@@ -102,7 +103,37 @@ fn landing_tiers(sky: Sky, favours: [Favour], day: Int) -> List<Tier> {
   }
 
   if not landings.is_empty() { wedding.push(:panels(close_ups)) }
+  opinions = friend_and_enemy(sky, favours)
+  if not opinions.is_empty() { wedding.push(:panels(opinions)) }
   wedding
+}
+
+fn friend_and_enemy(sky: Sky, favours: [Favour]) -> List<Panel> {
+  claim every panel in result { minds_the_sky(panel, sky) }
+
+  (day, absent) = (wedding_day, absent_all_morning(sky, wedding_day))
+  var panels = List<Panel>()
+  if owing.best_friend(sky, favours) is some(who) {
+    panels.push(Panel {
+      shot: :talk(Talk { pip_mood: :happy, other: who, mood: :happy }),
+      day,
+      absent,
+      caption: "Pip's best friend is {who.mention()}.",
+      speech: Speech { who, words: voice(who).as_friend },
+    })
+  }
+
+  if owing.worst_enemy(sky, favours) is some(who) {
+    panels.push(Panel {
+      shot: :talk(Talk { pip_mood: :worried, other: who, mood: :cross }),
+      day,
+      absent,
+      caption: "Pip's worst enemy is {who.mention()}.",
+      speech: Speech { who, words: voice(who).as_enemy },
+    })
+  }
+
+  panels
 }
 
 fn arrival(day: Int, landings: [Landing]) -> Text {

@@ -136,9 +136,11 @@ test "no remark on a landing suggests a thing other than the one that has landed
   expect found == Set<Text>()
 }
 
-test "no answer to a favour suggests a thing" {
+test "no answer to a favour, and no friend or enemy, suggests a thing" {
   for it in household.map(voice) {
-    for line in [it.calling_off, it.coming_over] { expect suspect(line, Thing.all) == [] }
+    for line in [it.calling_off, it.coming_over, it.as_friend, it.as_enemy] {
+      expect suspect(line, Thing.all) == []
+    }
   }
 }
 

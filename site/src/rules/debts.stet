@@ -1,5 +1,5 @@
 // What each count is meant to be, and which favours may be asked. Only claims use this.
-import ../story/cast { Person }
+import ../story/cast { Person, household }
 import ../story/things { Spot }
 import ./favour { Favour }
 import ./landing { Landing }
@@ -24,6 +24,24 @@ spec fn earned(who: Person, sky: Sky, favours: [Favour], day: Int) -> Int {
 // A favour takes one off whoever is asked, and one off whoever is pushed out.
 pub spec fn cost(favour: Favour, who: Person) -> Int {
   Int(favour.who == who) + Int(favour.request is :come_over(_, loser) and loser == who)
+}
+
+pub spec fn wedding_count(who: Person, sky: Sky, favours: [Favour]) -> Int {
+  count_of(who, sky, favours.filter(favour => favour.asked_on < 29), 29)
+}
+
+// Whether `named` is furthest from zero at the wedding, upward if `sign` is 1 and downward if it's
+// -1, with a tie going to the earlier face. It's nobody just when nobody is on that side.
+pub spec fn is_foremost(named: Person?, sign: Int, sky: Sky, favours: [Favour]) -> Bool {
+  who = named
+    else return every other in household { sign * wedding_count(other, sky, favours) <= 0 }
+  lead = sign * wedding_count(who, sky, favours)
+  lead > 0 and any place in 0..household.size {
+    household[place] == who and every at, other in household {
+      theirs = sign * wedding_count(other, sky, favours)
+      theirs < lead or (theirs == lead and at >= place)
+    }
+  }
 }
 
 // Whether a favour could have been asked on its morning, after the `earlier` ones.

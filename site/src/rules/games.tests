@@ -122,10 +122,16 @@ pub fn toast_brought_over() -> Month {
   month
 }
 
-// Mr Sneed takes the photo to the patio, and Dad calls off his toast, so the goose and the ball land
-// on two empty spots.
+// Mr Sneed takes the photo to the patio, and Dad calls off his toast, so the goose and the ball
+// land on two empty spots.
 pub fn wedding_with_two_gaps() -> Month {
-  var month = month_with([(1, :throw(:gnome, :roses)), (10, :throw(:goose, :roses)), (21, :throw(:goose, :roses)), (22, :throw(:ball, :pond)), (23, :throw(:rocket, :patio))], 23)
+  var month = month_with(
+    [
+      (1, :throw(:gnome, :roses)), (10, :throw(:goose, :roses)), (21, :throw(:goose, :roses)),
+      (22, :throw(:ball, :pond)), (23, :throw(:rocket, :patio)),
+    ],
+    23,
+  )
   expect month.ask(Favour { asked_on: 23, who: :dad, request: :call_off, spot: :roses, day: 29 })
   own_up_until(edit month, 24)
   ask_for(edit month, :rocket)

@@ -1,7 +1,7 @@
 // A whole game, played the way that the family would: a day at a time, with a paper calendar that's
 // rubbed out and written over. It shares only the script with the rules and with their claims.
 import ../story/calendar
-import ../story/cast { Person }
+import ../story/cast { Person, household }
 import ../story/needs { Need, needs }
 import ../story/outcomes { Luck }
 import ../story/scrape { scrapes }
@@ -9,6 +9,7 @@ import ../story/things { Condition, Spot, Thing }
 import ./favour { Favour }
 import ./games
 import ./garden { Garden, Scene }
+import ./owing
 import ./month { Month, Choice, Tally }
 
 data Airborne { thing: Thing, condition: Condition, spot: Spot, days_left: Int }
@@ -153,6 +154,17 @@ test "each morning's offers, and each evening's landings, score, counts and plan
   for day in 1..=36 {
     model.bring_down(day)
     for need in needs.filter(it => it.day == day) { model.want(need) }
+    if day == 29 {
+      var friend: Person? = none, enemy: Person? = none, high = 0, low = 0
+      for who in household {
+        if model.count(who) > high { (friend, high) = (who, model.count(who)) }
+        if model.count(who) < low { (enemy, low) = (who, model.count(who)) }
+      }
+
+      expect owing.best_friend(whole.sky, whole.favours) == friend
+      expect owing.worst_enemy(whole.sky, whole.favours) == enemy
+    }
+
     if day < 30 {
       expect month.sky.aloft(day).map(flight => Set.of(month.offers(flight)))
         == model.air.map(flying => model.offers(day, flying))

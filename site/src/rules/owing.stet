@@ -1,5 +1,6 @@
 // Who owes Pip, and what she could ask of them.
 import ../story/cast { Person, household }
+import ../story/dates { wedding_day }
 import ../story/things { Spot }
 import ./debts
 import ./favour { Favour }
@@ -23,6 +24,31 @@ fn count_of(who: Person, landed: [Landing], favours: [Favour]) -> Int {
   landed.sum(it => it.credit(who))
     - favours.count(it => it.who == who)
     - favours.count(it => it.pushes_out() == who)
+}
+
+// The counts just after the wedding's landings, which is before that day's favour.
+fn at_the_wedding(sky: Sky, favours: [Favour]) -> List<Standing> {
+  claim result.map(it => it.who) == household
+  claim every it in result { it.count == debts.wedding_count(it.who, sky, favours) }
+
+  standings(sky, favours.filter(it => it.asked_on < wedding_day), wedding_day)
+}
+
+pub fn best_friend(sky: Sky, favours: [Favour]) -> Person? {
+  claim debts.is_foremost(result, 1, sky, favours)
+
+  foremost(at_the_wedding(sky, favours))
+}
+
+pub fn worst_enemy(sky: Sky, favours: [Favour]) -> Person? {
+  claim debts.is_foremost(result, -1, sky, favours)
+
+  foremost(at_the_wedding(sky, favours).map(it => Standing { ..it, count: -it.count }))
+}
+
+// The first of those with the highest count, if that's above zero.
+fn foremost(counts: [Standing]) -> Person? {
+  counts.first_where(it => it.count > 0 and counts.all(other => other.count <= it.count))?.who
 }
 
 // What could be asked on the morning of `asked_on`, after the `earlier` favours, for a spot and a

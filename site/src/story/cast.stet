@@ -26,7 +26,9 @@ pub const household: List<Person> = [
 // Their name in the middle of a sentence.
 pub fn Person.mention(self) -> Text { @title.replace("The ", "the ") }
 
-pub fn Person.possessive(self) -> Str { if self is :pip | :mum | :gran | :bea { "her" } else { "his" } }
+pub fn Person.possessive(self) -> Str {
+  if self is :pip | :mum | :gran | :bea { "her" } else { "his" }
+}
 
 // Gran's hat is for best, and Bea's veil is for the wedding.
 pub fn Person.always_wears(self, thing: Thing) -> Bool { self == :sneed and thing == :wig }

@@ -8,7 +8,10 @@ pub view Tiers(tiers: [Tier]) {
   for row, tier in tiers key row {
     match tier {
       :aside(words) => <p class="aside"><b>{meanwhile}</b>{words}</p>
-      :panels(panels) => <div class="tier" id={if row == tiers.size - 1 { "last-row" } else { none }}>
+      :panels(panels) => <div
+        class="tier"
+        id={if row == tiers.size - 1 { "last-row" } else { none }}
+      >
         for i, panel in panels key i { <PanelCanvas panel={panel} delay={delay(panels, i)}/> }
       </div>
     }
