@@ -2,8 +2,9 @@
 import test_tabs { BrowserTab, becomes_true, css }
 import ./art/alphabet
 import ./art/lettering
-import ./player { open_still }
+import ./player { open_game, open_still }
 import ./png { Picture, Rgba }
+import ./rules/games
 import ./story/things { Spot, Thing }
 
 with test_tabs
@@ -110,6 +111,25 @@ test "a saved wedding has its big picture across the sheet, with everything land
   ] {
     expect differences(tab, sheet, frame) == []
   }
+}
+
+test "a saved strip has the favour's row, above the scrape" {
+  set_time_limit(120s)
+  tab = open_game(games.band_brought_over())
+  tab.click("Own up (grounded 1 day)")
+  sheet = save(tab)
+  expect (sheet.width, sheet.height) == (pixel(1152), pixel(758))
+  for frame in [
+    Frame { words: "You owe me one", left: 24, top: 122 },
+    Frame { words: "a tour", left: 396, top: 122 },
+    Frame { words: "cup final", left: 24, top: 434 },
+  ] {
+    expect differences(tab, sheet, frame) == []
+  }
+
+  // The sketch has a pencil frame, and bare paper where its lawn would be.
+  expect sheet.at(pixel(769), pixel(300)) == Rgba { r: 0x3f, g: 0x86, b: 0xc0, alpha: 255 }
+  expect sheet.at(pixel(790), pixel(410)) == paper
 }
 
 // A run of the sheet's rows of pixels that have something on them.

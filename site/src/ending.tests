@@ -1,5 +1,5 @@
 import test_tabs { css, open_tab }
-import ./player { has_panel, open_on, tally, throw }
+import ./player { counts, has_panel, open_on, tally, throw }
 import ./story/things { Spot, Thing }
 
 with test_tabs
@@ -22,7 +22,7 @@ test "a whole month can be played without a slip" {
     if tab.is_visible("Next strip") { tab.click("Next strip") }
   }
 
-  expect tally(tab) == ["37", "0"]
+  expect tally(tab) == ["37", "0"] and counts(tab).sum() == 31
   expect tab.texts(css(".gazette h2")) == ["Child Declared Miracle by Vicar"]
   tab.click("Play June again")
   tab.click("Rub them out")

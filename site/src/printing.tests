@@ -120,3 +120,15 @@ test "next week's sketch is printed in pencil, with the throw that Pip is aiming
   expect tab.color_at(sketch, 672.0 * scale, 254.0 * scale)
     == TestColor { r: 0x8f, g: 0x5b, b: 0xb5, a: 255 }
 }
+
+test "a favour's row is printed, with its talk in ink and its plan in pencil" {
+  set_time_limit(120s)
+  tab = open_short(14, [(0, :phone, :patio), (12, :rocket, :roses)])
+  tab.click(css(".offer button"))
+  tab.set_printing(true)
+  [question, answer, sketch, ..] = panels(tab) else panic("the favour has three panels")
+  expect tab.attribute(css(sketch), "aria-label")
+    == "New plan for the roses: Rory's band, on 20 June."
+  for panel in [question, answer] { expect grid(tab, panel).count(it => it == paper) < 12 }
+  expect 24 < grid(tab, sketch).count(it => it == paper) < 48
+}
