@@ -47,7 +47,18 @@ fn affected(month: Month, favour: Favour) -> List<Landing> {
 
   before = Garden(month.sky, month.favours, favour.day, month.today)
   after = Garden(month.sky, month.favours + [favour], favour.day, month.today)
-  month.sky.landings(favour.day)
-    .filter(flight => after.at(flight.spot) != before.at(flight.spot))
+  prove every flight in sky.flights {
+    if flight.thrown_on + 7 != favour.day {
+      plans.entries(sky, month.favours + [favour], flight.thrown_on + 7, today)
+        == plans.entries(sky, month.favours, flight.thrown_on + 7, today)
+    }
+  } by {
+    plans.a_favour_is_for_one_day(sky, month.favours, favour, flight.thrown_on + 7, today)
+  }
+
+  month.sky.flights
+    .filter(
+      flight => flight.lands_on() == favour.day and after.at(flight.spot) != before.at(flight.spot)
+    )
     .map(flight => Landing { flight, scene: after.at(flight.spot) })
 }

@@ -6,19 +6,21 @@ import ./landing { Landing }
 import ./month { scene_under }
 import ./plans { host_of, scene_at }
 import ./score
-import ./sky { Sky }
+import ./sky { Flight, Sky }
 
 // What the landings up to `day` have earned, less what the favours have cost.
 pub spec fn count_of(who: Person, sky: Sky, favours: [Favour], day: Int) -> Int {
   earned(who, sky, favours, day) - favours.sum(favour => cost(favour, who))
 }
 
-spec fn earned(who: Person, sky: Sky, favours: [Favour], day: Int) -> Int {
+pub spec fn earned(who: Person, sky: Sky, favours: [Favour], day: Int) -> Int {
   sky.flights
     .filter(flight => day - flight.thrown_on >= 7)
-    .sum(
-      flight => score.credit_for(Landing { flight, scene: scene_under(flight, sky, favours) }, who)
-    )
+    .sum(flight => credit(flight, who, sky, favours))
+}
+
+pub spec fn credit(flight: Flight, who: Person, sky: Sky, favours: [Favour]) -> Int {
+  score.credit_for(Landing { flight, scene: scene_under(flight, sky, favours) }, who)
 }
 
 // A favour takes one off whoever is asked, and one off whoever is pushed out.
@@ -58,7 +60,7 @@ pub spec fn is_fair(favour: Favour, sky: Sky, earlier: [Favour]) -> Bool {
     and fits_the_garden(favour, sky, earlier)
 }
 
-spec fn fits_the_garden(favour: Favour, sky: Sky, earlier: [Favour]) -> Bool {
+pub spec fn fits_the_garden(favour: Favour, sky: Sky, earlier: [Favour]) -> Bool {
   there = scene_at(sky, earlier, favour.day, favour.asked_on, favour.spot)
   there != :busy(:vows) and match favour.request {
     :call_off => host_of(there) == favour.who
@@ -70,4 +72,97 @@ spec fn fits_the_garden(favour: Favour, sky: Sky, earlier: [Favour]) -> Bool {
           and scene_at(sky, earlier, favour.day, favour.asked_on, from) == :busy(activity)
       }
   }
+}
+
+// Every favour had its morning by `today`, and was a fair one then.
+pub spec fn are_fair(favours: [Favour], sky: Sky, today: Int) -> Bool {
+  every at, favour in favours {
+    favour.asked_on <= min(today, 29) and is_fair(favour, sky, favours[..at])
+  }
+}
+
+// Whether the same things went up before `day` in both skies.
+pub spec fn agree_before(day: Int, one: Sky, other: Sky) -> Bool {
+  one.flights.filter(it => it.thrown_on < day) == other.flights.filter(it => it.thrown_on < day)
+}
+
+// Nothing that's thrown after a favour, or taken back, bears on whether it was fair.
+pub proof fn favours_stay_fair(favours: [Favour], one: Sky, other: Sky, today: Int) {
+  require are_fair(favours, one, today) and agree_before(today, one, other)
+  claim are_fair(favours, other, today)
+
+  prove every at, favour in favours { is_fair(favour, other, favours[..at]) } by {
+    stays_fair(favour, favours[..at], one, other, today)
+  }
+}
+
+proof fn stays_fair(favour: Favour, earlier: [Favour], one: Sky, other: Sky, today: Int) {
+  require is_fair(favour, one, earlier)
+    and favour.asked_on <= today
+    and agree_before(today, one, other)
+  claim is_fair(favour, other, earlier)
+
+  same_flights(today, one, other)
+  same_flights(today, other, one)
+  plans.the_same_plans_are_made(one, other, earlier, favour.day, favour.asked_on)
+  same_earnings(favour.who, earlier, one, other, favour.asked_on, today)
+}
+
+proof fn same_flights(today: Int, one: Sky, other: Sky) {
+  require agree_before(today, one, other)
+  claim every flight in one.flights {
+    if flight.thrown_on < today { other.flights.has(flight) }
+  }
+
+  prove every flight in one.flights {
+    if flight.thrown_on < today { one.flights.filter(it => it.thrown_on < today).has(flight) }
+  }
+}
+
+proof fn same_earnings(who: Person, favours: [Favour], one: Sky, other: Sky, day: Int, today: Int) {
+  require day <= today and agree_before(today, one, other)
+  claim earned(who, one, favours, day) == earned(who, other, favours, day)
+
+  same_flights(today, one, other)
+  same_flights(today, other, one)
+  landed_went_up_before(one.flights, day, today)
+  landed_went_up_before(other.flights, day, today)
+  landed = one.flights.filter(flight => day - flight.thrown_on >= 7)
+  prove every flight in landed {
+    credit(flight, who, one, favours) == credit(flight, who, other, favours)
+  } by {
+    plans.the_past_is_settled(one, other, favours, flight.thrown_on + 7, flight.spot)
+  }
+
+  sum_same(
+    landed,
+    flight => credit(flight, who, one, favours),
+    flight => credit(flight, who, other, favours),
+  )
+}
+
+proof fn landed_went_up_before(flights: [Flight], day: Int, today: Int) {
+  require day <= today
+  claim flights.filter(flight => day - flight.thrown_on >= 7)
+    == flights.filter(it => it.thrown_on < today).filter(flight => day - flight.thrown_on >= 7)
+}
+
+// Asking costs just what the rules say, and doesn't reach back to what any landing earned.
+pub proof fn asking_costs_no_more(who: Person, sky: Sky, earlier: [Favour], favour: Favour) {
+  require is_fair(favour, sky, earlier)
+  claim count_of(who, sky, earlier + [favour], favour.asked_on)
+    == count_of(who, sky, earlier, favour.asked_on) - cost(favour, who)
+
+  landed = sky.flights.filter(flight => favour.asked_on - flight.thrown_on >= 7)
+  prove every flight in landed {
+    credit(flight, who, sky, earlier + [favour]) == credit(flight, who, sky, earlier)
+  } by {
+    plans.a_favour_is_for_one_day(sky, earlier, favour, flight.thrown_on + 7, flight.thrown_on + 7)
+  }
+
+  sum_same(
+    landed,
+    flight => credit(flight, who, sky, earlier + [favour]),
+    flight => credit(flight, who, sky, earlier),
+  )
 }

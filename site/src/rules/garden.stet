@@ -123,25 +123,40 @@ pub fn Garden.new(sky: Sky, favours: [Favour], day: Int, known_on: Int) -> Garde
 fn pencilled_in(sky: Sky, favours: [Favour], day: Int, known_on: Int) -> List<Entry> {
   claim result == plans.entries(sky, favours, day, known_on)
 
-  upsets = family.upsets(needs, sky, known_on)
   var found = List<Entry>()
   for made_on in 1..=known_on {
-    for need in upsets {
-      if need.day != made_on { continue }
-      plan = plan_for(need, sky) else panic("only a missing thing upsets anyone")
-      if plan.first_day <= day <= plan.last_day {
-        found.push(Entry { scene: plan.scene, spot: plan.spot })
-      }
-    }
+    invariant found == plans.entries(sky, favours, day, made_on - 1)
 
-    for favour in favours {
-      if favour.asked_on == made_on and favour.day == day {
-        found.push(Entry { scene: favour_plan(favour).scene, spot: favour.spot })
-      }
+    found.append(for_needs(sky, day, made_on))
+    found.append(for_favours(favours, day, made_on))
+  }
+
+  found
+}
+
+fn for_needs(sky: Sky, day: Int, made_on: Int) -> List<Entry> {
+  claim result == plans.needed(plans.upsets_on(made_on, sky), sky, day)
+
+  upsets = family.upsets(needs, sky, made_on)
+  var found = List<Entry>()
+  for at, need in upsets {
+    invariant found == plans.needed(upsets[..at], sky, day)
+
+    plan = plan_for(need, sky) else panic("only a missing thing upsets anyone")
+    if plan.first_day <= day <= plan.last_day {
+      found.push(Entry { scene: plan.scene, spot: plan.spot })
     }
   }
 
   found
+}
+
+fn for_favours(favours: [Favour], day: Int, made_on: Int) -> List<Entry> {
+  claim result == plans.asked(favours, day, made_on)
+
+  favours
+    .filter(favour => favour.asked_on == made_on and favour.day == day)
+    .map(favour => Entry { scene: favour_plan(favour).scene, spot: favour.spot })
 }
 
 fn booked_scene(day: Int, spot: Spot) -> Scene {

@@ -38,3 +38,31 @@ spec fn thrown(choice: Choice, turn: Int) -> [Flight] {
   way = scrape.ways_out.first_where(it => it.thing == thing) else return []
   [Flight { thing, condition: way.condition, spot, thrown_on: scrape.day }]
 }
+
+// Dropping the choices from `day` on leaves the earlier throws as they were.
+pub proof fn later_choices_throw_later(choices: [Choice], kept: Int, day: Int) {
+  require 0 <= kept <= choices.size <= scrapes.size
+  require every turn in kept..choices.size { scrapes[turn].day >= day }
+  claim flights_of(choices).filter(it => it.thrown_on < day)
+    == flights_of(choices[..kept]).filter(it => it.thrown_on < day)
+
+  if kept == choices.size { return }
+  turn = choices.size - 1
+  later_choices_throw_later(choices[..turn], kept, day)
+  prove choices[..turn][..kept] == choices[..kept]
+  prove thrown(choices[turn], turn).filter(it => it.thrown_on < day) == []
+}
+
+pub proof fn each_throw_is_recorded(choices: [Choice]) {
+  require every turn in 0..choices.size { is_allowed(choices, turn) }
+  claim every turn, choice in choices {
+    if choice is :throw(thing, _) {
+      any flight in flights_of(choices) {
+        flight.thing == thing and flight.thrown_on == scrapes[turn].day
+      }
+    }
+  }
+
+  if choices.is_empty() { return }
+  each_throw_is_recorded(choices[..choices.size - 1])
+}

@@ -1,5 +1,6 @@
 // One game, from the first of June to the week after the wedding.
 import json { Json }
+import ../story/cast { Person }
 import ../story/dates
 import ../story/scrape { Scrape, scrapes }
 import ../story/things { Spot, Thing }
@@ -49,8 +50,13 @@ pub type Month {
   }
 
   // Every favour was a fair one when it was asked, and none touches the vows.
-  claim are_fair(@favours, @sky, @today)
+  claim debts.are_fair(@favours, @sky, @today)
   claim every favour in @favours { plans.spares_the_vows(favour) }
+
+  // There's one a day at most.
+  claim every later in 0..@favours.size {
+    every earlier in 0..later { @favours[earlier].asked_on < @favours[later].asked_on }
+  }
 
 // The story opens with the ball that Pip lost over the fence last Tuesday.
 pub fn Month.new() -> Month {
@@ -105,7 +111,10 @@ pub fn Month.choose(edit self, choice: Choice) -> Bool {
   if choice is :throw(thing, spot) {
     way = scrape.way_out(thing) else return false
     flight = Flight { thing, condition: way.condition, spot, thrown_on: @today }
+    spec before = @sky
+    proof history.each_throw_is_recorded(@choices)
     if not @sky.throw(flight) { return false }
+    proof debts.favours_stay_fair(@favours, before, @sky, @today)
   }
 
   @choices.push(choice)
@@ -156,6 +165,37 @@ pub fn Month.ask(edit self, favour: Favour) -> Bool {
   favour.asked_on == @today and @is_time_to_ask() and @record(favour)
 }
 
+// What a favour must never do: change what has landed or is due on another day, leave the one who's
+// asked with a grudge, or cost anyone else anything unless they're pushed out.
+pub proof fn a_favour_does_no_harm(month: Month, favour: Favour, flight: Flight, who: Person) {
+  require can_ask(month, favour)
+
+  spec asked = month.favours + [favour]
+  claim if flight.thrown_on + 7 <= month.today or flight.thrown_on + 7 != favour.day {
+    scene_under(flight, month.sky, asked) == scene_under(flight, month.sky, month.favours)
+  }
+
+  spec was = debts.count_of(who, month.sky, month.favours, month.today)
+  spec now = debts.count_of(who, month.sky, asked, month.today)
+  spec there = plans.scene_at(month.sky, month.favours, favour.day, month.today, favour.spot)
+  claim if who == favour.who { now >= 0 }
+  claim now == was - Int(who == favour.who or who == plans.host_of(there))
+
+  day = flight.thrown_on + 7
+  if day != favour.day {
+    plans.a_favour_is_for_one_day(month.sky, month.favours, favour, day, day)
+  }
+
+  debts.asking_costs_no_more(who, month.sky, month.favours, favour)
+  plans.nobody_hosts_two(month.sky, month.favours, favour.day, month.today)
+}
+
+pub proof fn the_vows_go_ahead(month: Month, known_on: Int) {
+  claim plans.scene_at(month.sky, month.favours, 29, known_on, :lawn) == :busy(:vows)
+
+  plans.the_vows_are_never_called_off(month.sky, month.favours, known_on)
+}
+
 // Keeps a favour if it could have been asked on its own morning, which may have passed.
 fn Month.record(edit self, favour: Favour) -> Bool {
   claim result == (favour.asked_on <= min(@today, 29) and debts.is_fair(favour, @sky, old @favours))
@@ -183,42 +223,47 @@ pub fn Month.next_day(edit self) {
 pub fn restore(choices: [Choice], favours: [Favour], today: Int) -> Month {
   claim never panics
 
-  spec played = replay(choices, today)
-  claim result.choices == played.choices
-    and result.today == played.today
-    and result.sky == played.sky
+  claim is_replayed(result, choices, today)
   claim every favour in result.favours { favours.has(favour) }
-  claim if are_fair(favours, played.sky, played.today) { result.favours == favours }
+  claim if debts.are_fair(favours, result.sky, result.today) { result.favours == favours }
 
   var month = replay(choices, today)
-  for favour in favours { _ = month.record(favour) }
+  spec played = month
+  for at, favour in favours {
+    invariant month.choices == played.choices
+      and month.today == played.today
+      and month.sky == played.sky
+    invariant every kept in month.favours { favours.has(kept) }
+    invariant if debts.are_fair(favours, played.sky, played.today) {
+      month.favours == favours[..at]
+    }
+
+    _ = month.record(favour)
+  }
+
   month
 }
 
-// Every favour had its morning by `today`, and was a fair one then.
-spec fn are_fair(favours: [Favour], sky: Sky, today: Int) -> Bool {
-  every at, favour in favours {
-    favour.asked_on <= min(today, 29) and debts.is_fair(favour, sky, favours[..at])
-  }
+// Whether a game has the saved choices up to the first that couldn't have been made.
+spec fn is_replayed(month: Month, choices: [Choice], today: Int) -> Bool {
+  made = month.choices.size
+  if made > choices.size or month.choices != choices[..made] { return false }
+  if made < choices.size and is_allowed(choices, made) { return false }
+
+  // It's still the day of the last choice, or else the next day that Pip could have reached.
+  earliest = if made == 0 { 1 } else { scrapes[made - 1].day }
+  latest = if made == 31 { 30 } else { scrapes[made].day }
+  month.today == if made < choices.size { latest } else { min(max(today, earliest), latest) }
 }
 
 // Plays saved choices again, and stops at the first that couldn't have been made.
 pub fn replay(choices: [Choice], today: Int) -> Month {
   claim never panics
-  claim result.favours.is_empty()
-
-  spec made = result.choices.size
-  claim made <= choices.size and result.choices == choices[..made]
-  claim made == choices.size or not is_allowed(choices, made)
-
-  // It's still the day of the last choice, or else the next day that Pip could have reached.
-  spec earliest = if made == 0 { 1 } else { scrapes[made - 1].day }
-  spec latest = if made == 31 { 30 } else { scrapes[made].day }
-  claim result.today == if made < choices.size { latest } else { min(max(today, earliest), latest) }
+  claim is_replayed(result, choices, today) and result.favours.is_empty()
 
   var month = Month()
   for turn, choice in choices {
-    invariant month.choices == choices[..turn]
+    invariant month.choices == choices[..turn] and month.favours.is_empty()
     invariant month.today == if turn == 0 { 1 } else { scrapes[turn - 1].day }
 
     month.next_day()
@@ -260,7 +305,11 @@ pub fn Month.take_back(edit self) {
   claim @favours == (old @favours)[..old @favours.size - Int(has_asked and not is_todays)]
 
   if @has_settled_today() {
+    spec before = self
     self = restore(@choices[..@choices.size - 1], @favours, @today)
+    prove @today == before.today and @choices == before.choices[..before.choices.size - 1]
+    proof history.later_choices_throw_later(before.choices, @choices.size, @today)
+    proof debts.favours_stay_fair(before.favours, before.sky, @sky, @today)
   } else if @can_take_back() {
     _ = @favours.pop()
   }
@@ -279,7 +328,13 @@ pub fn Month.rewind(edit self, day: Int) {
   if day > @today { return }
   kept = scrapes.find_where(it => it.day >= day) else scrapes.size
   asked = @favours.find_where(it => it.asked_on >= day) else @favours.size
+  spec before = self
+  prove every at, favour in @favours { (at < asked) == (favour.asked_on < day) }
+  prove debts.are_fair(@favours[..asked], @sky, day)
   self = restore(@choices[..kept], @favours[..asked], day)
+  prove @today == day and @choices == before.choices[..kept]
+  proof history.later_choices_throw_later(before.choices, kept, day)
+  proof debts.favours_stay_fair(before.favours[..asked], before.sky, @sky, day)
 }
 
 // A flight meets whatever is at its spot seven days on, by the plans as they stand that day.

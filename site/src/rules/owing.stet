@@ -6,6 +6,9 @@ import ./debts
 import ./favour { Favour }
 import ./garden { Garden }
 import ./landing { Landing }
+import ./month { scene_under }
+import ./plans
+import ./score
 import ./sky { Sky }
 
 // Above zero they owe Pip, and below it they bear a grudge.
@@ -17,43 +20,86 @@ pub fn standings(sky: Sky, favours: [Favour], day: Int) -> List<Standing> {
   claim every it in result { it.count == debts.count_of(it.who, sky, favours, day) }
 
   landed = landing.up_to(sky, favours, day)
+  prove every who: Person {
+    tallied(who, landed, favours) == debts.count_of(who, sky, favours, day)
+  } by {
+    adds_up(who, landed, sky, favours, day)
+  }
+
   household.map(who => Standing { who, count: count_of(who, landed, favours) })
 }
 
 fn count_of(who: Person, landed: [Landing], favours: [Favour]) -> Int {
+  claim result == tallied(who, landed, favours)
+
   landed.sum(it => it.credit(who))
     - favours.count(it => it.who == who)
     - favours.count(it => it.pushes_out() == who)
 }
 
-// The counts just after the wedding's landings, which is before that day's favour.
-fn at_the_wedding(sky: Sky, favours: [Favour]) -> List<Standing> {
-  claim result.map(it => it.who) == household
-  claim every it in result { it.count == debts.wedding_count(it.who, sky, favours) }
+spec fn tallied(who: Person, landed: [Landing], favours: [Favour]) -> Int {
+  landed.sum(it => score.credit_for(it, who)) - favours.sum(favour => debts.cost(favour, who))
+}
 
-  standings(sky, favours.filter(it => it.asked_on < wedding_day), wedding_day)
+proof fn adds_up(who: Person, landed: [Landing], sky: Sky, favours: [Favour], day: Int) {
+  require landed.map(it => it.flight) == sky.flights.filter(flight => day - flight.thrown_on >= 7)
+  require every it in landed { it.scene == scene_under(it.flight, sky, favours) }
+  claim tallied(who, landed, favours) == debts.count_of(who, sky, favours, day)
+
+  sum_same(
+    landed,
+    it => score.credit_for(it, who),
+    it => debts.credit(it.flight, who, sky, favours),
+  )
+  prove landed.map(it => it.flight).sum(flight => debts.credit(flight, who, sky, favours))
+    == landed.sum(it => debts.credit(it.flight, who, sky, favours))
 }
 
 pub fn best_friend(sky: Sky, favours: [Favour]) -> Person? {
   claim debts.is_foremost(result, 1, sky, favours)
 
-  foremost(at_the_wedding(sky, favours))
+  foremost(1, sky, favours)
 }
 
 pub fn worst_enemy(sky: Sky, favours: [Favour]) -> Person? {
   claim debts.is_foremost(result, -1, sky, favours)
 
-  foremost(at_the_wedding(sky, favours).map(it => Standing { ..it, count: -it.count }))
+  foremost(-1, sky, favours)
 }
 
-// The first of those with the highest count, if that's above zero.
-fn foremost(counts: [Standing]) -> Person? {
-  counts.first_where(it => it.count > 0 and counts.all(other => other.count <= it.count))?.who
+// Who's furthest above zero, or below it if `sign` is -1. That's judged just after the wedding's
+// landings, and so before that day's favour.
+fn foremost(sign: Int, sky: Sky, favours: [Favour]) -> Person? {
+  require sign is 1 | -1
+  claim debts.is_foremost(result, sign, sky, favours)
+
+  counts = standings(sky, favours.filter(it => it.asked_on < wedding_day), wedding_day)
+  prove counts.size == household.size
+  prove every at, who in household {
+    counts[at].who == who and counts[at].count == debts.wedding_count(who, sky, favours)
+  }
+
+  var leader: Int? = none, lead = 0
+  for at, standing in counts {
+    invariant lead >= 0 and (leader is none) == (lead == 0)
+    invariant every other in 0..at { sign * counts[other].count <= lead }
+    invariant if leader is some(place) {
+      0 <= place < at
+        and lead == sign * counts[place].count
+        and every other in 0..place { sign * counts[other].count < lead }
+    }
+
+    if sign * standing.count > lead { (leader, lead) = (at, sign * standing.count) }
+  }
+
+  household[try leader]
 }
 
 // What could be asked on the morning of `asked_on`, after the `earlier` favours, for a spot and a
 // day.
 pub fn offers(sky: Sky, earlier: [Favour], asked_on: Int, spot: Spot, day: Int) -> List<Favour> {
+  proved require every favour in earlier { plans.spares_the_vows(favour) }
+  claim every favour in result { plans.spares_the_vows(favour) }
   claim every favour: Favour {
     result.has(favour)
       == (favour.asked_on == asked_on
@@ -69,9 +115,28 @@ pub fn offers(sky: Sky, earlier: [Favour], asked_on: Int, spot: Spot, day: Int) 
   garden = Garden(sky, earlier, day, asked_on)
   if garden.at(spot) == :busy(:vows) { return [] }
   landed = landing.up_to(sky, earlier, asked_on)
-  Spot.all
-    .filter_map(from => proposal(garden, from, spot, asked_on))
-    .filter(it => count_of(it.who, landed, earlier) > 0)
+  prove every who: Person {
+    tallied(who, landed, earlier) == debts.count_of(who, sky, earlier, asked_on)
+  } by {
+    adds_up(who, landed, sky, earlier, asked_on)
+  }
+
+  proof plans.the_vows_are_never_called_off(sky, earlier, asked_on)
+  proposals = Spot.all.filter_map(from => proposal(garden, from, spot, asked_on))
+  prove every favour: Favour {
+    proposals.has(favour) == (any from: Spot { proposal(garden, from, spot, asked_on) == favour })
+  }
+
+  prove every favour: Favour {
+    proposals.has(favour)
+      == (favour.asked_on == asked_on
+        and favour.spot == spot
+        and favour.day == day
+        and debts.fits_the_garden(favour, sky, earlier))
+  }
+
+  prove every favour in proposals { plans.spares_the_vows(favour) }
+  proposals.filter(it => count_of(it.who, landed, earlier) > 0)
 }
 
 // What whoever is due at `from` could do about `spot`, whether or not they owe Pip.

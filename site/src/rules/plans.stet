@@ -67,15 +67,17 @@ pub spec fn scene_at(sky: Sky, favours: [Favour], day: Int, known_on: Int, spot:
 pub spec fn entries(sky: Sky, favours: [Favour], day: Int, known_on: Int) -> [Entry] {
   if known_on < 1 { return [] }
   entries(sky, favours, day, known_on - 1)
-    + needed(sky, day, known_on)
+    + needed(upsets_on(known_on, sky), sky, day)
     + asked(favours, day, known_on)
 }
 
-pub spec fn needed(sky: Sky, day: Int, made_on: Int) -> [Entry] {
-  needs
-    .filter(
-      need => need.day == made_on and family.is_upset(need, needs, sky) and runs_on(day, need, sky)
-    )
+pub spec fn upsets_on(day: Int, sky: Sky) -> [Need] {
+  needs.filter(need => need.day == day and family.is_upset(need, needs, sky))
+}
+
+pub spec fn needed(upsets: [Need], sky: Sky, day: Int) -> [Entry] {
+  upsets
+    .filter(need => runs_on(day, need, sky))
     .map(need => Entry { scene: scene_of(need), spot: spot_of(need) })
 }
 
@@ -99,6 +101,29 @@ pub proof fn add_newest(made: [Entry], at: Int, day: Int) {
         was
       }
   }
+}
+
+pub proof fn nobody_hosts_two(sky: Sky, favours: [Favour], day: Int, known_on: Int) {
+  claim has_no_host_twice(entries(sky, favours, day, known_on), day)
+
+  no_host_twice(entries(sky, favours, day, known_on), day)
+}
+
+pub spec fn has_no_host_twice(made: [Entry], day: Int) -> Bool {
+  every one: Spot {
+    every other: Spot {
+      scene = scene_after(made, day, one)
+      one == other or scene == :empty or host_of(scene) != host_of(scene_after(made, day, other))
+    }
+  }
+}
+
+proof fn no_host_twice(made: [Entry], day: Int) {
+  claim has_no_host_twice(made, day)
+
+  if made.is_empty() { return }
+  no_host_twice(made[..made.size - 1], day)
+  add_newest(made, made.size - 1, day)
 }
 
 // So a plan that comes later in the list is a newer one.
@@ -131,10 +156,39 @@ pub spec fn spares_the_vows(favour: Favour) -> Bool {
 pub proof fn the_vows_are_never_called_off(sky: Sky, favours: [Favour], known_on: Int) {
   require every favour in favours { spares_the_vows(favour) }
   claim scene_at(sky, favours, 29, known_on, :lawn) == :busy(:vows)
+
+  no_entry_touches_the_vows(sky, favours, known_on)
+}
+
+proof fn no_entry_touches_the_vows(sky: Sky, favours: [Favour], known_on: Int) {
+  require every favour in favours { spares_the_vows(favour) }
+  claim every entry in entries(sky, favours, 29, known_on) {
+    entry.spot != :lawn and host_of(entry.scene) != :vicar
+  }
+
+  if known_on < 1 { return }
+  no_entry_touches_the_vows(sky, favours, known_on - 1)
+  prove every need in needs {
+    if runs_on(29, need, sky) and family.is_in_flight(sky, need.thing, need.day) {
+      spot_of(need) != :lawn and host_of(scene_of(need)) != :vicar
+    }
+  }
+
+  prove every need in upsets_on(known_on, sky) {
+    if runs_on(29, need, sky) { spot_of(need) != :lawn and host_of(scene_of(need)) != :vicar }
+  }
+
+  prove every entry in needed(upsets_on(known_on, sky), sky, 29) {
+    entry.spot != :lawn and host_of(entry.scene) != :vicar
+  }
+
+  prove every entry in asked(favours, 29, known_on) {
+    entry.spot != :lawn and host_of(entry.scene) != :vicar
+  }
 }
 
 // Whether each thing that went up in one sky before `day` went up in the other on the same day.
-spec fn is_matched(one: Sky, other: Sky, day: Int) -> Bool {
+pub spec fn is_matched(one: Sky, other: Sky, day: Int) -> Bool {
   every flight in one.flights {
     flight.thrown_on >= day or any twin in other.flights {
       twin.thing == flight.thing and twin.thrown_on == flight.thrown_on
@@ -147,4 +201,78 @@ spec fn is_matched(one: Sky, other: Sky, day: Int) -> Bool {
 pub proof fn the_past_is_settled(one: Sky, other: Sky, favours: [Favour], day: Int, spot: Spot) {
   require is_matched(one, other, day) and is_matched(other, one, day)
   claim scene_at(one, favours, day, day, spot) == scene_at(other, favours, day, day, spot)
+
+  the_same_plans_are_made(one, other, favours, day, day)
+}
+
+pub proof fn the_same_plans_are_made(
+  one: Sky,
+  other: Sky,
+  favours: [Favour],
+  day: Int,
+  known_on: Int,
+) {
+  require is_matched(one, other, known_on) and is_matched(other, one, known_on)
+  claim entries(one, favours, day, known_on) == entries(other, favours, day, known_on)
+
+  if known_on < 1 { return }
+  the_same_plans_are_made(one, other, favours, day, known_on - 1)
+
+  // The same needs are upset under both skies, and their plans last as long.
+  prove every need in needs {
+    if need.day == known_on {
+      family.is_upset(need, needs, one) == family.is_upset(need, needs, other)
+    }
+  }
+
+  upsets = upsets_on(known_on, one)
+  filter_same(
+    needs,
+    need => need.day == known_on and family.is_upset(need, needs, one),
+    need => need.day == known_on and family.is_upset(need, needs, other),
+  )
+  prove every need in upsets { runs_on(day, need, one) == runs_on(day, need, other) }
+  filter_same(upsets, need => runs_on(day, need, one), need => runs_on(day, need, other))
+}
+
+// A favour changes its own day alone, and only once it has been asked.
+pub proof fn a_favour_is_for_one_day(
+  sky: Sky,
+  earlier: [Favour],
+  favour: Favour,
+  day: Int,
+  known_on: Int,
+) {
+  require day != favour.day or known_on < favour.asked_on
+  claim entries(sky, earlier + [favour], day, known_on) == entries(sky, earlier, day, known_on)
+
+  if known_on < 1 { return }
+  a_favour_is_for_one_day(sky, earlier, favour, day, known_on - 1)
+  prove asked(earlier + [favour], day, known_on) == asked(earlier, day, known_on)
+}
+
+// On the day that it's asked, a favour is the newest plan. It gets its spot, its host's own spot is
+// left empty, and the others stay as they were.
+pub proof fn a_favour_is_granted(sky: Sky, earlier: [Favour], favour: Favour, spot: Spot) {
+  require favour.asked_on >= 1
+
+  spec was = scene_at(sky, earlier, favour.day, favour.asked_on, spot)
+  claim scene_at(sky, earlier + [favour], favour.day, favour.asked_on, spot)
+    == if spot == favour.spot {
+      scene_asked(favour)
+    } else if host_of(was) == host_of(scene_asked(favour)) {
+      :empty
+    } else {
+      was
+    }
+
+  (day, today) = (favour.day, favour.asked_on)
+  (before, after) =
+    (entries(sky, earlier, day, today), entries(sky, earlier + [favour], day, today))
+  entry = Entry { scene: scene_asked(favour), spot: favour.spot }
+  a_favour_is_for_one_day(sky, earlier, favour, day, today - 1)
+  prove asked(earlier + [favour], day, today) == asked(earlier, day, today) + [entry]
+  prove after == before + [entry]
+  add_newest(after, before.size, day)
+  prove after[..before.size] == before and after[..before.size + 1] == after
 }
