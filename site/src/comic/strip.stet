@@ -321,6 +321,13 @@ fn settled_scrape(month: Month, turn: Int, choice: Choice) -> List<Panel> {
   way = scrape.way_out(thing) else panic("only a way out can be chosen")
   (day, absent) = (scrape.day, opening.absent + [thing])
   evidence = on_table(scrape, absent).filter(it => it.thing != scrape.snatched).map(put_out)
+
+  // These two facts make the first claim's proof quicker and steadier.
+  prove every other: Thing {
+    if family.is_in_flight(month.sky, other, day) { absent.has(other) }
+  }
+
+  prove every exhibit in evidence { not absent.has(exhibit.thing) }
   mood = if way.punchline.ends_with("!") { Mood.happy } else { Mood.calm }
   [
     opening,

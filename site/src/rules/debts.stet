@@ -103,7 +103,6 @@ proof fn stays_fair(favour: Favour, earlier: [Favour], one: Sky, other: Sky, tod
   claim is_fair(favour, other, earlier)
 
   same_flights(today, one, other)
-  same_flights(today, other, one)
   plans.the_same_plans_are_made(one, other, earlier, favour.day, favour.asked_on)
   same_earnings(favour.who, earlier, one, other, favour.asked_on, today)
 }
@@ -113,10 +112,6 @@ proof fn same_flights(today: Int, one: Sky, other: Sky) {
   claim every flight in one.flights {
     if flight.thrown_on < today { other.flights.has(flight) }
   }
-
-  prove every flight in one.flights {
-    if flight.thrown_on < today { one.flights.filter(it => it.thrown_on < today).has(flight) }
-  }
 }
 
 proof fn same_earnings(who: Person, favours: [Favour], one: Sky, other: Sky, day: Int, today: Int) {
@@ -124,7 +119,6 @@ proof fn same_earnings(who: Person, favours: [Favour], one: Sky, other: Sky, day
   claim earned(who, one, favours, day) == earned(who, other, favours, day)
 
   same_flights(today, one, other)
-  same_flights(today, other, one)
   landed_went_up_before(one.flights, day, today)
   landed_went_up_before(other.flights, day, today)
   landed = one.flights.filter(flight => day - flight.thrown_on >= 7)
@@ -133,12 +127,6 @@ proof fn same_earnings(who: Person, favours: [Favour], one: Sky, other: Sky, day
   } by {
     plans.the_past_is_settled(one, other, favours, flight.thrown_on + 7, flight.spot)
   }
-
-  sum_same(
-    landed,
-    flight => credit(flight, who, one, favours),
-    flight => credit(flight, who, other, favours),
-  )
 }
 
 proof fn landed_went_up_before(flights: [Flight], day: Int, today: Int) {
@@ -159,10 +147,4 @@ pub proof fn asking_costs_no_more(who: Person, sky: Sky, earlier: [Favour], favo
   } by {
     plans.a_favour_is_for_one_day(sky, earlier, favour, flight.thrown_on + 7, flight.thrown_on + 7)
   }
-
-  sum_same(
-    landed,
-    flight => credit(flight, who, sky, earlier + [favour]),
-    flight => credit(flight, who, sky, earlier),
-  )
 }

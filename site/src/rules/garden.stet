@@ -125,6 +125,7 @@ fn pencilled_in(sky: Sky, favours: [Favour], day: Int, known_on: Int) -> List<En
 
   var found = List<Entry>()
   for made_on in 1..=known_on {
+    // What has been found is just what had been planned by the night before.
     invariant found == plans.entries(sky, favours, day, made_on - 1)
 
     found.append(for_needs(sky, day, made_on))

@@ -49,7 +49,6 @@ pub proof fn later_choices_throw_later(choices: [Choice], kept: Int, day: Int) {
   if kept == choices.size { return }
   turn = choices.size - 1
   later_choices_throw_later(choices[..turn], kept, day)
-  prove choices[..turn][..kept] == choices[..kept]
   prove thrown(choices[turn], turn).filter(it => it.thrown_on < day) == []
 }
 

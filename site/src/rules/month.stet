@@ -228,19 +228,7 @@ pub fn restore(choices: [Choice], favours: [Favour], today: Int) -> Month {
   claim if debts.are_fair(favours, result.sky, result.today) { result.favours == favours }
 
   var month = replay(choices, today)
-  spec played = month
-  for at, favour in favours {
-    invariant month.choices == played.choices
-      and month.today == played.today
-      and month.sky == played.sky
-    invariant every kept in month.favours { favours.has(kept) }
-    invariant if debts.are_fair(favours, played.sky, played.today) {
-      month.favours == favours[..at]
-    }
-
-    _ = month.record(favour)
-  }
-
+  for favour in favours { _ = month.record(favour) }
   month
 }
 
@@ -329,8 +317,6 @@ pub fn Month.rewind(edit self, day: Int) {
   kept = scrapes.find_where(it => it.day >= day) else scrapes.size
   asked = @favours.find_where(it => it.asked_on >= day) else @favours.size
   spec before = self
-  prove every at, favour in @favours { (at < asked) == (favour.asked_on < day) }
-  prove debts.are_fair(@favours[..asked], @sky, day)
   self = restore(@choices[..kept], @favours[..asked], day)
   prove @today == day and @choices == before.choices[..kept]
   proof history.later_choices_throw_later(before.choices, kept, day)

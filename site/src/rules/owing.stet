@@ -22,8 +22,6 @@ pub fn standings(sky: Sky, favours: [Favour], day: Int) -> List<Standing> {
   landed = landing.up_to(sky, favours, day)
   prove every who: Person {
     tallied(who, landed, favours) == debts.count_of(who, sky, favours, day)
-  } by {
-    adds_up(who, landed, sky, favours, day)
   }
 
   household.map(who => Standing { who, count: count_of(who, landed, favours) })
@@ -45,14 +43,6 @@ proof fn adds_up(who: Person, landed: [Landing], sky: Sky, favours: [Favour], da
   require landed.map(it => it.flight) == sky.flights.filter(flight => day - flight.thrown_on >= 7)
   require every it in landed { it.scene == scene_under(it.flight, sky, favours) }
   claim tallied(who, landed, favours) == debts.count_of(who, sky, favours, day)
-
-  sum_same(
-    landed,
-    it => score.credit_for(it, who),
-    it => debts.credit(it.flight, who, sky, favours),
-  )
-  prove landed.map(it => it.flight).sum(flight => debts.credit(flight, who, sky, favours))
-    == landed.sum(it => debts.credit(it.flight, who, sky, favours))
 }
 
 pub fn best_friend(sky: Sky, favours: [Favour]) -> Person? {

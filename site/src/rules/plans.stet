@@ -231,7 +231,6 @@ pub proof fn the_same_plans_are_made(
     need => need.day == known_on and family.is_upset(need, needs, one),
     need => need.day == known_on and family.is_upset(need, needs, other),
   )
-  prove every need in upsets { runs_on(day, need, one) == runs_on(day, need, other) }
   filter_same(upsets, need => runs_on(day, need, one), need => runs_on(day, need, other))
 }
 
@@ -273,6 +272,4 @@ pub proof fn a_favour_is_granted(sky: Sky, earlier: [Favour], favour: Favour, sp
   a_favour_is_for_one_day(sky, earlier, favour, day, today - 1)
   prove asked(earlier + [favour], day, today) == asked(earlier, day, today) + [entry]
   prove after == before + [entry]
-  add_newest(after, before.size, day)
-  prove after[..before.size] == before and after[..before.size + 1] == after
 }
