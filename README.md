@@ -9,6 +9,12 @@ and the twenty-ninth is Aunt Bea's garden wedding.
 
 It's written in Stet, whose pages are experimental. It has only been tried in Chromium.
 
+## An open question
+
+Should an offer warn of a plan that's bound to undo it? Throw the speech on 16 June, and on the 17th
+Rory can still be asked to bring his band to the roses for the 20th, which Dad's search will take on
+the 19th. For now an offer goes by the plans that have been made, as "In the air" does.
+
 ## How to play
 
 Each day Pip is in a scrape. Pick a thing to throw, pick a spot on the blue-pencil sketch of next
@@ -67,8 +73,9 @@ stay in pencil. The game is kept in the browser, favours and all.
 **Everything lands exactly seven days later, in the same condition, at the chosen spot.** It's proved
 that the record of throws is just the opening ball and Pip's choices, each on its scrape's day and in
 the condition that the scrape gives it. What has landed is exactly the throws that are a week old,
-each once, and all of them by the last strip. Each lands on whatever is at its spot that day, which
-no later throw can change. That the strips show each throw going up and coming down is only tested.
+each once, and all of them by the last strip. Each lands on whatever is at its spot that day, which no
+later throw or favour can change. That the strips show each throw going up and coming down is only
+tested.
 
 **Nothing can be used while it's in flight.** It's proved that Pip can throw one of a scrape's things
 just when it isn't in the air, that she can own up to any open scrape, and that someone who needs a
@@ -76,10 +83,25 @@ thing gets it just when it isn't in the air. The strips' words and pictures are 
 
 **The family replaces or searches for a thing only when somebody needs it.** It's proved that they do
 so just when a need's day has come, its thing was in the air that day, and it hadn't been replaced
-already. Until then the garden keeps to the calendar. The newest plan gets its spot, and its host
-drops the rest of that day. A search runs from the day after the need until the landing, except where
-a newer plan takes its spot or its host. Nobody hosts two things at once, and the vicar always
-holds the vows.
+already. Favours aside, the garden keeps to the calendar until then. The newest plan gets its spot, and
+its host drops the rest of that day. A search runs from the day after the need until the landing,
+except where a newer plan takes its spot or its host. Nobody hosts two things at once, and the vicar
+always holds the vows on the lawn, whatever is thrown or asked.
+
+**Pip can only ask someone who owes her, and each count is just what the landings and favours have made
+it.** Both are proved, of any game. So is that a thing in the air offers exactly the favours that the
+rules above allow, and that just those can be asked. Asking takes one off whoever is asked and whoever
+is pushed out, and nothing off anyone else. The faces, their moods and Mr Sneed's wig are only tested.
+
+**A favour moves people, never things, and changes nothing that has already happened.** It's proved
+that asking leaves the throws and the choices as they were, and changes what's under no thing that has
+landed or is due on another day. When asked, it gets its spot, empties its host's, and leaves the
+others alone. It's also proved that an offer's list has just the things that would be heading for
+something else, and what that would be. The offers' words, the favour's row, and that the rows already
+drawn stay as they were are only tested.
+
+**The best friend and the worst enemy** are proved to be those that the rules above name. That the
+strip and the Gazette show them, and the Gazette's four spots, are only tested.
 
 **The strip and the Gazette put Clive at the pond just when he's there during the vows.** It's proved
 that the wedding's rows get their "Meanwhile" line just when he is, whether or not anything lands.
@@ -94,10 +116,12 @@ one star and a disaster two days, three times over at the wedding, and that the 
 Landing on nobody is harmless, and landing on your own search party is lucky. That all 37 stars can
 be had is tested.
 
-**A game comes back from its save just as it was.** That's proved of any game's choices and day. Any
-other list of choices is played up to the first that couldn't have been made, skips no scrape, and
-can't make the replay or the tally panic. Taking back removes just today's last choice. Playing again
-removes just the choices from that morning on, and the page only does it after a yes in its dialog.
+**A game comes back from its save just as it was.** That's proved of any game's choices, favours and
+day. Any other list of choices is played up to the first that couldn't have been made, and skips no
+scrape. A saved favour that couldn't have been asked is left out, and no save can make the replay or
+the tally panic. Taking back removes just today's last choice, or its favour if there's no choice left.
+Playing again removes just the choices and favours from that morning on, and the page only does it
+after a yes in its dialog. That a save from before favours still opens is only tested.
 Keeping the save in the browser, sharing it between tabs, and that nothing else writes over it are
 only tested. A tab that has missed another's saves, as a frozen one may, drops its next move and
 shows the newer game.
@@ -110,7 +134,8 @@ letters that the alphabet can draw.
 ### What the strips say and show
 
 The first two rules here are tested on every choice in every scrape, after any two throws or fewer in
-the week before it, and on generated whole games. Only part of the second is proved.
+the week before it, and on generated whole games, which have favours too. Only part of the second is
+proved.
 
 **No line has anyone use a thing that's in the air,** even by another name or by implication. People
 may still miss it or talk about it. A scrape that leans on a thing has a retelling for when it's
@@ -142,18 +167,21 @@ fails, but a drawing could be spoiled between those points.
 
 **In the wedding's big picture, each thing lies on its spot, and no face, thing or noise hides
 another.** The faces are those in front of the crowd, and a noise may cover the guests behind. The
-layout is measured for every wedding that can happen, with rough shapes for the faces, things and
-letters. Two weddings' faces are read back from the canvas, on a wide screen and on a phone.
+layout is measured for every wedding that can happen, however favours rearrange it, with rough shapes
+for the faces, things and letters. Two weddings' faces are read back from the canvas, on a wide screen
+and on a phone.
 
-**In a close-up, neither the burst nor the verdict hides the face of anyone who's taking part.** That's
-measured for every scene with the same rough shapes, and read back for the photo and the tent.
+**In a close-up, neither the burst nor the verdict hides the face of anyone who's taking part.**
+That's measured for every scene, at every spot that it can reach, with the same rough shapes, and read
+back for the photo and the tent.
 
-Other tests compare generated games with a plain model of the family, their plans and the score, and
-check that what a card says of a throw comes true. They play a whole month through the controls, read
-back the score, the cards and the panels' transcripts, and check that every spoken line fits its
-balloon. Saved pictures are opened, and compared with the page: their rows' order, their "Meanwhile"
-lines letter by letter, and some of their panels at a grid of points. Three strips' panels are read
-back while they're being printed. The panels' canvases are measured at 139 sizes of window.
+Other tests compare generated games with a plain model of the family, their plans, the score, the
+counts and the offers, and check that what a card says of a throw comes true. They play a whole month
+through the controls, read back the score, the cards and the panels' transcripts, and check that every
+spoken line fits its balloon. Saved pictures are opened, and compared with the page: their rows'
+order, their "Meanwhile" lines letter by letter, and some of their panels at a grid of points. Four
+strips' panels are read back while they're being printed. The panels' canvases are measured at 139
+sizes of window.
 
     stet prove --thorough
     stet test --thorough --scripts    # needs Chromium
@@ -162,13 +190,14 @@ back while they're being printed. The panels' canvases are measured at 139 sizes
 
 | In site/src | |
 |-|-|
-| story/ | The script: the cast, scrapes and their retellings, needs, calendar and punchlines |
-| rules/ | The sky, the family, the garden and the month, with their claims. history, plans and score say what's meant, and only claims use them |
-| comic/ | Turns a game into panels, advice and an ending, as plain values |
+| story/ | The script: the cast, scrapes and their retellings, needs, calendar, punchlines and answers to favours |
+| rules/ | The sky, the family, the garden, favours and the month, with their claims. history, plans, score and debts say what's meant, and only claims use them |
+| comic/ | Turns a game into panels, advice, offers and an ending, as plain values |
 | art/ | Draws panels on a 2D canvas, down to the alphabet |
 | views/, app.stet, game.stet | The page and its saved state |
 
-The page uses Stet's look, icons and confirm dialog. It leaves out widgets/tabs, since the row of
-days is a calendar that wraps on a phone, and whose days are colored by how they went.
-It leaves out extra/data_table, since "In the air" is a few pictures with nothing to sort, and
-extra/undo, since the saved list of choices already is the history.
+The page uses Stet's look, icons and confirm dialog. It leaves out widgets/tabs, since the row of days
+is a calendar that wraps on a phone, and whose days are colored by how they went. It leaves out
+extra/data_table, since "In the air" and the faces are a few pictures with nothing to sort, avatar,
+which draws initials and not faces, and extra/undo, since the saved list of choices already is the
+history.

@@ -407,7 +407,7 @@ pub fn standfirst(day: Int) -> Text {
     3 =>
       "The family only misses a thing when they need it. Then they make new plans for the garden."
     4 => "A search lasts until the thing lands, unless a new plan takes its spot. Landing on your own search party is lucky."
-    5 => "A lucky landing leaves someone owing Pip a favour. Before a scrape, she can ask them to call off a plan or bring it over. Look under \"In the air\"."
+    5 => "A lucky landing leaves someone owing Pip a favour. Once a day, before her scrape, she can have a plan called off or brought over. Look under \"In the air\"."
     22 =>
       "Three scrapes today. They all land on the wedding, where everything counts three times over."
     28 => "The wedding is tomorrow."
