@@ -9,12 +9,6 @@ and the twenty-ninth is Aunt Bea's garden wedding.
 
 It's written in Stet, whose pages are experimental. It has only been tried in Chromium.
 
-## An open question
-
-Should an offer warn of a plan that's bound to undo it? Throw the speech on 16 June, and on the 17th
-Rory can still be asked to bring his band to the roses for the 20th, which Dad's search will take on
-the 19th. For now an offer goes by the plans that have been made, as "In the air" does.
-
 ## How to play
 
 Each day Pip is in a scrape. Pick a thing to throw, pick a spot on the blue-pencil sketch of next
@@ -55,11 +49,20 @@ bear a grudge. Like the score, the faces are today's, whichever strip is being r
 - The offers are under "In the air". Like that board, they go by the plans that have been made so far,
   so they don't foresee a need that's still to come. The cards' warnings do, and they allow for the
   favours that have been asked, and suppose no more.
+- Just while there's an offer, "Ask a favour first" is beside the scrape's buttons. It brings the first
+  offer into view and gives it the focus, and asks nothing.
 - A landing on an empty spot at the wedding is harmless. Pip collects it in the close-up, and isn't
   in the big picture.
 - The wedding strip and the Gazette name Pip's best friend, who has the highest count above zero, and
   her worst enemy, who has the lowest below it. They're judged just after the wedding's landings, so
   before that day's favour, and a tie goes to the earlier face.
+- Each of the nine has a favourite thing: Mum the pie, Dad the gnome, Gran the teapot, Rory the diary,
+  Bea the phone, Clive the ring box, Mr Sneed the report card, the vicar the accordion and Biscuit the
+  lucky sock. It stands plain on the table in both talking panels of their favour, and the first has a
+  caption about it. The best friend and the worst enemy have theirs on the table too.
+- Nothing can be used in flight, so while a favourite thing is in the air, its table is bare and the
+  favour has no caption. Nobody misses it, since that isn't a need. One that landed that morning is
+  back, and so far as these panels go, one that Pip throws later that day hasn't left.
 
 ### Going back, and keeping it
 
