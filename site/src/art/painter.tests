@@ -2,6 +2,7 @@ import ../comic/strip
 import ../rules/games
 import ../story/activities { Activity }
 import ../story/cast { household }
+import ../story/favourites { favourite }
 import ../story/needs { needs }
 import ../story/outcomes
 import ../story/scrape { scrapes }
@@ -27,6 +28,19 @@ test "every retelling's first balloon fits under its caption" {
       told = scrape.told_without(retelling.without)
       panel = Panel { ..strip.predicament(games.played([]), turn), caption: told.trouble }
       expect balloon_top(panel) + balloons.balloon_block(told.question).height <= 125.0
+    }
+  }
+}
+
+test "the longest favour that Pip could ask fits under anyone's caption" {
+  opening = strip.predicament(games.played([]), 0)
+  wishes = Activity.all.map(it => "bring your {it.noun} to the patio")
+    + Thing.all.map(it => "call off your {it.noun} hunt")
+  for theirs in household.filter_map(favourite) {
+    top = balloon_top(Panel { ..opening, caption: theirs.caption })
+    for wish in wishes {
+      expect top + balloons.balloon_block("You owe me one. Will you {wish} on Wednesday?").height
+        <= 125.0
     }
   }
 }

@@ -7,8 +7,9 @@ import ../rules/month { Choice, Month, last_strip }
 import ../rules/owing
 import ../rules/plans
 import ../rules/sky { Flight, Sky, days_aloft }
-import ../story/cast { Mood }
+import ../story/cast { Mood, Person }
 import ../story/dates { date, last_day, wedding_day, weekday }
+import ../story/favourites { Favourite, favourite }
 import ../story/needs { Need, needs }
 import ../story/scrape { Scrape, scrapes }
 import ../story/things { Spot, Thing }
@@ -212,6 +213,17 @@ fn evasion(flight: Flight) -> Text {
   }
 }
 
+// Nobody can be busy with a thing that's in the air, however fond of it they are.
+fn favourite_at_hand(who: Person, absent: [Thing]) -> Favourite? {
+  theirs = try favourite(who)
+  if absent.has(theirs.thing) { none } else { theirs }
+}
+
+fn favourite_on_table(who: Person, absent: [Thing]) -> List<Exhibit> {
+  theirs = favourite_at_hand(who, absent) else return []
+  [Exhibit { thing: theirs.thing, condition: none }]
+}
+
 fn favour_row(favour: Favour, sky: Sky, favours: [Favour]) -> List<Panel> {
   claim every panel in result { minds_the_sky(panel, sky) }
 
@@ -225,11 +237,14 @@ fn favour_row(favour: Favour, sky: Sky, favours: [Favour]) -> List<Panel> {
       ("bring your {activity.noun} to the {spot.name}", voice(favour.who).coming_over)
   }
 
-  talk = Talk { pip_mood: :sly, other: favour.who, mood: :worried }
-  opening = Panel { shot: :talk(talk), day: today, absent: absent_all_morning(sky, today) }
+  absent = absent_all_morning(sky, today)
+  evidence = favourite_on_table(favour.who, absent)
+  talk = Talk { pip_mood: :sly, other: favour.who, mood: :worried, evidence }
+  opening = Panel { shot: :talk(talk), day: today, absent }
   [
     Panel {
       ..opening,
+      caption: favourite_at_hand(favour.who, absent)?.caption else "",
       speech: Speech {
         who: :pip,
         words: "You owe me one. Will you {wish} on {weekday(favour.day)}?",

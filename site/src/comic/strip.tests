@@ -210,13 +210,13 @@ test "every search lasts as long as day 4's tip says" (picks: List<u8>, asks: Li
 test "a favour has its own row, after the morning's need and before the scrape" {
   expect read(games.finished(games.barbecue_called_off()), 9)[2..7] == [
     "Rory needs the diary to record a new feeling. It's just where it should be.",
-    "Pip: You owe me one. Will you call off your barbecue on Thursday?",
+    "Dad is having a word with the gnome. Pip: You owe me one. Will you call off your barbecue on Thursday?",
     "Dad: A man's word is his bond. I'll be in the shed.",
     "New plan for the patio: Nobody, on 10 June.",
     predicament(games.barbecue_called_off(), 8).transcript(),
   ]
   expect read(games.band_brought_over(), 14)[1..] == [
-    "Pip: You owe me one. Will you bring your band to the roses on Sunday?",
+    "Rory is sighing into the diary. Pip: You owe me one. Will you bring your band to the roses on Sunday?",
     "Rory: So it's a tour. Cool. Somebody tell Denise.",
     "New plan for the roses: Rory's band, on 20 June.",
   ]

@@ -122,6 +122,13 @@ pub fn toast_brought_over() -> Month {
   month
 }
 
+// Biscuit brings his digging to the lawn, for the clock.
+pub fn digging_brought_over() -> Month {
+  var month = month_with([(0, :throw(:report_card, :roses)), (5, :throw(:clock, :lawn))], 8)
+  ask_for(edit month, :clock)
+  month
+}
+
 // Mr Sneed takes the photo to the patio, and Dad calls off his toast, so the goose and the ball
 // land on two empty spots.
 pub fn wedding_with_two_gaps() -> Month {

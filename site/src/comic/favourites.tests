@@ -1,0 +1,103 @@
+// Whose favourite thing is on which table.
+import ../art/inventory
+import ../rules/favour { Favour }
+import ../rules/games { month_with }
+import ../rules/month { Choice, Month, Tally }
+import ../story/cast { Person, household }
+import ../story/favourites { Favourite, favourite }
+import ../story/things { Condition, Thing }
+import ./panel { Panel }
+import ./strip
+
+// This is written out again, so that a slip in the script's table would show.
+const as_given: List<(Person, Thing, Text)> = [
+  (:mum, :pie, "Mum is crimping the pie."),
+  (:dad, :gnome, "Dad is having a word with the gnome."),
+  (:gran, :teapot, "Gran is polishing the teapot."),
+  (:rory, :diary, "Rory is sighing into the diary."),
+  (:bea, :phone, "Aunt Bea is on the phone to the florist."),
+  (:clive, :ring_box, "Clive is checking on the ring box."),
+  (:sneed, :report_card, "Mr Sneed is adding to the report card."),
+  (:vicar, :accordion, "The vicar is trying a hymn on the accordion."),
+  (:biscuit, :sock, "Biscuit is guarding the lucky sock."),
+]
+
+test "each of the nine has their own favourite thing and caption" {
+  expect as_given.map(it => it.0) == household
+  for (who, thing, caption) in as_given { expect favourite(who) == Favourite { thing, caption } }
+}
+
+// A panel's caption, and what's on its table.
+data Setting { caption: Text, things: List<(Thing, Condition?)> }
+
+fn setting(panel: Panel) -> Setting {
+  Setting { caption: panel.caption, things: inventory.on_table(panel) }
+}
+
+fn plain(thing: Thing, caption: Str = "") -> Setting {
+  Setting { caption, things: [(thing, none)] }
+}
+
+fn bare(caption: Str = "") -> Setting { Setting { caption, things: [] } }
+
+// The two talking panels of the favour that was asked on `day`.
+fn asking(month: Month, day: Int) -> List<Setting> {
+  for tier in strip.tiers(month, day) {
+    if tier is :panels(panels) and panels[0].transcript().contains("You owe me one") {
+      return panels[..2].map(setting)
+    }
+  }
+
+  panic("the strip lacks its favour")
+}
+
+test "Rory is caught with the diary, Dad with the gnome and Biscuit with the sock" {
+  for (month, thing, caption, stars, days_grounded) in [
+    (games.band_brought_over(), Thing.diary, "Rory is sighing into the diary.", 2, 29),
+    (games.toast_brought_over(), Thing.gnome, "Dad is having a word with the gnome.", 7, 27),
+    (games.digging_brought_over(), Thing.sock, "Biscuit is guarding the lucky sock.", 1, 31),
+  ] {
+    expect asking(month, month.today) == [plain(thing, caption: caption), plain(thing)]
+    expect games.finished(month).tally() == Tally { stars, days_grounded }
+  }
+}
+
+// Dad is asked to call off his toast on `day`, and Pip also throws the gnome on `turn`.
+fn asking_dad(day: Int, turn: Int) -> List<Setting> {
+  gnome = Choice.throw(:gnome, :pond)
+  whole = month_with([(1, :throw(:gnome, :roses)), (turn, gnome), (21, :throw(:goose, :roses))], 30)
+  favour = Favour { asked_on: day, who: :dad, request: :call_off, spot: :roses, day: 29 }
+  asking(month.restore(whole.choices, [favour], 30), day)
+}
+
+const with_the_gnome = [
+  plain(:gnome, caption: "Dad is having a word with the gnome."),
+  plain(:gnome),
+]
+
+test "Dad has no word with a gnome that's in the air, until the morning that it lands" {
+  // It goes up on the 19th.
+  expect asking_dad(23, 18) == [bare(), bare()] and asking_dad(25, 18) == [bare(), bare()]
+  expect asking_dad(26, 18) == with_the_gnome
+}
+
+test "a gnome that's thrown after the favour stays in that day's row, and is gone from the next's" {
+  // It goes up on the 25th.
+  expect asking_dad(25, 26) == with_the_gnome and asking_dad(26, 26) == [bare(), bare()]
+}
+
+test "whoever is asked is busy with their own thing, just when it isn't in the air" (
+  picks: List<u8>,
+  asks: List<u8>,
+) {
+  month = games.played(picks, asks: asks)
+  for favour in month.favours {
+    (_, thing, caption) = as_given.first_where(it => it.0 == favour.who) else panic("Pip owes")
+    expect asking(month, favour.asked_on)
+      == if games.in_the_air(month, favour.asked_on).has(thing) {
+        [bare(), bare()]
+      } else {
+        [plain(thing, caption: caption), plain(thing)]
+      }
+  }
+}
