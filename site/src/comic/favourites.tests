@@ -3,6 +3,7 @@ import ../art/inventory
 import ../rules/favour { Favour }
 import ../rules/games { month_with }
 import ../rules/month { Choice, Month, Tally }
+import ../rules/owing
 import ../story/cast { Person, household }
 import ../story/favourites { Favourite, favourite }
 import ../story/things { Condition, Thing }
@@ -21,6 +22,10 @@ const as_given: List<(Person, Thing, Text)> = [
   (:vicar, :accordion, "The vicar is trying a hymn on the accordion."),
   (:biscuit, :sock, "Biscuit is guarding the lucky sock."),
 ]
+
+fn given_to(who: Person) -> (Person, Thing, Text) {
+  as_given.first_where(it => it.0 == who) else panic("Pip has no favourite thing")
+}
 
 test "each of the nine has their own favourite thing and caption" {
   expect as_given.map(it => it.0) == household
@@ -92,7 +97,7 @@ test "whoever is asked is busy with their own thing, just when it isn't in the a
 ) {
   month = games.played(picks, asks: asks)
   for favour in month.favours {
-    (_, thing, caption) = as_given.first_where(it => it.0 == favour.who) else panic("Pip owes")
+    (_, thing, caption) = given_to(favour.who)
     expect asking(month, favour.asked_on)
       == if games.in_the_air(month, favour.asked_on).has(thing) {
         [bare(), bare()]
@@ -100,4 +105,47 @@ test "whoever is asked is busy with their own thing, just when it isn't in the a
         [plain(thing, caption: caption), plain(thing)]
       }
   }
+}
+
+// The panels of the best friend and the worst enemy.
+fn opinions(month: Month) -> List<Setting> {
+  var found = List<Setting>()
+  for tier in strip.tiers(month, 29) {
+    if tier is :panels(panels) { found.append(panels.map(setting)) }
+  }
+
+  found.filter(it => it.caption.contains("best friend") or it.caption.contains("worst enemy"))
+}
+
+test "at the wedding Rory has the diary, Gran the teapot and Biscuit the sock" {
+  expect opinions(games.finished(games.band_brought_over())) == [
+    plain(:diary, caption: "Pip's best friend is Rory."),
+    plain(:teapot, caption: "Pip's worst enemy is Gran."),
+  ]
+  expect opinions(games.finished(games.digging_brought_over()))
+    == [plain(:sock, caption: "Pip's worst enemy is Biscuit.")]
+}
+
+test "a friend or an enemy whose thing is in the air has a bare table, and the same caption" {
+  friend = month_with([(1, :throw(:gnome, :roses)), (26, :throw(:gnome, :pond))], 30)
+  expect opinions(friend) == [bare(caption: "Pip's best friend is Dad.")]
+  enemy = month_with([(23, :throw(:rocket, :pond)), (26, :throw(:ring_box, :roses))], 30)
+  expect opinions(enemy) == [bare(caption: "Pip's worst enemy is Clive.")]
+}
+
+test "Mum has her pie back if it lands on the wedding" {
+  expect opinions(month_with([(21, :throw(:goose, :patio)), (23, :throw(:pie, :lawn))], 30))
+    == [plain(:pie, caption: "Pip's worst enemy is Mum.")]
+}
+
+test "the friend and the enemy have their own things, just when those aren't in the air" (
+  picks: List<u8>,
+  asks: List<u8>,
+) {
+  month = games.played(picks, asks: asks)
+  named = [owing.best_friend(month.sky, month.favours), owing.worst_enemy(month.sky, month.favours)]
+  expect opinions(month).map(it => it.things) == named.filter_map(it => it).map(who => {
+    thing = given_to(who).1
+    if games.in_the_air(month, 29).has(thing) { bare().things } else { plain(thing).things }
+  })
 }

@@ -115,8 +115,9 @@ fn friend_and_enemy(sky: Sky, favours: [Favour]) -> List<Panel> {
   (day, absent) = (wedding_day, absent_all_morning(sky, wedding_day))
   var panels = List<Panel>()
   if owing.best_friend(sky, favours) is some(who) {
+    evidence = favourite_on_table(who, absent)
     panels.push(Panel {
-      shot: :talk(Talk { pip_mood: :happy, other: who, mood: :happy }),
+      shot: :talk(Talk { pip_mood: :happy, other: who, mood: :happy, evidence }),
       day,
       absent,
       caption: "Pip's best friend is {who.mention()}.",
@@ -125,8 +126,9 @@ fn friend_and_enemy(sky: Sky, favours: [Favour]) -> List<Panel> {
   }
 
   if owing.worst_enemy(sky, favours) is some(who) {
+    evidence = favourite_on_table(who, absent)
     panels.push(Panel {
-      shot: :talk(Talk { pip_mood: :worried, other: who, mood: :cross }),
+      shot: :talk(Talk { pip_mood: :worried, other: who, mood: :cross, evidence }),
       day,
       absent,
       caption: "Pip's worst enemy is {who.mention()}.",
