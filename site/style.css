@@ -88,6 +88,7 @@ main { max-width: 1136px; margin: 0 auto; padding: 10px 16px 48px }
 .actions { display: flex; flex-wrap: wrap; align-items: start; justify-content: end; gap: var(--gutter); padding-top: 4px }
 .actions + .chooser { margin-top: var(--gutter) }
 .actions button { min-height: 44px; padding: 0 16px; border: 2px solid var(--ink); background: var(--white); color: var(--ink); font-size: 16px }
+.actions a { padding: 10px 4px; color: var(--pencil); font-weight: bold; line-height: 24px; text-align: end; text-decoration: underline }
 .actions .primary { min-width: 176px; background: var(--red); color: white; box-shadow: 3px 3px 0 var(--ink); font-size: 19px; font-weight: bold }
 .actions .primary:disabled { border-style: dashed; background: none; color: var(--faint); box-shadow: none; opacity: 1 }
 .actions button:enabled:hover { filter: brightness(0.95) }
@@ -112,6 +113,8 @@ main { max-width: 1136px; margin: 0 auto; padding: 10px 16px 48px }
 .arrivals li:has(.offer) { grid-column: span 2 }
 .offer { align-self: stretch; margin-top: 8px; padding: 6px; border: 2px dashed var(--pencil); background: var(--white); text-align: left }
 .offer button { width: 100%; height: auto; min-height: 44px; padding: 4px 8px; border: 2px solid var(--ink); background: var(--yellow); color: var(--ink); font-size: 15px; font-weight: bold; line-height: 1.25; white-space: normal }
+/* This leaves room above for the thing that the offer is about. */
+#first-offer { scroll-margin-top: 160px }
 .offer button:hover { filter: brightness(0.95) }
 .arrivals .offer p { margin: 5px 2px 0; font-size: 14px; font-style: normal }
 
@@ -121,6 +124,11 @@ main { max-width: 1136px; margin: 0 auto; padding: 10px 16px 48px }
 .gazette .story { margin: 0 0 10px; font-size: 17px }
 .gazette .actions { justify-content: center }
 
+/* The link gets its own line before it would part the scrape's two buttons. */
+@media (max-width: 920px) {
+  .actions a { flex-basis: 100% }
+}
+
 @media (max-width: 720px) {
   .archive { grid-template-columns: repeat(10, 1fr) }
   .dateline p { flex-basis: 100%; order: 1 }
@@ -129,6 +137,7 @@ main { max-width: 1136px; margin: 0 auto; padding: 10px 16px 48px }
   .chooser .panel:not(.broad) { max-width: 420px; justify-self: center }
   .spots { grid-template-columns: repeat(2, minmax(0, 1fr)) }
   .actions button { flex-grow: 1 }
+  .actions a { text-align: center }
   .arrivals li:has(.offer) { grid-column: 1 / -1 }
   .standings li { flex-basis: calc(100% / 3) }
   .tier { flex-direction: column; align-items: center }

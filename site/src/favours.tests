@@ -140,3 +140,66 @@ test "a favour asked in one tab takes the offers from another" {
   first.click(band)
   expect offers(second) == [] and counts(second) == counts(first)
 }
+
+const link = "Ask a favour first"
+const barbecue = "Ask Dad to call off his barbecue"
+
+test "the link to the offers is there just while there's one to ask" {
+  tab = open_on(8, [(1, :gnome, :roses), (2, :frog, :patio)])
+  expect not tab.is_visible(link)
+  own_up_and_turn(tab)
+  expect tab.texts(css(".chooser .actions > *")) == [link, own_up, "Pick a spot"]
+  tab.click(barbecue)
+  expect not tab.is_visible(link) and tab.is_visible(own_up)
+  tab.click("Take it back")
+  expect tab.is_visible(link)
+  tab.click("Tuesday 8 June")
+  expect not tab.is_visible(link)
+  tab.click("Back to today")
+  tab.click(own_up)
+  expect not tab.is_visible(link)
+}
+
+test "on a day of three scrapes, the link is beside the first alone" {
+  tab = open_on(22, [(1, :gnome, :roses), (16, :frog, :roses)])
+  expect tab.is_visible(link)
+  tab.click(own_up)
+  expect tab.is_visible(own_up) and not tab.is_visible(link)
+}
+
+fn is_in_view(tab: BrowserTab, label: Str, window_height: F64) -> Bool {
+  box = tab.bounding_box(label)
+  box.y >= 0.0 and box.y + box.height <= window_height
+}
+
+test "the link brings the offer into view with the focus, and asks nothing, on a phone too" {
+  for width in [390, 1280] {
+    tab = open_on(9, [(1, :gnome, :roses), (2, :frog, :patio)])
+    tab.resize(width, 700)
+    (address, save) = (tab.address(), tab.stored(:local, "month"))
+    expect not is_in_view(tab, barbecue, 700) and not tab.overflows_horizontally(css("html"))
+    tab.click(link)
+    expect is_in_view(tab, barbecue, 700) and tab.is_focused(barbecue)
+    tab.double_click(link)
+    tab.press_in(link, "enter")
+    expect is_in_view(tab, barbecue, 700) and tab.is_focused(barbecue)
+    expect (tab.address(), tab.stored(:local, "month")) == (address, save) and counts(tab)[1] == 1
+    tab.press("enter")
+    expect counts(tab)[1] == 0
+    tab.close()
+  }
+}
+
+test "the link goes to the first of a thing's offers" {
+  tab = open_on(20, [(0, :phone, :patio), (1, :gnome, :roses), (18, :diary, :roses)])
+  expect tab.count(css(".arrivals li:first-child .offer")) == 2
+  tab.click(link)
+  expect tab.is_focused(offers(tab)[0]) and tab.count(css("#first-offer")) == 1
+}
+
+test "the link passes over a thing with no offer, and picks the first of two that are the same" {
+  tab = open_on(23, for_the_wedding)
+  tab.click(link)
+  expect tab.is_focused(css(".arrivals li:nth-child(2) .offer button"))
+  expect tab.count(css("#first-offer")) == 1
+}

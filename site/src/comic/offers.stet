@@ -4,7 +4,13 @@ import ../rules/garden { Garden }
 import ../rules/landing { Landing }
 import ../rules/month { Month }
 import ../rules/plans
+import ../rules/sky { Flight }
 import ./advice
+
+// The first thing on the board that has an offer under it.
+pub fn first_with_offer(month: Month) -> Flight? {
+  month.sky.aloft(month.today).first_where(flight => not month.offers(flight).is_empty())
+}
 
 // Who would do what, and who would be pushed out.
 pub fn title(month: Month, favour: Favour) -> Text {

@@ -8,6 +8,7 @@ import ./canvases { ThingIcon }
 
 pub view Arrivals(month: Month, on.ask: Favour) {
   live arrivals = outlook.arrivals(month)
+  live first_with_offer = offers.first_with_offer(month)
 
   <section class="arrivals" aria-label="In the air">
     <h2>"In the air"</h2>
@@ -21,9 +22,14 @@ pub view Arrivals(month: Month, on.ask: Favour) {
           <b>"The {flight.thing.noun}"</b>
           <small>"{arrival.heading_for.title()}, at the {flight.spot.name}"</small>
           if arrival.heading_for != arrival.aimed_at { <mark>"Change of plan!"</mark> }
-          for favour in month.offers(flight) key favour.who {
+          for i, favour in month.offers(flight) key favour.who {
             <div class="offer">
-              <button on.click={on.ask(favour)}>{offers.title(month, favour)}</button>
+              <button
+                id={if flight == @first_with_offer and i == 0 { "first-offer" } else { none }}
+                on.click={on.ask(favour)}
+              >
+                {offers.title(month, favour)}
+              </button>
               for effect in offers.effects(month, favour) { <p>{effect}</p> }
             </div>
           }

@@ -1,5 +1,6 @@
 // Today's scrape, while Pip decides what to throw and where.
 import ../comic/advice
+import ../comic/offers
 import ../comic/strip
 import ../rules/garden { Garden }
 import ../rules/month { Choice, Month }
@@ -40,6 +41,9 @@ pub view Chooser(month: Month, scrape: Scrape, on.choose: Choice) {
       }
     </fieldset>
     <div class="actions">
+      if offers.first_with_offer(month) is not none {
+        <a href="#first-offer" on.click.prevent={show_first_offer()}>"Ask a favour first"</a>
+      }
       <button on.click={on.choose(:own_up)}>"Own up (grounded 1 day)"</button>
       <button
         class="primary"
@@ -56,6 +60,12 @@ pub view Chooser(month: Month, scrape: Scrape, on.choose: Choice) {
       </button>
     </div>
   </section>
+}
+
+// Following the link would also change the address, and give Back a step that does nothing.
+fn show_first_offer() {
+  Window.focus("first-offer")
+  Window.scroll_to("first-offer")
 }
 
 fn flight_for(held: WayOut?, target: Spot?, today: Int) -> Flight? {
