@@ -120,12 +120,20 @@ test "a saved strip has the favour's row, above the scrape" {
   sheet = save(tab)
   expect (sheet.width, sheet.height) == (pixel(1152), pixel(758))
   for frame in [
-    Frame { words: "You owe me one", left: 24, top: 122 },
+    Frame { words: "Rory is sighing into the diary. Pip: You owe me one", left: 24, top: 122 },
     Frame { words: "a tour", left: 396, top: 122 },
     Frame { words: "cup final", left: 24, top: 434 },
   ] {
     expect differences(tab, sheet, frame) == []
   }
+
+  // These are the two diaries' covers, and the caption's corner.
+  for middle in [204.0, 576.0] {
+    expect sheet.at(pixel(middle + 2.0), pixel(360))
+      == Rgba { r: 0x8f, g: 0x5b, b: 0xb5, alpha: 255 }
+  }
+
+  expect sheet.at(pixel(30), pixel(146)) == Rgba { r: 0xff, g: 0xe9, b: 0x8f, alpha: 255 }
 
   // The sketch has a pencil frame, and bare paper where its lawn would be.
   expect sheet.at(pixel(769), pixel(300)) == Rgba { r: 0x3f, g: 0x86, b: 0xc0, alpha: 255 }

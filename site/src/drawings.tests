@@ -2,9 +2,12 @@
 // points were chosen by eye, and nothing here calls the code that draws.
 import test_tabs { BrowserTab, css }
 import ./art/colors {
-  blue, brown, cream, grass, green, grey, ink, orange, pink, purple, red, teal, white, yellow,
+  blue, brown, cream, grass, green, grey, ink, orange, peach, pink, purple, red, teal, white,
+  yellow,
 }
-import ./player { has_panel, open_on, open_still, throw }
+import ./player { has_panel, open_game, open_on, open_still, throw }
+import ./rules/games
+import ./rules/month { Month }
 import ./story/scrape { scrapes }
 import ./story/things { Condition, Spot, Thing }
 
@@ -170,4 +173,69 @@ test "if the sock is thrown, it goes up and comes down as lit as its card, and t
   later = open_sharp(20, [(12, :sock, :lawn)])
   expect has_panel(later, "Rory's band. Rory: PYROTECHNICS! Good night, Wembley! (1 gold star)")
   expect in_panel(later, "Wembley", on_the_drums) == lit_sock
+}
+
+fn open_game_sharp(month: Month, width: Int = 1280) -> BrowserTab {
+  tab = open_game(month)
+  tab.resize(width, 2400, pixel_ratio: 3.0)
+  tab.reload()
+  tab
+}
+
+fn plain(thing: Thing) -> Sight { Sight { things: [thing], marks: [] } }
+
+test "the diary has no stamp and the gnome no drips, in both panels of a favour" {
+  set_time_limit(120s)
+  for (month, thing, panels) in [
+    (games.band_brought_over(), Thing.diary, ["sighing into the diary", "a tour"]),
+    (games.toast_brought_over(), Thing.gnome, ["a word with the gnome", "change of venue"]),
+  ] {
+    tab = open_game_sharp(month)
+    for words in panels { expect in_panel(tab, words, table_middle) == plain(thing) }
+    tab.close()
+  }
+}
+
+test "a gnome that's in the air isn't drawn on Dad's table" {
+  set_time_limit(120s)
+  var month = games.month_with(
+    [(1, :throw(:gnome, :roses)), (18, :throw(:gnome, :pond)), (22, :throw(:ball, :patio))],
+    23,
+  )
+  games.ask_for(edit month, :ball)
+  tab = open_game_sharp(month)
+  for words in ["You owe me one", "change of venue"] {
+    expect in_panel(tab, words, table_middle) == Sight { things: [], marks: [] }
+  }
+}
+
+test "the best friend has the diary and the worst enemy the teapot, on the screen and in print" {
+  set_time_limit(120s)
+  tab = open_game_sharp(games.finished(games.band_brought_over()))
+  tab.click("Tuesday 29 June")
+  for is_printing in [false, true] {
+    tab.set_printing(is_printing)
+    expect in_panel(tab, "best friend is Rory", table_middle) == plain(:diary)
+    expect in_panel(tab, "worst enemy is Gran", table_middle) == plain(:teapot)
+  }
+}
+
+test "on a phone, Biscuit's caption, the balloon, the sock and both faces are clear of each other" {
+  set_time_limit(120s)
+  tab = open_game_sharp(games.digging_brought_over(), width: 390)
+  expect in_panel(tab, "guarding the lucky sock", table_middle) == plain_sock
+  canvas = "canvas[aria-label*='guarding the lucky sock']"
+  panel = Place { canvas, x: 0, y: 0, scale: tab.bounding_box(css(canvas)).width / 360.0 }
+
+  // These are the caption's corner, the balloon's top, Pip's cheek and Biscuit's snout.
+  for part in [at(6, 24, "#ffe98f"), at(180, 44, white), at(56, 200, peach), at(246, 196, white)] {
+    expect panel.has(tab, part)
+  }
+
+  // A row of points under the caption and one under the balloon, and a column on each side of the
+  // sock, have only wallpaper. The points are between its dots.
+  gaps = List.filled_by(20, i => (16.0 + 16.0 * F64(i), 34.5))
+    + List.filled_by(20, i => (100.0 + 12.0 * F64(i), 136.5))
+    + List.filled_by(20, i => (if i < 10 { 146.0 } else { 214.0 }, 150.0 + 10.0 * F64(i % 10)))
+  expect gaps.filter(((x, y)) => not panel.has(tab, at(x, y, "#fde3c0"))) == []
 }

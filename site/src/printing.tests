@@ -131,4 +131,14 @@ test "a favour's row is printed, with its talk in ink and its plan in pencil" {
     == "New plan for the roses: Rory's band, on 20 June."
   for panel in [question, answer] { expect grid(tab, panel).count(it => it == paper) < 12 }
   expect 24 < grid(tab, sketch).count(it => it == paper) < 48
+
+  // These are the two diaries' covers, and the caption's corner.
+  scale = tab.bounding_box(css(question)).width / 360.0
+  for panel in [question, answer] {
+    expect tab.color_at(css(panel), 182.0 * scale, 238.0 * scale)
+      == TestColor { r: 0x8f, g: 0x5b, b: 0xb5, a: 255 }
+  }
+
+  expect tab.color_at(css(question), 6.0 * scale, 24.0 * scale)
+    == TestColor { r: 0xff, g: 0xe9, b: 0x8f, a: 255 }
 }
