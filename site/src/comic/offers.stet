@@ -2,13 +2,20 @@
 import ../rules/favour { Favour }
 import ../rules/garden { Garden }
 import ../rules/landing { Landing }
-import ../rules/month { Month }
+import ../rules/month { Month, can_ask }
 import ../rules/plans
 import ../rules/sky { Flight }
 import ./advice
 
 // The first thing on the board that has an offer under it.
 pub fn first_with_offer(month: Month) -> Flight? {
+  // There's one just when some favour can be asked.
+  claim if result is some(flight) {
+    month.offers(flight).first() is some(favour) and can_ask(month, favour)
+  } else {
+    every favour: Favour { not can_ask(month, favour) }
+  }
+
   month.sky.aloft(month.today).first_where(flight => not month.offers(flight).is_empty())
 }
 

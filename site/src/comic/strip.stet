@@ -111,6 +111,7 @@ fn landing_tiers(sky: Sky, favours: [Favour], day: Int) -> List<Tier> {
 
 fn friend_and_enemy(sky: Sky, favours: [Favour]) -> List<Panel> {
   claim every panel in result { minds_the_sky(panel, sky) }
+  claim every panel in result { has_their_favourite(panel, sky) and borrows_nothing(panel) }
 
   (day, absent) = (wedding_day, absent_all_morning(sky, wedding_day))
   var panels = List<Panel>()
@@ -226,8 +227,37 @@ fn favourite_on_table(who: Person, absent: [Thing]) -> List<Exhibit> {
   [Exhibit { thing: theirs.thing, condition: none }]
 }
 
+// The table has just the favourite thing of whoever Pip is with, plain, or nothing if that's in
+// flight.
+spec fn has_their_favourite(panel: Panel, sky: Sky) -> Bool {
+  :talk(talk) = panel.shot else return false
+  theirs = favourite(talk.other) else return talk.evidence.is_empty()
+  if family.is_in_flight(sky, theirs.thing, panel.day) { return talk.evidence.is_empty() }
+  talk.evidence == [Exhibit { thing: theirs.thing, condition: none }]
+}
+
+// Nothing on the table is anyone else's favourite thing.
+spec fn borrows_nothing(panel: Panel) -> Bool {
+  :talk(talk) = panel.shot else return true
+  every exhibit in talk.evidence {
+    every who: Person { who == talk.other or favourite(who)?.thing != exhibit.thing }
+  }
+}
+
 fn favour_row(favour: Favour, sky: Sky, favours: [Favour]) -> List<Panel> {
-  claim every panel in result { minds_the_sky(panel, sky) }
+  claim every panel in result { minds_the_sky(panel, sky) and borrows_nothing(panel) }
+  claim result.size == 3 and every panel in result[..2] {
+    panel.day == favour.asked_on
+      and has_their_favourite(panel, sky)
+      and panel.shot is :talk(talk)
+      and talk.other == favour.who
+  }
+
+  // The caption has them busy with the thing just when it isn't in flight.
+  claim if favourite(favour.who) is some(theirs) {
+    result[0].caption
+      == if family.is_in_flight(sky, theirs.thing, favour.asked_on) { "" } else { theirs.caption }
+  }
 
   (today, spot) = (favour.asked_on, favour.spot)
   (wish, answer) = match favour.request {
