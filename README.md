@@ -106,6 +106,14 @@ drawn stay as they were are only tested.
 **The best friend and the worst enemy** are proved to be those that the rules above name. That the
 strip and the Gazette show them, and the Gazette's four spots, are only tested.
 
+**No favour's row, friend's panel or enemy's panel has someone else's favourite thing on its table.**
+That's proved. So is that each of those tables has just its own person's, plain, or nothing if that's in
+the air, and that a favour has its caption just when it has the thing. Which thing and caption are
+whose is only tested, and some of them are read back from the page, a saved picture and a printout.
+
+**"Ask a favour first" is there just while there's one to ask.** That's proved of the value that the
+link is shown by. That the page shows it, and where it leads, are only tested.
+
 **The strip and the Gazette put Clive at the pond just when he's there during the vows.** It's proved
 that the wedding's rows get their "Meanwhile" line just when he is, whether or not anything lands.
 That line's words, the Gazette, and that he's otherwise at the arch are only tested.
@@ -193,7 +201,7 @@ sizes of window.
 
 | In site/src | |
 |-|-|
-| story/ | The script: the cast, scrapes and their retellings, needs, calendar, punchlines and answers to favours |
+| story/ | The script: the cast, scrapes and their retellings, needs, calendar, punchlines, answers to favours and favourite things |
 | rules/ | The sky, the family, the garden, favours and the month, with their claims. history, plans, score and debts say what's meant, and only claims use them |
 | comic/ | Turns a game into panels, advice, offers and an ending, as plain values |
 | art/ | Draws panels on a 2D canvas, down to the alphabet |
