@@ -73,6 +73,11 @@ stay in pencil. The game is kept in the browser, favours and all.
 
 ## The rules, and how they're checked
 
+The proofs take the script in story/ as given: its scrapes, needs, calendar, favourite things and
+tables of luck. Most cover just what the game works out. That the page then shows it is only tested, as
+are the Gazette and any advice on a card other than its warnings. A few things are checked as the page
+runs, such as that a line has only letters that the alphabet can draw.
+
 **Everything lands exactly seven days later, in the same condition, at the chosen spot.** It's proved
 that the record of throws is just the opening ball and Pip's choices, each on its scrape's day and in
 the condition that the scrape gives it. What has landed is exactly the throws that are a week old,
@@ -97,50 +102,52 @@ rules above allow, and that just those can be asked. Asking takes one off whoeve
 is pushed out, and nothing off anyone else. The faces, their moods and Mr Sneed's wig are only tested.
 
 **A favour moves people, never things, and changes nothing that has already happened.** It's proved
-that asking leaves the throws and the choices as they were, and changes what's under no thing that has
-landed or is due on another day. When asked, it gets its spot, empties its host's, and leaves the
-others alone. It's also proved that an offer's list has just the things that would be heading for
-something else, and what that would be. The offers' words, the favour's row, and that the rows already
-drawn stay as they were are only tested.
+that asking leaves the throws and the choices as they were, and changes the garden on the favour's own
+day alone, which is still to come. When asked, a favour gets its spot, empties its host's, and leaves
+the others alone. It's also proved that an offer lists just the things that would then be heading for
+something else, and what that would be, going by the plans made so far. The offers' words, the
+favour's row, and that the rows already drawn stay as they were are only tested.
 
 **The best friend and the worst enemy** are proved to be those that the rules above name. That the
 strip and the Gazette show them, and the Gazette's four spots, are only tested.
 
 **No favour's row, friend's panel or enemy's panel has someone else's favourite thing on its table.**
-That's proved. So is that each of those tables has just its own person's, plain, or nothing if that's in
-the air, and that a favour has its caption just when it has the thing. Which thing and caption are
-whose is only tested, and some of them are read back from the page, a saved picture and a printout.
+That's proved. So is that the table has just the favourite thing of whoever Pip is talking to, plain,
+or nothing if that's in the air on the panel's day. A favour is proved to have its caption just when it
+has the thing. Which thing and caption are whose is only tested, and some of them are read back from
+the page, a saved picture and a printout.
 
-**"Ask a favour first" is there just while there's one to ask.** That's proved of the value that the
-link is shown by. That the page shows it, and where it leads, are only tested.
+**"Ask a favour first" is there just while there's one to ask.** It's proved that the game finds a
+first offer just when a favour can be asked. That the link then shows, and where it leads, are only
+tested.
 
 **The strip and the Gazette put Clive at the pond just when he's there during the vows.** It's proved
 that the wedding's rows get their "Meanwhile" line just when he is, whether or not anything lands.
 That line's words, the Gazette, and that he's otherwise at the arch are only tested.
 
-**A card warns of a thing in the air just when this throw would change what it lands on.** That's
-proved of the list that the warnings are written from, wherever Pip aims, and so is what each thing
-would land on instead. Their words, and that the card shows them, are only tested.
+**A card warns of a thing in the air just when this throw would change what it lands on.** Which
+things those are, and what each would land on instead, are proved, wherever Pip aims. That supposes
+that she throws and asks nothing more. The warnings' words are only tested.
 
 **The score is what has landed, and a day for each owning up.** It's proved that a lucky landing earns
 one star and a disaster two days, three times over at the wedding, and that the tally is their sum.
 Landing on nobody is harmless, and landing on your own search party is lucky. That all 37 stars can
 be had is tested.
 
-**A game comes back from its save just as it was.** That's proved of any game's choices, favours and
-day. Any other list of choices is played up to the first that couldn't have been made, and skips no
-scrape. A saved favour that couldn't have been asked is left out, and no save can make the replay or
-the tally panic. Taking back removes just today's last choice, or its favour if there's no choice left.
-Playing again removes just the choices and favours from that morning on, and the page only does it
-after a yes in its dialog. That a save from before favours still opens is only tested.
-Keeping the save in the browser, sharing it between tabs, and that nothing else writes over it are
-only tested. A tab that has missed another's saves, as a frozen one may, drops its next move and
-shows the newer game.
+**A game comes back from its save just as it was.** A save is Pip's choices, her favours and the day,
+and it's proved that replaying those gives the same game. Writing them to the browser and reading them
+back are only tested, as are opening a save from before favours, sharing a save between tabs, and that
+nothing else writes over it. A tab that has missed another's saves, as a frozen one may, drops its next
+move and shows the newer game.
 
-These proofs take the script in story/ as given: its scrapes, needs, calendar and tables of luck.
-They stop at the values that the views are handed. What the views then show, the cards' other advice
-and the Gazette are only tested. A few guards are checked at run time, such as that a line has only
-letters that the alphabet can draw.
+**Even an impossible save opens as a fair game.** It's proved that its choices are played up to the
+first that couldn't have been made, that no scrape is skipped, that a favour that couldn't have been
+asked is left out, and that neither replaying it nor adding up its score can crash. A save that can't
+be read at all starts a new game, without a warning.
+
+**Going back removes only what it should.** It's proved that taking back removes just today's last
+choice, or its favour if there's no choice left. So is that playing again removes just the choices and
+favours from that morning on, and only after a yes in its dialog.
 
 ### What the strips say and show
 
@@ -157,20 +164,25 @@ understands a joke, so those lists come from reading the script, and a new hint 
 get past them.
 
 **No panel shows one thing in two places, or in use while it's in the air.** A replacement, such as
-Big Norman, is a different thing. It's proved that the painter draws no thing that isn't in the
-panel's inventory (art/inventory.stet), and that it draws what's flying or on a table in the
-condition listed there. It's also proved that no strip puts a thing on a table, the wig on Mr Sneed or
-the veil on Bea if it was thrown in the six days before. The tests check the inventories for the rest:
-a thing that was thrown earlier that same day, the buffet's cake, and a thing that's listed twice.
+Big Norman, is a different thing. Each panel has a day, and a list of the things that it may show
+(art/inventory.stet). It's proved that no other thing is drawn, and that what's flying or on a table is
+drawn in the condition listed there. It's also proved that no panel of a strip has a thing on a table,
+the wig on Mr Sneed or the veil on Bea if it was thrown in the six days before that panel's day.
 
-That proof is about calls to the things' own drawings. It doesn't say that a flying or worn thing is
-drawn at all, or where anything is, or that it's drawn only once. So tests read some pixels back: the
-wig on 8 and 15 June, the veil and the cake at the wedding, flames, and a landing at each spot.
+That a panel has the right day is proved just for a favour's two talking panels, and is otherwise only
+tested. A new plan's sketch goes by the day that the plan was made, and not the day that it shows.
+Tests also check the lists for a thing that was thrown earlier that same day, the buffet's cake, and a
+thing that's listed twice.
 
-**A thing on a table is in the condition that the story gives it.** It's proved that each panel of a
-scrape has it as the script says, or plain if the script says that it starts so, and that a fire only
-smokes once Pip has thrown something. It's also proved that each thing on a panel's table is drawn in
-that condition. Which seven things start plain is tested, and 4 and 13 June are read back.
+The proofs don't say that a flying or worn thing is drawn at all, or where anything is, or that it's
+drawn only once. So tests read some pixels back: the wig on 8 and 15 June, the veil and the cake at the
+wedding, flames, and a landing at each spot.
+
+**A thing on a table is in the condition that the story gives it.** It's proved that whatever is on a
+scrape's table is as the script says, or plain if the script says that it starts so, and is drawn that
+way. After a throw, a fire that's left on the table is out, and just smokes. Which seven things start
+plain is tested, and 4 and 13 June are read back. That a scrape's things are all on its table isn't
+proved, and is tested for only some scrapes.
 
 **Each thing has its own drawing, and each condition its own marks.** That's only tested. Every card is
 read back at a few points, and has to match its own thing and condition and no other. So a swap
