@@ -56,3 +56,56 @@ I made three edits in a scratch copy, and every claim was still proved. README.m
   catch it.
 - Leaving the favours out when the game is written to the browser. Tests catch it.
 - Leaving the frog off every scrape's table. No test catches it.
+
+## 9 January 2027, a second look, at 2ce19c6
+
+I found two small bugs in what the page shows, and none in the rules, the score or the saves. The code
+hasn't changed since the review above, so its bugs and questions still stand.
+
+I tried the released site in Chromium, where that review hadn't looked:
+
+- The page's words, in 40 random games with 93 favours. The cards' 404 warnings, the spots' cards, the
+  board, each asked offer's effects, 1,004 landings and the Gazette's four spots agreed with a separate
+  model. Every strip, read again at the end of the month, was as it had been on its day.
+- Storage that's blocked or full. The game plays on, and says that it couldn't be saved.
+- Leaving the page with a half-made choice and coming back, with and without the back/forward cache.
+- The keyboard alone, a held Enter on "Own up" and on "Play again from here", taps along the sketch,
+  double taps, a phone on its side, and 19 widths from 280 to 2,560 pixels.
+- Dark mode, emulated high contrast, the text that a screen reader is given, and PDFs on A4 and Letter.
+- 600 changes of strip, after which memory had levelled off and no listeners had piled up.
+
+In the cases below, Pip owns up to every scrape that isn't mentioned.
+
+### Bugs
+
+1. **The card of a thing in the air gives it the wrong condition.** Throw the hat at the lawn on 7 June,
+   and go on to the 10th.
+   - Right: nothing says that the hat is alight. It went up fluttering, and SPEC.md has it stay so.
+   - Seen: its greyed card shows it in flames, and says "The hat, lit. In the air until Monday." The
+     board below draws it fluttering, and on Monday it lands "still fluttering". The card has the page's
+     only words for its condition, on which a favour's worth depends. README.md has a card show how a
+     thing would go up, but this one can't be thrown, and its card is about the flight that it's on.
+   - The same happens to the clock on the 12th (thrown on the 6th or 9th), the hat on the 15th (10th)
+     and 21st (15th), the wig on the 21st (15th), and the gnome on the 25th (19th) and 27th (25th).
+2. **In high contrast, the chosen cards aren't marked, and "Change of plan!" can't be read.** Turn on
+   forced colors with a dark theme. I used Chromium's emulation, and not Windows itself. Throw the phone
+   at the roses on 1 June, and on the 7th click the hat's card.
+   - Right: the hat's card is seen to be chosen, and the phone's "Change of plan!" can be read.
+   - Seen: the three cards look alike, in a light theme too, and so do the spots' cards once one is
+     picked. Only the sketch shows what would be thrown, and only after a spot is picked. In the dark
+     theme, "Change of plan!" is black on black, in a yellow frame.
+
+### For the owner to decide
+
+- **Should a strip keep its rows on A4?** With the default margins, A4 gets the phone's layout, with
+  one panel under another, while Letter gets the rows. Throw the goose at the pond on 22 June, finish
+  the month, and print the wedding: it takes four sheets of A4, and two of Letter. The panels that I
+  looked at were whole and inked.
+- **Should "In the air" name each thing's condition?** It's only in the picture, which a screen reader
+  skips, and the throw's transcript doesn't have it either. So in the first case above, nothing that's
+  read out on 10 June says "fluttering". An offer's hint, such as "She could use a spin bowler", is of
+  no use without it.
+- **Should a card warn when the throw would spoil its own landing?** README.md has it warn only of
+  things that are already in the air. On 10 June, aim the lit birthday cake at the patio, whose card has
+  Dad's barbecue and "It won't light". Missing the cake moves the barbecue to the lawn, so the cake lands
+  on nobody and earns no star. Its card does name the new plan, so this may be meant as a puzzle.
