@@ -85,10 +85,13 @@ fn Place.sight(self, tab: BrowserTab) -> Sight {
   }
 }
 
-fn on_card(tab: BrowserTab, thing: Thing) -> Sight {
-  canvas = "input[value={thing.name}] + canvas"
+fn on_icon(tab: BrowserTab, canvas: Str) -> Sight {
   scale = tab.bounding_box(css(canvas)).width / 94.0
   Place { canvas, x: 47.0 * scale, y: 52.0 * scale, scale }.sight(tab)
+}
+
+fn on_card(tab: BrowserTab, thing: Thing) -> Sight {
+  on_icon(tab, "input[value={thing.name}] + canvas")
 }
 
 test "the phone's card on 1 June has notes and no drips, and the gnome's on the 2nd the reverse" {
@@ -120,6 +123,37 @@ test "every card has its own thing's drawing and its own condition's marks, and 
 
   expect wrong == []
   expect things.size == Thing.all.size and conditions.size == Condition.all.size
+}
+
+// A card's title, and then its advice.
+fn card_words(tab: BrowserTab, thing: Thing) -> List<Text> {
+  tab.texts(css(".option:has(input[value={thing.name}]) :is(b, small)"))
+}
+
+test "the hat that went up fluttering on 7 June isn't lit on the 10th, on its card or on the board" {
+  tab = open_still(10, [(6, :hat, :lawn)])
+  expect card_words(tab, :hat) == ["The hat, fluttering", "In the air until Monday."]
+  expect on_card(tab, :hat) == Sight { things: [:hat], marks: [:fluttering] }
+  expect tab.is_disabled(css("input[value=hat]"))
+  expect tab.texts(css(".arrivals :is(.kicker, b)")) == ["Monday 14 June", "The hat, fluttering"]
+}
+
+test "a hat that's at home on 10 June is lit on its card, and can be picked" {
+  tab = open_still(10, [])
+  expect card_words(tab, :hat)[0] == "The hat, lit"
+  expect on_card(tab, :hat) == Sight { things: [:hat], marks: [:lit] }
+  tab.click(css("input[value=hat]"))
+  expect tab.is_checked(css("input[value=hat]"))
+}
+
+test "the hat of 10 June is still lit on the 15th, and the gnome of the 19th is dry on the 25th" {
+  hat = open_still(15, [(9, :hat, :lawn)])
+  expect card_words(hat, :hat) == ["The hat, lit", "In the air until Thursday."]
+  expect on_card(hat, :hat) == Sight { things: [:hat], marks: [:lit] }
+  hat.close()
+  gnome = open_still(25, [(18, :gnome, :pond)])
+  expect card_words(gnome, :gnome) == ["The gnome, spinning", "In the air until Saturday."]
+  expect on_card(gnome, :gnome) == Sight { things: [:gnome], marks: [:spinning] }
 }
 
 // A fine screen gives even the thinnest marks in a panel their full color.
