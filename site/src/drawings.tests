@@ -7,7 +7,7 @@ import ./art/colors {
 }
 import ./player { has_panel, open_game, open_on, open_still, throw }
 import ./rules/games
-import ./rules/month { Month }
+import ./rules/month { Month, last_strip }
 import ./story/scrape { scrapes }
 import ./story/things { Condition, Spot, Thing }
 
@@ -154,6 +154,46 @@ test "the hat of 10 June is still lit on the 15th, and the gnome of the 19th is 
   gnome = open_still(25, [(18, :gnome, :pond)])
   expect card_words(gnome, :gnome) == ["The gnome, spinning", "In the air until Saturday."]
   expect on_card(gnome, :gnome) == Sight { things: [:gnome], marks: [:spinning] }
+}
+
+// Every game in which one throw is still in the air when a later scrape has a card for it.
+fn games_with_a_greyed_card() -> List<Month> {
+  var found = List<Month>()
+  for earlier, scrape in scrapes {
+    for way in scrape.ways_out {
+      whole = games.month_with([(earlier, :throw(way.thing, :lawn))], last_strip)
+      for turn in earlier + 1..scrapes.size {
+        if scrapes[turn].day - scrape.day < 7 and scrapes[turn].way_out(way.thing) is not none {
+          found.push(games.before_turn(whole, turn))
+        }
+      }
+    }
+  }
+
+  found
+}
+
+test "every greyed card, and the board under it, names and draws the condition that went up" {
+  set_time_limit(5m)
+  var wrong = List<(Int, Text)>()
+  for month in games_with_a_greyed_card() {
+    flight = month.sky.flights[1]
+    name = "The {flight.thing.noun}, {flight.condition.name}"
+    drawing = Sight { things: [flight.thing], marks: [flight.condition] }
+    tab = open_game(month)
+    expect tab.is_disabled(css("input[value={flight.thing.name}]"))
+    if card_words(tab, flight.thing)[0] != name or on_card(tab, flight.thing) != drawing {
+      wrong.push((month.today, "card: {name}"))
+    }
+
+    if tab.texts(css(".arrivals b")) != [name] or on_icon(tab, ".arrivals canvas") != drawing {
+      wrong.push((month.today, "board: {name}"))
+    }
+
+    tab.close()
+  }
+
+  expect wrong == []
 }
 
 // A fine screen gives even the thinnest marks in a panel their full color.

@@ -9,7 +9,7 @@ import ../rules/sky { Flight, Sky }
 import ../story/dates { weekday }
 import ../story/needs { needs }
 import ../story/scrape { WayOut }
-import ../story/things { Spot }
+import ../story/things { Condition, Spot }
 
 // The sky if Pip throws this now. Any spot will do, since the family doesn't know where it's aimed.
 fn sky_after(month: Month, way: WayOut) -> Sky {
@@ -22,6 +22,20 @@ fn sky_after(month: Month, way: WayOut) -> Sky {
   })
 
   sky
+}
+
+// The condition that a thing's card names and draws.
+pub fn condition_on_card(month: Month, way: WayOut) -> Condition {
+  // A thing in the air is as it went up, and any other is as it would go up now.
+  claim every flight in month.sky.flights {
+    if flight.thing == way.thing and month.today - flight.thrown_on < 7 {
+      result == flight.condition
+    }
+  }
+
+  claim if month.sky.can_throw(way.thing, month.today) { result == way.condition }
+
+  way.condition
 }
 
 // Says why a thing can't be thrown, or else who would miss it, and what they'd do.

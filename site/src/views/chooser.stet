@@ -78,6 +78,8 @@ fn spot_under(event: PointerEvent) -> Spot {
 }
 
 view ThingCard(month: Month, way: WayOut, is_held: Bool, on.pick) {
+  live condition = advice.condition_on_card(month, way)
+
   <label class="option">
     <input
       type="radio"
@@ -87,9 +89,9 @@ view ThingCard(month: Month, way: WayOut, is_held: Bool, on.pick) {
       disabled={not month.sky.can_throw(way.thing, month.today)}
       on.change={on.pick()}
     />
-    <ThingIcon thing={way.thing} condition={way.condition}/>
+    <ThingIcon thing={way.thing} condition={@condition}/>
     <span>
-      <b>"The {way.thing.noun}, " <i>{way.condition.name}</i></b>
+      <b>"The {way.thing.noun}, " <i>{@condition.name}</i></b>
       <small>{advice.on_throwing(month, way)}</small>
       for warning in advice.warnings(month, way) { <strong>{warning}</strong> }
     </span>
