@@ -29,6 +29,9 @@ week, and throw it. The card under each spot hints at what would be welcome ther
 - A thing that lands on its own search party earns a star. All 37 stars can be had in one game.
 - Some things only get their condition from what Pip does with them, as the sock catches fire when
   she puts the rocket out. They're plain on the table, and their cards show how they'd go up.
+- A thing in the air is named and drawn in the condition that it went up in, on its greyed card and
+  under "In the air". The pale outline on the table of someone who misses it only marks its empty
+  place, and has no condition.
 - As in any comic, what has landed is back in the house and as good as new, even if the dog ate it.
 
 ### Favours
@@ -183,6 +186,10 @@ scrape's table is as the script says, or plain if the script says that it starts
 way. After a throw, a fire that's left on the table is out, and just smokes. Which seven things start
 plain is tested, and 4 and 13 June are read back. That a scrape's things are all on its table isn't
 proved, and is tested for only some scrapes.
+
+**A thing in the air keeps the condition that it went up in.** It's proved that its card is given that
+condition, and that any other card is given the one in which its thing would go up. That the card and
+"In the air" then name and draw it is only tested, for every throw that can grey a card.
 
 **Each thing has its own drawing, and each condition its own marks.** That's only tested. Every card is
 read back at a few points, and has to match its own thing and condition and no other. So a swap

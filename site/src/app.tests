@@ -80,7 +80,7 @@ test "two tabs share one game, and a half-made choice doesn't carry into another
 
 test "the board shows what's in the air, and flags a plan once it has changed" {
   tab = open_on(4, [(1, :ball, :patio), (2, :frog, :lawn)])
-  expect tab.texts(css(".arrivals b")) == ["The ball", "The frog"]
+  expect tab.texts(css(".arrivals b")) == ["The ball, spinning", "The frog, wriggling"]
   expect tab.texts(css(".arrivals .kicker")) == ["Wednesday 9 June", "Thursday 10 June"]
   expect tab.texts(css(".arrivals small")) == ["Nobody, at the patio", "Mum's washing, at the lawn"]
   expect not tab.is_visible("Change of plan!")
@@ -113,7 +113,7 @@ test "playing again from a day asks first, and keeps what came before it" {
   tab.click("Play again from here")
   tab.click("Rub them out")
   expect tally(tab) == ["0", "0"] and tab.is_visible("Pick a spot")
-  expect tab.texts(css(".arrivals b")) == ["The report card"]
+  expect tab.texts(css(".arrivals b")) == ["The report card, secret"]
 }
 
 test "playing again from a day that another tab has rubbed out doesn't turn the page" {
@@ -133,7 +133,7 @@ test "a double click throws once, and doesn't skip the punchline" {
   tab.click(css("input[value=pond]"))
   tab.double_click("Throw it!")
   expect tab.texts(css("#date")) == ["Thursday 3 June"]
-  expect tab.texts(css(".arrivals b")) == ["The report card", "The frog"]
+  expect tab.texts(css(".arrivals b")) == ["The report card, secret", "The frog, wriggling"]
 }
 
 test "a damaged save starts a new game" {

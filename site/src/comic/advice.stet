@@ -9,7 +9,7 @@ import ../rules/sky { Flight, Sky }
 import ../story/dates { weekday }
 import ../story/needs { needs }
 import ../story/scrape { WayOut }
-import ../story/things { Condition, Spot }
+import ../story/things { Condition, Spot, Thing }
 
 // The sky if Pip throws this now. Any spot will do, since the family doesn't know where it's aimed.
 fn sky_after(month: Month, way: WayOut) -> Sky {
@@ -35,12 +35,16 @@ pub fn condition_on_card(month: Month, way: WayOut) -> Condition {
 
   claim if month.sky.can_throw(way.thing, month.today) { result == way.condition }
 
-  way.condition
+  flight_of(month, way.thing)?.condition else way.condition
+}
+
+fn flight_of(month: Month, thing: Thing) -> Flight? {
+  month.sky.aloft(month.today).first_where(flight => flight.thing == thing)
 }
 
 // Says why a thing can't be thrown, or else who would miss it, and what they'd do.
 pub fn on_throwing(month: Month, way: WayOut) -> Text {
-  if month.sky.aloft(month.today).first_where(it => it.thing == way.thing) is some(flight) {
+  if flight_of(month, way.thing) is some(flight) {
     return "In the air until {weekday(flight.lands_on())}."
   }
 

@@ -19,7 +19,7 @@ pub view Arrivals(month: Month, on.ask: Favour) {
         <li>
           <ThingIcon thing={flight.thing} condition={flight.condition}/>
           <span class="kicker">{dates.date(flight.lands_on())}</span>
-          <b>"The {flight.thing.noun}"</b>
+          <b>"The {flight.thing.noun}, {flight.condition.name}"</b>
           <small>"{arrival.heading_for.title()}, at the {flight.spot.name}"</small>
           if arrival.heading_for != arrival.aimed_at { <mark>"Change of plan!"</mark> }
           for i, favour in month.offers(flight) key favour.who {
