@@ -79,7 +79,11 @@ class Tab {
   }
 
   async waitFor(selector) {
-    while (!(await this.run((it) => document.querySelector(it) !== null, selector))) await sleep(20);
+    const deadline = Date.now() + 30_000;
+    while (!(await this.run((it) => document.querySelector(it) !== null, selector))) {
+      if (Date.now() > deadline) throw new Error(`the page has no ${selector}`);
+      await sleep(20);
+    }
   }
 
   // The window is tall enough to hold any strip, and fine enough to give thin letters their full colour.
