@@ -205,6 +205,11 @@ and on a phone.
 That's measured for every scene, at every spot that it can reach, with the same rough shapes, and read
 back for the photo and the tent.
 
+**With forced colours on, the chosen thing, spot and day stand out, and the page's words can be read.**
+That's only tested, and in Chromium's emulation, not on Windows. site/test/forced_colours.mjs measures
+their contrast on six screens, in a light theme and a dark one. The panels keep their own colours, and
+the row of days loses those that say how each day went.
+
 Other tests compare generated games with a plain model of the family, their plans, the score, the
 counts and the offers, and check that what a card says of a throw comes true. They play a whole month
 through the controls, read back the score, the cards and the panels' transcripts, and check that every

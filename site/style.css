@@ -144,3 +144,18 @@ main { max-width: 1136px; margin: 0 auto; padding: 10px 16px 48px }
   .panel { width: min(100%, 420px) }
   .panel.broad { width: 100% }
 }
+
+/* Forced colours drop the backgrounds and shadows that mark a choice. They also put a plate of the
+   page's colour behind words, so words on any other ground have to opt out. */
+@media (forced-colors: active) {
+  .option:has(:checked), .archive [aria-current="page"] { forced-color-adjust: none; border-color: CanvasText; outline-color: CanvasText; background: Highlight; color: HighlightText; box-shadow: none }
+  .option:has(:checked) * { border-color: currentColor; color: inherit }
+  .arrivals mark { border: 2px solid; background: Canvas; color: CanvasText }
+
+  /* The theme has its own colour for what's disabled, which fading would make unreadable. */
+  button:disabled, .option:has(:disabled) b { opacity: 1; filter: none }
+  .option:has(:disabled) :is(b, i) { color: GrayText }
+
+  /* An icon is drawn in dark ink whatever the theme, so it brings its paper. */
+  .thing-icon, .face-icon { forced-color-adjust: none; background: var(--white) }
+}
