@@ -95,3 +95,18 @@ test "with nothing thrown, neither of them does" {
   tab.click("Tuesday 29 June")
   expect tab.count(css(".aside")) == 0
 }
+
+const quiet_wedding = "The wedding. Everyone has come, and nothing falls on them."
+
+test "with the veil still in the air, the wedding's caption only says that nothing falls" {
+  tab = open_on(29, [(24, :veil, :lawn)])
+  expect has_panel(tab, quiet_wedding) and tab.texts(css(".arrivals b")) == ["The veil, dripping"]
+}
+
+test "a wedding with no throws has that caption too, and one with a landing has its own" {
+  expect has_panel(open_on(29, []), quiet_wedding)
+  expect has_panel(
+    open_on(29, [(21, :goose, :pond)]),
+    "The wedding. Everyone has come, and so has last Tuesday. The goose lands on the pond.",
+  )
+}
