@@ -57,7 +57,7 @@ table innocent_phrases(thing: Thing) -> List<Text> {
 }
 
 // The words alone, in lower case, with a space on each side of each.
-fn plain(line: Str) -> Text {
+pub fn plain(line: Str) -> Text {
   var words = " {line.lower_ascii()} "
   for mark in [".", ",", "!", "?", ":", "(", ")", "'"] { words = words.replace(mark, " ") }
   words
