@@ -181,6 +181,10 @@ The proofs don't say that a flying or worn thing is drawn at all, or where anyth
 drawn only once. So tests read some pixels back: the wig on 8 and 15 June, the veil and the cake at the
 wedding, flames, and a landing at each spot.
 
+**No line or caption says what the sky contradicts.** That's only tested, after any one throw and on
+generated games. A line of a strip or the Gazette may only speak of the sky in words that are listed as
+true of its day. The tests know such a line by a list of words, so one in other words could get past them.
+
 **A thing on a table is in the condition that the story gives it.** It's proved that whatever is on a
 scrape's table is as the script says, or plain if the script says that it starts so, and is drawn that
 way. After a throw, a fire that's left on the table is out, and just smokes. Which seven things start

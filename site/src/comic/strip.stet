@@ -146,7 +146,7 @@ fn arrival(day: Int, landings: [Landing]) -> Text {
   }
 
   if landings.is_empty() {
-    return "The wedding. Everyone has come, and there's nothing at all in the sky."
+    return "The wedding. Everyone has come, and nothing falls on them."
   }
 
   if day == wedding_day {

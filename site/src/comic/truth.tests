@@ -43,7 +43,6 @@ fn true_of_the_sky(month: Month, day: Int) -> List<Text> {
   landed = month.sky.flights.filter(flight => day - flight.thrown_on == 7)
   var truths = List<Text>()
   truths.push(if aloft.is_empty() { "Nothing at all was missing" } else { "a bit up in the air" })
-  if aloft.is_empty() and landed.is_empty() { truths.push("nothing at all in the sky") }
   if landed.is_empty() {
     truths.extend(["nothing falls on them", "The sky behaved itself"])
   }
