@@ -264,3 +264,30 @@ test "nothing that Pip does later changes a row that has been drawn" (
 }
 
 expect standfirst(5).contains("favour")
+
+const cancelling = "Gran: Cancel the toast. We're dancing to Rory's drums."
+const dancing = "Gran: Then we're dancing to Rory's drums."
+
+test "Gran doesn't cancel a toast that has moved to the patio" {
+  var month = month_with([(1, :throw(:gnome, :roses)), (22, :throw(:ball, :patio))], 23)
+  games.ask_for(edit month, :ball)
+  games.own_up_until(edit month, 26)
+  expect month.choose(:throw(:accordion, :lawn))
+  games.own_up_until(edit month, 29)
+  expect read(month, 27)[1] == dancing
+  expect Garden(month.sky, month.favours, 29, 29).at(:roses) == :busy(:band)
+  expect says(month, 29, "The ball lands on the patio.")
+  expect says(
+    month,
+    29,
+    "Dad's toast. Dad: That's got the cork out! To the happy couple! (3 gold stars)",
+  )
+}
+
+test "Gran cancels the toast at the roses, unless Dad's search has ended it already" {
+  accordion = (27, Choice.throw(:accordion, :lawn))
+  month = month_with([accordion], 29)
+  expect read(month, 27)[1] == cancelling
+  expect Spot.all.all(spot => Garden(month.sky, month.favours, 29, 29).at(spot) != :busy(:toast))
+  expect read(month_with([(25, :throw(:speech, :pond)), accordion], 29), 27)[1] == dancing
+}
