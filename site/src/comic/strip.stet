@@ -184,6 +184,12 @@ fn need_tier(need: Need, sky: Sky, favours: [Favour]) -> Tier {
 fn fuss(need: Need, sky: Sky, favours: [Favour], wish: Str) -> List<Panel> {
   claim every panel in result { minds_the_sky(panel, sky) }
 
+  // The toast is cancelled just when Rory's band takes its spot.
+  claim if needs.has(need) {
+    (result[1].speech?.words == "Cancel the toast. We're dancing to Rory's drums.")
+      == (need.day == 27 and plans.scene_at(sky, favours, 29, 26, :roses) == :busy(:toast))
+  }
+
   flight = sky.keeping(need.thing, need.day) else panic("nobody fusses over a thing that's at home")
   plan = garden.plan_for(need, sky) else panic("a fuss always leads to a plan")
 

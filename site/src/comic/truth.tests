@@ -1,10 +1,13 @@
-// No line says what the sky contradicts. These tests strike out of each line whatever is true on
-// its day, and fail if the rest still speaks of the sky. So a new remark has to be listed here,
-// with when it's true.
+// No line says what the sky or the garden's plans contradict. These tests strike out of each line
+// whatever is true on its day, and fail if the rest still speaks of the sky, or of stopping a plan.
+// So a new remark has to be listed here, with when it's true.
 import ../rules/games { in_the_air, month_with }
-import ../rules/month { Month, last_strip }
+import ../rules/garden { Garden, Scene }
+import ../rules/month { Choice, Month, last_strip, replay }
 import ../story/dates { wedding_day, weekday }
 import ../story/scrape { scrapes }
+import ../story/things { Spot }
+import ../story/voices { voice }
 import ./gazette
 import ./strip
 import ./words { plain }
@@ -80,4 +83,99 @@ test "whatever is said of the sky is true, after any one throw" {
 
 test "whatever is said of the sky is true, in a whole game" (picks: List<u8>, asks: List<u8>) {
   expect untrue_of_the_sky(games.played(picks, asks: asks)) == []
+}
+
+const stopping_words: List<Text> = [
+  "abandoned", "call off", "called off", "cancel", "cancelled", "cancelling", "is off", "postponed",
+]
+
+// These are about Pest Control, an answering machine and parents' evening.
+const not_in_the_garden: List<Text> = [
+  "Cancel that. It was only damp",
+  "Well, postponed",
+  "Cancelled! Mr Sneed has a chill",
+]
+
+fn planned(month: Month, day: Int, known_on: Int) -> List<Scene> {
+  garden = Garden(month.sky, month.favours, day, known_on)
+  Spot.all.map(spot => garden.at(spot))
+}
+
+fn true_of_the_plans(month: Month, today: Int) -> List<Text> {
+  var truths = copy not_in_the_garden
+  morning = month.favours.filter(it => it.asked_on < today)
+  for day in today + 1..today + 7 {
+    now = Garden(month.sky, morning, day, today)
+
+    // What's cancelled was on until this morning's need, and doesn't happen after all.
+    for scene in planned(month, day, today - 1) {
+      is_gone =
+        Spot.all.all(spot => now.at(spot) != scene) and not planned(month, day, day).has(scene)
+      if is_gone { truths.push("Cancel the {scene.noun()}") }
+    }
+
+    // What's called off was still on after that need, and is off by the evening.
+    for scene in Spot.all.map(spot => now.at(spot)) {
+      if planned(month, day, today).has(scene) { continue }
+      host = scene.host() else continue
+      truths.extend(["call off your {scene.noun()} on {weekday(day)}", voice(host).calling_off])
+    }
+  }
+
+  truths
+}
+
+fn untrue_of_the_plans(month: Month) -> List<Line> {
+  lines_of(month)
+    .filter(it => still_speaks_of(stopping_words, it.words, []))
+    .filter(it => still_speaks_of(stopping_words, it.words, true_of_the_plans(month, it.day)))
+}
+
+// Every way to ask up to `spare` favours for the wedding, while Pip goes on to make these
+// `choices`.
+fn rearranged(month: Month, choices: [Choice], spare: Int) -> List<Month> {
+  if month.today == wedding_day { return [games.finished(month)] }
+  var mornings: List<(Month, Int)> = [(month, spare)]
+  for favour in Set.of(games.on_offer(month).filter(it => spare > 0 and it.day == wedding_day)) {
+    var asked = copy month
+    expect asked.ask(favour)
+    mornings.push((asked, spare - 1))
+  }
+
+  mornings.flat_map(((morning, left)) => {
+    var evening = copy morning
+    expect evening.choose(choices[evening.choices.size])
+    evening.next_day()
+    rearranged(evening, choices, left)
+  })
+}
+
+// Dad owes Pip two favours, Mum and Mr Sneed owe one each, and something is due at each of their
+// spots. The accordion is in the air when Gran needs it.
+const before_the_drums: List<(Int, Choice)> = [
+  (1, :throw(:gnome, :roses)), (3, :throw(:sock, :lawn)), (6, :throw(:paint, :roses)),
+  (10, :throw(:goose, :roses)), (21, :throw(:goose, :roses)), (22, :throw(:ball, :patio)),
+  (23, :throw(:pie, :pond)), (27, :throw(:accordion, :lawn)),
+]
+
+test "Gran cancels the toast just when the band takes its spot, after any two favours" {
+  set_time_limit(120s)
+  var outcries = Set<Text>()
+  for on_the_24th in [Choice.own_up, :throw(:speech, :pond)] {
+    choices = month_with(before_the_drums + [(25, on_the_24th)], last_strip).choices
+    for month in rearranged(replay(choices[..24], 23), choices, 2) {
+      expect untrue_of_the_plans(month) == []
+      outcry = lines_of(month).first_where(it => it.words.ends_with("dancing to Rory's drums."))
+        else panic("Gran always misses the accordion")
+      was_at_the_roses = planned(month, wedding_day, 26)[Int(Spot.roses)] == :busy(:toast)
+      expect outcry.words.contains("Cancel the toast") == was_at_the_roses
+      outcries.add(outcry.words)
+    }
+  }
+
+  expect outcries.size == 2
+}
+
+test "a plan is only said to be off when it is, in a whole game" (picks: List<u8>, asks: List<u8>) {
+  expect untrue_of_the_plans(games.played(picks, asks: asks)) == []
 }
