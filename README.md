@@ -24,6 +24,8 @@ week, and throw it. The card under each spot hints at what would be welcome ther
   each thing in the air that would then land on something else, or on nobody. That compares the throw
   with owning up, and supposes that Pip owns up to every later scrape.
 - Bea's cricket doesn't use the ball, nor the vicar's tea the teapot, so both go ahead without them.
+- Gran only cancels the toast when Rory's band takes its spot. If it has moved or ended by then, she
+  just announces the drums.
 - The vows don't wait. If Clive is searching the pond for the ring box, he shouts his from there, and
   the wedding strip and the Gazette both say so.
 - A thing that lands on its own search party earns a star. All 37 stars can be had in one game.
@@ -181,9 +183,11 @@ The proofs don't say that a flying or worn thing is drawn at all, or where anyth
 drawn only once. So tests read some pixels back: the wig on 8 and 15 June, the veil and the cake at the
 wedding, flames, and a landing at each spot.
 
-**No line or caption says what the sky contradicts.** That's only tested, after any one throw and on
-generated games. A line of a strip or the Gazette may only speak of the sky in words that are listed as
-true of its day. The tests know such a line by a list of words, so one in other words could get past them.
+**No line or caption says what the sky or the garden's plans contradict.** It's proved that a fuss over a
+missing thing has "Cancel the toast" just when it's on 27 June and the toast was still planned for the
+roses. The rest is only tested, on generated games and some families of throws and favours. A line of a
+strip or the Gazette may only speak of the sky, or of stopping a plan, in words that are listed as true
+of its day. The tests know such a line by a list of words, so one in other words could get past them.
 
 **A thing on a table is in the condition that the story gives it.** It's proved that whatever is on a
 scrape's table is as the script says, or plain if the script says that it starts so, and is drawn that

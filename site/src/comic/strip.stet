@@ -202,7 +202,7 @@ fn fuss(need: Need, sky: Sky, favours: [Favour], wish: Str) -> List<Panel> {
     Panel {
       ..asking,
       shot: :talk(Talk { ..talk, pip_mood: :shocked, mood: :cross }),
-      speech: Speech { who: need.who, words: need.outcry },
+      speech: Speech { who: need.who, words: outcry(need, sky, favours) },
     },
     Panel {
       ..asking,
@@ -210,6 +210,14 @@ fn fuss(need: Need, sky: Sky, favours: [Favour], wish: Str) -> List<Panel> {
       caption: plan.announcement(),
     },
   ]
+}
+
+// What someone says on finding a thing gone, which may depend on what their new plan ousts.
+fn outcry(need: Need, sky: Sky, favours: [Favour]) -> Text {
+  :replace(booking) = need.remedy else return need.outcry
+  ousting = booking.ousting else return need.outcry
+  ousted = Garden(sky, favours, booking.first_day, need.day - 1).at(booking.spot)
+  if ousted == :busy(ousting.activity) { ousting.outcry } else { need.outcry }
 }
 
 fn evasion(flight: Flight) -> Text {

@@ -3,8 +3,17 @@ import ./activities { Activity }
 import ./cast { Person }
 import ./things { Spot, Thing }
 
+// What someone says in place of their usual outcry, if their new plan takes this activity's spot.
+pub data Ousting { activity: Activity, outcry: Text }
+
 // A replacement always leads to a new use for part of the garden.
-pub data Booking { activity: Activity, spot: Spot, first_day: Int, last_day: Int }
+pub data Booking {
+  activity: Activity,
+  spot: Spot,
+  first_day: Int,
+  last_day: Int,
+  ousting: Ousting?,
+}
 
 // What someone does about a thing that isn't there.
 pub type Remedy = search(Spot) | replace(Booking)
@@ -20,8 +29,14 @@ pub data Need {
   outcry: Text,
 }
 
-fn instead(activity: Activity, spot: Spot, first_day: Int, last_day: Int) -> Remedy {
-  :replace(Booking { activity, spot, first_day, last_day })
+fn instead(
+  activity: Activity,
+  spot: Spot,
+  first_day: Int,
+  last_day: Int,
+  ousting: Ousting? = none,
+) -> Remedy {
+  :replace(Booking { activity, spot, first_day, last_day, ousting })
 }
 
 pub const needs: List<Need> = [
@@ -173,9 +188,12 @@ pub const needs: List<Need> = [
     day: 27,
     who: :gran,
     thing: :accordion,
-    remedy: instead(:band, :roses, 29, 29),
+    remedy: instead(:band, :roses, 29, 29, ousting: Ousting {
+      activity: :toast,
+      outcry: "Cancel the toast. We're dancing to Rory's drums.",
+    }),
     purpose: "for the first dance",
-    outcry: "Cancel the toast. We're dancing to Rory's drums.",
+    outcry: "Then we're dancing to Rory's drums.",
   },
   Need {
     day: 28,
