@@ -243,6 +243,29 @@ test "on 15 June, the wig is on the table until Pip throws it or gives it back" 
   expect wigs(tab, "the truth") == [:on_table] and wigs(tab, "MEDICAL") == [:on_head]
 }
 
+// Whether the wig's fringe crosses Mr Sneed's forehead in a new plan's sketch. This looks down a
+// line that's `across` from the left, and which has only bare paper if he's bald.
+fn is_wig_sketched(tab: BrowserTab, caption: Str, across: F64) -> Bool {
+  panel = css("canvas[aria-label^='New plan'][aria-label$='{caption}']")
+  scale = tab.bounding_box(panel).width / 360.0
+  List.filled_by(15, i => 125.0 + F64(i)).any(y => {
+    found = tab.color_at(panel, across * scale, y * scale)
+    (found.r, found.g, found.b) != (0xff, 0xfd, 0xf6)
+  })
+}
+
+test "Mr Sneed is bald when he's asked on 23 June, and has his wig in the sketch of the 29th" {
+  tab = open_game(games.photo_brought_over())
+  expect wigs(tab, "You owe me one") == [] and wigs(tab, "Most irregular") == []
+  expect is_wig_sketched(tab, "photo, on 29 June.", 135)
+}
+
+test "Mr Sneed is bald when he's asked on 22 June, and in the sketch of the 27th too" {
+  tab = open_game(games.inspection_brought_over())
+  expect wigs(tab, "You owe me one") == [] and wigs(tab, "Most irregular") == []
+  expect not is_wig_sketched(tab, "inspection, on 27 June.", 70)
+}
+
 // Whether the veil's white hangs behind Bea, in the big picture and then in the close-up. Without
 // it, those points are on a guest.
 fn veil_seen(tab: BrowserTab) -> (Bool, Bool) {

@@ -146,6 +146,26 @@ pub fn wedding_with_two_gaps() -> Month {
   month
 }
 
+// On 23 June Mr Sneed, whose wig lands on the 28th, brings the wedding photo to the patio.
+pub fn photo_brought_over() -> Month {
+  var month = month_with(
+    [(10, :throw(:goose, :roses)), (20, :throw(:wig, :lawn)), (23, :throw(:rocket, :patio))],
+    23,
+  )
+  ask_for(edit month, :rocket)
+  month
+}
+
+// On 22 June Mr Sneed, whose wig lands on the 28th, brings his inspection of the 27th to the pond.
+pub fn inspection_brought_over() -> Month {
+  var month = month_with(
+    [(10, :throw(:goose, :roses)), (19, :throw(:sausage, :pond)), (20, :throw(:wig, :lawn))],
+    22,
+  )
+  ask_for(edit month, :sausage)
+  month
+}
+
 pub fn finished(take month: Month) -> Month {
   own_up_until(edit month, last_strip)
   month
