@@ -2,7 +2,6 @@
 // new drawing of a thing has to be listed here. things.tests checks the lists against the sky.
 import ../comic/panel { Panel }
 import ../comic/strip
-import ../rules/family
 import ../rules/garden { Scene }
 import ../rules/sky { Sky }
 import ../story/things { Condition, Spot, Thing }
@@ -63,7 +62,7 @@ pub fn gap(panel: Panel) -> Thing? {
 
 // The buffet's cake is left to a test, since it's the jelly's plan that keeps it out of sight.
 pub proof fn nothing_in_flight_is_at_hand(panel: Panel, sky: Sky, thing: Thing) {
-  require strip.minds_the_sky(panel, sky) and family.is_in_flight(sky, thing, panel.day)
+  require strip.minds_the_sky(panel, sky) and strip.is_away(panel, sky, thing)
   claim every shown in on_table(panel) { shown.0 != thing }
   claim if thing == :wig { not is_wig_worn(panel) }
   claim if thing != :wedding_cake { not is_in_garden(panel, thing) }

@@ -3,7 +3,7 @@
 import ../comic/panel { Panel }
 import ../comic/strip
 import ../rules/games
-import ../rules/month { Month, last_strip }
+import ../rules/month { Choice, Month, last_strip, restore }
 import ../rules/sky { Flight }
 import ../story/scrape { scrapes }
 import ../story/things { Condition, Spot, Thing }
@@ -29,13 +29,27 @@ fn faults(panel: Panel, aloft: [Thing]) -> List<Text> {
     + used.map(thing => "day {panel.day}: the {thing.noun} is used while it's in the air")
 }
 
+// What had gone up when a plan was made, and is in the air or coming down on the day that's
+// sketched.
+fn still_up(month: Month, made_on: Int, shown: Int) -> List<Thing> {
+  var morning = copy month
+  morning.rewind(made_on)
+  morning.sky.flights.filter(it => it.thrown_on + 7 >= shown).map(it => it.thing)
+}
+
 fn faults_in_strip(month: Month, day: Int) -> List<Text> {
   var found = List<Text>(), thrown = List<Thing>()
   for tier in strip.tiers(month, day) {
     :panels(panels) = tier else continue
     for panel in panels {
       if panel.shot is :toss(flight) { thrown.push(flight.thing) }
-      found.append(faults(panel, games.in_the_air(month, panel.day) + thrown))
+      aloft = if panel.shot is :new_plan(garden, _) {
+        still_up(month, day, garden.day)
+      } else {
+        games.in_the_air(month, panel.day) + thrown
+      }
+
+      found.append(faults(panel, aloft))
     }
   }
 
@@ -60,6 +74,60 @@ test "each thing is in one place, and unused in the air, in a whole game" (
 ) {
   month = games.played(picks, asks: asks)
   for day in 1..=last_strip { expect faults_in_strip(month, day) == [] }
+}
+
+// Checks each sketch of a plan of Mr Sneed's, and returns whether he has his wig in it.
+fn wigs_in_sketches(month: Month) -> List<Bool> {
+  var worn = List<Bool>()
+  for day in 1..=last_strip {
+    for tier in strip.tiers(month, day) {
+      :panels([_, _, sketch]) = tier else continue
+      :new_plan(garden, spot) = sketch.shot else continue
+      first_day = if garden.day > 30 { garden.day - 30 } else { garden.day }
+      expect [", on {first_day} ", ", {first_day} "].any(words => sketch.caption.contains(words))
+      if garden.at(spot).host() != :sneed { continue }
+      expect inventory.is_wig_worn(sketch) == not still_up(month, day, garden.day).has(:wig)
+      worn.push(inventory.is_wig_worn(sketch))
+    }
+  }
+
+  worn
+}
+
+// The wig earns a favour from him on 15 June, and Pip may throw it again before or after she asks.
+test "a sketch has Mr Sneed bald just when his wig isn't back by its day, whenever he's asked" {
+  set_time_limit(120s)
+  var worn = Set<Bool>()
+  for wig_day in [15, 21] {
+    for turn in 8..scrapes.size {
+      for spot in Spot.all {
+        thing = scrapes[turn].ways_out[0].thing
+        throws: List<(Int, Choice)> = [
+          (7, :throw(:wig, :roses)),
+          (turn, :throw(thing, spot)),
+          (wig_day - 1, :throw(:wig, :pond)),
+        ]
+        whole = games.month_with(throws, last_strip)
+        for day in 15..min(whole.today, last_strip) {
+          morning = games.month_with(throws.filter(it => scrapes[it.0].day < day), day)
+          for favour in games.on_offer(morning).filter(it => it.who == :sneed) {
+            for has_wig in wigs_in_sketches(restore(whole.choices, [favour], last_strip)) {
+              worn.add(has_wig)
+            }
+          }
+        }
+      }
+    }
+  }
+
+  expect worn.size == 2
+}
+
+test "a sketch shows the first day of its caption, with the wig if it's back, in a whole game" (
+  picks: List<u8>,
+  asks: List<u8>,
+) {
+  _ = wigs_in_sketches(games.played(picks, asks: asks))
 }
 
 test "each thing is in one place in the sketch, wherever Pip aims" (

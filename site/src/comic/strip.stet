@@ -22,18 +22,26 @@ pub type Tier = panels(List<Panel>) | aside(Text)
 // What goes before each aside.
 pub const meanwhile = "Meanwhile: "
 
-// Whatever is in flight on the panel's day is marked absent, and nothing absent is on its table.
+// Whether a thing is in flight on the day that a panel shows. A new plan's sketch goes by the
+// throws before the panel's own day, and counts a thing that comes down on the day that it shows.
+pub spec fn is_away(panel: Panel, sky: Sky, thing: Thing) -> Bool {
+  :new_plan(garden, _) = panel.shot else return family.is_in_flight(sky, thing, panel.day)
+  any flight in sky.flights {
+    flight.thing == thing and flight.thrown_on < panel.day and garden.day - flight.thrown_on <= 7
+  }
+}
+
+// Whatever is away is marked absent. Nothing absent is on a table, and a sketch lacks nothing else.
 pub spec fn minds_the_sky(panel: Panel, sky: Sky) -> Bool {
   is_marked = every thing: Thing {
-    if family.is_in_flight(sky, thing, panel.day) { panel.absent.has(thing) }
+    if is_away(panel, sky, thing) { panel.absent.has(thing) }
   }
 
-  is_marked
-    and if panel.shot is :talk(talk) {
-      every exhibit in talk.evidence { not panel.absent.has(exhibit.thing) }
-    } else {
-      true
-    }
+  is_marked and match panel.shot {
+    :talk(talk) => every exhibit in talk.evidence { not panel.absent.has(exhibit.thing) }
+    :new_plan(_, _) => every thing in panel.absent { is_away(panel, sky, thing) }
+    else => true
+  }
 }
 
 spec fn is_sound(tier: Tier, sky: Sky) -> Bool {
@@ -184,6 +192,12 @@ fn need_tier(need: Need, sky: Sky, favours: [Favour]) -> Tier {
 fn fuss(need: Need, sky: Sky, favours: [Favour], wish: Str) -> List<Panel> {
   claim every panel in result { minds_the_sky(panel, sky) }
 
+  // The sketch is made on the day of the need, and shows the first day of its plan.
+  claim result[2].day == need.day
+    and result[2].shot is :new_plan(sketched, _)
+    and sketched.day
+      == if need.remedy is :replace(booking) { booking.first_day } else { need.day + 1 }
+
   // The toast is cancelled just when Rory's band takes its spot.
   claim if needs.has(need) {
     (result[1].speech?.words == "Cancel the toast. We're dancing to Rory's drums.")
@@ -266,6 +280,11 @@ fn favour_row(favour: Favour, sky: Sky, favours: [Favour]) -> List<Panel> {
       and panel.shot is :talk(talk)
       and talk.other == favour.who
   }
+
+  // The sketch is made on the day of asking, and shows the day of the favour.
+  claim result[2].day == favour.asked_on
+    and result[2].shot is :new_plan(sketched, _)
+    and sketched.day == favour.day
 
   // The caption has them busy with the thing just when it isn't in flight.
   claim if favourite(favour.who) is some(theirs) {
