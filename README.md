@@ -172,16 +172,22 @@ get past them.
 Big Norman, is a different thing. Each panel has a day, and a list of the things that it may show
 (art/inventory.stet). It's proved that no other thing is drawn, and that what's flying or on a table is
 drawn in the condition listed there. It's also proved that no panel of a strip has a thing on a table,
-the wig on Mr Sneed or the veil on Bea if it was thrown in the six days before that panel's day.
+the wig on Mr Sneed or the veil on Bea if it was thrown in the six days before that panel's day. A new
+plan's sketch has its own rule, below.
 
-That a panel has the right day is proved just for a favour's two talking panels, and is otherwise only
-tested. A new plan's sketch goes by the day that the plan was made, and not the day that it shows.
-Tests also check the lists for a thing that was thrown earlier that same day, the buffet's cake, and a
-thing that's listed twice.
+That a panel has the right day is proved just for a favour's row and a new plan's sketch, and is
+otherwise only tested. Tests also check the lists for a thing that was thrown earlier that same day, the
+buffet's cake, and a thing that's listed twice.
 
 The proofs don't say that a flying or worn thing is drawn at all, or where anything is, or that it's
 drawn only once. So tests read some pixels back: the wig on 8 and 15 June, the veil and the cake at the
 wedding, flames, and a landing at each spot.
+
+**A new plan's sketch shows the first day that its caption names,** going by the throws made before the
+plan was, so no later throw changes it. Mr Sneed is bald in it just when his wig would be in the air
+that day, or comes down that day. It's proved that the sketch is of the plan's first day, that it marks
+just such things as gone, and that he then has no wig. That he otherwise wears it, and the caption's
+words, are only tested, and two sketches are read back.
 
 **No line or caption says what the sky or the garden's plans contradict.** It's proved that a fuss over a
 missing thing has "Cancel the toast" just when it's on 27 June and the toast was still planned for the

@@ -29,7 +29,9 @@ pub type Shot =
 pub data Speech { who: Person, words: Text }
 pub data Verdict { luck: Luck, words: Text }
 
-// `absent` is what's in the air, which nobody in the picture can be wearing.
+// `absent` is what's in the air, which nobody in the picture can be wearing. A new plan's sketch
+// has the `day` on which it was made, but its garden and `absent` are those of the day that it
+// shows.
 pub data Panel {
   shot: Shot,
   day: Int,

@@ -1,7 +1,7 @@
 // Writes each day's strip from what has happened in the game.
 import ../rules/family
 import ../rules/favour { Favour }
-import ../rules/garden { Garden, is_groom_at_the_pond }
+import ../rules/garden { Garden, Plan, is_groom_at_the_pond }
 import ../rules/landing { Landing }
 import ../rules/month { Choice, Month, last_strip }
 import ../rules/owing
@@ -189,20 +189,25 @@ fn need_tier(need: Need, sky: Sky, favours: [Favour]) -> Tier {
   }
 }
 
+// An outcry cancels the toast just when Rory's band takes its spot.
+spec fn minds_the_toast(words: Str, need: Need, sky: Sky, favours: [Favour]) -> Bool {
+  is_ousted = need.day == 27 and plans.scene_at(sky, favours, 29, 26, :roses) == :busy(:toast)
+  if needs.has(need) {
+    (words == "Cancel the toast. We're dancing to Rory's drums.") == is_ousted
+  } else {
+    true
+  }
+}
+
 fn fuss(need: Need, sky: Sky, favours: [Favour], wish: Str) -> List<Panel> {
   claim every panel in result { minds_the_sky(panel, sky) }
+  claim result[1].speech is some(speech) and minds_the_toast(speech.words, need, sky, favours)
 
   // The sketch is made on the day of the need, and shows the first day of its plan.
   claim result[2].day == need.day
     and result[2].shot is :new_plan(sketched, _)
     and sketched.day
       == if need.remedy is :replace(booking) { booking.first_day } else { need.day + 1 }
-
-  // The toast is cancelled just when Rory's band takes its spot.
-  claim if needs.has(need) {
-    (result[1].speech?.words == "Cancel the toast. We're dancing to Rory's drums.")
-      == (need.day == 27 and plans.scene_at(sky, favours, 29, 26, :roses) == :busy(:toast))
-  }
 
   flight = sky.keeping(need.thing, need.day) else panic("nobody fusses over a thing that's at home")
   plan = garden.plan_for(need, sky) else panic("a fuss always leads to a plan")
@@ -218,16 +223,27 @@ fn fuss(need: Need, sky: Sky, favours: [Favour], wish: Str) -> List<Panel> {
       shot: :talk(Talk { ..talk, pip_mood: :shocked, mood: :cross }),
       speech: Speech { who: need.who, words: outcry(need, sky, favours) },
     },
-    Panel {
-      ..asking,
-      shot: :new_plan(Garden(sky, earlier, plan.first_day, need.day), plan.spot),
-      caption: plan.announcement(),
-    },
+    sketch(plan, sky, earlier, need.day),
   ]
+}
+
+// A new plan's first day, as it looks on the morning of `made_on`.
+fn sketch(plan: Plan, sky: Sky, favours: [Favour], made_on: Int) -> Panel {
+  claim minds_the_sky(result, sky)
+
+  away = sky.flights.filter(it => it.thrown_on < made_on and it.lands_on() >= plan.first_day)
+  Panel {
+    shot: :new_plan(Garden(sky, favours, plan.first_day, made_on), plan.spot),
+    day: made_on,
+    absent: away.map(flight => flight.thing),
+    caption: plan.announcement(),
+  }
 }
 
 // What someone says on finding a thing gone, which may depend on what their new plan ousts.
 fn outcry(need: Need, sky: Sky, favours: [Favour]) -> Text {
+  claim minds_the_toast(result, need, sky, favours)
+
   :replace(booking) = need.remedy else return need.outcry
   ousting = booking.ousting else return need.outcry
   ousted = Garden(sky, favours, booking.first_day, need.day - 1).at(booking.spot)
@@ -320,11 +336,7 @@ fn favour_row(favour: Favour, sky: Sky, favours: [Favour]) -> List<Panel> {
       shot: :talk(Talk { ..talk, pip_mood: :happy, mood: :calm }),
       speech: Speech { who: favour.who, words: answer },
     },
-    Panel {
-      ..opening,
-      shot: :new_plan(Garden(sky, favours, favour.day, today), spot),
-      caption: garden.favour_plan(favour).announcement(),
-    },
+    sketch(garden.favour_plan(favour), sky, favours, today),
   ]
 }
 

@@ -61,6 +61,11 @@ pub fn plan_for(need: Need, sky: Sky) -> Plan? {
     }
   }
 
+  claim if result is some(plan) {
+    plan.first_day
+      == if need.remedy is :replace(booking) { booking.first_day } else { need.day + 1 }
+  }
+
   flight = try sky.keeping(need.thing, need.day)
   match need.remedy {
     :search(spot) => Plan {
