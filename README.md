@@ -9,6 +9,13 @@ and the twenty-ninth is Aunt Bea's garden wedding.
 
 It's written in Stet, whose pages are experimental. It has only been tried in Chromium.
 
+## Open questions
+
+- Should the pale outline of a missed thing, on the table under a question mark, have its condition?
+  It's taken to mark the thing's empty place, and not to be the thing in the air, so it's plain.
+- Should Dad still practise his speech on 24 June, and need it on the 25th, once a favour has ended his
+  toast? Neither line says that the toast is on, so he does.
+
 ## How to play
 
 Each day Pip is in a scrape. Pick a thing to throw, pick a spot on the blue-pencil sketch of next
@@ -22,7 +29,8 @@ week, and throw it. The card under each spot hints at what would be welcome ther
   plan loses its spot doesn't get the old booking back.
 - A thing's card says who would miss it, and names the plan that would replace it. It also warns of
   each thing in the air that would then land on something else, or on nobody. That compares the throw
-  with owning up, and supposes that Pip owns up to every later scrape.
+  with owning up, and supposes that Pip owns up to every later scrape. A card doesn't warn that a
+  throw would change its own landing.
 - Bea's cricket doesn't use the ball, nor the vicar's tea the teapot, so both go ahead without them.
 - Gran only cancels the toast when Rory's band takes its spot. If it has moved or ended by then, she
   just announces the drums.
@@ -32,8 +40,7 @@ week, and throw it. The card under each spot hints at what would be welcome ther
 - Some things only get their condition from what Pip does with them, as the sock catches fire when
   she puts the rocket out. They're plain on the table, and their cards show how they'd go up.
 - A thing in the air is named and drawn in the condition that it went up in, on its greyed card and
-  under "In the air". The pale outline on the table of someone who misses it only marks its empty
-  place, and has no condition.
+  under "In the air".
 - As in any comic, what has landed is back in the house and as good as new, even if the dog ate it.
 
 ### Favours
@@ -74,7 +81,8 @@ bear a grudge. Like the score, the faces are today's, whichever strip is being r
 You can take back today's last choice, be it a scrape's or a favour, reread or replay from any earlier
 day, and save a strip as a picture, "Meanwhile" lines and all. A printout has every panel finished and
 inked, scrolled to or not. Sketches of what's still to come, which are next week's and a new plan's,
-stay in pencil. The game is kept in the browser, favours and all.
+stay in pencil. On A4, one panel may be printed under another. The game is kept in the browser,
+favours and all.
 
 ## The rules, and how they're checked
 
@@ -233,7 +241,7 @@ strips' panels are read back while they're being printed. The panels' canvases a
 sizes of window.
 
     stet prove --thorough
-    stet test --thorough --scripts    # needs Chromium
+    stet test --thorough --scripts    # needs Chromium and node
 
 ## The code
 
