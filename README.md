@@ -36,6 +36,7 @@ week, and throw it. The card under each spot hints at what would be welcome ther
   just announces the drums.
 - The vows don't wait. If Clive is searching the pond for the ring box, he shouts his from there, and
   the wedding strip and the Gazette both say so.
+- When nothing lands at the wedding, its caption says only that, whatever is still in the air.
 - A thing that lands on its own search party earns a star. All 37 stars can be had in one game.
 - Some things only get their condition from what Pip does with them, as the sock catches fire when
   she puts the rocket out. They're plain on the table, and their cards show how they'd go up.
@@ -197,11 +198,12 @@ that day, or comes down that day. It's proved that the sketch is of the plan's f
 just such things as gone, and that he then has no wig. That he otherwise wears it, and the caption's
 words, are only tested, and two sketches are read back.
 
-**No line or caption says what the sky or the garden's plans contradict.** It's proved that a fuss over a
-missing thing has "Cancel the toast" just when it's on 27 June and the toast was still planned for the
-roses. The rest is only tested, on generated games and some families of throws and favours. A line of a
-strip or the Gazette may only speak of the sky, or of stopping a plan, in words that are listed as true
-of its day. The tests know such a line by a list of words, so one in other words could get past them.
+**No line or caption says what the sky or the garden's plans contradict.** It's proved that an outcry
+over a missing thing is Gran's line about cancelling the toast just when it's 27 June and the toast was
+still planned for the roses. The rest is only tested: on generated games, after any one throw for the
+sky, and after two favours for the toast. A line of a strip or the Gazette may only speak of the sky, or
+of stopping a plan, in words that are listed as true of its day. The tests know such a line by a list of
+words, so one in other words could get past them.
 
 **A thing on a table is in the condition that the story gives it.** It's proved that whatever is on a
 scrape's table is as the script says, or plain if the script says that it starts so, and is drawn that

@@ -1,5 +1,8 @@
 # Reviews
 
+The ticket "The hat was never on fire" has since fixed the bugs in both reviews below, and answered their
+questions. README.md has the rules as they stand.
+
 ## 9 January 2027, at 8067560
 
 I found two small slips in the story, and none in the rules, the score or the saves.
