@@ -9,13 +9,6 @@ and the twenty-ninth is Aunt Bea's garden wedding.
 
 It's written in Stet, whose pages are experimental. It has only been tried in Chromium.
 
-## Open questions
-
-- Should the pale outline of a missed thing, on the table under a question mark, have its condition?
-  It's taken to mark the thing's empty place, and not to be the thing in the air, so it's plain.
-- Should Dad still practise his speech on 24 June, and need it on the 25th, once a favour has ended his
-  toast? Neither line says that the toast is on, so he does.
-
 ## How to play
 
 Each day Pip is in a scrape. Pick a thing to throw, pick a spot on the blue-pencil sketch of next
@@ -34,6 +27,8 @@ week, and throw it. The card under each spot hints at what would be welcome ther
 - Bea's cricket doesn't use the ball, nor the vicar's tea the teapot, so both go ahead without them.
 - Gran only cancels the toast when Rory's band takes its spot. If it has moved or ended by then, she
   just announces the drums.
+- Dad still practises and needs his speech after a favour has ended his toast.
+- The pale outline of a missed thing marks its empty place on the table, so it's plain.
 - The vows don't wait. If Clive is searching the pond for the ring box, he shouts his from there, and
   the wedding strip and the Gazette both say so.
 - When nothing lands at the wedding, its caption says only that, whatever is still in the air.
