@@ -1,6 +1,6 @@
 // Tells which thing a canvas shows, and in what condition, by a few points of each drawing. The
 // points were chosen by eye, and nothing here calls the code that draws.
-import test_tabs { BrowserTab, css }
+import test_tabs { BrowserTab, css, wait }
 import ./art/colors {
   blue, brown, cream, grass, green, grey, ink, orange, peach, pink, purple, red, teal, white,
   yellow,
@@ -312,4 +312,76 @@ test "on a phone, Biscuit's caption, the balloon, the sock and both faces are cl
     + List.filled_by(20, i => (100.0 + 12.0 * F64(i), 136.5))
     + List.filled_by(20, i => (if i < 10 { 146.0 } else { 214.0 }, 150.0 + 10.0 * F64(i % 10)))
   expect gaps.filter(((x, y)) => not panel.has(tab, at(x, y, "#fde3c0"))) == []
+}
+
+const wriggling_frog = Sight { things: [:frog], marks: [:wriggling] }
+
+test "the frog wriggles on the table beside the teapot, the phone and the veil" {
+  set_time_limit(120s)
+  for (day, words, frog, other, thing) in [
+    (3, "living in the teapot", table_left, table_right, Thing.teapot),
+    (17, "wedding shoe", table_left, table_right, Thing.phone),
+    (23, "fishing net", table_right, table_left, Thing.veil),
+  ] {
+    tab = open_sharp(day, [])
+    expect in_panel(tab, words, frog).things == [:frog]
+    expect in_panel(tab, words, other).things == [thing]
+
+    // The other thing may hide the nearer of the frog's two quivers, so this is the outer one.
+    (x, y) = if frog == table_left { (116.7, 220.4) } else { (247.1, 224.0) }
+    expect whole_panel(tab, words).has(tab, at(x, y, ink))
+    tab.close()
+  }
+}
+
+// A thing is only in the middle of a table when it's alone there.
+test "the frog is alone once the teapot has gone, and the veil while the frog is in the air" {
+  set_time_limit(120s)
+  tab = open_sharp(3, [])
+  throw(tab, :teapot, :roses)
+  expect in_panel(tab, "frog on a doily", table_middle) == wriggling_frog
+  expect in_panel(open_sharp(23, [(16, :frog, :roses)]), "fishing net", table_middle)
+    == Sight { things: [:veil], marks: [:dripping] }
+}
+
+fn whole_panel(tab: BrowserTab, words: Str) -> Place {
+  canvas = "canvas[aria-label*='{words}']"
+  Place { canvas, x: 0, y: 0, scale: tab.bounding_box(css(canvas)).width / 360.0 }
+}
+
+test "a missed phone is a pale outline with no notes, under a question mark" {
+  set_time_limit(120s)
+  tab = open_sharp(3, [(0, :phone, :roses)])
+  for words in ["turn up", "pruning"] {
+    panel = whole_panel(tab, words)
+
+    // These are the receiver, its top and its end, and then the question mark's hook and its dot.
+    expect panel.has(tab, at(180, 204, "#f3eff8"))
+    expect panel.has(tab, at(180, 200, "#91b6d9")) and panel.has(tab, at(154, 214, "#91b6d9"))
+    expect panel.has(tab, at(180, 160, white)) and panel.has(tab, at(179, 184, white))
+
+    // There's only wallpaper where each note would be.
+    expect panel.has(tab, at(142, 200, "#e4defa")) and panel.has(tab, at(213, 200, "#e4defa"))
+  }
+}
+
+// Only a balloon has ink on this level line, which crosses its words.
+fn has_balloon(tab: BrowserTab, panel: Place) -> Bool {
+  List.filled_by(130, i => 200.0 + F64(i)).any(x => panel.has(tab, at(x, 60, ink)))
+}
+
+test "a punchline stays in pencil, with no balloon, until the throw has gone over" {
+  set_time_limit(120s)
+  tab = open_on(1, [])
+  tab.resize(1280, 2400, pixel_ratio: 3.0)
+  throw(tab, :report_card, :roses)
+  (toss, punchline) = (whole_panel(tab, "Pip throws"), whole_panel(tab, "How restful"))
+  wait(300ms)
+
+  // These points are on each panel's frame.
+  expect toss.has(tab, at(0.4, 150, ink)) and punchline.has(tab, at(0.4, 150, "#3f86c0"))
+  expect not has_balloon(tab, punchline)
+  wait(1700ms)
+  expect punchline.has(tab, at(0.4, 150, ink)) and has_balloon(tab, punchline)
+  expect has_panel(tab, "Mum: Nothing at all? How restful.")
 }

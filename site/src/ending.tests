@@ -110,3 +110,21 @@ test "a wedding with no throws has that caption too, and one with a landing has 
     "The wedding. Everyone has come, and so has last Tuesday. The goose lands on the pond.",
   )
 }
+
+test "the frog's spot decides between two headlines" {
+  for (spot, stars, headline) in [
+    (Spot.pond, "3", "Family to Wear Helmets Outdoors"),
+    (Spot.roses, "2", "Local Girl Grounded for the Summer"),
+  ] {
+    tab = open_on(30, [(0, :report_card, :roses), (1, :gnome, :roses), (2, :frog, spot)])
+    expect tally(tab) == [stars, "28"] and tab.texts(css(".gazette h2")) == [headline]
+    tab.close()
+  }
+}
+
+test "the paper reports a harmless pie, and that nothing was missing" {
+  tab = open_on(30, [(23, :pie, :roses)])
+  paragraphs = tab.texts(css(".gazette .story"))
+  expect paragraphs[0].ends_with("A warm pie came down on the roses, and was politely ignored.")
+  expect paragraphs[1] == "Nothing at all was missing." and tally(tab) == ["0", "30"]
+}

@@ -1,5 +1,6 @@
 import ../rules/games { month_with }
 import ../rules/month { Tally }
+import ./gazette
 
 fn read(month: Month, day: Int) -> List<Text> {
   var lines = List<Text>()
@@ -290,4 +291,38 @@ test "Gran cancels the toast at the roses, unless Dad's search has ended it alre
   expect read(month, 27)[1] == cancelling
   expect Spot.all.all(spot => Garden(month.sky, month.favours, 29, 29).at(spot) != :busy(:toast))
   expect read(month_with([(25, :throw(:speech, :pond)), accordion], 29), 27)[1] == dancing
+}
+
+test "Pip's excuse for a missing thing depends on the day that she threw it" {
+  expect says(
+    month_with([(0, :throw(:phone, :roses))], 3),
+    3,
+    "Pip: I expect it'll turn up. On Tuesday.",
+  )
+  expect says(month_with([(3, :throw(:pie, :roses))], 7), 7, "Pip: It's all a bit up in the air.")
+  expect says(
+    month_with([(6, :throw(:hat, :roses))], 12),
+    12,
+    "Pip: It isn't lost. It's early for Monday.",
+  )
+}
+
+test "the line beside the date counts down to the wedding" {
+  expect standfirst(7) == "22 days until Aunt Bea's garden wedding."
+  expect standfirst(27) == "2 days until Aunt Bea's garden wedding."
+  expect standfirst(28) == "The wedding is tomorrow."
+  expect (heading(last_strip), standfirst(last_strip))
+    == ("The week after", "What went up must come down.")
+}
+
+test "Dad still practises and needs his speech once he has called off his toast" {
+  var month = month_with([(1, :throw(:gnome, :roses)), (21, :throw(:goose, :roses))], 23)
+  games.ask_for(edit month, :goose)
+  expect says(month, 23, "Will you call off your toast on Tuesday?")
+  games.own_up_until(edit month, last_strip)
+  expect says(month, 24, "Dad: Sit down, Pip. I'll take it from the top.")
+  expect read(month, 25)[0]
+    == "Dad needs the speech to add a second hour. It's just where it should be."
+  expect gazette.report(month)[2].contains("nothing at the roses")
+  expect month.tally() == Tally { stars: 1, days_grounded: 29 }
 }
