@@ -1,6 +1,7 @@
 // The page: a masthead, a day's strip, and whatever Pip can do next.
 import widgets/dialog
 import ./comic/gazette
+import ./comic/headings
 import ./comic/strip
 import ./game
 import ./rules/favour { Favour }
@@ -50,7 +51,7 @@ fn follow_the_move() {
 action play_again_from(day: Int) {
   skip if running
 
-  question = "Play again from {strip.heading(day)}?"
+  question = "Play again from {headings.heading(day)}?"
   if await dialog.confirm(
     question,
     detail: "Pip's choices from that morning on will be rubbed out.",
@@ -72,8 +73,8 @@ view Page() {
     </header>
     <Archive month={game.current} shown={@shown} on.pick={show(value)}/>
     <div class="dateline">
-      <h2 id="date" tabindex="-1">{strip.heading(@shown)}</h2>
-      <p>{strip.standfirst(@shown)}</p>
+      <h2 id="date" tabindex="-1">{headings.heading(@shown)}</h2>
+      <p>{headings.standfirst(@shown)}</p>
       <CutOut day={@shown} tiers={@tiers}/>
     </div>
     <Tiers key={@shown} tiers={@tiers}/>

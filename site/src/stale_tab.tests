@@ -1,6 +1,6 @@
 // A tab that's frozen, or in the back/forward cache, doesn't hear of what other tabs save.
 import test_tabs { BrowserTab, css }
-import ./comic/strip
+import ./comic/headings
 import ./player { open_on, save_of, tally }
 import ./rules/games { month_with }
 import ./rules/month { Month, replay }
@@ -54,7 +54,7 @@ fn press(tab: BrowserTab, label: Str) {
 fn open_at(tab: BrowserTab, month: Month, day: Int) {
   tab.store(:local, "month", save_of(month))
   tab.reload()
-  tab.click(strip.heading(day))
+  tab.click(headings.heading(day))
   if tab.is_visible("Pick a spot") { tab.click(css("input[value=pond]")) }
 }
 

@@ -1,6 +1,6 @@
 // A whole strip on one sheet, to save and show to somebody.
 import ../comic/panel { Panel }
-import ../comic/strip { Tier, meanwhile }
+import ../comic/tier { Tier, meanwhile }
 import ./colors
 import ./lettering
 import ./painter

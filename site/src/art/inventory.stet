@@ -1,7 +1,7 @@
 // Which of the story's things a panel may show. `painter.paint` is proved to draw no others, so a
 // new drawing of a thing has to be listed here. things.tests checks the lists against the sky.
+import ../comic/continuity
 import ../comic/panel { Panel }
-import ../comic/strip
 import ../rules/garden { Scene }
 import ../rules/sky { Sky }
 import ../story/things { Condition, Spot, Thing }
@@ -62,7 +62,7 @@ pub fn gap(panel: Panel) -> Thing? {
 
 // The buffet's cake is left to a test, since it's the jelly's plan that keeps it out of sight.
 pub proof fn nothing_in_flight_is_at_hand(panel: Panel, sky: Sky, thing: Thing) {
-  require strip.minds_the_sky(panel, sky) and strip.is_away(panel, sky, thing)
+  require continuity.minds_the_sky(panel, sky) and continuity.is_away(panel, sky, thing)
   claim every shown in on_table(panel) { shown.0 != thing }
   claim if thing == :wig { not is_wig_worn(panel) }
   claim if thing != :wedding_cake { not is_in_garden(panel, thing) }

@@ -1,5 +1,6 @@
 // There's one of each thing, and nobody has it while it's in the air. These tests go by each
 // panel's inventory, which is proved to hold every thing that the painter draws.
+import ../comic/forecast { forecast }
 import ../comic/panel { Panel }
 import ../comic/strip
 import ../rules/games
@@ -137,11 +138,11 @@ test "each thing is in one place in the sketch, wherever Pip aims" (
   whole = games.played(picks, asks: asks)
   for turn, scrape in scrapes {
     month = games.before_turn(whole, turn)
-    expect faults(strip.forecast(month, none), []) == []
+    expect faults(forecast(month, none), []) == []
     for way in scrape.ways_out.filter(it => month.sky.can_throw(it.thing, scrape.day)) {
       for spot in Spot.all {
         aim = Flight { thing: way.thing, condition: way.condition, spot, thrown_on: scrape.day }
-        expect faults(strip.forecast(month, aim), []) == []
+        expect faults(forecast(month, aim), []) == []
       }
     }
   }

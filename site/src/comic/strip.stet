@@ -5,49 +5,19 @@ import ../rules/garden { Garden, Plan, is_groom_at_the_pond }
 import ../rules/landing { Landing }
 import ../rules/month { Choice, Month, last_strip }
 import ../rules/owing
-import ../rules/plans
-import ../rules/sky { Flight, Sky, days_aloft }
+import ../rules/sky { Flight, Sky }
 import ../story/cast { Mood, Person }
 import ../story/dates { date, last_day, wedding_day, weekday }
 import ../story/favourites { Favourite, favourite }
 import ../story/needs { Need, needs }
 import ../story/scrape { Scrape, scrapes }
-import ../story/things { Spot, Thing }
+import ../story/things { Thing }
 import ../story/voices { voice }
+import ./continuity {
+  borrows_nothing, has_their_favourite, is_as_scripted, is_sound, minds_the_sky, minds_the_toast,
+}
 import ./panel { Exhibit, Panel, Speech, Talk, Verdict }
-
-// A tier is one row of a strip. An aside is a line of print between two rows.
-pub type Tier = panels(List<Panel>) | aside(Text)
-
-// What goes before each aside.
-pub const meanwhile = "Meanwhile: "
-
-// Whether a thing is in flight on the day that a panel shows. A new plan's sketch goes by the
-// throws before the panel's own day, and counts a thing that comes down on the day that it shows.
-pub spec fn is_away(panel: Panel, sky: Sky, thing: Thing) -> Bool {
-  :new_plan(garden, _) = panel.shot else return family.is_in_flight(sky, thing, panel.day)
-  any flight in sky.flights {
-    flight.thing == thing and flight.thrown_on < panel.day and garden.day - flight.thrown_on <= 7
-  }
-}
-
-// Whatever is away is marked absent. Nothing absent is on a table, and a sketch lacks nothing else.
-pub spec fn minds_the_sky(panel: Panel, sky: Sky) -> Bool {
-  is_marked = every thing: Thing {
-    if is_away(panel, sky, thing) { panel.absent.has(thing) }
-  }
-
-  is_marked and match panel.shot {
-    :talk(talk) => every exhibit in talk.evidence { not panel.absent.has(exhibit.thing) }
-    :new_plan(_, _) => every thing in panel.absent { is_away(panel, sky, thing) }
-    else => true
-  }
-}
-
-spec fn is_sound(tier: Tier, sky: Sky) -> Bool {
-  :panels(panels) = tier else return true
-  every panel in panels { minds_the_sky(panel, sky) }
-}
+import ./tier { Tier }
 
 // The strip as far as it has got. It leaves out a scrape that's still open.
 pub fn tiers(month: Month, day: Int) -> List<Tier> {
@@ -189,16 +159,6 @@ fn need_tier(need: Need, sky: Sky, favours: [Favour]) -> Tier {
   }
 }
 
-// An outcry cancels the toast just when Rory's band takes its spot.
-spec fn minds_the_toast(words: Str, need: Need, sky: Sky, favours: [Favour]) -> Bool {
-  is_ousted = need.day == 27 and plans.scene_at(sky, favours, 29, 26, :roses) == :busy(:toast)
-  if needs.has(need) {
-    (words == "Cancel the toast. We're dancing to Rory's drums.") == is_ousted
-  } else {
-    true
-  }
-}
-
 fn fuss(need: Need, sky: Sky, favours: [Favour], wish: Str) -> List<Panel> {
   claim every panel in result { minds_the_sky(panel, sky) }
   claim result[1].speech is some(speech) and minds_the_toast(speech.words, need, sky, favours)
@@ -269,23 +229,6 @@ fn favourite_at_hand(who: Person, absent: [Thing]) -> Favourite? {
 fn favourite_on_table(who: Person, absent: [Thing]) -> List<Exhibit> {
   theirs = favourite_at_hand(who, absent) else return []
   [Exhibit { thing: theirs.thing, condition: none }]
-}
-
-// The table has just the favourite thing of whoever Pip is with, plain, or nothing if that's in
-// flight.
-spec fn has_their_favourite(panel: Panel, sky: Sky) -> Bool {
-  :talk(talk) = panel.shot else return false
-  theirs = favourite(talk.other) else return talk.evidence.is_empty()
-  if family.is_in_flight(sky, theirs.thing, panel.day) { return talk.evidence.is_empty() }
-  talk.evidence == [Exhibit { thing: theirs.thing, condition: none }]
-}
-
-// Nothing on the table is anyone else's favourite thing.
-spec fn borrows_nothing(panel: Panel) -> Bool {
-  :talk(talk) = panel.shot else return true
-  every exhibit in talk.evidence {
-    every who: Person { who == talk.other or favourite(who)?.thing != exhibit.thing }
-  }
 }
 
 fn favour_row(favour: Favour, sky: Sky, favours: [Favour]) -> List<Panel> {
@@ -368,24 +311,6 @@ fn on_table(scrape: Scrape, absent: [Thing]) -> List<Exhibit> {
   })
 }
 
-// Each thing on the panel's table is in the condition that the script gives it there.
-spec fn is_as_scripted(panel: Panel, turn: Int, is_after_a_throw: Bool) -> Bool {
-  :talk(talk) = panel.shot else return true
-  scrape = scrapes.get(turn) else return false
-  every exhibit in talk.evidence {
-    any way in scrape.ways_out {
-      way.thing == exhibit.thing
-        and if way.starts_plain {
-          exhibit.condition is none
-        } else if way.condition == :lit and is_after_a_throw {
-          exhibit.condition == :warm
-        } else {
-          exhibit.condition == way.condition
-        }
-    }
-  }
-}
-
 // The first panel of a scrape.
 pub fn predicament(month: Month, turn: Int) -> Panel {
   claim minds_the_sky(result, month.sky)
@@ -462,49 +387,4 @@ fn confession(scrape: Scrape, absent: [Thing]) -> List<Panel> {
       verdict: Verdict { luck: :disaster, words: "Grounded 1 day" },
     },
   ]
-}
-
-// The garden a week from today, as it's planned so far.
-pub fn forecast(month: Month, aim: Flight?) -> Panel {
-  claim result.shot is :forecast(garden, due, shown)
-    and shown == aim
-    and due == month.sky.flights.filter(flight => flight.thrown_on == month.today)
-    and every spot: Spot {
-      garden.at(spot)
-        == plans.scene_at(month.sky, month.favours, month.today + 7, month.today, spot)
-    }
-
-  day = month.today + days_aloft
-  due = month.sky.landings(day)
-  var absent = due.map(flight => flight.thing)
-  if aim is some(flight) { absent.push(flight.thing) }
-  Panel {
-    shot: :forecast(Garden(month.sky, month.favours, day, month.today), due, aim),
-    day,
-    absent,
-    caption: "{date(day)}, as pencilled in. Plans can change.",
-  }
-}
-
-pub fn heading(day: Int) -> Text {
-  if day == last_strip { "The week after" } else { date(day) }
-}
-
-// The line beside the heading. The first few teach the game.
-pub fn standfirst(day: Int) -> Text {
-  match day {
-    1 =>
-      "Whatever Pip throws over the fence comes down in the garden a week later, just as it left."
-    2 => "Land it where it helps for a gold star. Land it where it hurts, and she's grounded for two days."
-    3 =>
-      "The family only misses a thing when they need it. Then they make new plans for the garden."
-    4 => "A search lasts until the thing lands, unless a new plan takes its spot. Landing on your own search party is lucky."
-    5 => "A lucky landing leaves someone owing Pip a favour. Once a day, before her scrape, she can have a plan called off or brought over. Look under \"In the air\"."
-    22 =>
-      "Three scrapes today. They all land on the wedding, where everything counts three times over."
-    28 => "The wedding is tomorrow."
-    29 => "Aunt Bea marries Clive."
-    30 => "What went up must come down."
-    else => "{wedding_day - day} days until Aunt Bea's garden wedding."
-  }
 }

@@ -1,6 +1,9 @@
 import ../rules/games { month_with }
 import ../rules/month { Tally }
+import ../story/things { Spot }
+import ./forecast { forecast }
 import ./gazette
+import ./headings { heading, standfirst }
 
 fn read(month: Month, day: Int) -> List<Text> {
   var lines = List<Text>()

@@ -1,7 +1,7 @@
 // The month's strips, as a row of days. Those that have been drawn can be read again.
+import ../comic/headings
 import ../rules/landing { Landing }
 import ../rules/month { Month, last_strip }
-import ../comic/strip
 import ../story/dates { wedding_day }
 
 pub view Archive(month: Month, shown: Int, on.pick: Int) {
@@ -13,7 +13,7 @@ pub view Archive(month: Month, shown: Int, on.pick: Int) {
       <button
         class.lucky={score > 0}
         class.disaster={score < 0}
-        aria-label={strip.heading(day)}
+        aria-label={headings.heading(day)}
         aria-current={if day == shown { "page" } else { "false" }}
         disabled={day > month.today}
         on.click={on.pick(day)}

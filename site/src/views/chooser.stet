@@ -1,5 +1,6 @@
 // Today's scrape, while Pip decides what to throw and where.
 import ../comic/advice
+import ../comic/forecast { forecast }
 import ../comic/offers
 import ../comic/strip
 import ../rules/garden { Garden }
@@ -27,7 +28,7 @@ pub view Chooser(month: Month, scrape: Scrape, on.choose: Choice) {
     </fieldset>
     // A click on the sketch is a shortcut. The radio buttons below do the same for a keyboard.
     <div class="sketch" role="presentation" on.click={@target = spot_under(event)}>
-      <PanelCanvas panel={strip.forecast(month, @aim)}/>
+      <PanelCanvas panel={forecast(month, @aim)}/>
     </div>
     <fieldset class="spots">
       <legend>"2. Where does it land next {weekday(month.today)}?"</legend>

@@ -3,7 +3,8 @@ import browser
 import icons { Icon }
 import ../art/clipping
 import ../art/pen
-import ../comic/strip { Tier }
+import ../comic/headings
+import ../comic/tier { Tier }
 
 // The picture has this many pixels to a unit.
 const sharpness = 1.5
@@ -21,7 +22,7 @@ fn download(day: Int, tiers: [Tier]) {
   canvas.width = clipping.width * sharpness
   canvas.height = clipping.height(tiers) * sharpness
   nib = pen.for_canvas(canvas, clipping.width) else panic("the browser wouldn't make a canvas")
-  clipping.paint(nib, strip.heading(day), tiers)
+  clipping.paint(nib, headings.heading(day), tiers)
   picture = (await canvas.blob("image/png")) else panic("the browser wouldn't make a picture")
   Files.download(File([picture], "over-the-fence-{day}.png", type: "image/png"))
 }

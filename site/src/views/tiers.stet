@@ -1,7 +1,7 @@
 // The rows of a strip.
 import ../art/shots
 import ../comic/panel { Panel }
-import ../comic/strip { Tier, meanwhile }
+import ../comic/tier { Tier, meanwhile }
 import ./canvases { PanelCanvas }
 
 pub view Tiers(tiers: [Tier]) {

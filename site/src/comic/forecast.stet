@@ -1,0 +1,30 @@
+// The panel that Pip aims at.
+import ../rules/garden { Garden }
+import ../rules/month { Month }
+import ../rules/plans
+import ../rules/sky { Flight, days_aloft }
+import ../story/dates { date }
+import ../story/things { Spot }
+import ./panel { Panel }
+
+// The garden a week from today, as it's planned so far.
+pub fn forecast(month: Month, aim: Flight?) -> Panel {
+  claim result.shot is :forecast(garden, due, shown)
+    and shown == aim
+    and due == month.sky.flights.filter(flight => flight.thrown_on == month.today)
+    and every spot: Spot {
+      garden.at(spot)
+        == plans.scene_at(month.sky, month.favours, month.today + 7, month.today, spot)
+    }
+
+  day = month.today + days_aloft
+  due = month.sky.landings(day)
+  var absent = due.map(flight => flight.thing)
+  if aim is some(flight) { absent.push(flight.thing) }
+  Panel {
+    shot: :forecast(Garden(month.sky, month.favours, day, month.today), due, aim),
+    day,
+    absent,
+    caption: "{date(day)}, as pencilled in. Plans can change.",
+  }
+}
