@@ -1,3 +1,4 @@
+import ../comic/scrape_row { predicament }
 import ../comic/strip
 import ../rules/games
 import ../story/activities { Activity }
@@ -26,14 +27,14 @@ test "every retelling's first balloon fits under its caption" {
   for turn, scrape in scrapes {
     for retelling in scrape.retellings {
       told = scrape.told_without(retelling.without)
-      panel = Panel { ..strip.predicament(games.played([]), turn), caption: told.trouble }
+      panel = Panel { ..predicament(games.played([]), turn), caption: told.trouble }
       expect balloon_top(panel) + balloons.balloon_block(told.question).height <= 125.0
     }
   }
 }
 
 test "the longest favour that Pip could ask fits under anyone's caption" {
-  opening = strip.predicament(games.played([]), 0)
+  opening = predicament(games.played([]), 0)
   wishes = Activity.all.map(it => "bring your {it.noun} to the patio")
     + Thing.all.map(it => "call off your {it.noun} hunt")
   for theirs in household.filter_map(favourite) {

@@ -2,6 +2,7 @@
 // panel's inventory, which is proved to hold every thing that the painter draws.
 import ../comic/forecast { forecast }
 import ../comic/panel { Panel }
+import ../comic/scrape_row { predicament }
 import ../comic/strip
 import ../rules/games
 import ../rules/month { Choice, Month, last_strip, restore }
@@ -179,7 +180,7 @@ fn condition_in_story(turn: Int, thing: Thing, is_after_a_throw: Bool) -> Condit
 
 // The things on a settled scrape's tables that aren't as the story has them.
 fn miscast(month: Month, turn: Int) -> List<(Int, Thing)> {
-  opening = strip.predicament(month, turn)
+  opening = predicament(month, turn)
   for tier in strip.tiers(month, opening.day) {
     :panels(panels) = tier else continue
     if panels[0] != opening { continue }

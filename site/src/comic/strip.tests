@@ -1,9 +1,11 @@
 import ../rules/games { month_with }
-import ../rules/month { Tally }
+import ../rules/month { Choice, Tally }
+import ../rules/sky { Flight }
 import ../story/things { Spot }
 import ./forecast { forecast }
 import ./gazette
 import ./headings { heading, standfirst }
+import ./scrape_row { predicament }
 
 fn read(month: Month, day: Int) -> List<Text> {
   var lines = List<Text>()

@@ -8,8 +8,9 @@ import ../rules/sky { Flight }
 import ../story/activities { Activity }
 import ../story/cast { household }
 import ../story/scrape { scrapes }
-import ../story/things { Condition, Thing }
+import ../story/things { Thing }
 import ../story/voices { voice }
+import ./scrape_row { predicament }
 import ./strip
 
 // Words that suggest a thing, other than its own name.
@@ -146,7 +147,7 @@ test "no answer to a favour, and no friend or enemy, suggests a thing" {
 
 // The words of the row that a scrape has in its strip.
 fn telling(month: Month, turn: Int) -> List<Text> {
-  opening = strip.predicament(month, turn)
+  opening = predicament(month, turn)
   for tier in strip.tiers(month, opening.day) {
     if tier is :panels(panels) and panels[0] == opening { return panels.map(it => it.transcript()) }
   }

@@ -2,7 +2,7 @@
 import ../comic/advice
 import ../comic/forecast { forecast }
 import ../comic/offers
-import ../comic/strip
+import ../comic/scrape_row { predicament }
 import ../rules/garden { Garden }
 import ../rules/month { Choice, Month }
 import ../rules/sky { Flight, days_aloft }
@@ -19,7 +19,7 @@ pub view Chooser(month: Month, scrape: Scrape, on.choose: Choice) {
   live garden = Garden(month.sky, month.favours, month.today + days_aloft, month.today)
 
   <section class="chooser" aria-label="Today's scrape">
-    <PanelCanvas panel={strip.predicament(month, month.choices.size)}/>
+    <PanelCanvas panel={predicament(month, month.choices.size)}/>
     <fieldset class="things">
       <legend>"1. What goes over the fence?"</legend>
       for way in scrape.ways_out {

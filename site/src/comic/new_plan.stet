@@ -1,0 +1,19 @@
+// The pencil panel that ends a fuss or a favour.
+import ../rules/favour { Favour }
+import ../rules/garden { Garden, Plan }
+import ../rules/sky { Sky }
+import ./continuity { minds_the_sky }
+import ./panel { Panel }
+
+// A new plan's first day, as it looks on the morning of `made_on`.
+pub fn sketch(plan: Plan, sky: Sky, favours: [Favour], made_on: Int) -> Panel {
+  claim minds_the_sky(result, sky)
+
+  away = sky.flights.filter(it => it.thrown_on < made_on and it.lands_on() >= plan.first_day)
+  Panel {
+    shot: :new_plan(Garden(sky, favours, plan.first_day, made_on), plan.spot),
+    day: made_on,
+    absent: away.map(flight => flight.thing),
+    caption: plan.announcement(),
+  }
+}

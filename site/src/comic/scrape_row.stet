@@ -1,0 +1,101 @@
+// The row in which Pip gets into a scrape, and then throws something or owns up.
+import ../rules/family
+import ../rules/month { Choice, Month }
+import ../rules/sky { Flight }
+import ../story/cast { Mood }
+import ../story/scrape { Scrape, scrapes }
+import ../story/things { Thing }
+import ./absence { absent_at }
+import ./continuity { is_as_scripted, minds_the_sky }
+import ./panel { Exhibit, Panel, Speech, Talk, Verdict }
+
+// The first panel of a scrape.
+pub fn predicament(month: Month, turn: Int) -> Panel {
+  claim minds_the_sky(result, month.sky)
+  claim is_as_scripted(result, turn, false)
+
+  absent = absent_at(month, turn)
+  scrape = scrapes[turn].told_without(absent)
+  evidence = on_table(scrape, absent)
+  Panel {
+    shot: :talk(Talk { pip_mood: :worried, other: scrape.who, mood: :calm, evidence }),
+    day: scrape.day,
+    absent,
+    caption: scrape.trouble,
+    speech: Speech { who: scrape.who, words: scrape.question },
+  }
+}
+
+pub fn settled_scrape(month: Month, turn: Int, choice: Choice) -> List<Panel> {
+  claim every panel in result { minds_the_sky(panel, month.sky) }
+  claim every i, panel in result { is_as_scripted(panel, turn, i > 0 and choice != :own_up) }
+
+  opening = predicament(month, turn)
+  scrape = scrapes[turn].told_without(opening.absent)
+  :throw(thing, spot) = choice else return [opening] + confession(scrape, opening.absent)
+  way = scrape.way_out(thing) else panic("only a way out can be chosen")
+  (day, absent) = (scrape.day, opening.absent + [thing])
+  evidence = on_table(scrape, absent).filter(it => it.thing != scrape.snatched).map(put_out)
+
+  // These two facts make the first claim's proof quicker and steadier.
+  prove every other: Thing {
+    if family.is_in_flight(month.sky, other, day) { absent.has(other) }
+  }
+
+  prove every exhibit in evidence { not absent.has(exhibit.thing) }
+  mood = if way.punchline.ends_with("!") { Mood.happy } else { Mood.calm }
+  [
+    opening,
+    Panel {
+      shot: :toss(Flight { thing, condition: way.condition, spot, thrown_on: day }),
+      day,
+      absent,
+      speech: Speech { who: :pip, words: way.quip },
+    },
+    Panel {
+      shot: :talk(Talk { pip_mood: :sly, other: scrape.who, mood, evidence }),
+      day,
+      absent,
+      speech: Speech { who: scrape.who, words: way.punchline },
+    },
+  ]
+}
+
+fn confession(scrape: Scrape, absent: [Thing]) -> List<Panel> {
+  evidence = on_table(scrape, absent).filter(it => it.thing == scrape.snatched)
+  talk = Talk { pip_mood: :worried, other: scrape.who, mood: :shocked, evidence }
+  admission = Panel {
+    shot: :talk(talk),
+    day: scrape.day,
+    absent,
+    speech: Speech { who: :pip, words: "I'd better tell you the truth." },
+  }
+
+  [
+    admission,
+    Panel {
+      ..admission,
+      shot: :talk(Talk { ..talk, mood: :cross, evidence: [] }),
+      speech: Speech { who: scrape.who, words: scrape.scolding },
+      verdict: Verdict { luck: :disaster, words: "Grounded 1 day" },
+    },
+  ]
+}
+
+// The ways out that are neither in the air nor being worn.
+fn on_table(scrape: Scrape, absent: [Thing]) -> List<Exhibit> {
+  at_hand = scrape.ways_out.filter(way => {
+    is_worn = scrape.who.always_wears(way.thing) and way.thing != scrape.snatched
+    not absent.has(way.thing) and not is_worn
+  })
+
+  at_hand.map(way => Exhibit {
+    thing: way.thing,
+    condition: if way.starts_plain { none } else { way.condition },
+  })
+}
+
+// A throw ends the scrape, so whatever is left of a fire only smokes.
+fn put_out(exhibit: Exhibit) -> Exhibit {
+  if exhibit.condition == :lit { Exhibit { ..exhibit, condition: :warm } } else { exhibit }
+}
