@@ -205,9 +205,10 @@ test "every search lasts as long as day 4's tip says" (picks: List<u8>, asks: Li
     :search(spot) = need.remedy else continue
     flight = month.sky.keeping(need.thing, need.day) else continue
     for day in need.day + 1..=flight.lands_on() {
-      scene = Garden(month.sky, month.favours, day, day).at(spot)
+      scene = garden.Garden(month.sky, month.favours, day, day).at(spot)
       is_favour = month.favours.any(it => it.day == day and it.spot == spot)
-      is_new_plan = is_favour or (scene != :empty and scene != Garden(Sky(), [], day, day).at(spot))
+      is_new_plan =
+        is_favour or (scene != :empty and scene != garden.Garden(Sky(), [], day, day).at(spot))
       expect scene == :search(need.who, need.thing) or (can_lose_its_spot and is_new_plan)
     }
   }
@@ -281,7 +282,7 @@ test "Gran doesn't cancel a toast that has moved to the patio" {
   expect month.choose(:throw(:accordion, :lawn))
   games.own_up_until(edit month, 29)
   expect read(month, 27)[1] == dancing
-  expect Garden(month.sky, month.favours, 29, 29).at(:roses) == :busy(:band)
+  expect garden.Garden(month.sky, month.favours, 29, 29).at(:roses) == :busy(:band)
   expect says(month, 29, "The ball lands on the patio.")
   expect says(
     month,
@@ -294,7 +295,9 @@ test "Gran cancels the toast at the roses, unless Dad's search has ended it alre
   accordion = (27, Choice.throw(:accordion, :lawn))
   month = month_with([accordion], 29)
   expect read(month, 27)[1] == cancelling
-  expect Spot.all.all(spot => Garden(month.sky, month.favours, 29, 29).at(spot) != :busy(:toast))
+  expect Spot.all.all(
+    spot => garden.Garden(month.sky, month.favours, 29, 29).at(spot) != :busy(:toast)
+  )
   expect read(month_with([(25, :throw(:speech, :pond)), accordion], 29), 27)[1] == dancing
 }
 
