@@ -43,7 +43,7 @@ pub fn settled_scrape(month: Month, turn: Int, choice: Choice) -> List<Panel> {
   }
 
   prove every exhibit in evidence { not absent.has(exhibit.thing) }
-  mood = if way.punchline.ends_with("!") { Mood.happy } else { Mood.calm }
+  mood = mood_for(way.punchline)
   [
     opening,
     Panel {
@@ -59,6 +59,12 @@ pub fn settled_scrape(month: Month, turn: Int, choice: Choice) -> List<Panel> {
       speech: Speech { who: scrape.who, words: way.punchline },
     },
   ]
+}
+
+// The script gives no moods. An exclamation needs an open mouth and arms in the air, which is how
+// happiness is drawn, and any other punchline is said with a straight face.
+fn mood_for(punchline: Str) -> Mood {
+  if punchline.ends_with("!") { :happy } else { :calm }
 }
 
 fn confession(scrape: Scrape, absent: [Thing]) -> List<Panel> {
