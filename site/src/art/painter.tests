@@ -56,11 +56,7 @@ test "every remark on a landing fits in three lines" {
 }
 
 test "every other line in the script can be lettered, in three lines or fewer" {
-  var lines = needs.map(need => need.outcry)
-  for need in needs {
-    if need.remedy is :replace(booking) and booking.ousting is some(it) { lines.push(it.outcry) }
-  }
-
+  var lines = needs.map(need => need.outcry) + needs.filter_map(need => need.outcry_on_ousting?.1)
   for scrape in scrapes {
     lines.extend([scrape.question, scrape.scolding])
     for way in scrape.ways_out { lines.extend([way.quip, way.punchline]) }

@@ -1,7 +1,7 @@
 // The row in which somebody needs a thing, and makes a fuss if it has gone.
 import ../rules/family
 import ../rules/favour { Favour }
-import ../rules/garden { Garden }
+import ../rules/garden { Garden, Plan }
 import ../rules/sky { Flight, Sky }
 import ../story/dates { weekday }
 import ../story/needs { Need, needs }
@@ -47,20 +47,20 @@ fn fuss(need: Need, sky: Sky, favours: [Favour], wish: Str) -> List<Panel> {
     Panel {
       ..asking,
       shot: :talk(Talk { ..talk, pip_mood: :shocked, mood: :cross }),
-      speech: Speech { who: need.who, words: outcry(need, sky, favours) },
+      speech: Speech { who: need.who, words: outcry(need, plan, sky, favours) },
     },
     sketch(plan, sky, earlier, need.day),
   ]
 }
 
 // What someone says on finding a thing gone, which may depend on what their new plan ousts.
-fn outcry(need: Need, sky: Sky, favours: [Favour]) -> Text {
+fn outcry(need: Need, plan: Plan, sky: Sky, favours: [Favour]) -> Text {
+  proved require garden.plan_for(need, sky) == plan
   claim minds_the_toast(result, need, sky, favours)
 
-  :replace(booking) = need.remedy else return need.outcry
-  ousting = booking.ousting else return need.outcry
-  ousted = Garden(sky, favours, booking.first_day, need.day - 1).at(booking.spot)
-  if ousted == :busy(ousting.activity) { ousting.outcry } else { need.outcry }
+  (activity, words) = need.outcry_on_ousting else return need.outcry
+  ousted = Garden(sky, favours, plan.first_day, need.day - 1).at(plan.spot)
+  if ousted == :busy(activity) { words } else { need.outcry }
 }
 
 fn evasion(flight: Flight) -> Text {

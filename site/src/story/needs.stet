@@ -3,17 +3,8 @@ import ./activities { Activity }
 import ./cast { Person }
 import ./things { Spot, Thing }
 
-// What someone says in place of their usual outcry, if their new plan takes this activity's spot.
-pub data Ousting { activity: Activity, outcry: Text }
-
 // A replacement always leads to a new use for part of the garden.
-pub data Booking {
-  activity: Activity,
-  spot: Spot,
-  first_day: Int,
-  last_day: Int,
-  ousting: Ousting?,
-}
+pub data Booking { activity: Activity, spot: Spot, first_day: Int, last_day: Int }
 
 // What someone does about a thing that isn't there.
 pub type Remedy = search(Spot) | replace(Booking)
@@ -27,16 +18,12 @@ pub data Need {
   purpose: Text,
   // What they say on finding it gone.
   outcry: Text,
+  // What they say in its place, if their new plan takes the spot of this activity.
+  outcry_on_ousting: (Activity, Text)? = none,
 }
 
-fn instead(
-  activity: Activity,
-  spot: Spot,
-  first_day: Int,
-  last_day: Int,
-  ousting: Ousting? = none,
-) -> Remedy {
-  :replace(Booking { activity, spot, first_day, last_day, ousting })
+fn instead(activity: Activity, spot: Spot, first_day: Int, last_day: Int) -> Remedy {
+  :replace(Booking { activity, spot, first_day, last_day })
 }
 
 pub const needs: List<Need> = [
@@ -188,12 +175,10 @@ pub const needs: List<Need> = [
     day: 27,
     who: :gran,
     thing: :accordion,
-    remedy: instead(:band, :roses, 29, 29, ousting: Ousting {
-      activity: :toast,
-      outcry: "Cancel the toast. We're dancing to Rory's drums.",
-    }),
+    remedy: instead(:band, :roses, 29, 29),
     purpose: "for the first dance",
     outcry: "Then we're dancing to Rory's drums.",
+    outcry_on_ousting: (:toast, "Cancel the toast. We're dancing to Rory's drums."),
   },
   Need {
     day: 28,
