@@ -225,7 +225,7 @@ fn verdict_in(panel: Panel, spot: Spot) -> List<Disc> {
 fn close_up_faults(garden: Garden, spot: Spot) -> List<Text> {
   flight = Flight { thing: :goose, condition: :wriggling, spot, thrown_on: garden.day - 7 }
   landing = Landing { flight, scene: garden.at(spot) }
-  panel = Panel { shot: :close_up(garden, landing), day: garden.day, absent: [] }
+  panel = Panel { shot: :close_up(garden, landing), day: garden.day, in_the_air: [] }
   (x, y) = scenes.target(garden, spot)
   burst = Disc { x, y, radius: 51.0 * shots.close_up_scale }
   faces = faces_at(garden, spot)

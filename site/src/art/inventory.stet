@@ -14,13 +14,13 @@ fn scene_shown(panel: Panel, spot: Spot) -> Scene {
   match panel.shot {
     :overview(garden, _) | :forecast(garden, _, _) => garden.at(spot)
     :close_up(garden, landing) if landing.flight.spot == spot => garden.at(spot)
-    :new_plan(garden, planned) if planned == spot => garden.at(spot)
+    :new_plan(garden, planned, _) if planned == spot => garden.at(spot)
     else => :empty
   }
 }
 
 pub fn is_wig_worn(panel: Panel) -> Bool {
-  if panel.absent.has(:wig) { return false }
+  if panel.in_the_air.has(:wig) { return false }
   if panel.shot is :talk(talk) {
     return talk.other == :sneed and talk.evidence.all(it => it.thing != :wig)
   }
@@ -31,7 +31,7 @@ pub fn is_wig_worn(panel: Panel) -> Bool {
 // What's used in the garden. Big Norman isn't here, since he's a different gnome.
 pub fn is_in_garden(panel: Panel, thing: Thing) -> Bool {
   match thing {
-    :veil => has_scene(panel, :busy(:vows)) and not panel.absent.has(:veil)
+    :veil => has_scene(panel, :busy(:vows)) and not panel.in_the_air.has(:veil)
     :wedding_cake => has_scene(panel, :busy(:buffet))
     else => false
   }
@@ -51,7 +51,7 @@ pub fn flying(panel: Panel) -> List<(Thing, Condition)> {
       due.map(it => (it.thing, it.condition)) + [(aim.thing, aim.condition)]
     :forecast(_, due, none) => due.map(it => (it.thing, it.condition))
     :toss(flight) => [(flight.thing, flight.condition)]
-    :talk(_) | :new_plan(_, _) => []
+    :talk(_) | :new_plan(_, _, _) => []
   }
 }
 

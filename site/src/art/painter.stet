@@ -1,13 +1,14 @@
 // Paints a whole panel: its picture, its words and its frame.
 import ../comic/panel { Panel, Speech }
 import ../story/dates { wedding_day }
+import ../story/things { Thing }
 import ./balloons
 import ./colors
 import ./conditions
 import ./faces
 import ./inventory
-import ./props
 import ./pen { Pen, box_path }
+import ./props
 import ./scenery
 import ./scenes { Stage }
 import ./shots
@@ -63,7 +64,7 @@ pub fn paint(pen: Pen, panel: Panel, time: F64, is_shrunk: Bool = false) {
 
     pen.line(
       frame,
-      color: if panel.shot is :forecast(_, _, _) | :new_plan(_, _) {
+      color: if panel.shot is :forecast(_, _, _) | :new_plan(_, _, _) {
         colors.pencil
       } else {
         colors.ink
@@ -73,9 +74,19 @@ pub fn paint(pen: Pen, panel: Panel, time: F64, is_shrunk: Bool = false) {
   })
 }
 
-pub fn stage_for(panel: Panel, time: F64) -> Stage {
-  on_table = if panel.shot is :talk(talk) { talk.evidence.map(it => it.thing) } else { [] }
-  Stage { day: panel.day, absent: panel.absent + on_table, time }
+fn stage_for(panel: Panel, time: F64) -> Stage {
+  Stage {
+    day: panel.day,
+    is_wig_on: can_wear(panel, :wig),
+    is_veil_on: can_wear(panel, :veil),
+    time,
+  }
+}
+
+// Nobody can be wearing a thing that's in the air or on the table.
+fn can_wear(panel: Panel, thing: Thing) -> Bool {
+  is_on_table = panel.shot is :talk(talk) and talk.evidence.any(it => it.thing == thing)
+  not panel.in_the_air.has(thing) and not is_on_table
 }
 
 fn picture(pen: Pen, panel: Panel, stage: Stage) {
@@ -83,7 +94,7 @@ fn picture(pen: Pen, panel: Panel, stage: Stage) {
     :overview(garden, landings) => shots.overview(pen, stage, garden, landings)
     :close_up(garden, landing) => shots.close_up(pen, stage, garden, landing)
     :forecast(garden, due, aim) => shots.forecast(pen, stage, garden, due, aim)
-    :new_plan(garden, spot) => shots.new_plan(pen, stage, garden, spot)
+    :new_plan(garden, spot, _) => shots.new_plan(pen, stage, garden, spot)
     :talk(talk) => shots.talk(pen, stage, talk)
     :toss(flight) => shots.toss(pen, stage, flight)
   }

@@ -4,7 +4,7 @@ import ../rules/landing { Landing }
 import ../story/activities { Activity }
 import ../story/cast { Mood, Person }
 import ../story/dates { wedding_day }
-import ../story/things { Spot, Thing }
+import ../story/things { Spot }
 import ./equipment
 import ./faces
 import ./guests
@@ -15,31 +15,44 @@ import ./scenery
 
 pub const figure_scale = 0.76
 
-// What every drawing in a panel needs to know. Nobody can be wearing what's `absent`, since it's in
-// the air or on the table. `time` is the seconds since the panel was first seen.
-pub data Stage { day: Int, absent: List<Thing>, time: F64 }
+// What every drawing in a panel needs to know: the day that it shows, whether Mr Sneed has his wig
+// on and Bea her veil, and the seconds since the panel was first seen.
+pub data Stage { day: Int, is_wig_on: Bool, is_veil_on: Bool, time: F64 }
 
 pub fn Stage.figure(self, person: Person, mood: Mood) -> Figure {
-  Figure { person, mood, is_dressed_up: @day == wedding_day, has_wig: not @absent.has(:wig) }
+  Figure { person, mood, is_dressed_up: @day == wedding_day, has_wig: @is_wig_on }
 }
 
-// Draws the scenes at `spots`. Their people react to `landed`.
-pub fn draw(pen: Pen, stage: Stage, garden: Garden, spots: [Spot], landed: [Landing]) {
-  scenery.garden(pen, garden.day)
-  if garden.day == wedding_day {
+// The big picture, with all four spots. Their people react to `landed`.
+pub fn whole_garden(pen: Pen, stage: Stage, garden: Garden, landed: [Landing]) {
+  backdrop(pen, stage, landed)
+  for spot in Spot.all {
+    // The wedding may have landings on two empty spots, and Pip can't be at both. A row of things
+    // would hide her face too, so she only collects them in the close-ups.
+    if stage.day == wedding_day and garden.at(spot) == :empty { continue }
+    scene_at(pen, stage, garden, spot, landed)
+  }
+}
+
+// The garden with only the scene at `spot`, for a panel that moves in on it.
+pub fn one_spot(pen: Pen, stage: Stage, garden: Garden, spot: Spot, landed: [Landing]) {
+  backdrop(pen, stage, landed)
+  scene_at(pen, stage, garden, spot, landed)
+}
+
+fn backdrop(pen: Pen, stage: Stage, landed: [Landing]) {
+  scenery.garden(pen, stage.day)
+  if stage.day == wedding_day {
     guests.crowd(pen, mood_after(landed) else :calm, stage.time)
     scenery.bunting(pen)
   }
+}
 
-  for spot in spots {
-    // The wedding may have landings on two empty spots, and Pip can't be at both. A row of things
-    // would hide her face too, so she only collects them in the close-ups.
-    if garden.day == wedding_day and spots.size > 1 and garden.at(spot) == :empty { continue }
-    mood = mood_after(landed.filter(it => it.flight.spot == spot))
-    pen.at(scenery.middle_of(spot), scenery.ground, scale: figure_scale, () => {
-      scene(pen, Stage { ..stage, day: garden.day }, garden, garden.at(spot), mood)
-    })
-  }
+fn scene_at(pen: Pen, stage: Stage, garden: Garden, spot: Spot, landed: [Landing]) {
+  mood = mood_after(landed.filter(it => it.flight.spot == spot))
+  pen.at(scenery.middle_of(spot), scenery.ground, scale: figure_scale, () => {
+    scene(pen, stage, garden, garden.at(spot), mood)
+  })
 }
 
 fn mood_after(landed: [Landing]) -> Mood? {
@@ -98,7 +111,7 @@ fn couple(pen: Pen, stage: Stage, garden: Garden, mood: Mood?) {
   groom = Figure { ..stage.figure(:clive, mood else :worried), is_working: true }
   bride = Figure { ..stage.figure(:bea, mood else :calm), is_working: true }
   if not garden.is_hosting(:clive) { pen.at(0, 0, () => people.draw(pen, groom)) }
-  if not stage.absent.has(:veil) {
+  if stage.is_veil_on {
     pen.at(96, -112, scale: 1.9, turn: -0.3, () => props.draw(pen, :veil))
   }
 

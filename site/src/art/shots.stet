@@ -30,7 +30,7 @@ const head_level = 160.0
 // Things come down one after another.
 pub fn overview(pen: Pen, stage: Stage, garden: Garden, landings: [Landing]) {
   landed = (stage.time / fall_time).floor().to_int_clamped(0, landings.size)
-  scenes.draw(pen, stage, garden, Spot.all, landings[..landed])
+  scenes.whole_garden(pen, stage, garden, landings[..landed])
   laid_out = impacts.lay_out(garden, landings)
 
   // At the wedding, a trail would cross someone's face.
@@ -86,7 +86,7 @@ pub fn close_up(pen: Pen, stage: Stage, garden: Garden, landing: Landing) {
   flight = landing.flight
   (x, y) = scenes.target(garden, flight.spot)
   zoom_to(pen, flight.spot, () => {
-    scenes.draw(pen, stage, garden, [flight.spot], [landing])
+    scenes.one_spot(pen, stage, garden, flight.spot, [landing])
     pen.at(x, y, scale: close_up_scale, () => {
       burst(pen, landing.luck())
       conditions.draw(pen, flight.thing, flight.condition, stage.time)
@@ -95,12 +95,12 @@ pub fn close_up(pen: Pen, stage: Stage, garden: Garden, landing: Landing) {
 }
 
 pub fn new_plan(pen: Pen, stage: Stage, garden: Garden, spot: Spot) {
-  zoom_to(pen, spot, () => scenes.draw(pen.in_pencil(), stage, garden, [spot], []))
+  zoom_to(pen, spot, () => scenes.one_spot(pen.in_pencil(), stage, garden, spot, []))
 }
 
 // The garden is in pencil. What's on its way is certain, so that's in ink.
 pub fn forecast(pen: Pen, stage: Stage, garden: Garden, due: [Flight], aim: Flight?) {
-  scenes.draw(pen.in_pencil(), stage, garden, Spot.all, [])
+  scenes.whole_garden(pen.in_pencil(), stage, garden, [])
   for i, flight in due {
     pen.at(scenery.middle_of(flight.spot) - 60.0 + 44.0 * F64(i), 110, scale: 0.55, () => {
       conditions.draw(pen, flight.thing, flight.condition, stage.time)

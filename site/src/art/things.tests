@@ -45,7 +45,7 @@ fn faults_in_strip(month: Month, day: Int) -> List<Text> {
     :panels(panels) = tier else continue
     for panel in panels {
       if panel.shot is :toss(flight) { thrown.push(flight.thing) }
-      aloft = if panel.shot is :new_plan(garden, _) {
+      aloft = if panel.shot is :new_plan(garden, _, _) {
         still_up(month, day, garden.day)
       } else {
         games.in_the_air(month, panel.day) + thrown
@@ -84,7 +84,7 @@ fn wigs_in_sketches(month: Month) -> List<Bool> {
   for day in 1..=last_strip {
     for tier in strip.tiers(month, day) {
       :panels([_, _, sketch]) = tier else continue
-      :new_plan(garden, spot) = sketch.shot else continue
+      :new_plan(garden, spot, _) = sketch.shot else continue
       first_day = if garden.day > 30 { garden.day - 30 } else { garden.day }
       expect [", on {first_day} ", ", {first_day} "].any(words => sketch.caption.contains(words))
       if garden.at(spot).host() != :sneed { continue }

@@ -15,7 +15,7 @@ fn sequel(month: Month, thing: Thing, day: Int) -> Text {
         return "{wish}, but has a replacement."
       }
 
-      if tier is :panels([_, _, last]) and last.shot is :new_plan(garden, spot) {
+      if tier is :panels([_, _, last]) and last.shot is :new_plan(garden, spot, _) {
         if garden.at(spot) == :search(need.who, thing) {
           return "{wish}, and will search the {spot.name}."
         }

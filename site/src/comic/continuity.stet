@@ -12,24 +12,25 @@ import ../story/things { Thing }
 import ./panel { Exhibit, Panel }
 import ./tier { Tier }
 
-// Whether a thing is in flight on the day that a panel shows. A new plan's sketch goes by the
-// throws before the panel's own day, and counts a thing that comes down on the day that it shows.
+// Whether a thing is in flight on the day that a panel shows. A new plan goes by the throws before
+// it was made, and counts a thing that comes down on the day that it shows.
 pub spec fn is_away(panel: Panel, sky: Sky, thing: Thing) -> Bool {
-  :new_plan(garden, _) = panel.shot else return family.is_in_flight(sky, thing, panel.day)
+  :new_plan(_, _, made_on) = panel.shot else return family.is_in_flight(sky, thing, panel.day)
   any flight in sky.flights {
-    flight.thing == thing and flight.thrown_on < panel.day and garden.day - flight.thrown_on <= 7
+    flight.thing == thing and flight.thrown_on < made_on and panel.day - flight.thrown_on <= 7
   }
 }
 
-// Whatever is away is marked absent. Nothing absent is on a table, and a sketch lacks nothing else.
+// Whatever is away is marked as in the air. None of that is on a table, and a new plan has nothing
+// else marked.
 pub spec fn minds_the_sky(panel: Panel, sky: Sky) -> Bool {
   is_marked = every thing: Thing {
-    if is_away(panel, sky, thing) { panel.absent.has(thing) }
+    if is_away(panel, sky, thing) { panel.in_the_air.has(thing) }
   }
 
   is_marked and match panel.shot {
-    :talk(talk) => every exhibit in talk.evidence { not panel.absent.has(exhibit.thing) }
-    :new_plan(_, _) => every thing in panel.absent { is_away(panel, sky, thing) }
+    :talk(talk) => every exhibit in talk.evidence { not panel.in_the_air.has(exhibit.thing) }
+    :new_plan(_, _, _) => every thing in panel.in_the_air { is_away(panel, sky, thing) }
     else => true
   }
 }

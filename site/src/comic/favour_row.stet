@@ -6,7 +6,7 @@ import ../rules/sky { Sky }
 import ../story/dates { weekday }
 import ../story/favourites { favourite }
 import ../story/voices { voice }
-import ./absence { absent_all_morning }
+import ./airborne
 import ./continuity { borrows_nothing, has_their_favourite, minds_the_sky }
 import ./favourite_table { favourite_at_hand, favourite_on_table }
 import ./new_plan { sketch }
@@ -22,9 +22,9 @@ pub fn favour_row(favour: Favour, sky: Sky, favours: [Favour]) -> List<Panel> {
   }
 
   // The sketch is made on the day of asking, and shows the day of the favour.
-  claim result[2].day == favour.asked_on
-    and result[2].shot is :new_plan(sketched, _)
-    and sketched.day == favour.day
+  claim result[2].shot is :new_plan(_, _, made_on)
+    and made_on == favour.asked_on
+    and result[2].day == favour.day
 
   // The caption has them busy with the thing just when it isn't in flight.
   claim if favourite(favour.who) is some(theirs) {
@@ -42,14 +42,14 @@ pub fn favour_row(favour: Favour, sky: Sky, favours: [Favour]) -> List<Panel> {
       ("bring your {activity.noun} to the {spot.name}", voice(favour.who).coming_over)
   }
 
-  absent = absent_all_morning(sky, today)
-  evidence = favourite_on_table(favour.who, absent)
+  in_the_air = airborne.after_landings(sky, today)
+  evidence = favourite_on_table(favour.who, in_the_air)
   talk = Talk { pip_mood: :sly, other: favour.who, mood: :worried, evidence }
-  opening = Panel { shot: :talk(talk), day: today, absent }
+  opening = Panel { shot: :talk(talk), day: today, in_the_air }
   [
     Panel {
       ..opening,
-      caption: favourite_at_hand(favour.who, absent)?.caption else "",
+      caption: favourite_at_hand(favour.who, in_the_air)?.caption else "",
       speech: Speech {
         who: :pip,
         words: "You owe me one. Will you {wish} on {weekday(favour.day)}?",

@@ -5,12 +5,12 @@ import ../story/things { Thing }
 import ./panel { Exhibit }
 
 // Nobody can be busy with a thing that's in the air, however fond of it they are.
-pub fn favourite_at_hand(who: Person, absent: [Thing]) -> Favourite? {
+pub fn favourite_at_hand(who: Person, in_the_air: [Thing]) -> Favourite? {
   theirs = try favourite(who)
-  if absent.has(theirs.thing) { none } else { theirs }
+  if in_the_air.has(theirs.thing) { none } else { theirs }
 }
 
-pub fn favourite_on_table(who: Person, absent: [Thing]) -> List<Exhibit> {
-  theirs = favourite_at_hand(who, absent) else return []
+pub fn favourite_on_table(who: Person, in_the_air: [Thing]) -> List<Exhibit> {
+  theirs = favourite_at_hand(who, in_the_air) else return []
   [Exhibit { thing: theirs.thing, condition: none }]
 }

@@ -5,6 +5,7 @@ import ../rules/plans
 import ../rules/sky { Flight, days_aloft }
 import ../story/dates { date }
 import ../story/things { Spot }
+import ./airborne
 import ./panel { Panel }
 
 // The garden a week from today, as it's planned so far.
@@ -19,12 +20,12 @@ pub fn forecast(month: Month, aim: Flight?) -> Panel {
 
   day = month.today + days_aloft
   due = month.sky.landings(day)
-  var absent = due.map(flight => flight.thing)
-  if aim is some(flight) { absent.push(flight.thing) }
+  var throws = copy due
+  if aim is some(flight) { throws.push(flight) }
   Panel {
     shot: :forecast(Garden(month.sky, month.favours, day, month.today), due, aim),
     day,
-    absent,
+    in_the_air: airborne.during_landings(throws, day),
     caption: "{date(day)}, as pencilled in. Plans can change.",
   }
 }

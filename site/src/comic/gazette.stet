@@ -5,6 +5,7 @@ import ../rules/month { Month, Tally }
 import ../rules/owing
 import ../story/dates { wedding_day }
 import ../story/things { Spot, Thing }
+import ./airborne
 
 // A test plays a game that earns them all.
 pub const most_stars = 37
@@ -32,7 +33,7 @@ pub fn report(month: Month) -> List<Text> {
     ""
   }
 
-  missing = Thing.all.filter(thing => month.sky.keeping(thing, wedding_day) is not none)
+  missing = airborne.after_landings(month.sky, wedding_day)
   tally = month.tally()
   [
     "Beatrice and Clive were married on Tuesday, in a garden full of hats.{vows} {weather}",

@@ -4,6 +4,7 @@ import ../rules/garden { Garden }
 import ../rules/landing { Landing }
 import ../rules/sky { Flight, Sky }
 import ../story/dates { date, weekday }
+import ./airborne
 import ./continuity { minds_the_sky }
 import ./panel { Panel, Speech, Verdict }
 
@@ -30,16 +31,16 @@ pub fn landing_panels(
   claim minds_the_sky(result.0, sky) and every panel in result.1 { minds_the_sky(panel, sky) }
 
   day = garden.day
-  absent = sky.aloft(day - 1).map(flight => flight.thing)
+  in_the_air = airborne.during_landings(sky.thrown_before(day), day)
   close_ups = landings.map(it => Panel {
     shot: :close_up(garden, it),
     day,
-    absent,
+    in_the_air,
     speech: Speech { who: it.scene.host() else :pip, words: it.remark() },
     verdict: verdict_on(it),
   })
 
-  (Panel { shot: :overview(garden, landings), day, absent, caption }, close_ups)
+  (Panel { shot: :overview(garden, landings), day, in_the_air, caption }, close_ups)
 }
 
 fn arrival(flight: Flight) -> Text {

@@ -5,7 +5,7 @@ import ../rules/garden { Garden, Plan }
 import ../rules/sky { Flight, Sky }
 import ../story/dates { weekday }
 import ../story/needs { Need, needs }
-import ./absence { absent_all_morning }
+import ./airborne
 import ./continuity { is_sound, minds_the_sky, minds_the_toast }
 import ./new_plan { sketch }
 import ./panel { Panel, Speech, Talk }
@@ -30,9 +30,9 @@ fn fuss(need: Need, sky: Sky, favours: [Favour], wish: Str) -> List<Panel> {
   claim result[1].speech is some(speech) and minds_the_toast(speech.words, need, sky, favours)
 
   // The sketch is made on the day of the need, and shows the first day of its plan.
-  claim result[2].day == need.day
-    and result[2].shot is :new_plan(sketched, _)
-    and sketched.day
+  claim result[2].shot is :new_plan(_, _, made_on)
+    and made_on == need.day
+    and result[2].day
       == if need.remedy is :replace(booking) { booking.first_day } else { need.day + 1 }
 
   flight = sky.keeping(need.thing, need.day) else panic("nobody fusses over a thing that's at home")
@@ -41,7 +41,12 @@ fn fuss(need: Need, sky: Sky, favours: [Favour], wish: Str) -> List<Panel> {
   // That day's favour comes after the fuss, so it isn't in this sketch.
   earlier = favours.filter(it => it.asked_on < need.day)
   talk = Talk { pip_mood: :sly, other: need.who, mood: :worried, gap: need.thing }
-  asking = Panel { shot: :talk(talk), day: need.day, absent: absent_all_morning(sky, need.day) }
+  asking = Panel {
+    shot: :talk(talk),
+    day: need.day,
+    in_the_air: airborne.after_landings(sky, need.day),
+  }
+
   [
     Panel { ..asking, caption: wish, speech: Speech { who: :pip, words: evasion(flight) } },
     Panel {

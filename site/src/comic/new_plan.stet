@@ -2,6 +2,7 @@
 import ../rules/favour { Favour }
 import ../rules/garden { Garden, Plan }
 import ../rules/sky { Sky }
+import ./airborne
 import ./continuity { minds_the_sky }
 import ./panel { Panel }
 
@@ -9,11 +10,10 @@ import ./panel { Panel }
 pub fn sketch(plan: Plan, sky: Sky, favours: [Favour], made_on: Int) -> Panel {
   claim minds_the_sky(result, sky)
 
-  away = sky.flights.filter(it => it.thrown_on < made_on and it.lands_on() >= plan.first_day)
   Panel {
-    shot: :new_plan(Garden(sky, favours, plan.first_day, made_on), plan.spot),
-    day: made_on,
-    absent: away.map(flight => flight.thing),
+    shot: :new_plan(Garden(sky, favours, plan.first_day, made_on), plan.spot, made_on),
+    day: plan.first_day,
+    in_the_air: airborne.during_landings(sky.thrown_before(made_on), plan.first_day),
     caption: plan.announcement(),
   }
 }

@@ -22,23 +22,31 @@ pub type Shot =
   | overview(garden: Garden, landings: List<Landing>)
   | close_up(garden: Garden, landing: Landing)
   | forecast(garden: Garden, due: List<Flight>, aim: Flight?)
-  | new_plan(garden: Garden, spot: Spot)
+  | new_plan(garden: Garden, spot: Spot, made_on: Int)
   | talk(Talk)
   | toss(Flight)
 
 pub data Speech { who: Person, words: Text }
 pub data Verdict { luck: Luck, words: Text }
 
-// `absent` is what's in the air, which nobody in the picture can be wearing. A new plan's sketch
-// has the `day` on which it was made, but its garden and `absent` are those of the day that it
-// shows.
+// `day` is the day that the picture shows, which is still to come in a forecast or a new plan.
+// Nobody in it can have or wear what's `in_the_air` at that moment, which airborne.stet works out.
 pub data Panel {
   shot: Shot,
   day: Int,
-  absent: List<Thing>,
+  in_the_air: List<Thing>,
   caption: Text = "",
   speech: Speech? = none,
   verdict: Verdict? = none,
+} where can_show(shot, day)
+
+// A garden is one day's, so a panel that has it shows that day.
+fn can_show(shot: Shot, day: Int) -> Bool {
+  match shot {
+    :overview(garden, _) | :close_up(garden, _) => garden.day == day
+    :forecast(garden, _, _) | :new_plan(garden, _, _) => garden.day == day
+    :talk(_) | :toss(_) => true
+  }
 }
 
 pub fn Panel.is_wide(self) -> Bool { @shot is :overview(_, _) | :forecast(_, _, _) }

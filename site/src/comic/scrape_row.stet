@@ -5,7 +5,7 @@ import ../rules/sky { Flight }
 import ../story/cast { Mood }
 import ../story/scrape { Scrape, scrapes }
 import ../story/things { Thing }
-import ./absence { absent_at }
+import ./airborne
 import ./continuity { is_as_scripted, minds_the_sky }
 import ./panel { Exhibit, Panel, Speech, Talk, Verdict }
 
@@ -14,13 +14,13 @@ pub fn predicament(month: Month, turn: Int) -> Panel {
   claim minds_the_sky(result, month.sky)
   claim is_as_scripted(result, turn, false)
 
-  absent = absent_at(month, turn)
-  scrape = scrapes[turn].told_without(absent)
-  evidence = on_table(scrape, absent)
+  in_the_air = airborne.before_scrape(month, turn)
+  scrape = scrapes[turn].told_without(in_the_air)
+  evidence = on_table(scrape, in_the_air)
   Panel {
     shot: :talk(Talk { pip_mood: :worried, other: scrape.who, mood: :calm, evidence }),
     day: scrape.day,
-    absent,
+    in_the_air,
     caption: scrape.trouble,
     speech: Speech { who: scrape.who, words: scrape.question },
   }
@@ -31,31 +31,31 @@ pub fn settled_scrape(month: Month, turn: Int, choice: Choice) -> List<Panel> {
   claim every i, panel in result { is_as_scripted(panel, turn, i > 0 and choice != :own_up) }
 
   opening = predicament(month, turn)
-  scrape = scrapes[turn].told_without(opening.absent)
-  :throw(thing, spot) = choice else return [opening] + confession(scrape, opening.absent)
+  scrape = scrapes[turn].told_without(opening.in_the_air)
+  :throw(thing, spot) = choice else return [opening] + confession(scrape, opening.in_the_air)
   way = scrape.way_out(thing) else panic("only a way out can be chosen")
-  (day, absent) = (scrape.day, opening.absent + [thing])
-  evidence = on_table(scrape, absent).filter(it => it.thing != scrape.snatched).map(put_out)
+  (day, in_the_air) = (scrape.day, opening.in_the_air + [thing])
+  evidence = on_table(scrape, in_the_air).filter(it => it.thing != scrape.snatched).map(put_out)
 
   // These two facts make the first claim's proof quicker and steadier.
   prove every other: Thing {
-    if family.is_in_flight(month.sky, other, day) { absent.has(other) }
+    if family.is_in_flight(month.sky, other, day) { in_the_air.has(other) }
   }
 
-  prove every exhibit in evidence { not absent.has(exhibit.thing) }
+  prove every exhibit in evidence { not in_the_air.has(exhibit.thing) }
   mood = mood_for(way.punchline)
   [
     opening,
     Panel {
       shot: :toss(Flight { thing, condition: way.condition, spot, thrown_on: day }),
       day,
-      absent,
+      in_the_air,
       speech: Speech { who: :pip, words: way.quip },
     },
     Panel {
       shot: :talk(Talk { pip_mood: :sly, other: scrape.who, mood, evidence }),
       day,
-      absent,
+      in_the_air,
       speech: Speech { who: scrape.who, words: way.punchline },
     },
   ]
@@ -67,13 +67,13 @@ fn mood_for(punchline: Str) -> Mood {
   if punchline.ends_with("!") { :happy } else { :calm }
 }
 
-fn confession(scrape: Scrape, absent: [Thing]) -> List<Panel> {
-  evidence = on_table(scrape, absent).filter(it => it.thing == scrape.snatched)
+fn confession(scrape: Scrape, in_the_air: [Thing]) -> List<Panel> {
+  evidence = on_table(scrape, in_the_air).filter(it => it.thing == scrape.snatched)
   talk = Talk { pip_mood: :worried, other: scrape.who, mood: :shocked, evidence }
   admission = Panel {
     shot: :talk(talk),
     day: scrape.day,
-    absent,
+    in_the_air,
     speech: Speech { who: :pip, words: "I'd better tell you the truth." },
   }
 
@@ -89,10 +89,10 @@ fn confession(scrape: Scrape, absent: [Thing]) -> List<Panel> {
 }
 
 // The ways out that are neither in the air nor being worn.
-fn on_table(scrape: Scrape, absent: [Thing]) -> List<Exhibit> {
+fn on_table(scrape: Scrape, in_the_air: [Thing]) -> List<Exhibit> {
   at_hand = scrape.ways_out.filter(way => {
     is_worn = scrape.who.always_wears(way.thing) and way.thing != scrape.snatched
-    not absent.has(way.thing) and not is_worn
+    not in_the_air.has(way.thing) and not is_worn
   })
 
   at_hand.map(way => Exhibit {

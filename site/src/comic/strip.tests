@@ -5,6 +5,7 @@ import ../story/things { Spot }
 import ./forecast { forecast }
 import ./gazette
 import ./headings { heading, standfirst }
+import ./reader { said_on }
 import ./scrape_row { predicament }
 
 fn read(month: Month, day: Int) -> List<Text> {
@@ -40,7 +41,7 @@ test "the strip of a week later shows the landing" {
 
 test "a thing in the air isn't on the table, or on Mr Sneed's head" {
   panel = predicament(month_with([(14, :throw(:wig, :pond))], 21), 20)
-  expect panel.absent == [:wig]
+  expect panel.in_the_air == [:wig]
   expect panel.shot is :talk(talk) and talk.evidence.map(it => it.thing) == [:report_card, :hat]
 }
 
@@ -157,7 +158,7 @@ test "the strips show each throw going up once, and coming down once a week late
     for tier in tiers(month, day) {
       :panels(panels) = tier else continue
       for panel in panels {
-        expect min(panel.day, last_strip) == day
+        expect min(said_on(panel), last_strip) == day
         match panel.shot {
           :toss(flight) if flight.thrown_on == day => tossed.push(flight)
           :overview(_, landings) => for landing in landings {
@@ -168,7 +169,7 @@ test "the strips show each throw going up once, and coming down once a week late
             expect garden.at(landing.flight.spot) == landing.scene
             closed_up.push(landing.flight)
           }
-          else => expect panel.shot is :talk(_) | :new_plan(_, _)
+          else => expect panel.shot is :talk(_) | :new_plan(_, _, _)
         }
       }
     }
@@ -186,7 +187,7 @@ test "the sketch of a new plan shows the plan that its caption names" (
   month = games.played(picks, asks: asks)
   for need in needs {
     :panels([_, _, last]) = need_tier(need, month.sky, month.favours) else continue
-    expect last.shot is :new_plan(garden, spot)
+    expect last.shot is :new_plan(garden, spot, _)
       and last.caption.starts_with("New plan for the {spot.name}: {garden.at(spot).title()}, ")
   }
 }
@@ -237,7 +238,7 @@ test "a favour's sketch shows its plan, even once a later one has taken the spot
   month = games.played(picks, asks: asks)
   for favour in month.favours {
     sketch = favour_row(favour, month.sky, month.favours)[2]
-    expect sketch.shot is :new_plan(garden, spot)
+    expect sketch.shot is :new_plan(garden, spot, _)
       and (garden.day, spot) == (favour.day, favour.spot)
       and sketch.caption.starts_with("New plan for the {spot.name}: {garden.at(spot).title()}, ")
   }

@@ -9,6 +9,7 @@ import ../story/scrape { scrapes }
 import ../story/things { Spot }
 import ../story/voices { voice }
 import ./gazette
+import ./reader { said_on }
 import ./strip
 import ./words { plain }
 
@@ -22,7 +23,7 @@ fn lines_of(month: Month) -> List<Line> {
       match tier {
         :aside(words) => lines.push(Line { day, words })
         :panels(panels) =>
-          lines.append(panels.map(it => Line { day: it.day, words: it.transcript() }))
+          lines.append(panels.map(it => Line { day: said_on(it), words: it.transcript() }))
       }
     }
   }

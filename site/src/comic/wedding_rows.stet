@@ -8,7 +8,7 @@ import ../story/cast { Mood, Person }
 import ../story/dates { wedding_day }
 import ../story/things { Thing }
 import ../story/voices { voice }
-import ./absence { absent_all_morning }
+import ./airborne
 import ./continuity { borrows_nothing, has_their_favourite, is_sound, minds_the_sky }
 import ./favourite_table { favourite_on_table }
 import ./landing_row { landing_panels }
@@ -48,20 +48,20 @@ fn friend_and_enemy(sky: Sky, favours: [Favour]) -> List<Panel> {
   claim every panel in result { minds_the_sky(panel, sky) }
   claim every panel in result { has_their_favourite(panel, sky) and borrows_nothing(panel) }
 
-  absent = absent_all_morning(sky, wedding_day)
+  in_the_air = airborne.after_landings(sky, wedding_day)
   var panels = List<Panel>()
-  if owing.best_friend(sky, favours) is some(who) { panels.push(opinion(who, :friend, absent)) }
-  if owing.worst_enemy(sky, favours) is some(who) { panels.push(opinion(who, :enemy, absent)) }
+  if owing.best_friend(sky, favours) is some(who) { panels.push(opinion(who, :friend, in_the_air)) }
+  if owing.worst_enemy(sky, favours) is some(who) { panels.push(opinion(who, :enemy, in_the_air)) }
   panels
 }
 
-fn opinion(who: Person, role: Role, absent: [Thing]) -> Panel {
-  evidence = favourite_on_table(who, absent)
+fn opinion(who: Person, role: Role, in_the_air: [Thing]) -> Panel {
+  evidence = favourite_on_table(who, in_the_air)
   words = if role == :friend { voice(who).as_friend } else { voice(who).as_enemy }
   Panel {
     shot: :talk(Talk { pip_mood: role.pip_mood, other: who, mood: role.mood, evidence }),
     day: wedding_day,
-    absent,
+    in_the_air,
     caption: "Pip's {role.title} is {who.mention()}.",
     speech: Speech { who, words },
   }

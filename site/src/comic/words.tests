@@ -10,6 +10,7 @@ import ../story/cast { household }
 import ../story/scrape { scrapes }
 import ../story/things { Thing }
 import ../story/voices { voice }
+import ./reader { said_on }
 import ./scrape_row { predicament }
 import ./strip
 
@@ -85,7 +86,7 @@ fn suspect_lines(month: Month, day: Int) -> List<Text> {
       }
       :panels(panels) => for panel in panels {
         wanted = if panels[0].shot is :talk(talk) { talk.gap } else { none }
-        gone = (in_the_air(month, panel.day) + thrown).filter(thing => thing != wanted)
+        gone = (in_the_air(month, said_on(panel)) + thrown).filter(thing => thing != wanted)
         found.append(suspect(panel.transcript(), gone))
         if panel.shot is :toss(flight) { thrown.push(flight.thing) }
       }

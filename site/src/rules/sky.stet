@@ -50,6 +50,11 @@ pub fn Sky.landings(self, day: Int) -> List<Flight> {
   @flights.filter(flight => flight.lands_on() == day)
 }
 
+// Every throw that had been made by the morning of `day`, whether or not it has come down.
+pub fn Sky.thrown_before(self, day: Int) -> List<Flight> {
+  @flights.filter(flight => flight.thrown_on < day)
+}
+
 // What's in the air at the end of `day`.
 pub fn Sky.aloft(self, day: Int) -> List<Flight> {
   claim result == @flights.filter(flight => 0 <= day - flight.thrown_on < 7)

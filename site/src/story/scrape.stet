@@ -55,9 +55,9 @@ pub fn Scrape.way_out(self, thing: Thing) -> WayOut? {
 }
 
 // The scrape in the words of the first retelling that fits, if any does.
-pub fn Scrape.told_without(self, absent: [Thing]) -> Scrape {
+pub fn Scrape.told_without(self, in_the_air: [Thing]) -> Scrape {
   retelling =
-    @retellings.first_where(it => it.without.all(thing => absent.has(thing))) else return self
+    @retellings.first_where(it => it.without.all(thing => in_the_air.has(thing))) else return self
   Scrape {
     ..self,
     trouble: retelling.trouble else @trouble,

@@ -1,0 +1,7 @@
+// Reads the strips, for other tests to use.
+import ./panel { Panel }
+
+// The day on which a panel's words are said. A new plan is announced before the day that it shows.
+pub fn said_on(panel: Panel) -> Int {
+  if panel.shot is :new_plan(_, _, made_on) { made_on } else { panel.day }
+}
