@@ -1,10 +1,10 @@
 // Which of the story's things a panel may show. `painter.paint` is proved to draw no others, so a
 // new drawing of a thing has to be listed here. things.tests checks the lists against the sky.
 import ../comic/continuity
-import ../comic/panel { Panel }
+import ../comic/panel { Exhibit, Panel }
 import ../rules/garden { Scene }
-import ../rules/sky { Sky }
-import ../story/things { Condition, Spot, Thing }
+import ../rules/sky { Flight, Sky }
+import ../story/things { Spot, Thing }
 
 pub fn has_scene(panel: Panel, scene: Scene) -> Bool {
   Spot.all.any(spot => scene_shown(panel, spot) == scene)
@@ -37,25 +37,23 @@ pub fn is_in_garden(panel: Panel, thing: Thing) -> Bool {
   }
 }
 
-pub fn on_table(panel: Panel) -> List<(Thing, Condition?)> {
-  :talk(talk) = panel.shot else return []
-  talk.evidence.map(it => (it.thing, it.condition))
+pub fn on_table(panel: Panel) -> List<Exhibit> {
+  if panel.shot is :talk(talk) { talk.evidence } else { [] }
 }
 
 // What's going up or coming down.
-pub fn flying(panel: Panel) -> List<(Thing, Condition)> {
+pub fn flying(panel: Panel) -> List<Flight> {
   match panel.shot {
-    :overview(_, landings) => landings.map(it => (it.flight.thing, it.flight.condition))
-    :close_up(_, landing) => [(landing.flight.thing, landing.flight.condition)]
-    :forecast(_, due, some(aim)) =>
-      due.map(it => (it.thing, it.condition)) + [(aim.thing, aim.condition)]
-    :forecast(_, due, none) => due.map(it => (it.thing, it.condition))
-    :toss(flight) => [(flight.thing, flight.condition)]
+    :overview(_, landings) => landings.map(it => it.flight)
+    :close_up(_, landing) => [landing.flight]
+    :forecast(_, due, some(aim)) => due + [aim]
+    :forecast(_, due, none) => due
+    :toss(flight) => [flight]
     :talk(_) | :new_plan(_, _, _) => []
   }
 }
 
-// What's sketched in because it's missed.
+// What's only an outline, because it's missed.
 pub fn gap(panel: Panel) -> Thing? {
   if panel.shot is :talk(talk) { talk.gap } else { none }
 }
@@ -63,7 +61,7 @@ pub fn gap(panel: Panel) -> Thing? {
 // The buffet's cake is left to a test, since it's the jelly's plan that keeps it out of sight.
 pub proof fn nothing_in_flight_is_at_hand(panel: Panel, sky: Sky, thing: Thing) {
   require continuity.minds_the_sky(panel, sky) and continuity.is_away(panel, sky, thing)
-  claim every shown in on_table(panel) { shown.0 != thing }
+  claim every shown in on_table(panel) { shown.thing != thing }
   claim if thing == :wig { not is_wig_worn(panel) }
   claim if thing != :wedding_cake { not is_in_garden(panel, thing) }
 }

@@ -1,5 +1,5 @@
 // Paints a whole panel: its picture, its words and its frame.
-import ../comic/panel { Panel, Speech }
+import ../comic/panel { Exhibit, Panel, Speech }
 import ../story/dates { wedding_day }
 import ../story/things { Thing }
 import ./balloons
@@ -35,14 +35,14 @@ pub fn action_time(panel: Panel) -> F64 {
 pub fn paint(pen: Pen, panel: Panel, time: F64, is_shrunk: Bool = false) {
   // Whatever is flying or on the table is drawn in the condition that it's in.
   claim before conditions.draw(_, thing, condition, _) {
-    inventory.flying(panel).any(it => it.0 == thing and it.1 == condition)
-      or inventory.on_table(panel).has((thing, condition))
+    inventory.flying(panel).any(it => it.thing == thing and it.condition == condition)
+      or inventory.on_table(panel).has(Exhibit { thing, condition })
   }
 
   // No thing is drawn that isn't in the panel's inventory, apart from Big Norman.
   claim before props.draw(_, thing) {
-    inventory.flying(panel).any(it => it.0 == thing)
-      or inventory.on_table(panel).any(it => it.0 == thing)
+    inventory.flying(panel).any(it => it.thing == thing)
+      or inventory.on_table(panel).any(it => it.thing == thing)
       or inventory.gap(panel) == thing
       or inventory.is_in_garden(panel, thing)
       or (thing == :gnome and inventory.has_scene(panel, :busy(:statue)))

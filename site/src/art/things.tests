@@ -1,7 +1,7 @@
 // There's one of each thing, and nobody has it while it's in the air. These tests go by each
 // panel's inventory, which is proved to hold every thing that the painter draws.
 import ../comic/forecast { forecast }
-import ../comic/panel { Panel }
+import ../comic/panel { Exhibit, Panel }
 import ../comic/scrape_row { predicament }
 import ../comic/strip
 import ../rules/games
@@ -13,14 +13,14 @@ import ./inventory
 
 // What's worn, on a table or in use in the garden.
 fn at_home(panel: Panel) -> List<Thing> {
-  var shown = inventory.on_table(panel).map(it => it.0)
+  var shown = inventory.on_table(panel).map(it => it.thing)
   if inventory.is_wig_worn(panel) { shown.push(:wig) }
   shown + Thing.all.filter(thing => inventory.is_in_garden(panel, thing))
 }
 
 // What's going up, coming down, or sketched in because it's missed.
 fn away(panel: Panel) -> List<Thing> {
-  inventory.flying(panel).map(it => it.0) + [inventory.gap(panel)].filter_map(it => it)
+  inventory.flying(panel).map(it => it.thing) + [inventory.gap(panel)].filter_map(it => it)
 }
 
 fn faults(panel: Panel, aloft: [Thing]) -> List<Text> {
@@ -157,7 +157,7 @@ test "whatever Pip throws to get out of a scrape, nothing is left burning on the
       for tier in strip.tiers(month, scrape.day) {
         :panels(panels) = tier else continue
         toss = panels.find_where(it => it.shot is :toss(_)) else continue
-        for (thing, condition) in panels[toss..].flat_map(inventory.on_table) {
+        for Exhibit { thing, condition } in panels[toss..].flat_map(inventory.on_table) {
           if condition == :lit { burning.push((scrape.day, thing)) }
         }
       }
@@ -187,7 +187,7 @@ fn miscast(month: Month, turn: Int) -> List<(Int, Thing)> {
     var found = List<(Int, Thing)>()
     for i, panel in panels {
       is_after_a_throw = panels[..i].any(it => it.shot is :toss(_))
-      for (thing, condition) in inventory.on_table(panel) {
+      for Exhibit { thing, condition } in inventory.on_table(panel) {
         if condition_in_story(turn, thing, is_after_a_throw) != condition {
           found.push((opening.day, thing))
         }

@@ -6,8 +6,8 @@ import ../rules/month { Choice, Month, Tally }
 import ../rules/owing
 import ../story/cast { Person, household }
 import ../story/favourites { Favourite, favourite }
-import ../story/things { Condition, Thing }
-import ./panel { Panel }
+import ../story/things { Thing }
+import ./panel { Exhibit, Panel }
 import ./strip
 
 // This is written out again, so that a slip in the script's table would show.
@@ -33,14 +33,14 @@ test "each of the nine has their own favourite thing and caption" {
 }
 
 // A panel's caption, and what's on its table.
-data Setting { caption: Text, things: List<(Thing, Condition?)> }
+data Setting { caption: Text, things: List<Exhibit> }
 
 fn setting(panel: Panel) -> Setting {
   Setting { caption: panel.caption, things: inventory.on_table(panel) }
 }
 
 fn plain(thing: Thing, caption: Str = "") -> Setting {
-  Setting { caption, things: [(thing, none)] }
+  Setting { caption, things: [Exhibit { thing, condition: none }] }
 }
 
 fn bare(caption: Str = "") -> Setting { Setting { caption, things: [] } }

@@ -16,7 +16,7 @@ pub fn predicament(month: Month, turn: Int) -> Panel {
 
   in_the_air = airborne.before_scrape(month, turn)
   scrape = scrapes[turn].told_without(in_the_air)
-  evidence = on_table(scrape, in_the_air)
+  evidence = evidence_of(scrape, in_the_air)
   Panel {
     shot: :talk(Talk { pip_mood: :worried, other: scrape.who, mood: :calm, evidence }),
     day: scrape.day,
@@ -35,7 +35,7 @@ pub fn settled_scrape(month: Month, turn: Int, choice: Choice) -> List<Panel> {
   :throw(thing, spot) = choice else return [opening] + confession(scrape, opening.in_the_air)
   way = scrape.way_out(thing) else panic("only a way out can be chosen")
   (day, in_the_air) = (scrape.day, opening.in_the_air + [thing])
-  evidence = on_table(scrape, in_the_air).filter(it => it.thing != scrape.snatched).map(put_out)
+  evidence = evidence_of(scrape, in_the_air).filter(it => it.thing != scrape.snatched).map(put_out)
 
   // These two facts make the first claim's proof quicker and steadier.
   prove every other: Thing {
@@ -68,7 +68,7 @@ fn mood_for(punchline: Str) -> Mood {
 }
 
 fn confession(scrape: Scrape, in_the_air: [Thing]) -> List<Panel> {
-  evidence = on_table(scrape, in_the_air).filter(it => it.thing == scrape.snatched)
+  evidence = evidence_of(scrape, in_the_air).filter(it => it.thing == scrape.snatched)
   talk = Talk { pip_mood: :worried, other: scrape.who, mood: :shocked, evidence }
   admission = Panel {
     shot: :talk(talk),
@@ -89,7 +89,7 @@ fn confession(scrape: Scrape, in_the_air: [Thing]) -> List<Panel> {
 }
 
 // The ways out that are neither in the air nor being worn.
-fn on_table(scrape: Scrape, in_the_air: [Thing]) -> List<Exhibit> {
+fn evidence_of(scrape: Scrape, in_the_air: [Thing]) -> List<Exhibit> {
   at_hand = scrape.ways_out.filter(way => {
     is_worn = scrape.who.always_wears(way.thing) and way.thing != scrape.snatched
     not in_the_air.has(way.thing) and not is_worn
