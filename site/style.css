@@ -56,12 +56,12 @@ main { max-width: 1136px; margin: 0 auto; padding: 10px 16px 48px }
 
 .chooser {
   display: grid;
-  grid-template: "scrape sketch sketch" auto "things spots spots" auto "things actions actions" 1fr;
+  grid-template: "scrape forecast forecast" auto "things spots spots" auto "things actions actions" 1fr;
   grid-template-columns: repeat(3, minmax(0, 1fr));
   gap: 8px var(--gutter);
 }
 .chooser .panel { grid-area: scrape; width: 100% }
-.sketch { grid-area: sketch; cursor: crosshair }
+.forecast { grid-area: forecast; cursor: crosshair }
 .chooser .actions { grid-area: actions }
 .chooser fieldset { display: grid; align-content: start; gap: 6px; min-width: 0; margin: 0; padding: 0; border: 0 }
 .chooser legend { margin: 0 0 4px; padding: 0; font-size: 16px; font-weight: bold }
@@ -133,7 +133,7 @@ main { max-width: 1136px; margin: 0 auto; padding: 10px 16px 48px }
   .archive { grid-template-columns: repeat(10, 1fr) }
   .dateline p { flex-basis: 100%; order: 1 }
   .masthead { justify-content: center }
-  .chooser { grid-template: "scrape" "things" "sketch" "spots" "actions" / minmax(0, 1fr) }
+  .chooser { grid-template: "scrape" "things" "forecast" "spots" "actions" / minmax(0, 1fr) }
   .chooser .panel:not(.broad) { max-width: 420px; justify-self: center }
   .spots { grid-template-columns: repeat(2, minmax(0, 1fr)) }
   .actions button { flex-grow: 1 }

@@ -50,10 +50,10 @@ test "with everything in the air, Pip can still own up" {
   expect tally(tab) == ["0", "26"]
 }
 
-test "a click on the sketch aims at the spot that's under it" {
+test "a click on the forecast aims at the spot that's under it" {
   tab = open_tab("/")
-  sketch = css(".chooser .broad")
-  tab.point_at(sketch, tab.bounding_box(sketch).width * 0.72, 150.0)
+  forecast = css(".chooser .broad")
+  tab.point_at(forecast, tab.bounding_box(forecast).width * 0.72, 150.0)
   tab.pointer_down()
   tab.pointer_up()
   expect tab.is_checked(css("input[value=lawn]"))

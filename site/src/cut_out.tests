@@ -135,7 +135,7 @@ test "a saved strip has the favour's row, above the scrape" {
 
   expect sheet.at(pixel(30), pixel(146)) == Rgba { r: 0xff, g: 0xe9, b: 0x8f, alpha: 255 }
 
-  // The sketch has a pencil frame, and bare paper where its lawn would be.
+  // The new plan has a pencil frame, and bare paper where its lawn would be.
   expect sheet.at(pixel(769), pixel(300)) == Rgba { r: 0x3f, g: 0x86, b: 0xc0, alpha: 255 }
   expect sheet.at(pixel(790), pixel(410)) == paper
 }

@@ -7,7 +7,7 @@ import ./story/things { Spot, Thing }
 with test_tabs
 
 const garden = ".tier .broad"
-const sketch = ".chooser .broad"
+const forecast = ".chooser .broad"
 
 // `x` and `y` are in the garden's own units, of which it has 732 across.
 fn color(tab: BrowserTab, panel: Str, x: F64, y: F64) -> (Int, Int, Int) {
@@ -35,18 +35,18 @@ test "a thing is drawn falling, and then on the spot that it was aimed at" {
   }
 }
 
-test "the sketch follows the chosen thing and spot" {
+test "the forecast follows the chosen thing and spot" {
   set_time_limit(120s)
   tab = open_on(5, [])
   for spot in [Spot.pond, :patio] {
     tab.click(css("input[value={spot.name}]"))
     wait(200ms)
-    expect spots_with_diary(tab, sketch) == [spot]
+    expect spots_with_diary(tab, forecast) == [spot]
   }
 
   tab.click(css("input[value=phone]"))
   wait(200ms)
-  expect spots_with_diary(tab, sketch).is_empty()
+  expect spots_with_diary(tab, forecast).is_empty()
 }
 
 // This looks right of the middle, where the close-up's thing is, and so misses Gran and the mat.
@@ -67,20 +67,20 @@ test "the close-up moves in on the thing, whichever spot it's on" {
   }
 }
 
-test "the sketch of the wedding hangs the morning's throw over its own spot" {
+test "the forecast of the wedding hangs the morning's throw over its own spot" {
   set_time_limit(120s)
   blue = (0x4f, 0x9d, 0xdb)
   tab = open_still(22, [])
   for spot in [Spot.roses, :patio] {
     throw(tab, :teapot, spot)
-    expect Spot.all.filter(it => color(tab, sketch, 31.5 + 183.0 * F64(Int(it)), 110) == blue)
+    expect Spot.all.filter(it => color(tab, forecast, 31.5 + 183.0 * F64(Int(it)), 110) == blue)
       == [spot]
     tab.click("Take it back")
   }
 }
 
 // The hat is alight on 10 June, and only fluttering on the 7th. Each point is in a flame's tongue.
-test "the sketch and the board show a thing in the condition that it goes up in" {
+test "the forecast and the board show a thing in the condition that it goes up in" {
   set_time_limit(120s)
   orange = (0xf2, 0x8a, 0x2e)
   for (today, is_lit) in [(10, true), (7, false)] {
@@ -88,7 +88,7 @@ test "the sketch and the board show a thing in the condition that it goes up in"
     tab.click(css("input[value=hat]"))
     tab.click(css("input[value=lawn]"))
     wait(200ms)
-    expect List.filled_by(50, i => 195.0 + F64(i)).any(y => color(tab, sketch, 475, y) == orange)
+    expect List.filled_by(50, i => 195.0 + F64(i)).any(y => color(tab, forecast, 475, y) == orange)
       == is_lit
     tab.click("Throw it!")
     icon = css(".arrivals canvas")
@@ -243,9 +243,9 @@ test "on 15 June, the wig is on the table until Pip throws it or gives it back" 
   expect wigs(tab, "the truth") == [:on_table] and wigs(tab, "MEDICAL") == [:on_head]
 }
 
-// Whether the wig's fringe crosses Mr Sneed's forehead in a new plan's sketch. This looks down a
+// Whether the wig's fringe crosses Mr Sneed's forehead in a new plan. This looks down a
 // line that's `across` from the left, and which has only bare paper if he's bald.
-fn is_wig_sketched(tab: BrowserTab, caption: Str, across: F64) -> Bool {
+fn has_wig_in_new_plan(tab: BrowserTab, caption: Str, across: F64) -> Bool {
   panel = css("canvas[aria-label^='New plan'][aria-label$='{caption}']")
   scale = tab.bounding_box(panel).width / 360.0
   List.filled_by(15, i => 125.0 + F64(i)).any(y => {
@@ -254,16 +254,16 @@ fn is_wig_sketched(tab: BrowserTab, caption: Str, across: F64) -> Bool {
   })
 }
 
-test "Mr Sneed is bald when he's asked on 23 June, and has his wig in the sketch of the 29th" {
+test "Mr Sneed is bald when he's asked on 23 June, and has his wig in the new plan for the 29th" {
   tab = open_game(games.photo_brought_over())
   expect wigs(tab, "You owe me one") == [] and wigs(tab, "Most irregular") == []
-  expect is_wig_sketched(tab, "photo, on 29 June.", 135)
+  expect has_wig_in_new_plan(tab, "photo, on 29 June.", 135)
 }
 
-test "Mr Sneed is bald when he's asked on 22 June, and in the sketch of the 27th too" {
+test "Mr Sneed is bald when he's asked on 22 June, and in the new plan for the 27th too" {
   tab = open_game(games.inspection_brought_over())
   expect wigs(tab, "You owe me one") == [] and wigs(tab, "Most irregular") == []
-  expect not is_wig_sketched(tab, "inspection, on 27 June.", 70)
+  expect not has_wig_in_new_plan(tab, "inspection, on 27 June.", 70)
 }
 
 // Whether the veil's white hangs behind Bea, in the big picture and then in the close-up. Without

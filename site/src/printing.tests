@@ -59,7 +59,7 @@ fn panels(tab: BrowserTab) -> List<Text> {
     for i in 1..=tab.count(css("{tier} > canvas")) { found.push("{tier} > :nth-child({i})") }
   }
 
-  if tab.is_visible(css(".chooser")) { found.extend([".chooser > .panel", ".sketch .panel"]) }
+  if tab.is_visible(css(".chooser")) { found.extend([".chooser > .panel", ".forecast .panel"]) }
   expect found.size == tab.count(css(".panel"))
   found
 }
@@ -106,18 +106,18 @@ test "every kind of panel is printed as it looks once it's finished" {
   }
 }
 
-test "next week's sketch is printed in pencil, with the throw that Pip is aiming now" {
+test "the forecast is printed in pencil, with the throw that Pip is aiming now" {
   set_time_limit(120s)
   tab = open_short(5, [])
   tab.click(css("input[value=patio]"))
   tab.set_printing(true)
-  sketch = css(".sketch .panel")
-  scale = tab.bounding_box(sketch).width / 732.0
+  forecast = css(".forecast .panel")
+  scale = tab.bounding_box(forecast).width / 732.0
 
   // These are the open sky, the lawn and the diary's cover.
-  expect tab.color_at(sketch, 366.0 * scale, 100.0 * scale) == paper
-  expect tab.color_at(sketch, 366.0 * scale, 280.0 * scale) == paper
-  expect tab.color_at(sketch, 672.0 * scale, 254.0 * scale)
+  expect tab.color_at(forecast, 366.0 * scale, 100.0 * scale) == paper
+  expect tab.color_at(forecast, 366.0 * scale, 280.0 * scale) == paper
+  expect tab.color_at(forecast, 672.0 * scale, 254.0 * scale)
     == TestColor { r: 0x8f, g: 0x5b, b: 0xb5, a: 255 }
 }
 
@@ -126,11 +126,11 @@ test "a favour's row is printed, with its talk in ink and its plan in pencil" {
   tab = open_short(14, [(0, :phone, :patio), (12, :rocket, :roses)])
   tab.click(css(".offer button"))
   tab.set_printing(true)
-  [question, answer, sketch, ..] = panels(tab) else panic("the favour has three panels")
-  expect tab.attribute(css(sketch), "aria-label")
+  [question, answer, plan, ..] = panels(tab) else panic("the favour has three panels")
+  expect tab.attribute(css(plan), "aria-label")
     == "New plan for the roses: Rory's band, on 20 June."
   for panel in [question, answer] { expect grid(tab, panel).count(it => it == paper) < 12 }
-  expect 24 < grid(tab, sketch).count(it => it == paper) < 48
+  expect 24 < grid(tab, plan).count(it => it == paper) < 48
 
   // These are the two diaries' covers, and the caption's corner.
   scale = tab.bounding_box(css(question)).width / 360.0

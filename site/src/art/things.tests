@@ -18,7 +18,7 @@ fn at_home(panel: Panel) -> List<Thing> {
   shown + Thing.all.filter(thing => inventory.is_in_garden(panel, thing))
 }
 
-// What's going up, coming down, or sketched in because it's missed.
+// What's going up, coming down, or only an outline because it's missed.
 fn away(panel: Panel) -> List<Thing> {
   inventory.flying(panel).map(it => it.thing) + [inventory.gap(panel)].filter_map(it => it)
 }
@@ -31,8 +31,8 @@ fn faults(panel: Panel, aloft: [Thing]) -> List<Text> {
     + used.map(thing => "day {panel.day}: the {thing.noun} is used while it's in the air")
 }
 
-// What had gone up when a plan was made, and is in the air or coming down on the day that's
-// sketched.
+// What had gone up when a plan was made, and is in the air or coming down on the day that its
+// panel shows.
 fn still_up(month: Month, made_on: Int, shown: Int) -> List<Thing> {
   var morning = copy month
   morning.rewind(made_on)
@@ -78,18 +78,18 @@ test "each thing is in one place, and unused in the air, in a whole game" (
   for day in 1..=last_strip { expect faults_in_strip(month, day) == [] }
 }
 
-// Checks each sketch of a plan of Mr Sneed's, and returns whether he has his wig in it.
-fn wigs_in_sketches(month: Month) -> List<Bool> {
+// Checks each new plan of Mr Sneed's, and returns whether he has his wig in it.
+fn wigs_in_new_plans(month: Month) -> List<Bool> {
   var worn = List<Bool>()
   for day in 1..=last_strip {
     for tier in strip.tiers(month, day) {
-      :panels([_, _, sketch]) = tier else continue
-      :new_plan(garden, spot, _) = sketch.shot else continue
+      :panels([_, _, last]) = tier else continue
+      :new_plan(garden, spot, _) = last.shot else continue
       first_day = if garden.day > 30 { garden.day - 30 } else { garden.day }
-      expect [", on {first_day} ", ", {first_day} "].any(words => sketch.caption.contains(words))
+      expect [", on {first_day} ", ", {first_day} "].any(words => last.caption.contains(words))
       if garden.at(spot).host() != :sneed { continue }
-      expect inventory.is_wig_worn(sketch) == not still_up(month, day, garden.day).has(:wig)
-      worn.push(inventory.is_wig_worn(sketch))
+      expect inventory.is_wig_worn(last) == not still_up(month, day, garden.day).has(:wig)
+      worn.push(inventory.is_wig_worn(last))
     }
   }
 
@@ -97,7 +97,7 @@ fn wigs_in_sketches(month: Month) -> List<Bool> {
 }
 
 // The wig earns a favour from him on 15 June, and Pip may throw it again before or after she asks.
-test "a sketch has Mr Sneed bald just when his wig isn't back by its day, whenever he's asked" {
+test "a new plan has Mr Sneed bald just when his wig isn't back by its day, whenever he's asked" {
   set_time_limit(120s)
   var worn = Set<Bool>()
   for wig_day in [15, 21] {
@@ -113,7 +113,7 @@ test "a sketch has Mr Sneed bald just when his wig isn't back by its day, whenev
         for day in 15..min(whole.today, last_strip) {
           morning = games.month_with(throws.filter(it => scrapes[it.0].day < day), day)
           for favour in games.on_offer(morning).filter(it => it.who == :sneed) {
-            for has_wig in wigs_in_sketches(restore(whole.choices, [favour], last_strip)) {
+            for has_wig in wigs_in_new_plans(restore(whole.choices, [favour], last_strip)) {
               worn.add(has_wig)
             }
           }
@@ -125,14 +125,14 @@ test "a sketch has Mr Sneed bald just when his wig isn't back by its day, whenev
   expect worn.size == 2
 }
 
-test "a sketch shows the first day of its caption, with the wig if it's back, in a whole game" (
+test "a new plan shows the first day of its caption, with the wig if it's back, in a whole game" (
   picks: List<u8>,
   asks: List<u8>,
 ) {
-  _ = wigs_in_sketches(games.played(picks, asks: asks))
+  _ = wigs_in_new_plans(games.played(picks, asks: asks))
 }
 
-test "each thing is in one place in the sketch, wherever Pip aims" (
+test "each thing is in one place in the forecast, wherever Pip aims" (
   picks: List<u8>,
   asks: List<u8>,
 ) {

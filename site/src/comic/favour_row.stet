@@ -9,7 +9,7 @@ import ../story/voices { voice }
 import ./airborne
 import ./continuity { borrows_nothing, has_their_favourite, minds_the_sky }
 import ./favourite_table { favourite_at_hand, favourite_on_table }
-import ./new_plan { sketch }
+import ./new_plan { new_plan }
 import ./panel { Panel, Speech, Talk }
 
 pub fn favour_row(favour: Favour, sky: Sky, favours: [Favour]) -> List<Panel> {
@@ -21,7 +21,7 @@ pub fn favour_row(favour: Favour, sky: Sky, favours: [Favour]) -> List<Panel> {
       and talk.other == favour.who
   }
 
-  // The sketch is made on the day of asking, and shows the day of the favour.
+  // The plan is made on the day of asking, and its panel shows the day of the favour.
   claim result[2].shot is :new_plan(_, _, made_on)
     and made_on == favour.asked_on
     and result[2].day == favour.day
@@ -60,6 +60,6 @@ pub fn favour_row(favour: Favour, sky: Sky, favours: [Favour]) -> List<Panel> {
       shot: :talk(Talk { ..talk, pip_mood: :happy, mood: :calm }),
       speech: Speech { who: favour.who, words: answer },
     },
-    sketch(garden.favour_plan(favour), sky, favours, today),
+    new_plan(garden.favour_plan(favour), sky, favours, today),
   ]
 }

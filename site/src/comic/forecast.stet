@@ -1,4 +1,4 @@
-// The panel that Pip aims at.
+// The wide pencil panel of next week, on which Pip aims her throw.
 import ../rules/garden { Garden }
 import ../rules/month { Month }
 import ../rules/plans

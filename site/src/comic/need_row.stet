@@ -7,7 +7,7 @@ import ../story/dates { weekday }
 import ../story/needs { Need, needs }
 import ./airborne
 import ./continuity { is_sound, minds_the_sky, minds_the_toast }
-import ./new_plan { sketch }
+import ./new_plan { new_plan }
 import ./panel { Panel, Speech, Talk }
 import ./tier { Tier }
 
@@ -29,7 +29,7 @@ fn fuss(need: Need, sky: Sky, favours: [Favour], wish: Str) -> List<Panel> {
   claim every panel in result { minds_the_sky(panel, sky) }
   claim result[1].speech is some(speech) and minds_the_toast(speech.words, need, sky, favours)
 
-  // The sketch is made on the day of the need, and shows the first day of its plan.
+  // The plan is made on the day of the need, and its panel shows its first day.
   claim result[2].shot is :new_plan(_, _, made_on)
     and made_on == need.day
     and result[2].day
@@ -38,7 +38,7 @@ fn fuss(need: Need, sky: Sky, favours: [Favour], wish: Str) -> List<Panel> {
   flight = sky.keeping(need.thing, need.day) else panic("nobody fusses over a thing that's at home")
   plan = garden.plan_for(need, sky) else panic("a fuss always leads to a plan")
 
-  // That day's favour comes after the fuss, so it isn't in this sketch.
+  // That day's favour comes after the fuss, so it isn't in the new plan's panel.
   earlier = favours.filter(it => it.asked_on < need.day)
   talk = Talk { pip_mood: :sly, other: need.who, mood: :worried, gap: need.thing }
   asking = Panel {
@@ -54,7 +54,7 @@ fn fuss(need: Need, sky: Sky, favours: [Favour], wish: Str) -> List<Panel> {
       shot: :talk(Talk { ..talk, pip_mood: :shocked, mood: :cross }),
       speech: Speech { who: need.who, words: outcry(need, plan, sky, favours) },
     },
-    sketch(plan, sky, earlier, need.day),
+    new_plan(plan, sky, earlier, need.day),
   ]
 }
 

@@ -7,7 +7,7 @@ import ./continuity { minds_the_sky }
 import ./panel { Panel }
 
 // A new plan's first day, as it looks on the morning of `made_on`.
-pub fn sketch(plan: Plan, sky: Sky, favours: [Favour], made_on: Int) -> Panel {
+pub fn new_plan(plan: Plan, sky: Sky, favours: [Favour], made_on: Int) -> Panel {
   claim minds_the_sky(result, sky)
 
   Panel {

@@ -55,7 +55,7 @@ test "the last strip has the landings of the whole week after" {
   ]
 }
 
-test "the sketch is of next week, with the plans that have been made and no others" {
+test "the forecast is of next week, with the plans that have been made and no others" {
   month = month_with([(1, :throw(:ball, :pond))], 4)
   expect forecast(month, none).shot is :forecast(before, _, _)
     and before.at(:lawn) == :busy(:washing)
@@ -180,10 +180,7 @@ test "the strips show each throw going up once, and coming down once a week late
   expect overviewed == month.sky.flights and closed_up == month.sky.flights
 }
 
-test "the sketch of a new plan shows the plan that its caption names" (
-  picks: List<u8>,
-  asks: List<u8>,
-) {
+test "a fuss's last panel shows the plan that its caption names" (picks: List<u8>, asks: List<u8>) {
   month = games.played(picks, asks: asks)
   for need in needs {
     :panels([_, _, last]) = need_tier(need, month.sky, month.favours) else continue
@@ -231,20 +228,20 @@ test "a favour has its own row, after the morning's need and before the scrape" 
   expect says(games.search_called_off(), 26, "Will you call off your ring box hunt on Tuesday?")
 }
 
-test "a favour's sketch shows its plan, even once a later one has taken the spot" (
+test "a favour's last panel shows its plan, even once a later one has taken the spot" (
   picks: List<u8>,
   asks: List<u8>,
 ) {
   month = games.played(picks, asks: asks)
   for favour in month.favours {
-    sketch = favour_row(favour, month.sky, month.favours)[2]
-    expect sketch.shot is :new_plan(garden, spot, _)
+    last = favour_row(favour, month.sky, month.favours)[2]
+    expect last.shot is :new_plan(garden, spot, _)
       and (garden.day, spot) == (favour.day, favour.spot)
-      and sketch.caption.starts_with("New plan for the {spot.name}: {garden.at(spot).title()}, ")
+      and last.caption.starts_with("New plan for the {spot.name}: {garden.at(spot).title()}, ")
   }
 }
 
-test "a favour called off on the morning of a fuss doesn't rub out the fuss's sketch" {
+test "a favour called off on the morning of a fuss doesn't rub out the fuss's new plan" {
   var month = month_with(
     [(1, :throw(:gnome, :roses)), (12, :throw(:rocket, :roses)), (15, :throw(:speech, :pond))],
     19,

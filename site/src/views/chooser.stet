@@ -26,8 +26,8 @@ pub view Chooser(month: Month, scrape: Scrape, on.choose: Choice) {
         <ThingCard month={month} way={way} is_held={@held == way} on.pick={@held = way}/>
       }
     </fieldset>
-    // A click on the sketch is a shortcut. The radio buttons below do the same for a keyboard.
-    <div class="sketch" role="presentation" on.click={@target = spot_under(event)}>
+    // A click on the forecast is a shortcut. The radio buttons below do the same for a keyboard.
+    <div class="forecast" role="presentation" on.click={@target = spot_under(event)}>
       <PanelCanvas panel={forecast(month, @aim)}/>
     </div>
     <fieldset class="spots">
