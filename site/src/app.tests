@@ -1,5 +1,5 @@
 import test_tabs { becomes_true, css, open_tab, role }
-import ./player { has_panel, open_on, tally, throw }
+import ./testing/player { has_panel, open_on, tally, throw }
 
 with test_tabs
 

@@ -1,7 +1,7 @@
 // What the things' cards say on the page.
 import test_tabs { BrowserTab, css }
-import ./player { has_panel, open_on, tally, throw }
 import ./story/things { Spot, Thing }
+import ./testing/player { has_panel, open_on, tally, throw }
 
 with test_tabs
 

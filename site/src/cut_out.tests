@@ -2,10 +2,10 @@
 import test_tabs { BrowserTab, becomes_true, css }
 import ./art/alphabet
 import ./art/lettering
-import ./player { open_game, open_still }
-import ./png { Picture, Rgba }
 import ./rules/games
 import ./story/things { Spot, Thing }
+import ./testing/player { open_game, open_still }
+import ./testing/png { Picture, Rgba }
 
 with test_tabs
 

@@ -5,11 +5,11 @@ import ./art/colors {
   blue, brown, cream, grass, green, grey, ink, orange, peach, pink, purple, red, teal, white,
   yellow,
 }
-import ./player { has_panel, open_game, open_on, open_still, throw }
 import ./rules/games
 import ./rules/month { Month, last_strip }
 import ./story/scrape { scrapes }
 import ./story/things { Condition, Spot, Thing }
+import ./testing/player { has_panel, open_game, open_on, open_still, throw }
 
 with test_tabs
 

@@ -1,6 +1,6 @@
 import test_tabs { css, open_tab }
-import ./player { counts, has_panel, open_on, tally, throw }
 import ./story/things { Spot, Thing }
+import ./testing/player { counts, has_panel, open_on, tally, throw }
 
 with test_tabs
 

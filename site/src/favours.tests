@@ -1,8 +1,8 @@
 // Favours on the page.
 import test_tabs { BrowserTab, css, open_tab }
-import ./player { counts, has_panel, open_game, open_on, tally }
 import ./rules/games
 import ./story/things { Spot, Thing }
+import ./testing/player { counts, has_panel, open_game, open_on, tally }
 
 with test_tabs
 

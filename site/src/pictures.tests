@@ -1,26 +1,20 @@
 // These tests read the canvases back, a pixel at a time.
-import test_tabs { BrowserTab, css, open_tab, wait }
-import ./player { open_game, open_on, open_still, throw }
+import test_tabs { BrowserTab, TestColor, css, wait }
 import ./rules/games
 import ./story/things { Spot, Thing }
+import ./testing/palette {
+  blue, brown, floorboards, open_mouth, orange, peach, purple, red, tan, white, yellow,
+}
+import ./testing/pixels { Canvas, big_picture, forecast, icon, panel, panel_at }
+import ./testing/player { open_game, open_on, open_still, throw }
 
 with test_tabs
 
-const garden = ".tier .broad"
-const forecast = ".chooser .broad"
-
-// `x` and `y` are in the garden's own units, of which it has 732 across.
-fn color(tab: BrowserTab, panel: Str, x: F64, y: F64) -> (Int, Int, Int) {
-  scale = tab.bounding_box(css(panel)).width / 732.0
-  found = tab.color_at(css(panel), x * scale, y * scale)
-  (found.r, found.g, found.b)
-}
-
 // The spots that show the diary, which is the only purple thing in the garden's lower half, apart
 // from Gran and the yoga mat. This looks to the right of her, and above that.
-fn spots_with_diary(tab: BrowserTab, panel: Str) -> List<Spot> {
+fn spots_with_diary(garden: Canvas) -> List<Spot> {
   Spot.all.filter(spot => [222.0, 228.0, 240.0, 250.0, 254.0].any(y => {
-    color(tab, panel, 123.0 + 183.0 * F64(Int(spot)), y) == (0x8f, 0x5b, 0xb5)
+    garden.at(123.0 + 183.0 * F64(Int(spot)), y) == purple
   }))
 }
 
@@ -28,9 +22,9 @@ test "a thing is drawn falling, and then on the spot that it was aimed at" {
   set_time_limit(120s)
   for spot in Spot.all {
     tab = open_on(12, [(4, :diary, spot)])
-    expect spots_with_diary(tab, garden).is_empty()
+    expect spots_with_diary(big_picture(tab)).is_empty()
     wait(1200ms)
-    expect spots_with_diary(tab, garden) == [spot]
+    expect spots_with_diary(big_picture(tab)) == [spot]
     tab.close()
   }
 }
@@ -41,27 +35,23 @@ test "the forecast follows the chosen thing and spot" {
   for spot in [Spot.pond, :patio] {
     tab.click(css("input[value={spot.name}]"))
     wait(200ms)
-    expect spots_with_diary(tab, forecast) == [spot]
+    expect spots_with_diary(forecast(tab)) == [spot]
   }
 
   tab.click(css("input[value=phone]"))
   wait(200ms)
-  expect spots_with_diary(tab, forecast).is_empty()
+  expect spots_with_diary(forecast(tab)).is_empty()
 }
 
 // This looks right of the middle, where the close-up's thing is, and so misses Gran and the mat.
 test "the close-up moves in on the thing, whichever spot it's on" {
   set_time_limit(120s)
-  close_up = css(".tier canvas:not(.broad)")
   for spot in Spot.all {
     tab = open_still(12, [(4, :diary, spot)])
-    scale = tab.bounding_box(close_up).width / 360.0
-    expect List
-      .filled_by(88, i => (190.0 + 8.0 * F64(i % 11), 176.0 + 8.0 * F64(i / 11)))
-      .any(((x, y)) => {
-        found = tab.color_at(close_up, x * scale, y * scale)
-        (found.r, found.g, found.b) == (0x8f, 0x5b, 0xb5)
-      })
+    close_up = panel_at(tab, ".tier canvas:not(.broad)")
+    expect any row in 0..8 {
+      close_up.across(190, 176.0 + 8.0 * F64(row), 11, step: 8).has(purple)
+    }
 
     tab.close()
   }
@@ -69,11 +59,10 @@ test "the close-up moves in on the thing, whichever spot it's on" {
 
 test "the forecast of the wedding hangs the morning's throw over its own spot" {
   set_time_limit(120s)
-  blue = (0x4f, 0x9d, 0xdb)
   tab = open_still(22, [])
   for spot in [Spot.roses, :patio] {
     throw(tab, :teapot, spot)
-    expect Spot.all.filter(it => color(tab, forecast, 31.5 + 183.0 * F64(Int(it)), 110) == blue)
+    expect Spot.all.filter(it => forecast(tab).at(31.5 + 183.0 * F64(Int(it)), 110) == blue)
       == [spot]
     tab.click("Take it back")
   }
@@ -82,19 +71,14 @@ test "the forecast of the wedding hangs the morning's throw over its own spot" {
 // The hat is alight on 10 June, and only fluttering on the 7th. Each point is in a flame's tongue.
 test "the forecast and the board show a thing in the condition that it goes up in" {
   set_time_limit(120s)
-  orange = (0xf2, 0x8a, 0x2e)
   for (today, is_lit) in [(10, true), (7, false)] {
     tab = open_still(today, [])
     tab.click(css("input[value=hat]"))
     tab.click(css("input[value=lawn]"))
     wait(200ms)
-    expect List.filled_by(50, i => 195.0 + F64(i)).any(y => color(tab, forecast, 475, y) == orange)
-      == is_lit
+    expect forecast(tab).down(475, 195, 50).has(orange) == is_lit
     tab.click("Throw it!")
-    icon = css(".arrivals canvas")
-    scale = tab.bounding_box(icon).width / 94.0
-    found = tab.color_at(icon, 47.0 * scale, 14.0 * scale)
-    expect ((found.r, found.g, found.b) == orange) == is_lit
+    expect (icon(tab, ".arrivals canvas").at(0, -38) == orange) == is_lit
     tab.close()
   }
 }
@@ -103,7 +87,7 @@ test "with reduced motion, a thing has landed from the start" {
   tab = open_on(12, [(4, :diary, :patio)])
   tab.set_reduced_motion(true)
   tab.reload()
-  expect spots_with_diary(tab, garden) == [:patio]
+  expect spots_with_diary(big_picture(tab)) == [:patio]
 }
 
 test "the busiest pages fit a phone" {
@@ -121,17 +105,16 @@ test "a scrape is drawn down to its floor in a window that's 956 pixels wide" {
   tab = open_still(9, [])
   tab.resize(956, 900)
   tab.reload()
-  found = tab.color_at(css(".chooser > .panel"), 150, 238)
-  expect (found.r, found.g, found.b) == (0xd7, 0xa8, 0x77)
+  expect panel_at(tab, ".chooser > .panel").at(180, 286) == floorboards
 }
 
 // Whether a canvas has as many pixels each way as its place on the screen, but for rounding.
-fn fits_its_box(tab: BrowserTab, panel: Str, pixel_ratio: F64) -> Bool {
-  box = tab.bounding_box(css(panel))
+fn fits_its_box(tab: BrowserTab, selector: Str, pixel_ratio: F64) -> Bool {
+  box = tab.bounding_box(css(selector))
 
   // A canvas is 300 by 150 until it's told otherwise.
-  across = tab.attribute(css(panel), "width")?.to_float() else 300.0
-  down = tab.attribute(css(panel), "height")?.to_float() else 150.0
+  across = tab.attribute(css(selector), "width")?.to_float() else 300.0
+  down = tab.attribute(css(selector), "height")?.to_float() else 150.0
   (across / pixel_ratio - box.width).abs() < 2.0 and (down / pixel_ratio - box.height).abs() < 2.0
 }
 
@@ -145,8 +128,8 @@ test "a panel of either shape fits its box, on any phone and on common screens" 
   for i, (width, pixel_ratio) in phones + others {
     tab.resize(width, 300, pixel_ratio: pixel_ratio)
     tab.click(css(".archive button:nth-child({8 + i % 2})"))
-    for panel in [garden, "{garden} + canvas"] {
-      if not fits_its_box(tab, panel, pixel_ratio) { misfits.push((width, panel)) }
+    for selector in [".tier .broad", ".tier .broad + canvas"] {
+      if not fits_its_box(tab, selector, pixel_ratio) { misfits.push((width, selector)) }
     }
   }
 
@@ -160,24 +143,18 @@ test "clicking about at random breaks nothing" {
 
 // Both land on the washing. The point is just above the thing, in the heart of any flame.
 test "a thing comes down in flames only if it went up in them" {
-  yellow = (0xff, 0xd4, 0x49)
   lit = open_on(17, [(9, :hat, :lawn)])
   wait(1200ms)
-  expect color(lit, garden, 486, 202) == yellow
+  expect big_picture(lit).at(486, 202) == yellow
   lit.close()
   unlit = open_on(10, [(2, :frog, :lawn)])
   wait(1200ms)
-  expect color(unlit, garden, 486, 202) != yellow
+  expect big_picture(unlit).at(486, 202) != yellow
 }
 
 // This looks for a flame's orange along a level line above the table, and below any steam.
 fn has_flames(tab: BrowserTab, words: Str) -> Bool {
-  panel = css("canvas[aria-label*='{words}']")
-  scale = tab.bounding_box(panel).width / 360.0
-  List.filled_by(40, i => 140.0 + 2.0 * F64(i)).any(x => {
-    found = tab.color_at(panel, x * scale, 212.0 * scale)
-    (found.r, found.g, found.b) == (0xf2, 0x8a, 0x2e)
-  })
+  panel(tab, words).across(140, 212, 40, step: 2).has(orange)
 }
 
 test "the rocket stops burning once Pip has pinched it out with the sock" {
@@ -187,12 +164,10 @@ test "the rocket stops burning once Pip has pinched it out with the sock" {
 }
 
 test "Mr Sneed is bald while his wig is in the air" {
-  brown = (0x8d, 0x5a, 0x37)
-  peach = (0xfb, 0xd0, 0xac)
-  expect color(open_on(11, [(3, :pie, :pond)]), garden, 235, 175) == brown
+  expect big_picture(open_on(11, [(3, :pie, :pond)])).at(235, 175) == brown
   bald = open_on(11, [(3, :pie, :pond), (7, :wig, :pond)])
   wait(200ms)
-  expect color(bald, garden, 235, 177) == peach
+  expect big_picture(bald).at(235, 177) == peach
 }
 
 type WigPlace = on_head | on_table
@@ -200,18 +175,10 @@ type WigPlace = on_head | on_table
 // Where the panel that has `words` shows a wig. Nothing else that's up there with Mr Sneed is
 // brown.
 fn wigs(tab: BrowserTab, words: Str) -> List<WigPlace> {
-  panel = css("canvas[aria-label*='{words}']")
-  scale = tab.bounding_box(panel).width / 360.0
-  WigPlace.all.filter(place => {
-    points = match place {
-      :on_head => [(290.0, 153.0), (295.0, 153.0), (300.0, 153.0)]
-      :on_table => [(150.0, 221.0), (180.0, 221.0), (212.0, 221.0)]
-    }
-
-    points.any(((x, y)) => {
-      found = tab.color_at(panel, x * scale, y * scale)
-      (found.r, found.g, found.b) == (0x8d, 0x5a, 0x37)
-    })
+  talk = panel(tab, words)
+  WigPlace.all.filter(place => match place {
+    :on_head => talk.across(290, 153, 3, step: 5).has(brown)
+    :on_table => [150.0, 180.0, 212.0].any(x => talk.at(x, 221) == brown)
   })
 }
 
@@ -243,15 +210,11 @@ test "on 15 June, the wig is on the table until Pip throws it or gives it back" 
   expect wigs(tab, "the truth") == [:on_table] and wigs(tab, "MEDICAL") == [:on_head]
 }
 
-// Whether the wig's fringe crosses Mr Sneed's forehead in a new plan. This looks down a
-// line that's `across` from the left, and which has only bare paper if he's bald.
-fn has_wig_in_new_plan(tab: BrowserTab, caption: Str, across: F64) -> Bool {
-  panel = css("canvas[aria-label^='New plan'][aria-label$='{caption}']")
-  scale = tab.bounding_box(panel).width / 360.0
-  List.filled_by(15, i => 125.0 + F64(i)).any(y => {
-    found = tab.color_at(panel, across * scale, y * scale)
-    (found.r, found.g, found.b) != (0xff, 0xfd, 0xf6)
-  })
+// Whether the wig's fringe crosses Mr Sneed's forehead in a new plan. This looks down a line that's
+// `x` from the left, and which has only bare paper if he's bald.
+fn has_wig_in_new_plan(tab: BrowserTab, caption: Str, x: F64) -> Bool {
+  plan = panel_at(tab, "canvas[aria-label^='New plan'][aria-label$='{caption}']")
+  plan.down(x, 125, 15).any(color => color != white)
 }
 
 test "Mr Sneed is bald when he's asked on 23 June, and has his wig in the new plan for the 29th" {
@@ -269,11 +232,7 @@ test "Mr Sneed is bald when he's asked on 22 June, and in the new plan for the 2
 // Whether the veil's white hangs behind Bea, in the big picture and then in the close-up. Without
 // it, those points are on a guest.
 fn veil_seen(tab: BrowserTab) -> (Bool, Bool) {
-  white = (0xff, 0xfd, 0xf6)
-  close_up = css("canvas[aria-label^='The vows']")
-  scale = tab.bounding_box(close_up).width / 360.0
-  found = tab.color_at(close_up, 343.0 * scale, 172.0 * scale)
-  (color(tab, garden, 557, 207) == white, (found.r, found.g, found.b) == white)
+  (big_picture(tab).at(557, 207) == white, panel(tab, "The vows").at(343, 172) == white)
 }
 
 test "Bea wears the veil at the wedding unless it's in the air" {
@@ -293,8 +252,8 @@ test "Bea wears the veil at the wedding unless it's in the air" {
 // The point is in the cake's bottom tier, which is white. The jelly that replaces it is red.
 test "the wedding cake is on the buffet unless it's in the air" {
   set_time_limit(120s)
-  expect color(open_still(29, []), garden, 686, 238) == (0xff, 0xfd, 0xf6)
-  expect color(open_still(29, [(28, :wedding_cake, :pond)]), garden, 686, 238) == (0xe0, 0x45, 0x2f)
+  expect big_picture(open_still(29, [])).at(686, 238) == white
+  expect big_picture(open_still(29, [(28, :wedding_cake, :pond)])).at(686, 238) == red
 }
 
 const three_on_the_lawn: List<(Int, Thing, Spot)> = [
@@ -303,17 +262,12 @@ const three_on_the_lawn: List<(Int, Thing, Spot)> = [
 
 // Those of the vicar, Clive and Bea who show skin both on the cheek and in the middle of the face.
 fn faces_seen(tab: BrowserTab) -> List<Text> {
-  (tan, peach) = ("c98d5e", "fbd0ac")
-  faces = [
-    ("vicar", tan, [396.0, 408.5]),
-    ("Clive", tan, [447.5, 460.0]),
-    ("Bea", peach, [523.5, 511.0]),
-  ]
+  garden = big_picture(tab)
+  faces = [("vicar", tan, 396.0, 408.5), ("Clive", tan, 447.5, 460.0), ("Bea", peach, 523.5, 511.0)]
   faces
-    .filter(((_, skin, across)) => [(across[0], 195.0), (across[1], 198.0)].all(((x, y)) => {
-      (red, green, blue) = color(tab, garden, x, y)
-      "{red.hex(2)}{green.hex(2)}{blue.hex(2)}" == skin
-    }))
+    .filter(
+      ((_, skin, cheek, middle)) => garden.at(cheek, 195) == skin and garden.at(middle, 198) == skin
+    )
     .map(face => face.0)
 }
 
@@ -334,19 +288,17 @@ test "Clive isn't at the vows while he's searching the pond" {
 }
 
 // Whether the color is anywhere on a level line, 24 units long, whose middle is at (x, y).
-fn has_near(tab: BrowserTab, x: F64, y: F64, wanted: (Int, Int, Int)) -> Bool {
-  List.filled_by(17, i => x - 12.0 + 1.5 * F64(i)).any(at => color(tab, garden, at, y) == wanted)
+fn has_near(tab: BrowserTab, x: F64, y: F64, color: TestColor) -> Bool {
+  big_picture(tab).across(x - 12.0, y, 17, step: 1.5).has(color)
 }
 
 test "three things on the lawn are drawn in a row, under a stack of their noises" {
   set_time_limit(120s)
-  yellow = (0xff, 0xd4, 0x49)
-  red = (0xe0, 0x45, 0x2f)
   tab = open_still(29, three_on_the_lawn)
 
   // These are the goose's feet, the ball above its stripe, and the rocket's nose.
-  expect has_near(tab, 401, 279, (0xf2, 0x8a, 0x2e)) and has_near(tab, 457, 253, red)
-  expect has_near(tab, 520, 248, (0x4f, 0x9d, 0xdb))
+  expect has_near(tab, 401, 279, orange) and has_near(tab, 457, 253, red)
+  expect has_near(tab, 520, 248, blue)
   expect has_near(tab, 457, 88, yellow)
     and has_near(tab, 457, 118, red)
     and has_near(tab, 457, 148, red)
@@ -354,27 +306,19 @@ test "three things on the lawn are drawn in a row, under a stack of their noises
 
 test "Bea's mouth can be seen when a thing lands on the tent" {
   tab = open_still(30, [(24, :veil, :lawn)])
-  close_up = css("canvas[aria-label^='The honeymoon tent']")
-  scale = tab.bounding_box(close_up).width / 360.0
-  found = tab.color_at(close_up, 229.0 * scale, 278.0 * scale)
-  expect (found.r, found.g, found.b) == (0x8a, 0x23, 0x30)
+  expect panel(tab, "The honeymoon tent").at(229, 278) == open_mouth
 }
 
 // The points are in Pip's hair, which is where she'd stand at each spot.
 test "at a wedding with two empty spots, Pip is in their close-ups, and isn't twice in the big picture" {
   set_time_limit(120s)
-  orange = (0xf2, 0x8a, 0x2e)
   ordinary = open_still(1, [])
-  expect color(ordinary, garden, 416, 202) == orange
+  expect big_picture(ordinary).at(416, 202) == orange
   ordinary.close()
   tab = open_game(games.wedding_with_two_gaps())
-  expect color(tab, garden, 50, 202) != orange and color(tab, garden, 233, 202) != orange
-  for (words, x) in [("Welcome back", 113.0), ("still spinning", 81.0)] {
-    close_up = css("canvas[aria-label*='{words}']")
-    scale = tab.bounding_box(close_up).width / 360.0
-    found = tab.color_at(close_up, x * scale, 163.0 * scale)
-    expect (found.r, found.g, found.b) == orange
-  }
+  expect big_picture(tab).at(50, 202) != orange and big_picture(tab).at(233, 202) != orange
+  expect panel(tab, "Welcome back").at(113, 163) == orange
+  expect panel(tab, "still spinning").at(81, 163) == orange
 }
 
 test "Clive is back at the vows once he has called off that day's search" {

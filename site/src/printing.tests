@@ -1,7 +1,7 @@
 // These tests read the canvases back while the page is being printed.
 import test_tabs { BrowserTab, TestColor, css, wait }
-import ./player { open_on, throw }
 import ./story/things { Spot, Thing }
+import ./testing/player { open_on, throw }
 
 with test_tabs
 

@@ -1,9 +1,9 @@
 // A tab that's frozen, or in the back/forward cache, doesn't hear of what other tabs save.
 import test_tabs { BrowserTab, css }
 import ./comic/headings
-import ./player { open_on, save_of, tally }
 import ./rules/games { month_with }
 import ./rules/month { Month, replay }
+import ./testing/player { open_on, save_of, tally }
 
 with test_tabs
 

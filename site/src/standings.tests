@@ -1,7 +1,9 @@
 // The nine faces on the page.
-import test_tabs { BrowserTab, css, open_tab }
-import ./player { counts, open_on, throw }
+import test_tabs { BrowserTab, css }
 import ./story/things { Spot, Thing }
+import ./testing/palette { open_mouth, peach, white }
+import ./testing/pixels { Canvas, canvas }
+import ./testing/player { counts, open_on, throw }
 
 with test_tabs
 
@@ -11,20 +13,14 @@ const three_throws: List<(Int, Thing, Spot)> = [
 
 fn face(place: Int) -> Text { ".standings li:nth-child({place}) canvas" }
 
-// `x` and `y` are measured from the middle of the head, on a canvas that's 90 units across.
-fn color(tab: BrowserTab, place: Int, x: F64, y: F64) -> Text {
-  scale = tab.bounding_box(css(face(place))).width / 90.0
-  found = tab.color_at(css(face(place)), (45.0 + x) * scale, (52.0 + y) * scale)
-  "{found.r.hex(2)}{found.g.hex(2)}{found.b.hex(2)}"
-}
+// A face's canvas is 90 units across, and this measures from the middle of the head.
+fn head(tab: BrowserTab, place: Int) -> Canvas { canvas(tab, face(place), 90).around(45, 52) }
 
 // A pleased mouth shows its teeth, and a cross one is wide open.
 fn mouth(tab: BrowserTab, place: Int) -> Text {
-  match color(tab, place, 6, 17) {
-    "fffdf6" => "Pleased"
-    "8a2330" => "Cross"
-    else => "Calm"
-  }
+  color = head(tab, place).at(6, 17)
+  if color == white { return "Pleased" }
+  if color == open_mouth { "Cross" } else { "Calm" }
 }
 
 test "the nine faces are in order, and all start at 0" {
@@ -48,7 +44,7 @@ test "each face follows its count, as the landings come" {
   }
 }
 
-fn is_bald(tab: BrowserTab) -> Bool { color(tab, 7, 0, -22) == "fbd0ac" }
+fn is_bald(tab: BrowserTab) -> Bool { head(tab, 7).at(0, -22) == peach }
 
 test "Mr Sneed's face is bald from when his wig is thrown until it lands" {
   tab = open_on(15, three_throws)

@@ -1,9 +1,9 @@
 // What page tests do as a player.
 import json
 import test_tabs { BrowserTab, css, open_tab }
-import ./rules/month { Choice, Month }
-import ./story/scrape { scrapes }
-import ./story/things { Spot, Thing }
+import ../rules/month { Choice, Month }
+import ../story/scrape { scrapes }
+import ../story/things { Spot, Thing }
 
 pub fn throw(tab: BrowserTab, thing: Thing, spot: Spot) {
   tab.click(css("input[value={thing.name}]"))
