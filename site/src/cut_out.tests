@@ -1,17 +1,15 @@
 // These tests open a saved picture, and compare it with the strip on the page.
-import test_tabs { BrowserTab, becomes_true, css }
+import test_tabs { BrowserTab, TestColor, becomes_true, css }
 import ./art/alphabet
 import ./art/lettering
 import ./rules/games
 import ./story/things { Spot, Thing }
+import ./testing/palette { caption_yellow, ink, pencil, purple, white, yellow }
+import ./testing/pixels { panel_at }
 import ./testing/player { open_game, open_still }
-import ./testing/png { Picture, Rgba }
+import ./testing/png { Picture }
 
 with test_tabs
-
-const paper = Rgba { r: 0xff, g: 0xfd, b: 0xf6, alpha: 255 }
-const yellow = Rgba { r: 0xff, g: 0xd4, b: 0x49, alpha: 255 }
-const ink = Rgba { r: 0x26, g: 0x21, b: 0x2b, alpha: 255 }
 
 // The sheet is measured in the comic's own units, in which a small panel is 360 by 300.
 const pixels_a_unit = 1.5
@@ -36,17 +34,16 @@ fn is_flat(sheet: Picture, x: Int, y: Int) -> Bool {
 
 // Compares a grid of points, and says where the sheet isn't what the page shows.
 fn differences(tab: BrowserTab, sheet: Picture, frame: Frame) -> List<Text> {
-  panel = css(".tier canvas[aria-label*='{frame.words}']")
-  scale = tab.bounding_box(panel).width / frame.width
-  var found = List<Text>(), colors = Set<Rgba>()
+  shown = panel_at(tab, ".tier canvas[aria-label*='{frame.words}']")
+  scale = shown.width / frame.width
+  var found = List<Text>(), colors = Set<TestColor>()
   for cell in 0..180 {
     x = frame.width * (F64(cell % 15) + 0.5) / 15.0
     y = frame.height * (F64(cell / 15) + 0.5) / 12.0
     (column, row) = (pixel(frame.left + x), pixel(frame.top + y))
     if not is_flat(sheet, column, row) { continue }
-    shown = tab.color_at(panel, x * scale, y * scale)
     colors.add(sheet.at(column, row))
-    if sheet.at(column, row) != (Rgba { r: shown.r, g: shown.g, b: shown.b, alpha: 255 }) {
+    if sheet.at(column, row) != shown.at(x * scale, y * scale) {
       found.push("{frame.words}: {x}, {y}")
     }
   }
@@ -57,7 +54,7 @@ fn differences(tab: BrowserTab, sheet: Picture, frame: Frame) -> List<Text> {
 }
 
 // The first column of pixels, from `left` on, that has the color at the height of the heading.
-fn first_with(sheet: Picture, color: Rgba, left: F64) -> Int? {
+fn first_with(sheet: Picture, color: TestColor, left: F64) -> Int? {
   for x in pixel(left)..sheet.width {
     if any y in pixel(42)..pixel(58) { sheet.at(x, y) == color } { return x }
   }
@@ -94,7 +91,7 @@ test "a saved strip has its title, its date, and each panel as it is on the page
   )
   expect first_with(sheet, yellow, 0) is some(title) and title < pixel(50)
   expect has_heading(sheet, "Saturday 12 June") and not has_heading(sheet, "Sunday 13 June")
-  expect sheet.at(0, 0) == paper and sheet.at(sheet.width - 1, sheet.height - 1) == paper
+  expect sheet.at(0, 0) == white and sheet.at(sheet.width - 1, sheet.height - 1) == white
 }
 
 test "a saved wedding has its big picture across the sheet, with everything landed" {
@@ -128,16 +125,13 @@ test "a saved strip has the favour's row, above the scrape" {
   }
 
   // These are the two diaries' covers, and the caption's corner.
-  for middle in [204.0, 576.0] {
-    expect sheet.at(pixel(middle + 2.0), pixel(360))
-      == Rgba { r: 0x8f, g: 0x5b, b: 0xb5, alpha: 255 }
-  }
+  for middle in [204.0, 576.0] { expect sheet.at(pixel(middle + 2.0), pixel(360)) == purple }
 
-  expect sheet.at(pixel(30), pixel(146)) == Rgba { r: 0xff, g: 0xe9, b: 0x8f, alpha: 255 }
+  expect sheet.at(pixel(30), pixel(146)) == caption_yellow
 
   // The new plan has a pencil frame, and bare paper where its lawn would be.
-  expect sheet.at(pixel(769), pixel(300)) == Rgba { r: 0x3f, g: 0x86, b: 0xc0, alpha: 255 }
-  expect sheet.at(pixel(790), pixel(410)) == paper
+  expect sheet.at(pixel(769), pixel(300)) == pencil
+  expect sheet.at(pixel(790), pixel(410)) == white
 }
 
 // A run of the sheet's rows of pixels that have something on them.
@@ -147,7 +141,7 @@ data Band { top: Int, bottom: Int }
 fn bands(sheet: Picture) -> List<Band> {
   var found = List<Band>()
   for y in pixel(76)..sheet.height {
-    if every x in 0..sheet.width { sheet.at(x, y) == paper } { continue }
+    if every x in 0..sheet.width { sheet.at(x, y) == white } { continue }
     if found.last()?.bottom == y {
       found[found.size - 1].bottom += 1
     } else {

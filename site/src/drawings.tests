@@ -1,98 +1,18 @@
-// Tells which thing a canvas shows, and in what condition, by a few points of each drawing. The
-// points were chosen by eye, and nothing here calls the code that draws.
+// Which thing each card and table shows, and in what condition.
 import test_tabs { BrowserTab, css, wait }
-import ./art/colors {
-  blue, brown, cream, grass, green, grey, ink, orange, peach, pink, purple, red, teal, white,
-  yellow,
-}
 import ./rules/games
 import ./rules/month { Month, last_strip }
 import ./story/scrape { scrapes }
 import ./story/things { Condition, Spot, Thing }
+import ./testing/palette {
+  apricot_wallpaper, caption_yellow, faded_paper, faded_pencil, ink, lilac_wallpaper, peach, pencil,
+  white,
+}
+import ./testing/pixels { Canvas, icon, panel }
 import ./testing/player { has_panel, open_game, open_on, open_still, throw }
+import ./testing/sights { Sight, on_card, sight }
 
 with test_tabs
-
-// A point that has a color, measured from the thing's middle. One that moves may have dropped by
-// as much as `fall`.
-data Landmark { x: F64, y: F64, color: Text, fall: Int }
-
-fn at(x: F64, y: F64, color: Str, fall: Int = 0) -> Landmark { Landmark { x, y, color, fall } }
-
-fn looks_of(thing: Thing) -> List<Landmark> {
-  match thing {
-    :ball => [at(4, -10, red), at(0, 4, white), at(0, 15, red)]  // A stripe.
-    :report_card => [at(-4, 3, red), at(-13, -5, white), at(14, 17, white)]  // A red F.
-    :phone => [at(0, -16, teal), at(-15, 15, teal), at(0, 6, white)]  // A receiver and a dial.
-    :gnome => [at(1, -18, red), at(0, 8, white), at(-10, 14, blue)]  // A hat, a beard and a coat.
-    :frog => [at(0, -2, green), at(0, 12, grass)]  // A pale belly.
-    :teapot => [at(0, -2, blue), at(-3, 14, blue), at(-1, -17, white)]  // A knob on the lid.
-    :pie => [at(-17, -1, orange), at(17, -3, orange), at(0, 12, grey)]  // A crust and a dish.
-    :sock => [at(-4, 9, yellow), at(-4, -8, green)]  // Stripes.
-    :diary => [at(2, 15, purple), at(2, 0, pink)]  // A heart on the cover.
-    :clock => [at(-6, 4, white), at(0, 18, red), at(-15, -19, yellow)]  // A face and a bell.
-    :paint => [at(0, -9, purple), at(-8, 13, grey)]  // Purple, spilling down a tin.
-    :hat => [at(0, -6, pink), at(0, 3, red), at(17, -18, yellow)]  // Berries and a feather.
-    :wig => [at(0, -4, brown), at(-17, -1, brown)]
-    :sausage => [at(-15, 2, "#b8553a"), at(15, 1, "#b8553a")]
-    :birthday_cake => [at(0, -1, pink), at(0, 14, brown)]                   // Icing on chocolate.
-    :goose => [at(-4, 3, white), at(28, -22, orange)]                       // A beak.
-    :accordion => [at(5, 0, cream), at(-25.5, 0, red), at(25.5, 0, red)]    // Bellows between ends.
-    :rocket => [at(10, -18, blue), at(3, -5, red)]                          // A nose and a stripe.
-    :speech => [at(0, 0.5, cream), at(4, 20, cream)]                        // A scroll.
-    :veil => [at(0, 0, white), at(-1, -20, pink)]                           // Flowers at the top.
-    :ring_box => [at(-10, 12, red), at(12, 0, red), at(0, 8, yellow)]       // A clasp.
-    :wedding_cake => [at(0, 21, white), at(0, 4, white), at(-6, -30, red)]  // Tiers and a heart.
-    :dress => [at(0, -16, pink), at(0, 5, pink), at(-15, 10, white)]        // A bow.
-    :bouquet => [at(-10, -15, yellow), at(0, 0, red), at(0, 11, green)]     // Flowers and stems.
-  }
-}
-
-fn marks_of(condition: Condition) -> List<Landmark> {
-  match condition {
-    :spinning => [at(-24, -24, ink), at(24, 24, ink)]  // Two arcs.
-    :lit => [at(-21, -24, orange), at(-6, -33, orange)]  // Tongues of flame.
-    :dripping => [at(-24, 15, blue, fall: 22), at(25, 15, blue, fall: 22)]  // Drips.
-    :warm => [at(-14, -42, orange), at(14, -42, orange)]  // The tips of the steam.
-    :blaring => [at(-35, -27, ink), at(36, -27, ink)]  // The stems of two notes.
-    :wriggling => [at(-37, -4, ink), at(39, 0, ink)]  // A quiver on each side.
-    :secret => [at(0.5, -26, red), at(28, -18, red)]  // The ends of the stamp.
-    :fluttering => [at(-37, -11, ink), at(-38, 1, ink)]  // A breeze from the left.
-  }
-}
-
-// Where a thing's middle is on a canvas, and how large its units are, all in the page's pixels.
-data Place { canvas: Text, x: F64, y: F64, scale: F64 }
-
-fn Place.has(self, tab: BrowserTab, landmark: Landmark) -> Bool {
-  for drop in 0..=landmark.fall by 2 {
-    (x, y) = (@x + @scale * landmark.x, @y + @scale * (landmark.y + F64(drop)))
-    found = tab.color_at(css(@canvas), x, y)
-    if "#{found.r.hex(2)}{found.g.hex(2)}{found.b.hex(2)}" == landmark.color { return true }
-  }
-
-  false
-}
-
-// Every thing and every condition that fits, so two drawings that couldn't be told apart would
-// show.
-data Sight { things: List<Thing>, marks: List<Condition> }
-
-fn Place.sight(self, tab: BrowserTab) -> Sight {
-  Sight {
-    things: Thing.all.filter(thing => looks_of(thing).all(it => @has(tab, it))),
-    marks: Condition.all.filter(condition => marks_of(condition).all(it => @has(tab, it))),
-  }
-}
-
-fn on_icon(tab: BrowserTab, canvas: Str) -> Sight {
-  scale = tab.bounding_box(css(canvas)).width / 94.0
-  Place { canvas, x: 47.0 * scale, y: 52.0 * scale, scale }.sight(tab)
-}
-
-fn on_card(tab: BrowserTab, thing: Thing) -> Sight {
-  on_icon(tab, "input[value={thing.name}] + canvas")
-}
 
 test "the phone's card on 1 June has notes and no drips, and the gnome's on the 2nd the reverse" {
   expect on_card(open_still(1, []), :phone) == Sight { things: [:phone], marks: [:blaring] }
@@ -186,7 +106,7 @@ test "every greyed card, and the board under it, names and draws the condition t
       wrong.push((month.today, "card: {name}"))
     }
 
-    if tab.texts(css(".arrivals b")) != [name] or on_icon(tab, ".arrivals canvas") != drawing {
+    if tab.texts(css(".arrivals b")) != [name] or sight(icon(tab, ".arrivals canvas")) != drawing {
       wrong.push((month.today, "board: {name}"))
     }
 
@@ -212,11 +132,8 @@ const table_right = (212.0, 224.0, 0.9)
 const over_the_fence = (272.0, 140.0, 1.0)
 const on_the_drums = (228.6, 186.6, 0.97)
 
-// `words` are in the panel's transcript, and in no other's.
 fn in_panel(tab: BrowserTab, words: Str, place: (F64, F64, F64)) -> Sight {
-  canvas = "canvas[aria-label*='{words}']"
-  zoom = tab.bounding_box(css(canvas)).width / 360.0
-  Place { canvas, x: zoom * place.0, y: zoom * place.1, scale: zoom * place.2 }.sight(tab)
+  sight(panel(tab, words).around(place.0, place.1, scale: place.2))
 }
 
 test "the first panel of 4 June shows a pie, steaming" {
@@ -298,20 +215,19 @@ test "on a phone, Biscuit's caption, the balloon, the sock and both faces are cl
   set_time_limit(120s)
   tab = open_game_sharp(games.digging_brought_over(), width: 390)
   expect in_panel(tab, "guarding the lucky sock", table_middle) == plain_sock
-  canvas = "canvas[aria-label*='guarding the lucky sock']"
-  panel = Place { canvas, x: 0, y: 0, scale: tab.bounding_box(css(canvas)).width / 360.0 }
+  talk = panel(tab, "guarding the lucky sock")
 
   // These are the caption's corner, the balloon's top, Pip's cheek and Biscuit's snout.
-  for part in [at(6, 24, "#ffe98f"), at(180, 44, white), at(56, 200, peach), at(246, 196, white)] {
-    expect panel.has(tab, part)
-  }
+  expect [talk.at(6, 24), talk.at(180, 44), talk.at(56, 200), talk.at(246, 196)]
+    == [caption_yellow, white, peach, white]
 
   // A row of points under the caption and one under the balloon, and a column on each side of the
   // sock, have only wallpaper. The points are between its dots.
-  gaps = List.filled_by(20, i => (16.0 + 16.0 * F64(i), 34.5))
-    + List.filled_by(20, i => (100.0 + 12.0 * F64(i), 136.5))
-    + List.filled_by(20, i => (if i < 10 { 146.0 } else { 214.0 }, 150.0 + 10.0 * F64(i % 10)))
-  expect gaps.filter(((x, y)) => not panel.has(tab, at(x, y, "#fde3c0"))) == []
+  gaps = talk.across(16, 34.5, 20, step: 16)
+    + talk.across(100, 136.5, 20, step: 12)
+    + talk.down(146, 150, 10, step: 10)
+    + talk.down(214, 150, 10, step: 10)
+  expect gaps.all(color => color == apricot_wallpaper)
 }
 
 const wriggling_frog = Sight { things: [:frog], marks: [:wriggling] }
@@ -329,7 +245,7 @@ test "the frog wriggles on the table beside the teapot, the phone and the veil" 
 
     // The other thing may hide the nearer of the frog's two quivers, so this is the outer one.
     (x, y) = if frog == table_left { (116.7, 220.4) } else { (247.1, 224.0) }
-    expect whole_panel(tab, words).has(tab, at(x, y, ink))
+    expect panel(tab, words).at(x, y) == ink
     tab.close()
   }
 }
@@ -344,44 +260,37 @@ test "the frog is alone once the teapot has gone, and the veil while the frog is
     == Sight { things: [:veil], marks: [:dripping] }
 }
 
-fn whole_panel(tab: BrowserTab, words: Str) -> Place {
-  canvas = "canvas[aria-label*='{words}']"
-  Place { canvas, x: 0, y: 0, scale: tab.bounding_box(css(canvas)).width / 360.0 }
-}
-
 test "a missed phone is a pale outline with no notes, under a question mark" {
   set_time_limit(120s)
   tab = open_sharp(3, [(0, :phone, :roses)])
   for words in ["turn up", "pruning"] {
-    panel = whole_panel(tab, words)
+    talk = panel(tab, words)
 
     // These are the receiver, its top and its end, and then the question mark's hook and its dot.
-    expect panel.has(tab, at(180, 204, "#f3eff8"))
-    expect panel.has(tab, at(180, 200, "#91b6d9")) and panel.has(tab, at(154, 214, "#91b6d9"))
-    expect panel.has(tab, at(180, 160, white)) and panel.has(tab, at(179, 184, white))
+    expect talk.at(180, 204) == faded_paper
+    expect talk.at(180, 200) == faded_pencil and talk.at(154, 214) == faded_pencil
+    expect talk.at(180, 160) == white and talk.at(179, 184) == white
 
     // There's only wallpaper where each note would be.
-    expect panel.has(tab, at(142, 200, "#e4defa")) and panel.has(tab, at(213, 200, "#e4defa"))
+    expect talk.at(142, 200) == lilac_wallpaper and talk.at(213, 200) == lilac_wallpaper
   }
 }
 
 // Only a balloon has ink on this level line, which crosses its words.
-fn has_balloon(tab: BrowserTab, panel: Place) -> Bool {
-  List.filled_by(130, i => 200.0 + F64(i)).any(x => panel.has(tab, at(x, 60, ink)))
-}
+fn has_balloon(talk: Canvas) -> Bool { talk.across(200, 60, 130).has(ink) }
 
 test "a punchline stays in pencil, with no balloon, until the throw has gone over" {
   set_time_limit(120s)
   tab = open_on(1, [])
   tab.resize(1280, 2400, pixel_ratio: 3.0)
   throw(tab, :report_card, :roses)
-  (toss, punchline) = (whole_panel(tab, "Pip throws"), whole_panel(tab, "How restful"))
+  (toss, punchline) = (panel(tab, "Pip throws"), panel(tab, "How restful"))
   wait(300ms)
 
   // These points are on each panel's frame.
-  expect toss.has(tab, at(0.4, 150, ink)) and punchline.has(tab, at(0.4, 150, "#3f86c0"))
-  expect not has_balloon(tab, punchline)
+  expect toss.at(0.4, 150) == ink and punchline.at(0.4, 150) == pencil
+  expect not has_balloon(punchline)
   wait(1700ms)
-  expect punchline.has(tab, at(0.4, 150, ink)) and has_balloon(tab, punchline)
+  expect punchline.at(0.4, 150) == ink and has_balloon(punchline)
   expect has_panel(tab, "Mum: Nothing at all? How restful.")
 }

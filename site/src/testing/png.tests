@@ -1,13 +1,13 @@
 // Reads the PNG files that a canvas makes, so that a test can look at a saved picture. It's the
 // plainest reading of RFC 1951 and the PNG standard, and panics at anything else.
+import test_tabs { TestColor }
 import cursor/low_bits { Reader }
 
-pub data Rgba { r: Int, g: Int, b: Int, alpha: Int }
 pub type Picture { pub readonly width: Int, pub readonly height: Int, samples: List<u8> }
 
-pub fn Picture.at(self, x: Int, y: Int) -> Rgba {
+pub fn Picture.at(self, x: Int, y: Int) -> TestColor {
   at = 4 * (y * @width + x)
-  Rgba { r: @samples[at], g: @samples[at + 1], b: @samples[at + 2], alpha: @samples[at + 3] }
+  TestColor { r: @samples[at], g: @samples[at + 1], b: @samples[at + 2], a: @samples[at + 3] }
 }
 
 pub fn decode(file: [u8]) -> Picture {
