@@ -1,4 +1,5 @@
 import test_tabs { becomes_true, css, open_tab, role }
+import ./rules/games { june }
 import ./testing/player { has_panel, open_on, tally, throw }
 
 with test_tabs
@@ -36,14 +37,14 @@ test "the report card goes up on Tuesday, and the dog eats it a week later" {
 }
 
 test "a thing in the air can't be picked, and each card says who'd miss it" {
-  tab = open_on(5, [(0, :phone, :pond)])
+  tab = open_on(5, [june(1, :phone, :pond)])
   expect tab.is_disabled(css("input[value=phone]"))
   expect tab.texts(css(".things small"))
     == ["Rory needs it on Wednesday, and will search the pond.", "In the air until Tuesday."]
 }
 
 test "with everything in the air, Pip can still own up" {
-  tab = open_on(26, [(20, :hat, :pond), (22, :accordion, :pond)])
+  tab = open_on(26, [june(21, :hat, :pond), june(22, :accordion, :pond)])
   tab.click(css("input[value=lawn]"))
   expect tab.is_disabled("Nothing left to throw")
   tab.click("Own up (grounded 1 day)")
@@ -79,7 +80,7 @@ test "two tabs share one game, and a half-made choice doesn't carry into another
 }
 
 test "the board shows what's in the air, and flags a plan once it has changed" {
-  tab = open_on(4, [(1, :ball, :patio), (2, :frog, :lawn)])
+  tab = open_on(4, [june(2, :ball, :patio), june(3, :frog, :lawn)])
   expect tab.texts(css(".arrivals b")) == ["The ball, spinning", "The frog, wriggling"]
   expect tab.texts(css(".arrivals .kicker")) == ["Wednesday 9 June", "Thursday 10 June"]
   expect tab.texts(css(".arrivals small")) == ["Nobody, at the patio", "Mum's washing, at the lawn"]
@@ -92,7 +93,7 @@ test "the board shows what's in the air, and flags a plan once it has changed" {
 }
 
 test "reading an old strip changes nothing, and later ones stay shut" {
-  tab = open_on(9, [(0, :report_card, :roses), (1, :ball, :pond)])
+  tab = open_on(9, [june(1, :report_card, :roses), june(2, :ball, :pond)])
   expect tab.texts(css(".archive .lucky")) == ["8"]
     and tab.texts(css(".archive .disaster")) == ["9"]
   expect tab.is_disabled("Thursday 10 June")
@@ -105,7 +106,7 @@ test "reading an old strip changes nothing, and later ones stay shut" {
 }
 
 test "playing again from a day asks first, and keeps what came before it" {
-  tab = open_on(9, [(0, :report_card, :roses), (1, :ball, :pond)])
+  tab = open_on(9, [june(1, :report_card, :roses), june(2, :ball, :pond)])
   tab.click("Wednesday 2 June")
   tab.click("Play again from here")
   tab.press("escape")
@@ -129,7 +130,7 @@ test "playing again from a day that another tab has rubbed out doesn't turn the 
 }
 
 test "a double click throws once, and doesn't skip the punchline" {
-  tab = open_on(3, [(0, :report_card, :roses)])
+  tab = open_on(3, [june(1, :report_card, :roses)])
   tab.click(css("input[value=pond]"))
   tab.double_click("Throw it!")
   expect tab.texts(css("#date")) == ["Thursday 3 June"]
@@ -152,7 +153,7 @@ test "the strip that's being read is the one that's saved" {
 }
 
 test "the spots' cards don't show a plan before it has been made" {
-  tab = open_on(4, [(1, :ball, :pond)])
+  tab = open_on(4, [june(2, :ball, :pond)])
   expect tab.texts(css(".spots b"))[2] == "Mum's washing"
   tab.click("Own up (grounded 1 day)")
   tab.click("Next strip")
@@ -164,6 +165,6 @@ test "a card says whether a thing has been replaced already" {
     "Rory needs it on Friday, and will replace it. New plan for the pond: Rory's trampoline, 23 to 25 June.",
     "Nobody will go looking for it.",
   ]
-  expect open_on(14, [(1, :ball, :pond)]).texts(css(".things small"))[0]
+  expect open_on(14, [june(2, :ball, :pond)]).texts(css(".things small"))[0]
     == "Rory needs it on Friday, but has a replacement."
 }

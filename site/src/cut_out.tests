@@ -2,8 +2,7 @@
 import test_tabs { BrowserTab, TestColor, becomes_true, css }
 import ./art/alphabet
 import ./art/lettering
-import ./rules/games
-import ./story/things { Spot, Thing }
+import ./rules/games { Throw, june }
 import ./testing/palette { caption_yellow, ink, pencil, purple, white, yellow }
 import ./testing/pixels { panel_at }
 import ./testing/player { open_game, open_still }
@@ -70,7 +69,7 @@ fn has_heading(sheet: Picture, heading: Str) -> Bool {
 
 test "a saved strip has its title, its date, and each panel as it is on the page" {
   set_time_limit(120s)
-  tab = open_still(13, [(1, :gnome, :pond), (4, :diary, :lawn), (11, :clock, :patio)])
+  tab = open_still(13, [june(2, :gnome, :pond), june(5, :diary, :lawn), june(12, :clock, :patio)])
   tab.click("Saturday 12 June")
   sheet = save(tab)
   expect (sheet.width, sheet.height) == (pixel(1152), pixel(758))
@@ -96,7 +95,7 @@ test "a saved strip has its title, its date, and each panel as it is on the page
 
 test "a saved wedding has its big picture across the sheet, with everything landed" {
   set_time_limit(120s)
-  tab = open_still(29, [(21, :goose, :patio), (23, :rocket, :pond), (24, :veil, :pond)])
+  tab = open_still(29, [june(22, :goose, :patio), june(22, :rocket, :pond), june(23, :veil, :pond)])
   sheet = save(tab)
   expect (sheet.width, sheet.height) == (pixel(1152), pixel(1184.5))
   for frame in [
@@ -197,9 +196,9 @@ test "the saved strip of 3 June has Dad's need of the phone, above the scrape" {
 // The rows are found on the page, where a row of panels has no text.
 test "a saved strip has each row of its page, in the page's order" {
   set_time_limit(5m)
-  days: List<(Int, List<(Int, Thing, Spot)>)> = [
-    (18, [(1, :ball, :pond), (10, :goose, :lawn), (13, :ball, :pond)]),
-    (29, [(21, :goose, :pond), (26, :ring_box, :pond)]),
+  days: List<(Int, List<Throw>)> = [
+    (18, [june(2, :ball, :pond), june(11, :goose, :lawn), june(14, :ball, :pond)]),
+    (29, [june(22, :goose, :pond), june(25, :ring_box, :pond)]),
   ]
   for (day, throws) in days {
     tab = open_still(day, throws)

@@ -1,9 +1,9 @@
 // Which thing each card and table shows, and in what condition.
 import test_tabs { BrowserTab, css, wait }
-import ./rules/games
-import ./rules/month { Month, last_strip }
+import ./rules/games { Throw, june, morning_of, whole_month }
+import ./rules/month { Month }
 import ./story/scrape { scrapes }
-import ./story/things { Condition, Spot, Thing }
+import ./story/things { Condition, Thing }
 import ./testing/palette {
   apricot_wallpaper, caption_yellow, faded_paper, faded_pencil, ink, lilac_wallpaper, peach, pencil,
   white,
@@ -51,7 +51,7 @@ fn card_words(tab: BrowserTab, thing: Thing) -> List<Text> {
 }
 
 test "the hat that went up fluttering on 7 June isn't lit on the 10th, on its card or on the board" {
-  tab = open_still(10, [(6, :hat, :lawn)])
+  tab = open_still(10, [june(7, :hat, :lawn)])
   expect card_words(tab, :hat) == ["The hat, fluttering", "In the air until Monday."]
   expect on_card(tab, :hat) == Sight { things: [:hat], marks: [:fluttering] }
   expect tab.is_disabled(css("input[value=hat]"))
@@ -67,11 +67,11 @@ test "a hat that's at home on 10 June is lit on its card, and can be picked" {
 }
 
 test "the hat of 10 June is still lit on the 15th, and the gnome of the 19th is dry on the 25th" {
-  hat = open_still(15, [(9, :hat, :lawn)])
+  hat = open_still(15, [june(10, :hat, :lawn)])
   expect card_words(hat, :hat) == ["The hat, lit", "In the air until Thursday."]
   expect on_card(hat, :hat) == Sight { things: [:hat], marks: [:lit] }
   hat.close()
-  gnome = open_still(25, [(18, :gnome, :pond)])
+  gnome = open_still(25, [june(19, :gnome, :pond)])
   expect card_words(gnome, :gnome) == ["The gnome, spinning", "In the air until Saturday."]
   expect on_card(gnome, :gnome) == Sight { things: [:gnome], marks: [:spinning] }
 }
@@ -81,7 +81,7 @@ fn games_with_a_greyed_card() -> List<Month> {
   var found = List<Month>()
   for earlier, scrape in scrapes {
     for way in scrape.ways_out {
-      whole = games.month_with([(earlier, :throw(way.thing, :lawn))], last_strip)
+      whole = whole_month([june(scrape.day, way.thing, :lawn)])
       for turn in earlier + 1..scrapes.size {
         if scrapes[turn].day - scrape.day < 7 and scrapes[turn].way_out(way.thing) is not none {
           found.push(games.before_turn(whole, turn))
@@ -117,7 +117,7 @@ test "every greyed card, and the board under it, names and draws the condition t
 }
 
 // A fine screen gives even the thinnest marks in a panel their full color.
-fn open_sharp(today: Int, throws: [(Int, Thing, Spot)]) -> BrowserTab {
+fn open_sharp(today: Int, throws: [Throw]) -> BrowserTab {
   tab = open_on(today, throws)
   tab.set_reduced_motion(true)
   tab.resize(1280, 1000, pixel_ratio: 3.0)
@@ -161,7 +161,7 @@ test "if the sock is thrown, it goes up and comes down as lit as its card, and t
   throw(tab, :sock, :lawn)
   expect in_panel(tab, "Pip throws", over_the_fence) == lit_sock
   expect in_panel(tab, "toasting", table_middle) == Sight { things: [:rocket], marks: [:warm] }
-  later = open_sharp(20, [(12, :sock, :lawn)])
+  later = open_sharp(20, [june(13, :sock, :lawn)])
   expect has_panel(later, "Rory's band. Rory: PYROTECHNICS! Good night, Wembley! (1 gold star)")
   expect in_panel(later, "Wembley", on_the_drums) == lit_sock
 }
@@ -189,10 +189,8 @@ test "the diary has no stamp and the gnome no drips, in both panels of a favour"
 
 test "a gnome that's in the air isn't drawn on Dad's table" {
   set_time_limit(120s)
-  var month = games.month_with(
-    [(1, :throw(:gnome, :roses)), (18, :throw(:gnome, :pond)), (22, :throw(:ball, :patio))],
-    23,
-  )
+  var month =
+    morning_of(23, [june(2, :gnome, :roses), june(19, :gnome, :pond), june(22, :ball, :patio)])
   games.ask_for(edit month, :ball)
   tab = open_game_sharp(month)
   for words in ["You owe me one", "change of venue"] {
@@ -256,13 +254,13 @@ test "the frog is alone once the teapot has gone, and the veil while the frog is
   tab = open_sharp(3, [])
   throw(tab, :teapot, :roses)
   expect in_panel(tab, "frog on a doily", table_middle) == wriggling_frog
-  expect in_panel(open_sharp(23, [(16, :frog, :roses)]), "fishing net", table_middle)
+  expect in_panel(open_sharp(23, [june(17, :frog, :roses)]), "fishing net", table_middle)
     == Sight { things: [:veil], marks: [:dripping] }
 }
 
 test "a missed phone is a pale outline with no notes, under a question mark" {
   set_time_limit(120s)
-  tab = open_sharp(3, [(0, :phone, :roses)])
+  tab = open_sharp(3, [june(1, :phone, :roses)])
   for words in ["turn up", "pruning"] {
     talk = panel(tab, words)
 

@@ -1,7 +1,6 @@
 // Favours on the page.
 import test_tabs { BrowserTab, css, open_tab }
-import ./rules/games
-import ./story/things { Spot, Thing }
+import ./rules/games { Throw, june }
 import ./testing/player { counts, has_panel, open_game, open_on, tally }
 
 with test_tabs
@@ -42,7 +41,7 @@ fn own_up_and_turn(tab: BrowserTab) {
 }
 
 test "Dad calls off his barbecue, in a row before the scrape, and the frog lands on nobody" {
-  tab = open_on(8, [(1, :gnome, :roses), (2, :frog, :patio)])
+  tab = open_on(8, [june(2, :gnome, :roses), june(3, :frog, :patio)])
   expect offers(tab) == []
   own_up_and_turn(tab)
   expect tab.texts(css(".offer > *")) == [
@@ -65,7 +64,7 @@ const band = "Ask Rory to bring his band to the roses, pushing out Gran's bonfir
 const marrow = "Ask Dad to call off his marrow"
 
 test "Rory brings his band over, and the speech's card then warns of taking the roses from him" {
-  tab = open_on(14, [(0, :phone, :patio), (12, :rocket, :roses)])
+  tab = open_on(14, [june(1, :phone, :patio), june(13, :rocket, :roses)])
   expect tab.texts(css(".offer > *")) == [
     band,
     "The rocket would land on Rory's band instead. It needs more noise, or some fireworks.",
@@ -80,7 +79,7 @@ test "Rory brings his band over, and the speech's card then warns of taking the 
 
 test "asking brings the favour's row into view, on a wide screen and on a phone" {
   for width in [1280, 390] {
-    tab = open_on(14, [(0, :phone, :patio), (12, :rocket, :roses)])
+    tab = open_on(14, [june(1, :phone, :patio), june(13, :rocket, :roses)])
     tab.resize(width, 700)
     tab.click(band)
     question = tab.bounding_box(css("[aria-label*='You owe me one']"))
@@ -89,8 +88,9 @@ test "asking brings the favour's row into view, on a wide screen and on a phone"
   }
 }
 
-const for_the_wedding: List<(Int, Thing, Spot)> = [
-  (1, :gnome, :roses), (21, :teapot, :lawn), (22, :ball, :patio), (23, :pie, :patio),
+const for_the_wedding: List<Throw> = [
+  june(2, :gnome, :roses), june(22, :teapot, :lawn), june(22, :ball, :patio),
+  june(22, :pie, :patio),
 ]
 
 test "the vows offer nothing, and an offer for the patio names both things that are due there" {
@@ -108,8 +108,9 @@ test "the vows offer nothing, and an offer for the patio names both things that 
   }
 }
 
-const two_offers: List<(Int, Thing, Spot)> = [
-  (0, :phone, :patio), (1, :gnome, :roses), (11, :clock, :roses), (12, :rocket, :roses),
+const two_offers: List<Throw> = [
+  june(1, :phone, :patio), june(2, :gnome, :roses), june(12, :clock, :roses),
+  june(13, :rocket, :roses),
 ]
 
 test "one favour a day outlasts a reload, and is taken back after the scrape" {
@@ -145,7 +146,7 @@ const link = "Ask a favour first"
 const barbecue = "Ask Dad to call off his barbecue"
 
 test "the link to the offers is there just while there's one to ask" {
-  tab = open_on(8, [(1, :gnome, :roses), (2, :frog, :patio)])
+  tab = open_on(8, [june(2, :gnome, :roses), june(3, :frog, :patio)])
   expect not tab.is_visible(link)
   own_up_and_turn(tab)
   expect tab.texts(css(".chooser .actions > *")) == [link, own_up, "Pick a spot"]
@@ -161,7 +162,7 @@ test "the link to the offers is there just while there's one to ask" {
 }
 
 test "on a day of three scrapes, the link is beside the first alone" {
-  tab = open_on(22, [(1, :gnome, :roses), (16, :frog, :roses)])
+  tab = open_on(22, [june(2, :gnome, :roses), june(17, :frog, :roses)])
   expect tab.is_visible(link)
   tab.click(own_up)
   expect tab.is_visible(own_up) and not tab.is_visible(link)
@@ -174,7 +175,7 @@ fn is_in_view(tab: BrowserTab, label: Str, window_height: F64) -> Bool {
 
 test "the link brings the offer into view with the focus, and asks nothing, on a phone too" {
   for width in [390, 1280] {
-    tab = open_on(9, [(1, :gnome, :roses), (2, :frog, :patio)])
+    tab = open_on(9, [june(2, :gnome, :roses), june(3, :frog, :patio)])
     tab.resize(width, 700)
     (address, save) = (tab.address(), tab.stored(:local, "month"))
     expect not is_in_view(tab, barbecue, 700) and not tab.overflows_horizontally(css("html"))
@@ -191,7 +192,7 @@ test "the link brings the offer into view with the focus, and asks nothing, on a
 }
 
 test "the link goes to the first of a thing's offers" {
-  tab = open_on(20, [(0, :phone, :patio), (1, :gnome, :roses), (18, :diary, :roses)])
+  tab = open_on(20, [june(1, :phone, :patio), june(2, :gnome, :roses), june(19, :diary, :roses)])
   expect tab.count(css(".arrivals li:first-child .offer")) == 2
   tab.click(link)
   expect tab.is_focused(offers(tab)[0]) and tab.count(css("#first-offer")) == 1

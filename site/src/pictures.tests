@@ -1,7 +1,7 @@
 // These tests read the canvases back, a pixel at a time.
 import test_tabs { BrowserTab, TestColor, css, wait }
-import ./rules/games
-import ./story/things { Spot, Thing }
+import ./rules/games { Throw, june }
+import ./story/things { Spot }
 import ./testing/palette {
   blue, brown, floorboards, open_mouth, orange, peach, purple, red, tan, white, yellow,
 }
@@ -21,7 +21,7 @@ fn spots_with_diary(garden: Canvas) -> List<Spot> {
 test "a thing is drawn falling, and then on the spot that it was aimed at" {
   set_time_limit(120s)
   for spot in Spot.all {
-    tab = open_on(12, [(4, :diary, spot)])
+    tab = open_on(12, [june(5, :diary, spot)])
     expect spots_with_diary(big_picture(tab)).is_empty()
     wait(1200ms)
     expect spots_with_diary(big_picture(tab)) == [spot]
@@ -47,7 +47,7 @@ test "the forecast follows the chosen thing and spot" {
 test "the close-up moves in on the thing, whichever spot it's on" {
   set_time_limit(120s)
   for spot in Spot.all {
-    tab = open_still(12, [(4, :diary, spot)])
+    tab = open_still(12, [june(5, :diary, spot)])
     close_up = panel_at(tab, ".tier canvas:not(.broad)")
     expect any row in 0..8 {
       close_up.across(190, 176.0 + 8.0 * F64(row), 11, step: 8).has(purple)
@@ -84,7 +84,7 @@ test "the forecast and the board show a thing in the condition that it goes up i
 }
 
 test "with reduced motion, a thing has landed from the start" {
-  tab = open_on(12, [(4, :diary, :patio)])
+  tab = open_on(12, [june(5, :diary, :patio)])
   tab.set_reduced_motion(true)
   tab.reload()
   expect spots_with_diary(big_picture(tab)) == [:patio]
@@ -93,7 +93,7 @@ test "with reduced motion, a thing has landed from the start" {
 test "the busiest pages fit a phone" {
   set_time_limit(120s)
   for day in [22, 29, 30] {
-    tab = open_on(day, [(14, :wig, :lawn), (20, :report_card, :pond)])
+    tab = open_on(day, [june(15, :wig, :lawn), june(21, :report_card, :pond)])
     tab.resize(360, 740)
     expect not tab.overflows_horizontally(css("html"))
     tab.close()
@@ -121,7 +121,7 @@ fn fits_its_box(tab: BrowserTab, selector: Str, pixel_ratio: F64) -> Bool {
 // On a phone, each pixel of the window is one of the panels'. Turning the page makes new canvases.
 test "a panel of either shape fits its box, on any phone and on common screens" {
   set_time_limit(5m)
-  tab = open_still(10, [(0, :phone, :pond), (1, :ball, :pond)])
+  tab = open_still(10, [june(1, :phone, :pond), june(2, :ball, :pond)])
   phones = List.filled_by(133, i => (320 + i, 1.0))
   others = [(390, 3.0), (720, 2.0), (776, 1.25), (956, 1.0), (1280, 1.5), (1920, 1.0)]
   var misfits = List<(Int, Text)>()
@@ -138,16 +138,16 @@ test "a panel of either shape fits its box, on any phone and on common screens" 
 
 test "clicking about at random breaks nothing" {
   set_time_limit(180s)
-  open_on(21, [(14, :wig, :lawn), (18, :gnome, :roses)]).run_random_steps(40)
+  open_on(21, [june(15, :wig, :lawn), june(19, :gnome, :roses)]).run_random_steps(40)
 }
 
 // Both land on the washing. The point is just above the thing, in the heart of any flame.
 test "a thing comes down in flames only if it went up in them" {
-  lit = open_on(17, [(9, :hat, :lawn)])
+  lit = open_on(17, [june(10, :hat, :lawn)])
   wait(1200ms)
   expect big_picture(lit).at(486, 202) == yellow
   lit.close()
-  unlit = open_on(10, [(2, :frog, :lawn)])
+  unlit = open_on(10, [june(3, :frog, :lawn)])
   wait(1200ms)
   expect big_picture(unlit).at(486, 202) != yellow
 }
@@ -164,8 +164,8 @@ test "the rocket stops burning once Pip has pinched it out with the sock" {
 }
 
 test "Mr Sneed is bald while his wig is in the air" {
-  expect big_picture(open_on(11, [(3, :pie, :pond)])).at(235, 175) == brown
-  bald = open_on(11, [(3, :pie, :pond), (7, :wig, :pond)])
+  expect big_picture(open_on(11, [june(4, :pie, :pond)])).at(235, 175) == brown
+  bald = open_on(11, [june(4, :pie, :pond), june(8, :wig, :pond)])
   wait(200ms)
   expect big_picture(bald).at(235, 177) == peach
 }
@@ -237,9 +237,9 @@ fn veil_seen(tab: BrowserTab) -> (Bool, Bool) {
 
 test "Bea wears the veil at the wedding unless it's in the air" {
   set_time_limit(120s)
-  goose = (21, Thing.goose, Spot.lawn)
-  expect veil_seen(open_still(29, [goose, (24, :frog, :pond)])) == (true, true)
-  tab = open_still(29, [goose, (24, :veil, :pond)])
+  goose = june(22, :goose, :lawn)
+  expect veil_seen(open_still(29, [goose, june(23, :frog, :pond)])) == (true, true)
+  tab = open_still(29, [goose, june(23, :veil, :pond)])
   expect veil_seen(tab) == (false, false)
 
   // It has come down by the last strip, but the wedding is still drawn as it was.
@@ -253,11 +253,11 @@ test "Bea wears the veil at the wedding unless it's in the air" {
 test "the wedding cake is on the buffet unless it's in the air" {
   set_time_limit(120s)
   expect big_picture(open_still(29, [])).at(686, 238) == white
-  expect big_picture(open_still(29, [(28, :wedding_cake, :pond)])).at(686, 238) == red
+  expect big_picture(open_still(29, [june(27, :wedding_cake, :pond)])).at(686, 238) == red
 }
 
-const three_on_the_lawn: List<(Int, Thing, Spot)> = [
-  (21, :goose, :lawn), (22, :ball, :lawn), (23, :rocket, :lawn),
+const three_on_the_lawn: List<Throw> = [
+  june(22, :goose, :lawn), june(22, :ball, :lawn), june(22, :rocket, :lawn),
 ]
 
 // Those of the vicar, Clive and Bea who show skin both on the cheek and in the middle of the face.
@@ -273,7 +273,7 @@ fn faces_seen(tab: BrowserTab) -> List<Text> {
 
 test "the vicar, Clive and Bea can be seen behind a pile of landings" {
   set_time_limit(120s)
-  for throws in [three_on_the_lawn, [(21, :goose, :lawn), (22, :accordion, :lawn)]] {
+  for throws in [three_on_the_lawn, [june(22, :goose, :lawn), june(22, :accordion, :lawn)]] {
     tab = open_still(29, throws)
     expect faces_seen(tab) == ["vicar", "Clive", "Bea"]
     tab.resize(390, 800)
@@ -284,7 +284,7 @@ test "the vicar, Clive and Bea can be seen behind a pile of landings" {
 }
 
 test "Clive isn't at the vows while he's searching the pond" {
-  expect faces_seen(open_still(29, [(26, :ring_box, :pond)])) == ["vicar", "Bea"]
+  expect faces_seen(open_still(29, [june(25, :ring_box, :pond)])) == ["vicar", "Bea"]
 }
 
 // Whether the color is anywhere on a level line, 24 units long, whose middle is at (x, y).
@@ -305,7 +305,7 @@ test "three things on the lawn are drawn in a row, under a stack of their noises
 }
 
 test "Bea's mouth can be seen when a thing lands on the tent" {
-  tab = open_still(30, [(24, :veil, :lawn)])
+  tab = open_still(30, [june(23, :veil, :lawn)])
   expect panel(tab, "The honeymoon tent").at(229, 278) == open_mouth
 }
 

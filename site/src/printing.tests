@@ -1,6 +1,6 @@
 // These tests read the canvases back while the page is being printed.
 import test_tabs { BrowserTab, TestColor, css, wait }
-import ./story/things { Spot, Thing }
+import ./rules/games { Throw, june }
 import ./testing/palette { caption_yellow, guests_skin, open_mouth, peach, purple, white }
 import ./testing/pixels { forecast, panel, panel_at }
 import ./testing/player { open_on, throw }
@@ -8,7 +8,7 @@ import ./testing/player { open_on, throw }
 with test_tabs
 
 // Most of a strip is below the fold of this window.
-fn open_short(today: Int, throws: [(Int, Thing, Spot)]) -> BrowserTab {
+fn open_short(today: Int, throws: [Throw]) -> BrowserTab {
   tab = open_on(today, throws)
   tab.resize(1280, 600)
   tab.reload()
@@ -20,7 +20,7 @@ fn coat(tab: BrowserTab) -> TestColor { panel(tab, "The wedding photo").at(216, 
 
 test "a close-up that hasn't been scrolled to is inked on paper, and still waits on the screen" {
   set_time_limit(120s)
-  tab = open_short(29, [(21, :goose, :pond)])
+  tab = open_short(29, [june(22, :goose, :pond)])
   wait(2s)
   expect coat(tab) == white
   tab.set_printing(true)
@@ -32,7 +32,7 @@ test "a close-up that hasn't been scrolled to is inked on paper, and still waits
 
 test "that close-up has both sitters' faces whole" {
   set_time_limit(120s)
-  tab = open_short(29, [(21, :goose, :pond)])
+  tab = open_short(29, [june(22, :goose, :pond)])
   tab.set_printing(true)
   photo = panel(tab, "The wedding photo")
   for (x, skin) in [(224.6, guests_skin), (268.9, peach)] {
@@ -66,10 +66,10 @@ fn grid(tab: BrowserTab, selector: Str) -> List<TestColor> {
 // With reduced motion every panel is finished, whether or not it has been seen.
 test "every kind of panel is printed as it looks once it's finished" {
   set_time_limit(5m)
-  days: List<(Int, List<(Int, Thing, Spot)>)> = [
-    (9, [(1, :ball, :pond), (4, :diary, :lawn)]),
-    (22, [(14, :wig, :lawn)]),
-    (30, [(24, :veil, :pond), (30, :bouquet, :patio)]),
+  days: List<(Int, List<Throw>)> = [
+    (9, [june(2, :ball, :pond), june(5, :diary, :lawn)]),
+    (22, [june(15, :wig, :lawn)]),
+    (30, [june(23, :veil, :pond), june(29, :bouquet, :patio)]),
   ]
   for (day, throws) in days {
     tab = open_short(day, throws)
@@ -111,7 +111,7 @@ test "the forecast is printed in pencil, with the throw that Pip is aiming now" 
 
 test "a favour's row is printed, with its talk in ink and its plan in pencil" {
   set_time_limit(120s)
-  tab = open_short(14, [(0, :phone, :patio), (12, :rocket, :roses)])
+  tab = open_short(14, [june(1, :phone, :patio), june(13, :rocket, :roses)])
   tab.click(css(".offer button"))
   tab.set_printing(true)
   [question, answer, plan, ..] = panels(tab) else panic("the favour has three panels")

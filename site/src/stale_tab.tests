@@ -1,7 +1,7 @@
 // A tab that's frozen, or in the back/forward cache, doesn't hear of what other tabs save.
 import test_tabs { BrowserTab, css }
 import ./comic/headings
-import ./rules/games { month_with }
+import ./rules/games { june, morning_of, whole_month }
 import ./rules/month { Month, replay }
 import ./testing/player { open_on, save_of, tally }
 
@@ -13,7 +13,7 @@ fn save_unheard(tab: BrowserTab, month: Month) {
 
 test "a click in a tab that was left on 3 June doesn't rub out a game that has reached the 20th" {
   tab = open_on(3, [])
-  save_unheard(tab, month_with([], 20))
+  save_unheard(tab, morning_of(20))
   tab.click("Own up (grounded 1 day)")
   tab.reload()
   expect tab.texts(css("#date")) == ["Sunday 20 June"] and tally(tab) == ["0", "19"]
@@ -21,7 +21,7 @@ test "a click in a tab that was left on 3 June doesn't rub out a game that has r
 
 test "that click brings the tab up to date, and the next one counts" {
   tab = open_on(3, [])
-  save_unheard(tab, month_with([], 20))
+  save_unheard(tab, morning_of(20))
   tab.click("Own up (grounded 1 day)")
   expect tab.texts(css("#date")) == ["Sunday 20 June"] and tab.is_focused(css("#date"))
   tab.click("Own up (grounded 1 day)")
@@ -39,9 +39,9 @@ test "a tab that has missed a favour can neither rub it out nor ask it again" {
   }
 
   open_at(tab, replay(asked.choices, 14), 14)
-  save_unheard(tab, month_with([], 20))
+  save_unheard(tab, morning_of(20))
   tab.click(css(".offer button"))
-  expect tab.stored(:local, "month") == save_of(month_with([], 20)) and tab.is_focused(css("#date"))
+  expect tab.stored(:local, "month") == save_of(morning_of(20)) and tab.is_focused(css("#date"))
 }
 
 // Presses a button, with whatever it takes to make that count.
@@ -61,11 +61,11 @@ fn open_at(tab: BrowserTab, month: Month, day: Int) {
 // The buttons are found on the page, so a new one is tried too.
 test "no button on any screen changes a game that its tab hasn't shown" {
   set_time_limit(5m)
-  settled = replay(month_with([], 10).choices, 9)
-  screens = [(month_with([], 9), 9), (settled, 9), (settled, 2), (month_with([], 30), 30)]
-  ahead = month_with([(0, :throw(:phone, :pond))], 30)
-  behind = month_with([], 4)
-  level = replay(month_with([(8, :throw(:clock, :lawn))], 10).choices, 9)
+  settled = replay(morning_of(10).choices, 9)
+  screens = [(morning_of(9), 9), (settled, 9), (settled, 2), (whole_month(), 30)]
+  ahead = whole_month([june(1, :phone, :pond)])
+  behind = morning_of(4)
+  level = replay(morning_of(10, [june(9, :clock, :lawn)]).choices, 9)
   tab = open_on(1, [])
   var pressed = Set<Text>()
   for (shown, day) in screens {

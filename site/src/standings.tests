@@ -1,14 +1,14 @@
 // The nine faces on the page.
 import test_tabs { BrowserTab, css }
-import ./story/things { Spot, Thing }
+import ./rules/games { Throw, june }
 import ./testing/palette { open_mouth, peach, white }
 import ./testing/pixels { Canvas, canvas }
 import ./testing/player { counts, open_on, throw }
 
 with test_tabs
 
-const three_throws: List<(Int, Thing, Spot)> = [
-  (0, :phone, :patio), (1, :gnome, :roses), (2, :frog, :lawn),
+const three_throws: List<Throw> = [
+  june(1, :phone, :patio), june(2, :gnome, :roses), june(3, :frog, :lawn),
 ]
 
 fn face(place: Int) -> Text { ".standings li:nth-child({place}) canvas" }
@@ -73,8 +73,8 @@ test "all nine can be read on a phone" {
 }
 
 test "a landing at the wedding counts once, and the last strip counts the week after" {
-  throws: List<(Int, Thing, Spot)> = [
-    (21, :goose, :patio), (22, :ball, :roses), (30, :bouquet, :patio),
+  throws: List<Throw> = [
+    june(22, :goose, :patio), june(22, :ball, :roses), june(29, :bouquet, :patio),
   ]
   expect counts(open_on(30, throws)) == [-1, 1, 1, 0, 0, 0, 0, 0, 0]
 }

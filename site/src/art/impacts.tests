@@ -1,9 +1,9 @@
 import ../comic/panel { Panel }
 import ../comic/strip
 import ../rules/favour { Favour, Request }
-import ../rules/games { month_with }
+import ../rules/games { Throw, combinations, june, morning_of, whole_month }
 import ../rules/garden { Scene }
-import ../rules/month { Choice, Month, last_strip }
+import ../rules/month { Month }
 import ../rules/sky { Flight, Sky }
 import ../story/activities { Activity }
 import ../story/dates { last_day, wedding_day }
@@ -123,33 +123,23 @@ fn faults(panel: Panel) -> List<Text> {
   found
 }
 
-// Every list of throws that takes one of each turn's `options`, or none.
-fn combinations(options: [List<(Int, Choice)>]) -> List<List<(Int, Choice)>> {
-  var found: List<List<(Int, Choice)>> = [[]]
-  for throws in options {
-    found = found + found.flat_map(earlier => throws.map(throw => earlier + [throw]))
-  }
-
-  found
+// The ways to throw something in each of the scrapes that land on the wedding.
+fn at_the_wedding() -> List<List<Throw>> {
+  scrapes.filter(it => it.day == 22).map(scrape => games.throws_in(scrape, Spot.all))
 }
 
-fn every_throw(turn: Int) -> List<(Int, Choice)> {
-  scrapes[turn].ways_out.flat_map(
-    way => Spot.all.map(spot => (turn, Choice.throw(way.thing, spot)))
-  )
-}
+// These are all the throws that change the wedding's plans.
+const upsetting_the_wedding: List<List<Throw>> = [
+  [june(24, :speech, :pond)], [june(25, :ring_box, :pond)],
+  [june(26, :accordion, :pond)], [june(27, :wedding_cake, :pond)],
+  [june(12, :accordion, :pond)],
+]
 
-// The first three turns land on the wedding. The other throws are all those that change its plans.
 test "at any wedding, each thing is on its spot, and no face, thing or noise is hidden" {
   set_time_limit(120s)
   var found = Set<Text>()
-  for throws in combinations([
-    every_throw(21), every_throw(22), every_throw(23),
-    [(25, :throw(:speech, :pond))], [(26, :throw(:ring_box, :pond))],
-    [(27, :throw(:accordion, :pond))], [(28, :throw(:wedding_cake, :pond))],
-    [(11, :throw(:accordion, :pond))],
-  ]) {
-    month = month_with(throws, wedding_day)
+  for throws in combinations(at_the_wedding() + upsetting_the_wedding) {
+    month = games.attempt(wedding_day, throws)
 
     // A thing can't be thrown again while it's in the air.
     if month.today < wedding_day { continue }
@@ -171,8 +161,8 @@ fn rearranged_weddings() -> Set<Garden> {
   }
 
   var found = Set<Garden>()
-  for searches in combinations([[(25, :throw(:speech, :pond))], [(26, :throw(:ring_box, :pond))]]) {
-    sky = month_with(searches, wedding_day).sky
+  for searches in combinations([[june(24, :speech, :pond)], [june(25, :ring_box, :pond)]]) {
+    sky = morning_of(wedding_day, searches).sky
     for favours in lists { found.add(Garden(sky, favours, wedding_day, wedding_day)) }
   }
 
@@ -194,8 +184,8 @@ test "however favours rearrange the wedding, no face, thing or noise is hidden" 
     if not faces(garden).all(is_in_frame) { found.add("a face is cut off") }
   }
 
-  for throws in combinations([every_throw(21), every_throw(22), every_throw(23)]) {
-    panel = big_picture(month_with(throws, wedding_day))
+  for throws in combinations(at_the_wedding()) {
+    panel = big_picture(morning_of(wedding_day, throws))
     :overview(_, usual) = panel.shot else panic("the wedding has no big picture")
     for garden in gardens {
       landings = usual.map(it => Landing { ..it, scene: garden.at(it.flight.spot) })
@@ -245,9 +235,9 @@ fn close_up_faults(garden: Garden, spot: Spot) -> List<Text> {
 test "in a close-up of any scene, neither the burst nor the verdict hides a face" {
   set_time_limit(120s)
   var found = Set<Text>(), seen = Set<Scene>()
-  for turn, scrape in scrapes {
+  for scrape in scrapes {
     for way in scrape.ways_out {
-      sky = month_with([(turn, :throw(way.thing, :pond))], last_strip).sky
+      sky = whole_month([june(scrape.day, way.thing, :pond)]).sky
       for day in 1..=last_day {
         garden = Garden(sky, [], day, day)
         for spot in Spot.all {

@@ -4,8 +4,8 @@ import ../comic/forecast { forecast }
 import ../comic/panel { Exhibit, Panel }
 import ../comic/scrape_row { predicament }
 import ../comic/strip
-import ../rules/games
-import ../rules/month { Choice, Month, last_strip, restore }
+import ../rules/games { june, morning_of, whole_month }
+import ../rules/month { Month, last_strip, restore }
 import ../rules/sky { Flight }
 import ../story/scrape { scrapes }
 import ../story/things { Condition, Spot, Thing }
@@ -101,17 +101,13 @@ test "a new plan has Mr Sneed bald just when his wig isn't back by its day, when
   set_time_limit(120s)
   var worn = Set<Bool>()
   for wig_day in [15, 21] {
-    for turn in 8..scrapes.size {
+    for scrape in scrapes.filter(it => it.day > 8) {
       for spot in Spot.all {
-        thing = scrapes[turn].ways_out[0].thing
-        throws: List<(Int, Choice)> = [
-          (7, :throw(:wig, :roses)),
-          (turn, :throw(thing, spot)),
-          (wig_day - 1, :throw(:wig, :pond)),
-        ]
-        whole = games.month_with(throws, last_strip)
+        other = june(scrape.day, scrape.ways_out[0].thing, spot)
+        throws = [june(8, :wig, :roses), other, june(wig_day, :wig, :pond)]
+        whole = games.attempt(last_strip, throws)
         for day in 15..min(whole.today, last_strip) {
-          morning = games.month_with(throws.filter(it => scrapes[it.0].day < day), day)
+          morning = morning_of(day, throws.filter(it => it.day < day))
           for favour in games.on_offer(morning).filter(it => it.who == :sneed) {
             for has_wig in wigs_in_new_plans(restore(whole.choices, [favour], last_strip)) {
               worn.add(has_wig)
@@ -151,9 +147,9 @@ test "each thing is in one place in the forecast, wherever Pip aims" (
 
 test "whatever Pip throws to get out of a scrape, nothing is left burning on the table" {
   var burning = List<(Int, Thing)>()
-  for turn, scrape in scrapes {
+  for scrape in scrapes {
     for way in scrape.ways_out {
-      month = games.month_with([(turn, :throw(way.thing, :lawn))], last_strip)
+      month = whole_month([june(scrape.day, way.thing, :lawn)])
       for tier in strip.tiers(month, scrape.day) {
         :panels(panels) = tier else continue
         toss = panels.find_where(it => it.shot is :toss(_)) else continue

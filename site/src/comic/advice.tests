@@ -1,5 +1,5 @@
-import ../rules/games { month_with }
-import ../rules/month { Choice, last_strip, replay }
+import ../rules/games { june, morning_of, whole_month }
+import ../rules/month { Choice, replay }
 import ../story/scrape { scrapes }
 import ../story/things { Thing }
 import ./strip
@@ -74,7 +74,7 @@ test "a card warns of just the landings that its throw would change, after any o
       if scrape.day - scrapes[earlier].day > 7 { continue }
       for first in scrapes[earlier].ways_out {
         for spot in Spot.all {
-          game = month_with([(earlier, :throw(first.thing, spot))], last_strip)
+          game = whole_month([june(scrapes[earlier].day, first.thing, spot)])
           month = replay(game.choices[..turn], scrape.day)
           for way in scrape.ways_out {
             expect warnings_given(month, way) == warnings_owed(month, way.thing, spot)
@@ -102,14 +102,14 @@ test "a card warns of just the landings that its throw would change, in a whole 
 test "a card's warning allows for a favour that has been asked" {
   var month = games.band_brought_over()
   games.own_up_until(edit month, 16)
-  expect warnings(month, scrapes[15].ways_out[0])
-    == ["Warning: the rocket would land on Dad's speech hunt instead."]
+  speech = month.open_scrape()?.way_out(:speech) else panic("Pip can throw the speech on 16 June")
+  expect warnings(month, speech) == ["Warning: the rocket would land on Dad's speech hunt instead."]
 }
 
 test "a card says when a thing in the air is due, until the day that it lands" {
   way = scrapes[0].ways_out[0]
   for today in 2..=8 {
-    said = on_throwing(month_with([(0, Choice.throw(way.thing, :pond))], today), way)
+    said = on_throwing(morning_of(today, [june(1, way.thing, :pond)]), way)
     expect (said == "In the air until Tuesday.") == (today < 8)
   }
 }

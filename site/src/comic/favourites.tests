@@ -1,8 +1,8 @@
 // Whose favourite thing is on which table.
 import ../art/inventory
 import ../rules/favour { Favour }
-import ../rules/games { month_with }
-import ../rules/month { Choice, Month, Tally }
+import ../rules/games { june, whole_month }
+import ../rules/month { Month, Tally, restore }
 import ../rules/owing
 import ../story/cast { Person, household }
 import ../story/favourites { Favourite, favourite }
@@ -67,12 +67,12 @@ test "Rory is caught with the diary, Dad with the gnome and Biscuit with the soc
   }
 }
 
-// Dad is asked to call off his toast on `day`, and Pip also throws the gnome on `turn`.
-fn asking_dad(day: Int, turn: Int) -> List<Setting> {
-  gnome = Choice.throw(:gnome, :pond)
-  whole = month_with([(1, :throw(:gnome, :roses)), (turn, gnome), (21, :throw(:goose, :roses))], 30)
+// Dad is asked to call off his toast on `day`, and Pip throws the gnome again on `gnome_day`.
+fn asking_dad(day: Int, gnome_day: Int) -> List<Setting> {
+  whole =
+    whole_month([june(2, :gnome, :roses), june(gnome_day, :gnome, :pond), june(22, :goose, :roses)])
   favour = Favour { asked_on: day, who: :dad, request: :call_off, spot: :roses, day: 29 }
-  asking(month.restore(whole.choices, [favour], 30), day)
+  asking(restore(whole.choices, [favour], 30), day)
 }
 
 const with_the_gnome = [
@@ -81,14 +81,12 @@ const with_the_gnome = [
 ]
 
 test "Dad has no word with a gnome that's in the air, until the morning that it lands" {
-  // It goes up on the 19th.
-  expect asking_dad(23, 18) == [bare(), bare()] and asking_dad(25, 18) == [bare(), bare()]
-  expect asking_dad(26, 18) == with_the_gnome
+  expect asking_dad(23, 19) == [bare(), bare()] and asking_dad(25, 19) == [bare(), bare()]
+  expect asking_dad(26, 19) == with_the_gnome
 }
 
 test "a gnome that's thrown after the favour stays in that day's row, and is gone from the next's" {
-  // It goes up on the 25th.
-  expect asking_dad(25, 26) == with_the_gnome and asking_dad(26, 26) == [bare(), bare()]
+  expect asking_dad(25, 25) == with_the_gnome and asking_dad(26, 25) == [bare(), bare()]
 }
 
 test "whoever is asked is busy with their own thing, just when it isn't in the air" (
@@ -127,14 +125,14 @@ test "at the wedding Rory has the diary, Gran the teapot and Biscuit the sock" {
 }
 
 test "a friend or an enemy whose thing is in the air has a bare table, and the same caption" {
-  friend = month_with([(1, :throw(:gnome, :roses)), (26, :throw(:gnome, :pond))], 30)
+  friend = whole_month([june(2, :gnome, :roses), june(25, :gnome, :pond)])
   expect opinions(friend) == [bare(caption: "Pip's best friend is Dad.")]
-  enemy = month_with([(23, :throw(:rocket, :pond)), (26, :throw(:ring_box, :roses))], 30)
+  enemy = whole_month([june(22, :rocket, :pond), june(25, :ring_box, :roses)])
   expect opinions(enemy) == [bare(caption: "Pip's worst enemy is Clive.")]
 }
 
 test "Mum has her pie back if it lands on the wedding" {
-  expect opinions(month_with([(21, :throw(:goose, :patio)), (23, :throw(:pie, :lawn))], 30))
+  expect opinions(whole_month([june(22, :goose, :patio), june(22, :pie, :lawn)]))
     == [plain(:pie, caption: "Pip's worst enemy is Mum.")]
 }
 

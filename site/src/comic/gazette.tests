@@ -1,6 +1,6 @@
-import ../rules/games { month_with }
+import ../rules/games { Throw, combinations, june, morning_of, whole_month }
 import ../rules/garden { Garden }
-import ../rules/month { Choice, last_strip }
+import ../rules/month { last_strip }
 import ../story/cast { Person, household }
 import ../story/things { Spot }
 import ./strip
@@ -36,11 +36,9 @@ test "the strip and the paper put Clive at the pond just when he's there" (
 }
 
 test "they do so whether or not anything lands on the wedding" {
-  for on_the_22nd in [Choice.own_up] + Spot.all.map(spot => Choice.throw(:goose, spot)) {
-    for on_the_25th in [Choice.own_up, :throw(:ring_box, :lawn), :throw(:gnome, :pond)] {
-      check_the_groom(month_with([(21, on_the_22nd), (26, on_the_25th)], last_strip))
-    }
-  }
+  on_the_22nd = Spot.all.map(spot => june(22, :goose, spot))
+  on_the_25th: List<Throw> = [june(25, :ring_box, :lawn), june(25, :gnome, :pond)]
+  for throws in combinations([on_the_22nd, on_the_25th]) { check_the_groom(whole_month(throws)) }
 }
 
 // Who the wedding strip and the paper each call the best friend, and then the worst enemy.
@@ -93,10 +91,10 @@ test "Clive doesn't shout once his search is called off, and isn't made a friend
 }
 
 test "a favour on the wedding day comes too late to change the friend or the enemy" {
-  var month = month_with([(21, :throw(:goose, :lawn)), (28, :throw(:gnome, :pond))], wedding_day)
+  var month = morning_of(wedding_day, [june(22, :goose, :lawn), june(27, :gnome, :pond)])
   games.ask_for(edit month, :gnome)
   expect month.standings().filter(it => it.count != 0).map(it => it.who) == [:gran]
   expect named(games.finished(month)) == [[:vicar], []]
 }
 
-expect named(month_with([], last_strip)) == [[], []]
+expect named(whole_month()) == [[], []]

@@ -1,4 +1,4 @@
-import ../rules/games { month_with, on_offer }
+import ../rules/games { june, morning_of, on_offer }
 import ../rules/month { last_strip }
 import ./outlook
 
@@ -7,13 +7,10 @@ fn read(month: Month, favour: Favour) -> List<Text> {
 }
 
 test "an offer names each thing that it would change, including one on the spot that's left" {
-  month = month_with(
-    [
-      (1, :throw(:gnome, :roses)), (21, :throw(:goose, :roses)), (22, :throw(:ball, :pond)),
-      (23, :throw(:pie, :patio)),
-    ],
-    23,
-  )
+  month = morning_of(23, [
+    june(2, :gnome, :roses), june(22, :goose, :roses), june(22, :ball, :pond),
+    june(22, :pie, :patio),
+  ])
   expect on_offer(month).map(it => read(month, it)) == [
     [
       "Ask Dad to call off his toast",
@@ -33,7 +30,7 @@ test "an offer names each thing that it would change, including one on the spot 
 }
 
 test "nobody is pushed out of an empty spot" {
-  month = month_with([(3, :throw(:pie, :patio)), (8, :throw(:sausage, :pond))], 12)
+  month = morning_of(12, [june(4, :pie, :patio), june(9, :sausage, :pond)])
   expect on_offer(month).map(it => read(month, it)) == [
     [
       "Ask the vicar to bring his tea to the pond",

@@ -1,12 +1,11 @@
-import ../rules/games { month_with }
-import ../rules/month { Choice, Tally }
+import ../rules/games { combinations, june, morning_of, whole_month }
+import ../rules/month { Tally }
 import ../rules/sky { Flight }
 import ../story/things { Spot }
 import ./forecast { forecast }
 import ./gazette
 import ./headings { heading, standfirst }
-import ./reader { said_on }
-import ./scrape_row { predicament }
+import ./reader { opening, said_on }
 
 fn read(month: Month, day: Int) -> List<Text> {
   var lines = List<Text>()
@@ -21,9 +20,9 @@ fn read(month: Month, day: Int) -> List<Text> {
 }
 
 test "Rory's need is an aside if the ball is at home, and a fuss if it isn't" {
-  expect read(month_with([], 5), 5)
+  expect read(morning_of(5), 5)
     == ["Rory needs the ball for kicking at the shed. It's just where it should be."]
-  expect read(month_with([(1, :throw(:ball, :pond))], 5), 5) == [
+  expect read(morning_of(5, [june(2, :ball, :pond)]), 5) == [
     "Rory needs the ball for kicking at the shed. Pip: Have you tried looking in Wednesday?",
     "Rory: Fine. I'll get a trampoline and BE the ball.",
     "New plan for the lawn: Rory's trampoline, 10 to 12 June.",
@@ -31,7 +30,7 @@ test "Rory's need is an aside if the ball is at home, and a fuss if it isn't" {
 }
 
 test "the strip of a week later shows the landing" {
-  month = month_with([(9, :throw(:birthday_cake, :roses))], 17)
+  month = morning_of(17, [june(10, :birthday_cake, :roses)])
   expect read(month, 17) == [
     "Thursday 17 June. Last Thursday's birthday cake arrives, still lit. The birthday cake lands on the roses.",
     "Gran's nap. Gran: A surprise party! And I'm warm at last! (1 gold star)",
@@ -40,13 +39,13 @@ test "the strip of a week later shows the landing" {
 }
 
 test "a thing in the air isn't on the table, or on Mr Sneed's head" {
-  panel = predicament(month_with([(14, :throw(:wig, :pond))], 21), 20)
+  panel = opening(morning_of(21, [june(15, :wig, :pond)]))
   expect panel.in_the_air == [:wig]
   expect panel.shot is :talk(talk) and talk.evidence.map(it => it.thing) == [:report_card, :hat]
 }
 
 test "the last strip has the landings of the whole week after" {
-  month = month_with([(24, :throw(:frog, :pond)), (30, :throw(:bouquet, :patio))], 30)
+  month = whole_month([june(23, :frog, :pond), june(29, :bouquet, :patio)])
   expect read(month, 30) == [
     "Wednesday 30 June. Last Wednesday's frog arrives, still wriggling. The frog lands on the pond.",
     "Mr Sneed's inspection. Mr Sneed: A frog! Keep it off! Full marks! Goodbye! (1 gold star)",
@@ -56,10 +55,10 @@ test "the last strip has the landings of the whole week after" {
 }
 
 test "the forecast is of next week, with the plans that have been made and no others" {
-  month = month_with([(1, :throw(:ball, :pond))], 4)
+  month = morning_of(4, [june(2, :ball, :pond)])
   expect forecast(month, none).shot is :forecast(before, _, _)
     and before.at(:lawn) == :busy(:washing)
-  later = month_with([(1, :throw(:ball, :pond))], 5)
+  later = morning_of(5, [june(2, :ball, :pond)])
   expect forecast(later, none).shot is :forecast(after, _, _)
     and after.at(:lawn) == :busy(:trampoline)
 }
@@ -69,20 +68,20 @@ fn says(month: Month, day: Int, words: Str) -> Bool {
 }
 
 test "with the phone in the air, the diary isn't read on to the answering machine" {
-  phone = (0, Choice.throw(:phone, :roses))
-  expect not predicament(month_with([phone], 5), 4).transcript().contains("machine")
-  for choice in [Choice.own_up, :throw(:diary, :pond)] {
-    that_day = month_with([phone, (4, choice)], 6)
+  phone = june(1, :phone, :roses)
+  expect not opening(morning_of(5, [phone])).transcript().contains("machine")
+  for diary in combinations([[june(5, :diary, :pond)]]) {
+    that_day = morning_of(6, [phone] + diary)
     expect not says(that_day, 5, "machine") and not says(that_day, 5, "phone")
-    expect read(month_with([phone, (4, choice)], 9), 5) == read(that_day, 5)
+    expect read(morning_of(9, [phone] + diary), 5) == read(that_day, 5)
   }
 
-  expect month_with([phone, (4, :throw(:diary, :pond))], 30).tally()
+  expect whole_month([phone, june(5, :diary, :pond)]).tally()
     == Tally { stars: 2, days_grounded: 29 }
 }
 
 test "with the phone at home, throwing it takes the poem along" {
-  month = month_with([(4, :throw(:phone, :patio))], 12)
+  month = morning_of(12, [june(5, :phone, :patio)])
   expect read(month, 5)[1..] == [
     "Pip has read Rory's diary aloud, on to the answering machine. Rory: Who's been in my room?",
     "Pip throws the phone over the fence. Pip: Message deleted. Well, postponed.",
@@ -92,9 +91,9 @@ test "with the phone at home, throwing it takes the poem along" {
 }
 
 test "with the speech in the air, Dad doesn't practise it, or miss it before he needs it" {
-  speech = (22, Choice.throw(:speech, :roses))
-  for choice in [Choice.own_up, :throw(:phone, :pond)] {
-    month = month_with([speech, (25, choice)], 29)
+  speech = june(22, :speech, :roses)
+  for phone in combinations([[june(24, :phone, :pond)]]) {
+    month = morning_of(29, [speech] + phone)
     for words in ["practise", "from the top", "trailed off", "New plan"] {
       expect not says(month, 24, words)
     }
@@ -103,30 +102,30 @@ test "with the speech in the air, Dad doesn't practise it, or miss it before he 
     expect says(month, 29, "Dad's speech hunt. Dad: All ninety pages! Nobody leave! (3 gold stars)")
   }
 
-  expect says(month_with([], 25), 24, "wants to practise")
-  expect month_with([speech, (25, :throw(:phone, :pond))], 30).tally()
+  expect says(morning_of(25), 24, "wants to practise")
+  expect whole_month([speech, june(24, :phone, :pond)]).tally()
     == Tally { stars: 4, days_grounded: 29 }
 }
 
 test "without the speech, Dad shows his slides, and the phone still gets Pip out of it" {
-  speech = (22, Choice.throw(:speech, :roses))
-  expect read(month_with([speech, (25, :throw(:phone, :pond))], 25), 24)[1..] == [
+  speech = june(22, :speech, :roses)
+  expect read(morning_of(25, [speech, june(24, :phone, :pond)]), 24)[1..] == [
     "Dad has found his old holiday slides. All nine hundred. Dad: Sit down, Pip. This is a car park in Margate.",
     "Pip throws the phone over the fence. Pip: It's for you, Dad! Fetch!",
     "Dad: Coming! Keep looking at the car park!",
   ]
-  expect says(month_with([speech], 25), 24, "Dad: BORING? Wait for the OTHER car park!")
+  expect says(morning_of(25, [speech]), 24, "Dad: BORING? Wait for the OTHER car park!")
 }
 
 test "Gran's plans for Pip use just the things that are at home" {
-  hat = (20, Choice.throw(:hat, :pond))
-  accordion = (22, Choice.throw(:accordion, :pond))
+  hat = june(21, :hat, :pond)
+  accordion = june(22, :accordion, :pond)
   openings = [
-    month_with([], 26),
-    month_with([hat], 26),
-    month_with([accordion], 26),
-    month_with([hat, accordion], 26),
-  ].map(month => predicament(month, 27).transcript())
+    morning_of(26),
+    morning_of(26, [hat]),
+    morning_of(26, [accordion]),
+    morning_of(26, [hat, accordion]),
+  ].map(month => opening(month).transcript())
   expect openings == [
     "Gran has put Pip down for a solo at the wedding, in costume. Gran: You'll look just like me!",
     "Gran has put Pip down for a solo at the wedding. It has nine verses. Gran: You'll sound just like me!",
@@ -136,10 +135,7 @@ test "Gran's plans for Pip use just the things that are at home" {
 }
 
 test "the goose, the ball and the rocket all come down on the vows" {
-  month = month_with(
-    [(21, :throw(:goose, :lawn)), (22, :throw(:ball, :lawn)), (23, :throw(:rocket, :lawn))],
-    30,
-  )
+  month = whole_month([june(22, :goose, :lawn), june(22, :ball, :lawn), june(22, :rocket, :lawn)])
   expect says(
     month,
     29,
@@ -190,7 +186,7 @@ test "a fuss's last panel shows the plan that its caption names" (picks: List<u8
 }
 
 test "day 4's tip warns of the drums that can take the roses from Dad's speech hunt" {
-  month = month_with([(22, :throw(:speech, :roses)), (27, :throw(:accordion, :pond))], 29)
+  month = morning_of(29, [june(22, :speech, :roses), june(26, :accordion, :pond)])
   expect says(month, 25, "New plan for the roses: Dad's speech hunt, 26 to 29 June.")
   expect says(month, 29, "These aren't lyrics. MUM! (Grounded 6 days)")
   expect standfirst(4).contains("a new plan takes its spot")
@@ -218,7 +214,7 @@ test "a favour has its own row, after the morning's need and before the scrape" 
     "Dad is having a word with the gnome. Pip: You owe me one. Will you call off your barbecue on Thursday?",
     "Dad: A man's word is his bond. I'll be in the shed.",
     "New plan for the patio: Nobody, on 10 June.",
-    predicament(games.barbecue_called_off(), 8).transcript(),
+    opening(games.barbecue_called_off()).transcript(),
   ]
   expect read(games.band_brought_over(), 14)[1..] == [
     "Rory is sighing into the diary. Pip: You owe me one. Will you bring your band to the roses on Sunday?",
@@ -242,10 +238,8 @@ test "a favour's last panel shows its plan, even once a later one has taken the 
 }
 
 test "a favour called off on the morning of a fuss doesn't rub out the fuss's new plan" {
-  var month = month_with(
-    [(1, :throw(:gnome, :roses)), (12, :throw(:rocket, :roses)), (15, :throw(:speech, :pond))],
-    19,
-  )
+  var month =
+    morning_of(19, [june(2, :gnome, :roses), june(13, :rocket, :roses), june(16, :speech, :pond)])
   morning = tiers(month, 19)
   games.ask_for(edit month, :rocket)
   expect says(month, 19, "Will you call off your speech hunt on Sunday?")
@@ -274,7 +268,7 @@ const cancelling = "Gran: Cancel the toast. We're dancing to Rory's drums."
 const dancing = "Gran: Then we're dancing to Rory's drums."
 
 test "Gran doesn't cancel a toast that has moved to the patio" {
-  var month = month_with([(1, :throw(:gnome, :roses)), (22, :throw(:ball, :patio))], 23)
+  var month = morning_of(23, [june(2, :gnome, :roses), june(22, :ball, :patio)])
   games.ask_for(edit month, :ball)
   games.own_up_until(edit month, 26)
   expect month.choose(:throw(:accordion, :lawn))
@@ -290,24 +284,24 @@ test "Gran doesn't cancel a toast that has moved to the patio" {
 }
 
 test "Gran cancels the toast at the roses, unless Dad's search has ended it already" {
-  accordion = (27, Choice.throw(:accordion, :lawn))
-  month = month_with([accordion], 29)
+  accordion = june(26, :accordion, :lawn)
+  month = morning_of(29, [accordion])
   expect read(month, 27)[1] == cancelling
   expect Spot.all.all(
     spot => garden.Garden(month.sky, month.favours, 29, 29).at(spot) != :busy(:toast)
   )
-  expect read(month_with([(25, :throw(:speech, :pond)), accordion], 29), 27)[1] == dancing
+  expect read(morning_of(29, [june(24, :speech, :pond), accordion]), 27)[1] == dancing
 }
 
 test "Pip's excuse for a missing thing depends on the day that she threw it" {
   expect says(
-    month_with([(0, :throw(:phone, :roses))], 3),
+    morning_of(3, [june(1, :phone, :roses)]),
     3,
     "Pip: I expect it'll turn up. On Tuesday.",
   )
-  expect says(month_with([(3, :throw(:pie, :roses))], 7), 7, "Pip: It's all a bit up in the air.")
+  expect says(morning_of(7, [june(4, :pie, :roses)]), 7, "Pip: It's all a bit up in the air.")
   expect says(
-    month_with([(6, :throw(:hat, :roses))], 12),
+    morning_of(12, [june(7, :hat, :roses)]),
     12,
     "Pip: It isn't lost. It's early for Monday.",
   )
@@ -322,7 +316,7 @@ test "the line beside the date counts down to the wedding" {
 }
 
 test "Dad still practises and needs his speech once he has called off his toast" {
-  var month = month_with([(1, :throw(:gnome, :roses)), (21, :throw(:goose, :roses))], 23)
+  var month = morning_of(23, [june(2, :gnome, :roses), june(22, :goose, :roses)])
   games.ask_for(edit month, :goose)
   expect says(month, 23, "Will you call off your toast on Tuesday?")
   games.own_up_until(edit month, last_strip)

@@ -1,9 +1,9 @@
 // No line says what the sky or the garden's plans contradict. These tests strike out of each line
 // whatever is true on its day, and fail if the rest still speaks of the sky, or of stopping a plan.
 // So a new remark has to be listed here, with when it's true.
-import ../rules/games { in_the_air, month_with }
+import ../rules/games { Throw, combinations, in_the_air, june, morning_of, whole_month }
 import ../rules/garden { Garden, Scene }
-import ../rules/month { Choice, Month, last_strip, replay }
+import ../rules/month { Choice, Month, last_strip }
 import ../story/dates { wedding_day, weekday }
 import ../story/scrape { scrapes }
 import ../story/things { Spot }
@@ -75,9 +75,9 @@ fn untrue_of_the_sky(month: Month) -> List<Line> {
 
 test "whatever is said of the sky is true, after any one throw" {
   set_time_limit(120s)
-  for turn, scrape in scrapes {
+  for scrape in scrapes {
     for way in scrape.ways_out {
-      expect untrue_of_the_sky(month_with([(turn, :throw(way.thing, :roses))], last_strip)) == []
+      expect untrue_of_the_sky(whole_month([june(scrape.day, way.thing, :roses)])) == []
     }
   }
 }
@@ -153,18 +153,22 @@ fn rearranged(month: Month, choices: [Choice], spare: Int) -> List<Month> {
 
 // Dad owes Pip two favours, Mum and Mr Sneed owe one each, and something is due at each of their
 // spots. The accordion is in the air when Gran needs it.
-const before_the_drums: List<(Int, Choice)> = [
-  (1, :throw(:gnome, :roses)), (3, :throw(:sock, :lawn)), (6, :throw(:paint, :roses)),
-  (10, :throw(:goose, :roses)), (21, :throw(:goose, :roses)), (22, :throw(:ball, :patio)),
-  (23, :throw(:pie, :pond)), (27, :throw(:accordion, :lawn)),
+const before_the_drums: List<Throw> = [
+  june(2, :gnome, :roses), june(4, :sock, :lawn), june(7, :paint, :roses),
+  june(11, :goose, :roses), june(22, :goose, :roses), june(22, :ball, :patio),
+  june(22, :pie, :pond), june(26, :accordion, :lawn),
 ]
 
 test "Gran cancels the toast just when the band takes its spot, after any two favours" {
   set_time_limit(120s)
   var outcries = Set<Text>()
-  for on_the_24th in [Choice.own_up, :throw(:speech, :pond)] {
-    choices = month_with(before_the_drums + [(25, on_the_24th)], last_strip).choices
-    for month in rearranged(replay(choices[..24], 23), choices, 2) {
+  for on_the_24th in combinations([[june(24, :speech, :pond)]]) {
+    choices = whole_month(before_the_drums + on_the_24th).choices
+    for month in rearranged(
+      morning_of(23, before_the_drums.filter(it => it.day < 23)),
+      choices,
+      2,
+    ) {
       expect untrue_of_the_plans(month) == []
       outcry = lines_of(month).first_where(it => it.words.ends_with("dancing to Rory's drums."))
         else panic("Gran always misses the accordion")

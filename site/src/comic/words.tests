@@ -1,6 +1,6 @@
 // No line has anyone use a thing that's in the air. A program can't tell what a line implies, so
 // these tests stop at each line that might, until someone has read it and listed it here.
-import ../rules/games { in_the_air, month_with }
+import ../rules/games { in_the_air, june, whole_month }
 import ../rules/garden { Scene }
 import ../rules/landing { Landing }
 import ../rules/month { Month, last_strip }
@@ -166,12 +166,12 @@ const told_the_same_without: List<(Int, Thing)> = [
 test "a scrape is told another way when one of its ways out has gone, or is known not to need it" {
   var unchanged = Set<(Int, Thing)>()
   for turn, scrape in scrapes {
-    usual = telling(month_with([], last_strip), turn)
+    usual = telling(whole_month(), turn)
     for earlier in 0..turn {
       for way in scrape.ways_out {
         if scrape.day - scrapes[earlier].day >= 7 { continue }
         if scrapes[earlier].way_out(way.thing) is none { continue }
-        month = month_with([(earlier, :throw(way.thing, :lawn))], last_strip)
+        month = whole_month([june(scrapes[earlier].day, way.thing, :lawn)])
         if telling(month, turn) == usual { unchanged.add((scrape.day, way.thing)) }
       }
     }

@@ -1,8 +1,19 @@
 // Whole games, for other tests to use.
-import ../story/scrape { scrapes }
+import ../story/scrape { Scrape, scrapes }
 import ../story/things { Spot, Thing }
 import ./favour { Favour }
 import ./month { Choice, Month, last_strip, replay, restore }
+
+pub data Throw { day: Int, thing: Thing, spot: Spot }
+
+// `june(23, :veil, :lawn)` throws the veil at the lawn on 23 June.
+pub fn june(day: Int, thing: Thing, spot: Spot) -> Throw { Throw { day, thing, spot } }
+
+// The three scrapes of 22 June have different things, so the thing says which is meant.
+fn Throw.turn(self) -> Int {
+  scrapes.find_where(it => it.day == @day and it.way_out(@thing) is not none)
+    else panic("no scrape of that day has that thing")
+}
 
 // Every favour that's on offer now, under any thing in the air.
 pub fn on_offer(month: Month) -> List<Favour> {
@@ -36,32 +47,55 @@ pub fn before_turn(whole: Month, turn: Int) -> Month {
   restore(whole.choices[..turn], whole.favours, scrapes[turn].day)
 }
 
-// Plays to `today`, owning up to every scrape but those whose turns are given.
-pub fn month_with(throws: [(Int, Choice)], today: Int) -> Month {
+// The morning of `today`. Pip has made these throws, and owned up to every other scrape.
+pub fn morning_of(today: Int, throws: [Throw] = []) -> Month {
+  month = attempt(today, throws)
+  expect month.today == today
+  month
+}
+
+pub fn whole_month(throws: [Throw] = []) -> Month { morning_of(last_strip, throws) }
+
+// Like `morning_of`, but the game stops short at a throw of a thing that's still in the air. Of two
+// throws for one scrape, the later in the list is made.
+pub fn attempt(today: Int, throws: [Throw]) -> Month {
   var choices = List.filled(scrapes.count(it => it.day < today), Choice.own_up)
-  for (turn, choice) in throws { choices[turn] = choice }
+  for throw in throws { choices[throw.turn()] = :throw(throw.thing, throw.spot) }
   replay(choices, today)
+}
+
+// Each of a scrape's things, thrown at each of the spots.
+pub fn throws_in(scrape: Scrape, spots: [Spot]) -> List<Throw> {
+  scrape.ways_out.flat_map(way => spots.map(spot => june(scrape.day, way.thing, spot)))
+}
+
+// Every list of throws that takes one of each scrape's `options`, or none.
+pub fn combinations(options: [List<Throw>]) -> List<List<Throw>> {
+  var found: List<List<Throw>> = [[]]
+  for throws in options {
+    found = found + found.flat_map(earlier => throws.map(throw => earlier + [throw]))
+  }
+
+  found
 }
 
 // Every way to settle the scrape of `turn`, after up to two throws in the week before it. Pip owns
 // up on every other turn, and each game has reached the next morning.
 pub fn leading_to(turn: Int) -> List<Month> {
   scrape = scrapes[turn]
-  var earlier = List<(Int, Choice)>()
-  for at, other in scrapes[..turn] {
-    if scrape.day - other.day > 7 { continue }
-    earlier.append(other.ways_out.map(way => (at, Choice.throw(way.thing, :roses))))
-  }
-
-  var weeks: List<List<(Int, Choice)>> = [[]]
+  earlier =
+    scrapes[..turn].filter(it => scrape.day - it.day <= 7).flat_map(it => throws_in(it, [:roses]))
+  var weeks: List<List<Throw>> = [[]]
   for i, first in earlier {
     weeks.push([first])
-    for second in earlier[i + 1..].filter(it => it.0 != first.0) { weeks.push([first, second]) }
+    for second in earlier[i + 1..].filter(it => it.turn() != first.turn()) {
+      weeks.push([first, second])
+    }
   }
 
-  choices = scrape.ways_out.map(way => Choice.throw(way.thing, :lawn)) + [Choice.own_up]
+  choices = combinations([throws_in(scrape, [:lawn])])
   weeks
-    .flat_map(week => choices.map(choice => month_with(week + [(turn, choice)], scrape.day + 1)))
+    .flat_map(week => choices.map(choice => attempt(scrape.day + 1, week + choice)))
     .filter(month => month.today > scrape.day)
 }
 
@@ -87,44 +121,39 @@ pub fn ask_for(edit month: Month, thing: Thing) {
 
 // Dad calls off the barbecue that the frog is heading for.
 pub fn barbecue_called_off() -> Month {
-  var month = month_with([(1, :throw(:gnome, :roses)), (2, :throw(:frog, :patio))], 9)
+  var month = morning_of(9, [june(2, :gnome, :roses), june(3, :frog, :patio)])
   ask_for(edit month, :frog)
   month
 }
 
 // Rory brings his band to the roses for the rocket, and pushes out Gran.
 pub fn band_brought_over() -> Month {
-  var month = month_with([(0, :throw(:phone, :patio)), (12, :throw(:rocket, :roses))], 14)
+  var month = morning_of(14, [june(1, :phone, :patio), june(13, :rocket, :roses)])
   ask_for(edit month, :rocket)
   month
 }
 
 // Clive calls off the wedding day of his search, from under the goose.
 pub fn search_called_off() -> Month {
-  var month = month_with(
-    [(2, :throw(:frog, :pond)), (21, :throw(:goose, :pond)), (26, :throw(:ring_box, :pond))],
-    26,
-  )
+  var month =
+    morning_of(26, [june(3, :frog, :pond), june(22, :goose, :pond), june(25, :ring_box, :pond)])
   ask_for(edit month, :goose)
   month
 }
 
 // Dad brings his toast to the patio, for the ball and the pie, and pushes out Mum.
 pub fn toast_brought_over() -> Month {
-  var month = month_with(
-    [
-      (1, :throw(:gnome, :roses)), (21, :throw(:teapot, :lawn)), (22, :throw(:ball, :patio)),
-      (23, :throw(:pie, :patio)),
-    ],
-    23,
-  )
+  var month = morning_of(23, [
+    june(2, :gnome, :roses), june(22, :teapot, :lawn), june(22, :ball, :patio),
+    june(22, :pie, :patio),
+  ])
   ask_for(edit month, :ball)
   month
 }
 
 // Biscuit brings his digging to the lawn, for the clock.
 pub fn digging_brought_over() -> Month {
-  var month = month_with([(0, :throw(:report_card, :roses)), (5, :throw(:clock, :lawn))], 8)
+  var month = morning_of(8, [june(1, :report_card, :roses), june(6, :clock, :lawn)])
   ask_for(edit month, :clock)
   month
 }
@@ -132,13 +161,10 @@ pub fn digging_brought_over() -> Month {
 // Mr Sneed takes the photo to the patio, and Dad calls off his toast, so the goose and the ball
 // land on two empty spots.
 pub fn wedding_with_two_gaps() -> Month {
-  var month = month_with(
-    [
-      (1, :throw(:gnome, :roses)), (10, :throw(:goose, :roses)), (21, :throw(:goose, :roses)),
-      (22, :throw(:ball, :pond)), (23, :throw(:rocket, :patio)),
-    ],
-    23,
-  )
+  var month = morning_of(23, [
+    june(2, :gnome, :roses), june(11, :goose, :roses), june(22, :goose, :roses),
+    june(22, :ball, :pond), june(22, :rocket, :patio),
+  ])
   expect month.ask(Favour { asked_on: 23, who: :dad, request: :call_off, spot: :roses, day: 29 })
   own_up_until(edit month, 24)
   ask_for(edit month, :rocket)
@@ -148,20 +174,16 @@ pub fn wedding_with_two_gaps() -> Month {
 
 // On 23 June Mr Sneed, whose wig lands on the 28th, brings the wedding photo to the patio.
 pub fn photo_brought_over() -> Month {
-  var month = month_with(
-    [(10, :throw(:goose, :roses)), (20, :throw(:wig, :lawn)), (23, :throw(:rocket, :patio))],
-    23,
-  )
+  var month =
+    morning_of(23, [june(11, :goose, :roses), june(21, :wig, :lawn), june(22, :rocket, :patio)])
   ask_for(edit month, :rocket)
   month
 }
 
 // On 22 June Mr Sneed, whose wig lands on the 28th, brings his inspection of the 27th to the pond.
 pub fn inspection_brought_over() -> Month {
-  var month = month_with(
-    [(10, :throw(:goose, :roses)), (19, :throw(:sausage, :pond)), (20, :throw(:wig, :lawn))],
-    22,
-  )
+  var month =
+    morning_of(22, [june(11, :goose, :roses), june(20, :sausage, :pond), june(21, :wig, :lawn)])
   ask_for(edit month, :sausage)
   month
 }

@@ -1,7 +1,7 @@
 import ../story/cast { Person }
 import ../story/needs { needs }
 import ./family { Reaction }
-import ./games
+import ./games { june, morning_of }
 import ./garden { Garden }
 
 test "the day doesn't end until its scrape does, and a scrape is only settled once" {
@@ -37,7 +37,7 @@ test "a save can't skip days or throw what's in the air" {
 }
 
 test "the three choices of 22 June are taken back one at a time, and no further" {
-  var month = games.month_with([(21, :throw(:goose, :lawn)), (23, :throw(:pie, :pond))], 23)
+  var month = morning_of(23, [june(22, :goose, :lawn), june(22, :pie, :pond)])
   expect not month.can_take_back()
   month = replay(month.choices, 22)
   left_aloft: List<List<Thing>> = [[:goose], [:goose], [], []]

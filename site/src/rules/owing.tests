@@ -1,6 +1,6 @@
-import ./games { finished, month_with, on_offer, own_up_until }
+import ./games { Throw, finished, june, morning_of, on_offer, own_up_until, whole_month }
 import ./garden { Scene }
-import ./month { Choice, Month, Tally, last_strip }
+import ./month { Month, Tally, last_strip }
 
 // The counts that aren't 0.
 fn counts(month: Month) -> List<(Person, Int)> {
@@ -12,19 +12,19 @@ fn scenes(month: Month, day: Int) -> List<Scene> {
 }
 
 test "Dad can call off his barbecue once he owes Pip, and the frog lands on nobody" {
-  throws = [(1, Choice.throw(:gnome, :roses)), (2, Choice.throw(:frog, :patio))]
-  expect on_offer(month_with(throws, 8)) == []
-  expect on_offer(month_with(throws, 9))
+  throws = [june(2, :gnome, :roses), june(3, :frog, :patio)]
+  expect on_offer(morning_of(8, throws)) == []
+  expect on_offer(morning_of(9, throws))
     == [Favour { asked_on: 9, who: :dad, request: :call_off, spot: :patio, day: 10 }]
   month = games.barbecue_called_off()
   expect counts(month) == [] and month.open_scrape() is not none
   expect finished(month).landings()[2].scene == :empty
   expect finished(month).tally() == Tally { stars: 1, days_grounded: 29 }
-  expect month_with(throws, last_strip).tally() == Tally { stars: 1, days_grounded: 31 }
+  expect whole_month(throws).tally() == Tally { stars: 1, days_grounded: 31 }
 }
 
 test "Rory can bring his band to the rocket, at Gran's expense" {
-  expect on_offer(month_with([(0, :throw(:phone, :patio)), (12, :throw(:rocket, :roses))], 14)) == [
+  expect on_offer(morning_of(14, [june(1, :phone, :patio), june(13, :rocket, :roses)])) == [
     Favour { asked_on: 14, who: :rory, request: :come_over(:band, :gran), spot: :roses, day: 20 },
   ]
   var month = games.band_brought_over()
@@ -52,13 +52,10 @@ test "Clive leaves the pond for the wedding, and is back for the ring box" {
 }
 
 test "Dad's toast catches the ball on the patio, and the vows offer nothing" {
-  before = month_with(
-    [
-      (1, :throw(:gnome, :roses)), (21, :throw(:teapot, :lawn)), (22, :throw(:ball, :patio)),
-      (23, :throw(:pie, :patio)),
-    ],
-    23,
-  )
+  before = morning_of(23, [
+    june(2, :gnome, :roses), june(22, :teapot, :lawn), june(22, :ball, :patio),
+    june(22, :pie, :patio),
+  ])
   expect before.sky.aloft(23).map(flight => before.offers(flight).size) == [0, 1, 1]
   month = finished(games.toast_brought_over())
   expect scenes(month, 29) == [:busy(:photo), :empty, :busy(:vows), :busy(:toast)]
@@ -67,13 +64,13 @@ test "Dad's toast catches the ball on the patio, and the vows offer nothing" {
   expect month.tally() == Tally { stars: 7, days_grounded: 27 }
 }
 
-const two_offers: List<(Int, Choice)> = [
-  (0, :throw(:phone, :patio)), (1, :throw(:gnome, :roses)), (11, :throw(:clock, :roses)),
-  (12, :throw(:rocket, :roses)),
+const two_offers: List<Throw> = [
+  june(1, :phone, :patio), june(2, :gnome, :roses), june(12, :clock, :roses),
+  june(13, :rocket, :roses),
 ]
 
 test "there's one favour a day, and only before the scrape" {
-  morning = month_with(two_offers, 14)
+  morning = morning_of(14, two_offers)
   [marrow, band] = on_offer(morning) else panic("there should be two offers")
   var asked = copy morning, settled = copy morning
   expect asked.ask(marrow) and on_offer(asked) == [] and not asked.ask(band)
@@ -86,6 +83,6 @@ test "there's one favour a day, and only before the scrape" {
 
 test "owning up all month gives no offers and no counts" {
   for day in 1..=last_strip {
-    expect on_offer(month_with([], day)) == [] and counts(month_with([], day)) == []
+    expect on_offer(morning_of(day)) == [] and counts(morning_of(day)) == []
   }
 }

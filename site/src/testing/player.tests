@@ -1,8 +1,8 @@
 // What page tests do as a player.
 import json
 import test_tabs { BrowserTab, css, open_tab }
-import ../rules/month { Choice, Month }
-import ../story/scrape { scrapes }
+import ../rules/games { Throw, morning_of }
+import ../rules/month { Month }
 import ../story/things { Spot, Thing }
 
 pub fn throw(tab: BrowserTab, thing: Thing, spot: Spot) {
@@ -26,16 +26,15 @@ pub fn open_game(month: Month) -> BrowserTab {
 
 // Opens a game on the morning of `today`. Pip has owned up on every turn but the given ones. The
 // save is written as it was before there were favours.
-pub fn open_on(today: Int, throws: [(Int, Thing, Spot)]) -> BrowserTab {
-  var choices = List.filled(scrapes.count(it => it.day < today), Choice.own_up)
-  for (turn, thing, spot) in throws { choices[turn] = :throw(thing, spot) }
+pub fn open_on(today: Int, throws: [Throw]) -> BrowserTab {
+  choices = morning_of(today, throws).choices
   tab = open_tab("/")
   tab.store(:local, "month", "\{\"choices\":{json.encode(choices)},\"today\":{today}}")
   tab
 }
 
 // With reduced motion, every panel is finished as soon as it's drawn.
-pub fn open_still(today: Int, throws: [(Int, Thing, Spot)]) -> BrowserTab {
+pub fn open_still(today: Int, throws: [Throw]) -> BrowserTab {
   tab = open_on(today, throws)
   tab.set_reduced_motion(true)
   tab.reload()
