@@ -1,6 +1,8 @@
 // Favours on the page.
 import test_tabs { BrowserTab, css, open_tab }
-import ./rules/games { Throw, june }
+import ./rules/games {
+  frog_for_the_barbecue, june, rocket_for_the_bonfire, two_for_the_buffet, two_offers,
+}
 import ./testing/player { counts, has_panel, open_game, open_on, tally }
 
 with test_tabs
@@ -41,7 +43,7 @@ fn own_up_and_turn(tab: BrowserTab) {
 }
 
 test "Dad calls off his barbecue, in a row before the scrape, and the frog lands on nobody" {
-  tab = open_on(8, [june(2, :gnome, :roses), june(3, :frog, :patio)])
+  tab = open_on(8, frog_for_the_barbecue)
   expect offers(tab) == []
   own_up_and_turn(tab)
   expect tab.texts(css(".offer > *")) == [
@@ -64,7 +66,7 @@ const band = "Ask Rory to bring his band to the roses, pushing out Gran's bonfir
 const marrow = "Ask Dad to call off his marrow"
 
 test "Rory brings his band over, and the speech's card then warns of taking the roses from him" {
-  tab = open_on(14, [june(1, :phone, :patio), june(13, :rocket, :roses)])
+  tab = open_on(14, rocket_for_the_bonfire)
   expect tab.texts(css(".offer > *")) == [
     band,
     "The rocket would land on Rory's band instead. It needs more noise, or some fireworks.",
@@ -79,7 +81,7 @@ test "Rory brings his band over, and the speech's card then warns of taking the 
 
 test "asking brings the favour's row into view, on a wide screen and on a phone" {
   for width in [1280, 390] {
-    tab = open_on(14, [june(1, :phone, :patio), june(13, :rocket, :roses)])
+    tab = open_on(14, rocket_for_the_bonfire)
     tab.resize(width, 700)
     tab.click(band)
     question = tab.bounding_box(css("[aria-label*='You owe me one']"))
@@ -88,13 +90,8 @@ test "asking brings the favour's row into view, on a wide screen and on a phone"
   }
 }
 
-const for_the_wedding: List<Throw> = [
-  june(2, :gnome, :roses), june(22, :teapot, :lawn), june(22, :ball, :patio),
-  june(22, :pie, :patio),
-]
-
 test "the vows offer nothing, and an offer for the patio names both things that are due there" {
-  tab = open_on(23, for_the_wedding)
+  tab = open_on(23, two_for_the_buffet)
   toast: List<Text> = [
     "Ask Dad to bring his toast to the patio, pushing out Mum's buffet",
     "The ball would land on Dad's toast instead. He needs gossip, and a knock for the cork.",
@@ -107,11 +104,6 @@ test "the vows offer nothing, and an offer for the patio names both things that 
       and not tab.overflows_horizontally(css(".arrivals"))
   }
 }
-
-const two_offers: List<Throw> = [
-  june(1, :phone, :patio), june(2, :gnome, :roses), june(12, :clock, :roses),
-  june(13, :rocket, :roses),
-]
 
 test "one favour a day outlasts a reload, and is taken back after the scrape" {
   tab = open_on(14, two_offers)
@@ -146,7 +138,7 @@ const link = "Ask a favour first"
 const barbecue = "Ask Dad to call off his barbecue"
 
 test "the link to the offers is there just while there's one to ask" {
-  tab = open_on(8, [june(2, :gnome, :roses), june(3, :frog, :patio)])
+  tab = open_on(8, frog_for_the_barbecue)
   expect not tab.is_visible(link)
   own_up_and_turn(tab)
   expect tab.texts(css(".chooser .actions > *")) == [link, own_up, "Pick a spot"]
@@ -175,7 +167,7 @@ fn is_in_view(tab: BrowserTab, label: Str, window_height: F64) -> Bool {
 
 test "the link brings the offer into view with the focus, and asks nothing, on a phone too" {
   for width in [390, 1280] {
-    tab = open_on(9, [june(2, :gnome, :roses), june(3, :frog, :patio)])
+    tab = open_on(9, frog_for_the_barbecue)
     tab.resize(width, 700)
     (address, save) = (tab.address(), tab.stored(:local, "month"))
     expect not is_in_view(tab, barbecue, 700) and not tab.overflows_horizontally(css("html"))
@@ -199,7 +191,7 @@ test "the link goes to the first of a thing's offers" {
 }
 
 test "the link passes over a thing with no offer, and picks the first of two that are the same" {
-  tab = open_on(23, for_the_wedding)
+  tab = open_on(23, two_for_the_buffet)
   tab.click(link)
   expect tab.is_focused(css(".arrivals li:nth-child(2) .offer button"))
   expect tab.count(css("#first-offer")) == 1

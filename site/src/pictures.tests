@@ -1,6 +1,6 @@
 // These tests read the canvases back, a pixel at a time.
 import test_tabs { BrowserTab, TestColor, css, wait }
-import ./rules/games { Throw, june }
+import ./rules/games { june, three_on_the_lawn }
 import ./story/things { Spot }
 import ./testing/palette {
   blue, brown, floorboards, open_mouth, orange, peach, purple, red, tan, white, yellow,
@@ -255,10 +255,6 @@ test "the wedding cake is on the buffet unless it's in the air" {
   expect big_picture(open_still(29, [])).at(686, 238) == white
   expect big_picture(open_still(29, [june(27, :wedding_cake, :pond)])).at(686, 238) == red
 }
-
-const three_on_the_lawn: List<Throw> = [
-  june(22, :goose, :lawn), june(22, :ball, :lawn), june(22, :rocket, :lawn),
-]
 
 // Those of the vicar, Clive and Bea who show skin both on the cheek and in the middle of the face.
 fn faces_seen(tab: BrowserTab) -> List<Text> {

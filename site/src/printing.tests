@@ -1,6 +1,6 @@
 // These tests read the canvases back while the page is being printed.
 import test_tabs { BrowserTab, TestColor, css, wait }
-import ./rules/games { Throw, june }
+import ./rules/games { Throw, june, rocket_for_the_bonfire }
 import ./testing/palette { caption_yellow, guests_skin, open_mouth, peach, purple, white }
 import ./testing/pixels { forecast, panel, panel_at }
 import ./testing/player { open_on, throw }
@@ -111,7 +111,7 @@ test "the forecast is printed in pencil, with the throw that Pip is aiming now" 
 
 test "a favour's row is printed, with its talk in ink and its plan in pencil" {
   set_time_limit(120s)
-  tab = open_short(14, [june(1, :phone, :patio), june(13, :rocket, :roses)])
+  tab = open_short(14, rocket_for_the_bonfire)
   tab.click(css(".offer button"))
   tab.set_printing(true)
   [question, answer, plan, ..] = panels(tab) else panic("the favour has three panels")

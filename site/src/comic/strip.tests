@@ -1,4 +1,4 @@
-import ../rules/games { combinations, june, morning_of, whole_month }
+import ../rules/games { combinations, june, morning_of, three_on_the_lawn, whole_month }
 import ../rules/month { Tally }
 import ../rules/sky { Flight }
 import ../story/things { Spot }
@@ -135,7 +135,7 @@ test "Gran's plans for Pip use just the things that are at home" {
 }
 
 test "the goose, the ball and the rocket all come down on the vows" {
-  month = whole_month([june(22, :goose, :lawn), june(22, :ball, :lawn), june(22, :rocket, :lawn)])
+  month = whole_month(three_on_the_lawn)
   expect says(
     month,
     29,

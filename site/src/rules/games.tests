@@ -112,6 +112,11 @@ pub fn own_up_until(edit month: Month, day: Int) {
   }
 }
 
+pub fn finished(take month: Month) -> Month {
+  own_up_until(edit month, last_strip)
+  month
+}
+
 // Asks the one favour that a thing in the air offers.
 pub fn ask_for(edit month: Month, thing: Thing) {
   offers =
@@ -119,19 +124,31 @@ pub fn ask_for(edit month: Month, thing: Thing) {
   expect offers.size == 1 and month.ask(offers[0])
 }
 
+// Dad owes Pip from 9 June, and the frog is due on his barbecue on the 10th.
+pub const frog_for_the_barbecue: List<Throw> = [june(2, :gnome, :roses), june(3, :frog, :patio)]
+
 // Dad calls off the barbecue that the frog is heading for.
 pub fn barbecue_called_off() -> Month {
-  var month = morning_of(9, [june(2, :gnome, :roses), june(3, :frog, :patio)])
+  var month = morning_of(9, frog_for_the_barbecue)
   ask_for(edit month, :frog)
   month
 }
 
+// Rory owes Pip from 8 June, and the rocket is due on Gran's bonfire on the 20th.
+pub const rocket_for_the_bonfire: List<Throw> = [june(1, :phone, :patio), june(13, :rocket, :roses)]
+
 // Rory brings his band to the roses for the rocket, and pushes out Gran.
 pub fn band_brought_over() -> Month {
-  var month = morning_of(14, [june(1, :phone, :patio), june(13, :rocket, :roses)])
+  var month = morning_of(14, rocket_for_the_bonfire)
   ask_for(edit month, :rocket)
   month
 }
+
+// On 14 June, Dad could call off his marrow, and Rory could bring his band over.
+pub const two_offers: List<Throw> = [
+  june(1, :phone, :patio), june(2, :gnome, :roses), june(12, :clock, :roses),
+  june(13, :rocket, :roses),
+]
 
 // Clive calls off the wedding day of his search, from under the goose.
 pub fn search_called_off() -> Month {
@@ -141,12 +158,15 @@ pub fn search_called_off() -> Month {
   month
 }
 
+// Dad owes Pip. The teapot is due on the vows, and the ball and the pie on Mum's buffet.
+pub const two_for_the_buffet: List<Throw> = [
+  june(2, :gnome, :roses), june(22, :teapot, :lawn), june(22, :ball, :patio),
+  june(22, :pie, :patio),
+]
+
 // Dad brings his toast to the patio, for the ball and the pie, and pushes out Mum.
 pub fn toast_brought_over() -> Month {
-  var month = morning_of(23, [
-    june(2, :gnome, :roses), june(22, :teapot, :lawn), june(22, :ball, :patio),
-    june(22, :pie, :patio),
-  ])
+  var month = morning_of(23, two_for_the_buffet)
   ask_for(edit month, :ball)
   month
 }
@@ -188,7 +208,7 @@ pub fn inspection_brought_over() -> Month {
   month
 }
 
-pub fn finished(take month: Month) -> Month {
-  own_up_until(edit month, last_strip)
-  month
-}
+// They all come down on the vows.
+pub const three_on_the_lawn: List<Throw> = [
+  june(22, :goose, :lawn), june(22, :ball, :lawn), june(22, :rocket, :lawn),
+]

@@ -1,4 +1,7 @@
-import ./games { Throw, finished, june, morning_of, on_offer, own_up_until, whole_month }
+import ./games {
+  finished, frog_for_the_barbecue, morning_of, on_offer, own_up_until, rocket_for_the_bonfire,
+  two_for_the_buffet, two_offers, whole_month,
+}
 import ./garden { Scene }
 import ./month { Month, Tally, last_strip }
 
@@ -12,19 +15,18 @@ fn scenes(month: Month, day: Int) -> List<Scene> {
 }
 
 test "Dad can call off his barbecue once he owes Pip, and the frog lands on nobody" {
-  throws = [june(2, :gnome, :roses), june(3, :frog, :patio)]
-  expect on_offer(morning_of(8, throws)) == []
-  expect on_offer(morning_of(9, throws))
+  expect on_offer(morning_of(8, frog_for_the_barbecue)) == []
+  expect on_offer(morning_of(9, frog_for_the_barbecue))
     == [Favour { asked_on: 9, who: :dad, request: :call_off, spot: :patio, day: 10 }]
   month = games.barbecue_called_off()
   expect counts(month) == [] and month.open_scrape() is not none
   expect finished(month).landings()[2].scene == :empty
   expect finished(month).tally() == Tally { stars: 1, days_grounded: 29 }
-  expect whole_month(throws).tally() == Tally { stars: 1, days_grounded: 31 }
+  expect whole_month(frog_for_the_barbecue).tally() == Tally { stars: 1, days_grounded: 31 }
 }
 
 test "Rory can bring his band to the rocket, at Gran's expense" {
-  expect on_offer(morning_of(14, [june(1, :phone, :patio), june(13, :rocket, :roses)])) == [
+  expect on_offer(morning_of(14, rocket_for_the_bonfire)) == [
     Favour { asked_on: 14, who: :rory, request: :come_over(:band, :gran), spot: :roses, day: 20 },
   ]
   var month = games.band_brought_over()
@@ -52,10 +54,7 @@ test "Clive leaves the pond for the wedding, and is back for the ring box" {
 }
 
 test "Dad's toast catches the ball on the patio, and the vows offer nothing" {
-  before = morning_of(23, [
-    june(2, :gnome, :roses), june(22, :teapot, :lawn), june(22, :ball, :patio),
-    june(22, :pie, :patio),
-  ])
+  before = morning_of(23, two_for_the_buffet)
   expect before.sky.aloft(23).map(flight => before.offers(flight).size) == [0, 1, 1]
   month = finished(games.toast_brought_over())
   expect scenes(month, 29) == [:busy(:photo), :empty, :busy(:vows), :busy(:toast)]
@@ -63,11 +62,6 @@ test "Dad's toast catches the ball on the patio, and the vows offer nothing" {
   expect counts(month) == [(:mum, -1), (:dad, 1), (:vicar, 1)]
   expect month.tally() == Tally { stars: 7, days_grounded: 27 }
 }
-
-const two_offers: List<Throw> = [
-  june(1, :phone, :patio), june(2, :gnome, :roses), june(12, :clock, :roses),
-  june(13, :rocket, :roses),
-]
 
 test "there's one favour a day, and only before the scrape" {
   morning = morning_of(14, two_offers)
