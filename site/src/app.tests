@@ -1,6 +1,6 @@
 import test_tabs { becomes_true, css, open_tab, role }
-import ./rules/games { june }
-import ./testing/player { has_panel, open_on, tally, throw }
+import ./rules/games { june, morning_of }
+import ./testing/player { has_panel, open, tally, throw }
 
 with test_tabs
 
@@ -37,14 +37,14 @@ test "the report card goes up on Tuesday, and the dog eats it a week later" {
 }
 
 test "a thing in the air can't be picked, and each card says who'd miss it" {
-  tab = open_on(5, [june(1, :phone, :pond)])
+  tab = open(morning_of(5, [june(1, :phone, :pond)]))
   expect tab.is_disabled(css("input[value=phone]"))
   expect tab.texts(css(".things small"))
     == ["Rory needs it on Wednesday, and will search the pond.", "In the air until Tuesday."]
 }
 
 test "with everything in the air, Pip can still own up" {
-  tab = open_on(26, [june(21, :hat, :pond), june(22, :accordion, :pond)])
+  tab = open(morning_of(26, [june(21, :hat, :pond), june(22, :accordion, :pond)]))
   tab.click(css("input[value=lawn]"))
   expect tab.is_disabled("Nothing left to throw")
   tab.click("Own up (grounded 1 day)")
@@ -80,7 +80,7 @@ test "two tabs share one game, and a half-made choice doesn't carry into another
 }
 
 test "the board shows what's in the air, and flags a plan once it has changed" {
-  tab = open_on(4, [june(2, :ball, :patio), june(3, :frog, :lawn)])
+  tab = open(morning_of(4, [june(2, :ball, :patio), june(3, :frog, :lawn)]))
   expect tab.texts(css(".arrivals b")) == ["The ball, spinning", "The frog, wriggling"]
   expect tab.texts(css(".arrivals .kicker")) == ["Wednesday 9 June", "Thursday 10 June"]
   expect tab.texts(css(".arrivals small")) == ["Nobody, at the patio", "Mum's washing, at the lawn"]
@@ -93,7 +93,7 @@ test "the board shows what's in the air, and flags a plan once it has changed" {
 }
 
 test "reading an old strip changes nothing, and later ones stay shut" {
-  tab = open_on(9, [june(1, :report_card, :roses), june(2, :ball, :pond)])
+  tab = open(morning_of(9, [june(1, :report_card, :roses), june(2, :ball, :pond)]))
   expect tab.texts(css(".archive .lucky")) == ["8"]
     and tab.texts(css(".archive .disaster")) == ["9"]
   expect tab.is_disabled("Thursday 10 June")
@@ -106,7 +106,7 @@ test "reading an old strip changes nothing, and later ones stay shut" {
 }
 
 test "playing again from a day asks first, and keeps what came before it" {
-  tab = open_on(9, [june(1, :report_card, :roses), june(2, :ball, :pond)])
+  tab = open(morning_of(9, [june(1, :report_card, :roses), june(2, :ball, :pond)]))
   tab.click("Wednesday 2 June")
   tab.click("Play again from here")
   tab.press("escape")
@@ -118,7 +118,7 @@ test "playing again from a day asks first, and keeps what came before it" {
 }
 
 test "playing again from a day that another tab has rubbed out doesn't turn the page" {
-  (first, second) = (open_on(9, []), open_tab("/"))
+  (first, second) = (open(morning_of(9)), open_tab("/"))
   first.click("Monday 7 June")
   first.click("Play again from here")
   second.click("Wednesday 2 June")
@@ -130,7 +130,7 @@ test "playing again from a day that another tab has rubbed out doesn't turn the 
 }
 
 test "a double click throws once, and doesn't skip the punchline" {
-  tab = open_on(3, [june(1, :report_card, :roses)])
+  tab = open(morning_of(3, [june(1, :report_card, :roses)]))
   tab.click(css("input[value=pond]"))
   tab.double_click("Throw it!")
   expect tab.texts(css("#date")) == ["Thursday 3 June"]
@@ -138,14 +138,14 @@ test "a double click throws once, and doesn't skip the punchline" {
 }
 
 test "a damaged save starts a new game" {
-  tab = open_on(9, [])
+  tab = open(morning_of(9))
   tab.store(:local, "month", "\{\"choices\":[\"fly\"]}")
   tab.reload()
   expect tab.texts(css("#date")) == ["Tuesday 1 June"]
 }
 
 test "the strip that's being read is the one that's saved" {
-  tab = open_on(3, [])
+  tab = open(morning_of(3))
   expect tab.is_disabled("Save strip")
   tab.click("Wednesday 2 June")
   tab.click("Save strip")
@@ -153,7 +153,7 @@ test "the strip that's being read is the one that's saved" {
 }
 
 test "the spots' cards don't show a plan before it has been made" {
-  tab = open_on(4, [june(2, :ball, :pond)])
+  tab = open(morning_of(4, [june(2, :ball, :pond)]))
   expect tab.texts(css(".spots b"))[2] == "Mum's washing"
   tab.click("Own up (grounded 1 day)")
   tab.click("Next strip")
@@ -161,10 +161,10 @@ test "the spots' cards don't show a plan before it has been made" {
 }
 
 test "a card says whether a thing has been replaced already" {
-  expect open_on(14, []).texts(css(".things small")) == [
+  expect open(morning_of(14)).texts(css(".things small")) == [
     "Rory needs it on Friday, and will replace it. New plan for the pond: Rory's trampoline, 23 to 25 June.",
     "Nobody will go looking for it.",
   ]
-  expect open_on(14, [june(2, :ball, :pond)]).texts(css(".things small"))[0]
+  expect open(morning_of(14, [june(2, :ball, :pond)])).texts(css(".things small"))[0]
     == "Rory needs it on Friday, but has a replacement."
 }

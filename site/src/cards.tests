@@ -1,8 +1,8 @@
 // What the things' cards say on the page.
 import test_tabs { BrowserTab, css }
-import ./rules/games { june }
+import ./rules/games { june, morning_of }
 import ./story/things { Spot, Thing }
-import ./testing/player { has_panel, open_on, tally, throw }
+import ./testing/player { has_panel, open, tally, throw }
 
 with test_tabs
 
@@ -17,7 +17,7 @@ const drums =
   "Gran needs it on Sunday, and will replace it. New plan for the roses: Rory's band, on 29 June."
 
 test "the accordion's card warns that the band would take the roses from under the speech" {
-  tab = open_on(26, [june(22, :speech, :roses)])
+  tab = open(morning_of(26, [june(22, :speech, :roses)]))
   expect lines(tab, :accordion) == [drums, "Warning: the speech would land on Rory's band instead."]
   expect lines(tab, :hat) == ["Nobody will go looking for it."]
   throw(tab, :accordion, :pond)
@@ -36,11 +36,11 @@ test "the accordion's card warns that the band would take the roses from under t
 }
 
 test "with nothing in the air, it names the same plan and has no warning" {
-  expect lines(open_on(26, []), :accordion) == [drums]
+  expect lines(open(morning_of(26)), :accordion) == [drums]
 }
 
 test "the wig's card warns that Mr Sneed would leave the goose to land on nobody" {
-  tab = open_on(15, [june(11, :goose, :roses)])
+  tab = open(morning_of(15, [june(11, :goose, :roses)]))
   expect lines(tab, :wig) == [
     "Mr Sneed needs it on Wednesday, and will search the lawn.",
     "Warning: the goose would land on nobody instead.",
@@ -66,7 +66,7 @@ test "the ring box's card warns of a goose that's bound for the pond, and fits a
   search = "Clive needs it on Saturday, and will search the pond."
   warning = "Warning: the goose would land on Clive's ring box hunt instead."
   for spot in [Spot.pond, :lawn] {
-    tab = open_on(25, [june(22, :goose, spot)])
+    tab = open(morning_of(25, [june(22, :goose, spot)]))
     tab.resize(390, 800)
     expect lines(tab, :ring_box) == (if spot == :pond { [search, warning] } else { [search] })
     expect is_whole(tab, :ring_box, 390) and is_whole(tab, :gnome, 390)

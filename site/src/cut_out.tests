@@ -2,10 +2,10 @@
 import test_tabs { BrowserTab, TestColor, becomes_true, css }
 import ./art/alphabet
 import ./art/lettering
-import ./rules/games { Throw, june }
+import ./rules/games { Throw, june, morning_of }
 import ./testing/palette { caption_yellow, ink, pencil, purple, white, yellow }
 import ./testing/pixels { panel_at }
-import ./testing/player { open_game, open_still }
+import ./testing/player { open_still }
 import ./testing/png { Picture }
 
 with test_tabs
@@ -69,7 +69,9 @@ fn has_heading(sheet: Picture, heading: Str) -> Bool {
 
 test "a saved strip has its title, its date, and each panel as it is on the page" {
   set_time_limit(120s)
-  tab = open_still(13, [june(2, :gnome, :pond), june(5, :diary, :lawn), june(12, :clock, :patio)])
+  tab = open_still(morning_of(13, [
+    june(2, :gnome, :pond), june(5, :diary, :lawn), june(12, :clock, :patio),
+  ]))
   tab.click("Saturday 12 June")
   sheet = save(tab)
   expect (sheet.width, sheet.height) == (pixel(1152), pixel(758))
@@ -95,7 +97,9 @@ test "a saved strip has its title, its date, and each panel as it is on the page
 
 test "a saved wedding has its big picture across the sheet, with everything landed" {
   set_time_limit(120s)
-  tab = open_still(29, [june(22, :goose, :patio), june(22, :rocket, :pond), june(23, :veil, :pond)])
+  tab = open_still(morning_of(29, [
+    june(22, :goose, :patio), june(22, :rocket, :pond), june(23, :veil, :pond),
+  ]))
   sheet = save(tab)
   expect (sheet.width, sheet.height) == (pixel(1152), pixel(1184.5))
   for frame in [
@@ -111,7 +115,7 @@ test "a saved wedding has its big picture across the sheet, with everything land
 
 test "a saved strip has the favour's row, above the scrape" {
   set_time_limit(120s)
-  tab = open_game(games.band_brought_over())
+  tab = open_still(games.band_brought_over())
   tab.click("Own up (grounded 1 day)")
   sheet = save(tab)
   expect (sheet.width, sheet.height) == (pixel(1152), pixel(758))
@@ -174,7 +178,7 @@ fn reads(sheet: Picture, band: Band, line: Str) -> Bool {
 
 test "the saved strip of 3 June has Dad's need of the phone, above the scrape" {
   set_time_limit(120s)
-  tab = open_still(3, [])
+  tab = open_still(morning_of(3))
   tab.click("Own up (grounded 1 day)")
   sheet = save(tab)
   expect bands(sheet).size == 2
@@ -201,7 +205,7 @@ test "a saved strip has each row of its page, in the page's order" {
     (29, [june(22, :goose, :pond), june(25, :ring_box, :pond)]),
   ]
   for (day, throws) in days {
-    tab = open_still(day, throws)
+    tab = open_still(morning_of(day, throws))
     tab.click("Own up (grounded 1 day)")
     rows = tab.texts(css(".tier, .aside"))
     sheet = save(tab)

@@ -1,6 +1,6 @@
 // Which thing each card and table shows, and in what condition.
 import test_tabs { BrowserTab, css, wait }
-import ./rules/games { Throw, june, morning_of, whole_month }
+import ./rules/games { june, morning_of, whole_month }
 import ./rules/month { Month }
 import ./story/scrape { scrapes }
 import ./story/things { Condition, Thing }
@@ -9,19 +9,20 @@ import ./testing/palette {
   white,
 }
 import ./testing/pixels { Canvas, icon, panel }
-import ./testing/player { has_panel, open_game, open_on, open_still, throw }
+import ./testing/player { Screen, has_panel, open, open_still, sharp, throw }
 import ./testing/sights { Sight, on_card, sight }
 
 with test_tabs
 
 test "the phone's card on 1 June has notes and no drips, and the gnome's on the 2nd the reverse" {
-  expect on_card(open_still(1, []), :phone) == Sight { things: [:phone], marks: [:blaring] }
-  expect on_card(open_still(2, []), :gnome) == Sight { things: [:gnome], marks: [:dripping] }
+  expect on_card(open_still(morning_of(1)), :phone) == Sight { things: [:phone], marks: [:blaring] }
+  expect on_card(open_still(morning_of(2)), :gnome)
+    == Sight { things: [:gnome], marks: [:dripping] }
 }
 
 test "every card has its own thing's drawing and its own condition's marks, and no others" {
   set_time_limit(5m)
-  tab = open_still(1, [])
+  tab = open_still(morning_of(1))
   var things = Set<Thing>(), conditions = Set<Condition>()
   var wrong = List<(Int, Thing, Sight)>()
   for scrape in scrapes {
@@ -51,7 +52,7 @@ fn card_words(tab: BrowserTab, thing: Thing) -> List<Text> {
 }
 
 test "the hat that went up fluttering on 7 June isn't lit on the 10th, on its card or on the board" {
-  tab = open_still(10, [june(7, :hat, :lawn)])
+  tab = open_still(morning_of(10, [june(7, :hat, :lawn)]))
   expect card_words(tab, :hat) == ["The hat, fluttering", "In the air until Monday."]
   expect on_card(tab, :hat) == Sight { things: [:hat], marks: [:fluttering] }
   expect tab.is_disabled(css("input[value=hat]"))
@@ -59,7 +60,7 @@ test "the hat that went up fluttering on 7 June isn't lit on the 10th, on its ca
 }
 
 test "a hat that's at home on 10 June is lit on its card, and can be picked" {
-  tab = open_still(10, [])
+  tab = open_still(morning_of(10))
   expect card_words(tab, :hat)[0] == "The hat, lit"
   expect on_card(tab, :hat) == Sight { things: [:hat], marks: [:lit] }
   tab.click(css("input[value=hat]"))
@@ -67,11 +68,11 @@ test "a hat that's at home on 10 June is lit on its card, and can be picked" {
 }
 
 test "the hat of 10 June is still lit on the 15th, and the gnome of the 19th is dry on the 25th" {
-  hat = open_still(15, [june(10, :hat, :lawn)])
+  hat = open_still(morning_of(15, [june(10, :hat, :lawn)]))
   expect card_words(hat, :hat) == ["The hat, lit", "In the air until Thursday."]
   expect on_card(hat, :hat) == Sight { things: [:hat], marks: [:lit] }
   hat.close()
-  gnome = open_still(25, [june(19, :gnome, :pond)])
+  gnome = open_still(morning_of(25, [june(19, :gnome, :pond)]))
   expect card_words(gnome, :gnome) == ["The gnome, spinning", "In the air until Saturday."]
   expect on_card(gnome, :gnome) == Sight { things: [:gnome], marks: [:spinning] }
 }
@@ -100,7 +101,7 @@ test "every greyed card, and the board under it, names and draws the condition t
     flight = month.sky.flights[1]
     name = "The {flight.thing.noun}, {flight.condition.name}"
     drawing = Sight { things: [flight.thing], marks: [flight.condition] }
-    tab = open_game(month)
+    tab = open_still(month)
     expect tab.is_disabled(css("input[value={flight.thing.name}]"))
     if card_words(tab, flight.thing)[0] != name or on_card(tab, flight.thing) != drawing {
       wrong.push((month.today, "card: {name}"))
@@ -116,15 +117,6 @@ test "every greyed card, and the board under it, names and draws the condition t
   expect wrong == []
 }
 
-// A fine screen gives even the thinnest marks in a panel their full color.
-fn open_sharp(today: Int, throws: [Throw]) -> BrowserTab {
-  tab = open_on(today, throws)
-  tab.set_reduced_motion(true)
-  tab.resize(1280, 1000, pixel_ratio: 3.0)
-  tab.reload()
-  tab
-}
-
 // Where a small panel draws a thing, in its own units: across, down, and at what scale.
 const table_left = (150.0, 224.0, 0.9)
 const table_middle = (180.0, 224.0, 0.9)
@@ -137,7 +129,7 @@ fn in_panel(tab: BrowserTab, words: Str, place: (F64, F64, F64)) -> Sight {
 }
 
 test "the first panel of 4 June shows a pie, steaming" {
-  expect in_panel(open_sharp(4, []), "bitten the pie", table_left)
+  expect in_panel(open_still(morning_of(4), screen: sharp), "bitten the pie", table_left)
     == Sight { things: [:pie], marks: [:warm] }
 }
 
@@ -146,7 +138,7 @@ const lit_sock = Sight { things: [:sock], marks: [:lit] }
 
 test "on 13 June the rocket is lit and the sock is plain, and stays so if the rocket is thrown" {
   set_time_limit(120s)
-  tab = open_sharp(13, [])
+  tab = open_still(morning_of(13), screen: sharp)
   expect in_panel(tab, "fizzing", table_left) == Sight { things: [:rocket], marks: [:lit] }
   expect in_panel(tab, "fizzing", table_right) == plain_sock
   throw(tab, :rocket, :lawn)
@@ -156,21 +148,14 @@ test "on 13 June the rocket is lit and the sock is plain, and stays so if the ro
 
 test "if the sock is thrown, it goes up and comes down as lit as its card, and the rocket smokes" {
   set_time_limit(120s)
-  tab = open_sharp(13, [])
+  tab = open_still(morning_of(13), screen: sharp)
   expect on_card(tab, :sock) == lit_sock
   throw(tab, :sock, :lawn)
   expect in_panel(tab, "Pip throws", over_the_fence) == lit_sock
   expect in_panel(tab, "toasting", table_middle) == Sight { things: [:rocket], marks: [:warm] }
-  later = open_sharp(20, [june(13, :sock, :lawn)])
+  later = open_still(morning_of(20, [june(13, :sock, :lawn)]), screen: sharp)
   expect has_panel(later, "Rory's band. Rory: PYROTECHNICS! Good night, Wembley! (1 gold star)")
   expect in_panel(later, "Wembley", on_the_drums) == lit_sock
-}
-
-fn open_game_sharp(month: Month, width: Int = 1280) -> BrowserTab {
-  tab = open_game(month)
-  tab.resize(width, 2400, pixel_ratio: 3.0)
-  tab.reload()
-  tab
 }
 
 fn plain(thing: Thing) -> Sight { Sight { things: [thing], marks: [] } }
@@ -181,7 +166,7 @@ test "the diary has no stamp and the gnome no drips, in both panels of a favour"
     (games.band_brought_over(), Thing.diary, ["sighing into the diary", "a tour"]),
     (games.toast_brought_over(), Thing.gnome, ["a word with the gnome", "change of venue"]),
   ] {
-    tab = open_game_sharp(month)
+    tab = open_still(month, screen: sharp)
     for words in panels { expect in_panel(tab, words, table_middle) == plain(thing) }
     tab.close()
   }
@@ -192,7 +177,7 @@ test "a gnome that's in the air isn't drawn on Dad's table" {
   var month =
     morning_of(23, [june(2, :gnome, :roses), june(19, :gnome, :pond), june(22, :ball, :patio)])
   games.ask_for(edit month, :ball)
-  tab = open_game_sharp(month)
+  tab = open_still(month, screen: sharp)
   for words in ["You owe me one", "change of venue"] {
     expect in_panel(tab, words, table_middle) == Sight { things: [], marks: [] }
   }
@@ -200,7 +185,7 @@ test "a gnome that's in the air isn't drawn on Dad's table" {
 
 test "the best friend has the diary and the worst enemy the teapot, on the screen and in print" {
   set_time_limit(120s)
-  tab = open_game_sharp(games.finished(games.band_brought_over()))
+  tab = open_still(games.finished(games.band_brought_over()), screen: sharp)
   tab.click("Tuesday 29 June")
   for is_printing in [false, true] {
     tab.set_printing(is_printing)
@@ -211,7 +196,7 @@ test "the best friend has the diary and the worst enemy the teapot, on the scree
 
 test "on a phone, Biscuit's caption, the balloon, the sock and both faces are clear of each other" {
   set_time_limit(120s)
-  tab = open_game_sharp(games.digging_brought_over(), width: 390)
+  tab = open_still(games.digging_brought_over(), screen: Screen { ..sharp, width: 390 })
   expect in_panel(tab, "guarding the lucky sock", table_middle) == plain_sock
   talk = panel(tab, "guarding the lucky sock")
 
@@ -237,7 +222,7 @@ test "the frog wriggles on the table beside the teapot, the phone and the veil" 
     (17, "wedding shoe", table_left, table_right, Thing.phone),
     (23, "fishing net", table_right, table_left, Thing.veil),
   ] {
-    tab = open_sharp(day, [])
+    tab = open_still(morning_of(day), screen: sharp)
     expect in_panel(tab, words, frog).things == [:frog]
     expect in_panel(tab, words, other).things == [thing]
 
@@ -251,16 +236,19 @@ test "the frog wriggles on the table beside the teapot, the phone and the veil" 
 // A thing is only in the middle of a table when it's alone there.
 test "the frog is alone once the teapot has gone, and the veil while the frog is in the air" {
   set_time_limit(120s)
-  tab = open_sharp(3, [])
+  tab = open_still(morning_of(3), screen: sharp)
   throw(tab, :teapot, :roses)
   expect in_panel(tab, "frog on a doily", table_middle) == wriggling_frog
-  expect in_panel(open_sharp(23, [june(17, :frog, :roses)]), "fishing net", table_middle)
-    == Sight { things: [:veil], marks: [:dripping] }
+  expect in_panel(
+    open_still(morning_of(23, [june(17, :frog, :roses)]), screen: sharp),
+    "fishing net",
+    table_middle,
+  ) == Sight { things: [:veil], marks: [:dripping] }
 }
 
 test "a missed phone is a pale outline with no notes, under a question mark" {
   set_time_limit(120s)
-  tab = open_sharp(3, [june(1, :phone, :roses)])
+  tab = open_still(morning_of(3, [june(1, :phone, :roses)]), screen: sharp)
   for words in ["turn up", "pruning"] {
     talk = panel(tab, words)
 
@@ -279,8 +267,7 @@ fn has_balloon(talk: Canvas) -> Bool { talk.across(200, 60, 130).has(ink) }
 
 test "a punchline stays in pencil, with no balloon, until the throw has gone over" {
   set_time_limit(120s)
-  tab = open_on(1, [])
-  tab.resize(1280, 2400, pixel_ratio: 3.0)
+  tab = open(morning_of(1), screen: sharp)
   throw(tab, :report_card, :roses)
   (toss, punchline) = (panel(tab, "Pip throws"), panel(tab, "How restful"))
   wait(300ms)

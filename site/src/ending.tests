@@ -1,7 +1,7 @@
 import test_tabs { css, open_tab }
-import ./rules/games { june }
+import ./rules/games { june, morning_of, whole_month }
 import ./story/things { Spot, Thing }
-import ./testing/player { counts, has_panel, open_on, tally, throw }
+import ./testing/player { counts, has_panel, open, tally, throw }
 
 with test_tabs
 
@@ -31,21 +31,23 @@ test "a whole month can be played without a slip" {
 }
 
 test "the paper misses the veil, which lands the next day, but not the bouquet, which was there" {
-  tab = open_on(30, [june(23, :veil, :pond), june(29, :bouquet, :patio)])
+  tab = open(whole_month([june(23, :veil, :pond), june(29, :bouquet, :patio)]))
   expect tab.texts(css(".gazette .story"))[1] == "They managed without the veil."
 }
 
 test "a day is colored by all that lands on it, and the last by the whole week after" {
-  tab = open_on(30, [june(22, :goose, :patio), june(22, :ball, :roses), june(29, :bouquet, :patio)])
+  tab = open(whole_month([
+    june(22, :goose, :patio), june(22, :ball, :roses), june(29, :bouquet, :patio),
+  ]))
   expect tab.texts(css(".archive .disaster")) == ["♥"]
     and tab.texts(css(".archive .lucky")) == ["30"]
 }
 
 test "a wedding goes wrong, and the paper reports it" {
-  tab = open_on(29, [
+  tab = open(morning_of(29, [
     june(22, :goose, :patio), june(22, :ball, :roses), june(22, :rocket, :pond),
     june(25, :ring_box, :roses), june(27, :wedding_cake, :pond),
-  ])
+  ]))
   expect has_panel(
     tab,
     "The wedding jelly. Mum: Something is doing lengths in it! (Grounded 6 days)",
@@ -78,7 +80,7 @@ test "a wedding goes wrong, and the paper reports it" {
 }
 
 test "with only the ring box thrown, the strip and the paper have Clive's vows come from the pond" {
-  tab = open_on(30, [june(25, :ring_box, :pond)])
+  tab = open(whole_month([june(25, :ring_box, :pond)]))
   expect tally(tab) == ["1", "30"]
   expect tab.texts(css(".gazette .story"))[0]
     == "Beatrice and Clive were married on Tuesday, in a garden full of hats."
@@ -89,7 +91,7 @@ test "with only the ring box thrown, the strip and the paper have Clive's vows c
 }
 
 test "with nothing thrown, neither of them does" {
-  tab = open_on(30, [])
+  tab = open(whole_month())
   expect tab.texts(css(".gazette .story"))[0]
     == "Beatrice and Clive were married on Tuesday, in a garden full of hats."
       + " The sky behaved itself throughout."
@@ -100,14 +102,14 @@ test "with nothing thrown, neither of them does" {
 const quiet_wedding = "The wedding. Everyone has come, and nothing falls on them."
 
 test "with the veil still in the air, the wedding's caption only says that nothing falls" {
-  tab = open_on(29, [june(23, :veil, :lawn)])
+  tab = open(morning_of(29, [june(23, :veil, :lawn)]))
   expect has_panel(tab, quiet_wedding) and tab.texts(css(".arrivals b")) == ["The veil, dripping"]
 }
 
 test "a wedding with no throws has that caption too, and one with a landing has its own" {
-  expect has_panel(open_on(29, []), quiet_wedding)
+  expect has_panel(open(morning_of(29)), quiet_wedding)
   expect has_panel(
-    open_on(29, [june(22, :goose, :pond)]),
+    open(morning_of(29, [june(22, :goose, :pond)])),
     "The wedding. Everyone has come, and so has last Tuesday. The goose lands on the pond.",
   )
 }
@@ -117,18 +119,18 @@ test "the frog's spot decides between two headlines" {
     (Spot.pond, "3", "Family to Wear Helmets Outdoors"),
     (Spot.roses, "2", "Local Girl Grounded for the Summer"),
   ] {
-    tab = open_on(30, [
+    tab = open(whole_month([
       june(1, :report_card, :roses),
       june(2, :gnome, :roses),
       june(3, :frog, spot),
-    ])
+    ]))
     expect tally(tab) == [stars, "28"] and tab.texts(css(".gazette h2")) == [headline]
     tab.close()
   }
 }
 
 test "the paper reports a harmless pie, and that nothing was missing" {
-  tab = open_on(30, [june(22, :pie, :roses)])
+  tab = open(whole_month([june(22, :pie, :roses)]))
   paragraphs = tab.texts(css(".gazette .story"))
   expect paragraphs[0].ends_with("A warm pie came down on the roses, and was politely ignored.")
   expect paragraphs[1] == "Nothing at all was missing." and tally(tab) == ["0", "30"]

@@ -1,9 +1,9 @@
 // Favours on the page.
 import test_tabs { BrowserTab, css, open_tab }
 import ./rules/games {
-  frog_for_the_barbecue, june, rocket_for_the_bonfire, two_for_the_buffet, two_offers,
+  frog_for_the_barbecue, june, morning_of, rocket_for_the_bonfire, two_for_the_buffet, two_offers,
 }
-import ./testing/player { counts, has_panel, open_game, open_on, tally }
+import ./testing/player { counts, has_panel, open, open_still, tally }
 
 with test_tabs
 
@@ -17,7 +17,7 @@ test "a save from before favours opens on its day, with its score and the counts
 }
 
 test "a favour is kept with the game until its morning is played again" {
-  tab = open_game(games.band_brought_over())
+  tab = open_still(games.band_brought_over())
   tab.click("Own up (grounded 1 day)")
   tab.click("Next strip")
   tab.reload()
@@ -43,7 +43,7 @@ fn own_up_and_turn(tab: BrowserTab) {
 }
 
 test "Dad calls off his barbecue, in a row before the scrape, and the frog lands on nobody" {
-  tab = open_on(8, frog_for_the_barbecue)
+  tab = open(morning_of(8, frog_for_the_barbecue))
   expect offers(tab) == []
   own_up_and_turn(tab)
   expect tab.texts(css(".offer > *")) == [
@@ -66,7 +66,7 @@ const band = "Ask Rory to bring his band to the roses, pushing out Gran's bonfir
 const marrow = "Ask Dad to call off his marrow"
 
 test "Rory brings his band over, and the speech's card then warns of taking the roses from him" {
-  tab = open_on(14, rocket_for_the_bonfire)
+  tab = open(morning_of(14, rocket_for_the_bonfire))
   expect tab.texts(css(".offer > *")) == [
     band,
     "The rocket would land on Rory's band instead. It needs more noise, or some fireworks.",
@@ -81,7 +81,7 @@ test "Rory brings his band over, and the speech's card then warns of taking the 
 
 test "asking brings the favour's row into view, on a wide screen and on a phone" {
   for width in [1280, 390] {
-    tab = open_on(14, rocket_for_the_bonfire)
+    tab = open(morning_of(14, rocket_for_the_bonfire))
     tab.resize(width, 700)
     tab.click(band)
     question = tab.bounding_box(css("[aria-label*='You owe me one']"))
@@ -91,7 +91,7 @@ test "asking brings the favour's row into view, on a wide screen and on a phone"
 }
 
 test "the vows offer nothing, and an offer for the patio names both things that are due there" {
-  tab = open_on(23, two_for_the_buffet)
+  tab = open(morning_of(23, two_for_the_buffet))
   toast: List<Text> = [
     "Ask Dad to bring his toast to the patio, pushing out Mum's buffet",
     "The ball would land on Dad's toast instead. He needs gossip, and a knock for the cork.",
@@ -106,7 +106,7 @@ test "the vows offer nothing, and an offer for the patio names both things that 
 }
 
 test "one favour a day outlasts a reload, and is taken back after the scrape" {
-  tab = open_on(14, two_offers)
+  tab = open(morning_of(14, two_offers))
   expect offers(tab) == [marrow, band]
   tab.click(marrow)
   expect offers(tab) == []
@@ -128,7 +128,7 @@ test "one favour a day outlasts a reload, and is taken back after the scrape" {
 }
 
 test "a favour asked in one tab takes the offers from another" {
-  (first, second) = (open_on(14, two_offers), open_tab("/"))
+  (first, second) = (open(morning_of(14, two_offers)), open_tab("/"))
   expect offers(second) == [marrow, band]
   first.click(band)
   expect offers(second) == [] and counts(second) == counts(first)
@@ -138,7 +138,7 @@ const link = "Ask a favour first"
 const barbecue = "Ask Dad to call off his barbecue"
 
 test "the link to the offers is there just while there's one to ask" {
-  tab = open_on(8, frog_for_the_barbecue)
+  tab = open(morning_of(8, frog_for_the_barbecue))
   expect not tab.is_visible(link)
   own_up_and_turn(tab)
   expect tab.texts(css(".chooser .actions > *")) == [link, own_up, "Pick a spot"]
@@ -154,7 +154,7 @@ test "the link to the offers is there just while there's one to ask" {
 }
 
 test "on a day of three scrapes, the link is beside the first alone" {
-  tab = open_on(22, [june(2, :gnome, :roses), june(17, :frog, :roses)])
+  tab = open(morning_of(22, [june(2, :gnome, :roses), june(17, :frog, :roses)]))
   expect tab.is_visible(link)
   tab.click(own_up)
   expect tab.is_visible(own_up) and not tab.is_visible(link)
@@ -167,7 +167,7 @@ fn is_in_view(tab: BrowserTab, label: Str, window_height: F64) -> Bool {
 
 test "the link brings the offer into view with the focus, and asks nothing, on a phone too" {
   for width in [390, 1280] {
-    tab = open_on(9, frog_for_the_barbecue)
+    tab = open(morning_of(9, frog_for_the_barbecue))
     tab.resize(width, 700)
     (address, save) = (tab.address(), tab.stored(:local, "month"))
     expect not is_in_view(tab, barbecue, 700) and not tab.overflows_horizontally(css("html"))
@@ -184,14 +184,16 @@ test "the link brings the offer into view with the focus, and asks nothing, on a
 }
 
 test "the link goes to the first of a thing's offers" {
-  tab = open_on(20, [june(1, :phone, :patio), june(2, :gnome, :roses), june(19, :diary, :roses)])
+  tab = open(morning_of(20, [
+    june(1, :phone, :patio), june(2, :gnome, :roses), june(19, :diary, :roses),
+  ]))
   expect tab.count(css(".arrivals li:first-child .offer")) == 2
   tab.click(link)
   expect tab.is_focused(offers(tab)[0]) and tab.count(css("#first-offer")) == 1
 }
 
 test "the link passes over a thing with no offer, and picks the first of two that are the same" {
-  tab = open_on(23, two_for_the_buffet)
+  tab = open(morning_of(23, two_for_the_buffet))
   tab.click(link)
   expect tab.is_focused(css(".arrivals li:nth-child(2) .offer button"))
   expect tab.count(css("#first-offer")) == 1

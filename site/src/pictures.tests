@@ -1,12 +1,12 @@
 // These tests read the canvases back, a pixel at a time.
 import test_tabs { BrowserTab, TestColor, css, wait }
-import ./rules/games { june, three_on_the_lawn }
+import ./rules/games { june, morning_of, three_on_the_lawn, whole_month }
 import ./story/things { Spot }
 import ./testing/palette {
   blue, brown, floorboards, open_mouth, orange, peach, purple, red, tan, white, yellow,
 }
 import ./testing/pixels { Canvas, big_picture, forecast, icon, panel, panel_at }
-import ./testing/player { open_game, open_on, open_still, throw }
+import ./testing/player { Screen, open, open_still, throw }
 
 with test_tabs
 
@@ -21,7 +21,7 @@ fn spots_with_diary(garden: Canvas) -> List<Spot> {
 test "a thing is drawn falling, and then on the spot that it was aimed at" {
   set_time_limit(120s)
   for spot in Spot.all {
-    tab = open_on(12, [june(5, :diary, spot)])
+    tab = open(morning_of(12, [june(5, :diary, spot)]))
     expect spots_with_diary(big_picture(tab)).is_empty()
     wait(1200ms)
     expect spots_with_diary(big_picture(tab)) == [spot]
@@ -31,7 +31,7 @@ test "a thing is drawn falling, and then on the spot that it was aimed at" {
 
 test "the forecast follows the chosen thing and spot" {
   set_time_limit(120s)
-  tab = open_on(5, [])
+  tab = open(morning_of(5))
   for spot in [Spot.pond, :patio] {
     tab.click(css("input[value={spot.name}]"))
     wait(200ms)
@@ -47,7 +47,7 @@ test "the forecast follows the chosen thing and spot" {
 test "the close-up moves in on the thing, whichever spot it's on" {
   set_time_limit(120s)
   for spot in Spot.all {
-    tab = open_still(12, [june(5, :diary, spot)])
+    tab = open_still(morning_of(12, [june(5, :diary, spot)]))
     close_up = panel_at(tab, ".tier canvas:not(.broad)")
     expect any row in 0..8 {
       close_up.across(190, 176.0 + 8.0 * F64(row), 11, step: 8).has(purple)
@@ -59,7 +59,7 @@ test "the close-up moves in on the thing, whichever spot it's on" {
 
 test "the forecast of the wedding hangs the morning's throw over its own spot" {
   set_time_limit(120s)
-  tab = open_still(22, [])
+  tab = open_still(morning_of(22))
   for spot in [Spot.roses, :patio] {
     throw(tab, :teapot, spot)
     expect Spot.all.filter(it => forecast(tab).at(31.5 + 183.0 * F64(Int(it)), 110) == blue)
@@ -72,7 +72,7 @@ test "the forecast of the wedding hangs the morning's throw over its own spot" {
 test "the forecast and the board show a thing in the condition that it goes up in" {
   set_time_limit(120s)
   for (today, is_lit) in [(10, true), (7, false)] {
-    tab = open_still(today, [])
+    tab = open_still(morning_of(today))
     tab.click(css("input[value=hat]"))
     tab.click(css("input[value=lawn]"))
     wait(200ms)
@@ -84,16 +84,14 @@ test "the forecast and the board show a thing in the condition that it goes up i
 }
 
 test "with reduced motion, a thing has landed from the start" {
-  tab = open_on(12, [june(5, :diary, :patio)])
-  tab.set_reduced_motion(true)
-  tab.reload()
+  tab = open_still(morning_of(12, [june(5, :diary, :patio)]))
   expect spots_with_diary(big_picture(tab)) == [:patio]
 }
 
 test "the busiest pages fit a phone" {
   set_time_limit(120s)
   for day in [22, 29, 30] {
-    tab = open_on(day, [june(15, :wig, :lawn), june(21, :report_card, :pond)])
+    tab = open(morning_of(day, [june(15, :wig, :lawn), june(21, :report_card, :pond)]))
     tab.resize(360, 740)
     expect not tab.overflows_horizontally(css("html"))
     tab.close()
@@ -102,9 +100,7 @@ test "the busiest pages fit a phone" {
 
 // The point is on the floor, under the table.
 test "a scrape is drawn down to its floor in a window that's 956 pixels wide" {
-  tab = open_still(9, [])
-  tab.resize(956, 900)
-  tab.reload()
+  tab = open_still(morning_of(9), screen: Screen { width: 956, height: 900 })
   expect panel_at(tab, ".chooser > .panel").at(180, 286) == floorboards
 }
 
@@ -121,7 +117,7 @@ fn fits_its_box(tab: BrowserTab, selector: Str, pixel_ratio: F64) -> Bool {
 // On a phone, each pixel of the window is one of the panels'. Turning the page makes new canvases.
 test "a panel of either shape fits its box, on any phone and on common screens" {
   set_time_limit(5m)
-  tab = open_still(10, [june(1, :phone, :pond), june(2, :ball, :pond)])
+  tab = open_still(morning_of(10, [june(1, :phone, :pond), june(2, :ball, :pond)]))
   phones = List.filled_by(133, i => (320 + i, 1.0))
   others = [(390, 3.0), (720, 2.0), (776, 1.25), (956, 1.0), (1280, 1.5), (1920, 1.0)]
   var misfits = List<(Int, Text)>()
@@ -138,16 +134,16 @@ test "a panel of either shape fits its box, on any phone and on common screens" 
 
 test "clicking about at random breaks nothing" {
   set_time_limit(180s)
-  open_on(21, [june(15, :wig, :lawn), june(19, :gnome, :roses)]).run_random_steps(40)
+  open(morning_of(21, [june(15, :wig, :lawn), june(19, :gnome, :roses)])).run_random_steps(40)
 }
 
 // Both land on the washing. The point is just above the thing, in the heart of any flame.
 test "a thing comes down in flames only if it went up in them" {
-  lit = open_on(17, [june(10, :hat, :lawn)])
+  lit = open(morning_of(17, [june(10, :hat, :lawn)]))
   wait(1200ms)
   expect big_picture(lit).at(486, 202) == yellow
   lit.close()
-  unlit = open_on(10, [june(3, :frog, :lawn)])
+  unlit = open(morning_of(10, [june(3, :frog, :lawn)]))
   wait(1200ms)
   expect big_picture(unlit).at(486, 202) != yellow
 }
@@ -158,14 +154,14 @@ fn has_flames(tab: BrowserTab, words: Str) -> Bool {
 }
 
 test "the rocket stops burning once Pip has pinched it out with the sock" {
-  tab = open_still(13, [])
+  tab = open_still(morning_of(13))
   throw(tab, :sock, :lawn)
   expect has_flames(tab, "something fizzing") and not has_flames(tab, "toasting cheese")
 }
 
 test "Mr Sneed is bald while his wig is in the air" {
-  expect big_picture(open_on(11, [june(4, :pie, :pond)])).at(235, 175) == brown
-  bald = open_on(11, [june(4, :pie, :pond), june(8, :wig, :pond)])
+  expect big_picture(open(morning_of(11, [june(4, :pie, :pond)]))).at(235, 175) == brown
+  bald = open(morning_of(11, [june(4, :pie, :pond), june(8, :wig, :pond)]))
   wait(200ms)
   expect big_picture(bald).at(235, 177) == peach
 }
@@ -184,7 +180,7 @@ fn wigs(tab: BrowserTab, words: Str) -> List<WigPlace> {
 
 test "on 8 June, the wig is on Mr Sneed's head unless Pip has thrown it" {
   set_time_limit(120s)
-  tab = open_still(8, [])
+  tab = open_still(morning_of(8))
   expect wigs(tab, "headmaster calls") == [:on_head]
   throw(tab, :report_card, :pond)
   expect wigs(tab, "headmaster calls") == [:on_head] and wigs(tab, "Then I shall") == [:on_head]
@@ -198,7 +194,7 @@ test "on 8 June, the wig is on Mr Sneed's head unless Pip has thrown it" {
 
 test "on 15 June, the wig is on the table until Pip throws it or gives it back" {
   set_time_limit(120s)
-  tab = open_still(15, [])
+  tab = open_still(morning_of(15))
   expect wigs(tab, "something hairy") == [:on_table]
   throw(tab, :hat, :pond)
   expect wigs(tab, "something hairy") == [:on_table] and wigs(tab, "Splendid") == [:on_head]
@@ -218,13 +214,13 @@ fn has_wig_in_new_plan(tab: BrowserTab, caption: Str, x: F64) -> Bool {
 }
 
 test "Mr Sneed is bald when he's asked on 23 June, and has his wig in the new plan for the 29th" {
-  tab = open_game(games.photo_brought_over())
+  tab = open_still(games.photo_brought_over())
   expect wigs(tab, "You owe me one") == [] and wigs(tab, "Most irregular") == []
   expect has_wig_in_new_plan(tab, "photo, on 29 June.", 135)
 }
 
 test "Mr Sneed is bald when he's asked on 22 June, and in the new plan for the 27th too" {
-  tab = open_game(games.inspection_brought_over())
+  tab = open_still(games.inspection_brought_over())
   expect wigs(tab, "You owe me one") == [] and wigs(tab, "Most irregular") == []
   expect not has_wig_in_new_plan(tab, "inspection, on 27 June.", 70)
 }
@@ -238,8 +234,8 @@ fn veil_seen(tab: BrowserTab) -> (Bool, Bool) {
 test "Bea wears the veil at the wedding unless it's in the air" {
   set_time_limit(120s)
   goose = june(22, :goose, :lawn)
-  expect veil_seen(open_still(29, [goose, june(23, :frog, :pond)])) == (true, true)
-  tab = open_still(29, [goose, june(23, :veil, :pond)])
+  expect veil_seen(open_still(morning_of(29, [goose, june(23, :frog, :pond)]))) == (true, true)
+  tab = open_still(morning_of(29, [goose, june(23, :veil, :pond)]))
   expect veil_seen(tab) == (false, false)
 
   // It has come down by the last strip, but the wedding is still drawn as it was.
@@ -252,8 +248,9 @@ test "Bea wears the veil at the wedding unless it's in the air" {
 // The point is in the cake's bottom tier, which is white. The jelly that replaces it is red.
 test "the wedding cake is on the buffet unless it's in the air" {
   set_time_limit(120s)
-  expect big_picture(open_still(29, [])).at(686, 238) == white
-  expect big_picture(open_still(29, [june(27, :wedding_cake, :pond)])).at(686, 238) == red
+  expect big_picture(open_still(morning_of(29))).at(686, 238) == white
+  expect big_picture(open_still(morning_of(29, [june(27, :wedding_cake, :pond)]))).at(686, 238)
+    == red
 }
 
 // Those of the vicar, Clive and Bea who show skin both on the cheek and in the middle of the face.
@@ -270,7 +267,7 @@ fn faces_seen(tab: BrowserTab) -> List<Text> {
 test "the vicar, Clive and Bea can be seen behind a pile of landings" {
   set_time_limit(120s)
   for throws in [three_on_the_lawn, [june(22, :goose, :lawn), june(22, :accordion, :lawn)]] {
-    tab = open_still(29, throws)
+    tab = open_still(morning_of(29, throws))
     expect faces_seen(tab) == ["vicar", "Clive", "Bea"]
     tab.resize(390, 800)
     wait(200ms)
@@ -280,7 +277,7 @@ test "the vicar, Clive and Bea can be seen behind a pile of landings" {
 }
 
 test "Clive isn't at the vows while he's searching the pond" {
-  expect faces_seen(open_still(29, [june(25, :ring_box, :pond)])) == ["vicar", "Bea"]
+  expect faces_seen(open_still(morning_of(29, [june(25, :ring_box, :pond)]))) == ["vicar", "Bea"]
 }
 
 // Whether the color is anywhere on a level line, 24 units long, whose middle is at (x, y).
@@ -290,7 +287,7 @@ fn has_near(tab: BrowserTab, x: F64, y: F64, color: TestColor) -> Bool {
 
 test "three things on the lawn are drawn in a row, under a stack of their noises" {
   set_time_limit(120s)
-  tab = open_still(29, three_on_the_lawn)
+  tab = open_still(morning_of(29, three_on_the_lawn))
 
   // These are the goose's feet, the ball above its stripe, and the rocket's nose.
   expect has_near(tab, 401, 279, orange) and has_near(tab, 457, 253, red)
@@ -301,17 +298,17 @@ test "three things on the lawn are drawn in a row, under a stack of their noises
 }
 
 test "Bea's mouth can be seen when a thing lands on the tent" {
-  tab = open_still(30, [june(23, :veil, :lawn)])
+  tab = open_still(whole_month([june(23, :veil, :lawn)]))
   expect panel(tab, "The honeymoon tent").at(229, 278) == open_mouth
 }
 
 // The points are in Pip's hair, which is where she'd stand at each spot.
 test "at a wedding with two empty spots, Pip is in their close-ups, and isn't twice in the big picture" {
   set_time_limit(120s)
-  ordinary = open_still(1, [])
+  ordinary = open_still(morning_of(1))
   expect big_picture(ordinary).at(416, 202) == orange
   ordinary.close()
-  tab = open_game(games.wedding_with_two_gaps())
+  tab = open_still(games.wedding_with_two_gaps())
   expect big_picture(tab).at(50, 202) != orange and big_picture(tab).at(233, 202) != orange
   expect panel(tab, "Welcome back").at(113, 163) == orange
   expect panel(tab, "still spinning").at(81, 163) == orange
@@ -320,5 +317,5 @@ test "at a wedding with two empty spots, Pip is in their close-ups, and isn't tw
 test "Clive is back at the vows once he has called off that day's search" {
   var month = games.search_called_off()
   games.own_up_until(edit month, 29)
-  expect faces_seen(open_game(month)) == ["vicar", "Clive", "Bea"]
+  expect faces_seen(open_still(month)) == ["vicar", "Clive", "Bea"]
 }

@@ -1,26 +1,21 @@
 // These tests read the canvases back while the page is being printed.
 import test_tabs { BrowserTab, TestColor, css, wait }
-import ./rules/games { Throw, june, rocket_for_the_bonfire }
+import ./rules/games { Throw, june, morning_of, rocket_for_the_bonfire }
 import ./testing/palette { caption_yellow, guests_skin, open_mouth, peach, purple, white }
 import ./testing/pixels { forecast, panel, panel_at }
-import ./testing/player { open_on, throw }
+import ./testing/player { Screen, open, throw }
 
 with test_tabs
 
-// Most of a strip is below the fold of this window.
-fn open_short(today: Int, throws: [Throw]) -> BrowserTab {
-  tab = open_on(today, throws)
-  tab.resize(1280, 600)
-  tab.reload()
-  tab
-}
+// Most of a strip is below the fold of this screen.
+const short = Screen { height: 600 }
 
 // This is on the coat of the sitter in the top hat.
 fn coat(tab: BrowserTab) -> TestColor { panel(tab, "The wedding photo").at(216, 256) }
 
 test "a close-up that hasn't been scrolled to is inked on paper, and still waits on the screen" {
   set_time_limit(120s)
-  tab = open_short(29, [june(22, :goose, :pond)])
+  tab = open(morning_of(29, [june(22, :goose, :pond)]), screen: short)
   wait(2s)
   expect coat(tab) == white
   tab.set_printing(true)
@@ -32,7 +27,7 @@ test "a close-up that hasn't been scrolled to is inked on paper, and still waits
 
 test "that close-up has both sitters' faces whole" {
   set_time_limit(120s)
-  tab = open_short(29, [june(22, :goose, :pond)])
+  tab = open(morning_of(29, [june(22, :goose, :pond)]), screen: short)
   tab.set_printing(true)
   photo = panel(tab, "The wedding photo")
   for (x, skin) in [(224.6, guests_skin), (268.9, peach)] {
@@ -72,7 +67,7 @@ test "every kind of panel is printed as it looks once it's finished" {
     (30, [june(23, :veil, :pond), june(29, :bouquet, :patio)]),
   ]
   for (day, throws) in days {
-    tab = open_short(day, throws)
+    tab = open(morning_of(day, throws), screen: short)
     if day < 30 {
       throw(tab, if day == 9 { :sausage } else { :goose }, :pond)
     }
@@ -93,13 +88,16 @@ test "every kind of panel is printed as it looks once it's finished" {
     }
 
     expect unfinished == []
+
+    // Otherwise the next tab would open already printing, and never hear it begin.
+    tab.set_printing(false)
     tab.close()
   }
 }
 
 test "the forecast is printed in pencil, with the throw that Pip is aiming now" {
   set_time_limit(120s)
-  tab = open_short(5, [])
+  tab = open(morning_of(5), screen: short)
   tab.click(css("input[value=patio]"))
   tab.set_printing(true)
 
@@ -111,7 +109,7 @@ test "the forecast is printed in pencil, with the throw that Pip is aiming now" 
 
 test "a favour's row is printed, with its talk in ink and its plan in pencil" {
   set_time_limit(120s)
-  tab = open_short(14, rocket_for_the_bonfire)
+  tab = open(morning_of(14, rocket_for_the_bonfire), screen: short)
   tab.click(css(".offer button"))
   tab.set_printing(true)
   [question, answer, plan, ..] = panels(tab) else panic("the favour has three panels")

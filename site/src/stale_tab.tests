@@ -3,7 +3,7 @@ import test_tabs { BrowserTab, css }
 import ./comic/headings
 import ./rules/games { june, morning_of, whole_month }
 import ./rules/month { Month, replay }
-import ./testing/player { open_on, save_of, tally }
+import ./testing/player { open, save_of, tally }
 
 with test_tabs
 
@@ -12,7 +12,7 @@ fn save_unheard(tab: BrowserTab, month: Month) {
 }
 
 test "a click in a tab that was left on 3 June doesn't rub out a game that has reached the 20th" {
-  tab = open_on(3, [])
+  tab = open(morning_of(3))
   save_unheard(tab, morning_of(20))
   tab.click("Own up (grounded 1 day)")
   tab.reload()
@@ -20,7 +20,7 @@ test "a click in a tab that was left on 3 June doesn't rub out a game that has r
 }
 
 test "that click brings the tab up to date, and the next one counts" {
-  tab = open_on(3, [])
+  tab = open(morning_of(3))
   save_unheard(tab, morning_of(20))
   tab.click("Own up (grounded 1 day)")
   expect tab.texts(css("#date")) == ["Sunday 20 June"] and tab.is_focused(css("#date"))
@@ -30,7 +30,7 @@ test "that click brings the tab up to date, and the next one counts" {
 
 test "a tab that has missed a favour can neither rub it out nor ask it again" {
   asked = games.band_brought_over()
-  tab = open_on(1, [])
+  tab = open(morning_of(1))
   for button in [css(".offer button"), css(".chooser .actions button:not(.primary)")] {
     open_at(tab, replay(asked.choices, 14), 14)
     save_unheard(tab, asked)
@@ -66,7 +66,7 @@ test "no button on any screen changes a game that its tab hasn't shown" {
   ahead = whole_month([june(1, :phone, :pond)])
   behind = morning_of(4)
   level = replay(morning_of(10, [june(9, :clock, :lawn)]).choices, 9)
-  tab = open_on(1, [])
+  tab = open(morning_of(1))
   var pressed = Set<Text>()
   for (shown, day) in screens {
     open_at(tab, shown, day)
@@ -87,7 +87,7 @@ test "no button on any screen changes a game that its tab hasn't shown" {
 }
 
 test "a game that can't be saved isn't mistaken for a stale one" {
-  tab = open_on(3, [])
+  tab = open(morning_of(3))
   tab.set_storage_full(true)
   for _ in 3..6 {
     tab.click("Own up (grounded 1 day)")
@@ -102,7 +102,7 @@ test "a game that can't be saved isn't mistaken for a stale one" {
 }
 
 test "nor is a game that's played on from a damaged or an impossible save" {
-  tab = open_on(1, [])
+  tab = open(morning_of(1))
   for text in [`{"choices":["fly"]}`, `{"choices":[{"throw":["goose","pond"]}],"today":99}`] {
     tab.store(:local, "month", text)
     tab.reload()

@@ -1,9 +1,9 @@
 // The nine faces on the page.
 import test_tabs { BrowserTab, css }
-import ./rules/games { Throw, june }
+import ./rules/games { Throw, june, morning_of, whole_month }
 import ./testing/palette { open_mouth, peach, white }
 import ./testing/pixels { Canvas, canvas }
-import ./testing/player { counts, open_on, throw }
+import ./testing/player { counts, open, throw }
 
 with test_tabs
 
@@ -24,14 +24,14 @@ fn mouth(tab: BrowserTab, place: Int) -> Text {
 }
 
 test "the nine faces are in order, and all start at 0" {
-  tab = open_on(7, three_throws)
+  tab = open(morning_of(7, three_throws))
   expect tab.texts(css(".standings b"))
     == ["Mum", "Dad", "Gran", "Rory", "Aunt Bea", "Clive", "Mr Sneed", "The vicar", "Biscuit"]
   expect counts(tab) == [0, 0, 0, 0, 0, 0, 0, 0, 0]
 }
 
 test "each face follows its count, as the landings come" {
-  tab = open_on(7, three_throws)
+  tab = open(morning_of(7, three_throws))
   for _ in 7..10 {
     tab.click("Own up (grounded 1 day)")
     tab.click("Next strip")
@@ -47,7 +47,7 @@ test "each face follows its count, as the landings come" {
 fn is_bald(tab: BrowserTab) -> Bool { head(tab, 7).at(0, -22) == peach }
 
 test "Mr Sneed's face is bald from when his wig is thrown until it lands" {
-  tab = open_on(15, three_throws)
+  tab = open(morning_of(15, three_throws))
   expect not is_bald(tab)
   throw(tab, :wig, :pond)
   for _ in 15..22 {
@@ -60,7 +60,7 @@ test "Mr Sneed's face is bald from when his wig is thrown until it lands" {
 }
 
 test "all nine can be read on a phone" {
-  tab = open_on(10, three_throws)
+  tab = open(morning_of(10, three_throws))
   tab.resize(390, 800)
   parts = tab.bounding_boxes(css(".standings li > *"))
   expect parts.size == 27 and not tab.overflows_horizontally(css("html"))
@@ -76,5 +76,5 @@ test "a landing at the wedding counts once, and the last strip counts the week a
   throws: List<Throw> = [
     june(22, :goose, :patio), june(22, :ball, :roses), june(29, :bouquet, :patio),
   ]
-  expect counts(open_on(30, throws)) == [-1, 1, 1, 0, 0, 0, 0, 0, 0]
+  expect counts(open(whole_month(throws))) == [-1, 1, 1, 0, 0, 0, 0, 0, 0]
 }

@@ -1,7 +1,6 @@
 // What page tests do as a player.
 import json
-import test_tabs { BrowserTab, css, open_tab }
-import ../rules/games { Throw, morning_of }
+import test_tabs { BrowserTab, css, open_blank_tab }
 import ../rules/month { Month }
 import ../story/things { Spot, Thing }
 
@@ -15,29 +14,26 @@ pub fn save_of(month: Month) -> Text {
   "\{\"choices\":{json.encode(month.choices)},\"today\":{month.today},\"favours\":{json.encode(month.favours)}}"
 }
 
-// Opens a game as it stands, with every panel finished.
-pub fn open_game(month: Month) -> BrowserTab {
-  tab = open_tab("/")
+pub data Screen { width: Int = 1280, height: Int = 800, pixel_ratio: F64 = 1.0 }
+
+// A fine screen gives even the thinnest marks in a panel their full color.
+pub const sharp = Screen { height: 1000, pixel_ratio: 3.0 }
+
+// Opens the page on a saved game. Its panels play as they come into view.
+pub fn open(month: Month, screen: Screen = Screen {}) -> BrowserTab { load(month, screen, false) }
+
+// Opens it with reduced motion, so every panel is finished as soon as it's drawn.
+pub fn open_still(month: Month, screen: Screen = Screen {}) -> BrowserTab {
+  load(month, screen, true)
+}
+
+// The screen and the motion outlast a closed tab, so both are always set.
+fn load(month: Month, screen: Screen, is_still: Bool) -> BrowserTab {
+  tab = open_blank_tab()
+  tab.resize(screen.width, screen.height, pixel_ratio: screen.pixel_ratio)
+  tab.set_reduced_motion(is_still)
   tab.store(:local, "month", save_of(month))
-  tab.set_reduced_motion(true)
-  tab.reload()
-  tab
-}
-
-// Opens a game on the morning of `today`. Pip has owned up on every turn but the given ones. The
-// save is written as it was before there were favours.
-pub fn open_on(today: Int, throws: [Throw]) -> BrowserTab {
-  choices = morning_of(today, throws).choices
-  tab = open_tab("/")
-  tab.store(:local, "month", "\{\"choices\":{json.encode(choices)},\"today\":{today}}")
-  tab
-}
-
-// With reduced motion, every panel is finished as soon as it's drawn.
-pub fn open_still(today: Int, throws: [Throw]) -> BrowserTab {
-  tab = open_on(today, throws)
-  tab.set_reduced_motion(true)
-  tab.reload()
+  tab.visit("/")
   tab
 }
 
