@@ -1,4 +1,4 @@
-import ../comic/strip
+import ../comic/reader { asides }
 import ../rules/games
 import ../rules/month { last_strip }
 
@@ -6,8 +6,7 @@ import ../rules/month { last_strip }
 test "every aside in any game fits across a saved picture" (picks: List<u8>, asks: List<u8>) {
   month = games.played(picks, asks: asks)
   for day in 1..=last_strip {
-    for tier in strip.tiers(month, day) {
-      :aside(words) = tier else continue
+    for words in asides(month, day) {
       expect lettering.width("{meanwhile}{words}", aside_size) <= row_width
     }
   }

@@ -1,5 +1,5 @@
 import ../comic/panel { Panel }
-import ../comic/strip
+import ../comic/reader { rows }
 import ../rules/favour { Favour, Request }
 import ../rules/games { Throw, combinations, june, morning_of, whole_month }
 import ../rules/garden { Scene }
@@ -79,10 +79,7 @@ fn is_in_frame(disc: Disc) -> Bool {
     and disc.radius <= disc.y <= scenery.height - disc.radius
 }
 
-fn big_picture(month: Month) -> Panel {
-  :panels(panels) = strip.tiers(month, wedding_day)[0] else panic("the wedding has no picture")
-  panels[0]
-}
+fn big_picture(month: Month) -> Panel { rows(month, wedding_day)[0][0] }
 
 fn faults(panel: Panel) -> List<Text> {
   :overview(garden, landings) = panel.shot else panic("the wedding has no big picture")

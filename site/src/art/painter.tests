@@ -1,5 +1,5 @@
+import ../comic/reader { panels }
 import ../comic/scrape_row { predicament }
-import ../comic/strip
 import ../rules/games
 import ../story/activities { Activity }
 import ../story/cast { household }
@@ -12,14 +12,11 @@ import ../story/voices { voice }
 
 // Measuring a line also panics if it has a letter that the alphabet lacks.
 test "no balloon in any game comes down over a face" (picks: List<u8>, asks: List<u8>, when: u8) {
-  for tier in strip.tiers(games.played(picks, asks: asks), Int(when) % 30 + 1) {
-    :panels(panels) = tier else continue
-    for panel in panels {
-      top = balloon_top(panel)
-      speech = panel.speech else continue
-      expect top + balloons.balloon_block(speech.words).height
-        <= (if panel.shot is :talk(_) { 125.0 } else { 80.0 })
-    }
+  for panel in panels(games.played(picks, asks: asks), Int(when) % 30 + 1) {
+    top = balloon_top(panel)
+    speech = panel.speech else continue
+    expect top + balloons.balloon_block(speech.words).height
+      <= (if panel.shot is :talk(_) { 125.0 } else { 80.0 })
   }
 }
 

@@ -2,8 +2,7 @@
 // panel's inventory, which is proved to hold every thing that the painter draws.
 import ../comic/forecast { forecast }
 import ../comic/panel { Exhibit, Panel }
-import ../comic/scrape_row { predicament }
-import ../comic/strip
+import ../comic/reader { panels, row_of_scrape, rows }
 import ../rules/games { june, morning_of, whole_month }
 import ../rules/month { Month, last_strip, restore }
 import ../rules/sky { Flight }
@@ -41,18 +40,15 @@ fn still_up(month: Month, made_on: Int, shown: Int) -> List<Thing> {
 
 fn faults_in_strip(month: Month, day: Int) -> List<Text> {
   var found = List<Text>(), thrown = List<Thing>()
-  for tier in strip.tiers(month, day) {
-    :panels(panels) = tier else continue
-    for panel in panels {
-      if panel.shot is :toss(flight) { thrown.push(flight.thing) }
-      aloft = if panel.shot is :new_plan(garden, _, _) {
-        still_up(month, day, garden.day)
-      } else {
-        games.in_the_air(month, panel.day) + thrown
-      }
-
-      found.append(faults(panel, aloft))
+  for panel in panels(month, day) {
+    if panel.shot is :toss(flight) { thrown.push(flight.thing) }
+    aloft = if panel.shot is :new_plan(garden, _, _) {
+      still_up(month, day, garden.day)
+    } else {
+      games.in_the_air(month, panel.day) + thrown
     }
+
+    found.append(faults(panel, aloft))
   }
 
   found
@@ -82,8 +78,8 @@ test "each thing is in one place, and unused in the air, in a whole game" (
 fn wigs_in_new_plans(month: Month) -> List<Bool> {
   var worn = List<Bool>()
   for day in 1..=last_strip {
-    for tier in strip.tiers(month, day) {
-      :panels([_, _, last]) = tier else continue
+    for row in rows(month, day) {
+      [_, _, last] = row else continue
       :new_plan(garden, spot, _) = last.shot else continue
       first_day = if garden.day > 30 { garden.day - 30 } else { garden.day }
       expect [", on {first_day} ", ", {first_day} "].any(words => last.caption.contains(words))
@@ -150,10 +146,9 @@ test "whatever Pip throws to get out of a scrape, nothing is left burning on the
   for scrape in scrapes {
     for way in scrape.ways_out {
       month = whole_month([june(scrape.day, way.thing, :lawn)])
-      for tier in strip.tiers(month, scrape.day) {
-        :panels(panels) = tier else continue
-        toss = panels.find_where(it => it.shot is :toss(_)) else continue
-        for Exhibit { thing, condition } in panels[toss..].flat_map(inventory.on_table) {
+      for row in rows(month, scrape.day) {
+        toss = row.find_where(it => it.shot is :toss(_)) else continue
+        for Exhibit { thing, condition } in row[toss..].flat_map(inventory.on_table) {
           if condition == :lit { burning.push((scrape.day, thing)) }
         }
       }
@@ -176,24 +171,18 @@ fn condition_in_story(turn: Int, thing: Thing, is_after_a_throw: Bool) -> Condit
 
 // The things on a settled scrape's tables that aren't as the story has them.
 fn miscast(month: Month, turn: Int) -> List<(Int, Thing)> {
-  opening = predicament(month, turn)
-  for tier in strip.tiers(month, opening.day) {
-    :panels(panels) = tier else continue
-    if panels[0] != opening { continue }
-    var found = List<(Int, Thing)>()
-    for i, panel in panels {
-      is_after_a_throw = panels[..i].any(it => it.shot is :toss(_))
-      for Exhibit { thing, condition } in inventory.on_table(panel) {
-        if condition_in_story(turn, thing, is_after_a_throw) != condition {
-          found.push((opening.day, thing))
-        }
+  row = row_of_scrape(month, turn)
+  var found = List<(Int, Thing)>()
+  for i, panel in row {
+    is_after_a_throw = row[..i].any(it => it.shot is :toss(_))
+    for Exhibit { thing, condition } in inventory.on_table(panel) {
+      if condition_in_story(turn, thing, is_after_a_throw) != condition {
+        found.push((panel.day, thing))
       }
     }
-
-    return found
   }
 
-  panic("the strip lacks its scrape")
+  found
 }
 
 test "each thing on a table is as the story has it, after any two throws and any choice" {

@@ -2,26 +2,26 @@ import ../rules/games { june, morning_of, whole_month }
 import ../rules/month { Choice, replay }
 import ../story/scrape { scrapes }
 import ../story/things { Thing }
-import ./strip
+import ./reader { asides, panels }
 
 // What the strips of the six days after `day` show of the first person to want the thing.
 fn sequel(month: Month, thing: Thing, day: Int) -> Text {
   for later in day + 1..min(day + 7, 30) {
     need = needs.first_where(it => it.day == later and it.thing == thing) else continue
     wish = "{need.who.title} needs it on {weekday(later)}"
-    for tier in strip.tiers(month, later) {
-      if tier is :aside(words) {
-        expect words.ends_with("It's gone again, so its replacement has to do.")
-        return "{wish}, but has a replacement."
+    if asides(month, later).first() is some(words) {
+      expect words.ends_with("It's gone again, so its replacement has to do.")
+      return "{wish}, but has a replacement."
+    }
+
+    // A fuss comes before any favour, so its plan is the strip's first.
+    for panel in panels(month, later) {
+      :new_plan(garden, spot, _) = panel.shot else continue
+      if garden.at(spot) == :search(need.who, thing) {
+        return "{wish}, and will search the {spot.name}."
       }
 
-      if tier is :panels([_, _, last]) and last.shot is :new_plan(garden, spot, _) {
-        if garden.at(spot) == :search(need.who, thing) {
-          return "{wish}, and will search the {spot.name}."
-        }
-
-        return "{wish}, and will replace it. {last.caption}"
-      }
+      return "{wish}, and will replace it. {panel.caption}"
     }
   }
 

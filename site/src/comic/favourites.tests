@@ -8,7 +8,7 @@ import ../story/cast { Person, household }
 import ../story/favourites { Favourite, favourite }
 import ../story/things { Thing }
 import ./panel { Exhibit, Panel }
-import ./strip
+import ./reader { panels, row_of_favour }
 
 // This is written out again, so that a slip in the script's table would show.
 const as_given: List<(Person, Thing, Text)> = [
@@ -46,15 +46,7 @@ fn plain(thing: Thing, caption: Str = "") -> Setting {
 fn bare(caption: Str = "") -> Setting { Setting { caption, things: [] } }
 
 // The two talking panels of the favour that was asked on `day`.
-fn asking(month: Month, day: Int) -> List<Setting> {
-  for tier in strip.tiers(month, day) {
-    if tier is :panels(panels) and panels[0].transcript().contains("You owe me one") {
-      return panels[..2].map(setting)
-    }
-  }
-
-  panic("the strip lacks its favour")
-}
+fn asking(month: Month, day: Int) -> List<Setting> { row_of_favour(month, day)[..2].map(setting) }
 
 test "Rory is caught with the diary, Dad with the gnome and Biscuit with the sock" {
   for (month, thing, caption, stars, days_grounded) in [
@@ -107,12 +99,9 @@ test "whoever is asked is busy with their own thing, just when it isn't in the a
 
 // The panels of the best friend and the worst enemy.
 fn opinions(month: Month) -> List<Setting> {
-  var found = List<Setting>()
-  for tier in strip.tiers(month, 29) {
-    if tier is :panels(panels) { found.append(panels.map(setting)) }
-  }
-
-  found.filter(it => it.caption.contains("best friend") or it.caption.contains("worst enemy"))
+  panels(month, 29)
+    .map(setting)
+    .filter(it => it.caption.contains("best friend") or it.caption.contains("worst enemy"))
 }
 
 test "at the wedding Rory has the diary, Gran the teapot and Biscuit the sock" {

@@ -3,17 +3,10 @@ import ../rules/garden { Garden }
 import ../rules/month { last_strip }
 import ../story/cast { Person, household }
 import ../story/things { Spot }
-import ./strip
+import ./reader { read }
 
 fn puts_clive_at_the_pond(line: Str) -> Bool {
   ["Clive", "vows", "from the pond"].all(words => line.contains(words))
-}
-
-fn strip_lines(month: Month, day: Int) -> List<Text> {
-  strip.tiers(month, day).flat_map(tier => match tier {
-    :panels(panels) => panels.map(it => it.transcript())
-    :aside(words) => [words]
-  })
 }
 
 // The words are compared with the garden that the wedding's picture is drawn from.
@@ -23,7 +16,7 @@ fn check_the_groom(month: Month) {
   expect away_at == [] or away_at == [:pond]
   expect report(month).count(puts_clive_at_the_pond) == away_at.size
   for day in 1..=last_strip {
-    expect strip_lines(month, day).count(puts_clive_at_the_pond)
+    expect read(month, day).count(puts_clive_at_the_pond)
       == (if day == wedding_day { away_at.size } else { 0 })
   }
 }
@@ -45,7 +38,7 @@ test "they do so whether or not anything lands on the wedding" {
 fn named(month: Month) -> List<List<Person>> {
   ["best friend", "worst enemy"].map(role => {
     in_strip = household.filter(
-      who => strip_lines(month, wedding_day)
+      who => read(month, wedding_day)
         .any(line => line.starts_with("Pip's {role} is {who.mention()}. {who.title}: "))
     )
     in_paper = household.filter(
@@ -67,7 +60,7 @@ test "the strip and the paper name the same friend and enemy" (picks: List<u8>, 
 test "Rory is the friend and Gran the enemy, once the band has had her spot" {
   month = games.finished(games.band_brought_over())
   expect named(month) == [[:rory], [:gran]]
-  expect strip_lines(month, wedding_day)[1..3] == [
+  expect read(month, wedding_day)[1..3] == [
     "Pip's best friend is Rory. Rory: You're all right. Tell anyone and I'll deny it.",
     "Pip's worst enemy is Gran. Gran: I've outlived better than you, dear.",
   ]
@@ -76,8 +69,8 @@ test "Rory is the friend and Gran the enemy, once the band has had her spot" {
 test "Dad is ahead of the vicar in a tie, and the paper has his toast on the patio" {
   month = games.finished(games.toast_brought_over())
   expect named(month) == [[:dad], [:mum]]
-  expect strip_lines(month, wedding_day)[3].contains("(No harm done)")
-    and strip_lines(month, wedding_day)[4].contains("best friend")
+  expect read(month, wedding_day)[3].contains("(No harm done)")
+    and read(month, wedding_day)[4].contains("best friend")
   expect report(month)[2]
     == "Guests found the wedding photo at the pond, nothing at the roses, the vows on the lawn and Dad's toast on the patio."
       + " Pip's best friend on the day was Dad. Pip's worst enemy was Mum."
@@ -85,7 +78,7 @@ test "Dad is ahead of the vicar in a tie, and the paper has his toast on the pat
 
 test "Clive doesn't shout once his search is called off, and isn't made a friend by 2 July" {
   month = games.finished(games.search_called_off())
-  expect not (strip_lines(month, wedding_day) + report(month)).any(it => it.contains("shout"))
+  expect not (read(month, wedding_day) + report(month)).any(it => it.contains("shout"))
   expect report(month)[2].contains("nothing at the pond") and named(month) == [[], []]
   expect month.standings()[5].count == 1
 }

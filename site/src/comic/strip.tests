@@ -5,19 +5,7 @@ import ../story/things { Spot }
 import ./forecast { forecast }
 import ./gazette
 import ./headings { heading, standfirst }
-import ./reader { opening, said_on }
-
-fn read(month: Month, day: Int) -> List<Text> {
-  var lines = List<Text>()
-  for tier in tiers(month, day) {
-    match tier {
-      :panels(panels) => lines.append(panels.map(it => it.transcript()))
-      :aside(words) => lines.push(words)
-    }
-  }
-
-  lines
-}
+import ./reader { opening, panels, read, said_on, says }
 
 test "Rory's need is an aside if the ball is at home, and a fuss if it isn't" {
   expect read(morning_of(5), 5)
@@ -61,10 +49,6 @@ test "the forecast is of next week, with the plans that have been made and no ot
   later = morning_of(5, [june(2, :ball, :pond)])
   expect forecast(later, none).shot is :forecast(after, _, _)
     and after.at(:lawn) == :busy(:trampoline)
-}
-
-fn says(month: Month, day: Int, words: Str) -> Bool {
-  read(month, day).any(line => line.contains(words))
 }
 
 test "with the phone in the air, the diary isn't read on to the answering machine" {
@@ -151,22 +135,19 @@ test "the strips show each throw going up once, and coming down once a week late
   month = games.played(picks, asks: asks)
   var tossed = List<Flight>(), overviewed = List<Flight>(), closed_up = List<Flight>()
   for day in 1..=last_strip {
-    for tier in tiers(month, day) {
-      :panels(panels) = tier else continue
-      for panel in panels {
-        expect min(said_on(panel), last_strip) == day
-        match panel.shot {
-          :toss(flight) if flight.thrown_on == day => tossed.push(flight)
-          :overview(_, landings) => for landing in landings {
-            expect landing.flight.thrown_on == panel.day - 7
-            overviewed.push(landing.flight)
-          }
-          :close_up(garden, landing) if landing.flight.thrown_on == panel.day - 7 => {
-            expect garden.at(landing.flight.spot) == landing.scene
-            closed_up.push(landing.flight)
-          }
-          else => expect panel.shot is :talk(_) | :new_plan(_, _, _)
+    for panel in panels(month, day) {
+      expect min(said_on(panel), last_strip) == day
+      match panel.shot {
+        :toss(flight) if flight.thrown_on == day => tossed.push(flight)
+        :overview(_, landings) => for landing in landings {
+          expect landing.flight.thrown_on == panel.day - 7
+          overviewed.push(landing.flight)
         }
+        :close_up(garden, landing) if landing.flight.thrown_on == panel.day - 7 => {
+          expect garden.at(landing.flight.spot) == landing.scene
+          closed_up.push(landing.flight)
+        }
+        else => expect panel.shot is :talk(_) | :new_plan(_, _, _)
       }
     }
   }

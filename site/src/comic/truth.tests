@@ -9,26 +9,14 @@ import ../story/scrape { scrapes }
 import ../story/things { Spot }
 import ../story/voices { voice }
 import ./gazette
-import ./reader { said_on }
-import ./strip
+import ./reader { Line, lines }
 import ./words { plain }
 
-data Line { day: Int, words: Text }
-
 // Every strip's lines, and the Gazette's, which are about the wedding.
-fn lines_of(month: Month) -> List<Line> {
-  var lines = gazette.report(month).map(words => Line { day: wedding_day, words })
-  for day in 1..=last_strip {
-    for tier in strip.tiers(month, day) {
-      match tier {
-        :aside(words) => lines.push(Line { day, words })
-        :panels(panels) =>
-          lines.append(panels.map(it => Line { day: said_on(it), words: it.transcript() }))
-      }
-    }
-  }
-
-  lines
+fn every_line(month: Month) -> List<Line> {
+  var found = gazette.report(month).map(words => Line { day: wedding_day, words })
+  for day in 1..=last_strip { found.append(lines(month, day)) }
+  found
 }
 
 fn still_speaks_of(subjects: [Text], line: Str, truths: [Text]) -> Bool {
@@ -70,7 +58,8 @@ fn true_of_the_sky(month: Month, day: Int) -> List<Text> {
 }
 
 fn untrue_of_the_sky(month: Month) -> List<Line> {
-  lines_of(month).filter(it => still_speaks_of(sky_words, it.words, true_of_the_sky(month, it.day)))
+  every_line(month)
+    .filter(it => still_speaks_of(sky_words, it.words, true_of_the_sky(month, it.day)))
 }
 
 test "whatever is said of the sky is true, after any one throw" {
@@ -127,7 +116,7 @@ fn true_of_the_plans(month: Month, today: Int) -> List<Text> {
 }
 
 fn untrue_of_the_plans(month: Month) -> List<Line> {
-  lines_of(month)
+  every_line(month)
     .filter(it => still_speaks_of(stopping_words, it.words, []))
     .filter(it => still_speaks_of(stopping_words, it.words, true_of_the_plans(month, it.day)))
 }
@@ -170,7 +159,7 @@ test "Gran cancels the toast just when the band takes its spot, after any two fa
       2,
     ) {
       expect untrue_of_the_plans(month) == []
-      outcry = lines_of(month).first_where(it => it.words.ends_with("dancing to Rory's drums."))
+      outcry = every_line(month).first_where(it => it.words.ends_with("dancing to Rory's drums."))
         else panic("Gran always misses the accordion")
       was_at_the_roses = planned(month, wedding_day, 26)[Int(Spot.roses)] == :busy(:toast)
       expect outcry.words.contains("Cancel the toast") == was_at_the_roses

@@ -10,9 +10,7 @@ import ../story/cast { household }
 import ../story/scrape { scrapes }
 import ../story/things { Thing }
 import ../story/voices { voice }
-import ./reader { said_on }
-import ./scrape_row { predicament }
-import ./strip
+import ./reader { asides, row_of_scrape, rows, said_on }
 
 // Words that suggest a thing, other than its own name.
 table hints(thing: Thing) -> List<Text> {
@@ -79,17 +77,16 @@ fn suspect(line: Str, things: [Thing]) -> List<Text> {
 // thing may ask after it, and Pip may speak of one as she throws it.
 fn suspect_lines(month: Month, day: Int) -> List<Text> {
   var found = List<Text>(), thrown = List<Thing>()
-  for tier in strip.tiers(month, day) {
-    match tier {
-      :aside(words) => if not words.contains("It's gone again") {
-        found.append(suspect(words, in_the_air(month, day)))
-      }
-      :panels(panels) => for panel in panels {
-        wanted = if panels[0].shot is :talk(talk) { talk.gap } else { none }
-        gone = (in_the_air(month, said_on(panel)) + thrown).filter(thing => thing != wanted)
-        found.append(suspect(panel.transcript(), gone))
-        if panel.shot is :toss(flight) { thrown.push(flight.thing) }
-      }
+  for words in asides(month, day).filter(it => not it.contains("It's gone again")) {
+    found.append(suspect(words, in_the_air(month, day)))
+  }
+
+  for row in rows(month, day) {
+    wanted = if row[0].shot is :talk(talk) { talk.gap } else { none }
+    for panel in row {
+      gone = (in_the_air(month, said_on(panel)) + thrown).filter(thing => thing != wanted)
+      found.append(suspect(panel.transcript(), gone))
+      if panel.shot is :toss(flight) { thrown.push(flight.thing) }
     }
   }
 
@@ -148,12 +145,7 @@ test "no answer to a favour, and no friend or enemy, suggests a thing" {
 
 // The words of the row that a scrape has in its strip.
 fn telling(month: Month, turn: Int) -> List<Text> {
-  opening = predicament(month, turn)
-  for tier in strip.tiers(month, opening.day) {
-    if tier is :panels(panels) and panels[0] == opening { return panels.map(it => it.transcript()) }
-  }
-
-  panic("the strip lacks its scrape")
+  row_of_scrape(month, turn).map(it => it.transcript())
 }
 
 // By its day, each of these scrapes has been read with the thing gone, and doesn't lean on it.
