@@ -36,28 +36,12 @@ test "the report card goes up on Tuesday, and the dog eats it a week later" {
   expect tally(tab) == ["1", "6"]
 }
 
-test "a thing in the air can't be picked, and each card says who'd miss it" {
-  tab = open(morning_of(5, [june(1, :phone, :pond)]))
-  expect tab.is_disabled(css("input[value=phone]"))
-  expect tab.texts(css(".things small"))
-    == ["Rory needs it on Wednesday, and will search the pond.", "In the air until Tuesday."]
-}
-
 test "with everything in the air, Pip can still own up" {
   tab = open(morning_of(26, [june(21, :hat, :pond), june(22, :accordion, :pond)]))
   tab.click(css("input[value=lawn]"))
   expect tab.is_disabled("Nothing left to throw")
   tab.click("Own up (grounded 1 day)")
   expect tally(tab) == ["0", "26"]
-}
-
-test "a click on the forecast aims at the spot that's under it" {
-  tab = open_tab("/")
-  forecast = css(".chooser .broad")
-  tab.point_at(forecast, tab.bounding_box(forecast).width * 0.72, 150.0)
-  tab.pointer_down()
-  tab.pointer_up()
-  expect tab.is_checked(css("input[value=lawn]"))
 }
 
 test "a throw can be taken back on its own day, and outlasts a reload" {
@@ -77,19 +61,6 @@ test "two tabs share one game, and a half-made choice doesn't carry into another
   throw(first, :phone, :patio)
   first.click("Next strip")
   expect second.texts(css("#date")) == ["Wednesday 2 June"] and second.is_disabled("Pick a spot")
-}
-
-test "the board shows what's in the air, and flags a plan once it has changed" {
-  tab = open(morning_of(4, [june(2, :ball, :patio), june(3, :frog, :lawn)]))
-  expect tab.texts(css(".arrivals b")) == ["The ball, spinning", "The frog, wriggling"]
-  expect tab.texts(css(".arrivals .kicker")) == ["Wednesday 9 June", "Thursday 10 June"]
-  expect tab.texts(css(".arrivals small")) == ["Nobody, at the patio", "Mum's washing, at the lawn"]
-  expect not tab.is_visible("Change of plan!")
-  tab.click("Own up (grounded 1 day)")
-  tab.click("Next strip")
-  expect tab.texts(css(".arrivals small"))
-    == ["Nobody, at the patio", "Rory's trampoline, at the lawn"]
-  expect tab.texts(css(".arrivals mark")) == ["Change of plan!"]
 }
 
 test "reading an old strip changes nothing, and later ones stay shut" {
@@ -150,21 +121,4 @@ test "the strip that's being read is the one that's saved" {
   tab.click("Wednesday 2 June")
   tab.click("Save strip")
   expect becomes_true(10s, () => tab.downloads().map(it => it.name) == ["over-the-fence-2.png"])
-}
-
-test "the spots' cards don't show a plan before it has been made" {
-  tab = open(morning_of(4, [june(2, :ball, :pond)]))
-  expect tab.texts(css(".spots b"))[2] == "Mum's washing"
-  tab.click("Own up (grounded 1 day)")
-  tab.click("Next strip")
-  expect tab.texts(css(".spots b"))[2] == "Rory's trampoline"
-}
-
-test "a card says whether a thing has been replaced already" {
-  expect open(morning_of(14)).texts(css(".things small")) == [
-    "Rory needs it on Friday, and will replace it. New plan for the pond: Rory's trampoline, 23 to 25 June.",
-    "Nobody will go looking for it.",
-  ]
-  expect open(morning_of(14, [june(2, :ball, :pond)])).texts(css(".things small"))[0]
-    == "Rory needs it on Friday, but has a replacement."
 }

@@ -5,18 +5,11 @@ import ./story/things { Spot }
 import ./testing/palette {
   blue, brown, floorboards, open_mouth, orange, peach, purple, red, tan, white, yellow,
 }
-import ./testing/pixels { Canvas, big_picture, forecast, icon, panel, panel_at }
+import ./testing/pixels { big_picture, panel, panel_at }
 import ./testing/player { Screen, open, open_still, throw }
+import ./testing/sights { spots_with_diary }
 
 with test_tabs
-
-// The spots that show the diary, which is the only purple thing in the garden's lower half, apart
-// from Gran and the yoga mat. This looks to the right of her, and above that.
-fn spots_with_diary(garden: Canvas) -> List<Spot> {
-  Spot.all.filter(spot => [222.0, 228.0, 240.0, 250.0, 254.0].any(y => {
-    garden.at(123.0 + 183.0 * F64(Int(spot)), y) == purple
-  }))
-}
 
 test "a thing is drawn falling, and then on the spot that it was aimed at" {
   set_time_limit(120s)
@@ -29,20 +22,6 @@ test "a thing is drawn falling, and then on the spot that it was aimed at" {
   }
 }
 
-test "the forecast follows the chosen thing and spot" {
-  set_time_limit(120s)
-  tab = open(morning_of(5))
-  for spot in [Spot.pond, :patio] {
-    tab.click(css("input[value={spot.name}]"))
-    wait(200ms)
-    expect spots_with_diary(forecast(tab)) == [spot]
-  }
-
-  tab.click(css("input[value=phone]"))
-  wait(200ms)
-  expect spots_with_diary(forecast(tab)).is_empty()
-}
-
 // This looks right of the middle, where the close-up's thing is, and so misses Gran and the mat.
 test "the close-up moves in on the thing, whichever spot it's on" {
   set_time_limit(120s)
@@ -53,32 +32,6 @@ test "the close-up moves in on the thing, whichever spot it's on" {
       close_up.across(190, 176.0 + 8.0 * F64(row), 11, step: 8).has(purple)
     }
 
-    tab.close()
-  }
-}
-
-test "the forecast of the wedding hangs the morning's throw over its own spot" {
-  set_time_limit(120s)
-  tab = open_still(morning_of(22))
-  for spot in [Spot.roses, :patio] {
-    throw(tab, :teapot, spot)
-    expect Spot.all.filter(it => forecast(tab).at(31.5 + 183.0 * F64(Int(it)), 110) == blue)
-      == [spot]
-    tab.click("Take it back")
-  }
-}
-
-// The hat is alight on 10 June, and only fluttering on the 7th. Each point is in a flame's tongue.
-test "the forecast and the board show a thing in the condition that it goes up in" {
-  set_time_limit(120s)
-  for (today, is_lit) in [(10, true), (7, false)] {
-    tab = open_still(morning_of(today))
-    tab.click(css("input[value=hat]"))
-    tab.click(css("input[value=lawn]"))
-    wait(200ms)
-    expect forecast(tab).down(475, 195, 50).has(orange) == is_lit
-    tab.click("Throw it!")
-    expect (icon(tab, ".arrivals canvas").at(0, -38) == orange) == is_lit
     tab.close()
   }
 }

@@ -1,7 +1,7 @@
 // Tells which thing a canvas shows, and in what condition, by a few points of each drawing. The
 // points were chosen by eye, and nothing here calls the code that draws.
 import test_tabs { BrowserTab, TestColor }
-import ../story/things { Condition, Thing }
+import ../story/things { Condition, Spot, Thing }
 import ./palette {
   blue, brown, cream, grass, green, grey, ink, orange, pink, purple, red, sausage_skin, teal, white,
   yellow,
@@ -80,4 +80,12 @@ fn has(canvas: Canvas, landmark: Landmark) -> Bool {
 
 pub fn on_card(tab: BrowserTab, thing: Thing) -> Sight {
   sight(icon(tab, "input[value={thing.name}] + canvas"))
+}
+
+// The spots that show the diary, which is the only purple thing in the garden's lower half, apart
+// from Gran and the yoga mat. This looks to the right of her, and above that.
+pub fn spots_with_diary(garden: Canvas) -> List<Spot> {
+  Spot.all.filter(spot => [222.0, 228.0, 240.0, 250.0, 254.0].any(y => {
+    garden.at(123.0 + 183.0 * F64(Int(spot)), y) == purple
+  }))
 }
