@@ -1,3 +1,4 @@
+// Playing a day, going back, and keeping the game.
 import test_tabs { becomes_true, css, open_tab, role }
 import ./rules/games { june, morning_of }
 import ./testing/player { has_panel, open, tally, throw }
@@ -121,4 +122,9 @@ test "the strip that's being read is the one that's saved" {
   tab.click("Wednesday 2 June")
   tab.click("Save strip")
   expect becomes_true(10s, () => tab.downloads().map(it => it.name) == ["over-the-fence-2.png"])
+}
+
+test "clicking about at random breaks nothing" {
+  set_time_limit(180s)
+  open(morning_of(21, [june(15, :wig, :lawn), june(19, :gnome, :roses)])).run_random_steps(40)
 }

@@ -1,3 +1,4 @@
+// The wedding's words, the last strip and the Gazette.
 import test_tabs { css, open_tab }
 import ./rules/games { june, morning_of, whole_month }
 import ./story/things { Spot, Thing }
