@@ -3,8 +3,8 @@ import ../rules/family
 import ../rules/favour { Favour }
 import ../rules/garden { Garden, Scene }
 import ../rules/landing { Landing }
-import ../rules/month { Month, scene_under }
-import ../rules/plans
+import ../rules/month { Month }
+import ../rules/plans { scene_under }
 import ../rules/sky { Flight, Sky }
 import ../story/dates { weekday }
 import ../story/needs { needs }

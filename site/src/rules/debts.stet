@@ -3,8 +3,7 @@ import ../story/cast { Person, household }
 import ../story/things { Spot }
 import ./favour { Favour }
 import ./landing { Landing }
-import ./month { scene_under }
-import ./plans { host_of, scene_at }
+import ./plans { host_of, scene_at, scene_under }
 import ./score
 import ./sky { Flight, Sky }
 

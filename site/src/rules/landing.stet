@@ -4,8 +4,7 @@ import ../story/dates
 import ../story/outcomes { Luck, Outcome }
 import ./favour { Favour }
 import ./garden { Garden, Scene }
-import ./month { scene_under }
-import ./plans
+import ./plans { scene_under }
 import ./score
 import ./sky { Flight, Sky }
 

@@ -6,11 +6,10 @@ import ../story/scrape { Scrape, scrapes }
 import ../story/things { Spot, Thing }
 import ./debts
 import ./favour { Favour }
-import ./garden { Scene }
 import ./history { flights_of, is_allowed }
 import ./landing { Landing }
 import ./owing { Standing }
-import ./plans
+import ./plans { scene_under }
 import ./score
 import ./sky { Flight, Sky }
 
@@ -321,12 +320,6 @@ pub fn Month.rewind(edit self, day: Int) {
   prove @today == day and @choices == before.choices[..kept]
   proof history.later_choices_throw_later(before.choices, kept, day)
   proof debts.favours_stay_fair(before.favours[..asked], before.sky, @sky, day)
-}
-
-// A flight meets whatever is at its spot seven days on, by the plans as they stand that day.
-pub spec fn scene_under(flight: Flight, sky: Sky, favours: [Favour]) -> Scene {
-  day = flight.thrown_on + 7
-  plans.scene_at(sky, favours, day, day, flight.spot)
 }
 
 // Everything that has come down so far, oldest first.

@@ -6,8 +6,7 @@ import ./debts
 import ./favour { Favour }
 import ./garden { Garden }
 import ./landing { Landing }
-import ./month { scene_under }
-import ./plans
+import ./plans { scene_under }
 import ./score
 import ./sky { Sky }
 

@@ -7,7 +7,7 @@ import ../story/things { Spot }
 import ./family
 import ./favour { Favour }
 import ./garden { Entry, Scene }
-import ./sky { Sky }
+import ./sky { Flight, Sky }
 
 pub spec fn spot_of(need: Need) -> Spot {
   match need.remedy {
@@ -61,6 +61,12 @@ pub spec fn scene_after(made: [Entry], day: Int, spot: Spot) -> Scene {
 // The scene on `day`, going by the plans and favours up to the end of `known_on`.
 pub spec fn scene_at(sky: Sky, favours: [Favour], day: Int, known_on: Int, spot: Spot) -> Scene {
   scene_after(entries(sky, favours, day, known_on), day, spot)
+}
+
+// A flight meets whatever is at its spot seven days on, by the plans as they stand that day.
+pub spec fn scene_under(flight: Flight, sky: Sky, favours: [Favour]) -> Scene {
+  day = flight.thrown_on + 7
+  scene_at(sky, favours, day, day, flight.spot)
 }
 
 // The new plans for `day`, oldest first. On any one day, the need comes before the favour.
