@@ -14,13 +14,7 @@ import ../story/things { Condition, Spot, Thing }
 // The sky if Pip throws this now. Any spot will do, since the family doesn't know where it's aimed.
 fn sky_after(month: Month, way: WayOut) -> Sky {
   var sky = copy month.sky
-  _ = sky.throw(Flight {
-    thing: way.thing,
-    condition: way.condition,
-    spot: :lawn,
-    thrown_on: month.today,
-  })
-
+  _ = sky.throw(Flight.from(way, :lawn, month.today))
   sky
 }
 

@@ -47,7 +47,7 @@ pub fn settled_scrape(month: Month, turn: Int, choice: Choice) -> List<Panel> {
   [
     opening,
     Panel {
-      shot: :toss(Flight { thing, condition: way.condition, spot, thrown_on: day }),
+      shot: :toss(Flight.from(way, spot, day)),
       day,
       in_the_air,
       speech: Speech { who: :pip, words: way.quip },

@@ -109,10 +109,9 @@ pub fn Month.choose(edit self, choice: Choice) -> Bool {
   scrape = @open_scrape() else return false
   if choice is :throw(thing, spot) {
     way = scrape.way_out(thing) else return false
-    flight = Flight { thing, condition: way.condition, spot, thrown_on: @today }
     spec before = @sky
     proof history.each_throw_is_recorded(@choices)
-    if not @sky.throw(flight) { return false }
+    if not @sky.throw(Flight.from(way, spot, @today)) { return false }
     proof debts.favours_stay_fair(@favours, before, @sky, @today)
   }
 

@@ -1,12 +1,18 @@
 // What the fence does. The sky is a record of every throw, which only ever grows. Where a thing is
 // on any day is worked out from that record, so there's no second copy that could disagree.
 import ../story/dates { StoryDay }
+import ../story/scrape { WayOut }
 import ../story/things { Condition, Spot, Thing }
 
 pub const days_aloft = 7
 
 // Day 1 is the first of June.
 pub data Flight { thing: Thing, condition: Condition, spot: Spot, thrown_on: StoryDay }
+
+// A thing goes up in the condition that its scrape gives it.
+pub fn Flight.from(way: WayOut, spot: Spot, thrown_on: StoryDay) -> Flight {
+  Flight { thing: way.thing, condition: way.condition, spot, thrown_on }
+}
 
 pub fn Flight.lands_on(self) -> Int { @thrown_on + days_aloft }
 

@@ -70,8 +70,7 @@ fn show_first_offer() {
 }
 
 fn flight_for(held: WayOut?, target: Spot?, today: Int) -> Flight? {
-  way = try held
-  Flight { thing: way.thing, condition: way.condition, spot: try target, thrown_on: today }
+  Flight.from(try held, try target, today)
 }
 
 fn spot_under(event: PointerEvent) -> Spot {
