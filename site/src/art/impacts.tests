@@ -160,7 +160,7 @@ fn rearranged_weddings() -> Set<Garden> {
   var found = Set<Garden>()
   for searches in combinations([[june(24, :speech, :pond)], [june(25, :ring_box, :pond)]]) {
     sky = morning_of(wedding_day, searches).sky
-    for favours in lists { found.add(Garden(sky, favours, wedding_day, wedding_day)) }
+    for favours in lists { found.add(Garden.on(sky, favours, wedding_day)) }
   }
 
   found
@@ -195,7 +195,7 @@ test "however favours rearrange the wedding, no face, thing or noise is hidden" 
 
 test "any game's wedding is among those that have been measured" (picks: List<u8>, asks: List<u8>) {
   month = games.played(picks, asks: asks)
-  expect rearranged_weddings().has(Garden(month.sky, month.favours, wedding_day, wedding_day))
+  expect rearranged_weddings().has(Garden.on(month.sky, month.favours, wedding_day))
 }
 
 // A row of discs in the garden that covers the longest verdict, or a shorter one and its star.
@@ -236,7 +236,7 @@ test "in a close-up of any scene, neither the burst nor the verdict hides a face
     for way in scrape.ways_out {
       sky = whole_month([june(scrape.day, way.thing, :pond)]).sky
       for day in 1..=last_day {
-        garden = Garden(sky, [], day, day)
+        garden = Garden.on(sky, [], day)
         for spot in Spot.all {
           seen.add(garden.at(spot))
           for fault in close_up_faults(garden, spot) { found.add(fault) }
@@ -261,7 +261,7 @@ test "nor does either hide a face in a plan that has been brought to any other s
         day: 10,
       }
 
-      for fault in close_up_faults(Garden(Sky(), [favour], 10, 9), spot) {
+      for fault in close_up_faults(Garden(Sky(), [favour], 10, :end_of(9)), spot) {
         found.add("{spot.name}: {fault}")
       }
     }

@@ -83,7 +83,7 @@ fn diverted(month: Month, way: WayOut) -> List<Landing> {
 fn fate(flight: Flight, sky: Sky, favours: [Favour]) -> Scene {
   claim result == scene_under(flight, sky, favours)
 
-  Garden(sky, favours, flight.lands_on(), flight.lands_on()).at(flight.spot)
+  Garden.on(sky, favours, flight.lands_on()).at(flight.spot)
 }
 
 // A card warns of a thing just when the throw would change what it lands on, wherever Pip aims.

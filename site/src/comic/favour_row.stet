@@ -35,7 +35,7 @@ pub fn favour_row(favour: Favour, sky: Sky, favours: [Favour]) -> List<Panel> {
   (today, spot) = (favour.asked_on, favour.spot)
   (wish, answer) = match favour.request {
     :call_off => {
-      before = Garden(sky, favours.filter(it => it.asked_on < today), favour.day, today)
+      before = Garden(sky, favours, favour.day, :after_need_on(today))
       ("call off your {before.at(spot).noun()}", voice(favour.who).calling_off)
     }
     :come_over(activity, _) =>
@@ -60,6 +60,6 @@ pub fn favour_row(favour: Favour, sky: Sky, favours: [Favour]) -> List<Panel> {
       shot: :talk(Talk { ..talk, pip_mood: :happy, mood: :calm }),
       speech: Speech { who: favour.who, words: answer },
     },
-    new_plan(garden.favour_plan(favour), sky, favours, today),
+    new_plan(garden.favour_plan(favour), sky, favours, :end_of(today)),
   ]
 }

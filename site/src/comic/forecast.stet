@@ -1,5 +1,4 @@
 // The wide pencil panel of next week, on which Pip aims her throw.
-import ../rules/garden { Garden }
 import ../rules/month { Month }
 import ../rules/plans
 import ../rules/sky { Flight, days_aloft }
@@ -23,7 +22,7 @@ pub fn forecast(month: Month, aim: Flight?) -> Panel {
   var throws = copy due
   if aim is some(flight) { throws.push(flight) }
   Panel {
-    shot: :forecast(Garden(month.sky, month.favours, day, month.today), due, aim),
+    shot: :forecast(month.planned_for(day), due, aim),
     day,
     in_the_air: airborne.during_landings(throws, day),
     caption: "{date(day)}, as pencilled in. Plans can change.",

@@ -42,7 +42,7 @@ pub fn report(month: Month) -> List<Text> {
     } else {
       "They managed without {listed(missing)}."
     },
-    attractions(Garden(month.sky, month.favours, wedding_day, wedding_day)) + opinions(month),
+    attractions(Garden.on(month.sky, month.favours, wedding_day)) + opinions(month),
     "The bride's niece, Pip, ends the month with {tally.stars} of a possible {most_stars} gold stars,"
       + " and {tally.days_grounded.with_noun("day", "days")} to serve. She was last seen measuring the fence.",
   ]

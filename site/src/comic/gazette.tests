@@ -11,7 +11,7 @@ fn puts_clive_at_the_pond(line: Str) -> Bool {
 
 // The words are compared with the garden that the wedding's picture is drawn from.
 fn check_the_groom(month: Month) {
-  garden = Garden(month.sky, month.favours, wedding_day, wedding_day)
+  garden = Garden.on(month.sky, month.favours, wedding_day)
   away_at = Spot.all.filter(spot => garden.at(spot).host() == :clive)
   expect away_at == [] or away_at == [:pond]
   expect report(month).count(puts_clive_at_the_pond) == away_at.size

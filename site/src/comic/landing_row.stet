@@ -16,7 +16,7 @@ pub fn landing_row(sky: Sky, favours: [Favour], day: Int) -> List<Panel>? {
 
   landings = landing.landings(sky, favours, day)
   first = try landings.first()
-  garden = Garden(sky, favours, day, day)
+  garden = Garden.on(sky, favours, day)
   (big_picture, close_ups) = landing_panels(sky, garden, landings, arrival(first.flight))
   [big_picture] + close_ups
 }

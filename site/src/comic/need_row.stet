@@ -37,9 +37,6 @@ fn fuss(need: Need, sky: Sky, favours: [Favour], wish: Str) -> List<Panel> {
 
   flight = sky.keeping(need.thing, need.day) else panic("nobody fusses over a thing that's at home")
   plan = garden.plan_for(need, sky) else panic("a fuss always leads to a plan")
-
-  // That day's favour comes after the fuss, so it isn't in the new plan's panel.
-  earlier = favours.filter(it => it.asked_on < need.day)
   talk = Talk { pip_mood: :sly, other: need.who, mood: :worried, gap: need.thing }
   asking = Panel {
     shot: :talk(talk),
@@ -54,7 +51,7 @@ fn fuss(need: Need, sky: Sky, favours: [Favour], wish: Str) -> List<Panel> {
       shot: :talk(Talk { ..talk, pip_mood: :shocked, mood: :cross }),
       speech: Speech { who: need.who, words: outcry(need, plan, sky, favours) },
     },
-    new_plan(plan, sky, earlier, need.day),
+    new_plan(plan, sky, favours, :after_need_on(need.day)),
   ]
 }
 
@@ -64,7 +61,7 @@ fn outcry(need: Need, plan: Plan, sky: Sky, favours: [Favour]) -> Text {
   claim minds_the_toast(result, need, sky, favours)
 
   (activity, words) = need.outcry_on_ousting else return need.outcry
-  ousted = Garden(sky, favours, plan.first_day, need.day - 1).at(plan.spot)
+  ousted = Garden(sky, favours, plan.first_day, :start_of(need.day)).at(plan.spot)
   if ousted == :busy(activity) { words } else { need.outcry }
 }
 

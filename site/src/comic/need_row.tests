@@ -45,7 +45,7 @@ test "Gran doesn't cancel a toast that has moved to the patio" {
   expect month.choose(:throw(:accordion, :lawn))
   games.own_up_until(edit month, 29)
   expect read(month, 27)[1] == dancing
-  expect Garden(month.sky, month.favours, 29, 29).at(:roses) == :busy(:band)
+  expect Garden.on(month.sky, month.favours, 29).at(:roses) == :busy(:band)
   expect says(month, 29, "The ball lands on the patio.")
   expect says(
     month,
@@ -58,6 +58,6 @@ test "Gran cancels the toast at the roses, unless Dad's search has ended it alre
   accordion = june(26, :accordion, :lawn)
   month = morning_of(29, [accordion])
   expect read(month, 27)[1] == cancelling
-  expect Spot.all.all(spot => Garden(month.sky, month.favours, 29, 29).at(spot) != :busy(:toast))
+  expect Spot.all.all(spot => Garden.on(month.sky, month.favours, 29).at(spot) != :busy(:toast))
   expect read(morning_of(29, [june(24, :speech, :pond), accordion]), 27)[1] == dancing
 }

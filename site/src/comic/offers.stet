@@ -21,7 +21,7 @@ pub fn first_with_offer(month: Month) -> Flight? {
 
 // Who would do what, and who would be pushed out.
 pub fn title(month: Month, favour: Favour) -> Text {
-  there = Garden(month.sky, month.favours, favour.day, month.today).at(favour.spot)
+  there = month.planned_for(favour.day).at(favour.spot)
   (who, their) = (favour.who.mention(), favour.who.possessive())
   :come_over(activity, pushes_out) =
     favour.request else return "Ask {who} to call off {their} {there.noun()}"
@@ -58,8 +58,8 @@ fn affected(month: Month, favour: Favour) -> List<Landing> {
         != plans.scene_at(sky, month.favours, day, today, spot)
   })
 
-  before = Garden(month.sky, month.favours, favour.day, month.today)
-  after = Garden(month.sky, month.favours + [favour], favour.day, month.today)
+  before = month.planned_for(favour.day)
+  after = Garden(month.sky, month.favours + [favour], favour.day, :end_of(month.today))
   prove every flight in sky.flights {
     if flight.thrown_on + 7 != favour.day {
       plans.entries(sky, month.favours + [favour], flight.thrown_on + 7, today)

@@ -20,7 +20,8 @@ pub fn arrivals(month: Month) -> List<Arrival> {
 
   month.sky.aloft(month.today).map(flight => Arrival {
     flight,
-    aimed_at: Garden(month.sky, month.favours, flight.lands_on(), flight.thrown_on).at(flight.spot),
-    heading_for: Garden(month.sky, month.favours, flight.lands_on(), month.today).at(flight.spot),
+    aimed_at: Garden(month.sky, month.favours, flight.lands_on(), :end_of(flight.thrown_on))
+      .at(flight.spot),
+    heading_for: month.planned_for(flight.lands_on()).at(flight.spot),
   })
 }

@@ -70,9 +70,9 @@ test "every search lasts as long as day 4's tip says" (picks: List<u8>, asks: Li
     :search(spot) = need.remedy else continue
     flight = month.sky.keeping(need.thing, need.day) else continue
     for day in need.day + 1..=flight.lands_on() {
-      scene = Garden(month.sky, month.favours, day, day).at(spot)
+      scene = Garden.on(month.sky, month.favours, day).at(spot)
       is_favour = month.favours.any(it => it.day == day and it.spot == spot)
-      is_new_plan = is_favour or (scene != :empty and scene != Garden(Sky(), [], day, day).at(spot))
+      is_new_plan = is_favour or (scene != :empty and scene != Garden.on(Sky(), [], day).at(spot))
       expect scene == :search(need.who, need.thing) or (can_lose_its_spot and is_new_plan)
     }
   }

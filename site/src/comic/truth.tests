@@ -2,7 +2,7 @@
 // whatever is true on its day, and fail if the rest still speaks of the sky, or of stopping a plan.
 // So a new remark has to be listed here, with when it's true.
 import ../rules/games { Throw, combinations, in_the_air, june, morning_of, whole_month }
-import ../rules/garden { Garden, Scene }
+import ../rules/garden { AsOf, Garden, Scene }
 import ../rules/month { Choice, Month, last_strip }
 import ../story/dates { wedding_day, weekday }
 import ../story/scrape { scrapes }
@@ -86,27 +86,25 @@ const not_in_the_garden: List<Text> = [
   "Cancelled! Mr Sneed has a chill",
 ]
 
-fn planned(month: Month, day: Int, known_on: Int) -> List<Scene> {
-  garden = Garden(month.sky, month.favours, day, known_on)
+fn planned(month: Month, day: Int, as_of: AsOf) -> List<Scene> {
+  garden = Garden(month.sky, month.favours, day, as_of)
   Spot.all.map(spot => garden.at(spot))
 }
 
 fn true_of_the_plans(month: Month, today: Int) -> List<Text> {
   var truths = copy not_in_the_garden
-  morning = month.favours.filter(it => it.asked_on < today)
   for day in today + 1..today + 7 {
-    now = Garden(month.sky, morning, day, today)
+    now = planned(month, day, :after_need_on(today))
 
     // What's cancelled was on until this morning's need, and doesn't happen after all.
-    for scene in planned(month, day, today - 1) {
-      is_gone =
-        Spot.all.all(spot => now.at(spot) != scene) and not planned(month, day, day).has(scene)
+    for scene in planned(month, day, :start_of(today)) {
+      is_gone = not now.has(scene) and not planned(month, day, :end_of(day)).has(scene)
       if is_gone { truths.push("Cancel the {scene.noun()}") }
     }
 
     // What's called off was still on after that need, and is off by the evening.
-    for scene in Spot.all.map(spot => now.at(spot)) {
-      if planned(month, day, today).has(scene) { continue }
+    for scene in now {
+      if planned(month, day, :end_of(today)).has(scene) { continue }
       host = scene.host() else continue
       truths.extend(["call off your {scene.noun()} on {weekday(day)}", voice(host).calling_off])
     }
@@ -161,7 +159,8 @@ test "Gran cancels the toast just when the band takes its spot, after any two fa
       expect untrue_of_the_plans(month) == []
       outcry = every_line(month).first_where(it => it.words.ends_with("dancing to Rory's drums."))
         else panic("Gran always misses the accordion")
-      was_at_the_roses = planned(month, wedding_day, 26)[Int(Spot.roses)] == :busy(:toast)
+      was_at_the_roses =
+        planned(month, wedding_day, :start_of(27))[Int(Spot.roses)] == :busy(:toast)
       expect outcry.words.contains("Cancel the toast") == was_at_the_roses
       outcries.add(outcry.words)
     }

@@ -26,7 +26,7 @@ pub fn wedding_tiers(sky: Sky, favours: [Favour]) -> List<Tier> {
     "The wedding. Everyone has come, and so has last Tuesday."
   }
 
-  garden = Garden(sky, favours, wedding_day, wedding_day)
+  garden = Garden.on(sky, favours, wedding_day)
   (big_picture, close_ups) = landing_panels(sky, garden, landings, caption)
   var tiers: List<Tier> = [:panels([big_picture])]
   if is_groom_at_the_pond(sky, favours) {

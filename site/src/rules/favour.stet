@@ -16,3 +16,7 @@ pub Favour is Json
 pub fn Favour.pushes_out(self) -> Person? {
   if @request is :come_over(_, loser) { loser } else { none }
 }
+
+pub fn asked_before(favours: [Favour], day: Int) -> List<Favour> {
+  favours.filter(it => it.asked_on < day)
+}

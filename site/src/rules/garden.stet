@@ -6,7 +6,7 @@ import ../story/dates
 import ../story/needs { Need, needs }
 import ../story/things { Spot, Thing }
 import ./family
-import ./favour { Favour }
+import ./favour { Favour, asked_before }
 import ./plans
 import ./sky { Sky }
 
@@ -102,8 +102,36 @@ pub type Garden { pub readonly day: Int, scenes: List<Scene> }
     }
   }
 
-// The garden on `day`, going by the plans and favours up to the end of `known_on`.
-pub fn Garden.new(sky: Sky, favours: [Favour], day: Int, known_on: Int) -> Garden {
+// How far the family has got with its plans. Each day's need comes first, and then its favour.
+pub type AsOf = start_of(Int) | after_need_on(Int) | end_of(Int)
+
+pub fn AsOf.day(self) -> Int {
+  match self {
+    :start_of(day) | :after_need_on(day) | :end_of(day) => day
+  }
+}
+
+// The garden on `day`, going by the plans and favours that had been made at the moment `as_of`.
+pub fn Garden.new(sky: Sky, favours: [Favour], day: Int, as_of: AsOf) -> Garden {
+  claim result.day == day
+  claim every spot: Spot {
+    result.at(spot) == plans.scene_as_of(sky, favours, day, as_of, spot)
+  }
+
+  match as_of {
+    :start_of(today) => written_over(sky, favours, day, today - 1)
+    :after_need_on(today) => written_over(sky, asked_before(favours, today), day, today)
+    :end_of(today) => written_over(sky, favours, day, today)
+  }
+}
+
+// The garden as it turns out to be, once its day has come.
+pub fn Garden.on(sky: Sky, favours: [Favour], day: Int) -> Garden {
+  Garden(sky, favours, day, :end_of(day))
+}
+
+// The calendar for `day`, under each plan that's made up to the end of `known_on`.
+fn written_over(sky: Sky, favours: [Favour], day: Int, known_on: Int) -> Garden {
   claim result.day == day
   claim every spot: Spot {
     result.at(spot) == plans.scene_at(sky, favours, day, known_on, spot)
@@ -195,5 +223,5 @@ pub fn Garden.is_hosting(self, person: Person) -> Bool {
 pub fn is_groom_at_the_pond(sky: Sky, favours: [Favour]) -> Bool {
   claim result == (plans.host_of(plans.scene_at(sky, favours, 29, 29, :pond)) == :clive)
 
-  Garden(sky, favours, dates.wedding_day, dates.wedding_day).at(:pond).host() == :clive
+  Garden.on(sky, favours, dates.wedding_day).at(:pond).host() == :clive
 }

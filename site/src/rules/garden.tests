@@ -17,28 +17,29 @@ fn reaction_on(day: Int, sky: Sky) -> family.Reaction {
 test "a missing thing that nobody needs changes no plans" {
   sky = sky_after([(1, :report_card), (3, :frog), (5, :phone)])
   for day in 1..=36 {
-    expect Garden(sky, [], day, 36) == Garden(Sky(), [], day, 36)
+    expect Garden(sky, [], day, :end_of(36)) == Garden(Sky(), [], day, :end_of(36))
   }
 }
 
 test "the trampoline is only planned once Rory has needed his ball" {
   sky = sky_after([(2, :ball)])
-  expect Garden(sky, [], 10, 4).at(:lawn) == :busy(:washing)
-  expect Garden(sky, [], 10, 5).at(:lawn) == :busy(:trampoline)
-  expect Garden(sky, [], 12, 5).at(:lawn) == :busy(:trampoline)
-  expect Garden(sky, [], 13, 6).at(:lawn) == :empty
+  expect Garden(sky, [], 10, :end_of(4)).at(:lawn) == :busy(:washing)
+  expect Garden(sky, [], 10, :end_of(5)).at(:lawn) == :busy(:trampoline)
+  expect Garden(sky, [], 12, :end_of(5)).at(:lawn) == :busy(:trampoline)
+  expect Garden(sky, [], 13, :end_of(6)).at(:lawn) == :empty
 }
 
 test "a search lasts from the day after the need until the landing" {
   sky = sky_after([(1, :phone)])
   for day in 1..=12 {
-    expect (Garden(sky, [], day, 12).at(:roses) == :search(:dad, :phone)) == (4 <= day <= 8)
+    expect (Garden(sky, [], day, :end_of(12)).at(:roses) == :search(:dad, :phone))
+      == (4 <= day <= 8)
   }
 }
 
 test "Dad gives up his barbecue to unveil the new gnome" {
-  expect Garden(Sky(), [], 13, 13).at(:patio) == :busy(:barbecue)
-  garden = Garden(sky_after([(2, :gnome)]), [], 13, 13)
+  expect Garden.on(Sky(), [], 13).at(:patio) == :busy(:barbecue)
+  garden = Garden.on(sky_after([(2, :gnome)]), [], 13)
   expect garden.at(:roses) == :busy(:statue) and garden.at(:patio) == :empty
 }
 
@@ -65,7 +66,7 @@ const band_to_the_roses = Favour {
 }
 
 fn scenes(sky: Sky, favours: [Favour], day: Int, known_on: Int) -> List<Scene> {
-  Spot.all.map(spot => Garden(sky, favours, day, known_on).at(spot))
+  Spot.all.map(spot => Garden(sky, favours, day, :end_of(known_on)).at(spot))
 }
 
 test "a favour moves a plan on its own day alone, once it has been asked" {
@@ -74,7 +75,8 @@ test "a favour moves a plan on its own day alone, once it has been asked" {
   expect scenes(Sky(), [band_to_the_roses], 20, 13) == scenes(Sky(), [], 20, 13)
   for day in 1..=36 {
     if day != 20 {
-      expect Garden(Sky(), [band_to_the_roses], day, 36) == Garden(Sky(), [], day, 36)
+      expect Garden(Sky(), [band_to_the_roses], day, :end_of(36))
+        == Garden(Sky(), [], day, :end_of(36))
     }
   }
 }
@@ -101,7 +103,7 @@ test "a favour can call off one day of a search that was planned that same morni
   sky = sky_after([(25, :ring_box)])
   off = Favour { asked_on: 26, who: :clive, request: :call_off, spot: :pond, day: 29 }
   for day in 27..=32 {
-    expect Garden(sky, [off], day, 26).at(:pond)
+    expect Garden(sky, [off], day, :end_of(26)).at(:pond)
       == (if day == 29 { Scene.empty } else { :search(:clive, :ring_box) })
   }
 }

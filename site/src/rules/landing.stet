@@ -19,7 +19,7 @@ pub fn landings(sky: Sky, favours: [Favour], day: Int) -> List<Landing> {
     landing.scene == plans.scene_at(sky, favours, day, day, landing.flight.spot)
   }
 
-  garden = Garden(sky, favours, day, day)
+  garden = Garden.on(sky, favours, day)
   sky.landings(day).map(flight => Landing { flight, scene: garden.at(flight.spot) })
 }
 
@@ -30,7 +30,7 @@ pub fn up_to(sky: Sky, favours: [Favour], day: Int) -> List<Landing> {
 
   sky.flights.filter(flight => flight.lands_on() <= day).map(flight => Landing {
     flight,
-    scene: Garden(sky, favours, flight.lands_on(), flight.lands_on()).at(flight.spot),
+    scene: Garden.on(sky, favours, flight.lands_on()).at(flight.spot),
   })
 }
 

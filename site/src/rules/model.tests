@@ -190,7 +190,7 @@ test "each morning's offers, and each evening's landings, score, counts and plan
     })
 
     for later in day..=day + 7 {
-      garden = Garden(month.sky, month.favours, later, day)
+      garden = Garden(month.sky, month.favours, later, :end_of(day))
       for spot in Spot.all { expect garden.at(spot) == model.scene(later, spot) }
     }
 

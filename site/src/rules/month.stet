@@ -6,6 +6,7 @@ import ../story/scrape { Scrape, scrapes }
 import ../story/things { Spot, Thing }
 import ./debts
 import ./favour { Favour }
+import ./garden { Garden }
 import ./history { flights_of, is_allowed }
 import ./landing { Landing }
 import ./owing { Standing }
@@ -320,6 +321,9 @@ pub fn Month.rewind(edit self, day: Int) {
   proof history.later_choices_throw_later(before.choices, kept, day)
   proof debts.favours_stay_fair(before.favours[..asked], before.sky, @sky, day)
 }
+
+// The garden on `day`, going by the plans that have been made so far.
+pub fn Month.planned_for(self, day: Int) -> Garden { Garden(@sky, @favours, day, :end_of(@today)) }
 
 // Everything that has come down so far, oldest first.
 pub fn Month.landings(self) -> List<Landing> {

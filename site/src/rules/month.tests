@@ -132,7 +132,7 @@ test "nobody is in two places, the vows go ahead, and only a favour empties a sp
 ) {
   month = games.played(picks, asks: asks)
   for day in 1..=dates.last_day {
-    garden = Garden(month.sky, month.favours, day, day)
+    garden = Garden.on(month.sky, month.favours, day)
     for person in Person.all {
       expect Spot.all.count(spot => garden.at(spot).host() == person) <= 1
     }
@@ -173,7 +173,7 @@ test "the buffet, which shows the wedding cake, never happens without it" (
 ) {
   month = games.played(picks, asks: asks)
   has_cake = not month.sky.flights.any(it => it.thing == :wedding_cake)
-  expect (Garden(month.sky, [], 29, 29).at(:patio) == :busy(:buffet)) == has_cake
+  expect (Garden.on(month.sky, [], 29).at(:patio) == :busy(:buffet)) == has_cake
   expect has_cake
-    or Spot.all.all(spot => Garden(month.sky, month.favours, 29, 29).at(spot) != :busy(:buffet))
+    or Spot.all.all(spot => Garden.on(month.sky, month.favours, 29).at(spot) != :busy(:buffet))
 }

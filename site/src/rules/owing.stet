@@ -3,7 +3,7 @@ import ../story/cast { Person, household }
 import ../story/dates { wedding_day }
 import ../story/things { Spot }
 import ./debts
-import ./favour { Favour }
+import ./favour { Favour, asked_before }
 import ./garden { Garden }
 import ./landing { Landing }
 import ./plans { scene_under }
@@ -62,7 +62,7 @@ fn foremost(sign: Int, sky: Sky, favours: [Favour]) -> Person? {
   require sign is 1 | -1
   claim debts.is_foremost(result, sign, sky, favours)
 
-  counts = standings(sky, favours.filter(it => it.asked_on < wedding_day), wedding_day)
+  counts = standings(sky, asked_before(favours, wedding_day), wedding_day)
   prove counts.size == household.size
   prove every at, who in household {
     counts[at].who == who and counts[at].count == debts.wedding_count(who, sky, favours)
@@ -101,7 +101,7 @@ pub fn offers(sky: Sky, earlier: [Favour], asked_on: Int, spot: Spot, day: Int) 
     it => it.spot == spot and it.lands_on() == day and it.thrown_on < asked_on < day
   )
   if not is_due or earlier.any(it => it.asked_on >= asked_on) { return [] }
-  garden = Garden(sky, earlier, day, asked_on)
+  garden = Garden(sky, earlier, day, :end_of(asked_on))
   if garden.at(spot) == :busy(:vows) { return [] }
   landed = landing.up_to(sky, earlier, asked_on)
   prove every who: Person {

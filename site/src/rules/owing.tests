@@ -11,7 +11,7 @@ fn counts(month: Month) -> List<(Person, Int)> {
 }
 
 fn scenes(month: Month, day: Int) -> List<Scene> {
-  Spot.all.map(spot => Garden(month.sky, month.favours, day, month.today).at(spot))
+  Spot.all.map(spot => month.planned_for(day).at(spot))
 }
 
 test "Dad can call off his barbecue once he owes Pip, and the frog lands on nobody" {

@@ -6,7 +6,7 @@ import ../story/needs { Need, needs }
 import ../story/things { Spot }
 import ./family
 import ./favour { Favour }
-import ./garden { Entry, Scene }
+import ./garden { AsOf, Entry, Scene }
 import ./sky { Flight, Sky }
 
 pub spec fn spot_of(need: Need) -> Spot {
@@ -61,6 +61,16 @@ pub spec fn scene_after(made: [Entry], day: Int, spot: Spot) -> Scene {
 // The scene on `day`, going by the plans and favours up to the end of `known_on`.
 pub spec fn scene_at(sky: Sky, favours: [Favour], day: Int, known_on: Int, spot: Spot) -> Scene {
   scene_after(entries(sky, favours, day, known_on), day, spot)
+}
+
+// A day starts with just the plans of the night before, and its need comes before its favour.
+pub spec fn scene_as_of(sky: Sky, favours: [Favour], day: Int, as_of: AsOf, spot: Spot) -> Scene {
+  match as_of {
+    :start_of(today) => scene_at(sky, favours, day, today - 1, spot)
+    :after_need_on(today) =>
+      scene_at(sky, favours.filter(it => it.asked_on < today), day, today, spot)
+    :end_of(today) => scene_at(sky, favours, day, today, spot)
+  }
 }
 
 // A flight meets whatever is at its spot seven days on, by the plans as they stand that day.

@@ -16,7 +16,7 @@ pub view Chooser(month: Month, scrape: Scrape, on.choose: Choice) {
   var target: Spot? = none
 
   live aim = flight_for(@held, @target, month.today)
-  live garden = Garden(month.sky, month.favours, month.today + days_aloft, month.today)
+  live garden = month.planned_for(month.today + days_aloft)
 
   <section class="chooser" aria-label="Today's scrape">
     <PanelCanvas panel={predicament(month, month.choices.size)}/>
