@@ -1,8 +1,7 @@
 // What the player is told before a throw.
 import ../rules/family
-import ../rules/favour { Favour }
-import ../rules/garden { Garden, Scene }
-import ../rules/landing { Landing }
+import ../rules/garden { Scene }
+import ../rules/landing { Landing, fate }
 import ../rules/month { Month }
 import ../rules/plans { scene_under }
 import ../rules/sky { Flight, Sky }
@@ -78,12 +77,6 @@ fn diverted(month: Month, way: WayOut) -> List<Landing> {
   month.sky.aloft(month.today)
     .filter(flight => fate(flight, after, month.favours) != fate(flight, month.sky, month.favours))
     .map(flight => Landing { flight, scene: fate(flight, after, month.favours) })
-}
-
-fn fate(flight: Flight, sky: Sky, favours: [Favour]) -> Scene {
-  claim result == scene_under(flight, sky, favours)
-
-  Garden.on(sky, favours, flight.lands_on()).at(flight.spot)
 }
 
 // A card warns of a thing just when the throw would change what it lands on, wherever Pip aims.

@@ -1,5 +1,6 @@
 // What's in the air, and what each thing is now heading for.
-import ../rules/garden { Garden, Scene }
+import ../rules/garden { Scene }
+import ../rules/landing
 import ../rules/month { Month }
 import ../rules/plans
 import ../rules/sky { Flight }
@@ -20,8 +21,7 @@ pub fn arrivals(month: Month) -> List<Arrival> {
 
   month.sky.aloft(month.today).map(flight => Arrival {
     flight,
-    aimed_at: Garden(month.sky, month.favours, flight.lands_on(), :end_of(flight.thrown_on))
-      .at(flight.spot),
-    heading_for: month.planned_for(flight.lands_on()).at(flight.spot),
+    aimed_at: landing.heading_for(flight, month.sky, month.favours, :end_of(flight.thrown_on)),
+    heading_for: landing.heading_for(flight, month.sky, month.favours, :end_of(month.today)),
   })
 }

@@ -3,12 +3,24 @@ import ../story/cast { Person }
 import ../story/dates
 import ../story/outcomes { Luck, Outcome }
 import ./favour { Favour }
-import ./garden { Garden, Scene }
+import ./garden { AsOf, Garden, Scene }
 import ./plans { scene_under }
 import ./score
 import ./sky { Flight, Sky }
 
 pub data Landing { flight: Flight, scene: Scene }
+
+// What a flight would land on, going by the plans that had been made at the moment `as_of`.
+pub fn heading_for(flight: Flight, sky: Sky, favours: [Favour], as_of: AsOf) -> Scene {
+  Garden(sky, favours, flight.lands_on(), as_of).at(flight.spot)
+}
+
+// What it does land on, if nothing more is thrown or asked.
+pub fn fate(flight: Flight, sky: Sky, favours: [Favour]) -> Scene {
+  claim result == scene_under(flight, sky, favours)
+
+  heading_for(flight, sky, favours, :end_of(flight.lands_on()))
+}
 
 // What comes down on `day`, and on what.
 pub fn landings(sky: Sky, favours: [Favour], day: Int) -> List<Landing> {
@@ -28,10 +40,9 @@ pub fn up_to(sky: Sky, favours: [Favour], day: Int) -> List<Landing> {
   claim result.map(it => it.flight) == sky.flights.filter(flight => day - flight.thrown_on >= 7)
   claim every it in result { it.scene == scene_under(it.flight, sky, favours) }
 
-  sky.flights.filter(flight => flight.lands_on() <= day).map(flight => Landing {
-    flight,
-    scene: Garden.on(sky, favours, flight.lands_on()).at(flight.spot),
-  })
+  sky.flights
+    .filter(flight => flight.lands_on() <= day)
+    .map(flight => Landing { flight, scene: fate(flight, sky, favours) })
 }
 
 fn Landing.outcome(self) -> Outcome {
