@@ -52,16 +52,6 @@ pub proof fn nothing_is_replaced_twice(first: Need, second: Need, needs: [Need],
 
 // The needs that lead to a search or a replacement on the morning of `today`.
 pub fn upsets(needs: [Need], sky: Sky, today: Int) -> List<Need> {
-  claim every need in result {
-    needs.has(need) and need.day == today and is_in_flight(sky, need.thing, need.day)
-  }
-
-  claim every need in needs {
-    if need.day == today and reaction(need, needs, sky) is :searches | :replaces {
-      result.has(need)
-    }
-  }
-
   claim result == needs.filter(need => need.day == today and is_upset(need, needs, sky))
 
   needs.filter(need => need.day == today and reaction(need, needs, sky) is :searches | :replaces)
