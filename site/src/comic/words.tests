@@ -12,19 +12,30 @@ import ../story/things { Thing }
 import ../story/voices { voice }
 import ./reader { asides, row_of_scrape, rows, said_on }
 
-// Words that suggest a thing, other than its own name.
+// What else a thing is called.
+table nicknames(thing: Thing) -> List<Text> {
+  :frog  => ["gerald"]
+  :gnome => ["norman"]
+  :paint => ["paint"]
+  :sock  => ["sock"]
+  else   => []
+}
+
+fn names(thing: Thing) -> List<Text> { nicknames(thing) + [thing.noun] }
+
+// Words that suggest a thing without naming it.
 table hints(thing: Thing) -> List<Text> {
   :ball          => ["football", "kick", "kicking", "penalties"]
   :report_card   => ["see over", "sign", "signature"]
   :phone         => ["answering", "call", "calls", "dial", "on hold", "put me through", "rang", "ring", "ringing"]
-  :gnome         => ["norman", "pit prop"]
-  :frog          => ["croaking", "gerald", "spawn"]
+  :gnome         => ["pit prop"]
+  :frog          => ["croaking", "spawn"]
   :teapot        => ["brewed", "cups", "pot", "pour"]
   :pie           => ["crust", "gravy", "has been cooking", "slice"]
-  :sock          => ["fun run", "oven glove", "sock"]
+  :sock          => ["fun run", "oven glove"]
   :diary         => ["entry", "journal"]
   :clock         => ["at four", "at seven", "clock", "noon"]
-  :paint         => ["gloss", "paint", "purple", "tin"]
+  :paint         => ["gloss", "purple", "tin"]
   :hat           => ["bonnet", "costume", "is dressed", "look just like me"]
   :wig           => ["hair", "hairy", "toupee"]
   :sausage       => ["bait", "banger"]
@@ -66,7 +77,7 @@ pub fn plain(line: Str) -> Text {
 fn suggests(line: Str, thing: Thing) -> Bool {
   var words = plain(line.replace("{thing.noun} hunt", ""))
   for phrase in innocent_phrases(thing) { words = words.replace(plain(phrase), " ") }
-  words.contains(plain(thing.noun)) or hints(thing).any(hint => words.contains(plain(hint)))
+  (names(thing) + hints(thing)).any(hint => words.contains(plain(hint)))
 }
 
 fn suspect(line: Str, things: [Thing]) -> List<Text> {
@@ -111,6 +122,22 @@ test "no line suggests a thing that's in the air, in a whole game" (
 ) {
   month = games.played(picks, asks: asks)
   for day in 1..=last_strip { expect suspect_lines(month, day) == [] }
+}
+
+// This finds a name even inside a longer word, but for "hat", which is inside "that" and "what".
+fn mentions(line: Str, thing: Thing) -> Bool {
+  names(thing).any(name => plain(line).contains(if name == "hat" { " hat" } else { name }))
+}
+
+// A retelling can make up for a hint, but the usual words mustn't go so far as a name.
+test "no scrape's usual opening names a thing that could be in the air" {
+  for at, scrape in scrapes {
+    for earlier in scrapes[..at].filter(it => scrape.day - it.day < 7) {
+      for way in earlier.ways_out {
+        expect not mentions("{scrape.trouble} {scrape.question}", way.thing)
+      }
+    }
+  }
 }
 
 // Any other thing might be in the air when one lands.
