@@ -1,8 +1,6 @@
 import ../rules/games { june, morning_of, three_on_the_lawn, whole_month }
-import ../rules/garden { Garden }
 import ../rules/month { Tally }
 import ../rules/sky { Flight }
-import ./headings
 import ./reader { panels, read, said_on, says }
 
 test "the strip of a week later shows the landing" {
@@ -61,21 +59,6 @@ test "the strips show each throw going up once, and coming down once a week late
   // The first flight is the ball that went up before the story began.
   expect tossed == month.sky.flights[1..]
   expect overviewed == month.sky.flights and closed_up == month.sky.flights
-}
-
-test "every search lasts as long as day 4's tip says" (picks: List<u8>, asks: List<u8>) {
-  month = games.played(picks, asks: asks)
-  can_lose_its_spot = headings.standfirst(4).contains("a new plan takes its spot")
-  for need in needs {
-    :search(spot) = need.remedy else continue
-    flight = month.sky.keeping(need.thing, need.day) else continue
-    for day in need.day + 1..=flight.lands_on() {
-      scene = Garden.on(month.sky, month.favours, day).at(spot)
-      is_favour = month.favours.any(it => it.day == day and it.spot == spot)
-      is_new_plan = is_favour or (scene != :empty and scene != Garden.on(Sky(), [], day).at(spot))
-      expect scene == :search(need.who, need.thing) or (can_lose_its_spot and is_new_plan)
-    }
-  }
 }
 
 test "a favour called off on the morning of a fuss doesn't rub out the fuss's new plan" {

@@ -1,3 +1,4 @@
+import ./games
 import ./sky { Flight }
 
 fn sky_after(throws: [(Int, Thing)]) -> Sky {
@@ -105,5 +106,22 @@ test "a favour can call off one day of a search that was planned that same morni
   for day in 27..=32 {
     expect Garden(sky, [off], day, :end_of(26)).at(:pond)
       == (if day == 29 { Scene.empty } else { :search(:clive, :ring_box) })
+  }
+}
+
+test "a search lasts until its thing lands, unless a new plan takes its spot" (
+  picks: List<u8>,
+  asks: List<u8>,
+) {
+  month = games.played(picks, asks: asks)
+  for need in needs {
+    :search(spot) = need.remedy else continue
+    flight = month.sky.keeping(need.thing, need.day) else continue
+    for day in need.day + 1..=flight.lands_on() {
+      scene = Garden.on(month.sky, month.favours, day).at(spot)
+      is_favour = month.favours.any(it => it.day == day and it.spot == spot)
+      is_new_plan = is_favour or (scene != :empty and scene != Garden.on(Sky(), [], day).at(spot))
+      expect scene == :search(need.who, need.thing) or is_new_plan
+    }
   }
 }
