@@ -1,7 +1,7 @@
 // Playing a day, going back, and keeping the game.
 import test_tabs { becomes_true, css, open_tab, role }
 import ./rules/games { june, morning_of }
-import ./testing/player { has_panel, open, tally, throw }
+import ./testing/player { counts, has_panel, open, tally, throw }
 
 with test_tabs
 
@@ -35,6 +35,36 @@ test "the report card goes up on Tuesday, and the dog eats it a week later" {
   expect tab.texts(css("#date")) == ["Tuesday 8 June"] and tab.is_focused(css("#date"))
   expect has_panel(tab, "Biscuit's hole. Biscuit: Burp. (What report card?) (1 gold star)")
   expect tally(tab) == ["1", "6"]
+}
+
+test "the first week goes as the README says" {
+  set_time_limit(120s)
+  tab = open_tab("/")
+  expect tab.texts(css(".spots small"))[1] == "Fetches what spins. Eats homework."
+  throw(tab, :report_card, :roses)
+  expect has_panel(tab, "Mum: Nothing at all? How restful.")
+  tab.click("Next strip")
+  expect tab.texts(css(".spots small"))[1] == "It hasn't rained for weeks."
+  expect tab.texts(css(".things small"))[1]
+    .starts_with("Dad needs it on Sunday, and will replace it.")
+  throw(tab, :gnome, :roses)
+  tab.click("Next strip")
+  expect tab.texts(css(".spots small"))[0] == "He has never caught a living thing."
+  throw(tab, :frog, :pond)
+  for day in 4..=7 {
+    tab.click("Next strip")
+    expect has_panel(tab, "New plan for the roses: Dad's giant gnome, 11 to 13 June.") == (day == 6)
+    tab.click("Own up (grounded 1 day)")
+  }
+
+  tab.click("Next strip")
+  expect has_panel(tab, "Biscuit's hole. Biscuit: Burp. (What report card?) (1 gold star)")
+  expect tally(tab) == ["1", "4"] and counts(tab) == [0, 0, 0, 0, 0, 0, 0, 0, 1]
+  for stars in ["2", "3"] {
+    tab.click("Own up (grounded 1 day)")
+    tab.click("Next strip")
+    expect tally(tab)[0] == stars
+  }
 }
 
 test "with everything in the air, Pip can still own up" {
