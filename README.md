@@ -21,11 +21,12 @@ experimental, and the game has only been tried in Chromium.
 ## Your first week
 
 Each scrape has a card for each thing that Pip could throw. Beside it is the forecast, a blue-pencil
-picture of the garden a week from now, with a card for each of its four spots. Pick a thing, pick a
-spot, and press **Throw it!** Then press **Next strip**.
+picture of the garden a week from now. Each of its four spots has a card too, which hints at what would
+be welcome there. Pick a thing, pick a spot, and press **Throw it!** Then press **Next strip**.
 
-1. On Tuesday 1 June, Pip has a bad report card. Biscuit the dog will be at the roses, and their card
-   says "Eats homework." Throw the report card there. Mum says "Nothing at all? How restful."
+1. On Tuesday 1 June, Pip has a bad report card. Biscuit the dog will be at the roses, and the hint
+   there says "Eats homework." Throw the report card at the roses, and Mum says
+   "Nothing at all? How restful."
 2. On the 2nd, throw the dripping gnome at the roses, where Dad's marrow needs rain. The gnome's card
    tells you that Dad needs it on Sunday, and will replace it.
 3. On the 3rd, throw the frog at the pond, where Clive has never caught a living thing.
@@ -68,8 +69,9 @@ air" shows when each is due and what it's heading for.
 
 ### Favours
 
-- Each of the nine faces has a count. A landing on their plan or search adds one if it helps and takes
-  one off if it hurts, even at the wedding. Above zero they owe Pip, and below it they bear a grudge.
+- Everyone but Pip keeps a count, which is shown under their face. A landing on their plan or search
+  adds one if it helps and takes one off if it hurts, even at the wedding. Above zero they owe Pip, and
+  below it they bear a grudge.
 - Once a day, before her first scrape, Pip can ask a favour of someone who owes her. It costs one of
   their count, which is never refunded. A favour is a new plan for the spot where a thing in the air is
   due, on that day alone. It moves people, and never things.
@@ -84,9 +86,9 @@ air" shows when each is due and what it's heading for.
 
 - The vicar always holds the vows on the lawn, and no favour can touch them. If Clive is searching the
   pond, he shouts his from there, and the strip and the Gazette both say so.
-- They both name Pip's best friend, who has the highest count above zero, and her worst enemy, who has
-  the lowest below it. That's judged just after the wedding's landings, and a tie goes to the earlier
-  face.
+- The strip and the Gazette name Pip's best friend, who has the highest count above zero, and her worst
+  enemy, who has the lowest below it. That's judged just after the wedding's landings, and a tie goes to
+  the earlier face.
 - Pip collects whatever lands on an empty spot in its close-up, and isn't in the big picture. If nothing
   lands at all, the caption says only that.
 
@@ -98,7 +100,8 @@ air" shows when each is due and what it's heading for.
 - No panel shows one thing in two places. A replacement is a different thing, and a missed thing's
   plain, pale outline only marks its empty place.
 - No line says what the sky or the plans contradict. So Gran only cancels the toast when Rory's band
-  takes its spot. Dad still practises and needs his speech after a favour has ended his toast.
+  takes its spot, and otherwise just announces the drums. Dad still practises and needs his speech after
+  a favour has ended his toast.
 - A new plan's panel shows its first day, going by the throws made before the plan was. Mr Sneed is
   bald in it just when his wig would be in the air or coming down that day.
 - Each thing has its own drawing, and each condition its own marks. On a scrape's table, a thing is in
@@ -133,13 +136,15 @@ The proofs take the script in story/ as given, with its scrapes, needs, calendar
 tables of luck. They mostly cover what the game works out. **That the page then shows it is only
 tested,** and so are the Gazette and nearly all of the wording.
 
-**Throwing, the score and the family** are proved for every game. That includes the condition that a
-card is given, and which things it warns of. Who a card says would miss a thing, that the strips show
-each throw going up and coming down, and that all 37 stars can be had are only tested.
+**Of throwing,** it's proved that just what Pip chose goes up, and that it lands once, as the rules say.
+She can throw a scrape's thing, and someone who needs one gets it, just when it isn't in the air. **The
+score and the family's plans** are proved too, as are the condition that a card is given and which things
+it warns of. A card's other advice, that the strips show each throw going up and coming down, and that
+all 37 stars can be had are only tested.
 
-**Favours** are proved too: each count, just which favours can be asked, what asking changes, which
-things an offer lists, and that the link finds an offer just when there is one. The faces' moods, and
-where the link leads, are only tested.
+**Of favours,** the proofs cover each count, just which favours can be asked, what asking changes, which
+things an offer lists, and that the link finds an offer just when there is one. The faces' moods, where
+the link leads, and that an old strip stays as it was are only tested.
 
 **At the wedding,** it's proved that the vows go ahead, who the friend and the enemy are, and that the
 strip has a "Meanwhile" line just when Clive is at the pond. The rest is only tested.
