@@ -1,4 +1,5 @@
-import ./games
+import ./games { june, morning_of }
+import ./month { Month }
 import ./sky { Flight }
 
 fn sky_after(throws: [(Int, Thing)]) -> Sky {
@@ -109,6 +110,16 @@ test "a favour can call off one day of a search that was planned that same morni
   }
 }
 
+// Whether a plan had the spot until a favour brought it somewhere else.
+fn was_vacated(month: Month, day: Int, spot: Spot) -> Bool {
+  month.favours.any(favour => {
+    before = Garden(month.sky, month.favours, day, :after_need_on(favour.asked_on))
+    favour.day == day
+      and favour.request is :come_over(activity, _)
+      and before.at(spot) == :busy(activity)
+  })
+}
+
 test "a search lasts until its thing lands, unless a new plan takes its spot" (
   picks: List<u8>,
   asks: List<u8>,
@@ -121,7 +132,19 @@ test "a search lasts until its thing lands, unless a new plan takes its spot" (
       scene = Garden.on(month.sky, month.favours, day).at(spot)
       is_favour = month.favours.any(it => it.day == day and it.spot == spot)
       is_new_plan = is_favour or (scene != :empty and scene != Garden.on(Sky(), [], day).at(spot))
-      expect scene == :search(need.who, need.thing) or is_new_plan
+      has_moved_on = scene == :empty and was_vacated(month, day, spot)
+      expect scene == :search(need.who, need.thing) or is_new_plan or has_moved_on
     }
   }
+}
+
+test "a search doesn't get its spot back when the plan that took it is brought somewhere else" {
+  var month = morning_of(27, [
+    june(1, :phone, :patio), june(22, :goose, :pond), june(24, :speech, :pond),
+    june(26, :accordion, :lawn),
+  ])
+  expect month.planned_for(29).at(:roses) == :busy(:band)
+  games.ask_for(edit month, :goose)
+  expect [28, 29, 30].map(day => month.planned_for(day).at(:roses))
+    == [:search(:dad, :speech), :empty, :search(:dad, :speech)]
 }
